@@ -1,0 +1,2 @@
+from,via,to
+H1,H2,S2

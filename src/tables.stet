@@ -1,0 +1,53 @@
+// Reads the depot's CSV files, and says where a mistake in one is.
+import csv
+
+// What's wrong with the row that's being read.
+pub data Mistake { message: Text }
+
+pub data InputError { file: Text, line: Int, message: Text }
+
+pub InputError is Shown {
+  fn text(self) -> Text { "{@file}, line {@line}: {@message}" }
+}
+
+// Names go on the printed pages, where a line break or a form feed would forge a line or a page.
+pub type Name = Text where is_printable(it), "can't be blank or hold control characters"
+
+fn is_printable(text: Str) -> Bool {
+  not text.is_blank() and not text.chars.any(char => char.is_unsafe_to_print())
+}
+
+// Calls `handle` with each row and its line number.
+pub fn each_row<Row: csv.Csv + Owned>(file: Str, text: Str, handle: fn(Row, Int) fails Mistake) {
+  var line = 1
+  {
+    var reader = csv.named_reader(text, ',')
+    reader.rename_columns(name => name.trim().lower_ascii())
+
+    // An empty file is more likely a failed export than a day with nothing to say.
+    if reader.names.is_empty() {
+      fail Mistake { message: "the line of column names is missing" }
+    }
+
+    while reader.next() {
+      line = reader.line
+      if reader.row.all(cell => cell.is_blank()) { continue }
+      handle(reader.decode<Row>(csv.RecordOptions { trim_cells: true }), line)
+    }
+  } catch e {
+    fail match e {
+      Mistake(mistake) => InputError { file, line, message: mistake.message }
+      csv.ParseError(error) => InputError {
+        file,
+        line: error.line,
+        message: "{error.kind.message()}",
+      }
+      csv.RecordError(error) => InputError { file, line, message: describe(error) }
+    }
+  }
+}
+
+fn describe(error: csv.RecordError) -> Text {
+  hint = if error.hint.is_empty() { "" } else { " ({error.hint})" }
+  "{error.column}: {error.message}{hint}"
+}
