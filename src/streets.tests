@@ -1,11 +1,8 @@
+import ./millbrook { banned_turns_csv, junctions_csv, streets_csv }
 import ./tables { InputError }
 
-const junctions: Str = embed "../examples/millbrook/junctions.csv"
-const streets: Str = embed "../examples/millbrook/streets.csv"
-const banned_turns: Str = embed "../examples/millbrook/banned_turns.csv"
-
 test "a map knows its one-way streets, low bridges and banned turns" {
-  map = load(junctions, streets, banned_turns)
+  map = millbrook.map()
   expect map.links[map.link_between("S3", "H3")].metres == 400
   expect map.link_between("H3", "S3") fails Mistake { .. }
 
@@ -29,7 +26,7 @@ test "a spreadsheet's export is read" {
 
 // Returns the error for Millbrook's map with these rows added.
 fn error_for(junction: Str = "", street: Str = "", banned_turn: Str = "") -> Text {
-  _ = load(junctions + junction, streets + street, banned_turns + banned_turn) catch e {
+  _ = load(junctions_csv + junction, streets_csv + street, banned_turns_csv + banned_turn) catch e {
     return "{e}"
   }
 
@@ -53,9 +50,10 @@ test "a mistake is reported with its file and line" {
 }
 
 test "an empty file, or a misspelt column, doesn't lift the restrictions in it" {
-  expect load(junctions, streets, "") fails InputError { line: 1, .. }
-  expect load(junctions, streets.replace("height_limit", "hieght"), banned_turns) fails InputError {
-    line: 2,
-    ..,
-  }
+  expect load(junctions_csv, streets_csv, "") fails InputError { line: 1, .. }
+  expect load(
+    junctions_csv,
+    streets_csv.replace("height_limit", "hieght"),
+    banned_turns_csv,
+  ) fails InputError { line: 2, .. }
 }
