@@ -1,4 +1,5 @@
 // The example town, for other tests to use. README.md has its map.
+import ./depots { Depot, Files }
 import ./streets { StreetMap }
 
 pub const junctions_csv: Str = embed "../examples/millbrook/junctions.csv"
@@ -6,5 +7,21 @@ pub const streets_csv: Str = embed "../examples/millbrook/streets.csv"
 pub const banned_turns_csv: Str = embed "../examples/millbrook/banned_turns.csv"
 pub const stops_csv: Str = embed "../examples/millbrook/stops.csv"
 pub const routes_csv: Str = embed "../examples/millbrook/routes.csv"
+pub const buses_csv: Str = embed "../examples/millbrook/buses.csv"
+pub const trips_csv: Str = embed "../examples/millbrook/trips.csv"
 
 pub fn map() -> StreetMap { streets.load(junctions_csv, streets_csv, banned_turns_csv) }
+
+pub fn files() -> Files {
+  Files {
+    junctions: junctions_csv,
+    streets: streets_csv,
+    banned_turns: banned_turns_csv,
+    stops: stops_csv,
+    routes: routes_csv,
+    buses: buses_csv,
+    trips: trips_csv,
+  }
+}
+
+pub fn depot() -> Depot { depots.load(files()) }

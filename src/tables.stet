@@ -1,5 +1,6 @@
 // Reads the depot's CSV files, and says where a mistake in one is.
 import csv
+import ./clock
 
 // What's wrong with the row that's being read.
 pub data Mistake { message: Text }
@@ -45,6 +46,10 @@ pub fn each_row<Row: csv.Csv + Owned>(file: Str, text: Str, handle: fn(Row, Int)
       csv.RecordError(error) => InputError { file, line, message: describe(error) }
     }
   }
+}
+
+pub fn read_time(column: Str, cell: Str) -> Int {
+  clock.parse(cell) else fail Mistake { message: "{column}: must be a time from 00:00 to 47:59" }
 }
 
 fn describe(error: csv.RecordError) -> Text {
