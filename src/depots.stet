@@ -42,7 +42,7 @@ pub fn load(files: Files) -> Depot {
 
 fn read_buses(text: Str) -> Map<Text, Bus> {
   var buses = Map<Text, Bus>()
-  tables.each_row<BusRow>("buses.csv", text, (row, _) => {
+  tables.each_row<BusRow>("buses.csv", text, row => {
     if buses.has(row.bus) { fail Mistake { message: "{row.bus} is listed twice" } }
     buses[row.bus] = Bus { kind: row.bus, height: row.height }
   })
@@ -52,7 +52,7 @@ fn read_buses(text: Str) -> Map<Text, Bus> {
 
 fn read_duties(map: StreetMap, network: Network, buses: Map<Text, Bus>, text: Str) -> List<Duty> {
   var duties = Map<Text, Duty>()
-  tables.each_row<TripRow>("trips.csv", text, (row, _) => {
+  tables.each_row<TripRow>("trips.csv", text, row => {
     trip = Trip {
       route: network.route_named(row.route_id),
       bus: buses.get(row.bus) else fail Mistake { message: "there's no kind of bus {row.bus}" },

@@ -1,4 +1,5 @@
 // The example town, for other tests to use. README.md has its map.
+import ./closures { Closure }
 import ./depots { Depot, Files }
 import ./streets { StreetMap }
 
@@ -25,3 +26,8 @@ pub fn files() -> Files {
 }
 
 pub fn depot() -> Depot { depots.load(files()) }
+
+// Reads rows of a closures file, which come without the line of column names.
+pub fn closing(rows: Str) -> List<Closure> {
+  closures.load(map(), "closures.csv", "street,between,and,from,until,reason\n{rows}")
+}

@@ -49,8 +49,8 @@ RouteRow is csv.Csv
 // Reads the stops and the routes from the texts of their files.
 pub fn load(map: StreetMap, stops: Str, routes: Str) -> Network {
   var network = Network {}
-  tables.each_row<StopRow>("stops.csv", stops, (row, _) => network.add_stop(map, row))
-  tables.each_row<RouteRow>("routes.csv", routes, (row, _) => network.add_route(map, row))
+  tables.each_row<StopRow>("stops.csv", stops, row => network.add_stop(map, row))
+  tables.each_row<RouteRow>("routes.csv", routes, row => network.add_route(map, row))
   network
 }
 

@@ -1,5 +1,6 @@
 // The street map: junctions, the links between them, height limits and banned turns.
 import csv
+import unicode
 import ./geometry { Coordinate, Heading, Point }
 import ./tables { Mistake, Name }
 
@@ -30,6 +31,7 @@ pub type StreetMap {
   pub readonly links: List<Link> = [],
   pub readonly banned_turns: Set<(LinkId, LinkId)> = Set(),
   junction_ids: Map<Text, JunctionId> = Map(),
+  links_by_street: Map<Text, List<LinkId>> = Map(),  // by the key of the street's name
 }
 
 pub fn Link.has_room_for(self, height: Height) -> Bool {
@@ -52,8 +54,15 @@ pub fn StreetMap.find_link(self, from: JunctionId, to: JunctionId) -> LinkId? {
   @junctions[from].exits.first_where(exit => @links[exit].to == to)
 }
 
-pub fn StreetMap.junction_named(self, name: Str) -> JunctionId {
-  @junction_ids.get(name) else fail Mistake { message: "there's no junction {name}" }
+// Every link of the streets that have this name, whatever its capitals.
+pub fn StreetMap.links_of(self, street: Str) -> List<LinkId> {
+  @links_by_street.get(unicode.name_key(street)) else []
+}
+
+pub fn StreetMap.find_junction(self, name: Str) -> JunctionId? { @junction_ids.get(name) }
+
+fn StreetMap.junction_named(self, name: Str) -> JunctionId {
+  @find_junction(name) else fail Mistake { message: "there's no junction {name}" }
 }
 
 pub fn StreetMap.link_between(self, from: Str, to: Str) -> LinkId {
@@ -73,9 +82,9 @@ BannedTurnRow is csv.Csv
 // Reads a map from the texts of its three files.
 pub fn load(junctions: Str, streets: Str, banned_turns: Str) -> StreetMap {
   var map = StreetMap {}
-  tables.each_row<JunctionRow>("junctions.csv", junctions, (row, _) => map.add_junction(row))
-  tables.each_row<StreetRow>("streets.csv", streets, (row, _) => map.add_street(row))
-  tables.each_row<BannedTurnRow>("banned_turns.csv", banned_turns, (row, _) => map.ban_turn(row))
+  tables.each_row<JunctionRow>("junctions.csv", junctions, row => map.add_junction(row))
+  tables.each_row<StreetRow>("streets.csv", streets, row => map.add_street(row))
+  tables.each_row<BannedTurnRow>("banned_turns.csv", banned_turns, row => map.ban_turn(row))
   map
 }
 
@@ -116,7 +125,9 @@ fn StreetMap.add_street(edit self, row: StreetRow) {
 
 fn StreetMap.add_link(edit self, link: Link) {
   @links.push(link)
-  @junctions[link.from].exits.push(LinkId.at(@links, @links.size - 1))
+  id = LinkId.at(@links, @links.size - 1)
+  @junctions[link.from].exits.push(id)
+  @links_by_street.get_or_insert(unicode.name_key(link.street), []).push(id)
 }
 
 fn StreetMap.ban_turn(edit self, row: BannedTurnRow) {

@@ -18,8 +18,8 @@ fn is_printable(text: Str) -> Bool {
   not text.is_blank() and not text.chars.any(char => char.is_unsafe_to_print())
 }
 
-// Calls `handle` with each row and its line number.
-pub fn each_row<Row: csv.Csv + Owned>(file: Str, text: Str, handle: fn(Row, Int) fails Mistake) {
+// Calls `handle` with each row, and adds the file and line to its mistake.
+pub fn each_row<Row: csv.Csv + Owned>(file: Str, text: Str, handle: fn(Row) fails Mistake) {
   var line = 1
   {
     var reader = csv.named_reader(text, ',')
@@ -33,7 +33,7 @@ pub fn each_row<Row: csv.Csv + Owned>(file: Str, text: Str, handle: fn(Row, Int)
     while reader.next() {
       line = reader.line
       if reader.row.all(cell => cell.is_blank()) { continue }
-      handle(reader.decode<Row>(csv.RecordOptions { trim_cells: true }), line)
+      handle(reader.decode<Row>(csv.RecordOptions { trim_cells: true }))
     }
   } catch e {
     fail match e {

@@ -1,0 +1,189 @@
+// The morning's closures: which links each one shuts, and when.
+import csv
+import ./clock
+import ./streets { JunctionId, LinkId, StreetMap }
+import ./tables { Mistake, Name }
+
+// From one time up to, but not including, another. With no `until`, it lasts the rest of the day.
+pub data Period { from: Int, until: Int? } where if until is some(end) { from < end } else { true }
+
+// A closure shuts its links in both directions. `place` describes them for people.
+pub data Closure { place: Text, links: Set<LinkId>, period: Period, reason: Text? }
+
+pub spec fn Period.includes(self, time: Int) -> Bool {
+  @from <= time and not (@until is some(end) and end <= time)
+}
+
+// Whether any time from `earliest` to `latest`, both included, is in this period.
+pub fn Period.overlaps(self, earliest: Int, latest: Int) -> Bool {
+  claim result == any time: Int { earliest <= time <= latest and @includes(time) }
+
+  first = max(earliest, @from)
+  is_over = @until is some(end) and end <= first
+  prove if first <= latest and not is_over { earliest <= first <= latest and @includes(first) }
+  first <= latest and not is_over
+}
+
+pub fn Period.text(self) -> Text {
+  from = clock.depot_text(@from)
+  match @until {
+    some(end) => "{from} to {clock.depot_text(end)}"
+    none if @from == 0 => "all day"
+    none => "from {from}"
+  }
+}
+
+pub fn Closure.text(self) -> Text {
+  why = if @reason is some(reason) { " ({reason})" } else { "" }
+  "{@place}, {@period.text()}{why}"
+}
+
+data ClosureRow {
+  street: Name,
+  one_end: Name?,
+  other_end: Name?,
+  from: Text?,
+  until: Text?,
+  reason: Name?,
+}
+
+ClosureRow is csv.Csv { one_end as "between", other_end as "and" }
+
+pub fn load(map: StreetMap, file: Str, text: Str) -> List<Closure> {
+  var closures = List<Closure>()
+  tables.each_row<ClosureRow>(file, text, row => closures.push(read_closure(map, row)))
+  closures
+}
+
+fn read_closure(map: StreetMap, row: ClosureRow) -> Closure {
+  links = map.links_of(row.street)
+  first = links.first() else fail Mistake { message: "there's no street called {row.street}" }
+  street = Street { name: map.links[first].street, links }
+  period = read_period(row)
+  match (row.one_end, row.other_end) {
+    (none, none) => Closure { place: street.name, links: Set.of(links), period, reason: row.reason }
+    (some(one_end), some(other_end)) => Closure {
+      place: "{street.name} between {end_text(map, one_end)} and {end_text(map, other_end)}",
+      links: street.section(map, one_end, other_end),
+      period,
+      reason: row.reason,
+    }
+    else => fail Mistake {
+      message: "give both ends of the closure, or neither for the whole street",
+    }
+  }
+}
+
+fn read_period(row: ClosureRow) -> Period {
+  from = if row.from is some(cell) { tables.read_time("from", cell) } else { 0 }
+  cell = row.until else return Period { from, until: none }
+  until = tables.read_time("until", cell)
+  if until <= from {
+    fail Mistake { message: "the closure has to end after it begins (1 a.m. tonight is 25:00)" }
+  }
+
+  Period { from, until }
+}
+
+fn end_text(map: StreetMap, end: Str) -> Text {
+  if map.find_junction(end) is not none { return "junction {end}" }
+  if map.links_of(end).first() is some(link) { map.links[link].street } else { end }
+}
+
+type Street { name: Text, links: List<LinkId> }
+
+// The links between two ends, each of which is a junction or a street that meets this one. If
+// that could mean two things it's refused, since a wrong guess would send buses into the closure.
+fn Street.section(self, map: StreetMap, one_end: Str, other_end: Str) -> Set<LinkId> {
+  (start, goal) = (@find_end(map, one_end), @find_end(map, other_end))
+  if start == goal {
+    fail Mistake { message: "{one_end} and {other_end} are the same place" }
+  }
+
+  neighbours = @neighbours(map)
+  way = find_way(neighbours, start, goal, without: none)
+    else fail Mistake { message: "{@name} doesn't run between {one_end} and {other_end}" }
+
+  // Two neighbouring junctions, given by name, always mean the piece that joins them.
+  is_exact = way.size == 1 and [one_end, other_end].all(end => map.find_junction(end) is not none)
+  if not is_exact and way.any(piece => find_way(neighbours, start, goal, piece) is not none) {
+    fail Mistake {
+      message: "{@name} runs more than one way between {one_end} and {other_end}, "
+        + "so give each pair of neighbouring junctions a row",
+    }
+  }
+
+  Set.of(@links.filter(id => way.has(piece_between(map.links[id].from, map.links[id].to))))
+}
+
+fn Street.find_end(self, map: StreetMap, end: Str) -> JunctionId {
+  named = if map.find_junction(end) is some(id) {
+    Set.of([id])
+  } else {
+    junctions_on(map, map.links_of(end))
+  }
+
+  shared = junctions_on(map, @links).intersection(named).keys()
+  if shared.is_empty() {
+    fail Mistake { message: "{end} isn't a junction or a turning on {@name}" }
+  }
+
+  if shared.size > 1 {
+    names = shared.map(id => map.junctions[id].name).join(", ")
+    fail Mistake { message: "{end} meets {@name} more than once, so name one of {names}" }
+  }
+
+  shared[0]
+}
+
+fn junctions_on(map: StreetMap, links: [LinkId]) -> Set<JunctionId> {
+  var junctions = Set<JunctionId>()
+  for id in links { junctions.extend([map.links[id].from, map.links[id].to]) }
+  junctions
+}
+
+// The street between two neighbouring junctions, whichever way it's driven.
+type Piece = (JunctionId, JunctionId)
+type Neighbours = Map<JunctionId, List<JunctionId>>
+
+fn piece_between(a: JunctionId, b: JunctionId) -> Piece {
+  if a < b { (a, b) } else { (b, a) }
+}
+
+fn Street.neighbours(self, map: StreetMap) -> Neighbours {
+  var neighbours = Map<JunctionId, List<JunctionId>>()
+  for id in @links {
+    link = map.links[id]
+    neighbours.get_or_insert(link.from, []).push_unique(link.to)
+    neighbours.get_or_insert(link.to, []).push_unique(link.from)
+  }
+
+  neighbours
+}
+
+// The fewest pieces that join two junctions.
+fn find_way(
+  neighbours: Neighbours,
+  start: JunctionId,
+  goal: JunctionId,
+  without: Piece?,
+) -> Set<Piece>? {
+  var came_from = Map.of_pairs([(start, start)]), queue = Deque<JunctionId>()
+  queue.push_back(start)
+  while not came_from.has(goal) {
+    here = try queue.pop_front()
+    for next in neighbours[here] {
+      if came_from.has(next) or without == piece_between(here, next) { continue }
+      came_from[next] = here
+      queue.push_back(next)
+    }
+  }
+
+  var way = Set<Piece>(), at = goal
+  while at != start {
+    way.add(piece_between(at, came_from[at]))
+    at = came_from[at]
+  }
+
+  way
+}

@@ -1,0 +1,55 @@
+import ./millbrook { banned_turns_csv, closing, junctions_csv, streets_csv }
+
+// Returns the links that a row closes, or its error, in a Millbrook with these streets added.
+fn closed_by(row: Str, streets_added: Str = "") -> Text {
+  map = streets.load(junctions_csv, streets_csv + streets_added, banned_turns_csv)
+  closures = load(map, "x", "street,between,and,from,until,reason\n{row}") catch e {
+    return e.message
+  }
+
+  links = closures[0].links.keys().map(id => map.links[id])
+  links.map(link => "{map.junctions[link.from].name}>{map.junctions[link.to].name}").join(" ")
+}
+
+test "a closure shuts a whole street, or a part of it, both ways" {
+  expect closed_by("canal ROAD,,,,,") == "N1>N2 N2>N1 N2>N3 N3>N2 N3>N4 N4>N3"
+  expect closed_by("High Street,Mill Lane,East Street,,,") == "H2>H3 H3>H2 H3>H4 H4>H3"
+  expect closed_by("High Street,H3,church street,,,") == "H2>H3 H3>H2"
+  expect closed_by("Park Road,H3,S3,,,") == "S3>H3"
+}
+
+test "a closure is described in the map's own spelling" {
+  expect closing("high street,mill lane,H4,7:00,9:30,gas leak")[0].text()
+    == "High Street between Mill Lane and junction H4, 07:00 to 09:30 (gas leak)"
+  expect closing("Park Road, , , , , ")[0].text() == "Park Road, all day"
+  expect closing("Park Road,,,22:00,,")[0].text() == "Park Road, from 22:00"
+}
+
+test "a closure that can't be placed is refused" {
+  expect closed_by("Hihg Street,,,,,") == "there's no street called Hihg Street"
+  expect closed_by("High Street,H1,,,,").starts_with("give both ends")
+  expect closed_by("High Street,H1,N2,,,") == "N2 isn't a junction or a turning on High Street"
+  expect closed_by("High Street,Mill Lane,H2,,,") == "Mill Lane and H2 are the same place"
+  expect closed_by("High Street,H1,S5,,,", "High Street,S5 S3,,")
+    == "High Street doesn't run between H1 and S5"
+  expect closed_by("High Street,,,23:00,01:00,").starts_with("the closure has to end after")
+  expect closed_by("High Street,,,7am,,") == "from: must be a time from 00:00 to 47:59"
+}
+
+test "a closure that could mean two things is refused" {
+  expect closed_by("High Street,Crescent,H4,,,", "Crescent,H1 N2 H3,,")
+    == "Crescent meets High Street more than once, so name one of H1, H3"
+
+  ring = "Canal Road,N2 H3 N4,,"
+  expect closed_by("Canal Road,{each("N1,N4", "Mill Lane,N3")},,,", ring)
+    .starts_with("Canal Road runs more than one way")
+  expect closed_by("Canal Road,N2,N3,,,", ring) == "N2>N3 N3>N2"
+  expect closed_by("Canal Road,West Street,Mill Lane,,,", ring) == "N1>N2 N2>N1"
+}
+
+test "a closure is in force at its start, and not at its end" {
+  period = Period { from: 100, until: 200 }
+  expect not period.overlaps(0, 99) and period.overlaps(0, 100)
+  expect period.overlaps(199, 300) and not period.overlaps(200, 300)
+  expect period.overlaps(0, 300) and period.overlaps(150, 150)
+}
