@@ -1,0 +1,120 @@
+// The way that a bus really drives on one trip, when it's on each link, and whether that's safe.
+import ./clock
+import ./closures { Closure }
+import ./routes { Call, Route }
+import ./streets { Height, LinkId, StreetMap }
+
+// `position` is where the link is in the route, or none on a detour.
+pub data Leg { link: LinkId, position: Size? }
+
+// A course begins and ends on its route, and its positions rise.
+pub data Course { legs: List<Leg> }
+
+pub fn Course.usual(route: Route) -> Course {
+  claim result.legs.size == route.links.size
+  claim every at, leg in result.legs { leg.link == route.links[at] and leg.position == at }
+
+  Course {
+    legs: List.filled_by(route.links.size, at => Leg { link: route.links[at], position: at }),
+  }
+}
+
+pub fn Course.makes(self, call: Call) -> Bool {
+  claim result == any leg in @legs { leg.position == call.position }
+
+  @legs.any(leg => leg.position == call.position)
+}
+
+// The rule that Course.is_drivable tests, in the map's own terms.
+pub spec fn obeys_map(course: Course, map: StreetMap, height: Height) -> Bool {
+  (every leg in course.legs {
+    Int(leg.link) < map.links.size
+      and not (map.links[leg.link].height_limit is some(limit) and limit < height)
+  })
+    and every at in 1..course.legs.size {
+      map.links[course.legs[at - 1].link].to == map.links[course.legs[at].link].from
+        and not map.banned_turns.has((course.legs[at - 1].link, course.legs[at].link))
+    }
+}
+
+pub fn Course.is_drivable(self, map: StreetMap, height: Height) -> Bool {
+  claim result == obeys_map(self, map, height)
+
+  for at, leg in @legs {
+    if not map.links[leg.link].has_room_for(height) { return false }
+    if at > 0 and not map.allows_turn(@legs[at - 1].link, leg.link) { return false }
+  }
+
+  true
+}
+
+// The times between which a bus may be on a leg.
+pub data Passage { leg: Leg, earliest: Int, latest: Int }
+
+// `late` is how many seconds behind its timetable the bus may finish.
+pub data Journey { passages: List<Passage>, late: Int }
+
+const detour_metres_per_hour = 15_000
+
+// Times a course, for a bus that's due to leave at `departs` and may already be `late`.
+//
+// The bus is never ahead of its timetable, and may or may not make up lost time. Its speed on a
+// detour is only a guess, so it may be on any of the detour's links at any time during it.
+pub fn Course.journey(self, map: StreetMap, route: Route, departs: Int, late: Int) -> Journey {
+  claim result.passages.size == @legs.size
+  claim every at, passage in result.passages { passage.leg == @legs[at] }
+
+  var passages = List<Passage>(), delay = late, earliest = departs, latest = departs
+  for at, leg in @legs {
+    if leg.position is some(position) {
+      earliest = departs + route.times[position]
+      latest = departs + route.times[position + 1] + delay
+    } else if @legs[at - 1].position is some(left) {
+      (metres, rejoined) = @detour_from(at, map)
+      allowed = route.times[rejoined] - route.times[left + 1]
+      delay += max((metres * clock.hour).ceil_div(detour_metres_per_hour) - allowed, 0)
+      earliest = departs + route.times[left + 1]
+      latest = departs + route.times[rejoined] + delay
+    }
+
+    passages.push(Passage { leg, earliest, latest })
+  }
+
+  Journey { passages, late: delay }
+}
+
+// The length of the detour that starts at this leg, and the position at which it rejoins the route.
+fn Course.detour_from(self, start: Size, map: StreetMap) -> (Int, Size) {
+  var metres = 0
+  for leg in @legs[start..] {
+    if leg.position is some(rejoined) { return (metres, rejoined) }
+    metres += map.links[leg.link].metres
+  }
+
+  panic("a course ends on its route")
+}
+
+// The harm itself: at some time, the bus may be on a link that's shut at that time.
+pub spec fn runs_into(passage: Passage, closure: Closure) -> Bool {
+  closure.links.has(passage.leg.link) and any time: Int {
+    passage.earliest <= time <= passage.latest and closure.period.includes(time)
+  }
+}
+
+pub spec fn keeps_clear(journey: Journey, closures: [Closure]) -> Bool {
+  every passage in journey.passages {
+    every closure in closures { not runs_into(passage, closure) }
+  }
+}
+
+pub fn Passage.meets(self, closure: Closure) -> Bool {
+  claim result == runs_into(self, closure)
+
+  closure.period.overlaps(@earliest, @latest) and closure.links.has(@leg.link)
+}
+
+pub fn Journey.is_clear_of(self, closures: [Closure]) -> Bool {
+  claim result == keeps_clear(self, closures)
+
+  @passages.all(passage => closures.all(closure => not passage.meets(closure)))
+}
