@@ -4,7 +4,7 @@
 - **Does a bus fit under a limit of exactly its height?** Taken as yes, as a road sign means it. A
   depot that wants a margin adds it to the heights of its buses.
 - **How far should a bus go to keep a stop?** The spec says "few stops lost", and the fewest could
-  mean an hour's drive for one stop. So a missed stop counts as 1,000 m of detour, and the
+  mean an hour's drive for one stop. So a missed stop counts as 500 m of detour, and the
   dispatcher can change that.
 - **What if there's no way round?** The trip runs the best part of its route, or is cancelled. Its
   stops get notices as any others do, and the dispatcher is told to step in.

@@ -1,5 +1,6 @@
 // The example town, for other tests to use. README.md has its map.
 import ./closures { Closure }
+import ./courses { Course }
 import ./depots { Depot, Files }
 import ./streets { StreetMap }
 
@@ -30,4 +31,11 @@ pub fn depot() -> Depot { depots.load(files()) }
 // Reads rows of a closures file, which come without the line of column names.
 pub fn closing(rows: Str) -> List<Closure> {
   closures.load(map(), "closures.csv", "street,between,and,from,until,reason\n{rows}")
+}
+
+// The junctions that a course passes, as in "H0 H1 H2".
+pub fn path_of(course: Course, street_map: StreetMap) -> Text {
+  ends = [street_map.links[course.legs[0].link].from]
+    + course.legs.map(leg => street_map.links[leg.link].to)
+  ends.map(id => street_map.junctions[id].name).join(" ")
 }

@@ -1,0 +1,63 @@
+import ./depots { Files }
+import ./millbrook { closing, path_of }
+
+// The best course for a route when these closures last all day.
+fn best_path(
+  route_id: Str,
+  closed: Str,
+  height: Height = 3.1,
+  stop_worth: StopWorth = 500,
+  files: Files = millbrook.files(),
+) -> Text {
+  depot = depots.load(files)
+  route = depot.network.routes[depot.network.route_named(route_id)]
+  closures = closing(closed)
+  var obstacles = Obstacles {}
+  for index in 0..closures.size { obstacles.avoided.push(index) }
+  for position, link in route.links {
+    if closures.any(closure => closure.links.has(link)) { obstacles.blocked.push(position) }
+  }
+
+  problem = Problem { map: depot.map, route, height, closures, obstacles, stop_worth }
+  path_of(problem.best_course() else return "no way", depot.map)
+}
+
+const market: Str = "High Street,H2,H3,,,\n"
+
+test "a low bus goes under the bridge" {
+  expect best_path("7-out", market) == "H0 H1 H2 N2 N3 H3 H4 H5"
+}
+
+test "a tall bus goes round the bridge and the banned turn" {
+  // It may not turn right into Church Street, so it has to leave the route a turning sooner.
+  expect best_path("7-out", market, height: 4.4) == "H0 H1 S1 S2 S3 H3 H4 H5"
+}
+
+test "a bus drives further for a stop that's worth more" {
+  expect best_path("7-out", market, height: 4.4, stop_worth: 1000)
+    == "H0 H1 H2 N2 N1 H1 S1 S2 S3 H3 H4 H5"
+}
+
+test "a bus doesn't go the wrong way up a one-way street" {
+  expect best_path("7-in", market, height: 4.4) == "H5 H4 S4 S3 S2 H2 H1 H0"
+}
+
+test "a detour keeps out of a closure that's off the route" {
+  expect best_path("7-out", market + "Mill Lane,,,,,") == "H0 H1 N1 N2 N3 H3 H4 H5"
+}
+
+test "a bus goes back to its route between two closures" {
+  expect best_path("7-out", "High Street,H1,H2,,,\nHigh Street,H3,H4,,,")
+    == "H0 H1 N1 N2 H2 H3 N3 N4 H4 H5"
+}
+
+test "a route that drives a link twice rejoins at the right pass" {
+  var files = millbrook.files()
+  files.routes += "loop,9,Circular,H0 101@0 H1 111@2 H2 121@4 H3 N3 N2 N1 H1 111@9 H2"
+  expect best_path("loop", market, files: files) == "H0 H1 H2 N2 N1 H1 H2"
+}
+
+test "there may be no way" {
+  expect best_path("7-out", market + "Orchard Road,,,,,", height: 4.4) == "no way"
+  expect best_path("7-out", each("Station Approach,,,,,", "Hospital Road,,,,,")) == "no way"
+}
