@@ -39,3 +39,9 @@ pub fn path_of(course: Course, street_map: StreetMap) -> Text {
     + course.legs.map(leg => street_map.links[leg.link].to)
   ends.map(id => street_map.junctions[id].name).join(" ")
 }
+
+// A depot whose only duty has these trips, each written as in "double 7-out 07:00".
+pub fn depot_with(trips: [Str]) -> Depot {
+  rows = trips.map(trip => "D1,Ann," + trip.replace("le ", "le-decker,").replace(" ", ","))
+  depots.load(Files { ..files(), trips: "duty,driver,bus,route_id,departs\n{rows.join("\n")}" })
+}

@@ -1,0 +1,134 @@
+// Decides what each trip does: run as usual, take a course round the closures, or not run.
+import ./closures { Closure }
+import ./courses { Course, Journey, keeps_clear, obeys_map }
+import ./depots { Depot, Duty, Trip }
+import ./detours { Obstacles, Problem, StopWorth }
+import ./routes { Call, RouteId }
+import ./streets { Height }
+
+pub type Outcome = usual | diverted(Frozen<Course>) | cancelled
+
+// What happens to one trip.
+pub data Run {
+  trip: Trip,
+  outcome: Outcome,
+  causes: List<Size>,  // indexes of the closures that are in its way
+  late: Int,           // how many seconds late it may finish
+}
+
+pub data DutyPlan { name: Text, driver: Text, runs: List<Run> }
+
+pub fn Run.makes(self, call: Call) -> Bool {
+  match @outcome {
+    :usual => true
+    :diverted(course) => course.makes(call)
+    :cancelled => false
+  }
+}
+
+pub fn DutyPlan.is_affected(self) -> Bool { @runs.any(run => run.outcome is not :usual) }
+
+pub fn plan_day(depot: Depot, closures: [Closure], stop_worth: StopWorth) -> List<DutyPlan> {
+  var finder = CourseFinder { stop_worth }, plans = List<DutyPlan>()
+  for duty in depot.duties { plans.push(plan_duty(depot, closures, duty, edit finder)) }
+  plans
+}
+
+fn plan_duty(depot: Depot, closures: [Closure], duty: Duty, edit finder: CourseFinder) -> DutyPlan {
+  var runs = List<Run>()
+  for trip in duty.trips { runs.push(plan_trip(depot, closures, trip, 0, edit finder)) }
+  DutyPlan { name: duty.name, driver: duty.driver, runs }
+}
+
+fn journey_of(depot: Depot, trip: Trip, course: Course, late: Int) -> Journey {
+  course.journey(depot.map, depot.route_of(trip), trip.departs, late)
+}
+
+// Which closures matter depends on when the bus gets where, and that depends on its detours. So
+// this tries a course, notes what it runs into, and tries again. Each round adds an obstacle that
+// the last course ignored, so the rounds come to an end.
+fn plan_trip(
+  depot: Depot,
+  closures: [Closure],
+  trip: Trip,
+  late: Int,
+  edit finder: CourseFinder,
+) -> Run {
+  claim result.trip == trip
+
+  // A trip is left alone exactly when its usual route meets no closure in force.
+  claim (result.outcome is :usual)
+    == keeps_clear(journey_of(depot, trip, Course.usual(depot.route_of(trip)), late), closures)
+
+  // A diverted bus is never on a street while it's closed, and always obeys the map.
+  claim if result.outcome is :diverted(course) {
+    keeps_clear(journey_of(depot, trip, course, late), closures)
+      and obeys_map(course, depot.map, trip.bus.height)
+  }
+
+  var journey = journey_of(depot, trip, Course.usual(depot.route_of(trip)), late)
+  if journey.is_clear_of(closures) { return Run { trip, outcome: :usual, causes: [], late } }
+
+  var obstacles = Obstacles {}
+  loop {
+    add_obstacles(edit obstacles, journey, closures)
+    course = finder.find(depot, closures, trip, obstacles)
+      else return Run { trip, outcome: :cancelled, causes: obstacles.avoided, late }
+    if not course.is_drivable(depot.map, trip.bus.height) {
+      panic("the search broke the map's rules")
+    }
+
+    journey = journey_of(depot, trip, course, late)
+    if journey.is_clear_of(closures) {
+      return Run { trip, outcome: :diverted(course), causes: obstacles.avoided, late: journey.late }
+    }
+  }
+}
+
+fn add_obstacles(edit obstacles: Obstacles, journey: Journey, closures: [Closure]) {
+  // If a detour is itself closed, its delay is no guide to what the bus will meet further on.
+  off_route = journey.passages.filter(passage => {
+    passage.leg.position is none and closures.any(closure => passage.meets(closure))
+  })
+
+  for passage in if off_route.is_empty() { journey.passages[..] } else { off_route[..] } {
+    for index, closure in closures {
+      if not passage.meets(closure) { continue }
+      obstacles.avoided.push_unique(index)
+      if passage.leg.position is some(position) { obstacles.blocked.push_unique(position) }
+    }
+  }
+
+  obstacles.avoided.sort()
+  obstacles.blocked.sort()
+}
+
+// Most of a route's trips have the same obstacles, so each search is made once.
+type CourseFinder {
+  stop_worth: StopWorth,
+  found: Map<(RouteId, Height, Obstacles), Frozen<Course>?> = Map(),
+}
+
+fn CourseFinder.find(
+  edit self,
+  depot: Depot,
+  closures: [Closure],
+  trip: Trip,
+  obstacles: Obstacles,
+) -> Frozen<Course>? {
+  key = (trip.route, trip.bus.height, obstacles)
+  if @found.get(key) is some(known) { return known }
+
+  problem = Problem {
+    map: depot.map,
+    route: depot.route_of(trip),
+    height: trip.bus.height,
+    closures,
+    obstacles,
+    stop_worth: @stop_worth,
+  }
+
+  course = problem.best_course().map(best => Frozen.of(best))
+  @found[key] = course
+  course
+}

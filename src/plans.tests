@@ -1,0 +1,43 @@
+import ./millbrook { closing, depot_with, path_of }
+
+// What each of a duty's trips does.
+fn outcomes(trips: [Str], closed: Str) -> List<Text> {
+  depot = depot_with(trips)
+  plan_day(depot, closing(closed), 500)[0].runs.map(run => match run.outcome {
+    :usual => "usual"
+    :diverted(course) => path_of(course, depot.map)
+    :cancelled => "cancelled"
+  })
+}
+
+const market: Str = "High Street,H2,H3,07:00,10:00,\n"
+const by_the_canal: Str = "H0 H1 H2 N2 N3 H3 H4 H5"
+
+test "only the trips that reach a closure in its hours are diverted" {
+  // The 06:54 is on the road at 07:00 but past the closure, and the 09:57 isn't there by 10:00.
+  expect outcomes(["single 7-out 06:54", "single 7-out 09:57"], market) == ["usual", "usual"]
+  expect outcomes(["single 7-out 06:55", "single 7-out 09:56"], market)
+    == [by_the_canal, by_the_canal]
+}
+
+test "each kind of bus gets its own detour" {
+  expect outcomes(["single 7-out 07:00", "double 7-out 08:00", "single 7-out 09:00"], market)
+    == [by_the_canal, "H0 H1 S1 S2 S3 H3 H4 H5", by_the_canal]
+}
+
+test "a detour may use a street that's closed at another time" {
+  expect outcomes(["single 7-out 07:00", "single 7-out 08:00"], market + "Mill Lane,,,08:00,09:00,")
+    == [by_the_canal, "H0 H1 N1 N2 N3 H3 H4 H5"]
+}
+
+test "a bus that a detour delays into a second closure goes round that too" {
+  // On time, the bus would leave this part of the street at 07:07:14.
+  second = "High Street,H3,H4,07:08,09:00,"
+  expect outcomes(["single 7-out 07:00"], second) == ["usual"]
+  expect outcomes(["single 7-out 07:00"], market + second) == ["H0 H1 H2 N2 N3 N4 H4 H5"]
+}
+
+test "a diverted bus doesn't go round a closure that it won't meet" {
+  expect outcomes(["single 7-out 07:00"], market + "High Street,H1,H2,07:04,09:00,")
+    == [by_the_canal]
+}
