@@ -21,6 +21,11 @@ pub fn depot_text(time: Int) -> Text {
 // A time as a passenger's watch shows it.
 pub fn public_text(time: Int) -> Text { depot_text(time % (24 * hour)) }
 
+// A clause to follow a trip's description, or nothing for a trip that's on time.
+pub fn lateness_text(late: Int) -> Text {
+  if late > 0 { ", up to {late.ceil_div(minute)} min late" } else { "" }
+}
+
 test "times run on past midnight" {
   expect parse("7:05") == 7 * hour + 5 * minute
   expect parse("25:10") == 25 * hour + 10 * minute

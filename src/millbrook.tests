@@ -11,6 +11,7 @@ pub const stops_csv: Str = embed "../examples/millbrook/stops.csv"
 pub const routes_csv: Str = embed "../examples/millbrook/routes.csv"
 pub const buses_csv: Str = embed "../examples/millbrook/buses.csv"
 pub const trips_csv: Str = embed "../examples/millbrook/trips.csv"
+pub const closures_csv: Str = embed "../examples/closures.csv"
 
 pub fn map() -> StreetMap { streets.load(junctions_csv, streets_csv, banned_turns_csv) }
 

@@ -1,0 +1,41 @@
+// The dispatcher's page: what each closure does, and which trips change.
+import time
+import ./clock
+import ./closures { Closure }
+import ./depots { Depot }
+import ./pages { Page }
+import ./plans { DutyPlan, Run }
+
+pub fn page(depot: Depot, closures: [Closure], plans: [DutyPlan], date: time.Date) -> Page {
+  var page = Page.new("DIVERSIONS: DISPATCHER'S SUMMARY", date)
+  changed = plans.sum(plan => plan.runs.count(run => run.outcome is not :usual))
+  page.add("Trips changed: {changed} of {plans.sum(plan => plan.runs.size)}")
+  page.add("Duties with a sheet: {plans.count(plan => plan.is_affected())} of {plans.size}")
+
+  page.add_heading("Closures")
+  if closures.is_empty() { page.add("None.", lead: "  ") }
+  for index, closure in closures {
+    count = plans.sum(plan => plan.runs.count(run => run.causes.has(index)))
+    page.add("{closure.text()}: in the way of {count.with_noun("trip", "trips")}", lead: "  - ")
+  }
+
+  for plan in plans {
+    if not plan.is_affected() { continue }
+    page.add_heading("Duty {plan.name}: {plan.driver}")
+    page.add_table(plan.runs.filter(run => run.outcome is not :usual).map(run => row(depot, run)))
+  }
+
+  page
+}
+
+fn row(depot: Depot, run: Run) -> List<Text> {
+  route = depot.route_of(run.trip)
+  missed = route.calls.count(call => not run.makes(call))
+  effect = match run.outcome {
+    :usual => "as usual"
+    :diverted(_) => "misses {missed.with_noun("stop", "stops")}{clock.lateness_text(run.late)}"
+    :cancelled => "CANCELLED"
+  }
+
+  [clock.depot_text(run.trip.departs), route.title(), effect]
+}
