@@ -1,0 +1,91 @@
+// Turns a course into lefts and rights. Each set of directions runs from the last stop before a
+// detour to the first one after it, since those are places that the driver can't mistake.
+import ./courses { Course, Leg }
+import ./geometry { Side, Turn }
+import ./routes { Call, Network, Route }
+import ./streets { LinkId, StreetMap }
+
+pub type Action = go(Turn) | keep(Side)  // `keep` is for a fork
+
+// What to do at a junction, `metres` after the stop or the instruction before it.
+pub data Instruction { metres: Int, action: Action, street: Text, is_same_street: Bool }
+
+pub data Directions { from: Call, instructions: List<Instruction>, last_metres: Int, to: Call }
+
+// Returns directions for each gap between two stops in which the course leaves its route.
+pub fn for_course(
+  map: StreetMap,
+  network: Network,
+  route: Route,
+  course: Course,
+) -> List<Directions> {
+  calls = route.calls.filter(call => course.makes(call))
+  var found = List<Directions>()
+  for at in 1..calls.size {
+    (from, to) = (calls[at - 1], calls[at])
+    legs = course.legs[leg_index(course, from)..leg_index(course, to) + 1]
+    is_usual =
+      legs.size == to.position - from.position + 1 and legs.all(leg => leg.position is not none)
+    if not is_usual { found.push(between(map, network, from, legs, to)) }
+  }
+
+  found
+}
+
+fn leg_index(course: Course, call: Call) -> Size {
+  course.legs.find_where(leg => leg.position == call.position)
+    else panic("the course makes this call")
+}
+
+fn between(map: StreetMap, network: Network, from: Call, legs: [Leg], to: Call) -> Directions {
+  var instructions = List<Instruction>(), metres = -network.stops[from.stop].metres
+  for at in 1..legs.size {
+    (link, next) = (legs[at - 1].link, legs[at].link)
+    metres += map.links[link].metres
+
+    action = action_at(map, link, next)
+    street = map.links[next].street
+    is_same_street = map.links[link].street == street
+    is_just_a_bend = map.junctions[map.links[link].to].arms == 2 and action is not :go(:back)
+    if is_same_street and (action is :go(:straight) or is_just_a_bend) { continue }
+
+    instructions.push(Instruction { metres, action, street, is_same_street })
+    metres = 0
+  }
+
+  Directions { from, instructions, last_metres: metres + network.stops[to.stop].metres, to }
+}
+
+fn is_ahead(turn: Turn) -> Bool { turn is :straight | :bear(_) }
+
+// Where two streets both lead ahead, "straight on" or "bear left" could mean either.
+fn action_at(map: StreetMap, link: LinkId, next: LinkId) -> Action {
+  heading = map.heading(link)
+  turn = heading.turn_to(map.heading(next))
+  if not is_ahead(turn) { return :go(turn) }
+
+  // For each other street that leads ahead, this is positive if it lies to the left of ours.
+  others = map.junctions[map.links[link].to].exits
+    .filter(exit => exit != next and is_ahead(heading.turn_to(map.heading(exit))))
+    .map(exit => map.heading(next).leftward(map.heading(exit)))
+  if others.is_empty() { return :go(turn) }
+  if others.all(leftward => leftward > 0) { return :keep(:right) }
+  if others.all(leftward => leftward < 0) { return :keep(:left) }
+  :go(turn)
+}
+
+fn side_text(side: Side) -> Text { side.name.upper_ascii() }
+
+pub fn Instruction.text(self) -> Text {
+  verb = match @action {
+    :go(:straight) => "go STRAIGHT ON"
+    :go(:bear(side)) => "bear {side_text(side)}"
+    :go(:turn(side)) => "turn {side_text(side)}"
+    :go(:sharp(side)) => "turn sharp {side_text(side)}"
+    :go(:back) => "turn round as usual"  // Only a route does this, and never a detour.
+    :keep(side) => "keep {side_text(side)}"
+  }
+
+  preposition = if @is_same_street { "to stay on" } else { "into" }
+  "After {@metres.with_commas()} m, {verb} {preposition} {@street}."
+}

@@ -1,0 +1,76 @@
+// The directions for a route from A to Z, when the bus goes by these junctions.
+//
+//        E---F---G   West Fork runs B C E, and East Fork runs B K F.
+//       /        |
+//   C  D  K      |
+//    \ | /       |
+//      B         |
+//      |         |
+//  A---M---------N---Z
+fn directions_by(path: Str) -> List<Text> {
+  map = streets.load(
+    """
+      junction,east,north
+      A,-100,0
+      M,0,0
+      N,300,0
+      Z,400,0
+      B,0,100
+      C,-60,200
+      D,0,200
+      K,60,200
+      E,100,300
+      F,200,300
+      G,300,300
+      """,
+    """
+      street,junctions,one_way,height_limit
+      Main Street,A M N Z,,
+      Hill Road,M B D E F,,
+      West Fork,B C E,,
+      East Fork,B K F,,
+      Top Road,F G,,
+      Down Lane,G N,,
+      """,
+    "from,via,to",
+  )
+  network = routes.load(
+    map,
+    "stop,name,from,to,metres\n1,First,A,M,30\n2,Middle,M,N,150\n3,Last,N,Z,60",
+    "id,route,towards,path\nr,1,Last,A 1@0 M 2@1 N 3@2 Z",
+  )
+  route = network.routes[0]
+  names = path.words().list()
+  var legs = List<Leg>()
+  for at in 1..names.size {
+    link = map.link_between(names[at - 1], names[at])
+    legs.push(Leg { link, position: route.links.find(link) })
+  }
+
+  for_course(map, network, route, Course { legs }).flat_map(found => {
+    found.instructions.map(instruction => instruction.text()) + ["{found.last_metres} m"]
+  })
+}
+
+test "the usual route needs no directions" { expect directions_by("A M N Z").is_empty() }
+
+test "directions run from stop to stop, and leave out a plain bend" {
+  expect directions_by("A M B D E F G N Z") == [
+    "After 70 m, turn LEFT into Hill Road.",
+    "After 341 m, turn RIGHT to stay on Hill Road.",
+    "After 100 m, go STRAIGHT ON into Top Road.",
+    "After 100 m, turn RIGHT into Down Lane.",
+    "After 300 m, turn LEFT into Main Street.",
+    "60 m",
+  ]
+}
+
+test "at a fork, the driver is told which side to keep to" {
+  expect directions_by("A M B C E F G N Z")[1] == "After 100 m, keep LEFT into West Fork."
+  expect directions_by("A M B K F G N Z")[1..3]
+    == ["After 100 m, keep RIGHT into East Fork.", "After 289 m, bear RIGHT into Top Road."]
+}
+
+test "a hairpin is called sharp" {
+  expect directions_by("A M B K F E D B M N Z")[2] == "After 289 m, turn sharp LEFT into Hill Road."
+}
