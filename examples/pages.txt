@@ -23,3 +23,115 @@ Duty D2: Ben Hartley
   08:15  7 to Railway Station  misses 1 stop, up to 2 min late
   09:15  12 to College         misses 2 stops
   11:15  12 to College         misses 2 stops
+
+DIVERSION SHEET: DUTY D1, Ann Okafor
+Friday 8 January 2027
+==============================================================================
+  06:30  7 to Hospital         as usual
+  06:45  7 to Railway Station  as usual
+  07:30  7 to Hospital         DIVERSION 1, up to 3 min late
+  07:45  7 to Railway Station  DIVERSION 2, up to 3 min late
+  08:30  7 to Hospital         DIVERSION 1, up to 3 min late
+  10:15  7 to Railway Station  as usual
+
+Never run early: that could take you into a street before it reopens.
+
+DIVERSION 1: route 7 to Hospital
+--------------------------------
+Trips:   07:30, 08:30
+Closed:  High Street between Mill Lane and Foundry Lane, 07:00 to 10:00 (burst
+         water main)
+Bus:     double-decker, 4.40 m high
+Misses:  Library (111), Market Cross (121)
+
+   1. Call at Railway Station (101), in Station Approach.
+   2. After 350 m, turn RIGHT into West Street.
+   3. After 400 m, turn LEFT into Orchard Road.
+   4. After 800 m, turn LEFT into Park Road.
+   5. After 400 m, turn RIGHT into High Street.
+   6. After 120 m, call at Town Hall (131). You're back on your route.
+
+DIVERSION 2: route 7 to Railway Station
+---------------------------------------
+Trips:   07:45
+Closed:  High Street between Mill Lane and Foundry Lane, 07:00 to 10:00 (burst
+         water main)
+Bus:     double-decker, 4.40 m high
+Height:  East Street has a 4.80 m limit. In a taller bus, call control.
+Misses:  Town Hall (132), Market Cross (122)
+
+   1. Call at Hospital (142), in Hospital Road.
+   2. After 397 m, turn LEFT into East Street.
+   3. After 400 m, turn RIGHT into Orchard Road.
+   4. After 800 m, turn RIGHT into Church Street.
+   5. After 400 m, turn LEFT into High Street.
+   6. After 200 m, call at Library (112). You're back on your route.
+
+DIVERSION SHEET: DUTY D2, Ben Hartley
+Friday 8 January 2027
+==============================================================================
+  08:00  7 to Hospital         DIVERSION 1, up to 2 min late
+  08:15  7 to Railway Station  DIVERSION 2, up to 2 min late
+  09:15  12 to College         DIVERSION 3
+  11:15  12 to College         DIVERSION 4
+
+Never run early: that could take you into a street before it reopens.
+
+DIVERSION 1: route 7 to Hospital
+--------------------------------
+Trips:   08:00
+Closed:  High Street between Mill Lane and Foundry Lane, 07:00 to 10:00 (burst
+         water main)
+Bus:     single-decker, 3.10 m high
+Height:  Canal Road has a 3.90 m limit. In a taller bus, call control.
+Misses:  Market Cross (121)
+
+   1. Call at Library (111), in High Street.
+   2. After 200 m, turn LEFT into Mill Lane.
+   3. After 250 m, turn RIGHT into Canal Road.
+   4. After 400 m, turn RIGHT into Foundry Lane.
+   5. After 250 m, turn LEFT into High Street.
+   6. After 120 m, call at Town Hall (131). You're back on your route.
+
+DIVERSION 2: route 7 to Railway Station
+---------------------------------------
+Trips:   08:15
+Closed:  High Street between Mill Lane and Foundry Lane, 07:00 to 10:00 (burst
+         water main)
+Bus:     single-decker, 3.10 m high
+Height:  Canal Road has a 3.90 m limit. In a taller bus, call control.
+Misses:  Market Cross (122)
+
+   1. Call at Town Hall (132), in High Street.
+   2. After 120 m, turn RIGHT into Foundry Lane.
+   3. After 250 m, turn LEFT into Canal Road.
+   4. After 400 m, turn LEFT into Mill Lane.
+   5. After 250 m, turn RIGHT into High Street.
+   6. After 200 m, call at Library (112). You're back on your route.
+
+DIVERSION 3: route 12 to College
+--------------------------------
+Trips:   09:15
+Closed:  High Street between Mill Lane and Foundry Lane, 07:00 to 10:00 (burst
+         water main)
+Bus:     single-decker, 3.10 m high
+Height:  Canal Road has a 3.90 m limit. In a taller bus, call control.
+Misses:  Market Cross (121), Old Foundry (221)
+
+   1. Call at St Mary's Church (211), in Church Street.
+   2. After 150 m, go STRAIGHT ON into Mill Lane.
+   3. After 250 m, turn RIGHT into Canal Road.
+   4. After 650 m, call at Canal Wharf (231). You're back on your route.
+
+DIVERSION 4: route 12 to College
+--------------------------------
+Trips:   11:15
+Closed:  Canal Road between Foundry Lane and East Street, 11:00 to 12:00
+         (crane lift)
+Bus:     single-decker, 3.10 m high
+Height:  East Street has a 4.80 m limit. In a taller bus, call control.
+Misses:  Old Foundry (221), Canal Wharf (231)
+
+   1. Call at Market Cross (121), in High Street.
+   2. After 650 m, turn LEFT into East Street.
+   3. After 600 m, call at College (241). You're back on your route.

@@ -9,8 +9,9 @@ import zone
 import ./closures
 import ./depots { Depot, Files }
 import ./detours { StopWorth }
-import ./pages
+import ./pages { Page }
 import ./plans
+import ./sheets
 import ./summary
 
 // Turns the day's road closures into sheets for drivers and notices for stops.
@@ -50,7 +51,13 @@ fn make_pages(options: Options) -> Text {
   depot = read_depot(options.depot.path())
   closed = closures.load(depot.map, "{options.closures}", io.read_text(options.closures.path()))
   day = plans.plan_day(depot, closed, options.stop_worth)
-  pages.join([summary.page(depot, closed, day, date)])
+
+  var printed: List<Page> = [summary.page(depot, closed, day, date)]
+  for plan in day {
+    if plan.is_affected() { printed.push(sheets.page(depot, closed, plan, date)) }
+  }
+
+  pages.join(printed)
 }
 
 fn report_error(exit_code: u8, message: Str) -> u8 {

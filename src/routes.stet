@@ -32,6 +32,8 @@ pub type Network {
   route_ids: Map<Text, RouteId> = Map(),
 }
 
+pub fn Stop.title(self) -> Text { "{@name} ({@code})" }
+
 pub fn Route.title(self) -> Text { "{@number} to {@towards}" }
 
 pub fn Route.running_time(self) -> Int { @times[@links.size] }

@@ -1,0 +1,113 @@
+// A driver's sheet: the day's trips, and then the directions for each different diversion.
+import time
+import ./clock
+import ./closures { Closure }
+import ./courses { Course }
+import ./depots { Bus, Depot }
+import ./directions { Directions }
+import ./pages { Page }
+import ./plans { DutyPlan, Run }
+import ./routes { Call, RouteId }
+
+// Trips that have all of this in common share one set of directions.
+data Diversion { route: RouteId, bus: Bus, course: Course }
+
+pub fn page(depot: Depot, closures: [Closure], plan: DutyPlan, date: time.Date) -> Page {
+  var diversions = List<Diversion>(), rows = List<List<Text>>()
+  for run in plan.runs {
+    if diversion_of(run) is some(diversion) { diversions.push_unique(diversion) }
+    title = depot.route_of(run.trip).title()
+    rows.push([clock.depot_text(run.trip.departs), title, status(run, diversions)])
+  }
+
+  var page = Page.new("DIVERSION SHEET: DUTY {plan.name}, {plan.driver}", date)
+  page.add_table(rows)
+  page.add_gap()
+  page.add("Never run early: that could take you into a street before it reopens.")
+
+  for index, diversion in diversions {
+    page.add_heading("DIVERSION {index + 1}: route {depot.network.routes[diversion.route].title()}")
+    add_facts(
+      edit page,
+      depot,
+      closures,
+      diversion,
+      plan.runs.filter(run => diversion_of(run) == diversion),
+    )
+    add_steps(edit page, depot, diversion)
+  }
+
+  page
+}
+
+fn diversion_of(run: Run) -> Diversion? {
+  :diverted(course) = run.outcome else return none
+  Diversion { route: run.trip.route, bus: run.trip.bus, course }
+}
+
+fn status(run: Run, diversions: [Diversion]) -> Text {
+  match run.outcome {
+    :usual => "as usual"
+    :cancelled => "CANCELLED: call control"
+    :diverted(_) => {
+      index = diversions.find_where(listed => diversion_of(run) == listed)
+        else panic("a diversion is listed before its trip")
+      "DIVERSION {index + 1}{clock.lateness_text(run.late)}"
+    }
+  }
+}
+
+fn add_facts(
+  edit page: Page,
+  depot: Depot,
+  closures: [Closure],
+  diversion: Diversion,
+  runs: [Run],
+) {
+  page.add(runs.map(run => clock.depot_text(run.trip.departs)).join(", "), lead: "Trips:   ")
+  for index, closure in closures {
+    if runs.any(run => run.causes.has(index)) { page.add(closure.text(), lead: "Closed:  ") }
+  }
+
+  // Buses get swapped during the day, and the driver is the last one who can notice.
+  page.add("{diversion.bus.kind}, {diversion.bus.height} m high", lead: "Bus:     ")
+  limits = diversion.course.legs.filter_map(leg => {
+    link = depot.map.links[leg.link]
+    link.height_limit.map(limit => (limit, link.street))
+  })
+
+  if limits.min() is some((limit, street)) {
+    page.add("{street} has a {limit} m limit. In a taller bus, call control.", lead: "Height:  ")
+  }
+
+  missed =
+    depot.network.routes[diversion.route].calls.filter(call => not diversion.course.makes(call))
+  names = if missed.is_empty() {
+    "no stops"
+  } else {
+    missed.map(call => stop_text(depot, call)).join(", ")
+  }
+
+  page.add(names, lead: "Misses:  ")
+}
+
+fn add_steps(edit page: Page, depot: Depot, diversion: Diversion) {
+  route = depot.network.routes[diversion.route]
+  for part in directions.for_course(depot.map, depot.network, route, diversion.course) {
+    page.add_gap()
+    for index, step in steps(depot, part) { page.add(step, lead: "{index + 1}. ".pad_start(6)) }
+  }
+}
+
+fn steps(depot: Depot, part: Directions) -> List<Text> {
+  street = depot.map.links[depot.network.stops[part.from.stop].link].street
+  var steps: List<Text> = ["Call at {stop_text(depot, part.from)}, in {street}."]
+  for instruction in part.instructions { steps.push(instruction.text()) }
+  steps.push(
+    "After {part.last_metres.with_commas()} m, call at {stop_text(depot, part.to)}. "
+      + "You're back on your route."
+  )
+  steps
+}
+
+fn stop_text(depot: Depot, call: Call) -> Text { depot.network.stops[call.stop].title() }
