@@ -45,7 +45,7 @@ Bus:     double-decker, 4.40 m high
 Misses:  Library (111), Market Cross (121)
 
    1. Call at Railway Station (101), in Station Approach.
-   2. After 350 m, turn RIGHT into West Street.
+   2. After 350 m, leave your route: turn RIGHT into West Street.
    3. After 400 m, turn LEFT into Orchard Road.
    4. After 800 m, turn LEFT into Park Road.
    5. After 400 m, turn RIGHT into High Street.
@@ -61,7 +61,7 @@ Height:  East Street has a 4.80 m limit. In a taller bus, call control.
 Misses:  Town Hall (132), Market Cross (122)
 
    1. Call at Hospital (142), in Hospital Road.
-   2. After 397 m, turn LEFT into East Street.
+   2. After 397 m, leave your route: turn LEFT into East Street.
    3. After 400 m, turn RIGHT into Orchard Road.
    4. After 800 m, turn RIGHT into Church Street.
    5. After 400 m, turn LEFT into High Street.
@@ -87,7 +87,7 @@ Height:  Canal Road has a 3.90 m limit. In a taller bus, call control.
 Misses:  Market Cross (121)
 
    1. Call at Library (111), in High Street.
-   2. After 200 m, turn LEFT into Mill Lane.
+   2. After 200 m, leave your route: turn LEFT into Mill Lane.
    3. After 250 m, turn RIGHT into Canal Road.
    4. After 400 m, turn RIGHT into Foundry Lane.
    5. After 250 m, turn LEFT into High Street.
@@ -103,7 +103,7 @@ Height:  Canal Road has a 3.90 m limit. In a taller bus, call control.
 Misses:  Market Cross (122)
 
    1. Call at Town Hall (132), in High Street.
-   2. After 120 m, turn RIGHT into Foundry Lane.
+   2. After 120 m, leave your route: turn RIGHT into Foundry Lane.
    3. After 250 m, turn LEFT into Canal Road.
    4. After 400 m, turn LEFT into Mill Lane.
    5. After 250 m, turn RIGHT into High Street.
@@ -119,7 +119,7 @@ Height:  Canal Road has a 3.90 m limit. In a taller bus, call control.
 Misses:  Market Cross (121), Old Foundry (221)
 
    1. Call at St Mary's Church (211), in Church Street.
-   2. After 150 m, go STRAIGHT ON into Mill Lane.
+   2. After 150 m, leave your route: go STRAIGHT ON into Mill Lane.
    3. After 250 m, turn RIGHT into Canal Road.
    4. After 650 m, call at Canal Wharf (231). You're back on your route.
 
@@ -133,5 +133,6 @@ Height:  East Street has a 4.80 m limit. In a taller bus, call control.
 Misses:  Old Foundry (221), Canal Wharf (231)
 
    1. Call at Market Cross (121), in High Street.
-   2. After 650 m, turn LEFT into East Street.
-   3. After 600 m, call at College (241). You're back on your route.
+   2. After 250 m, leave your route: go STRAIGHT ON to stay on High Street.
+   3. After 400 m, turn LEFT into East Street.
+   4. After 600 m, call at College (241). You're back on your route.

@@ -8,7 +8,13 @@ import ./streets { LinkId, StreetMap }
 pub type Action = go(Turn) | keep(Side)  // `keep` is for a fork
 
 // What to do at a junction, `metres` after the stop or the instruction before it.
-pub data Instruction { metres: Int, action: Action, street: Text, is_same_street: Bool }
+pub data Instruction {
+  metres: Int,
+  action: Action,
+  street: Text,
+  is_same_street: Bool,
+  leaves_route: Bool,
+}
 
 pub data Directions { from: Call, instructions: List<Instruction>, last_metres: Int, to: Call }
 
@@ -47,9 +53,14 @@ fn between(map: StreetMap, network: Network, from: Call, legs: [Leg], to: Call) 
     street = map.links[next].street
     is_same_street = map.links[link].street == street
     is_just_a_bend = map.junctions[map.links[link].to].arms == 2 and action is not :go(:back)
-    if is_same_street and (action is :go(:straight) or is_just_a_bend) { continue }
 
-    instructions.push(Instruction { metres, action, street, is_same_street })
+    // Where the route turns and the detour doesn't, a driver who's told nothing turns from habit.
+    leaves_route = legs[at - 1].position is some(position) and legs[at].position != position + 1
+    if is_same_street and not leaves_route and (action is :go(:straight) or is_just_a_bend) {
+      continue
+    }
+
+    instructions.push(Instruction { metres, action, street, is_same_street, leaves_route })
     metres = 0
   }
 
@@ -87,5 +98,6 @@ pub fn Instruction.text(self) -> Text {
   }
 
   preposition = if @is_same_street { "to stay on" } else { "into" }
-  "After {@metres.with_commas()} m, {verb} {preposition} {@street}."
+  warning = if @leaves_route { "leave your route: " } else { "" }
+  "After {@metres.with_commas()} m, {warning}{verb} {preposition} {@street}."
 }

@@ -7,7 +7,7 @@
 //      B         |
 //      |         |
 //  A---M---------N---Z
-fn directions_by(path: Str) -> List<Text> {
+fn directions_by(path: Str, usual: Str = "A 1@0 M 2@1 N 3@2 Z") -> List<Text> {
   map = streets.load(
     """
       junction,east,north
@@ -37,7 +37,7 @@ fn directions_by(path: Str) -> List<Text> {
   network = routes.load(
     map,
     "stop,name,from,to,metres\n1,First,A,M,30\n2,Middle,M,N,150\n3,Last,N,Z,60",
-    "id,route,towards,path\nr,1,Last,A 1@0 M 2@1 N 3@2 Z",
+    "id,route,towards,path\nr,1,Last,{usual}",
   )
   route = network.routes[0]
   names = path.words().list()
@@ -56,7 +56,7 @@ test "the usual route needs no directions" { expect directions_by("A M N Z").is_
 
 test "directions run from stop to stop, and leave out a plain bend" {
   expect directions_by("A M B D E F G N Z") == [
-    "After 70 m, turn LEFT into Hill Road.",
+    "After 70 m, leave your route: turn LEFT into Hill Road.",
     "After 341 m, turn RIGHT to stay on Hill Road.",
     "After 100 m, go STRAIGHT ON into Top Road.",
     "After 100 m, turn RIGHT into Down Lane.",
@@ -73,4 +73,9 @@ test "at a fork, the driver is told which side to keep to" {
 
 test "a hairpin is called sharp" {
   expect directions_by("A M B K F E D B M N Z")[2] == "After 289 m, turn sharp LEFT into Hill Road."
+}
+
+test "the driver is told not to take the route's usual turn" {
+  expect directions_by("A M N Z", usual: "A 1@0 M B K F G N 3@5 Z")
+    == ["After 70 m, leave your route: go STRAIGHT ON to stay on Main Street.", "360 m"]
 }
