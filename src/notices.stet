@@ -1,0 +1,171 @@
+// Works out which stops are missed, by which routes, and where their passengers should go.
+import ./plans { Run }
+import ./routes { Call, Network, StopId }
+
+// One bus that won't come. `route` is what its blind shows, as in "7 to Hospital".
+pub data Miss { route: Text, due: Int, instead: Instead? }
+
+// The nearest other stop at which that same bus does call.
+pub data Instead { stop: StopId, is_last_call: Bool }
+
+// Each stop that's missed has a notice, which is the list of the buses that miss it.
+pub type Notices = Map<StopId, List<Miss>>
+
+// What a notice has to report, worded from the passenger's side.
+pub spec fn is_missed_by(run: Run, stop: StopId, route: Text, network: Network) -> Bool {
+  network.routes.get(Int(run.trip.route)) is some(its_route)
+    and its_route.title() == route
+    and any call in its_route.calls { call.stop == stop and not run.makes(call) }
+}
+
+// The miss is one of this run's, at the time that it's due, and sends people to the right place.
+spec fn reports(miss: Miss, stop: StopId, run: Run, network: Network) -> Bool {
+  network.routes.get(Int(run.trip.route)) is some(route)
+    and route.title() == miss.route
+    and (any call in route.calls {
+      call.stop == stop and not run.makes(call) and miss.due == run.trip.departs + call.due
+    })
+    and if miss.instead is some(instead) {
+      is_nearest_served(instead.stop, stop, route.calls, run, network)
+    } else {
+      every call in route.calls { call.stop == stop or not run.makes(call) }
+    }
+}
+
+spec fn is_nearest_served(
+  nearest: StopId,
+  missed: StopId,
+  calls: [Call],
+  run: Run,
+  network: Network,
+) -> Bool {
+  nearest != missed
+    and (any call in calls { call.stop == nearest and run.makes(call) })
+    and every call in calls {
+      call.stop == missed
+        or not run.makes(call)
+        or squared_gap(network, missed, nearest) <= squared_gap(network, missed, call.stop)
+    }
+}
+
+spec fn squared_gap(network: Network, a: StopId, b: StopId) -> Int {
+  from = network.stops.get(Int(a)) else return 0
+  to = network.stops.get(Int(b)) else return 0
+  (east, north) = (to.point.east - from.point.east, to.point.north - from.point.north)
+  east * east + north * north
+}
+
+spec fn names(notices: Notices, stop: StopId, route: Text) -> Bool {
+  notices.get(stop) is some(notice) and any miss in notice { miss.route == route }
+}
+
+spec fn holds(notices: Notices, stop: StopId, miss: Miss) -> Bool {
+  notices.get(stop) is some(notice) and notice.has(miss)
+}
+
+pub fn by_stop(network: Network, runs: [Run]) -> Notices {
+  claim every stop: StopId, route: Text {
+    names(result, stop, route) == runs.any(run => is_missed_by(run, stop, route, network))
+  }
+
+  claim every stop, notice in result {
+    every miss in notice {
+      any run in runs { reports(miss, stop, run, network) }
+    }
+  }
+
+  var notices = Map<StopId, List<Miss>>()
+  for at, run in runs {
+    invariant every stop: StopId, route: Text {
+      names(notices, stop, route)
+        == runs[..at].any(done => is_missed_by(done, stop, route, network))
+    }
+
+    invariant every stop, notice in notices {
+      every miss in notice {
+        any done in runs { reports(miss, stop, done, network) }
+      }
+    }
+
+    add_run(edit notices, network, run)
+  }
+
+  notices
+}
+
+fn add_run(edit notices: Notices, network: Network, run: Run) {
+  claim every stop: StopId, route: Text {
+    names(notices, stop, route)
+      == (names(old notices, stop, route) or is_missed_by(run, stop, route, network))
+  }
+
+  claim every stop, notice in notices {
+    every miss in notice {
+      holds(old notices, stop, miss) or reports(miss, stop, run, network)
+    }
+  }
+
+  its_route = network.routes[run.trip.route]
+  made = its_route.calls.filter(call => run.makes(call))
+  for at, call in its_route.calls {
+    invariant every stop: StopId, route: Text {
+      names(notices, stop, route)
+        == (names(old notices, stop, route)
+          or (its_route.title() == route
+            and its_route.calls[..at].any(done => done.stop == stop and not run.makes(done))))
+    }
+
+    invariant every stop, notice in notices {
+      every miss in notice {
+        holds(old notices, stop, miss) or reports(miss, stop, run, network)
+      }
+    }
+
+    if run.makes(call) { continue }
+    instead = nearest_other(network, call.stop, made).map(nearest => Instead {
+      stop: nearest,
+      is_last_call: made.all(other => other.stop != nearest or made.last() == other),
+    })
+
+    add_miss(edit notices, call.stop, Miss {
+      route: its_route.title(),
+      due: run.trip.departs + call.due,
+      instead,
+    })
+  }
+}
+
+fn add_miss(edit notices: Notices, missed: StopId, miss: Miss) {
+  claim every stop: StopId, route: Text {
+    names(notices, stop, route)
+      == (names(old notices, stop, route) or (stop == missed and route == miss.route))
+  }
+
+  claim every stop, notice in notices {
+    every listed in notice {
+      holds(old notices, stop, listed) or (stop == missed and listed == miss)
+    }
+  }
+
+  notices.get_or_insert(missed, []).push(miss)
+}
+
+fn nearest_other(network: Network, missed: StopId, made: [Call]) -> StopId? {
+  claim (result is not none) == made.any(call => call.stop != missed)
+  claim if result is some(nearest) {
+    nearest != missed and made.any(call => call.stop == nearest) and every call in made {
+      call.stop == missed
+        or squared_gap(network, missed, nearest) <= squared_gap(network, missed, call.stop)
+    }
+  }
+
+  made
+    .filter(call => call.stop != missed)
+    .min_by(call => squared_metres(network, missed, call.stop))?.stop
+}
+
+fn squared_metres(network: Network, a: StopId, b: StopId) -> Size {
+  claim result == squared_gap(network, a, b)
+
+  network.stops[a].point.squared_metres_to(network.stops[b].point)
+}
