@@ -44,7 +44,7 @@ Closed:  High Street between Mill Lane and Foundry Lane, 07:00 to 10:00 (burst
 Bus:     double-decker, 4.40 m high
 Misses:  Library (111), Market Cross (121)
 
-   1. Call at Railway Station (101), in Station Approach.
+   1. Call at Railway Station (101) in Station Approach.
    2. After 350 m, leave your route: turn RIGHT into West Street.
    3. After 400 m, turn LEFT into Orchard Road.
    4. After 800 m, turn LEFT into Park Road.
@@ -60,7 +60,7 @@ Bus:     double-decker, 4.40 m high
 Height:  East Street has a 4.80 m limit. In a taller bus, call control.
 Misses:  Town Hall (132), Market Cross (122)
 
-   1. Call at Hospital (142), in Hospital Road.
+   1. Call at Hospital (142) in Hospital Road.
    2. After 397 m, leave your route: turn LEFT into East Street.
    3. After 400 m, turn RIGHT into Orchard Road.
    4. After 800 m, turn RIGHT into Church Street.
@@ -86,7 +86,7 @@ Bus:     single-decker, 3.10 m high
 Height:  Canal Road has a 3.90 m limit. In a taller bus, call control.
 Misses:  Market Cross (121)
 
-   1. Call at Library (111), in High Street.
+   1. Call at Library (111) in High Street.
    2. After 200 m, leave your route: turn LEFT into Mill Lane.
    3. After 250 m, turn RIGHT into Canal Road.
    4. After 400 m, turn RIGHT into Foundry Lane.
@@ -102,7 +102,7 @@ Bus:     single-decker, 3.10 m high
 Height:  Canal Road has a 3.90 m limit. In a taller bus, call control.
 Misses:  Market Cross (122)
 
-   1. Call at Town Hall (132), in High Street.
+   1. Call at Town Hall (132) in High Street.
    2. After 120 m, leave your route: turn RIGHT into Foundry Lane.
    3. After 250 m, turn LEFT into Canal Road.
    4. After 400 m, turn LEFT into Mill Lane.
@@ -118,7 +118,7 @@ Bus:     single-decker, 3.10 m high
 Height:  Canal Road has a 3.90 m limit. In a taller bus, call control.
 Misses:  Market Cross (121), Old Foundry (221)
 
-   1. Call at St Mary's Church (211), in Church Street.
+   1. Call at St Mary's Church (211) in Church Street.
    2. After 150 m, leave your route: go STRAIGHT ON into Mill Lane.
    3. After 250 m, turn RIGHT into Canal Road.
    4. After 650 m, call at Canal Wharf (231). You're back on your route.
@@ -132,7 +132,93 @@ Bus:     single-decker, 3.10 m high
 Height:  East Street has a 4.80 m limit. In a taller bus, call control.
 Misses:  Old Foundry (221), Canal Wharf (231)
 
-   1. Call at Market Cross (121), in High Street.
+   1. Call at Market Cross (121) in High Street.
    2. After 250 m, leave your route: go STRAIGHT ON to stay on High Street.
    3. After 400 m, turn LEFT into East Street.
    4. After 600 m, call at College (241). You're back on your route.
+
+BUS STOP NOTICE: Library (111) in High Street
+Friday 8 January 2027
+==============================================================================
+Because of road closures, these buses will not call at this stop.
+
+Route 7 to Hospital
+-------------------
+Due at:  07:32, 08:32
+         Please use Railway Station (101) in Station Approach, about 550 m
+         west of here.
+
+Any other bus that's due here will call.
+
+BUS STOP NOTICE: Market Cross (121) in High Street
+Friday 8 January 2027
+==============================================================================
+Because of road closures, these buses will not call at this stop.
+
+Route 7 to Hospital
+-------------------
+Due at:  07:34, 08:34
+         Please use Town Hall (131) in High Street, about 370 m east of here.
+Due at:  08:04
+         Please use Library (111) in High Street, about 350 m west of here.
+
+Route 12 to College
+-------------------
+Due at:  09:20
+         Please use St Mary's Church (211) in Church Street, about 210 m
+         south-west of here.
+
+Any other bus that's due here will call.
+
+BUS STOP NOTICE: Market Cross (122) in High Street
+Friday 8 January 2027
+==============================================================================
+Because of road closures, these buses will not call at this stop.
+
+Route 7 to Railway Station
+--------------------------
+Due at:  07:50, 08:20
+         Please use Library (112) in High Street, about 350 m west of here.
+
+Any other bus that's due here will call.
+
+BUS STOP NOTICE: Town Hall (132) in High Street
+Friday 8 January 2027
+==============================================================================
+Because of road closures, these buses will not call at this stop.
+
+Route 7 to Railway Station
+--------------------------
+Due at:  07:48
+         Please use Hospital (142) in Hospital Road, about 660 m east of here.
+
+Any other bus that's due here will call.
+
+BUS STOP NOTICE: Old Foundry (221) in Foundry Lane
+Friday 8 January 2027
+==============================================================================
+Because of road closures, these buses will not call at this stop.
+
+Route 12 to College
+-------------------
+Due at:  09:22
+         Please use Canal Wharf (231) in Canal Road, about 280 m north-east of
+         here.
+Due at:  11:22
+         Please use Market Cross (121) in High Street, about 280 m south-west
+         of here.
+
+Any other bus that's due here will call.
+
+BUS STOP NOTICE: Canal Wharf (231) in Canal Road
+Friday 8 January 2027
+==============================================================================
+Because of road closures, these buses will not call at this stop.
+
+Route 12 to College
+-------------------
+Due at:  11:24
+         Please use College (241) in East Street, about 380 m north-east of
+         here. The bus ends its trip there.
+
+Any other bus that's due here will call.

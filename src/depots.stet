@@ -1,7 +1,7 @@
 // All that the depot knows before the morning's closures: its map, routes, buses and duties.
 import csv
 import ./clock
-import ./routes { Network, Route, RouteId }
+import ./routes { Network, Route, RouteId, StopId }
 import ./streets { Height, StreetMap }
 import ./tables { InputError, Mistake, Name }
 
@@ -15,6 +15,11 @@ pub data Duty { name: Text, driver: Text, trips: List<Trip> }
 pub data Depot { map: StreetMap, network: Network, duties: List<Duty> }
 
 pub fn Depot.route_of(self, trip: Trip) -> read Route { @network.routes[trip.route] }
+
+pub fn Depot.stop_and_street(self, id: StopId) -> Text {
+  stop = @network.stops[id]
+  "{stop.title()} in {@map.links[stop.link].street}"
+}
 
 // The text of each file in a depot's folder.
 pub data Files {

@@ -11,6 +11,7 @@ import ./depots { Depot, Files }
 import ./detours { StopWorth }
 import ./pages { Page }
 import ./plans
+import ./posters
 import ./sheets
 import ./summary
 
@@ -57,6 +58,7 @@ fn make_pages(options: Options) -> Text {
     if plan.is_affected() { printed.push(sheets.page(depot, closed, plan, date)) }
   }
 
+  printed.append(posters.all_pages(depot, day.flat_map(plan => plan.runs), date))
   pages.join(printed)
 }
 

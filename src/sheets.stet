@@ -100,8 +100,7 @@ fn add_steps(edit page: Page, depot: Depot, diversion: Diversion) {
 }
 
 fn steps(depot: Depot, part: Directions) -> List<Text> {
-  street = depot.map.links[depot.network.stops[part.from.stop].link].street
-  var steps: List<Text> = ["Call at {stop_text(depot, part.from)}, in {street}."]
+  var steps: List<Text> = ["Call at {depot.stop_and_street(part.from.stop)}."]
   for instruction in part.instructions { steps.push(instruction.text()) }
   steps.push(
     "After {part.last_metres.with_commas()} m, call at {stop_text(depot, part.to)}. "

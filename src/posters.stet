@@ -1,0 +1,70 @@
+// The printed notice for each stop that's missed.
+import time
+import ./clock
+import ./depots { Depot }
+import ./notices { Instead, Miss }
+import ./pages { Page }
+import ./plans { Run }
+import ./routes { StopId }
+
+// The pages come in the order of the depot's list of stops.
+pub fn all_pages(depot: Depot, runs: [Run], date: time.Date) -> List<Page> {
+  missed = notices.by_stop(depot.network, runs)
+  var untouched = Set<StopId>()  // the stops at which buses are due, and all of them call
+  for run in runs {
+    for call in depot.route_of(run.trip).calls {
+      if not missed.has(call.stop) { untouched.add(call.stop) }
+    }
+  }
+
+  missed.keys().sorted().map(stop => page(depot, stop, missed[stop], untouched, date))
+}
+
+fn page(
+  depot: Depot,
+  stop: StopId,
+  misses: [Miss],
+  untouched: Set<StopId>,
+  date: time.Date,
+) -> Page {
+  var page = Page.new("BUS STOP NOTICE: {depot.stop_and_street(stop)}", date)
+  page.add("Because of road closures, these buses will not call at this stop.")
+
+  in_order = misses.sorted_by(miss => miss.due)
+  for route, of_route in in_order.group_by(miss => miss.route) {
+    page.add_heading("Route {route}")
+
+    // A route's buses can take different detours, and so have different nearest stops.
+    for instead, alike in of_route.group_by(miss => miss.instead) {
+      page.add(alike.map(miss => clock.public_text(miss.due)).join(", "), lead: "Due at:  ")
+      page.add(advice(depot, stop, instead, untouched), lead: "         ")
+    }
+  }
+
+  page.add_gap()
+  page.add("Any other bus that's due here will call.")
+  page
+}
+
+fn advice(depot: Depot, stop: StopId, instead: Instead?, untouched: Set<StopId>) -> Text {
+  if instead is some(served) {
+    warning = if served.is_last_call { " The bus ends its trip there." } else { "" }
+    return "Please use {way_to(depot, stop, served.stop)}.{warning}"
+  }
+
+  here = depot.network.stops[stop].point
+  nearest = untouched.keys()
+      .min_by(other => here.squared_metres_to(depot.network.stops[other].point))
+    else return "Cancelled."
+  "Cancelled. The nearest stop with all its usual buses is {way_to(depot, stop, nearest)}."
+}
+
+fn way_to(depot: Depot, from: StopId, to: StopId) -> Text {
+  (start, end) = (depot.network.stops[from].point, depot.network.stops[to].point)
+
+  // The two sides of a street have the same place on the map.
+  tens = (start.metres_to(end) + 5) / 10
+  if tens == 0 { return "{depot.stop_and_street(to)}, close by" }
+  distance = "about {(tens * 10).with_commas()} m {start.heading_to(end).compass_point()}"
+  "{depot.stop_and_street(to)}, {distance} of here"
+}

@@ -1,0 +1,22 @@
+import ./millbrook { closing, depot_with }
+
+// The text of each notice, on one line.
+fn posted(trips: [Str], closed: Str) -> List<Text> {
+  depot = depot_with(trips)
+  runs = plans.plan_day(depot, closing(closed), 500)[0].runs
+  date = time.Date.of(2027, 1, 8) else panic("that's a date")
+  all_pages(depot, runs, date).map(page => pages.join([page]).words().list().join(" "))
+}
+
+test "times after midnight come last, as a watch shows them" {
+  expect posted(["single 7-out 24:30", "single 7-out 23:30"], "High Street,H2,H3,,,")[0]
+    .contains("Due at: 23:34, 00:34 Please use Library (111) in High Street, about 350 m west of")
+}
+
+test "a cancelled bus's notice points to a stop that other buses serve" {
+  everywhere = "Church Street,,,,,\nFoundry Lane,,,,,\nCanal Road,,,,,\nEast Street,,,,,"
+  expect posted(["single 12-out 08:00", "single 7-in 09:00"], everywhere)[0].contains(
+    "Cancelled. The nearest stop with all its usual buses is Market Cross (122) in High Street, close by."
+  )
+  expect posted(["single 12-out 08:00"], everywhere)[0].contains("08:05 Cancelled. Any other")
+}
