@@ -25,6 +25,11 @@ pub fn Course.makes(self, call: Call) -> Bool {
   @legs.any(leg => leg.position == call.position)
 }
 
+// Whether the course starts after its route's first stop, or ends before the last.
+pub fn Course.is_cut_short(self, route: Route) -> Bool {
+  not (@makes(route.calls[0]) and @makes(route.calls[route.calls.size - 1]))
+}
+
 // The rule that Course.is_drivable tests, in the map's own terms.
 pub spec fn obeys_map(course: Course, map: StreetMap, height: Height) -> Bool {
   (every leg in course.legs {

@@ -15,6 +15,10 @@ pub type StopWorth = Int where 1 <= it <= 1_000_000
 // Without a price on turns, a detour through a grid of streets would be a staircase.
 const turn_metres = 40
 
+// A stop that's cut off the end of a trip costs this many times one that's bypassed, or a trip that
+// has to lose one end would shed more of itself rather than go round another closure.
+const cut_factor = 10
+
 pub data Obstacles {
   blocked: List<Size> = [],  // positions of the route that can't be driven, in rising order
   avoided: List<Size> = [],  // indexes of the closures that a detour has to keep out of
@@ -29,12 +33,18 @@ pub data Problem {
   stop_worth: StopWorth,
 }
 
-// Returns none if there's no way from the route's first stop to its last.
-pub fn Problem.best_course(self) -> Course? { Search.new(self).run() }
+// The best course from the route's first stop to its last. If there's none, it's the best one that
+// starts or ends at another stop. Returns none if that wouldn't take anyone anywhere.
+pub fn Problem.best_course(self) -> Course? {
+  course = try (Search.new(self, :whole_route).run() else Search.new(self, :any_part).run())
+  if @route.calls.count(call => course.makes(call)) >= 2 { course } else { none }
+}
+
+type Extent = whole_route | any_part
 
 // The search is over links and not junctions, since a banned turn depends on where the bus came
 // from. A detour remembers the blocked position that it's going round, and has to rejoin beyond it.
-type Place = on_route(Size) | off_route(link: LinkId, round: Size)
+type Place = on_route(Size) | off_route(link: LinkId, round: Size) | finished
 
 // A way to reach a place. `order` breaks ties, so that the same input gives the same sheets.
 type Offer { cost: Int, order: Size, place: Place, from: Place? }
@@ -44,6 +54,7 @@ fn comes_first(a: Offer, b: Offer) -> Bool { (a.cost, a.order) < (b.cost, b.orde
 // Dijkstra's algorithm, over places that are numbered nowhere, since few are ever reached.
 type Search {
   problem: Problem,
+  extent: Extent,
   closed_links: Set<LinkId>,
   open_positions: Map<LinkId, List<Size>>,
   calls_before: List<Int>,  // by position, with the total at the end
@@ -52,7 +63,7 @@ type Search {
   came_from: Map<Place, Place?> = Map(),
 }
 
-fn Search.new(problem: Problem) -> Search {
+fn Search.new(problem: Problem, extent: Extent) -> Search {
   var closed_links = Set<LinkId>()
   for index in problem.obstacles.avoided { closed_links.add_all(problem.closures[index].links) }
 
@@ -66,21 +77,34 @@ fn Search.new(problem: Problem) -> Search {
     problem.route.links.size + 1,
     position => Int(problem.route.calls.partition_point(call => call.position < position)),
   )
-  Search { problem, closed_links, open_positions, calls_before }
+  Search { problem, extent, closed_links, open_positions, calls_before }
 }
 
 fn Search.run(take self) -> Course? {
-  if not @is_blocked(0) { @offer(:on_route(0), none, 0) }
+  end = @problem.route.links.size
+
+  // Don't search the whole map.
+  if @extent is :whole_route and @is_blocked(end - 1) { return none }
+
+  for position in 0..end {
+    if @is_blocked(position) or not @may_begin_or_end(position, 0) { continue }
+    @offer(:on_route(position), none, cut_factor * @price_of_missing(0, position))
+  }
 
   while @queue.pop(comes_first) is some(offer) {
     if @came_from.has(offer.place) { continue }
     @came_from[offer.place] = offer.from
     match offer.place {
       :on_route(position) => {
-        if position == @problem.route.links.size - 1 { return @course_to(offer.place) }
+        if @may_begin_or_end(position, end - 1) {
+          cut_off = cut_factor * @price_of_missing(position + 1, end)
+          @offer(:finished, offer.place, offer.cost + cut_off)
+        }
+
         @offer_ways_on(position, offer.cost)
       }
       :off_route(link, round) => @offer_turns(offer.place, link, round, offer.cost)
+      :finished => return @course_to(offer.place)
     }
   }
 
@@ -88,6 +112,13 @@ fn Search.run(take self) -> Course? {
 }
 
 fn Search.is_blocked(self, position: Size) -> Bool { @problem.obstacles.blocked.has(position) }
+
+fn Search.may_begin_or_end(self, position: Size, usual: Int) -> Bool {
+  match @extent {
+    :whole_route => position == usual
+    :any_part => @calls_before[position] < @calls_before[position + 1]  // There's a stop here.
+  }
+}
 
 // The price of missing the calls from one position up to, but not including, another.
 fn Search.price_of_missing(self, from: Size, to: Size) -> Int {
@@ -103,7 +134,9 @@ fn Search.offer(edit self, place: Place, from: Place?, cost: Int) {
 // From its route, a bus can keep to it, or leave it to go round the next blocked position.
 fn Search.offer_ways_on(edit self, position: Size, cost: Int) {
   here: Place = :on_route(position)
-  if not @is_blocked(position + 1) { @offer(:on_route(position + 1), here, cost) }
+  if position + 1 < @problem.route.links.size and not @is_blocked(position + 1) {
+    @offer(:on_route(position + 1), here, cost)
+  }
 
   round = @problem.obstacles.blocked.first_where(blocked => blocked > position) else return
   missed = @price_of_missing(position + 1, round)
@@ -137,10 +170,11 @@ fn Search.offer_turns(edit self, here: Place, link: LinkId, round: Size, cost: I
 fn Search.course_to(self, end: Place) -> Course {
   var legs = List<Leg>(), next: Place? = end
   while next is some(place) {
-    legs.push(match place {
-      :on_route(position) => Leg { link: @problem.route.links[position], position }
-      :off_route(link, _) => Leg { link, position: none }
-    })
+    match place {
+      :on_route(position) => legs.push(Leg { link: @problem.route.links[position], position })
+      :off_route(link, _) => legs.push(Leg { link, position: none })
+      :finished => {}
+    }
 
     next = @came_from[place]
   }

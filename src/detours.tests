@@ -57,7 +57,18 @@ test "a route that drives a link twice rejoins at the right pass" {
   expect best_path("loop", market, files: files) == "H0 H1 H2 N2 N1 H1 H2"
 }
 
-test "there may be no way" {
-  expect best_path("7-out", market + "Orchard Road,,,,,", height: 4.4) == "no way"
-  expect best_path("7-out", each("Station Approach,,,,,", "Hospital Road,,,,,")) == "no way"
+test "with no way through, a bus runs the part with more stops" {
+  cut = "High Street,H3,H4,,,\nEast Street,,,,,"
+  expect best_path("7-out", cut) == "H0 H1 H2 H3"
+  expect best_path("7-in", cut) == "H3 H2 H1 H0"
+}
+
+test "a trip whose terminus is closed still goes round other closures" {
+  expect best_path("7-out", market + "Station Approach,,,,,") == "H1 H2 N2 N3 H3 H4 H5"
+  expect best_path("7-out", market + "Hospital Road,,,,,") == "H0 H1 H2 N2 N3 H3 H4"
+  expect best_path("7-out", "Station Approach,,,,,\nHospital Road,,,,,") == "H1 H2 H3 H4"
+}
+
+test "a trip that could call at only one stop doesn't run" {
+  expect best_path("7-out", "High Street,,,,,\nHospital Road,,,,,") == "no way"
 }

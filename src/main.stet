@@ -30,6 +30,7 @@ Options is cli.Cli {
   stop_worth as "--stop-worth METRES"
 }
 
+const action_needed: u8 = 1
 const bad_input: u8 = 2
 const output_lost: u8 = 3
 
@@ -47,7 +48,9 @@ fn read_depot(folder: Path) -> Depot {
 
 fn today() -> time.Date { zone.local(system.time_zone()).to_local(Clock.now()).date }
 
-fn make_pages(options: Options) -> Text {
+type Output { text: Text, needs_dispatcher: Bool }
+
+fn make_pages(options: Options) -> Output {
   date = options.date else today()
   depot = read_depot(options.depot.path())
   closed = closures.load(depot.map, "{options.closures}", io.read_text(options.closures.path()))
@@ -59,7 +62,10 @@ fn make_pages(options: Options) -> Text {
   }
 
   printed.append(posters.all_pages(depot, day.flat_map(plan => plan.runs), date))
-  pages.join(printed)
+  Output {
+    text: pages.join(printed),
+    needs_dispatcher: plans.count_needing_dispatcher(depot, day) > 0,
+  }
 }
 
 fn report_error(exit_code: u8, message: Str) -> u8 {
@@ -68,10 +74,10 @@ fn report_error(exit_code: u8, message: Str) -> u8 {
 
 fn main() -> u8 {
   options = cli.read<Options>("diversions") catch e { return cli.report(e) }
-  text = make_pages(options) catch e { return report_error(bad_input, "{e}") }
-  io.with_stdout(add => add(text)) catch e {
+  output = make_pages(options) catch e { return report_error(bad_input, "{e}") }
+  io.with_stdout(add => add(output.text)) catch e {
     return report_error(output_lost, "the pages are incomplete: {e}")
   }
 
-  0
+  if output.needs_dispatcher { action_needed } else { 0 }
 }

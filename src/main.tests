@@ -43,6 +43,29 @@ test "a morning with no closures has just a summary" with scenarios {
   })
 }
 
+test "a trip that's cut short is flagged to the dispatcher and the driver" with scenarios {
+  with_millbrook(() => {
+    close("Station Approach,,,13:00,14:00,")
+    result = run_command(command)
+    expect result.exit_code == 1
+    expect result.stdout.contains("ACTION NEEDED: No way round for 2 trips")
+    expect result.stdout.contains("13:00  7 to Hospital         CUT SHORT, misses 1 stop\n")
+    expect result.stdout.contains("START at Library (111) in High Street. Call control")
+    expect result.stdout.contains("END at Library (112) in High Street. Call control")
+    expect result.stdout.contains("BUS STOP NOTICE: Railway Station (101)")
+  })
+}
+
+test "a cancelled trip is flagged, and all its stops get notices" with scenarios {
+  with_millbrook(() => {
+    close("High Street,,,13:00,13:10,\nHospital Road,,,13:00,13:10,")
+    result = run_command(command)
+    expect result.exit_code == 1
+    expect result.stdout.contains("13:00  7 to Hospital         CANCELLED: call control\n")
+    expect result.stdout.count("BUS STOP NOTICE") == 5
+  })
+}
+
 test "a mistake in the input prints no pages" with scenarios {
   with_millbrook(() => {
     close("Park Road,,,,,\nHihg Street,,,,,")

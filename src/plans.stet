@@ -26,6 +26,19 @@ pub fn Run.makes(self, call: Call) -> Bool {
   }
 }
 
+// A bus that doesn't run from end to end is left out of place, and only a person can sort that out.
+pub fn Run.needs_dispatcher(self, depot: Depot) -> Bool {
+  match @outcome {
+    :usual => false
+    :diverted(course) => course.is_cut_short(depot.route_of(@trip))
+    :cancelled => true
+  }
+}
+
+pub fn count_needing_dispatcher(depot: Depot, plans: [DutyPlan]) -> Int {
+  plans.sum(plan => plan.runs.count(run => run.needs_dispatcher(depot)))
+}
+
 pub fn DutyPlan.is_affected(self) -> Bool { @runs.any(run => run.outcome is not :usual) }
 
 pub fn plan_day(depot: Depot, closures: [Closure], stop_worth: StopWorth) -> List<DutyPlan> {

@@ -93,9 +93,27 @@ fn add_facts(
 
 fn add_steps(edit page: Page, depot: Depot, diversion: Diversion) {
   route = depot.network.routes[diversion.route]
+  made = route.calls.filter(call => diversion.course.makes(call))
+  (first, last) = (made[0], made[made.size - 1])
+  if route.calls.first() != first {
+    page.add_gap()
+    page.add(
+      "START at {depot.stop_and_street(first.stop)}. Call control for the way there.",
+      lead: "  ",
+    )
+  }
+
   for part in directions.for_course(depot.map, depot.network, route, diversion.course) {
     page.add_gap()
     for index, step in steps(depot, part) { page.add(step, lead: "{index + 1}. ".pad_start(6)) }
+  }
+
+  if route.calls.last() != last {
+    page.add_gap()
+    page.add(
+      "END at {depot.stop_and_street(last.stop)}. Call control before you go on.",
+      lead: "  ",
+    )
   }
 }
 

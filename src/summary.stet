@@ -6,20 +6,29 @@ import ./depots { Depot }
 import ./pages { Page }
 import ./plans { DutyPlan, Run }
 
-pub fn page(depot: Depot, closures: [Closure], plans: [DutyPlan], date: time.Date) -> Page {
+pub fn page(depot: Depot, closures: [Closure], day: [DutyPlan], date: time.Date) -> Page {
   var page = Page.new("DIVERSIONS: DISPATCHER'S SUMMARY", date)
-  changed = plans.sum(plan => plan.runs.count(run => run.outcome is not :usual))
-  page.add("Trips changed: {changed} of {plans.sum(plan => plan.runs.size)}")
-  page.add("Duties with a sheet: {plans.count(plan => plan.is_affected())} of {plans.size}")
+  changed = day.sum(plan => plan.runs.count(run => run.outcome is not :usual))
+  page.add("Trips changed: {changed} of {day.sum(plan => plan.runs.size)}")
+  page.add("Duties with a sheet: {day.count(plan => plan.is_affected())} of {day.size}")
+  stranded = plans.count_needing_dispatcher(depot, day)
+  if stranded > 0 {
+    page.add_gap()
+    page.add(
+      "No way round for {stranded.with_noun("trip", "trips")}, marked CUT SHORT or CANCELLED below. "
+        + "The drivers are told to call control.",
+      lead: "ACTION NEEDED: ",
+    )
+  }
 
   page.add_heading("Closures")
   if closures.is_empty() { page.add("None.", lead: "  ") }
   for index, closure in closures {
-    count = plans.sum(plan => plan.runs.count(run => run.causes.has(index)))
+    count = day.sum(plan => plan.runs.count(run => run.causes.has(index)))
     page.add("{closure.text()}: in the way of {count.with_noun("trip", "trips")}", lead: "  - ")
   }
 
-  for plan in plans {
+  for plan in day {
     if not plan.is_affected() { continue }
     page.add_heading("Duty {plan.name}: {plan.driver}")
     page.add_table(plan.runs.filter(run => run.outcome is not :usual).map(run => row(depot, run)))
@@ -30,10 +39,11 @@ pub fn page(depot: Depot, closures: [Closure], plans: [DutyPlan], date: time.Dat
 
 fn row(depot: Depot, run: Run) -> List<Text> {
   route = depot.route_of(run.trip)
-  missed = route.calls.count(call => not run.makes(call))
+  missed = route.calls.count(call => not run.makes(call)).with_noun("stop", "stops")
   effect = match run.outcome {
     :usual => "as usual"
-    :diverted(_) => "misses {missed.with_noun("stop", "stops")}{clock.lateness_text(run.late)}"
+    :diverted(course) if course.is_cut_short(route) => "CUT SHORT, misses {missed}"
+    :diverted(_) => "misses {missed}{clock.lateness_text(run.late)}"
     :cancelled => "CANCELLED"
   }
 
