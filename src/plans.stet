@@ -49,8 +49,22 @@ pub fn plan_day(depot: Depot, closures: [Closure], stop_worth: StopWorth) -> Lis
 
 fn plan_duty(depot: Depot, closures: [Closure], duty: Duty, edit finder: CourseFinder) -> DutyPlan {
   var runs = List<Run>()
-  for trip in duty.trips { runs.push(plan_trip(depot, closures, trip, 0, edit finder)) }
+  for trip in duty.trips {
+    // A delay that outlasts the driver's layover can carry the next trip into a closure.
+    late = if runs.last() is some(previous) {
+      max(finish_time(depot, previous) - trip.departs, 0)
+    } else {
+      0
+    }
+
+    runs.push(plan_trip(depot, closures, trip, late, edit finder))
+  }
+
   DutyPlan { name: duty.name, driver: duty.driver, runs }
+}
+
+fn finish_time(depot: Depot, run: Run) -> Int {
+  run.trip.departs + depot.route_of(run.trip).running_time() + run.late
 }
 
 fn journey_of(depot: Depot, trip: Trip, course: Course, late: Int) -> Journey {

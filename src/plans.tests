@@ -41,3 +41,11 @@ test "a diverted bus doesn't go round a closure that it won't meet" {
   expect outcomes(["single 7-out 07:00"], market + "High Street,H1,H2,07:04,09:00,")
     == [by_the_canal]
 }
+
+test "a delay carries into the next trip, unless the layover covers it" {
+  // The first trip ends up to 83 seconds late. On time, the second is out of East Street by 07:20.
+  closed = "High Street,H2,H3,07:00,07:10,\nEast Street,N4,N5,07:21,08:00,"
+  expect outcomes(["single 12-out 07:09"], "East Street,N4,N5,07:21,08:00,") == ["usual"]
+  expect outcomes(["single 7-out 07:00", "single 12-out 07:09"], closed)[1] == "S5 S2 H2 H3 N3 N4"
+  expect outcomes(["single 7-out 06:58", "single 12-out 07:09"], closed)[1] == "usual"
+}

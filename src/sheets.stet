@@ -47,7 +47,7 @@ fn diversion_of(run: Run) -> Diversion? {
 
 fn status(run: Run, diversions: [Diversion]) -> Text {
   match run.outcome {
-    :usual => "as usual"
+    :usual => "as usual{clock.lateness_text(run.late)}"
     :cancelled => "CANCELLED: call control"
     :diverted(_) => {
       index = diversions.find_where(listed => diversion_of(run) == listed)
