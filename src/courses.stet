@@ -61,6 +61,20 @@ pub data Journey { passages: List<Passage>, late: Int }
 
 const detour_metres_per_hour = 15_000
 
+// On its route, a bus's times begin as the timetable's do, and end from `least` to `most` later.
+spec fn covers_timetable(
+  passage: Passage,
+  route: Route,
+  departs: Int,
+  least: Int,
+  most: Int,
+) -> Bool {
+  position = passage.leg.position else return true
+  position + 1 < route.times.size
+    and passage.earliest == departs + route.times[position]
+    and least <= passage.latest - (departs + route.times[position + 1]) <= most
+}
+
 // Times a course, for a bus that's due to leave at `departs` and may already be `late`.
 //
 // The bus is never ahead of its timetable, and may or may not make up lost time. Its speed on a
@@ -68,6 +82,13 @@ const detour_metres_per_hour = 15_000
 pub fn Course.journey(self, map: StreetMap, route: Route, departs: Int, late: Int) -> Journey {
   claim result.passages.size == @legs.size
   claim every at, passage in result.passages { passage.leg == @legs[at] }
+  claim result.late >= late
+
+  claim every passage in result.passages {
+    covers_timetable(passage, route, departs, late, result.late)
+  }
+
+  claim if @legs.all(leg => leg.position is not none) { result.late == late }
 
   var passages = List<Passage>(), delay = late, earliest = departs, latest = departs
   for at, leg in @legs {

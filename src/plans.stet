@@ -13,6 +13,7 @@ pub data Run {
   trip: Trip,
   outcome: Outcome,
   causes: List<Size>,  // indexes of the closures that are in its way
+  starts_late: Int,    // how many seconds late it may start
   late: Int,           // how many seconds late it may finish
 }
 
@@ -41,13 +42,39 @@ pub fn count_needing_dispatcher(depot: Depot, plans: [DutyPlan]) -> Int {
 
 pub fn DutyPlan.is_affected(self) -> Bool { @runs.any(run => run.outcome is not :usual) }
 
+spec fn is_sound(run: Run, depot: Depot, closures: [Closure]) -> Bool {
+  usual = journey_of(depot, run.trip, Course.usual(depot.route_of(run.trip)), run.starts_late)
+
+  // A trip is left alone exactly when its usual route meets no closure in force.
+  if (run.outcome is :usual) != keeps_clear(usual, closures) { return false }
+
+  // A diverted bus is never on a street while it's closed, and always obeys the map.
+  :diverted(course) = run.outcome else return true
+  keeps_clear(journey_of(depot, run.trip, course, run.starts_late), closures)
+    and obeys_map(course, depot.map, run.trip.bus.height)
+}
+
+// No trip is dropped, the first starts on time, and each one's plan is sound.
+spec fn is_plan_for(plan: DutyPlan, duty: Duty, depot: Depot, closures: [Closure]) -> Bool {
+  plan.runs.size == duty.trips.size and every at, run in plan.runs {
+    run.trip == duty.trips[at]
+      and (at > 0 or run.starts_late == 0)
+      and is_sound(run, depot, closures)
+  }
+}
+
 pub fn plan_day(depot: Depot, closures: [Closure], stop_worth: StopWorth) -> List<DutyPlan> {
+  claim result.size == depot.duties.size
+  claim every at, plan in result { is_plan_for(plan, depot.duties[at], depot, closures) }
+
   var finder = CourseFinder { stop_worth }, plans = List<DutyPlan>()
   for duty in depot.duties { plans.push(plan_duty(depot, closures, duty, edit finder)) }
   plans
 }
 
 fn plan_duty(depot: Depot, closures: [Closure], duty: Duty, edit finder: CourseFinder) -> DutyPlan {
+  claim is_plan_for(result, duty, depot, closures)
+
   var runs = List<Run>()
   for trip in duty.trips {
     // A delay that outlasts the driver's layover can carry the next trip into a closure.
@@ -81,33 +108,38 @@ fn plan_trip(
   late: Int,
   edit finder: CourseFinder,
 ) -> Run {
-  claim result.trip == trip
-
-  // A trip is left alone exactly when its usual route meets no closure in force.
-  claim (result.outcome is :usual)
-    == keeps_clear(journey_of(depot, trip, Course.usual(depot.route_of(trip)), late), closures)
-
-  // A diverted bus is never on a street while it's closed, and always obeys the map.
-  claim if result.outcome is :diverted(course) {
-    keeps_clear(journey_of(depot, trip, course, late), closures)
-      and obeys_map(course, depot.map, trip.bus.height)
-  }
+  claim result.trip == trip and result.starts_late == late
+  claim is_sound(result, depot, closures)
 
   var journey = journey_of(depot, trip, Course.usual(depot.route_of(trip)), late)
-  if journey.is_clear_of(closures) { return Run { trip, outcome: :usual, causes: [], late } }
+  if journey.is_clear_of(closures) {
+    return Run { trip, outcome: :usual, causes: [], starts_late: late, late }
+  }
 
   var obstacles = Obstacles {}
   loop {
     add_obstacles(edit obstacles, journey, closures)
-    course = finder.find(depot, closures, trip, obstacles)
-      else return Run { trip, outcome: :cancelled, causes: obstacles.avoided, late }
+    course = finder.find(depot, closures, trip, obstacles) else return Run {
+      trip,
+      outcome: :cancelled,
+      causes: obstacles.avoided,
+      starts_late: late,
+      late,
+    }
+
     if not course.is_drivable(depot.map, trip.bus.height) {
       panic("the search broke the map's rules")
     }
 
     journey = journey_of(depot, trip, course, late)
     if journey.is_clear_of(closures) {
-      return Run { trip, outcome: :diverted(course), causes: obstacles.avoided, late: journey.late }
+      return Run {
+        trip,
+        outcome: :diverted(course),
+        causes: obstacles.avoided,
+        starts_late: late,
+        late: journey.late,
+      }
     }
   }
 }
