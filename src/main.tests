@@ -66,6 +66,18 @@ test "a cancelled trip is flagged, and all its stops get notices" with scenarios
   })
 }
 
+test "a circular route's sheet says which visit to a stop it means" with scenarios {
+  with_millbrook(() => {
+    write_file(
+      "depot/routes.csv",
+      millbrook.routes_csv + "loop,9,Circular,H0 101@0 H1 111@2 H2 N2 N1 H1 111@9 H2 H3 131@13 H4",
+    )
+    write_file("depot/trips.csv", millbrook.trips_csv + "D4,Dev,single-decker,loop,08:00")
+    expect run_command(command).stdout
+      .contains("Call at Library (111) in High Street [visit 2 of 2].")
+  })
+}
+
 test "a mistake in the input prints no pages" with scenarios {
   with_millbrook(() => {
     close("Park Road,,,,,\nHihg Street,,,,,")

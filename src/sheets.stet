@@ -7,7 +7,7 @@ import ./depots { Bus, Depot }
 import ./directions { Directions }
 import ./pages { Page }
 import ./plans { DutyPlan, Run }
-import ./routes { Call, RouteId }
+import ./routes { Call, Route, RouteId }
 
 // Trips that have all of this in common share one set of directions.
 data Diversion { route: RouteId, bus: Bus, course: Course }
@@ -80,12 +80,12 @@ fn add_facts(
     page.add("{street} has a {limit} m limit. In a taller bus, call control.", lead: "Height:  ")
   }
 
-  missed =
-    depot.network.routes[diversion.route].calls.filter(call => not diversion.course.makes(call))
+  route = depot.network.routes[diversion.route]
+  missed = route.calls.filter(call => not diversion.course.makes(call))
   names = if missed.is_empty() {
     "no stops"
   } else {
-    missed.map(call => stop_text(depot, call)).join(", ")
+    missed.map(call => call_text(depot, route, call)).join(", ")
   }
 
   page.add(names, lead: "Misses:  ")
@@ -98,33 +98,48 @@ fn add_steps(edit page: Page, depot: Depot, diversion: Diversion) {
   if route.calls.first() != first {
     page.add_gap()
     page.add(
-      "START at {depot.stop_and_street(first.stop)}. Call control for the way there.",
+      "START at {call_and_street(depot, route, first)}. Call control for the way there.",
       lead: "  ",
     )
   }
 
   for part in directions.for_course(depot.map, depot.network, route, diversion.course) {
     page.add_gap()
-    for index, step in steps(depot, part) { page.add(step, lead: "{index + 1}. ".pad_start(6)) }
+    for index, step in steps(depot, route, part) {
+      page.add(step, lead: "{index + 1}. ".pad_start(6))
+    }
   }
 
   if route.calls.last() != last {
     page.add_gap()
     page.add(
-      "END at {depot.stop_and_street(last.stop)}. Call control before you go on.",
+      "END at {call_and_street(depot, route, last)}. Call control before you go on.",
       lead: "  ",
     )
   }
 }
 
-fn steps(depot: Depot, part: Directions) -> List<Text> {
-  var steps: List<Text> = ["Call at {depot.stop_and_street(part.from.stop)}."]
+fn steps(depot: Depot, route: Route, part: Directions) -> List<Text> {
+  var steps: List<Text> = ["Call at {call_and_street(depot, route, part.from)}."]
   for instruction in part.instructions { steps.push(instruction.text()) }
   steps.push(
-    "After {part.last_metres.with_commas()} m, call at {stop_text(depot, part.to)}. "
+    "After {part.last_metres.with_commas()} m, call at {call_text(depot, route, part.to)}. "
       + "You're back on your route."
   )
   steps
 }
 
-fn stop_text(depot: Depot, call: Call) -> Text { depot.network.stops[call.stop].title() }
+fn call_text(depot: Depot, route: Route, call: Call) -> Text {
+  depot.network.stops[call.stop].title() + which_visit(route, call)
+}
+
+fn call_and_street(depot: Depot, route: Route, call: Call) -> Text {
+  depot.stop_and_street(call.stop) + which_visit(route, call)
+}
+
+// On a route that calls at a stop more than once, its name doesn't say when to turn off.
+fn which_visit(route: Route, call: Call) -> Text {
+  visits = route.calls.filter(other => other.stop == call.stop)
+  if visits.size == 1 { return "" }
+  " [visit {visits.count(other => other.position <= call.position)} of {visits.size}]"
+}
