@@ -1,0 +1,281 @@
+// Checks the rules in NOTES.md on random towns, by a model that shares no code with the program.
+import time
+import ./closures
+import ./depots { Depot }
+import ./grid_towns {
+  Block, Job, Line, Spot, Town, all_blocks, block_from, blocks_from, stop_code, time_text,
+}
+import ./pages
+import ./plans { DutyPlan }
+import ./posters
+import ./sheets
+
+// A block that a bus drives, and its index in the line unless it's on a detour.
+data Move { block: Block, at: Int? }
+
+data Result { job: Job, is_usual: Bool, moves: List<Move>, sheet: Text }
+data Morning { results: List<Result>, notices: List<Text> }
+
+fn run_program(town: Town) -> Morning {
+  date = time.Date.of(2027, 1, 8) else panic("that's a date")
+  depot = depots.load(town.files())
+  closed = closures.load(depot.map, "", town.closures_file())
+  day = plans.plan_day(depot, closed, 500)
+  Morning {
+    results: List.filled_by(day.size, at => Result {
+      job: town.jobs[at],
+      is_usual: day[at].runs[0].outcome is :usual,
+      moves: moves_of(depot, day[at], town.lines[town.jobs[at].line]),
+      sheet: on_one_line(sheets.page(depot, closed, day[at], date)),
+    }),
+    notices: posters.all_pages(depot, day.flat_map(plan => plan.runs), date).map(on_one_line),
+  }
+}
+
+fn on_one_line(page: pages.Page) -> Text { pages.join([page]).words().list().join(" ") }
+
+fn usual_moves(line: Line) -> List<Move> {
+  List.filled_by(line.blocks.size, at => Move { block: line.blocks[at], at })
+}
+
+fn moves_of(depot: Depot, plan: DutyPlan, line: Line) -> List<Move> {
+  match plan.runs[0].outcome {
+    :usual => usual_moves(line)
+    :cancelled => []
+    :diverted(course) => course.legs.map(leg => {
+      link = depot.map.links[leg.link]
+      [from, to] = [link.from, link.to].map(id => {
+        point = depot.map.junctions[id].point
+        Spot { x: point.east / 200, y: point.north / 200 }
+      }) else panic("a link has two ends")
+
+      Move { block: Block { from, to }, at: leg.position }
+    })
+  }
+}
+
+fn Town.is_closed(self, block: Block, from_second: Int, to_second: Int) -> Bool {
+  @works.any(works => {
+    (works.block == block or works.block == block.reversed())
+      and works.from * 60 <= to_second
+      and from_second < works.until * 60
+  })
+}
+
+// Drives the moves, keeping to the timetable's speed on the line and never running early.
+fn Town.hits_closure(self, job: Job, moves: [Move], seconds_per_detour_block: Int) -> Bool {
+  last = @lines[job.line].blocks.size - 1
+  var now = 0
+  for move in moves {
+    var takes = seconds_per_detour_block
+    if move.at is some(at) {
+      now = max(now, job.departs * 60 + max(at * 60 - 30, 0))
+      takes = if at == 0 or at == last { 30 } else { 60 }
+    }
+
+    if @is_closed(move.block, now, now + takes) { return true }
+    now += takes
+  }
+
+  false
+}
+
+fn Town.may_drive(self, job: Job, from: Block, to: Block) -> Bool {
+  from.to == to.from
+    and to != from.reversed()
+    and not @banned.has((from, to))
+    and not @no_entry.has(to)
+    and not (job.is_tall and @low.has(to))
+}
+
+test "only trips that meet a closure are diverted, and their detours are safe" (seed: u32) {
+  town = grid_towns.generate(seed, closed_all_day: false)
+  for result in run_program(town).results {
+    (job, moves) = (result.job, result.moves)
+    expect result.is_usual == not town.hits_closure(job, usual_moves(town.lines[job.line]), 0)
+
+    // The slowest is 15 km/h.
+    for seconds in [1, 20, 48] { expect not town.hits_closure(job, moves, seconds) }
+    for at in 1..moves.size {
+      expect town.may_drive(job, moves[at - 1].block, moves[at].block)
+    }
+  }
+}
+
+fn text_between(text: Str, before: Str, after: Str) -> Text? {
+  (try text.cut_text(before).1).cut_text(after).0
+}
+
+// The index in its line of the first stop that a text names, as in "Stop (2-7)".
+fn stop_in(text: Str) -> Int {
+  code = text_between(text, "Stop (", ")") else panic("no stop in {text}")
+  code.cut('-').1?.to_int() else panic("a bad stop in {text}")
+}
+
+// The blocks that a driver covers, who knows the line and does just what the sheet says.
+fn follow_sheet(line: Line, sheet: Str) -> List<Block> {
+  if sheet.contains("CANCELLED") { return [] }
+
+  var at = 0, end = line.blocks.size - 1
+  if text_between(sheet, "START at ", " in ") is some(stop) { at = stop_in(stop) }
+  if text_between(sheet, "END at ", " in ") is some(stop) { end = stop_in(stop) }
+
+  var driven: List<Block> = [line.blocks[at]]
+  for part in sheet.split_text("Call at ").list()[1..] {
+    driven.extend(line.blocks[at + 1..stop_in(part) + 1])
+    var metres_on = 100  // how far along its block the bus is
+    for step in part.split_text("After ").list()[1..] {
+      metres_on += step.cut(' ').0.replace(",", "").to_int() else panic("no distance in {step}")
+      while metres_on > 200 {
+        driven.push(block_from(driven[driven.size - 1].to, driven[driven.size - 1].direction()))
+        metres_on -= 200
+      }
+
+      here = driven[driven.size - 1]
+      if step.contains("call at") {
+        at = stop_in(step)
+        expect here == line.blocks[at] and metres_on == 100
+        continue
+      }
+
+      (x, y) = here.direction()
+      direction = if step.contains("LEFT") {
+        (-y, x)
+      } else if step.contains("RIGHT") {
+        (y, -x)
+      } else {
+        (x, y)
+      }
+
+      driven.push(block_from(here.to, direction))
+      expect metres_on == 200 and step.contains(" {driven[driven.size - 1].street()}.")
+      metres_on = 0
+    }
+  }
+
+  driven + line.blocks[at + 1..end + 1]
+}
+
+test "a driver who follows the sheet drives the course that was planned" (seed: u32) {
+  town = grid_towns.generate(seed, closed_all_day: false)
+  for result in run_program(town).results {
+    expect follow_sheet(town.lines[result.job.line], result.sheet)
+      == result.moves.map(move => move.block)
+  }
+}
+
+fn squared_gap(a: Block, b: Block) -> Int {
+  (a.from.x + a.to.x - b.from.x - b.to.x).pow(2) + (a.from.y + a.to.y - b.from.y - b.to.y).pow(2)
+}
+
+test "the printed notices list each missed bus and its nearest stop, and no others" (seed: u32) {
+  town = grid_towns.generate(seed, closed_all_day: false)
+  morning = run_program(town)
+  var missed_stops = Set<Text>(), miss_count = 0
+  for result in morning.results {
+    (job, line) = (result.job, town.lines[result.job.line])
+    served = line.stops.filter(at => result.moves.any(move => move.at == at))
+    for at in line.stops {
+      if served.has(at) { continue }
+      title = "BUS STOP NOTICE: Stop ({stop_code(job.line, at)})"
+      missed_stops.add(title)
+      miss_count += 1
+
+      notice = morning.notices.first_where(page => page.starts_with(title)) else panic("no {title}")
+      expect notice.count("Route ") == 1 and notice.contains("Route {job.line} to Town")
+      gaps = served.map(other => squared_gap(line.blocks[at], line.blocks[other]))
+      expect notice.split_text("Due at: ").any(entry => {
+        entry.contains(time_text(job.departs + at))
+          and if served.is_empty() {
+            entry.contains("Cancelled.")
+          } else {
+            entry.contains("Please use")
+              and served.has(stop_in(entry))
+              and gaps.min() == squared_gap(line.blocks[at], line.blocks[stop_in(entry)])
+          }
+      })
+    }
+  }
+
+  expect morning.notices.size == missed_stops.size
+  expect morning.notices.sum(notice => notice.count(" 00:")) == miss_count
+}
+
+fn turn_cost(from: Block, to: Block) -> Int {
+  if from.direction() == to.direction() { 0 } else { 40 }
+}
+
+// For each block, the cost of the cheapest detour from `start` that turns into it.
+fn Town.detour_costs(self, job: Job, start: Block) -> Map<Block, Int> {
+  var costs = Map<Block, Int>(), ends: List<(Block, Int)> = [(start, 0)]
+  while not ends.is_empty() {
+    (block, cost) = ends.remove(0)
+    for next in blocks_from(block.to) {
+      turned = cost + turn_cost(block, next)
+      if not @may_drive(job, block, next) or @is_closed(next, 0, 0) { continue }
+      if costs.get(next) is some(known) and known <= turned { continue }
+      costs[next] = turned
+      ends.push((next, turned + 200))
+    }
+  }
+
+  costs
+}
+
+// Tries every pair of places to leave and rejoin the line, for closures that last all day.
+fn Town.least_cost(self, job: Job) -> Int? {
+  line = @lines[job.line]
+  closed = line.blocks.map(block => @is_closed(block, 0, 0))
+  detours = line.blocks.map(block => @detour_costs(job, block))
+  var best: List<Int?> = [if closed[0] { none } else { 0 }]
+  for to in 1..line.blocks.size {
+    var costs = List<Int>()
+    for from in 0..to {
+      so_far = best[from] else continue
+      if from == to - 1 { costs.push(so_far) }
+      if closed[from..to].has(true) and detours[from].get(line.blocks[to]) is some(detour) {
+        costs.push(so_far + detour + 500 * line.stops.count(at => from < at < to))
+      }
+    }
+
+    best.push(if closed[to] { none } else { costs.min() })
+  }
+
+  best[best.size - 1]
+}
+
+// The cost of these moves, or none if they don't run the line from end to end.
+fn cost_of(line: Line, moves: [Move]) -> Int? {
+  if (try moves.first()).at != 0 or (try moves.last()).at != line.blocks.size - 1 { return none }
+
+  var cost = 500 * line.stops.count(at => not moves.any(move => move.at == at))
+  for index in 1..moves.size {
+    (previous, move) = (moves[index - 1], moves[index])
+    if move.at is none { cost += 200 }
+    if not (previous.at is some(at) and move.at == at + 1) {
+      cost += turn_cost(previous.block, move.block)
+    }
+  }
+
+  cost
+}
+
+test "no course is better than the one chosen, and a trip runs in full if it can" (seed: u32) {
+  town = grid_towns.generate(seed, closed_all_day: true)
+  for result in run_program(town).results[..3] {
+    expect cost_of(town.lines[result.job.line], result.moves) == town.least_cost(result.job)
+  }
+}
+
+test "the random towns have every kind of outcome" {
+  var sheets_seen = ""
+  for seed in 0..60 {
+    for result in run_program(grid_towns.generate(u32(seed), closed_all_day: false)).results {
+      sheets_seen.add(result.sheet)
+    }
+  }
+
+  for words in ["as usual", "leave your route", "min late", "START at", "END at", "CANCELLED"] {
+    expect sheets_seen.contains(words)
+  }
+}
