@@ -38,6 +38,16 @@ pub fn Closure.text(self) -> Text {
   "{@place}, {@period.text()}{why}"
 }
 
+// The indexes of the closures that shut each link.
+pub fn by_link(closures: [Closure]) -> Map<LinkId, List<Size>> {
+  var indexes = Map<LinkId, List<Size>>()
+  for index, closure in closures {
+    for link in closure.links { indexes.get_or_insert(link, []).push(index) }
+  }
+
+  indexes
+}
+
 data ClosureRow {
   street: Name,
   one_end: Name?,

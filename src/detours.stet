@@ -4,7 +4,6 @@
 // A course's cost is the metres that it drives off its route, plus a price for each stop that it
 // misses and each turn that it adds. Driving on the route is free, so a course never gains by a
 // short cut, and never drives past a stop that it could have called at.
-import ./closures { Closure }
 import ./courses { Course, Leg }
 import ./routes { Route }
 import ./streets { Height, LinkId, StreetMap }
@@ -19,17 +18,16 @@ const turn_metres = 40
 // has to lose one end would shed more of itself rather than go round another closure.
 const cut_factor = 10
 
-pub data Obstacles {
-  blocked: List<Size> = [],  // positions of the route that can't be driven, in rising order
-  avoided: List<Size> = [],  // indexes of the closures that a detour has to keep out of
-}
+// A position of the route that can't be driven, and the indexes of the closures that a detour
+// round it has to keep out of. Those differ along a trip, as closures begin and end.
+pub data Obstacle { position: Size, avoided: List<Size> }
 
 pub data Problem {
   map: read StreetMap,
   route: read Route,
   height: Height,
-  closures: [Closure],
-  obstacles: read Obstacles,
+  closures_on: read Map<LinkId, List<Size>>,  // the indexes of each link's closures
+  obstacles: [Obstacle],                      // in order of position
   stop_worth: StopWorth,
 }
 
@@ -40,10 +38,18 @@ pub fn Problem.best_course(self) -> Course? {
   if @route.calls.count(call => course.makes(call)) >= 2 { course } else { none }
 }
 
+fn Problem.is_blocked(self, position: Size) -> Bool {
+  @obstacles.any(obstacle => obstacle.position == position)
+}
+
+fn Problem.is_avoided(self, link: LinkId, obstacle: Obstacle) -> Bool {
+  @closures_on.get(link) is some(closures) and closures.any(index => obstacle.avoided.has(index))
+}
+
 type Extent = whole_route | any_part
 
 // The search is over links and not junctions, since a banned turn depends on where the bus came
-// from. A detour remembers the blocked position that it's going round, and has to rejoin beyond it.
+// from. A detour remembers which obstacle it's going round, and has to rejoin beyond it.
 type Place = on_route(Size) | off_route(link: LinkId, round: Size) | finished
 
 // A way to reach a place. `order` breaks ties, so that the same input gives the same sheets.
@@ -55,7 +61,6 @@ fn comes_first(a: Offer, b: Offer) -> Bool { (a.cost, a.order) < (b.cost, b.orde
 type Search {
   problem: Problem,
   extent: Extent,
-  closed_links: Set<LinkId>,
   open_positions: Map<LinkId, List<Size>>,
   calls_before: List<Int>,  // by position, with the total at the end
   queue: Heap<Offer> = Heap(),
@@ -64,12 +69,9 @@ type Search {
 }
 
 fn Search.new(problem: Problem, extent: Extent) -> Search {
-  var closed_links = Set<LinkId>()
-  for index in problem.obstacles.avoided { closed_links.add_all(problem.closures[index].links) }
-
   var open_positions = Map<LinkId, List<Size>>()
   for position, link in problem.route.links {
-    if problem.obstacles.blocked.has(position) { continue }
+    if problem.is_blocked(position) { continue }
     open_positions.get_or_insert(link, []).push(position)
   }
 
@@ -77,17 +79,17 @@ fn Search.new(problem: Problem, extent: Extent) -> Search {
     problem.route.links.size + 1,
     position => Int(problem.route.calls.partition_point(call => call.position < position)),
   )
-  Search { problem, extent, closed_links, open_positions, calls_before }
+  Search { problem, extent, open_positions, calls_before }
 }
 
 fn Search.run(take self) -> Course? {
   end = @problem.route.links.size
 
   // Don't search the whole map.
-  if @extent is :whole_route and @is_blocked(end - 1) { return none }
+  if @extent is :whole_route and @problem.is_blocked(end - 1) { return none }
 
   for position in 0..end {
-    if @is_blocked(position) or not @may_begin_or_end(position, 0) { continue }
+    if @problem.is_blocked(position) or not @may_begin_or_end(position, 0) { continue }
     @offer(:on_route(position), none, cut_factor * @price_of_missing(0, position))
   }
 
@@ -111,8 +113,6 @@ fn Search.run(take self) -> Course? {
   none
 }
 
-fn Search.is_blocked(self, position: Size) -> Bool { @problem.obstacles.blocked.has(position) }
-
 fn Search.may_begin_or_end(self, position: Size, usual: Int) -> Bool {
   match @extent {
     :whole_route => position == usual
@@ -131,15 +131,15 @@ fn Search.offer(edit self, place: Place, from: Place?, cost: Int) {
   @offer_count += 1
 }
 
-// From its route, a bus can keep to it, or leave it to go round the next blocked position.
+// From its route, a bus can keep to it, or leave it to go round the next obstacle.
 fn Search.offer_ways_on(edit self, position: Size, cost: Int) {
   here: Place = :on_route(position)
-  if position + 1 < @problem.route.links.size and not @is_blocked(position + 1) {
+  if position + 1 < @problem.route.links.size and not @problem.is_blocked(position + 1) {
     @offer(:on_route(position + 1), here, cost)
   }
 
-  round = @problem.obstacles.blocked.first_where(blocked => blocked > position) else return
-  missed = @price_of_missing(position + 1, round)
+  round = @problem.obstacles.find_where(obstacle => obstacle.position > position) else return
+  missed = @price_of_missing(position + 1, @problem.obstacles[round].position)
   @offer_turns(here, @problem.route.links[position], round, cost + missed)
 }
 
@@ -147,6 +147,7 @@ fn Search.offer_ways_on(edit self, position: Size, cost: Int) {
 // route.
 fn Search.offer_turns(edit self, here: Place, link: LinkId, round: Size, cost: Int) {
   map = @problem.map
+  obstacle = @problem.obstacles[round]
   for exit in map.junctions[map.links[link].to].exits {
     turn = map.heading(link).turn_to(map.heading(exit))
 
@@ -156,12 +157,12 @@ fn Search.offer_turns(edit self, here: Place, link: LinkId, round: Size, cost: I
 
     turned = cost + (if turn is :straight { 0 } else { turn_metres })
     for position in copy (@open_positions.get(exit) else []) {
-      if position > round {
-        @offer(:on_route(position), here, turned + @price_of_missing(round, position))
+      if position > obstacle.position {
+        @offer(:on_route(position), here, turned + @price_of_missing(obstacle.position, position))
       }
     }
 
-    if not @closed_links.has(exit) {
+    if not @problem.is_avoided(exit, obstacle) {
       @offer(:off_route(exit, round), here, turned + map.links[exit].metres)
     }
   }

@@ -1,3 +1,4 @@
+import ./closures
 import ./depots { Files }
 import ./millbrook { closing, path_of }
 
@@ -11,14 +12,14 @@ fn best_path(
 ) -> Text {
   depot = depots.load(files)
   route = depot.network.routes[depot.network.route_named(route_id)]
-  closures = closing(closed)
-  var obstacles = Obstacles {}
-  for index in 0..closures.size { obstacles.avoided.push(index) }
+  closures_on = closures.by_link(closing(closed))
+  avoided = closures_on.values().flat_map(indexes => indexes)
+  var obstacles = List<Obstacle>()
   for position, link in route.links {
-    if closures.any(closure => closure.links.has(link)) { obstacles.blocked.push(position) }
+    if closures_on.has(link) { obstacles.push(Obstacle { position, avoided }) }
   }
 
-  problem = Problem { map: depot.map, route, height, closures, obstacles, stop_worth }
+  problem = Problem { map: depot.map, route, height, closures_on, obstacles, stop_worth }
   path_of(problem.best_course() else return "no way", depot.map)
 }
 

@@ -1,10 +1,10 @@
 // Decides what each trip does: run as usual, take a course round the closures, or not run.
-import ./closures { Closure }
-import ./courses { Course, Journey, keeps_clear, obeys_map }
+import ./closures { Closure, by_link }
+import ./courses { Course, Journey, Passage, keeps_clear, obeys_map }
 import ./depots { Depot, Duty, Trip }
-import ./detours { Obstacles, Problem, StopWorth }
+import ./detours { Obstacle, Problem, StopWorth }
 import ./routes { Call, RouteId }
-import ./streets { Height }
+import ./streets { Height, LinkId }
 
 pub type Outcome = usual | diverted(Frozen<Course>) | cancelled
 
@@ -12,7 +12,7 @@ pub type Outcome = usual | diverted(Frozen<Course>) | cancelled
 pub data Run {
   trip: Trip,
   outcome: Outcome,
-  causes: List<Size>,  // indexes of the closures that are in its way
+  causes: List<Size>,  // indexes of the closures that block its route
   starts_late: Int,    // how many seconds late it may start
   late: Int,           // how many seconds late it may finish
 }
@@ -67,7 +67,7 @@ pub fn plan_day(depot: Depot, closures: [Closure], stop_worth: StopWorth) -> Lis
   claim result.size == depot.duties.size
   claim every at, plan in result { is_plan_for(plan, depot.duties[at], depot, closures) }
 
-  var finder = CourseFinder { stop_worth }, plans = List<DutyPlan>()
+  var finder = CourseFinder { stop_worth, closures_on: by_link(closures) }, plans = List<DutyPlan>()
   for duty in depot.duties { plans.push(plan_duty(depot, closures, duty, edit finder)) }
   plans
 }
@@ -116,13 +116,13 @@ fn plan_trip(
     return Run { trip, outcome: :usual, causes: [], starts_late: late, late }
   }
 
-  var obstacles = Obstacles {}
+  var findings = Findings {}
   loop {
-    add_obstacles(edit obstacles, journey, closures)
-    course = finder.find(depot, closures, trip, obstacles) else return Run {
+    findings.add(journey, closures)
+    course = finder.find(depot, trip, findings.obstacles) else return Run {
       trip,
       outcome: :cancelled,
-      causes: obstacles.avoided,
+      causes: findings.causes,
       starts_late: late,
       late,
     }
@@ -136,7 +136,7 @@ fn plan_trip(
       return Run {
         trip,
         outcome: :diverted(course),
-        causes: obstacles.avoided,
+        causes: findings.causes,
         starts_late: late,
         late: journey.late,
       }
@@ -144,45 +144,70 @@ fn plan_trip(
   }
 }
 
-fn add_obstacles(edit obstacles: Obstacles, journey: Journey, closures: [Closure]) {
-  // If a detour is itself closed, its delay is no guide to what the bus will meet further on.
-  off_route = journey.passages.filter(passage => {
-    passage.leg.position is none and closures.any(closure => passage.meets(closure))
-  })
+// What a trip's courses have run into so far.
+type Findings { obstacles: List<Obstacle> = [], causes: List<Size> = [] }
 
-  for passage in if off_route.is_empty() { journey.passages[..] } else { off_route[..] } {
-    for index, closure in closures {
-      if not passage.meets(closure) { continue }
-      obstacles.avoided.push_unique(index)
-      if passage.leg.position is some(position) { obstacles.blocked.push_unique(position) }
+fn Findings.add(edit self, journey: Journey, closures: [Closure]) {
+  // If a detour is itself closed, its delay is no guide to what the bus will meet further on.
+  var left = 0
+  for passage in journey.passages {
+    if passage.leg.position is some(position) {
+      left = position
+    } else if closures.any(closure => passage.meets(closure)) {
+      edit obstacle = @obstacles.first_where(next => next.position > left)
+        else panic("a detour goes round an obstacle")
+      for index in in_force(closures, passage) { obstacle.avoided.push_unique(index) }
+      return
     }
   }
 
-  obstacles.avoided.sort()
-  obstacles.blocked.sort()
+  for passage in journey.passages {
+    position = passage.leg.position else continue
+    if not closures.any(closure => passage.meets(closure)) { continue }
+
+    avoided = in_force(closures, passage)
+    for index in avoided {
+      if passage.meets(closures[index]) { @causes.push_unique(index) }
+    }
+
+    @obstacles.push(Obstacle { position, avoided })
+  }
+
+  @obstacles.sort_by(obstacle => obstacle.position)
+}
+
+// The closures anywhere that are in force during a passage. If a detour avoided only those that
+// it had met, then in a flood it would take a search to rule out each bridge.
+fn in_force(closures: [Closure], passage: Passage) -> List<Size> {
+  var indexes = List<Size>()
+  for index, closure in closures {
+    if closure.period.overlaps(passage.earliest, passage.latest) { indexes.push(index) }
+  }
+
+  indexes
 }
 
 // Most of a route's trips have the same obstacles, so each search is made once.
 type CourseFinder {
   stop_worth: StopWorth,
-  found: Map<(RouteId, Height, Obstacles), Frozen<Course>?> = Map(),
+  closures_on: Map<LinkId, List<Size>>,
+  found: Map<(RouteId, Height, List<Obstacle>), Frozen<Course>?> = Map(),
 }
 
 fn CourseFinder.find(
   edit self,
   depot: Depot,
-  closures: [Closure],
   trip: Trip,
-  obstacles: Obstacles,
+  obstacles: [Obstacle],
 ) -> Frozen<Course>? {
-  key = (trip.route, trip.bus.height, obstacles)
+  key = (trip.route, trip.bus.height, copy obstacles)
   if @found.get(key) is some(known) { return known }
 
   problem = Problem {
     map: depot.map,
     route: depot.route_of(trip),
     height: trip.bus.height,
-    closures,
+    closures_on: @closures_on,
     obstacles,
     stop_worth: @stop_worth,
   }

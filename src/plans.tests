@@ -49,3 +49,8 @@ test "a delay carries into the next trip, unless the layover covers it" {
   expect outcomes(["single 7-out 07:00", "single 12-out 07:09"], closed)[1] == "S5 S2 H2 H3 N3 N4"
   expect outcomes(["single 7-out 06:58", "single 12-out 07:09"], closed)[1] == "usual"
 }
+
+test "a closure that's over by a trip's second detour doesn't count against that one" {
+  closed = "High Street,H1,H2,,,\nHigh Street,H3,H4,,,\nFoundry Lane,,,06:00,07:04,"
+  expect outcomes(["single 7-out 07:00"], closed) == ["H0 H1 N1 N2 H2 H3 N3 N4 H4 H5"]
+}
