@@ -2,23 +2,23 @@
 import server/scenarios { CommandResult, run_command, start_command, write_file }
 import ./millbrook
 
+fn millbrook_files() -> List<(Str, Str)> {
+  [
+    ("depot/junctions.csv", millbrook.junctions_csv),
+    ("depot/streets.csv", millbrook.streets_csv),
+    ("depot/banned_turns.csv", millbrook.banned_turns_csv),
+    ("depot/stops.csv", millbrook.stops_csv),
+    ("depot/routes.csv", millbrook.routes_csv),
+    ("depot/buses.csv", millbrook.buses_csv),
+    ("depot/trips.csv", millbrook.trips_csv),
+    ("closures.csv", millbrook.closures_csv),
+  ]
+}
+
 // Runs a test's commands on a machine that has Millbrook's files.
 fn with_millbrook(scene: fn()) {
-  scenarios.run(
-    main,
-    autostart: false,
-    files: [
-      ("depot/junctions.csv", millbrook.junctions_csv),
-      ("depot/streets.csv", millbrook.streets_csv),
-      ("depot/banned_turns.csv", millbrook.banned_turns_csv),
-      ("depot/stops.csv", millbrook.stops_csv),
-      ("depot/routes.csv", millbrook.routes_csv),
-      ("depot/buses.csv", millbrook.buses_csv),
-      ("depot/trips.csv", millbrook.trips_csv),
-      ("closures.csv", millbrook.closures_csv),
-    ],
-    scene,
-  )
+  files = millbrook_files().map(((path, text)) => (path, text.bytes))
+  scenarios.run(main, autostart: false, files: files, scene)
 }
 
 fn close(rows: Str) {
@@ -89,6 +89,24 @@ test "a mistake in the input prints no pages" with scenarios {
     expect run_command("depot x")
       == CommandResult { exit_code: 2, stderr: "diversions: \"x\": no such file or folder\n" }
     expect run_command("{command} --stop-worth 0").exit_code == 2
+  })
+}
+
+// Swaps one byte of one file for another from the same file, so that many results still parse.
+test "damaged input is planned or refused, and never crashes" (which: u8, to: u16, from: u16)
+    with scenarios {
+  (path, text) = millbrook_files()[Int(which) % millbrook_files().size]
+  var damaged = copy text.bytes
+  damaged[Int(to) % text.size] = text.bytes[Int(from) % text.size]
+  with_millbrook(() => {
+    write_file(path, damaged)
+    result = run_command(command)
+    if result.exit_code == 2 {
+      expect result.stdout == "" and result.stderr.contains(".csv, line ")
+    } else {
+      expect result.exit_code == (if result.stdout.contains("ACTION NEEDED") { 1 } else { 0 })
+      expect result.stdout.starts_with("DIVERSIONS") and result.stderr == ""
+    }
   })
 }
 
