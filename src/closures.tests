@@ -53,3 +53,14 @@ test "a closure is in force at its start, and not at its end" {
   expect period.overlaps(199, 300) and not period.overlaps(200, 300)
   expect period.overlaps(0, 300) and period.overlaps(150, 150)
 }
+
+test "a closure with no heading above it isn't taken for an empty file" {
+  expect load(
+    millbrook.map(),
+    "x",
+    "High Street,H1,H2,7:00,9:00,gas leak",
+  ) fails tables.InputError {
+    message: "the first line has to name the columns street,between,and,from,until,reason",
+    ..,
+  }
+}

@@ -3,7 +3,7 @@
 //
 // A course's cost is the metres that it drives off its route, plus a price for each stop that it
 // misses and each turn that it adds. Driving on the route is free, so a course never gains by a
-// short cut, and never drives past a stop that it could have called at.
+// short cut.
 import ./courses { Course, Leg }
 import ./routes { Route }
 import ./streets { Height, LinkId, StreetMap }
@@ -57,7 +57,7 @@ type Offer { cost: Int, order: Size, place: Place, from: Place? }
 
 fn comes_first(a: Offer, b: Offer) -> Bool { (a.cost, a.order) < (b.cost, b.order) }
 
-// Dijkstra's algorithm, over places that are numbered nowhere, since few are ever reached.
+// Dijkstra's algorithm. It keeps places in a Map, since a search usually reaches few of them.
 type Search {
   problem: Problem,
   extent: Extent,
@@ -85,7 +85,7 @@ fn Search.new(problem: Problem, extent: Extent) -> Search {
 fn Search.run(take self) -> Course? {
   end = @problem.route.links.size
 
-  // Don't search the whole map.
+  // It would take a search of the whole map to find this out.
   if @extent is :whole_route and @problem.is_blocked(end - 1) { return none }
 
   for position in 0..end {

@@ -55,5 +55,5 @@ test "an empty file, or a misspelt column, doesn't lift the restrictions in it" 
     junctions_csv,
     streets_csv.replace("height_limit", "hieght"),
     banned_turns_csv,
-  ) fails InputError { line: 2, .. }
+  ) fails InputError { line: 1, .. }
 }

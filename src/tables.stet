@@ -25,9 +25,10 @@ pub fn each_row<Row: csv.Csv + Owned>(file: Str, text: Str, handle: fn(Row) fail
     var reader = csv.named_reader(text, ',')
     reader.rename_columns(name => name.trim().lower_ascii())
 
-    // An empty file is more likely a failed export than a day with nothing to say.
-    if reader.names.is_empty() {
-      fail Mistake { message: "the line of column names is missing" }
+    // Without this, a closure typed with no heading above it would pass for a file with no rows.
+    columns = csv.column_names<Row>()
+    if not columns.all(column => reader.names.has(column)) {
+      fail Mistake { message: "the first line has to name the columns {columns.join(",")}" }
     }
 
     while reader.next() {
