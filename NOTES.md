@@ -20,3 +20,23 @@
 4. Every stop that a bus misses gets a notice, which names exactly the routes that miss it.
 5. A notice sends passengers to the nearest stop at which their bus really calls.
 6. A driver who follows the sheet's lefts and rights drives the detour that was planned.
+
+## Other rules
+- A closure shuts both directions, from its start up to but not including its end. Every stop on a
+  closed piece of street, from one junction to the next, is out of reach.
+- A street's name is matched whatever its capitals. Closing a whole street closes all of that name.
+- A closure that could mean two different pieces of street is refused, and not guessed at.
+- Between stops, a bus is taken to keep an even speed. It never runs early.
+- A detour is timed at 15 km/h. Its delay may last for the rest of the trip, and into the duty's
+  next trip, less the layover. Driving from one trip's end to the next one's start isn't planned.
+- A detour keeps out of a street that's closed at any time during that detour. When timing is close,
+  the program errs towards going round, and doesn't have a bus wait for a street to reopen.
+- A detour makes no U-turn, and calls at no stops. Each of its turns counts as 40 m more.
+- A trip runs from end to end if there's any way to. If not, it starts or ends at another stop, and
+  each stop cut off its ends counts as ten. It's cancelled if that would leave it fewer than two.
+- A duty gets a sheet only if one of its trips is diverted, cut short or cancelled.
+- On a notice, a route is its number and destination. A route that calls twice at a stop is listed
+  for each call that it misses.
+- A cancelled bus's notice points to the nearest stop that has buses today and is missed by none.
+- The depot's files are refused if a usual route takes a banned turn or is too low for a trip's bus,
+  or if a duty has two drivers or overlapping trips.
