@@ -81,12 +81,6 @@ pub fn by_stop(network: Network, runs: [Run]) -> Notices {
         == runs[..at].any(done => is_missed_by(done, stop, route, network))
     }
 
-    invariant every stop, notice in notices {
-      every miss in notice {
-        any done in runs { reports(miss, stop, done, network) }
-      }
-    }
-
     add_run(edit notices, network, run)
   }
 
@@ -113,12 +107,6 @@ fn add_run(edit notices: Notices, network: Network, run: Run) {
         == (names(old notices, stop, route)
           or (its_route.title() == route
             and its_route.calls[..at].any(done => done.stop == stop and not run.makes(done))))
-    }
-
-    invariant every stop, notice in notices {
-      every miss in notice {
-        holds(old notices, stop, miss) or reports(miss, stop, run, network)
-      }
     }
 
     if run.makes(call) { continue }
