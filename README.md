@@ -58,22 +58,25 @@ This is the example, Millbrook:
 ## How sure it is
 
 **Proved,** for every input that the program plans:
-- A trip keeps its usual route exactly when that meets no closure in force, and a diverted bus is
-  never on a street while it's closed. Both go by the times that the program works out for the bus.
-  On its route, those are proved to cover its timetable. Timing the junctions between stops, the
-  detours and the delay carried from trip to trip is only tested.
+- A trip keeps its usual route exactly when that meets no closure in force. A diverted bus is never
+  on a street while it's closed, since each course is checked, and planned again if it would be.
+  Both go by the times that the program works out for the bus. On its route, those are proved to
+  cover its timetable. Timing the junctions between stops, the detours and the delay carried from
+  trip to trip is only tested.
 - A stop's notice names a route exactly when one of its buses misses that stop. Each entry has the
   time that such a bus was due, and the nearest other stop, in a straight line, at which it calls.
   Laying that out as a page is only tested, and so is the stop suggested for a cancelled bus.
-- A turn is called left or right only if the next street lies on that side. Forks are only tested.
+- A change of heading counts as left or right only if the new heading lies on that side. Forks, and
+  the wording of the directions, are only tested.
 
-**Checked on every run:** a diverted bus's course is unbroken, and has no banned turn, wrong-way
-street or bridge that's too low. The check is proved to test just that. If the search ever failed
-it, the program would stop and print no pages.
+**Checked on every run:** a diverted bus's course is an unbroken way along the map's streets, with no
+banned turn and no bridge that's too low. The check is proved to test just that. If the search ever
+failed it, the program would stop and print no pages.
 
 **Only tested,** by examples and by a separate model on random towns: reading the files and placing
-the closures; that a driver who follows the printed sheet drives the planned course; and that,
-for closures that last all day, a trip runs from end to end if it can, by the best course.
+the closures; one-way streets; that a driver who follows the printed sheet drives the planned
+course; and that, for closures that last all day, a trip runs from end to end if it can, by the
+best course.
 
 A city of 90,000 junctions and 10,000 trips takes under a second with two closures, 25 seconds with
 300, and 80 seconds when a flood cuts every route in two (test/city.sh, slow/worst_morning.sh).
