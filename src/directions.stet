@@ -85,10 +85,21 @@ fn action_at(map: StreetMap, link: LinkId, next: LinkId) -> Action {
   :go(turn)
 }
 
-fn side_text(side: Side) -> Text { side.name.upper_ascii() }
+spec fn leads(action: Action, side: Side) -> Bool {
+  action is :go(:bear(named) | :turn(named) | :sharp(named)) | :keep(named) and named == side
+}
 
-pub fn Instruction.text(self) -> Text {
-  verb = match @action {
+table side_text(side: Side) -> Str {
+  :left  => "LEFT"
+  :right => "RIGHT"
+}
+
+fn Action.text(self) -> Text {
+  claim result.ends_with("LEFT") == leads(self, :left)
+  claim result.ends_with("RIGHT") == leads(self, :right)
+  claim result.ends_with("STRAIGHT ON") == (self is :go(:straight))
+
+  match self {
     :go(:straight) => "go STRAIGHT ON"
     :go(:bear(side)) => "bear {side_text(side)}"
     :go(:turn(side)) => "turn {side_text(side)}"
@@ -96,8 +107,17 @@ pub fn Instruction.text(self) -> Text {
     :go(:back) => "turn round as usual"  // Only a route does this, and never a detour.
     :keep(side) => "keep {side_text(side)}"
   }
+}
+
+// The sheet never uses the same words for two different things to do.
+pub proof fn words_differ(one: Action, other: Action) {
+  claim if one != other { one.text() != other.text() }
+}
+
+pub fn Instruction.text(self) -> Text {
+  claim result.contains(@action.text())
 
   preposition = if @is_same_street { "to stay on" } else { "into" }
   warning = if @leaves_route { "leave your route: " } else { "" }
-  "After {@metres.with_commas()} m, {warning}{verb} {preposition} {@street}."
+  "After {@metres.with_commas()} m, {warning}{@action.text()} {preposition} {@street}."
 }

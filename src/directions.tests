@@ -73,9 +73,24 @@ test "at a fork, the driver is told which side to keep to" {
 
 test "a hairpin is called sharp" {
   expect directions_by("A M B K F E D B M N Z")[2] == "After 289 m, turn sharp LEFT into Hill Road."
+  expect directions_by("A M B D E F K B M N Z")[2]
+    == "After 100 m, turn sharp RIGHT into East Fork."
 }
 
 test "the driver is told not to take the route's usual turn" {
   expect directions_by("A M N Z", usual: "A 1@0 M B K F G N 3@5 Z")
     == ["After 70 m, leave your route: go STRAIGHT ON to stay on Main Street.", "360 m"]
+}
+
+test Action.text {
+  :go(:straight)      => "go STRAIGHT ON"
+  :go(:bear(:left))   => "bear LEFT"
+  :go(:bear(:right))  => "bear RIGHT"
+  :go(:turn(:left))   => "turn LEFT"
+  :go(:turn(:right))  => "turn RIGHT"
+  :go(:sharp(:left))  => "turn sharp LEFT"
+  :go(:sharp(:right)) => "turn sharp RIGHT"
+  :go(:back)          => "turn round as usual"
+  :keep(:left)        => "keep LEFT"
+  :keep(:right)       => "keep RIGHT"
 }
