@@ -7,10 +7,14 @@ import ./streets { LinkId, StreetMap }
 
 pub type Action = go(Turn) | keep(Side)  // `keep` is for a fork
 
+// Which street to take, where several answer to the same action. The leftmost is number 1.
+pub data Choice { number: Int, among: Int }
+
 // What to do at a junction, `metres` after the stop or the instruction before it.
 pub data Instruction {
   metres: Int,
   action: Action,
+  choice: Choice?,
   street: Text,
   is_same_street: Bool,
   leaves_route: Bool,
@@ -50,17 +54,17 @@ fn between(map: StreetMap, network: Network, from: Call, legs: [Leg], to: Call) 
     metres += map.links[link].metres
 
     action = action_at(map, link, next)
+    choice = if action is :go(turn) { choice_at(map, link, turn, next) } else { none }
     street = map.links[next].street
     is_same_street = map.links[link].street == street
     is_just_a_bend = map.junctions[map.links[link].to].arms == 2 and action is not :go(:back)
+    is_plain = is_just_a_bend or (action is :go(:straight) and choice is none)
 
     // Where the route turns and the detour doesn't, a driver who's told nothing turns from habit.
     leaves_route = legs[at - 1].position is some(position) and legs[at].position != position + 1
-    if is_same_street and not leaves_route and (action is :go(:straight) or is_just_a_bend) {
-      continue
-    }
+    if is_same_street and is_plain and not leaves_route { continue }
 
-    instructions.push(Instruction { metres, action, street, is_same_street, leaves_route })
+    instructions.push(Instruction { metres, action, choice, street, is_same_street, leaves_route })
     metres = 0
   }
 
@@ -83,6 +87,17 @@ fn action_at(map: StreetMap, link: LinkId, next: LinkId) -> Action {
   if others.all(leftward => leftward > 0) { return :keep(:right) }
   if others.all(leftward => leftward < 0) { return :keep(:left) }
   :go(turn)
+}
+
+// "Turn left" could mean either of two streets on the left, and they may even share a name.
+fn choice_at(map: StreetMap, link: LinkId, turn: Turn, next: LinkId) -> Choice? {
+  others = map.junctions[map.links[link].to].exits.filter(
+    exit => exit != next and map.heading(link).turn_to(map.heading(exit)) == turn
+  )
+  if others.is_empty() { return none }
+
+  to_the_left = others.count(exit => map.heading(next).leftward(map.heading(exit)) > 0)
+  Choice { number: to_the_left + 1, among: others.size + 1 }
 }
 
 spec fn leads(action: Action, side: Side) -> Bool {
@@ -114,10 +129,22 @@ pub proof fn words_differ(one: Action, other: Action) {
   claim if one != other { one.text() != other.text() }
 }
 
+fn Choice.text(self) -> Text {
+  suffix = match @number {
+    1 => "st"
+    2 => "nd"
+    3 => "rd"
+    else => "th"
+  }
+
+  "{@among} streets lead that way: take the {@number}{suffix} from the left"
+}
+
 pub fn Instruction.text(self) -> Text {
   claim result.contains(@action.text())
 
   preposition = if @is_same_street { "to stay on" } else { "into" }
   warning = if @leaves_route { "leave your route: " } else { "" }
-  "After {@metres.with_commas()} m, {warning}{@action.text()} {preposition} {@street}."
+  which = if @choice is some(choice) { " ({choice.text()})" } else { "" }
+  "After {@metres.with_commas()} m, {warning}{@action.text()} {preposition} {@street}{which}."
 }

@@ -7,7 +7,11 @@
 //      B         |
 //      |         |
 //  A---M---------N---Z
-fn directions_by(path: Str, usual: Str = "A 1@0 M 2@1 N 3@2 Z") -> List<Text> {
+fn directions_by(
+  path: Str,
+  usual: Str = "A 1@0 M 2@1 N 3@2 Z",
+  streets_added: Str = "",
+) -> List<Text> {
   map = streets.load(
     """
       junction,east,north
@@ -22,6 +26,7 @@ fn directions_by(path: Str, usual: Str = "A 1@0 M 2@1 N 3@2 Z") -> List<Text> {
       E,100,300
       F,200,300
       G,300,300
+      X,10,150
       """,
     """
       street,junctions,one_way,height_limit
@@ -31,6 +36,7 @@ fn directions_by(path: Str, usual: Str = "A 1@0 M 2@1 N 3@2 Z") -> List<Text> {
       East Fork,B K F,,
       Top Road,F G,,
       Down Lane,G N,,
+      {streets_added}
       """,
     "from,via,to",
   )
@@ -69,6 +75,20 @@ test "at a fork, the driver is told which side to keep to" {
   expect directions_by("A M B C E F G N Z")[1] == "After 100 m, keep LEFT into West Fork."
   expect directions_by("A M B K F G N Z")[1..3]
     == ["After 100 m, keep RIGHT into East Fork.", "After 289 m, bear RIGHT into Top Road."]
+}
+
+test "of several streets on the same side, the driver is told which to take" {
+  crescent = "Crescent,C M K,,"
+  expect directions_by("A M K F G N Z", streets_added: crescent)[0]
+    .ends_with("turn LEFT into Crescent (3 streets lead that way: take the 3rd from the left).")
+  expect directions_by("A M C E F G N Z", streets_added: crescent)[0]
+    .ends_with("turn LEFT into Crescent (3 streets lead that way: take the 1st from the left).")
+}
+
+test "the middle of a fork isn't passed in silence, if another street is straight on too" {
+  expect directions_by("A M B D E F G N Z", streets_added: "Back Lane,B X,,")[1].ends_with(
+    "go STRAIGHT ON to stay on Hill Road (2 streets lead that way: take the 1st from the left)."
+  )
 }
 
 test "a hairpin is called sharp" {
