@@ -1,6 +1,9 @@
 // Turns a course into lefts and rights. Each set of directions runs from the last stop before a
 // detour to the first one after it, since those are places that the driver can't mistake.
 import ./courses { Course, Leg }
+import ./drivers {
+  goes_without_saying, guides, is_fork_into, is_turn_into, leads_into, turn_between,
+}
 import ./geometry { Side, Turn }
 import ./routes { Call, Network, Route }
 import ./streets { LinkId, StreetMap }
@@ -48,33 +51,58 @@ fn leg_index(course: Course, call: Call) -> Size {
 }
 
 fn between(map: StreetMap, network: Network, from: Call, legs: [Leg], to: Call) -> Directions {
+  require not legs.is_empty()
+  claim result.from == from and result.to == to
+  claim guides(
+    result.instructions,
+    result.last_metres - network.stops[to.stop].metres,
+    map,
+    legs,
+    network.stops[from.stop].metres,
+  )
+
   var instructions = List<Instruction>(), metres = -network.stops[from.stop].metres
   for at in 1..legs.size {
-    (link, next) = (legs[at - 1].link, legs[at].link)
-    metres += map.links[link].metres
+    invariant guides(instructions, metres, map, legs[..at], network.stops[from.stop].metres)
 
-    action = action_at(map, link, next)
-    choice = if action is :go(turn) { choice_at(map, link, turn, next) } else { none }
-    street = map.links[next].street
-    is_same_street = map.links[link].street == street
-    is_just_a_bend = map.junctions[map.links[link].to].arms == 2 and action is not :go(:back)
-    is_plain = is_just_a_bend or (action is :go(:straight) and choice is none)
-
-    // Where the route turns and the detour doesn't, a driver who's told nothing turns from habit.
-    leaves_route = legs[at - 1].position is some(position) and legs[at].position != position + 1
-    if is_same_street and is_plain and not leaves_route { continue }
-
-    instructions.push(Instruction { metres, action, choice, street, is_same_street, leaves_route })
+    metres += map.links[legs[at - 1].link].metres
+    instructions.push(instruction_at(map, legs[at - 1], legs[at], metres) else continue)
     metres = 0
   }
 
   Directions { from, instructions, last_metres: metres + network.stops[to.stop].metres, to }
 }
 
+fn instruction_at(map: StreetMap, leg: Leg, next: Leg, metres: Int) -> Instruction? {
+  claim if result is some(told) {
+    told.metres == metres and leads_into(told, map, leg.link, next.link)
+  } else {
+    goes_without_saying(map, leg, next)
+  }
+
+  action = action_at(map, leg.link, next.link)
+  choice = if action is :go(turn) { choice_at(map, leg.link, turn, next.link) } else { none }
+  street = map.links[next.link].street
+  is_same_street = map.links[leg.link].street == street
+  is_just_a_bend = map.junctions[map.links[leg.link].to].arms == 2 and action is not :go(:back)
+  is_plain = is_just_a_bend or (action is :go(:straight) and choice is none)
+
+  // Where the route turns and the detour doesn't, a driver who's told nothing turns from habit.
+  leaves_route = leg.position is some(position) and next.position != position + 1
+  if is_same_street and is_plain and not leaves_route { return none }
+
+  Instruction { metres, action, choice, street, is_same_street, leaves_route }
+}
+
 fn is_ahead(turn: Turn) -> Bool { turn is :straight | :bear(_) }
 
 // Where two streets both lead ahead, "straight on" or "bear left" could mean either.
 fn action_at(map: StreetMap, link: LinkId, next: LinkId) -> Action {
+  claim match result {
+    :go(turn) => turn_between(map, link, next) == turn
+    :keep(side) => is_fork_into(side, map, link, next)
+  }
+
   heading = map.heading(link)
   turn = heading.turn_to(map.heading(next))
   if not is_ahead(turn) { return :go(turn) }
@@ -91,6 +119,8 @@ fn action_at(map: StreetMap, link: LinkId, next: LinkId) -> Action {
 
 // "Turn left" could mean either of two streets on the left, and they may even share a name.
 fn choice_at(map: StreetMap, link: LinkId, turn: Turn, next: LinkId) -> Choice? {
+  claim if turn_between(map, link, next) == turn { is_turn_into(turn, result, map, link, next) }
+
   others = map.junctions[map.links[link].to].exits.filter(
     exit => exit != next and map.heading(link).turn_to(map.heading(exit)) == turn
   )

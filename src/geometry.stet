@@ -61,6 +61,11 @@ pub fn Heading.turn_to(self, next: Heading) -> Turn {
     if side is :left { @leftward(next) > 0 } else { @leftward(next) < 0 }
   }
 
+  // A street that's straight on lies within 20 degrees of ahead, so no real turn is passed over.
+  claim if result is :straight {
+    11 * @leftward(next).abs() <= 4 * (@east * next.east + @north * next.north)
+  }
+
   forward = @east * next.east + @north * next.north
   leftward = @leftward(next)
   if leftward == 0 {
