@@ -1,5 +1,8 @@
-// Random towns on a grid, described in their own terms and written out as the program's files.
-// Blocks are 200 m long, a stop stands halfway along one, and the timetable allows a minute each.
+// Random towns, described in their own terms and written out as the program's files. Each starts as
+// a grid of 200 m blocks. Most then have their junctions moved about, lose some streets and gain
+// diagonal ones, which gives them bends, forks and sharp turns.
+//
+// A stop stands halfway along a block, and the timetable allows a minute for each block.
 import random
 import ./closures
 import ./depots { Files }
@@ -8,11 +11,15 @@ const size = 5
 
 pub data Spot { x: Int, y: Int }
 pub data Block { from: Spot, to: Spot }
+pub data Street { name: Text, blocks: List<Block> }      // its blocks in order, one way along it
 pub data Line { blocks: List<Block>, stops: List<Int> }  // `stops` has indexes of blocks
 pub data Job { line: Int, is_tall: Bool, departs: Int }  // in minutes
 pub data Works { block: Block, from: Int, until: Int }   // in minutes
 
 pub data Town {
+  places: Map<Spot, (Int, Int)> = Map(),  // in metres east and north
+  streets: List<Street> = [],
+  blocks_from: Map<Spot, List<Block>> = Map(),
   lines: List<Line> = [],
   jobs: List<Job> = [],
   works: List<Works> = [],
@@ -23,41 +30,72 @@ pub data Town {
 
 pub fn Block.reversed(self) -> Block { Block { from: @to, to: @from } }
 
-pub fn Block.direction(self) -> (Int, Int) { (@to.x - @from.x, @to.y - @from.y) }
-
-pub fn Block.street(self) -> Text {
-  if @from.y == @to.y { "Row{@from.y}" } else { "Column{@from.x}" }
-}
-
 pub fn Spot.name(self) -> Text { "J{@x}{@y}" }
-
-pub fn block_from(from: Spot, direction: (Int, Int)) -> Block {
-  Block { from, to: Spot { x: from.x + direction.0, y: from.y + direction.1 } }
-}
-
-pub fn blocks_from(spot: Spot) -> List<Block> {
-  [(1, 0), (0, 1), (-1, 0), (0, -1)]
-    .map(direction => block_from(spot, direction))
-    .filter(block => 0 <= block.to.x < size and 0 <= block.to.y < size)
-}
 
 fn all_spots() -> List<Spot> {
   List.filled_by(size * size, at => Spot { x: at % size, y: at / size })
 }
 
-pub fn all_blocks() -> List<Block> { all_spots().flat_map(spot => blocks_from(spot)) }
+pub fn Town.all_blocks(self) -> List<Block> { all_spots().flat_map(spot => @blocks_from[spot]) }
+
+pub fn Town.street_of(self, block: Block) -> read Street {
+  @streets.first_where(street => street.blocks.has(block) or street.blocks.has(block.reversed()))
+    else panic("each block is in a street")
+}
+
+pub fn Town.span(self, block: Block) -> (Int, Int) {
+  (from, to) = (@places[block.from], @places[block.to])
+  (to.0 - from.0, to.1 - from.1)
+}
+
+pub fn Town.metres(self, block: Block) -> Int {
+  (east, north) = @span(block)
+  F64(east * east + north * north).sqrt().round().to_int() else panic("a block is short")
+}
+
+pub fn Town.stop_metres(self, block: Block) -> Int { @metres(block) / 2 }
 
 fn pick(edit rng: random.Rng, blocks: [Block]) -> Block { blocks[rng.below(blocks.size)] }
 
-// A line wanders, so it may cross itself or drive a block twice.
-fn random_line(edit rng: random.Rng) -> Line {
-  var blocks: List<Block> = [pick(edit rng, all_blocks())], stops: List<Int> = [0]
+fn Town.add_street(edit self, name: Str, is_on_it: fn(Spot) -> Bool) {
+  spots = all_spots().filter(is_on_it)
+  blocks = List.filled_by(spots.size - 1, at => Block { from: spots[at], to: spots[at + 1] })
+  for block in blocks {
+    @blocks_from.get_or_insert(block.from, []).push(block)
+    @blocks_from.get_or_insert(block.to, []).push(block.reversed())
+  }
+
+  @streets.push(Street { name, blocks })
+}
+
+fn Town.lay_out(edit self, edit rng: random.Rng) {
+  is_square = rng.below(4) == 0
+  shift = if is_square { 0 } else { 30 * rng.below(4) }
+  for spot in all_spots() {
+    @places[spot] =
+      (spot.x * 200 + rng.below(2 * shift + 1), spot.y * 200 + rng.below(2 * shift + 1))
+  }
+
+  for n in 0..size {
+    @add_street("Row {n}", spot => spot.y == n)
+    if is_square or n == 0 or n == size - 1 or rng.below(3) > 0 {
+      @add_street("Column {n}", spot => spot.x == n)
+    }
+
+    if is_square { continue }
+    if rng.below(3) == 0 { @add_street("Rise {n}", spot => spot.x - spot.y == n - 2) }
+    if rng.below(3) == 0 { @add_street("Fall {n}", spot => spot.x + spot.y == n + 2) }
+  }
+}
+
+// A line wanders, so it may cross itself, drive a block twice or turn round.
+fn Town.random_line(self, edit rng: random.Rng) -> Line {
+  var blocks: List<Block> = [pick(edit rng, @all_blocks())], stops: List<Int> = [0]
   last = 3 + rng.below(12)
   for at in 1..=last {
-    previous = blocks[at - 1]
-    blocks.push(
-      pick(edit rng, blocks_from(previous.to).filter(next => next != previous.reversed()))
-    )
+    back = blocks[at - 1].reversed()
+    onward = pick(edit rng, @blocks_from[back.from].filter(next => next != back))
+    blocks.push(if rng.below(25) == 0 { back } else { onward })
     if at == last or rng.below(3) > 0 { stops.push(at) }
   }
 
@@ -66,20 +104,22 @@ fn random_line(edit rng: random.Rng) -> Line {
 
 pub fn generate(seed: u32, closed_all_day: Bool) -> Town {
   var rng = random.new(seed), town = Town {}
-  for _ in 0..3 { town.lines.push(random_line(edit rng)) }
+  town.lay_out(edit rng)
+  for _ in 0..3 { town.lines.push(town.random_line(edit rng)) }
   for _ in 0..8 {
     town.jobs.push(Job { line: rng.below(3), is_tall: rng.below(2) == 0, departs: rng.below(20) })
   }
 
+  blocks = town.all_blocks()
   for _ in 0..=rng.below(if rng.below(4) == 0 { 40 } else { 8 }) {
     from = if closed_all_day { 0 } else { rng.below(30) }
     until = if closed_all_day { 1000 } else { from + 1 + rng.below(12) }
-    town.works.push(Works { block: pick(edit rng, all_blocks()), from, until })
+    town.works.push(Works { block: pick(edit rng, blocks), from, until })
   }
 
   // The restrictions go wherever no line runs.
   driven = town.lines.flat_map(line => line.blocks)
-  for block in all_blocks() {
+  for block in blocks {
     if not driven.has(block) and not town.no_entry.has(block.reversed()) and rng.below(10) == 0 {
       town.no_entry.add(block)
     }
@@ -88,7 +128,7 @@ pub fn generate(seed: u32, closed_all_day: Bool) -> Town {
       town.low.extend([block, block.reversed()])
     }
 
-    for next in blocks_from(block.to) {
+    for next in town.blocks_from[block.to] {
       is_driven = any at in 1..driven.size { driven[at - 1] == block and driven[at] == next }
       if not is_driven and rng.below(8) == 0 { town.banned.add((block, next)) }
     }
@@ -115,16 +155,15 @@ pub fn Town.files(self) -> Files {
     trips: "duty,driver,bus,route_id,departs\n",
   }
 
-  for spot in all_spots() {
-    files.junctions.add("{spot.name()},{spot.x * 200},{spot.y * 200}\n")
-  }
+  for spot, (east, north) in @places { files.junctions.add("{spot.name()},{east},{north}\n") }
 
-  for block in all_blocks() {
-    is_one_way = @no_entry.has(block.reversed())
-    if @no_entry.has(block) or (not is_one_way and block.direction() < (0, 0)) { continue }
-    one_way = if is_one_way { "yes" } else { "no" }
-    limit = if @low.has(block) { "4" } else { "" }
-    files.streets.add("{block.street()},{block.from.name()} {block.to.name()},{one_way},{limit}\n")
+  for street in @streets {
+    for piece in street.blocks {
+      block = if @no_entry.has(piece) { piece.reversed() } else { piece }
+      one_way = if @no_entry.has(block.reversed()) { "yes" } else { "no" }
+      limit = if @low.has(block) { "4" } else { "" }
+      files.streets.add("{street.name},{block.from.name()} {block.to.name()},{one_way},{limit}\n")
+    }
   }
 
   for (block, next) in @banned {
@@ -136,7 +175,8 @@ pub fn Town.files(self) -> Files {
     files.routes.add("{number},{number},Town,{line.blocks[0].from.name()}")
     for at, block in line.blocks {
       if line.stops.has(at) {
-        files.stops.add("{stop_code(number, at)},Stop,{block.from.name()},{block.to.name()},100\n")
+        ends = "{block.from.name()},{block.to.name()}"
+        files.stops.add("{stop_code(number, at)},Stop,{ends},{@stop_metres(block)}\n")
         files.routes.add(" {stop_code(number, at)}@{at}")
       }
 
@@ -157,7 +197,8 @@ pub fn Town.files(self) -> Files {
 pub fn Town.closures_file(self) -> Text {
   rows = @works.map(works => {
     ends = "{works.block.from.name()},{works.block.to.name()}"
-    "{works.block.street()},{ends},{time_text(works.from)},{time_text(works.until)},\n"
+    street = @street_of(works.block).name
+    "{street},{ends},{time_text(works.from)},{time_text(works.until)},\n"
   })
 
   "street,between,and,from,until,reason\n" + rows.join("")
@@ -166,6 +207,6 @@ pub fn Town.closures_file(self) -> Text {
 test "every generated town is one that the program accepts" (seed: u32) {
   town = generate(seed, false)
   depot = depots.load(town.files())
-  expect depot.map.links.size == all_blocks().size - town.no_entry.size
+  expect depot.map.links.size == town.all_blocks().size - town.no_entry.size
   expect closures.load(depot.map, "", town.closures_file()).size == town.works.size
 }

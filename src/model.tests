@@ -2,9 +2,7 @@
 import time
 import ./closures
 import ./depots { Depot }
-import ./grid_towns {
-  Block, Job, Line, Spot, Town, all_blocks, block_from, blocks_from, stop_code, time_text,
-}
+import ./grid_towns { Block, Job, Line, Town, stop_code, time_text }
 import ./pages
 import ./plans { DutyPlan }
 import ./posters
@@ -25,7 +23,7 @@ fn run_program(town: Town) -> Morning {
     results: List.filled_by(day.size, at => Result {
       job: town.jobs[at],
       is_usual: day[at].runs[0].outcome is :usual,
-      moves: moves_of(depot, day[at], town.lines[town.jobs[at].line]),
+      moves: town.moves_of(depot, day[at], town.lines[town.jobs[at].line]),
       sheet: on_one_line(sheets.page(depot, closed, day[at], date)),
     }),
     notices: posters.all_pages(depot, day.flat_map(plan => plan.runs), date).map(on_one_line),
@@ -38,17 +36,14 @@ fn usual_moves(line: Line) -> List<Move> {
   List.filled_by(line.blocks.size, at => Move { block: line.blocks[at], at })
 }
 
-fn moves_of(depot: Depot, plan: DutyPlan, line: Line) -> List<Move> {
+fn Town.moves_of(self, depot: Depot, plan: DutyPlan, line: Line) -> List<Move> {
+  spots = @places.keys()  // They're in the order of junctions.csv.
   match plan.runs[0].outcome {
     :usual => usual_moves(line)
     :cancelled => []
     :diverted(course) => course.legs.map(leg => {
       link = depot.map.links[leg.link]
-      [from, to] = [link.from, link.to].map(id => {
-        point = depot.map.junctions[id].point
-        Spot { x: point.east / 200, y: point.north / 200 }
-      }) else panic("a link has two ends")
-
+      (from, to) = (spots[Int(link.from)], spots[Int(link.to)])
       Move { block: Block { from, to }, at: leg.position }
     })
   }
@@ -62,31 +57,65 @@ fn Town.is_closed(self, block: Block, from_second: Int, to_second: Int) -> Bool 
   })
 }
 
+// The second at which a job is due at each junction of its line, at an even speed between stops.
+fn Town.timetable(self, job: Job) -> List<Int> {
+  line = @lines[job.line]
+  var times: List<Int> = [job.departs * 60]
+  for at in 1..line.blocks.size {
+    before = line.stops.last_where(stop => stop < at) else panic("a line starts at a stop")
+    after = line.stops.first_where(stop => stop >= at) else panic("a line ends at a stop")
+    driven =
+      line.blocks[before..at].sum(block => @metres(block)) - @stop_metres(line.blocks[before])
+    to_go = line.blocks[at..after].sum(block => @metres(block)) + @stop_metres(line.blocks[after])
+    times.push((job.departs + before) * 60 + (after - before) * 60 * driven / (driven + to_go))
+  }
+
+  times + [(job.departs + line.blocks.size - 1) * 60]
+}
+
 // Drives the moves, keeping to the timetable's speed on the line and never running early.
-fn Town.hits_closure(self, job: Job, moves: [Move], seconds_per_detour_block: Int) -> Bool {
-  last = @lines[job.line].blocks.size - 1
-  var now = 0
+fn Town.hits_closure(self, job: Job, moves: [Move], detour_ms_per_metre: Int) -> Bool {
+  times = @timetable(job)
+  var now = 0  // in milliseconds
   for move in moves {
-    var takes = seconds_per_detour_block
+    var takes = @metres(move.block) * detour_ms_per_metre
     if move.at is some(at) {
-      now = max(now, job.departs * 60 + max(at * 60 - 30, 0))
-      takes = if at == 0 or at == last { 30 } else { 60 }
+      now = max(now, times[at] * 1000)
+      takes = (times[at + 1] - times[at]) * 1000
     }
 
-    if @is_closed(move.block, now, now + takes) { return true }
+    if @is_closed(move.block, now / 1000, (now + takes) / 1000) { return true }
     now += takes
   }
 
   false
 }
 
+// How many degrees a bus turns to the left, which is negative to the right.
+fn Town.angle(self, from: Block, to: Block) -> F64 {
+  (a, b) = (@span(from), @span(to))
+  degrees = F64(a.0 * b.1 - a.1 * b.0).atan2(F64(a.0 * b.0 + a.1 * b.1)).to_degrees()
+  (degrees * 1e6).round() / 1e6
+}
+
+// What a driver would call a turn through this angle.
+fn words_for(angle: F64) -> Text {
+  side = if angle > 0.0 { "LEFT" } else { "RIGHT" }
+  if angle.abs() < 19.983107 { return "go STRAIGHT ON" }  // That's 4 across for 11 ahead.
+  if angle.abs() < 45.0 { return "bear {side}" }
+  if angle.abs() <= 135.0 { return "turn {side}" }
+  if angle.abs() < 180.0 { "turn sharp {side}" } else { "turn round" }
+}
+
 fn Town.may_drive(self, job: Job, from: Block, to: Block) -> Bool {
   from.to == to.from
-    and to != from.reversed()
+    and @angle(from, to).abs() < 180.0
     and not @banned.has((from, to))
     and not @no_entry.has(to)
     and not (job.is_tall and @low.has(to))
 }
+
+fn Move.keeps_to_line(self, next: Move) -> Bool { @at is some(at) and next.at == at + 1 }
 
 test "only trips that meet a closure are diverted, and their detours are safe" (seed: u32) {
   town = grid_towns.generate(seed, closed_all_day: false)
@@ -95,9 +124,12 @@ test "only trips that meet a closure are diverted, and their detours are safe" (
     expect result.is_usual == not town.hits_closure(job, usual_moves(town.lines[job.line]), 0)
 
     // The slowest is 15 km/h.
-    for seconds in [1, 20, 48] { expect not town.hits_closure(job, moves, seconds) }
-    for at in 1..moves.size {
-      expect town.may_drive(job, moves[at - 1].block, moves[at].block)
+    for pace in [5, 100, 240] { expect not town.hits_closure(job, moves, pace) }
+    for at, move in moves {
+      if move.at is some(index) { expect move.block == town.lines[job.line].blocks[index] }
+      if at > 0 and not moves[at - 1].keeps_to_line(move) {
+        expect town.may_drive(job, moves[at - 1].block, move.block)
+      }
     }
   }
 }
@@ -112,8 +144,54 @@ fn stop_in(text: Str) -> Int {
   code.cut('-').1?.to_int() else panic("a bad stop in {text}")
 }
 
+// The streets that can be entered at the end of a block, from left to right.
+fn Town.exits(self, here: Block) -> List<Block> {
+  @blocks_from[here.to]
+    .filter(next => not @no_entry.has(next))
+    .sorted_by(next => -@angle(here, next))
+}
+
+// A driver who's told nothing follows the street round a bend, and goes straight on at a junction.
+fn Town.carry_on(self, here: Block) -> Block {
+  is_bend = @blocks_from[here.to].size == 2
+  ways = @exits(here).filter(next => {
+    if is_bend {
+      next != here.reversed()
+    } else {
+      words_for(@angle(here, next)) == "go STRAIGHT ON"
+    }
+  })
+
+  expect ways.size == 1
+  ways[0]
+}
+
+// The street that a step's lefts and rights lead to. Its name only settles a dead heat.
+fn Town.obey(self, here: Block, step: Str) -> Block {
+  is_fork = step.contains("keep ")
+  ways = @exits(here).filter(next => {
+    angle = @angle(here, next)
+    if is_fork { angle.abs() < 45.0 } else { step.contains(words_for(angle)) }
+  })
+
+  var index = 0
+  if is_fork {
+    expect ways.size > 1
+    if step.contains("keep RIGHT") { index = ways.size - 1 }
+  } else if text_between(step, "take the ", " from the left") is some(ordinal) {
+    expect step.contains("({ways.size} streets")
+    index = ["1st", "2nd", "3rd", "4th", "5th"].find(ordinal) else panic("no number in {step}")
+  } else {
+    expect ways.size == 1
+  }
+
+  ways.first_where(next => {
+    @angle(here, next) == @angle(here, ways[index]) and step.contains(" {@street_of(next).name}")
+  }) else panic("the wrong street is named in {step}")
+}
+
 // The blocks that a driver covers, who knows the line and does just what the sheet says.
-fn follow_sheet(line: Line, sheet: Str) -> List<Block> {
+fn Town.follow_sheet(self, line: Line, sheet: Str) -> List<Block> {
   if sheet.contains("CANCELLED") { return [] }
 
   var at = 0, end = line.blocks.size - 1
@@ -123,32 +201,25 @@ fn follow_sheet(line: Line, sheet: Str) -> List<Block> {
   var driven: List<Block> = [line.blocks[at]]
   for part in sheet.split_text("Call at ").list()[1..] {
     driven.extend(line.blocks[at + 1..stop_in(part) + 1])
-    var metres_on = 100  // how far along its block the bus is
+    var here = driven[driven.size - 1]
+    var metres_on = @stop_metres(here)  // how far along its block the bus is
     for step in part.split_text("After ").list()[1..] {
       metres_on += step.cut(' ').0.replace(",", "").to_int() else panic("no distance in {step}")
-      while metres_on > 200 {
-        driven.push(block_from(driven[driven.size - 1].to, driven[driven.size - 1].direction()))
-        metres_on -= 200
+      while metres_on > @metres(here) {
+        metres_on -= @metres(here)
+        here = @carry_on(here)
+        driven.push(here)
       }
 
-      here = driven[driven.size - 1]
       if step.contains("call at") {
         at = stop_in(step)
-        expect here == line.blocks[at] and metres_on == 100
+        expect here == line.blocks[at] and metres_on == @stop_metres(here)
         continue
       }
 
-      (x, y) = here.direction()
-      direction = if step.contains("LEFT") {
-        (-y, x)
-      } else if step.contains("RIGHT") {
-        (y, -x)
-      } else {
-        (x, y)
-      }
-
-      driven.push(block_from(here.to, direction))
-      expect metres_on == 200 and step.contains(" {driven[driven.size - 1].street()}.")
+      expect metres_on == @metres(here)
+      here = @obey(here, step)
+      driven.push(here)
       metres_on = 0
     }
   }
@@ -159,13 +230,21 @@ fn follow_sheet(line: Line, sheet: Str) -> List<Block> {
 test "a driver who follows the sheet drives the course that was planned" (seed: u32) {
   town = grid_towns.generate(seed, closed_all_day: false)
   for result in run_program(town).results {
-    expect follow_sheet(town.lines[result.job.line], result.sheet)
+    expect town.follow_sheet(town.lines[result.job.line], result.sheet)
       == result.moves.map(move => move.block)
   }
 }
 
-fn squared_gap(a: Block, b: Block) -> Int {
-  (a.from.x + a.to.x - b.from.x - b.to.x).pow(2) + (a.from.y + a.to.y - b.from.y - b.to.y).pow(2)
+// Where a block's stop stands, in whole metres.
+fn Town.stop_place(self, block: Block) -> (Int, Int) {
+  (from, span) = (@places[block.from], @span(block))
+  (part, whole) = (@stop_metres(block), @metres(block))
+  (from.0 + span.0 * part / whole, from.1 + span.1 * part / whole)
+}
+
+fn Town.squared_gap(self, one: Block, other: Block) -> Int {
+  (a, b) = (@stop_place(one), @stop_place(other))
+  (a.0 - b.0).pow(2) + (a.1 - b.1).pow(2)
 }
 
 test "the printed notices list each missed bus and its nearest stop, and no others" (seed: u32) {
@@ -183,7 +262,7 @@ test "the printed notices list each missed bus and its nearest stop, and no othe
 
       notice = morning.notices.first_where(page => page.starts_with(title)) else panic("no {title}")
       expect notice.count("Route ") == 1 and notice.contains("Route {job.line} to Town")
-      gaps = served.map(other => squared_gap(line.blocks[at], line.blocks[other]))
+      gaps = served.map(other => town.squared_gap(line.blocks[at], line.blocks[other]))
       expect notice.split_text("Due at: ").any(entry => {
         entry.contains(time_text(job.departs + at))
           and if served.is_empty() {
@@ -191,7 +270,7 @@ test "the printed notices list each missed bus and its nearest stop, and no othe
           } else {
             entry.contains("Please use")
               and served.has(stop_in(entry))
-              and gaps.min() == squared_gap(line.blocks[at], line.blocks[stop_in(entry)])
+              and gaps.min() == town.squared_gap(line.blocks[at], line.blocks[stop_in(entry)])
           }
       })
     }
@@ -201,8 +280,8 @@ test "the printed notices list each missed bus and its nearest stop, and no othe
   expect morning.notices.sum(notice => notice.count(" 00:")) == miss_count
 }
 
-fn turn_cost(from: Block, to: Block) -> Int {
-  if from.direction() == to.direction() { 0 } else { 40 }
+fn Town.turn_cost(self, from: Block, to: Block) -> Int {
+  if words_for(@angle(from, to)) == "go STRAIGHT ON" { 0 } else { 40 }
 }
 
 // For each block, the cost of the cheapest detour from `start` that turns into it.
@@ -210,12 +289,12 @@ fn Town.detour_costs(self, job: Job, start: Block) -> Map<Block, Int> {
   var costs = Map<Block, Int>(), ends: List<(Block, Int)> = [(start, 0)]
   while not ends.is_empty() {
     (block, cost) = ends.remove(0)
-    for next in blocks_from(block.to) {
-      turned = cost + turn_cost(block, next)
+    for next in @blocks_from[block.to] {
+      turned = cost + @turn_cost(block, next)
       if not @may_drive(job, block, next) or @is_closed(next, 0, 0) { continue }
       if costs.get(next) is some(known) and known <= turned { continue }
       costs[next] = turned
-      ends.push((next, turned + 200))
+      ends.push((next, turned + @metres(next)))
     }
   }
 
@@ -245,16 +324,14 @@ fn Town.least_cost(self, job: Job) -> Int? {
 }
 
 // The cost of these moves, or none if they don't run the line from end to end.
-fn cost_of(line: Line, moves: [Move]) -> Int? {
+fn Town.cost_of(self, line: Line, moves: [Move]) -> Int? {
   if (try moves.first()).at != 0 or (try moves.last()).at != line.blocks.size - 1 { return none }
 
   var cost = 500 * line.stops.count(at => not moves.any(move => move.at == at))
   for index in 1..moves.size {
     (previous, move) = (moves[index - 1], moves[index])
-    if move.at is none { cost += 200 }
-    if not (previous.at is some(at) and move.at == at + 1) {
-      cost += turn_cost(previous.block, move.block)
-    }
+    if move.at is none { cost += @metres(move.block) }
+    if not previous.keeps_to_line(move) { cost += @turn_cost(previous.block, move.block) }
   }
 
   cost
@@ -263,7 +340,7 @@ fn cost_of(line: Line, moves: [Move]) -> Int? {
 test "no course is better than the one chosen, and a trip runs in full if it can" (seed: u32) {
   town = grid_towns.generate(seed, closed_all_day: true)
   for result in run_program(town).results[..3] {
-    expect cost_of(town.lines[result.job.line], result.moves) == town.least_cost(result.job)
+    expect town.cost_of(town.lines[result.job.line], result.moves) == town.least_cost(result.job)
   }
 }
 
@@ -276,6 +353,14 @@ test "the random towns have every kind of outcome" {
   }
 
   for words in ["as usual", "leave your route", "min late", "START at", "END at", "CANCELLED"] {
+    expect sheets_seen.contains(words)
+  }
+
+  for verb in ["bear", "turn", "turn sharp", "keep"] {
+    expect sheets_seen.contains("{verb} LEFT") and sheets_seen.contains("{verb} RIGHT")
+  }
+
+  for words in ["STRAIGHT ON", "to stay on", "turn round", "1st from", "2nd from"] {
     expect sheets_seen.contains(words)
   }
 }
