@@ -61,18 +61,53 @@ pub data Journey { passages: List<Passage>, late: Int }
 
 const detour_metres_per_hour = 15_000
 
-// On its route, a bus's times begin as the timetable's do, and end from `least` to `most` later.
-spec fn covers_timetable(
-  passage: Passage,
-  route: Route,
-  departs: Int,
-  least: Int,
-  most: Int,
-) -> Bool {
-  position = passage.leg.position else return true
-  position + 1 < route.times.size
-    and passage.earliest == departs + route.times[position]
-    and least <= passage.latest - (departs + route.times[position + 1]) <= most
+// When the timetable has a bus reach a position, in seconds after it departs.
+spec fn due(route: Route, position: Int) -> Int { route.times.get(position) else 0 }
+
+// The position at which a course was last on its route, before this leg.
+spec fn left_at(legs: [Leg], at: Int) -> Int {
+  decreases at
+
+  leg = legs.get(at - 1) else return 0
+  if leg.position is some(position) { position } else { left_at(legs, at - 1) }
+}
+
+// The position at which a course is next on its route, from this leg on.
+spec fn rejoins_at(legs: [Leg], at: Int) -> Int {
+  decreases legs.size - at
+
+  leg = legs.get(at) else return 0
+  if leg.position is some(position) { position } else { rejoins_at(legs, at + 1) }
+}
+
+spec fn metres_to_rejoin(legs: [Leg], at: Int, map: StreetMap) -> Int {
+  decreases legs.size - at
+  claim result >= 0
+
+  leg = legs.get(at) else return 0
+  if leg.position is not none { return 0 }
+  (map.links.get(Int(leg.link))?.metres else 0) + metres_to_rejoin(legs, at + 1, map)
+}
+
+// The time that's lost by the detours that begin in the first `count` legs. At 15 km/h a detour
+// takes 24 seconds for 100 m, and one that's quicker than the timetable wins nothing back.
+spec fn time_lost(legs: [Leg], count: Int, map: StreetMap, route: Route) -> Int {
+  decreases count
+  claim result >= 0
+
+  leg = legs.get(count - 1) else return 0
+  before = time_lost(legs, count - 1, map, route)
+  left = legs.get(count - 2)?.position else return before
+  if leg.position is not none { return before }
+
+  allowed = due(route, rejoins_at(legs, count - 1)) - due(route, left + 1)
+  before + max((metres_to_rejoin(legs, count - 1, map) * 24 + 99) / 100 - allowed, 0)
+}
+
+// The positions between whose times the timetable has a bus on this leg.
+spec fn span_of(legs: [Leg], at: Int) -> (Int, Int) {
+  position = legs.get(at)?.position else return (left_at(legs, at) + 1, rejoins_at(legs, at))
+  if legs.get(at + 1)?.position is some(next) { (position, next) } else { (position, position + 1) }
 }
 
 // Times a course, for a bus that's due to leave at `departs` and may already be `late`.
@@ -81,20 +116,38 @@ spec fn covers_timetable(
 // detour is only a guess, so it may be on any of the detour's links at any time during it.
 pub fn Course.journey(self, map: StreetMap, route: Route, departs: Int, late: Int) -> Journey {
   claim result.passages.size == @legs.size
-  claim every at, passage in result.passages { passage.leg == @legs[at] }
-  claim result.late >= late
-
-  claim every passage in result.passages {
-    covers_timetable(passage, route, departs, late, result.late)
+  claim result.late == late + time_lost(@legs, @legs.size, map, route)
+  claim every at, passage in result.passages {
+    passage.leg == @legs[at]
+      and passage.earliest == departs + due(route, span_of(@legs, at).0)
+      and passage.latest
+        == departs + due(route, span_of(@legs, at).1) + late + time_lost(@legs, at + 1, map, route)
   }
 
   claim if @legs.all(leg => leg.position is not none) { result.late == late }
 
+  // There's no moment at which the bus is nowhere, and so out of every closure's reach.
+  claim if late >= 0 {
+    every at in 1..@legs.size {
+      result.passages[at].earliest <= result.passages[at - 1].latest
+    }
+  }
+
   var passages = List<Passage>(), delay = late, earliest = departs, latest = departs
   for at, leg in @legs {
+    invariant delay == late + time_lost(@legs, at, map, route)
+    invariant at == 0
+      or (earliest == passages[at - 1].earliest and latest == passages[at - 1].latest)
+    invariant if at > 0 and late >= 0 { earliest <= latest or @legs[at - 1].position is not none }
+    invariant if late >= 0 {
+      every seen in 1..at { passages[seen].earliest <= passages[seen - 1].latest }
+    }
+
     if leg.position is some(position) {
+      // A bus that leaves out a loop of its route waits here, so as not to run early.
+      next = @legs.get(at + 1)?.position else (position + 1)
       earliest = departs + route.times[position]
-      latest = departs + route.times[position + 1] + delay
+      latest = departs + route.times[next] + delay
     } else if @legs[at - 1].position is some(left) {
       (metres, rejoined) = @detour_from(at, map)
       allowed = route.times[rejoined] - route.times[left + 1]
@@ -111,8 +164,14 @@ pub fn Course.journey(self, map: StreetMap, route: Route, departs: Int, late: In
 
 // The length of the detour that starts at this leg, and the position at which it rejoins the route.
 fn Course.detour_from(self, start: Size, map: StreetMap) -> (Int, Size) {
+  claim result.0 == metres_to_rejoin(@legs, start, map) and result.1 == rejoins_at(@legs, start)
+
   var metres = 0
-  for leg in @legs[start..] {
+  for at in start..@legs.size {
+    invariant metres + metres_to_rejoin(@legs, at, map) == metres_to_rejoin(@legs, start, map)
+    invariant rejoins_at(@legs, at) == rejoins_at(@legs, start)
+
+    leg = @legs[at]
     if leg.position is some(rejoined) { return (metres, rejoined) }
     metres += map.links[leg.link].metres
   }

@@ -53,3 +53,14 @@ test "a trip meets a closure only if it's on that street at the time" {
   expect not journey.is_clear_of(closing("High Street,H2,H3,{each("6:00,7:04", "7:05,9:00")},"))
   expect journey.is_clear_of(closing("Canal Road,,,,,"))
 }
+
+test "a bus that leaves out a loop of its route is still on a street while it waits" {
+  depot = millbrook.depot_with([], "loop,9,Town,H0 101@0 H1 N1 N2 H2 112@18 H1 S1 S2 211@30 H2")
+  route = depot.network.routes[depot.network.route_named("loop")]
+  course = Course { legs: Course.usual(route).legs.filter(leg => leg.position is not some(1..=4)) }
+
+  // It reaches H1 by 08:05, and isn't due to come out of the loop there until 08:20.
+  journey = course.journey(depot.map, route, 8 * clock.hour, 0)
+  expect not journey.is_clear_of(closing("Station Approach,,,08:10,,"))
+  expect journey.is_clear_of(closing("Station Approach,,,08:20,,"))
+}

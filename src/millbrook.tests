@@ -42,7 +42,11 @@ pub fn path_of(course: Course, street_map: StreetMap) -> Text {
 }
 
 // A depot whose only duty has these trips, each written as in "double 7-out 07:00".
-pub fn depot_with(trips: [Str]) -> Depot {
+pub fn depot_with(trips: [Str], routes_added: Str = "") -> Depot {
   rows = trips.map(trip => "D1,Ann," + trip.replace("le ", "le-decker,").replace(" ", ","))
-  depots.load(Files { ..files(), trips: "duty,driver,bus,route_id,departs\n{rows.join("\n")}" })
+  depots.load(Files {
+    ..files(),
+    routes: routes_csv + routes_added,
+    trips: "duty,driver,bus,route_id,departs\n{rows.join("\n")}",
+  })
 }

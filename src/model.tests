@@ -73,19 +73,21 @@ fn Town.timetable(self, job: Job) -> List<Int> {
   times + [(job.departs + line.blocks.size - 1) * 60]
 }
 
-// Drives the moves, keeping to the timetable's speed on the line and never running early.
+// Drives the moves, keeping to the timetable's speed on the line. A bus that would be early for a
+// block waits on the one before.
 fn Town.hits_closure(self, job: Job, moves: [Move], detour_ms_per_metre: Int) -> Bool {
   times = @timetable(job)
   var now = 0  // in milliseconds
-  for move in moves {
-    var takes = @metres(move.block) * detour_ms_per_metre
+  for index, move in moves {
+    var leaves = now + @metres(move.block) * detour_ms_per_metre
     if move.at is some(at) {
       now = max(now, times[at] * 1000)
-      takes = (times[at + 1] - times[at]) * 1000
+      leaves = now + (times[at + 1] - times[at]) * 1000
     }
 
-    if @is_closed(move.block, now / 1000, (now + takes) / 1000) { return true }
-    now += takes
+    if moves.get(index + 1)?.at is some(next) { leaves = max(leaves, times[next] * 1000) }
+    if @is_closed(move.block, now / 1000, leaves / 1000) { return true }
+    now = leaves
   }
 
   false
