@@ -48,19 +48,34 @@ spec fn is_sound(run: Run, depot: Depot, closures: [Closure]) -> Bool {
   // A trip is left alone exactly when its usual route meets no closure in force.
   if (run.outcome is :usual) != keeps_clear(usual, closures) { return false }
 
+  // A trip that takes no detour hands on the delay that it started with.
+  :diverted(course) = run.outcome else return run.late == run.starts_late
+
   // A diverted bus is never on a street while it's closed, and always obeys the map.
-  :diverted(course) = run.outcome else return true
-  keeps_clear(journey_of(depot, run.trip, course, run.starts_late), closures)
+  journey = journey_of(depot, run.trip, course, run.starts_late)
+  keeps_clear(journey, closures)
     and obeys_map(course, depot.map, run.trip.bus.height)
+    and run.late == journey.late
+}
+
+// A trip may start as late as the one before it may finish, and no later.
+spec fn follows(run: Run, previous: Run, depot: Depot) -> Bool {
+  route = depot.network.routes.get(Int(previous.trip.route)) else return false
+  running_time = route.times.get(route.links.size) else return false
+  run.trip.departs + run.starts_late
+    == max(run.trip.departs, previous.trip.departs + running_time + previous.late)
 }
 
 // No trip is dropped, the first starts on time, and each one's plan is sound.
 spec fn is_plan_for(plan: DutyPlan, duty: Duty, depot: Depot, closures: [Closure]) -> Bool {
-  plan.runs.size == duty.trips.size and every at, run in plan.runs {
-    run.trip == duty.trips[at]
-      and (at > 0 or run.starts_late == 0)
-      and is_sound(run, depot, closures)
-  }
+  plan.name == duty.name
+    and plan.driver == duty.driver
+    and plan.runs.size == duty.trips.size
+    and every at, run in plan.runs {
+      run.trip == duty.trips[at]
+        and (if at == 0 { run.starts_late == 0 } else { follows(run, plan.runs[at - 1], depot) })
+        and is_sound(run, depot, closures)
+    }
 }
 
 pub fn plan_day(depot: Depot, closures: [Closure], stop_worth: StopWorth) -> List<DutyPlan> {

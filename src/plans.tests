@@ -54,3 +54,12 @@ test "a closure that's over by a trip's second detour doesn't count against that
   closed = "High Street,H1,H2,,,\nHigh Street,H3,H4,,,\nFoundry Lane,,,06:00,07:04,"
   expect outcomes(["single 7-out 07:00"], closed) == ["H0 H1 N1 N2 H2 H3 N3 N4 H4 H5"]
 }
+
+test "a delay carries through a trip that isn't diverted, and into the one after it" {
+  // The first trip ends up to 83 seconds late, and there are no layovers.
+  trips = ["single 7-out 07:00", "single 12-out 07:09", "single 12-out 07:20"]
+  east_street = "East Street,N4,N5,07:32,08:00,\n"
+  expect outcomes(trips, east_street) == ["usual", "usual", "usual"]
+  expect outcomes(trips, east_street + "High Street,H2,H3,07:00,07:10,")
+    == [by_the_canal, "usual", "S5 S2 H2 H3 N3 N4"]
+}
