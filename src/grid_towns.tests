@@ -11,10 +11,10 @@ const size = 5
 
 pub data Spot { x: Int, y: Int }
 pub data Block { from: Spot, to: Spot }
-pub data Street { name: Text, blocks: List<Block> }      // its blocks in order, one way along it
+pub data Street { name: Text, blocks: List<Block> }  // its blocks in order, one way along it
 pub data Line { blocks: List<Block>, stops: List<Int> }  // `stops` has indexes of blocks
-pub data Job { line: Int, is_tall: Bool, departs: Int }  // in minutes
-pub data Works { block: Block, from: Int, until: Int }   // in minutes
+pub data Job { duty: Int, line: Int, is_tall: Bool, departs: Int }  // in minutes
+pub data Works { block: Block, from: Int, until: Int }  // in minutes
 
 pub data Town {
   places: Map<Spot, (Int, Int)> = Map(),  // in metres east and north
@@ -106,13 +106,20 @@ pub fn generate(seed: u32, closed_all_day: Bool) -> Town {
   var rng = random.new(seed), town = Town {}
   town.lay_out(edit rng)
   for _ in 0..3 { town.lines.push(town.random_line(edit rng)) }
-  for _ in 0..8 {
-    town.jobs.push(Job { line: rng.below(3), is_tall: rng.below(2) == 0, departs: rng.below(20) })
+
+  // Layovers are short, so that delays outlast them.
+  for duty in 0..3 {
+    var departs = rng.below(10)
+    for _ in 0..3 {
+      line = rng.below(3)
+      town.jobs.push(Job { duty, line, is_tall: rng.below(2) == 0, departs })
+      departs += town.lines[line].blocks.size - 1 + max(rng.below(4) - 1, 0)
+    }
   }
 
   blocks = town.all_blocks()
-  for _ in 0..=rng.below(if rng.below(4) == 0 { 40 } else { 8 }) {
-    from = if closed_all_day { 0 } else { rng.below(30) }
+  for _ in 0..=rng.below(if rng.below(4) == 0 { 50 } else { 10 }) {
+    from = if closed_all_day { 0 } else { rng.below(40) }
     until = if closed_all_day { 1000 } else { from + 1 + rng.below(12) }
     town.works.push(Works { block: pick(edit rng, blocks), from, until })
   }
@@ -186,9 +193,9 @@ pub fn Town.files(self) -> Files {
     files.routes.add("\n")
   }
 
-  for number, job in @jobs {
+  for job in @jobs {
     bus = if job.is_tall { "tall" } else { "short" }
-    files.trips.add("{number},Driver,{bus},{job.line},{time_text(job.departs)}\n")
+    files.trips.add("{job.duty},Driver,{bus},{job.line},{time_text(job.departs)}\n")
   }
 
   files

@@ -6,11 +6,11 @@ import io
 import system
 import time
 import zone
-import ./closures
+import ./closures { Closure }
 import ./depots { Depot, Files }
 import ./detours { StopWorth }
 import ./pages { Page }
-import ./plans
+import ./plans { DutyPlan }
 import ./posters
 import ./sheets
 import ./summary
@@ -55,17 +55,20 @@ fn make_pages(options: Options) -> Output {
   depot = read_depot(options.depot.path())
   closed = closures.load(depot.map, "{options.closures}", io.read_text(options.closures.path()))
   day = plans.plan_day(depot, closed, options.stop_worth)
+  Output {
+    text: printout(depot, closed, day, date),
+    needs_dispatcher: plans.count_needing_dispatcher(depot, day) > 0,
+  }
+}
 
+pub fn printout(depot: Depot, closed: [Closure], day: [DutyPlan], date: time.Date) -> Text {
   var printed: List<Page> = [summary.page(depot, closed, day, date)]
   for plan in day {
     if plan.is_affected() { printed.push(sheets.page(depot, closed, plan, date)) }
   }
 
   printed.append(posters.all_pages(depot, day.flat_map(plan => plan.runs), date))
-  Output {
-    text: pages.join(printed),
-    needs_dispatcher: plans.count_needing_dispatcher(depot, day) > 0,
-  }
+  pages.join(printed)
 }
 
 fn report_error(exit_code: u8, message: Str) -> u8 {

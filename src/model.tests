@@ -3,14 +3,13 @@ import time
 import ./closures
 import ./depots { Depot }
 import ./grid_towns { Block, Job, Line, Town, stop_code, time_text }
-import ./pages
-import ./plans { DutyPlan }
-import ./posters
-import ./sheets
+import ./main { printout }
+import ./plans { Run }
 
 // A block that a bus drives, and its index in the line unless it's on a detour.
 data Move { block: Block, at: Int? }
 
+// `sheet` is what the driver's sheet says about this trip, and is empty if there's no sheet.
 data Result { job: Job, is_usual: Bool, moves: List<Move>, sheet: Text }
 data Morning { results: List<Result>, notices: List<Text> }
 
@@ -19,26 +18,40 @@ fn run_program(town: Town) -> Morning {
   depot = depots.load(town.files())
   closed = closures.load(depot.map, "", town.closures_file())
   day = plans.plan_day(depot, closed, 500)
+  runs = day.flat_map(plan => plan.runs)
+  printed = printout(depot, closed, day, date).split_text("\u{c}\n").list()
   Morning {
-    results: List.filled_by(day.size, at => Result {
+    results: List.filled_by(town.jobs.size, at => Result {
       job: town.jobs[at],
-      is_usual: day[at].runs[0].outcome is :usual,
-      moves: town.moves_of(depot, day[at], town.lines[town.jobs[at].line]),
-      sheet: on_one_line(sheets.page(depot, closed, day[at], date)),
+      is_usual: runs[at].outcome is :usual,
+      moves: town.moves_of(depot, runs[at], town.lines[town.jobs[at].line]),
+      sheet: sheet_for(town.jobs[at], printed),
     }),
-    notices: posters.all_pages(depot, day.flat_map(plan => plan.runs), date).map(on_one_line),
+    notices: printed.filter(page => page.starts_with("BUS STOP")).map(page => on_one_line(page)),
   }
 }
 
-fn on_one_line(page: pages.Page) -> Text { pages.join([page]).words().list().join(" ") }
+fn on_one_line(text: Str) -> Text { text.words().list().join(" ") }
+
+// The trip's row in its duty's sheet, and the diversion that the row refers to.
+fn sheet_for(job: Job, printed: [Str]) -> Text {
+  page = printed.first_where(page => page.starts_with("DIVERSION SHEET: DUTY {job.duty},"))
+    else return ""
+  row = page.lines().first_where(line => line.starts_with("  {time_text(job.departs)}  "))
+    else panic("a trip isn't on its sheet")
+  number = text_between(row, "DIVERSION ", ",") else return on_one_line(row)
+  diversion =
+    text_between(page, "\nDIVERSION {number}: ", "\nDIVERSION ") else panic("no diversion {number}")
+  on_one_line("{row} {diversion}")
+}
 
 fn usual_moves(line: Line) -> List<Move> {
   List.filled_by(line.blocks.size, at => Move { block: line.blocks[at], at })
 }
 
-fn Town.moves_of(self, depot: Depot, plan: DutyPlan, line: Line) -> List<Move> {
+fn Town.moves_of(self, depot: Depot, run: Run, line: Line) -> List<Move> {
   spots = @places.keys()  // They're in the order of junctions.csv.
-  match plan.runs[0].outcome {
+  match run.outcome {
     :usual => usual_moves(line)
     :cancelled => []
     :diverted(course) => course.legs.map(leg => {
@@ -73,24 +86,63 @@ fn Town.timetable(self, job: Job) -> List<Int> {
   times + [(job.departs + line.blocks.size - 1) * 60]
 }
 
-// Drives the moves, keeping to the timetable's speed on the line. A bus that would be early for a
-// block waits on the one before.
-fn Town.hits_closure(self, job: Job, moves: [Move], detour_ms_per_metre: Int) -> Bool {
+// Drives the moves from `start`, keeping to the timetable's speed on the line, and returns when the
+// bus finishes. One that would be early for a block waits on the one before. Times are in
+// milliseconds.
+fn Town.drive(self, job: Job, moves: [Move], start: Int, detour_pace: Int) -> Int {
   times = @timetable(job)
-  var now = 0  // in milliseconds
+  var now = start
   for index, move in moves {
-    var leaves = now + @metres(move.block) * detour_ms_per_metre
+    var leaves = now + @metres(move.block) * detour_pace
     if move.at is some(at) {
       now = max(now, times[at] * 1000)
       leaves = now + (times[at + 1] - times[at]) * 1000
     }
 
     if moves.get(index + 1)?.at is some(next) { leaves = max(leaves, times[next] * 1000) }
-    if @is_closed(move.block, now / 1000, leaves / 1000) { return true }
+    expect not @is_closed(move.block, now / 1000, leaves / 1000)
     now = leaves
   }
 
-  false
+  now
+}
+
+// A detour's slowest pace is 15 km/h, which is this many milliseconds for a metre.
+const slowest_pace = 240
+
+// The seconds by which these moves' detours may overrun the timetable.
+fn Town.time_lost(self, job: Job, moves: [Move]) -> Int {
+  times = @timetable(job)
+  var lost = 0, left = 0, metres = 0
+  for move in moves {
+    if move.at is some(at) {
+      if metres > 0 {
+        lost += max(detour_seconds(metres) - (times[at] - times[left + 1]), 0)
+      }
+
+      left = at
+      metres = 0
+    } else {
+      metres += @metres(move.block)
+    }
+  }
+
+  lost
+}
+
+fn detour_seconds(metres: Int) -> Int { (metres * slowest_pace).ceil_div(1000) }
+
+// How many seconds late each trip may start.
+fn Town.start_delays(self, results: [Result]) -> List<Int> {
+  var delays = List<Int>(), free_at = Map<Int, Int>()
+  for result in results {
+    (job, times) = (result.job, @timetable(result.job))
+    late = max((free_at.get(job.duty) else 0) - times[0], 0)
+    delays.push(late)
+    free_at[job.duty] = times[times.size - 1] + late + @time_lost(job, result.moves)
+  }
+
+  delays
 }
 
 // How many degrees a bus turns to the left, which is negative to the right.
@@ -119,14 +171,39 @@ fn Town.may_drive(self, job: Job, from: Block, to: Block) -> Bool {
 
 fn Move.keeps_to_line(self, next: Move) -> Bool { @at is some(at) and next.at == at + 1 }
 
-test "only trips that meet a closure are diverted, and their detours are safe" (seed: u32) {
+test "only trips that may meet a closure are diverted, and each sheet says how late" (seed: u32) {
+  town = grid_towns.generate(seed, closed_all_day: false)
+  results = run_program(town).results
+  for index, late in town.start_delays(results) {
+    result = results[index]
+    (job, line, times) = (result.job, town.lines[result.job.line], town.timetable(result.job))
+    expect result.is_usual == every at, block in line.blocks {
+      not town.is_closed(block, times[at], times[at + 1] + late)
+    }
+
+    has_sheet = results.any(other => other.job.duty == job.duty and not other.is_usual)
+    expect result.sheet.is_empty() == not has_sheet
+    if has_sheet and not result.moves.is_empty() {
+      minutes = text_between(result.sheet, "up to ", " min late") else "0"
+      expect minutes.to_int() == (late + town.time_lost(job, result.moves)).ceil_div(60)
+    }
+  }
+}
+
+test "a bus that drives its whole duty is never on a closed street" (seed: u32) {
+  town = grid_towns.generate(seed, closed_all_day: false)
+  for duty in run_program(town).results.chunks_by(result => result.job.duty) {
+    for pace in [5, 100, slowest_pace] {
+      var now = 0
+      for result in duty { now = town.drive(result.job, result.moves, now, pace) }
+    }
+  }
+}
+
+test "a bus keeps to its line, or to turns and streets that it may take" (seed: u32) {
   town = grid_towns.generate(seed, closed_all_day: false)
   for result in run_program(town).results {
     (job, moves) = (result.job, result.moves)
-    expect result.is_usual == not town.hits_closure(job, usual_moves(town.lines[job.line]), 0)
-
-    // The slowest is 15 km/h.
-    for pace in [5, 100, 240] { expect not town.hits_closure(job, moves, pace) }
     for at, move in moves {
       if move.at is some(index) { expect move.block == town.lines[job.line].blocks[index] }
       if at > 0 and not moves[at - 1].keeps_to_line(move) {
@@ -341,7 +418,7 @@ fn Town.cost_of(self, line: Line, moves: [Move]) -> Int? {
 
 test "no course is better than the one chosen, and a trip runs in full if it can" (seed: u32) {
   town = grid_towns.generate(seed, closed_all_day: true)
-  for result in run_program(town).results[..3] {
+  for result in run_program(town).results[2..5] {
     expect town.cost_of(town.lines[result.job.line], result.moves) == town.least_cost(result.job)
   }
 }
