@@ -2,7 +2,8 @@
 // a grid of 200 m blocks. Most then have their junctions moved about, lose some streets and gain
 // diagonal ones, which gives them bends, forks and sharp turns.
 //
-// A stop stands halfway along a block, and the timetable allows a minute for each block.
+// A block has one stop each way, halfway along it, which every line that calls there shares. The
+// timetable allows a minute for each block.
 import random
 import ./closures
 import ./depots { Files }
@@ -12,9 +13,11 @@ const size = 5
 pub data Spot { x: Int, y: Int }
 pub data Block { from: Spot, to: Spot }
 pub data Street { name: Text, blocks: List<Block> }  // its blocks in order, one way along it
-pub data Line { blocks: List<Block>, stops: List<Int> }  // `stops` has indexes of blocks
+
+// `stops` has indexes of blocks
+pub data Line { number: Int, towards: Text, blocks: List<Block>, stops: List<Int> }
 pub data Job { duty: Int, line: Int, is_tall: Bool, departs: Int }  // in minutes
-pub data Works { block: Block, from: Int, until: Int }  // in minutes
+pub data Works { block: Block, from: Int, until: Int }              // in minutes
 
 pub data Town {
   places: Map<Spot, (Int, Int)> = Map(),  // in metres east and north
@@ -88,24 +91,31 @@ fn Town.lay_out(edit self, edit rng: random.Rng) {
   }
 }
 
-// A line wanders, so it may cross itself, drive a block twice or turn round.
-fn Town.random_line(self, edit rng: random.Rng) -> Line {
-  var blocks: List<Block> = [pick(edit rng, @all_blocks())], stops: List<Int> = [0]
+// A line wanders, so it may cross itself or turn round. It likes blocks that are already driven,
+// so lines share stops, and call at some twice.
+fn Town.add_line(edit self, edit rng: random.Rng, number: Int, towards: Str) {
+  others = @lines.flat_map(line => line.blocks)
+  starts = if others.is_empty() or rng.below(2) == 0 { @all_blocks() } else { others }
+  var blocks: List<Block> = [pick(edit rng, starts)], stops: List<Int> = [0]
   last = 3 + rng.below(12)
   for at in 1..=last {
     back = blocks[at - 1].reversed()
-    onward = pick(edit rng, @blocks_from[back.from].filter(next => next != back))
-    blocks.push(if rng.below(25) == 0 { back } else { onward })
+    onward = @blocks_from[back.from].filter(next => next != back)
+    driven = onward.filter(next => blocks.has(next) or others.has(next))
+    ways = if driven.is_empty() or rng.below(2) == 0 { onward } else { driven }
+    blocks.push(if rng.below(25) == 0 { back } else { pick(edit rng, ways) })
     if at == last or rng.below(3) > 0 { stops.push(at) }
   }
 
-  Line { blocks, stops }
+  @lines.push(Line { number, towards, blocks, stops })
 }
 
 pub fn generate(seed: u32, closed_all_day: Bool) -> Town {
   var rng = random.new(seed), town = Town {}
   town.lay_out(edit rng)
-  for _ in 0..3 { town.lines.push(town.random_line(edit rng)) }
+  for (number, towards) in [(7, "Town"), (7, "Park"), (12, "Town")] {
+    town.add_line(edit rng, number, towards)
+  }
 
   // Layovers are short, so that delays outlast them.
   for duty in 0..3 {
@@ -148,8 +158,7 @@ pub fn time_text(minutes: Int) -> Text {
   "{(minutes / 60).zero_pad(2)}:{(minutes % 60).zero_pad(2)}"
 }
 
-// Each call has a stop of its own.
-pub fn stop_code(line: Int, at: Int) -> Text { "{line}-{at}" }
+pub fn Block.stop_code(self) -> Text { "{@from.name()}-{@to.name()}" }
 
 pub fn Town.files(self) -> Files {
   var files = Files {
@@ -178,15 +187,16 @@ pub fn Town.files(self) -> Files {
     files.banned_turns.add("{block.from.name()},{block.to.name()},{next.to.name()}\n")
   }
 
-  for number, line in @lines {
-    files.routes.add("{number},{number},Town,{line.blocks[0].from.name()}")
-    for at, block in line.blocks {
-      if line.stops.has(at) {
-        ends = "{block.from.name()},{block.to.name()}"
-        files.stops.add("{stop_code(number, at)},Stop,{ends},{@stop_metres(block)}\n")
-        files.routes.add(" {stop_code(number, at)}@{at}")
-      }
+  for block in @all_blocks() {
+    if @no_entry.has(block) { continue }
+    ends = "{block.from.name()},{block.to.name()}"
+    files.stops.add("{block.stop_code()},Stop,{ends},{@stop_metres(block)}\n")
+  }
 
+  for id, line in @lines {
+    files.routes.add("{id},{line.number},{line.towards},{line.blocks[0].from.name()}")
+    for at, block in line.blocks {
+      if line.stops.has(at) { files.routes.add(" {block.stop_code()}@{at}") }
       files.routes.add(" {block.to.name()}")
     }
 

@@ -2,7 +2,7 @@
 import time
 import ./closures
 import ./depots { Depot }
-import ./grid_towns { Block, Job, Line, Town, stop_code, time_text }
+import ./grid_towns { Block, Job, Line, Town, time_text }
 import ./main { printout }
 import ./plans { Run }
 
@@ -217,10 +217,19 @@ fn text_between(text: Str, before: Str, after: Str) -> Text? {
   (try text.cut_text(before).1).cut_text(after).0
 }
 
-// The index in its line of the first stop that a text names, as in "Stop (2-7)".
-fn stop_in(text: Str) -> Int {
-  code = text_between(text, "Stop (", ")") else panic("no stop in {text}")
-  code.cut('-').1?.to_int() else panic("a bad stop in {text}")
+// The code of the first stop that a text names.
+fn stop_in(text: Str) -> Text {
+  text_between(text, "Stop (", ")") else panic("no stop in {text}")
+}
+
+// The index of the call that a sentence names, as in "Stop (J01-J02) [visit 2 of 2]".
+fn Line.call_in(self, text: Str) -> Int {
+  sentence = text.cut('.').0
+  visits = @stops.filter(at => @blocks[at].stop_code() == stop_in(sentence))
+  if visits.size == 1 { return visits[0] }
+
+  number = text_between(sentence, "[visit ", " of {visits.size}]")?.to_int()
+  visits[(number else panic("which visit is meant by {sentence}?")) - 1]
 }
 
 // The streets that can be entered at the end of a block, from left to right.
@@ -274,12 +283,12 @@ fn Town.follow_sheet(self, line: Line, sheet: Str) -> List<Block> {
   if sheet.contains("CANCELLED") { return [] }
 
   var at = 0, end = line.blocks.size - 1
-  if text_between(sheet, "START at ", " in ") is some(stop) { at = stop_in(stop) }
-  if text_between(sheet, "END at ", " in ") is some(stop) { end = stop_in(stop) }
+  if text_between(sheet, "START at ", ".") is some(stop) { at = line.call_in(stop) }
+  if text_between(sheet, "END at ", ".") is some(stop) { end = line.call_in(stop) }
 
   var driven: List<Block> = [line.blocks[at]]
   for part in sheet.split_text("Call at ").list()[1..] {
-    driven.extend(line.blocks[at + 1..stop_in(part) + 1])
+    driven.extend(line.blocks[at + 1..line.call_in(part) + 1])
     var here = driven[driven.size - 1]
     var metres_on = @stop_metres(here)  // how far along its block the bus is
     for step in part.split_text("After ").list()[1..] {
@@ -291,7 +300,7 @@ fn Town.follow_sheet(self, line: Line, sheet: Str) -> List<Block> {
       }
 
       if step.contains("call at") {
-        at = stop_in(step)
+        at = line.call_in(step)
         expect here == line.blocks[at] and metres_on == @stop_metres(here)
         continue
       }
@@ -326,37 +335,98 @@ fn Town.squared_gap(self, one: Block, other: Block) -> Int {
   (a.0 - b.0).pow(2) + (a.1 - b.1).pow(2)
 }
 
-test "the printed notices list each missed bus and its nearest stop, and no others" (seed: u32) {
-  town = grid_towns.generate(seed, closed_all_day: false)
-  morning = run_program(town)
-  var missed_stops = Set<Text>(), miss_count = 0
-  for result in morning.results {
-    (job, line) = (result.job, town.lines[result.job.line])
-    served = line.stops.filter(at => result.moves.any(move => move.at == at))
-    for at in line.stops {
-      if served.has(at) { continue }
-      title = "BUS STOP NOTICE: Stop ({stop_code(job.line, at)})"
-      missed_stops.add(title)
-      miss_count += 1
+// A bus that won't call at a stop.
+data Absence { stop: Text, route: Text, due: Text }
 
-      notice = morning.notices.first_where(page => page.starts_with(title)) else panic("no {title}")
-      expect notice.count("Route ") == 1 and notice.contains("Route {job.line} to Town")
-      gaps = served.map(other => town.squared_gap(line.blocks[at], line.blocks[other]))
-      expect notice.split_text("Due at: ").any(entry => {
-        entry.contains(time_text(job.departs + at))
-          and if served.is_empty() {
-            entry.contains("Cancelled.")
-          } else {
-            entry.contains("Please use")
-              and served.has(stop_in(entry))
-              and gaps.min() == town.squared_gap(line.blocks[at], line.blocks[stop_in(entry)])
-          }
-      })
+// Each bus that the notices list, and the advice that's printed under it.
+fn read_notices(notices: [Text]) -> List<(Absence, Text)> {
+  var listed = List<(Absence, Text)>()
+  for notice in notices {
+    for section in notice.split_text(" Route ").list()[1..] {
+      route = section.cut_text(" ---").0
+      for entry in section.split_text("Due at: ").list()[1..] {
+        for word in entry.words() {
+          if not word.has(':') { break }
+          listed.push((Absence { stop: stop_in(notice), route, due: word.trim_suffix(",") }, entry))
+        }
+      }
     }
   }
 
-  expect morning.notices.size == missed_stops.size
-  expect morning.notices.sum(notice => notice.count(" 00:")) == miss_count
+  listed
+}
+
+// A call that a bus misses, and the stops at which that bus does call, in order.
+data Miss { absence: Absence, block: Block, served: List<Block> }
+
+fn Town.misses(self, result: Result) -> List<Miss> {
+  line = @lines[result.job.line]
+  made = line.stops.filter(at => result.moves.any(move => move.at == at))
+  line.stops.filter(at => not made.has(at)).map(at => Miss {
+    absence: Absence {
+      stop: line.blocks[at].stop_code(),
+      route: "{line.number} to {line.towards}",
+      due: time_text(result.job.departs + at),
+    },
+    block: line.blocks[at],
+    served: made.map(call => line.blocks[call]),
+  })
+}
+
+// Whether the advice names the nearest of these stops, or names none if there are none.
+fn Town.names_nearest(self, advice: Str, here: Block, stops: [Block]) -> Bool {
+  if stops.is_empty() { return not advice.contains("Stop (") }
+
+  named = stops.first_where(stop => stop.stop_code() == stop_in(advice)) else return false
+  walk = text_between(advice, "about ", " m ")?.replace(",", "").to_int() else 0
+  (F64(walk) - F64(@squared_gap(here, named)).sqrt()).abs() <= 5.5  // It's given to 10 m.
+    and stops.all(other => @squared_gap(here, named) <= @squared_gap(here, other))
+}
+
+fn Town.is_good_advice(self, advice: Str, miss: Miss, untouched: [Block]) -> Bool {
+  if advice.contains("Cancelled.") != miss.served.is_empty() { return false }
+
+  others = miss.served.filter(stop => stop != miss.block)
+  if others.is_empty() { return @names_nearest(advice, miss.block, untouched) }
+
+  first_call = miss.served.find_where(stop => stop.stop_code() == stop_in(advice))
+  @names_nearest(advice, miss.block, others)
+    and advice.contains("ends its trip") == (first_call == miss.served.size - 1)
+}
+
+test "the printed notices list each missed bus and its nearest stop, and no others" (seed: u32) {
+  town = grid_towns.generate(seed, closed_all_day: false)
+  morning = run_program(town)
+  listed = read_notices(morning.notices)
+  misses = morning.results.flat_map(result => town.misses(result))
+  missed_stops = Set.of(misses.map(miss => miss.block))
+  untouched = town.jobs
+    .flat_map(job => town.lines[job.line].stops.map(at => town.lines[job.line].blocks[at]))
+    .filter(stop => not missed_stops.has(stop))
+
+  expect morning.notices.size == missed_stops.size and listed.size == misses.size
+  for miss in misses {
+    entries = listed.filter(entry => entry.0 == miss.absence)
+    expect entries.size == misses.count(other => other.absence == miss.absence)
+    expect entries.any(entry => town.is_good_advice(entry.1, miss, untouched))
+  }
+
+  for (absence, advice) in listed {
+    expect misses.any(
+      miss => miss.absence == absence and town.is_good_advice(advice, miss, untouched)
+    )
+  }
+}
+
+test "a sheet lists the calls that its bus misses" (seed: u32) {
+  town = grid_towns.generate(seed, closed_all_day: false)
+  for result in run_program(town).results {
+    if result.is_usual or result.moves.is_empty() { continue }
+    line = town.lines[result.job.line]
+    listed = text_between(result.sheet, "Misses: ", " at ") else panic("no list of missed stops")
+    expect listed.split_text("Stop (").list()[1..].map(call => line.call_in("Stop ({call}"))
+      == line.stops.filter(at => not result.moves.any(move => move.at == at))
+  }
 }
 
 fn Town.turn_cost(self, from: Block, to: Block) -> Int {
@@ -424,12 +494,15 @@ test "no course is better than the one chosen, and a trip runs in full if it can
 }
 
 test "the random towns have every kind of outcome" {
-  var sheets_seen = ""
-  for seed in 0..60 {
-    for result in run_program(grid_towns.generate(u32(seed), closed_all_day: false)).results {
-      sheets_seen.add(result.sheet)
-    }
+  var sheets_seen = "", notices = List<Text>()
+  for seed in 0..300 {
+    morning = run_program(grid_towns.generate(u32(seed), closed_all_day: false))
+    for result in morning.results { sheets_seen.add(result.sheet) }
+    notices.extend(morning.notices)
   }
+
+  expect notices.any(notice => notice.count(" Route ") == 3)
+  expect sheets_seen.contains("[visit 1 of 2].") and sheets_seen.contains("[visit 2 of 2].")
 
   for words in ["as usual", "leave your route", "min late", "START at", "END at", "CANCELLED"] {
     expect sheets_seen.contains(words)
