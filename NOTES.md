@@ -41,6 +41,7 @@
 - A duty gets a sheet only if one of its trips is diverted, cut short or cancelled.
 - On a notice, a route is its number and destination. A route that calls twice at a stop is listed
   for each call that it misses.
-- A cancelled bus's notice points to the nearest stop that has buses today and is missed by none.
+- A cancelled bus's notice points to the nearest stop that has buses today and is missed by none. So
+  does the notice for a bus that's left with no other stop to call at.
 - The depot's files are refused if a usual route takes a banned turn or is too low for a trip's bus,
   or if a duty has two drivers or overlapping trips.

@@ -3,7 +3,7 @@ import ./plans { Run }
 import ./routes { Call, Network, StopId }
 
 // One bus that won't come. `route` is what its blind shows, as in "7 to Hospital".
-pub data Miss { route: Text, due: Int, instead: Instead? }
+pub data Miss { route: Text, due: Int, is_cancelled: Bool, instead: Instead? }
 
 // The nearest other stop at which that same bus does call.
 pub data Instead { stop: StopId, is_last_call: Bool }
@@ -25,6 +25,7 @@ spec fn reports(miss: Miss, stop: StopId, run: Run, network: Network) -> Bool {
     and (any call in route.calls {
       call.stop == stop and not run.makes(call) and miss.due == run.trip.departs + call.due
     })
+    and miss.is_cancelled == (run.outcome is :cancelled)
     and if miss.instead is some(instead) {
       is_nearest_served(instead.stop, stop, route.calls, run, network)
     } else {
@@ -59,6 +60,24 @@ spec fn names(notices: Notices, stop: StopId, route: Text) -> Bool {
   notices.get(stop) is some(notice) and any miss in notice { miss.route == route }
 }
 
+spec fn lists(notices: Notices, stop: StopId, route: Text, due: Int) -> Bool {
+  notices.get(stop) is some(notice)
+    and any miss in notice { miss.route == route and miss.due == due }
+}
+
+// A notice ends by promising that any other bus will call, so it has to list every one that won't.
+spec fn warns_of(notices: Notices, run: Run, network: Network) -> Bool {
+  network.routes.get(Int(run.trip.route)) is some(route) and every call in route.calls {
+    run.makes(call) or lists(notices, call.stop, route.title(), run.trip.departs + call.due)
+  }
+}
+
+spec fn keeps_all(before: Notices, after: Notices) -> Bool {
+  every stop, notice in before {
+    every miss in notice { holds(after, stop, miss) }
+  }
+}
+
 spec fn holds(notices: Notices, stop: StopId, miss: Miss) -> Bool {
   notices.get(stop) is some(notice) and notice.has(miss)
 }
@@ -73,6 +92,8 @@ pub fn by_stop(network: Network, runs: [Run]) -> Notices {
       any run in runs { reports(miss, stop, run, network) }
     }
   }
+
+  claim every run in runs { warns_of(result, run, network) }
 
   var notices = Map<StopId, List<Miss>>()
   for at, run in runs {
@@ -99,6 +120,8 @@ fn add_run(edit notices: Notices, network: Network, run: Run) {
     }
   }
 
+  claim warns_of(notices, run, network) and keeps_all(old notices, notices)
+
   its_route = network.routes[run.trip.route]
   made = its_route.calls.filter(call => run.makes(call))
   for at, call in its_route.calls {
@@ -118,6 +141,7 @@ fn add_run(edit notices: Notices, network: Network, run: Run) {
     add_miss(edit notices, call.stop, Miss {
       route: its_route.title(),
       due: run.trip.departs + call.due,
+      is_cancelled: run.outcome is :cancelled,
       instead,
     })
   }
@@ -134,6 +158,8 @@ fn add_miss(edit notices: Notices, missed: StopId, miss: Miss) {
       holds(old notices, stop, listed) or (stop == missed and listed == miss)
     }
   }
+
+  claim holds(notices, missed, miss) and keeps_all(old notices, notices)
 
   notices.get_or_insert(missed, []).push(miss)
 }

@@ -20,6 +20,11 @@ pub data Run {
 pub data DutyPlan { name: Text, driver: Text, runs: List<Run> }
 
 pub fn Run.makes(self, call: Call) -> Bool {
+  claim result
+    == (@outcome is :usual
+      or (@outcome is :diverted(course)
+        and any leg in course.legs { leg.position == call.position }))
+
   match @outcome {
     :usual => true
     :diverted(course) => course.makes(call)

@@ -2,7 +2,7 @@
 import time
 import ./clock
 import ./depots { Depot }
-import ./notices { Instead, Miss }
+import ./notices { Miss }
 import ./pages { Page }
 import ./plans { Run }
 import ./routes { StopId }
@@ -35,9 +35,9 @@ fn page(
     page.add_heading("Route {route}")
 
     // A route's buses can take different detours, and so have different nearest stops.
-    for instead, alike in of_route.group_by(miss => miss.instead) {
+    for _, alike in of_route.group_by(miss => (miss.is_cancelled, miss.instead)) {
       page.add(alike.map(miss => clock.public_text(miss.due)).join(", "), lead: "Due at:  ")
-      page.add(advice(depot, stop, instead, untouched), lead: "         ")
+      page.add(advice(depot, stop, alike[0], untouched), lead: "         ")
     }
   }
 
@@ -46,17 +46,18 @@ fn page(
   page
 }
 
-fn advice(depot: Depot, stop: StopId, instead: Instead?, untouched: Set<StopId>) -> Text {
-  if instead is some(served) {
+fn advice(depot: Depot, stop: StopId, miss: Miss, untouched: Set<StopId>) -> Text {
+  if miss.instead is some(served) {
     warning = if served.is_last_call { " The bus ends its trip there." } else { "" }
     return "Please use {way_to(depot, stop, served.stop)}.{warning}"
   }
 
+  reason = if miss.is_cancelled { "Cancelled." } else { "This bus calls at no other stop." }
   here = depot.network.stops[stop].point
   nearest = untouched.keys()
       .min_by(other => here.squared_metres_to(depot.network.stops[other].point))
-    else return "Cancelled."
-  "Cancelled. The nearest stop with all its usual buses is {way_to(depot, stop, nearest)}."
+    else return reason
+  "{reason} The nearest stop with all its usual buses is {way_to(depot, stop, nearest)}."
 }
 
 fn way_to(depot: Depot, from: StopId, to: StopId) -> Text {

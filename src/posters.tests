@@ -1,8 +1,8 @@
 import ./millbrook { closing, depot_with }
 
 // The text of each notice, on one line.
-fn posted(trips: [Str], closed: Str) -> List<Text> {
-  depot = depot_with(trips)
+fn posted(trips: [Str], closed: Str, routes_added: Str = "") -> List<Text> {
+  depot = depot_with(trips, routes_added)
   runs = plans.plan_day(depot, closing(closed), 500)[0].runs
   date = time.Date.of(2027, 1, 8) else panic("that's a date")
   all_pages(depot, runs, date).map(page => pages.join([page]).words().list().join(" "))
@@ -19,4 +19,10 @@ test "a cancelled bus's notice points to a stop that other buses serve" {
     "Cancelled. The nearest stop with all its usual buses is Market Cross (122) in High Street, close by."
   )
   expect posted(["single 12-out 08:00"], everywhere)[0].contains("08:05 Cancelled. Any other")
+}
+
+test "a bus that still calls at this stop, and at no other, isn't said to be cancelled" {
+  route = "loops,9,Circular,H1 111@0 H2 N2 N1 H1 111@10 H2 N2 N1 H1 111@20 H2"
+  expect posted(["single loops 08:00"], "High Street,H1,H2,08:09,08:11,", route)[0]
+    .contains("Due at: 08:10 This bus calls at no other stop. Any other bus")
 }
