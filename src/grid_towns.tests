@@ -17,7 +17,9 @@ pub data Street { name: Text, blocks: List<Block> }  // its blocks in order, one
 // `stops` has indexes of blocks
 pub data Line { number: Int, towards: Text, blocks: List<Block>, stops: List<Int> }
 pub data Job { duty: Int, line: Int, is_tall: Bool, departs: Int }  // in minutes
-pub data Works { block: Block, from: Int, until: Int }              // in minutes
+
+// `ends` is the two cells that say which part of the street is closed. Times are in minutes.
+pub data Works { street: Text, ends: Text, blocks: List<Block>, from: Int?, until: Int? }
 
 pub data Town {
   places: Map<Spot, (Int, Int)> = Map(),  // in metres east and north
@@ -110,6 +112,45 @@ fn Town.add_line(edit self, edit rng: random.Rng, number: Int, towards: Str) {
   @lines.push(Line { number, towards, blocks, stops })
 }
 
+// A dispatcher names a place on a street by its junction, or by any other street that meets there.
+fn Town.name_end(self, edit rng: random.Rng, street: Street, spot: Spot) -> Text {
+  side_streets =
+    @blocks_from[spot].map(block => @street_of(block).name).filter(name => name != street.name)
+  if side_streets.is_empty() or rng.below(3) == 0 { return spot.name() }
+  any_capitals(edit rng, side_streets[rng.below(side_streets.size)])
+}
+
+fn any_capitals(edit rng: random.Rng, name: Str) -> Text {
+  match rng.below(4) {
+    0 => name.lower_ascii()
+    1 => name.upper_ascii()
+    else => name
+  }
+}
+
+// Closes one block of a street, a longer stretch or all of it.
+fn Town.random_works(self, edit rng: random.Rng, all_day: Bool) -> Works {
+  street = @streets[rng.below(@streets.size)]
+  var blocks = street.blocks, ends = ","
+  if rng.below(10) > 0 {
+    first = rng.below(blocks.size)
+    count = if rng.below(2) == 0 { 1 } else { 1 + rng.below(blocks.size - first) }
+    blocks = street.blocks[first..first + count]
+    one = @name_end(edit rng, street, blocks[0].from)
+    other = @name_end(edit rng, street, blocks[count - 1].to)
+    ends = if rng.below(2) == 0 { "{one},{other}" } else { "{other},{one}" }
+  }
+
+  start = rng.below(40)
+  Works {
+    street: any_capitals(edit rng, street.name),
+    ends,
+    blocks: blocks + blocks.map(block => block.reversed()),
+    from: if all_day or rng.below(12) == 0 { none } else { start },
+    until: if all_day or rng.below(12) == 0 { none } else { start + 1 + rng.below(12) },
+  }
+}
+
 pub fn generate(seed: u32, closed_all_day: Bool) -> Town {
   var rng = random.new(seed), town = Town {}
   town.lay_out(edit rng)
@@ -127,16 +168,13 @@ pub fn generate(seed: u32, closed_all_day: Bool) -> Town {
     }
   }
 
-  blocks = town.all_blocks()
-  for _ in 0..=rng.below(if rng.below(4) == 0 { 50 } else { 10 }) {
-    from = if closed_all_day { 0 } else { rng.below(40) }
-    until = if closed_all_day { 1000 } else { from + 1 + rng.below(12) }
-    town.works.push(Works { block: pick(edit rng, blocks), from, until })
+  for _ in 0..=rng.below(if rng.below(4) == 0 { 40 } else { 10 }) {
+    town.works.push(town.random_works(edit rng, closed_all_day))
   }
 
   // The restrictions go wherever no line runs.
   driven = town.lines.flat_map(line => line.blocks)
-  for block in blocks {
+  for block in town.all_blocks() {
     if not driven.has(block) and not town.no_entry.has(block.reversed()) and rng.below(10) == 0 {
       town.no_entry.add(block)
     }
@@ -173,12 +211,17 @@ pub fn Town.files(self) -> Files {
 
   for spot, (east, north) in @places { files.junctions.add("{spot.name()},{east},{north}\n") }
 
+  // Each row of streets.csv is as long as its restrictions allow.
   for street in @streets {
-    for piece in street.blocks {
-      block = if @no_entry.has(piece) { piece.reversed() } else { piece }
-      one_way = if @no_entry.has(block.reversed()) { "yes" } else { "no" }
-      limit = if @low.has(block) { "4" } else { "" }
-      files.streets.add("{street.name},{block.from.name()} {block.to.name()},{one_way},{limit}\n")
+    for stretch in street.blocks.chunks_by(
+      block => (@no_entry.has(block), @no_entry.has(block.reversed()), @low.has(block))
+    ) {
+      first = stretch[0]
+      var spots = [first.from.name()] + stretch.map(block => block.to.name())
+      if @no_entry.has(first) { spots.reverse() }
+      one_way = if @no_entry.has(first) or @no_entry.has(first.reversed()) { "yes" } else { "no" }
+      limit = if @low.has(first) { "4" } else { "" }
+      files.streets.add("{street.name},{spots.join(" ")},{one_way},{limit}\n")
     }
   }
 
@@ -213,17 +256,30 @@ pub fn Town.files(self) -> Files {
 
 pub fn Town.closures_file(self) -> Text {
   rows = @works.map(works => {
-    ends = "{works.block.from.name()},{works.block.to.name()}"
-    street = @street_of(works.block).name
-    "{street},{ends},{time_text(works.from)},{time_text(works.until)},\n"
+    times = [works.from, works.until].map(time => time.map(time_text) else "")
+    "{works.street},{works.ends},{times.join(",")},\n"
   })
 
   "street,between,and,from,until,reason\n" + rows.join("")
 }
 
-test "every generated town is one that the program accepts" (seed: u32) {
+test "each town is accepted, and each closure shuts just the blocks that were meant" (seed: u32) {
   town = generate(seed, false)
-  depot = depots.load(town.files())
-  expect depot.map.links.size == town.all_blocks().size - town.no_entry.size
-  expect closures.load(depot.map, "", town.closures_file()).size == town.works.size
+  map = depots.load(town.files()).map
+  expect map.links.size == town.all_blocks().size - town.no_entry.size
+
+  closed = closures.load(map, "", town.closures_file())
+  expect closed.size == town.works.size
+  for at, works in town.works {
+    open_to_traffic = works.blocks.filter(block => not town.no_entry.has(block))
+    expect closed[at].links
+      == Set.of(open_to_traffic.map(block => map.link_between(block.from.name(), block.to.name())))
+  }
+}
+
+test "the closures are given in every way that a dispatcher may" {
+  works = List.filled_by(20, seed => generate(u32(seed), false)).flat_map(town => town.works)
+  expect works.any(one => one.ends == ",") and works.any(one => one.ends.count("J") == 2)
+  expect works.any(one => one.ends != "," and not one.ends.has('J') and one.blocks.size >= 6)
+  expect works.any(one => one.from is none) and works.any(one => one.until is none)
 }

@@ -64,9 +64,9 @@ fn Town.moves_of(self, depot: Depot, run: Run, line: Line) -> List<Move> {
 
 fn Town.is_closed(self, block: Block, from_second: Int, to_second: Int) -> Bool {
   @works.any(works => {
-    (works.block == block or works.block == block.reversed())
-      and works.from * 60 <= to_second
-      and from_second < works.until * 60
+    not (works.from is some(start) and to_second < start * 60)
+      and not (works.until is some(end) and end * 60 <= from_second)
+      and works.blocks.has(block)
   })
 }
 
