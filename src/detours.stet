@@ -34,8 +34,30 @@ pub data Problem {
 // The best course from the route's first stop to its last. If there's none, it's the best one that
 // starts or ends at another stop. Returns none if that wouldn't take anyone anywhere.
 pub fn Problem.best_course(self) -> Course? {
-  course = try (Search.new(self, :whole_route).run() else Search.new(self, :any_part).run())
+  @worth_running(Search.new(self, :whole_route).run() else Search.new(self, :any_part).run())
+}
+
+fn Problem.worth_running(self, take best: Course?) -> Course? {
+  course = try best
   if @route.calls.count(call => course.makes(call)) >= 2 { course } else { none }
+}
+
+// The price of turning from one link into the next, or none if this bus can't.
+fn Problem.turn_price(self, link: LinkId, exit: LinkId) -> Int? {
+  turn = @map.heading(link).turn_to(@map.heading(exit))
+
+  // A bus can't make a U-turn in the street.
+  if turn is :back or not @map.allows_turn(link, exit) { return none }
+  if not @map.links[exit].has_room_for(@height) { return none }
+  if turn is :straight { 0 } else { turn_metres }
+}
+
+fn Problem.leg_at(self, place: Place) -> Leg? {
+  match place {
+    :on_route(position) => Leg { link: @route.links[position], position }
+    :off_route(link, _) => Leg { link, position: none }
+    :finished => none
+  }
 }
 
 fn Problem.is_blocked(self, position: Size) -> Bool {
@@ -47,6 +69,47 @@ fn Problem.is_avoided(self, link: LinkId, obstacle: Obstacle) -> Bool {
 }
 
 type Extent = whole_route | any_part
+
+// What a course pays for the stops that it leaves out.
+type StopPrices {
+  extent: Extent,
+  stop_worth: StopWorth,
+  calls_before: List<Int>,  // by position, with the total at the end
+}
+
+fn StopPrices.new(problem: Problem, extent: Extent) -> StopPrices {
+  calls_before = List.filled_by(
+    problem.route.links.size + 1,
+    position => Int(problem.route.calls.partition_point(call => call.position < position)),
+  )
+  StopPrices { extent, stop_worth: problem.stop_worth, calls_before }
+}
+
+// The price of missing the calls from one position up to, but not including, another.
+fn StopPrices.of_missing(self, from: Size, to: Size) -> Int {
+  (@calls_before[to] - @calls_before[from]) * @stop_worth
+}
+
+// Returns none if a course may not begin there.
+fn StopPrices.of_beginning(self, position: Size) -> Int? {
+  if @may_begin_or_end(position, 0) { cut_factor * @of_missing(0, position) } else { none }
+}
+
+fn StopPrices.of_ending(self, position: Size) -> Int? {
+  end = @calls_before.size - 1
+  if @may_begin_or_end(position, end - 1) {
+    cut_factor * @of_missing(position + 1, end)
+  } else {
+    none
+  }
+}
+
+fn StopPrices.may_begin_or_end(self, position: Size, usual: Int) -> Bool {
+  match @extent {
+    :whole_route => position == usual
+    :any_part => @calls_before[position] < @calls_before[position + 1]  // There's a stop here.
+  }
+}
 
 // The search is over links and not junctions, since a banned turn depends on where the bus came
 // from. A detour remembers which obstacle it's going round, and has to rejoin beyond it.
@@ -60,37 +123,39 @@ fn comes_first(a: Offer, b: Offer) -> Bool { (a.cost, a.order) < (b.cost, b.orde
 // Dijkstra's algorithm. It keeps places in a Map, since a search usually reaches few of them.
 type Search {
   problem: Problem,
-  extent: Extent,
+  prices: StopPrices,
   open_positions: Map<LinkId, List<Size>>,
-  calls_before: List<Int>,  // by position, with the total at the end
   queue: Heap<Offer> = Heap(),
   offer_count: Size = 0,
   came_from: Map<Place, Place?> = Map(),
 }
 
-fn Search.new(problem: Problem, extent: Extent) -> Search {
-  var open_positions = Map<LinkId, List<Size>>()
-  for position, link in problem.route.links {
-    if problem.is_blocked(position) { continue }
-    open_positions.get_or_insert(link, []).push(position)
+fn Problem.open_positions(self) -> Map<LinkId, List<Size>> {
+  var positions = Map<LinkId, List<Size>>()
+  for position, link in @route.links {
+    if not @is_blocked(position) { positions.get_or_insert(link, []).push(position) }
   }
 
-  calls_before = List.filled_by(
-    problem.route.links.size + 1,
-    position => Int(problem.route.calls.partition_point(call => call.position < position)),
-  )
-  Search { problem, extent, open_positions, calls_before }
+  positions
+}
+
+fn Search.new(problem: Problem, extent: Extent) -> Search {
+  Search {
+    problem,
+    prices: StopPrices.new(problem, extent),
+    open_positions: problem.open_positions(),
+  }
 }
 
 fn Search.run(take self) -> Course? {
   end = @problem.route.links.size
 
   // It would take a search of the whole map to find this out.
-  if @extent is :whole_route and @problem.is_blocked(end - 1) { return none }
+  if @prices.extent is :whole_route and @problem.is_blocked(end - 1) { return none }
 
   for position in 0..end {
-    if @problem.is_blocked(position) or not @may_begin_or_end(position, 0) { continue }
-    @offer(:on_route(position), none, cut_factor * @price_of_missing(0, position))
+    if @problem.is_blocked(position) { continue }
+    @offer(:on_route(position), none, @prices.of_beginning(position) else continue)
   }
 
   while @queue.pop(comes_first) is some(offer) {
@@ -98,8 +163,7 @@ fn Search.run(take self) -> Course? {
     @came_from[offer.place] = offer.from
     match offer.place {
       :on_route(position) => {
-        if @may_begin_or_end(position, end - 1) {
-          cut_off = cut_factor * @price_of_missing(position + 1, end)
+        if @prices.of_ending(position) is some(cut_off) {
           @offer(:finished, offer.place, offer.cost + cut_off)
         }
 
@@ -111,18 +175,6 @@ fn Search.run(take self) -> Course? {
   }
 
   none
-}
-
-fn Search.may_begin_or_end(self, position: Size, usual: Int) -> Bool {
-  match @extent {
-    :whole_route => position == usual
-    :any_part => @calls_before[position] < @calls_before[position + 1]  // There's a stop here.
-  }
-}
-
-// The price of missing the calls from one position up to, but not including, another.
-fn Search.price_of_missing(self, from: Size, to: Size) -> Int {
-  (@calls_before[to] - @calls_before[from]) * @problem.stop_worth
 }
 
 fn Search.offer(edit self, place: Place, from: Place?, cost: Int) {
@@ -139,7 +191,7 @@ fn Search.offer_ways_on(edit self, position: Size, cost: Int) {
   }
 
   round = @problem.obstacles.find_where(obstacle => obstacle.position > position) else return
-  missed = @price_of_missing(position + 1, @problem.obstacles[round].position)
+  missed = @prices.of_missing(position + 1, @problem.obstacles[round].position)
   @offer_turns(here, @problem.route.links[position], round, cost + missed)
 }
 
@@ -149,16 +201,10 @@ fn Search.offer_turns(edit self, here: Place, link: LinkId, round: Size, cost: I
   map = @problem.map
   obstacle = @problem.obstacles[round]
   for exit in map.junctions[map.links[link].to].exits {
-    turn = map.heading(link).turn_to(map.heading(exit))
-
-    // A bus can't make a U-turn in the street.
-    if turn is :back or not map.allows_turn(link, exit) { continue }
-    if not map.links[exit].has_room_for(@problem.height) { continue }
-
-    turned = cost + (if turn is :straight { 0 } else { turn_metres })
+    turned = cost + (@problem.turn_price(link, exit) else continue)
     for position in copy (@open_positions.get(exit) else []) {
       if position > obstacle.position {
-        @offer(:on_route(position), here, turned + @price_of_missing(obstacle.position, position))
+        @offer(:on_route(position), here, turned + @prices.of_missing(obstacle.position, position))
       }
     }
 
@@ -171,12 +217,7 @@ fn Search.offer_turns(edit self, here: Place, link: LinkId, round: Size, cost: I
 fn Search.course_to(self, end: Place) -> Course {
   var legs = List<Leg>(), next: Place? = end
   while next is some(place) {
-    match place {
-      :on_route(position) => legs.push(Leg { link: @problem.route.links[position], position })
-      :off_route(link, _) => legs.push(Leg { link, position: none })
-      :finished => {}
-    }
-
+    if @problem.leg_at(place) is some(leg) { legs.push(leg) }
     next = @came_from[place]
   }
 
