@@ -33,8 +33,9 @@
 - A detour keeps out of a street that's closed at any time during that detour. When timing is close,
   the program errs towards going round, and doesn't have a bus wait for a street to reopen.
 - A detour makes no U-turn, and calls at no stops. Each of its turns counts as 40 m more.
-- A trip runs from end to end if there's any way to. If not, it starts or ends at another stop, and
-  each stop cut off its ends counts as ten. It's cancelled if that would leave it fewer than two.
+- A trip runs from end to end if there's any way to, even one that misses more stops so as to get
+  through before a street closes. If not, it starts or ends at another stop, and each stop cut off
+  its ends counts as ten. It's cancelled if that would leave it fewer than two.
 - Where the same words fit several streets at a junction, the sheet counts them from the left.
   Streets that can't be entered aren't counted. Two that set off on exactly the same heading are
   told apart only by their names.

@@ -14,12 +14,14 @@ pub spec fn Period.includes(self, time: Int) -> Bool {
   @from <= time and not (@until is some(end) and end <= time)
 }
 
+pub fn Period.is_over_by(self, time: Int) -> Bool { @until is some(end) and end <= time }
+
 // Whether any time from `earliest` to `latest`, both included, is in this period.
 pub fn Period.overlaps(self, earliest: Int, latest: Int) -> Bool {
   claim result == any time: Int { earliest <= time <= latest and @includes(time) }
 
   first = max(earliest, @from)
-  is_over = @until is some(end) and end <= first
+  is_over = @is_over_by(first)
   prove if first <= latest and not is_over { earliest <= first <= latest and @includes(first) }
   first <= latest and not is_over
 }

@@ -1,5 +1,4 @@
 // The way that a bus really drives on one trip, when it's on each link, and whether that's safe.
-import ./clock
 import ./closures { Closure }
 import ./routes { Call, Route }
 import ./streets { Height, LinkId, StreetMap }
@@ -23,6 +22,13 @@ pub fn Course.makes(self, call: Call) -> Bool {
   claim result == any leg in @legs { leg.position == call.position }
 
   @legs.any(leg => leg.position == call.position)
+}
+
+// How many of its route's calls come before the course begins, or after it ends.
+pub fn Course.stops_cut_off(self, route: Route) -> Int {
+  (some(first), some(last)) = (@legs.first()?.position, @legs.last()?.position)
+    else panic("a course begins and ends on its route")
+  route.calls.count(call => call.position < first or call.position > last)
 }
 
 // Whether the course starts after its route's first stop, or ends before the last.
@@ -59,7 +65,7 @@ pub data Passage { leg: Leg, earliest: Int, latest: Int }
 // `late` is how many seconds behind its timetable the bus may finish.
 pub data Journey { passages: List<Passage>, late: Int }
 
-const detour_metres_per_hour = 15_000
+pub const detour_ms_per_metre = 240  // 15 km/h
 
 // When the timetable has a bus reach a position, in seconds after it departs.
 spec fn due(route: Route, position: Int) -> Int { route.times.get(position) else 0 }
@@ -151,7 +157,7 @@ pub fn Course.journey(self, map: StreetMap, route: Route, departs: Int, late: In
     } else if @legs[at - 1].position is some(left) {
       (metres, rejoined) = @detour_from(at, map)
       allowed = route.times[rejoined] - route.times[left + 1]
-      delay += max((metres * clock.hour).ceil_div(detour_metres_per_hour) - allowed, 0)
+      delay += max((metres * detour_ms_per_metre).ceil_div(1000) - allowed, 0)
       earliest = departs + route.times[left + 1]
       latest = departs + route.times[rejoined] + delay
     }

@@ -1,3 +1,4 @@
+import ./clock
 import ./depots { Depot }
 import ./millbrook { closing }
 

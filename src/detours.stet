@@ -1,10 +1,13 @@
-// Finds the best course for a route that's blocked. It knows nothing of times: src/plans.stet says
-// what's in the way, and checks the answer.
+// Finds the best course for a route that's blocked. The search in this file knows nothing of times:
+// src/plans.stet says what's in the way, and checks the answer.
 //
 // A course's cost is the metres that it drives off its route, plus a price for each stop that it
 // misses and each turn that it adds. Driving on the route is free, so a course never gains by a
 // short cut.
-import ./courses { Course, Leg }
+part timed_search
+
+import ./closures { Closure }
+import ./courses { Course, Leg, detour_ms_per_metre }
 import ./routes { Route }
 import ./streets { Height, LinkId, StreetMap }
 
@@ -68,7 +71,7 @@ fn Problem.is_avoided(self, link: LinkId, obstacle: Obstacle) -> Bool {
   @closures_on.get(link) is some(closures) and closures.any(index => obstacle.avoided.has(index))
 }
 
-type Extent = whole_route | any_part
+pub type Extent = whole_route | any_part
 
 // What a course pays for the stops that it leaves out.
 type StopPrices {

@@ -1,7 +1,9 @@
 // Checks the rules in NOTES.md on random towns, by a model that shares no code with the program.
 import time
 import ./closures
+import ./courses { Course }
 import ./depots { Depot }
+import ./detours { Extent, Problem, Schedule }
 import ./grid_towns { Block, Job, Line, Town, time_text }
 import ./main { printout }
 import ./plans { Run }
@@ -10,7 +12,7 @@ import ./plans { Run }
 data Move { block: Block, at: Int? }
 
 // `sheet` is what the driver's sheet says about this trip, and is empty if there's no sheet.
-data Result { job: Job, is_usual: Bool, moves: List<Move>, sheet: Text }
+data Result { job: Job, is_usual: Bool, moves: List<Move>, causes: List<Size>, sheet: Text }
 data Morning { results: List<Result>, notices: List<Text> }
 
 fn run_program(town: Town) -> Morning {
@@ -25,6 +27,7 @@ fn run_program(town: Town) -> Morning {
       job: town.jobs[at],
       is_usual: runs[at].outcome is :usual,
       moves: town.moves_of(depot, runs[at], town.lines[town.jobs[at].line]),
+      causes: runs[at].causes,
       sheet: sheet_for(town.jobs[at], printed),
     }),
     notices: printed.filter(page => page.starts_with("BUS STOP")).map(page => on_one_line(page)),
@@ -50,16 +53,19 @@ fn usual_moves(line: Line) -> List<Move> {
 }
 
 fn Town.moves_of(self, depot: Depot, run: Run, line: Line) -> List<Move> {
-  spots = @places.keys()  // They're in the order of junctions.csv.
   match run.outcome {
     :usual => usual_moves(line)
     :cancelled => []
-    :diverted(course) => course.legs.map(leg => {
-      link = depot.map.links[leg.link]
-      (from, to) = (spots[Int(link.from)], spots[Int(link.to)])
-      Move { block: Block { from, to }, at: leg.position }
-    })
+    :diverted(course) => @moves_along(depot, course)
   }
+}
+
+fn Town.moves_along(self, depot: Depot, course: Course) -> List<Move> {
+  spots = @places.keys()  // They're in the order of junctions.csv.
+  course.legs.map(leg => {
+    link = depot.map.links[leg.link]
+    Move { block: Block { from: spots[Int(link.from)], to: spots[Int(link.to)] }, at: leg.position }
+  })
 }
 
 fn Town.is_closed(self, block: Block, from_second: Int, to_second: Int) -> Bool {
@@ -215,6 +221,18 @@ test "a bus keeps to its line, or to turns and streets that it may take" (seed: 
 
 fn text_between(text: Str, before: Str, after: Str) -> Text? {
   (try text.cut_text(before).1).cut_text(after).0
+}
+
+test "each detour goes round a closure that the trip's sheet gives as a cause" (seed: u32) {
+  town = grid_towns.generate(seed, closed_all_day: false)
+  for result in run_program(town).results {
+    closed = result.causes.flat_map(index => town.works[index].blocks)
+    on_line = result.moves.filter_map(move => move.at)
+    for at in 1..on_line.size {
+      left_out = town.lines[result.job.line].blocks[on_line[at - 1] + 1..on_line[at]]
+      expect left_out.is_empty() or left_out.any(block => closed.has(block))
+    }
+  }
 }
 
 // The code of the first stop that a text names.
@@ -472,11 +490,15 @@ fn Town.least_cost(self, job: Job) -> Int? {
   best[best.size - 1]
 }
 
-// The cost of these moves, or none if they don't run the line from end to end.
-fn Town.cost_of(self, line: Line, moves: [Move]) -> Int? {
-  if (try moves.first()).at != 0 or (try moves.last()).at != line.blocks.size - 1 { return none }
+fn Line.is_run_in_full(self, moves: [Move]) -> Bool {
+  moves.first()?.at == 0 and moves.last()?.at == @blocks.size - 1
+}
 
-  var cost = 500 * line.stops.count(at => not moves.any(move => move.at == at))
+// The cost of these moves, in which a stop that's cut off an end counts as ten.
+fn Town.cost_of(self, line: Line, moves: [Move]) -> Int {
+  made = line.stops.filter(at => moves.any(move => move.at == at))
+  cut_off = line.stops.count(at => at < made[0] or at > made[made.size - 1])
+  var cost = 500 * (line.stops.size - made.size - cut_off) + 5000 * cut_off
   for index in 1..moves.size {
     (previous, move) = (moves[index - 1], moves[index])
     if move.at is none { cost += @metres(move.block) }
@@ -489,7 +511,151 @@ fn Town.cost_of(self, line: Line, moves: [Move]) -> Int? {
 test "no course is better than the one chosen, and a trip runs in full if it can" (seed: u32) {
   town = grid_towns.generate(seed, closed_all_day: true)
   for result in run_program(town).results[2..5] {
-    expect town.cost_of(town.lines[result.job.line], result.moves) == town.least_cost(result.job)
+    line = town.lines[result.job.line]
+    cost = if line.is_run_in_full(result.moves) { town.cost_of(line, result.moves) } else { none }
+    expect cost == town.least_cost(result.job)
+  }
+}
+
+// When closures come and go, a dearer way may get through because it's quicker. `time` is a
+// detour's metres, or the seconds by which a bus on its line is late.
+data Way { cost: Int, time: Int }
+
+// Adds a way, unless one of them is at least as cheap and as quick.
+fn add_way(edit ways: List<Way>, way: Way) -> Bool {
+  if ways.any(known => known.cost <= way.cost and known.time <= way.time) { return false }
+  ways.retain(known => known.cost < way.cost or known.time < way.time)
+  ways.push(way)
+  true
+}
+
+// For each block, the detours from `start` that turn into it, by blocks that are open at both of
+// these times and in between.
+fn Town.detours(self, job: Job, start: Block, from: Int, to: Int) -> Map<Block, List<Way>> {
+  var found = Map<Block, List<Way>>()
+  var ends: List<(Block, Way)> = [(start, Way { cost: 0, time: 0 })]
+  while not ends.is_empty() {
+    (block, way) = ends.remove(0)
+    for next in @blocks_from[block.to] {
+      if not @may_drive(job, block, next) { continue }
+      turned = Way { ..way, cost: way.cost + @turn_cost(block, next) }
+      if way.time > 0 and not add_way(edit found.get_or_insert(next, []), turned) { continue }
+      if @is_closed(next, from, to) { continue }
+      ends.push((next, Way { cost: turned.cost + @metres(next), time: way.time + @metres(next) }))
+    }
+  }
+
+  found
+}
+
+// For each block of a line, adds the ways to reach it by leaving the line after block `left`.
+fn Town.add_detours(self, job: Job, left: Int, edit ways: List<List<Way>>) {
+  (line, times) = (@lines[job.line], @timetable(job))
+  (here, leaves, so_far) = (line.blocks[left], times[left + 1], copy ways[left])
+
+  // A detour ends before one closure or another begins, or after they all have.
+  starts = @works.filter_map(works => works.from).map(minute => minute * 60) + [48 * 3600]
+  for deadline in Set.of(starts.filter(start => start > leaves)) {
+    detours = @detours(job, here, leaves, deadline - 1)
+    for to in left + 1..line.blocks.size {
+      missed = 500 * line.stops.count(at => left < at < to)
+      for way in so_far {
+        for detour in detours.get(line.blocks[to]) else [] {
+          late = way.time + max(leaves + detour_seconds(detour.time) - times[to], 0)
+          if times[to] + late >= deadline { continue }
+          _ = add_way(edit ways[to], Way { cost: way.cost + detour.cost + missed, time: late })
+        }
+
+        // The line may come back to this junction, and then the bus can wait to go on from here.
+        next = line.blocks[to]
+        if @may_drive(job, here, next) and not @is_closed(here, leaves, times[to] + way.time) {
+          cost = way.cost + @turn_cost(here, next) + missed
+          _ = add_way(edit ways[to], Way { ..way, cost })
+        }
+      }
+    }
+  }
+}
+
+// The least cost of a course that keeps clear of closures that come and go.
+fn Town.least_timed_cost(self, job: Job, late: Int, in_full: Bool) -> Int? {
+  (line, times) = (@lines[job.line], @timetable(job))
+  last = line.blocks.size - 1
+  var ways = List.filled(line.blocks.size, List<Way>()), costs = List<Int>()
+  for at, block in line.blocks {
+    is_terminus = line.stops.has(at) and not in_full
+    if at == 0 or is_terminus {
+      _ = add_way(edit ways[at], Way {
+        cost: 5000 * line.stops.count(stop => stop < at),
+        time: late,
+      })
+    }
+
+    ways[at].retain(way => not @is_closed(block, times[at], times[at + 1] + way.time))
+    for way in copy ways[at] {
+      if at == last or is_terminus {
+        costs.push(way.cost + 5000 * line.stops.count(stop => stop > at))
+      }
+
+      if at < last { _ = add_way(edit ways[at + 1], way) }
+    }
+
+    if at < last and not ways[at].is_empty() { @add_detours(job, at, edit ways) }
+  }
+
+  costs.min()
+}
+
+test "as closures come and go, a trip runs in full if it can, and isn't cut for nothing" (
+  seed: u32,
+) {
+  town = grid_towns.generate(seed, closed_all_day: false)
+  results = run_program(town).results
+  for index, late in town.start_delays(results) {
+    (job, moves) = (results[index].job, results[index].moves)
+    line = town.lines[job.line]
+    if line.is_run_in_full(moves) { continue }
+
+    expect town.least_timed_cost(job, late, in_full: true) is none
+
+    // To cancel a trip is to serve one stop at best.
+    best_part = town.least_timed_cost(job, late, in_full: false) else continue
+    ends = moves.filter_map(move => move.at)
+    kept = line.stops.count(at => ends.any(from => from <= at) and ends.any(to => at <= to))
+    expect 5000 * (line.stops.size - max(kept, 1)) <= best_part
+  }
+}
+
+// The program seldom needs this search, so it's tried here on trips that didn't.
+test "the search that follows the clock finds the best course" (seed: u32, late: u8) {
+  town = grid_towns.generate(seed, closed_all_day: false)
+  depot = depots.load(town.files())
+  closed = closures.load(depot.map, "", town.closures_file())
+  closures_on = closures.by_link(closed)
+  for duty, planned in depot.duties {
+    (job, trip) = (town.jobs[3 * duty + 1], planned.trips[1])
+    (line, route) = (town.lines[job.line], depot.route_of(trip))
+    problem = Problem {
+      map: depot.map,
+      route,
+      height: trip.bus.height,
+      closures_on,
+      obstacles: [],
+      stop_worth: 500,
+    }
+
+    schedule = Schedule { departs: trip.departs, late, closures: closed }
+    best_in_full = town.least_timed_cost(job, late, in_full: true)
+    expect (problem.fewest_cut_off(schedule) == 0) == (best_in_full is not none)
+
+    best = best_in_full else town.least_timed_cost(job, late, in_full: false)
+    extent: Extent = if best_in_full is none { :any_part } else { :whole_route }
+    if problem.best_timed_course(schedule, extent) is some(course) {
+      expect course.journey(depot.map, route, trip.departs, late).is_clear_of(closed)
+      expect town.cost_of(line, town.moves_along(depot, course)) == best
+    } else {
+      expect best is none or best == 5000 * (line.stops.size - 1)
+    }
   }
 }
 

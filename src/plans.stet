@@ -2,7 +2,7 @@
 import ./closures { Closure, by_link }
 import ./courses { Course, Journey, Passage, keeps_clear, obeys_map }
 import ./depots { Depot, Duty, Trip }
-import ./detours { Obstacle, Problem, StopWorth }
+import ./detours { Obstacle, Problem, Schedule, StopWorth }
 import ./routes { Call, RouteId }
 import ./streets { Height, LinkId }
 
@@ -118,9 +118,6 @@ fn journey_of(depot: Depot, trip: Trip, course: Course, late: Int) -> Journey {
   course.journey(depot.map, depot.route_of(trip), trip.departs, late)
 }
 
-// Which closures matter depends on when the bus gets where, and that depends on its detours. So
-// this tries a course, notes what it runs into, and tries again. Each round adds an obstacle that
-// the last course ignored, so the rounds come to an end.
 fn plan_trip(
   depot: Depot,
   closures: [Closure],
@@ -131,37 +128,75 @@ fn plan_trip(
   claim result.trip == trip and result.starts_late == late
   claim is_sound(result, depot, closures)
 
-  var journey = journey_of(depot, trip, Course.usual(depot.route_of(trip)), late)
-  if journey.is_clear_of(closures) {
+  usual = journey_of(depot, trip, Course.usual(depot.route_of(trip)), late)
+  if usual.is_clear_of(closures) {
     return Run { trip, outcome: :usual, causes: [], starts_late: late, late }
   }
 
   var findings = Findings {}
-  loop {
-    findings.add(journey, closures)
-    course = finder.find(depot, trip, findings.obstacles) else return Run {
-      trip,
-      outcome: :cancelled,
-      causes: findings.causes,
-      starts_late: late,
-      late,
-    }
+  findings.add(usual, closures)
+  course = clear_course(depot, closures, trip, late, edit findings, edit finder)
+    else return Run { trip, outcome: :cancelled, causes: findings.causes, starts_late: late, late }
 
-    if not course.is_drivable(depot.map, trip.bus.height) {
-      panic("the search broke the map's rules")
-    }
-
-    journey = journey_of(depot, trip, course, late)
-    if journey.is_clear_of(closures) {
-      return Run {
-        trip,
-        outcome: :diverted(course),
-        causes: findings.causes,
-        starts_late: late,
-        late: journey.late,
-      }
-    }
+  if not course.is_drivable(depot.map, trip.bus.height) {
+    panic("the search broke the map's rules")
   }
+
+  Run {
+    trip,
+    outcome: :diverted(course),
+    causes: findings.causes,
+    starts_late: late,
+    late: journey_of(depot, trip, course, late).late,
+  }
+}
+
+// Which closures matter depends on when the bus gets where, and that depends on its detours. So
+// this tries a course, notes what it runs into, and tries again. Each round adds an obstacle that
+// the last course ignored, so the rounds come to an end.
+fn clear_course(
+  depot: Depot,
+  closures: [Closure],
+  trip: Trip,
+  late: Int,
+  edit findings: Findings,
+  edit finder: CourseFinder,
+) -> Frozen<Course>? {
+  claim if result is some(course) { keeps_clear(journey_of(depot, trip, course, late), closures) }
+
+  // The first obstacles are in the way of every course, so if they cancel the trip, that's final.
+  first = try finder.find(depot, trip, findings.obstacles)
+  var found: Frozen<Course>? = first
+  while found is some(course) {
+    journey = journey_of(depot, trip, course, late)
+    if journey.is_clear_of(closures) { break }
+
+    findings.add(journey, closures)
+    found = finder.find(depot, trip, findings.obstacles)
+  }
+
+  // The later ones may only have been in the way of a slow detour. So if they've cost the trip part
+  // of its route, it's worth a search that follows the clock. To cancel is to keep one stop at
+  // best.
+  route = depot.route_of(trip)
+  cut_off = found.map(course => course.stops_cut_off(route)) else (route.calls.size - 1)
+  if cut_off <= first.stops_cut_off(route) { return found }
+
+  problem = finder.problem(depot, trip, [])
+  schedule = Schedule { departs: trip.departs, late, closures }
+  fewest = problem.fewest_cut_off(schedule)
+  if cut_off <= fewest { return found }
+
+  timed =
+    try problem.best_timed_course(schedule, if fewest == 0 { :whole_route } else { :any_part })
+  journey = journey_of(depot, trip, timed, late)
+  if not journey.is_clear_of(closures) { panic("the timed search ran into a closure") }
+
+  for passage in journey_of(depot, trip, Course.usual(route), journey.late).passages {
+    if not timed.legs.has(passage.leg) { findings.blame(passage, closures) }
+  }
+
+  Frozen.of(timed)
 }
 
 // What a trip's courses have run into so far.
@@ -185,15 +220,17 @@ fn Findings.add(edit self, journey: Journey, closures: [Closure]) {
     position = passage.leg.position else continue
     if not closures.any(closure => passage.meets(closure)) { continue }
 
-    avoided = in_force(closures, passage)
-    for index in avoided {
-      if passage.meets(closures[index]) { @causes.push_unique(index) }
-    }
-
-    @obstacles.push(Obstacle { position, avoided })
+    @blame(passage, closures)
+    @obstacles.push(Obstacle { position, avoided: in_force(closures, passage) })
   }
 
   @obstacles.sort_by(obstacle => obstacle.position)
+}
+
+fn Findings.blame(edit self, passage: Passage, closures: [Closure]) {
+  for index, closure in closures {
+    if passage.meets(closure) { @causes.push_unique(index) }
+  }
 }
 
 // The closures anywhere that are in force during a passage. If a detour avoided only those that
@@ -223,7 +260,13 @@ fn CourseFinder.find(
   key = (trip.route, trip.bus.height, copy obstacles)
   if @found.get(key) is some(known) { return known }
 
-  problem = Problem {
+  course = @problem(depot, trip, obstacles).best_course().map(best => Frozen.of(best))
+  @found[key] = course
+  course
+}
+
+fn CourseFinder.problem(self, depot: Depot, trip: Trip, obstacles: [Obstacle]) -> Problem {
+  Problem {
     map: depot.map,
     route: depot.route_of(trip),
     height: trip.bus.height,
@@ -231,8 +274,4 @@ fn CourseFinder.find(
     obstacles,
     stop_worth: @stop_worth,
   }
-
-  course = problem.best_course().map(best => Frozen.of(best))
-  @found[key] = course
-  course
 }

@@ -1,8 +1,8 @@
 import ./millbrook { closing, depot_with, path_of }
 
 // What each of a duty's trips does.
-fn outcomes(trips: [Str], closed: Str) -> List<Text> {
-  depot = depot_with(trips)
+fn outcomes(trips: [Str], closed: Str, routes_added: Str = "") -> List<Text> {
+  depot = depot_with(trips, routes_added)
   plan_day(depot, closing(closed), 500)[0].runs.map(run => match run.outcome {
     :usual => "usual"
     :diverted(course) => path_of(course, depot.map)
@@ -62,4 +62,18 @@ test "a delay carries through a trip that isn't diverted, and into the one after
   expect outcomes(trips, east_street) == ["usual", "usual", "usual"]
   expect outcomes(trips, east_street + "High Street,H2,H3,07:00,07:10,")
     == [by_the_canal, "usual", "S5 S2 H2 H3 N3 N4"]
+}
+
+test "a bus takes a quicker detour, if the cheapest would make it too late for its terminus" {
+  // It's due there at 07:09. Going round Market Cross makes it 83 seconds late, but only 50 if it
+  // also drives past the Library and keeps to Canal Road.
+  trip = ["single 7-out 07:00"]
+  expect outcomes(trip, market + "Hospital Road,,,07:11,,") == [by_the_canal]
+  expect outcomes(trip, market + "Hospital Road,,,07:10,,") == ["H0 H1 H2 N2 N3 N4 H4 H5"]
+}
+
+test "a bus that can't wait where it leaves out a loop waits further on" {
+  route = "loop,9,Town,H0 101@0 H1 N1 N2 H2 112@18 H1 S1 S2 211@30 H2"
+  closed = "Canal Road,,,,,\nHigh Street,,,,,\nStation Approach,,,08:10,,"
+  expect outcomes(["single loop 08:00"], closed, route) == ["H0 H1 S1 S2 H2"]
 }

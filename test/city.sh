@@ -65,6 +65,13 @@ Row 30,Column 9,Column 20,7:00,9:00,
 Row 99,Column 200,Column 203,,,
 END
 
+# A detour makes the 07:00 too late for its terminus, so the whole city is searched for a quicker one.
+cat > terminus.csv <<END
+street,between,and,from,until,reason
+Row 30,Column 9,Column 20,,,
+Row 30,Column 298,Column 299,8:15,,
+END
+
 # Runs the program on these closures, and checks its exit code and a line of its summary.
 run() {
   start=$(date +%s)
@@ -76,6 +83,7 @@ run() {
 }
 
 run two.csv 0 'Trips changed: 112 of 10000'
+run terminus.csv 1 '07:00  10 to East  CUT SHORT'
 head -n 31 works.csv > some_works.csv
 run some_works.csv 0 'Duties with a sheet: 100 of 1000'
 

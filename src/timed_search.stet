@@ -1,0 +1,210 @@
+// A slower search for the best course, which follows the clock. It finds the ways that get through
+// only because they're quick, or because they start after a street has reopened.
+//
+// It has to time a course just as Course.journey does.
+part of detours
+
+// When a trip is due to leave, how late it may be by then, and the day's closures.
+pub data Schedule { departs: Int, late: Int, closures: [Closure] }
+
+// The fewest stops that a course can cut off the ends of the route, however far it has to go. This
+// is much quicker to find than the best course.
+pub fn Problem.fewest_cut_off(self, schedule: Schedule) -> Int {
+  longest = TimedSearch.new(self, schedule, :any_part, :longest).run()
+  longest.map(course => course.stops_cut_off(@route)) else @route.calls.size
+}
+
+// The best course of this extent. It finds its own obstacles, which depend on how late the bus is.
+pub fn Problem.best_timed_course(self, schedule: Schedule, extent: Extent) -> Course? {
+  @worth_running(TimedSearch.new(self, schedule, extent, :cheapest).run())
+}
+
+type Aim = longest | cheapest
+
+// What a bus's way so far means for the closures that it will meet.
+type Timing {
+  late: Int,      // in seconds, leaving out any detour that it's still on
+  clock_ms: Int,  // the latest that it may finish its link
+  detour: Window?,
+}
+
+// The whole of a detour has to stay open from the time that it `begins` until the bus is back on
+// its route. So that has to be before `deadline`, when the first of its links closes.
+type Window { begins: Int, deadline: Int, closures_over: Int }
+
+fn Timing.is_as_good_as(self, other: Timing) -> Bool {
+  if @late > other.late or @clock_ms > other.clock_ms { return false }
+  (some(ours), some(theirs)) = (@detour, other.detour) else return true
+  ours.deadline >= theirs.deadline and ours.closures_over >= theirs.closures_over
+}
+
+// A way to reach a place. `from` is the index of the step before it. Off the route, the place has
+// the position of the obstacle that the bus is going round.
+type Step {
+  place: Place,
+  cost: Int,
+  cut_off: Int,  // the part of the cost that's for stops cut off the ends
+  timing: Timing,
+  from: Size?,
+}
+
+type Queued { rank: (Int, Int, Size), step: Step }
+
+fn ranks_first(a: Queued, b: Queued) -> Bool { a.rank < b.rank }
+
+// Dijkstra's algorithm, except that it comes back to a place by a dearer way if that's better
+// timed.
+type TimedSearch {
+  problem: Problem,
+  schedule: Schedule,
+  aim: Aim,
+  prices: StopPrices,
+  open_positions: Map<LinkId, List<Size>>,
+  queue: Heap<Queued> = Heap(),
+  offer_count: Size = 0,
+  steps: List<Step> = [],
+  reached: Map<Place, List<Timing>> = Map(),
+}
+
+fn TimedSearch.new(problem: Problem, schedule: Schedule, extent: Extent, aim: Aim) -> TimedSearch {
+  TimedSearch {
+    problem,
+    schedule,
+    aim,
+    prices: StopPrices.new(problem, extent),
+    open_positions: problem.open_positions(),
+  }
+}
+
+fn TimedSearch.run(take self) -> Course? {
+  for position in 0..@problem.route.links.size {
+    cut_off = @prices.of_beginning(position) else continue
+    timing = @timing_at(position, @schedule.late) else continue
+    @offer(Step { place: :on_route(position), cost: cut_off, cut_off, timing, from: none })
+  }
+
+  while @queue.pop(ranks_first) is some(Queued { step, .. }) {
+    if @is_outdone(step) { continue }
+    @reached.get_or_insert(step.place, []).push(step.timing)
+    onward = Step { ..step, from: @steps.size }
+    @steps.push(step)
+    match step.place {
+      :on_route(position) => @offer_ways_on(onward, position)
+      :off_route(link, round) => @offer_turns(onward, link, round)
+      :finished => return @course_to(@steps.size - 1)
+    }
+  }
+
+  none
+}
+
+fn TimedSearch.is_outdone(self, step: Step) -> Bool {
+  @reached.get(step.place) is some(known) and known.any(timing => timing.is_as_good_as(step.timing))
+}
+
+fn TimedSearch.offer(edit self, step: Step) {
+  if @is_outdone(step) { return }
+  price = if @aim is :cheapest { step.cost } else { step.cut_off }
+  @queue.push(Queued { rank: (price, step.timing.clock_ms, @offer_count), step }, ranks_first)
+  @offer_count += 1
+}
+
+fn TimedSearch.due_at(self, position: Size) -> Int {
+  @schedule.departs + @problem.route.times[position]
+}
+
+// When a link next closes, for a bus that may be on it from this time on.
+fn TimedSearch.closing_time(self, link: LinkId, time: Int) -> Int {
+  var closes = Int.max_value()
+  for index in @problem.closures_on.get(link) else [] {
+    period = @schedule.closures[index].period
+    if not period.is_over_by(time) { closes = min(closes, period.from) }
+  }
+
+  closes
+}
+
+// Whether a bus that's this late can stay at one position until it's due at the next.
+fn TimedSearch.is_open(self, position: Size, next: Size, late: Int) -> Bool {
+  @due_at(next) + late < @closing_time(@problem.route.links[position], @due_at(position))
+}
+
+// Returns none if a bus that's this late can't drive this part of its route.
+fn TimedSearch.timing_at(self, position: Size, late: Int) -> Timing? {
+  if not @is_open(position, position + 1, late) { return none }
+  Timing { late, clock_ms: (@due_at(position + 1) + late) * 1000, detour: none }
+}
+
+fn TimedSearch.offer_ways_on(edit self, step: Step, position: Size) {
+  if @prices.of_ending(position) is some(price) {
+    @offer(Step {
+      ..step,
+      place: :finished,
+      cost: step.cost + price,
+      cut_off: step.cut_off + price,
+    })
+  }
+
+  (end, late) = (@problem.route.links.size, step.timing.late)
+  if position + 1 < end and @timing_at(position + 1, late) is some(timing) {
+    @offer(Step { ..step, place: :on_route(position + 1), timing })
+  }
+
+  var round = position + 1
+  while round < end and @is_open(round, round + 1, late) { round += 1 }
+  if round == end { return }
+
+  begins = @due_at(position + 1)
+  detour = Window {
+    begins,
+    deadline: Int.max_value(),
+    closures_over: @schedule.closures.count(closure => closure.period.is_over_by(begins)),
+  }
+
+  cost = step.cost + @prices.of_missing(position + 1, round)
+  leaving = Step { ..step, cost, timing: Timing { ..step.timing, detour } }
+  @offer_turns(leaving, @problem.route.links[position], round)
+}
+
+fn TimedSearch.offer_turns(edit self, step: Step, link: LinkId, round: Size) {
+  (map, timing) = (@problem.map, step.timing)
+  detour = timing.detour else panic("the bus is going round an obstacle")
+  for exit in map.junctions[map.links[link].to].exits {
+    turned = step.cost + (@problem.turn_price(link, exit) else continue)
+    for position in copy (@open_positions.get(exit) else []) {
+      if position <= round { continue }
+      late = max(timing.late, timing.clock_ms.ceil_div(1000) - @due_at(position))
+      is_in_time = match step.place {
+        :on_route(left) => @is_open(left, position, late)  // It leaves out a loop, and waits.
+        else => @due_at(position) + late < detour.deadline
+      }
+
+      if is_in_time and @timing_at(position, late) is some(rejoined) {
+        cost = turned + @prices.of_missing(round, position)
+        @offer(Step { ..step, place: :on_route(position), cost, timing: rejoined })
+      }
+    }
+
+    metres = map.links[exit].metres
+    clock_ms = timing.clock_ms + metres * detour_ms_per_metre
+    deadline = min(detour.deadline, @closing_time(exit, detour.begins))
+    if clock_ms.ceil_div(1000) >= deadline { continue }
+    @offer(Step {
+      ..step,
+      place: :off_route(exit, round),
+      cost: turned + metres,
+      timing: Timing { late: timing.late, clock_ms, detour: Window { ..detour, deadline } },
+    })
+  }
+}
+
+fn TimedSearch.course_to(self, end: Size) -> Course {
+  var legs = List<Leg>(), next: Size? = end
+  while next is some(index) {
+    if @problem.leg_at(@steps[index].place) is some(leg) { legs.push(leg) }
+    next = @steps[index].from
+  }
+
+  legs.reverse()
+  Course { legs }
+}
