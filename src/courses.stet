@@ -59,6 +59,35 @@ pub fn Course.is_drivable(self, map: StreetMap, height: Height) -> Bool {
   true
 }
 
+// A leg that has a position really is that part of the route, and the parts come in order. So a
+// course that makes a call passes that stop.
+pub spec fn keeps_to_route(course: Course, route: Route) -> Bool {
+  every at, leg in course.legs {
+    if leg.position is some(position) {
+      route.links.get(position) == leg.link and every earlier in course.legs[..at] {
+        if earlier.position is some(passed) { passed < position }
+      }
+    }
+  }
+}
+
+pub fn Course.is_along(self, route: Route) -> Bool {
+  claim if result { keeps_to_route(self, route) }
+
+  var reached = -1
+  for at, leg in @legs {
+    invariant every earlier in @legs[..at] {
+      if earlier.position is some(passed) { passed <= reached }
+    }
+
+    position = leg.position else continue
+    if position <= reached or route.links.get(position) != leg.link { return false }
+    reached = position
+  }
+
+  true
+}
+
 // The times between which a bus may be on a leg.
 pub data Passage { leg: Leg, earliest: Int, latest: Int }
 
@@ -208,4 +237,24 @@ pub fn Journey.is_clear_of(self, closures: [Closure]) -> Bool {
   claim result == keeps_clear(self, closures)
 
   @passages.all(passage => closures.all(closure => not passage.meets(closure)))
+}
+
+// On this journey along the whole of a route, there's a closure between each stop and the next.
+pub spec fn is_blocked_throughout(usual: Journey, route: Route, closures: [Closure]) -> Bool {
+  every at in 1..route.calls.size {
+    any position in route.calls[at - 1].position..route.calls[at].position + 1 {
+      usual.passages.get(position) is some(passage)
+        and any closure in closures { runs_into(passage, closure) }
+    }
+  }
+}
+
+pub fn Journey.can_join_two_stops(self, route: Route, closures: [Closure]) -> Bool {
+  claim result == not is_blocked_throughout(self, route, closures)
+
+  any at in 1..route.calls.size {
+    every position in route.calls[at - 1].position..route.calls[at].position + 1 {
+      not closures.any(closure => @passages[position].meets(closure))
+    }
+  }
 }

@@ -65,3 +65,13 @@ test "a bus that leaves out a loop of its route is still on a street while it wa
   expect not journey.is_clear_of(closing("Station Approach,,,08:10,,"))
   expect journey.is_clear_of(closing("Station Approach,,,08:20,,"))
 }
+
+test "a course can't claim a part of its route that it doesn't drive, or drive them out of order" {
+  depot = millbrook.depot()
+  var course = course_through(depot, by_the_canal)
+  expect course.is_along(route_7(depot))
+
+  course.legs[3].position = 2
+  expect not course.is_along(route_7(depot))
+  expect not course_through(depot, "H0 H1 H2 N2 N1 H1 H2").is_along(route_7(depot))
+}

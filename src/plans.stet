@@ -1,6 +1,8 @@
 // Decides what each trip does: run as usual, take a course round the closures, or not run.
 import ./closures { Closure, by_link }
-import ./courses { Course, Journey, Passage, keeps_clear, obeys_map }
+import ./courses {
+  Course, Journey, Passage, is_blocked_throughout, keeps_clear, keeps_to_route, obeys_map,
+}
 import ./depots { Depot, Duty, Trip }
 import ./detours { Obstacle, Problem, Schedule, StopWorth }
 import ./routes { Call, RouteId }
@@ -53,6 +55,12 @@ spec fn is_sound(run: Run, depot: Depot, closures: [Closure]) -> Bool {
   // A trip is left alone exactly when its usual route meets no closure in force.
   if (run.outcome is :usual) != keeps_clear(usual, closures) { return false }
 
+  // No trip is cancelled that could have taken someone from one stop to the next.
+  route = depot.route_of(run.trip)
+  if run.outcome is :cancelled and not is_blocked_throughout(usual, route, closures) {
+    return false
+  }
+
   // A trip that takes no detour hands on the delay that it started with.
   :diverted(course) = run.outcome else return run.late == run.starts_late
 
@@ -60,6 +68,7 @@ spec fn is_sound(run: Run, depot: Depot, closures: [Closure]) -> Bool {
   journey = journey_of(depot, run.trip, course, run.starts_late)
   keeps_clear(journey, closures)
     and obeys_map(course, depot.map, run.trip.bus.height)
+    and keeps_to_route(course, route)
     and run.late == journey.late
 }
 
@@ -128,17 +137,20 @@ fn plan_trip(
   claim result.trip == trip and result.starts_late == late
   claim is_sound(result, depot, closures)
 
-  usual = journey_of(depot, trip, Course.usual(depot.route_of(trip)), late)
+  route = depot.route_of(trip)
+  usual = journey_of(depot, trip, Course.usual(route), late)
   if usual.is_clear_of(closures) {
     return Run { trip, outcome: :usual, causes: [], starts_late: late, late }
   }
 
   var findings = Findings {}
   findings.add(usual, closures)
-  course = clear_course(depot, closures, trip, late, edit findings, edit finder)
-    else return Run { trip, outcome: :cancelled, causes: findings.causes, starts_late: late, late }
+  course = clear_course(depot, closures, trip, late, edit findings, edit finder) else {
+    if usual.can_join_two_stops(route, closures) { panic("the search missed an open stretch") }
+    return Run { trip, outcome: :cancelled, causes: findings.causes, starts_late: late, late }
+  }
 
-  if not course.is_drivable(depot.map, trip.bus.height) {
+  if not (course.is_drivable(depot.map, trip.bus.height) and course.is_along(route)) {
     panic("the search broke the map's rules")
   }
 
