@@ -80,6 +80,10 @@ fn read_duties(map: StreetMap, network: Network, buses: Map<Text, Bus>, text: St
 
 // A trip that no closure touches keeps its usual route, so that has to be safe for its bus too.
 fn check_headroom(map: StreetMap, route: Route, bus: Bus) {
+  claim succeeds == every id in route.links {
+    not (map.links.get(Int(id))?.height_limit is some(limit) and limit < bus.height)
+  }
+
   for id in route.links {
     link = map.links[id]
     if not link.has_room_for(bus.height) {

@@ -42,3 +42,8 @@ test "a duty has one driver, on one trip at a time" {
   expect error_for("D3,Carys Wynn,single-decker,7-in,14:25")
     == "duty D3's trips at 14:15 and 14:25 overlap"
 }
+
+test "a route that one bus fits is still checked for the next" {
+  trips = "D8,Dev,single-decker,12-out,05:00\nD8,Dev,giant,12-out,06:00"
+  expect error_for(trips, bus: "giant,4.81").starts_with("a giant is too tall")
+}

@@ -78,6 +78,27 @@ test "a circular route's sheet says which visit to a stop it means" with scenari
   })
 }
 
+test "of two stops between the same junctions, the sheet and notices use the nearer"
+    with scenarios {
+  with_millbrook(() => {
+    write_file("depot/stops.csv", millbrook.stops_csv + "113,Bank,H1,H2,350\n133,School,H3,H4,300")
+    write_file(
+      "depot/routes.csv",
+      millbrook.routes_csv + "local,8,School,H1 111@0 113@1 H2 121@3 H3 131@5 133@6 H4",
+    )
+    write_file(
+      "depot/trips.csv",
+      "duty,driver,bus,route_id,departs\nD,Dev,single-decker,local,8:00",
+    )
+    pages = run_command(command).stdout
+    expect pages.contains(
+      "1. Call at Bank (113) in High Street.\n   2. After 50 m, leave your route"
+    )
+    expect pages.contains("After 120 m, call at Town Hall (131).")
+    expect pages.contains("Please use Bank (113) in High Street, about 200 m west of here.")
+  })
+}
+
 test "a mistake in the input prints no pages" with scenarios {
   with_millbrook(() => {
     close("Park Road,,,,,\nHihg Street,,,,,")

@@ -108,6 +108,11 @@ fn Network.read_call(self, code: Str, minutes: Str, position: Size) -> Call {
 }
 
 fn read_links(map: StreetMap, junctions: [Str]) -> List<LinkId> {
+  // A trip that no closure touches keeps its usual route, so that has to obey the map too.
+  claim if succeeds {
+    every at in 1..result.size { map.allows_turn(result[at - 1], result[at]) }
+  }
+
   var links = List<LinkId>()
   for at in 1..junctions.size {
     link = map.link_between(junctions[at - 1], junctions[at])
