@@ -73,3 +73,24 @@ test "a trip whose terminus is closed still goes round other closures" {
 test "a trip that could call at only one stop doesn't run" {
   expect best_path("7-out", "High Street,,,,,\nHospital Road,,,,,") == "no way"
 }
+
+test "a detour has to be over before any of its streets closes, to the second" {
+  depot = millbrook.depot()
+  route = depot.network.routes[depot.network.route_named("7-out")]
+  closed = closing(market + "Mill Lane,,,07:07,,")
+  closures_on = closures.by_link(closed)
+  problem = Problem {
+    map: depot.map,
+    route,
+    height: 3.1,
+    closures_on,
+    obstacles: [],
+    stop_worth: 500,
+  }
+
+  // On time, a bus that calls at the Library is back on its route at 07:06:44.
+  (late, calls_at_library) = each((15, true), (16, false))
+  course =
+    problem.best_timed_course(Schedule { departs: 7 * 3600, late, closures: closed }, :whole_route)
+  expect course.map(best => best.makes(route.calls[1])) == calls_at_library
+}

@@ -99,6 +99,19 @@ test "of two stops between the same junctions, the sheet and notices use the nea
   })
 }
 
+test "trips that share a diversion are told of each closure that causes it" with scenarios {
+  with_millbrook(() => {
+    close("High Street,H2,H3,07:30,07:40,gas leak\nHigh Street,H2,H3,08:30,08:40,parade")
+    expect run_command(command).stdout.contains("""
+      Trips:   07:30, 08:30
+      Closed:  High Street between junction H2 and junction H3, 07:30 to 07:40 (gas
+               leak)
+      Closed:  High Street between junction H2 and junction H3, 08:30 to 08:40
+               (parade)
+      """)
+  })
+}
+
 test "a mistake in the input prints no pages" with scenarios {
   with_millbrook(() => {
     close("Park Road,,,,,\nHihg Street,,,,,")

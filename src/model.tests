@@ -338,6 +338,14 @@ test "a driver who follows the sheet drives the course that was planned" (seed: 
   for result in run_program(town).results {
     expect town.follow_sheet(town.lines[result.job.line], result.sheet)
       == result.moves.map(move => move.block)
+
+    var departures = 0
+    for at in 1..result.moves.size {
+      move = result.moves[at - 1]
+      if move.at is not none and not move.keeps_to_line(result.moves[at]) { departures += 1 }
+    }
+
+    expect result.sheet.count("leave your route") == departures
   }
 }
 

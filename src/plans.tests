@@ -1,9 +1,14 @@
 import ./millbrook { closing, depot_with, path_of }
 
 // What each of a duty's trips does.
-fn outcomes(trips: [Str], closed: Str, routes_added: Str = "") -> List<Text> {
+fn outcomes(
+  trips: [Str],
+  closed: Str,
+  routes_added: Str = "",
+  stop_worth: StopWorth = 500,
+) -> List<Text> {
   depot = depot_with(trips, routes_added)
-  plan_day(depot, closing(closed), 500)[0].runs.map(run => match run.outcome {
+  plan_day(depot, closing(closed), stop_worth)[0].runs.map(run => match run.outcome {
     :usual => "usual"
     :diverted(course) => path_of(course, depot.map)
     :cancelled => "cancelled"
@@ -69,11 +74,26 @@ test "a bus takes a quicker detour, if the cheapest would make it too late for i
   // also drives past the Library and keeps to Canal Road.
   trip = ["single 7-out 07:00"]
   expect outcomes(trip, market + "Hospital Road,,,07:11,,") == [by_the_canal]
-  expect outcomes(trip, market + "Hospital Road,,,07:10,,") == ["H0 H1 H2 N2 N3 N4 H4 H5"]
+
+  // It runs in full even if its last stop is worth less than the extra metres.
+  expect outcomes(trip, market + "Hospital Road,,,07:10,,", stop_worth: each(500, 1))
+    == ["H0 H1 H2 N2 N3 N4 H4 H5"]
 }
 
 test "a bus that can't wait where it leaves out a loop waits further on" {
   route = "loop,9,Town,H0 101@0 H1 N1 N2 H2 112@18 H1 S1 S2 211@30 H2"
   closed = "Canal Road,,,,,\nHigh Street,,,,,\nStation Approach,,,08:10,,"
   expect outcomes(["single loop 08:00"], closed, route) == ["H0 H1 S1 S2 H2"]
+}
+
+test "a bus leaves its route later, and goes further, if by then a street has reopened" {
+  // It's at S2 before Park Road reopens, and at H2 after.
+  route = "slow,9,College,S5 201@0 S2 H2 H3 131@20 H4 N4 241@21 N5"
+  closed = "High Street,H2,H3,,,\nCanal Road,N1,N3,,,\nOrchard Road,S3,S4,,,\nPark Road,,,,08:08,\n"
+  expect outcomes(["single slow 08:00"], closed, route) == ["S5 S2 H2 H1 S1 S2 S3 H3 H4 N4 N5"]
+
+  // That makes it late enough to go round another closure, which its sheet has to name.
+  also_closed = closing(closed + "East Street,H4,N4,08:21,,")
+  expect plan_day(depot_with(["single slow 08:00"], route), also_closed, 500)[0].runs[0].causes
+    == [0, 4]
 }
