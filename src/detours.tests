@@ -1,5 +1,6 @@
+import ./clock
 import ./closures
-import ./depots { Files }
+import ./depots { Depot, Files }
 import ./millbrook { closing, path_of }
 
 // The best course for a route when these closures last all day.
@@ -74,11 +75,11 @@ test "a trip that could call at only one stop doesn't run" {
   expect best_path("7-out", "High Street,,,,,\nHospital Road,,,,,") == "no way"
 }
 
-test "a detour has to be over before any of its streets closes, to the second" {
-  depot = millbrook.depot()
-  route = depot.network.routes[depot.network.route_named("7-out")]
-  closed = closing(market + "Mill Lane,,,07:07,,")
-  closures_on = closures.by_link(closed)
+// The best course from end to end, for a bus that's due to leave at 07:00 and is this late.
+fn timed_course(depot: Depot, route_id: Str, closed: Str, late: Int) -> Course {
+  route = depot.network.routes[depot.network.route_named(route_id)]
+  schedule = Schedule { departs: 7 * clock.hour, late, closures: closing(closed) }
+  closures_on = closures.by_link(schedule.closures)
   problem = Problem {
     map: depot.map,
     route,
@@ -88,9 +89,20 @@ test "a detour has to be over before any of its streets closes, to the second" {
     stop_worth: 500,
   }
 
+  problem.best_timed_course(schedule, :whole_route) else panic("there's a way round")
+}
+
+test "a detour has to be over before any of its streets closes, to the second" {
   // On time, a bus that calls at the Library is back on its route at 07:06:44.
   (late, calls_at_library) = each((15, true), (16, false))
-  course =
-    problem.best_timed_course(Schedule { departs: 7 * 3600, late, closures: closed }, :whole_route)
-  expect course.map(best => best.makes(route.calls[1])) == calls_at_library
+  course = timed_course(millbrook.depot(), "7-out", market + "Mill Lane,,,07:07,,", late)
+  expect course.legs.any(leg => leg.position == 1) == calls_at_library
+}
+
+test "a detour that beats the timetable isn't over until the bus is due" {
+  // It's due at H3 at 07:18:06.
+  depot = millbrook.depot_with([], "slow,9,Town Hall,S5 201@0 S2 H2 H3 131@20 H4")
+  (late, path) = each((53, "S5 S2 S3 H3 H4"), (54, "S5 S2 H2 N2 N3 H3 H4"))
+  course = timed_course(depot, "slow", market + "Park Road,,,07:19,,", late)
+  expect path_of(course, depot.map) == path
 }
