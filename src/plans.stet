@@ -50,13 +50,13 @@ pub fn count_needing_dispatcher(depot: Depot, plans: [DutyPlan]) -> Int {
 pub fn DutyPlan.is_affected(self) -> Bool { @runs.any(run => run.outcome is not :usual) }
 
 spec fn is_sound(run: Run, depot: Depot, closures: [Closure]) -> Bool {
-  usual = journey_of(depot, run.trip, Course.usual(depot.route_of(run.trip)), run.starts_late)
+  route = depot.network.routes.get(Int(run.trip.route)) else return false
+  usual = Course.usual(route).journey(depot.map, route, run.trip.departs, run.starts_late)
 
   // A trip is left alone exactly when its usual route meets no closure in force.
   if (run.outcome is :usual) != keeps_clear(usual, closures) { return false }
 
   // No trip is cancelled that could have taken someone from one stop to the next.
-  route = depot.route_of(run.trip)
   if run.outcome is :cancelled and not is_blocked_throughout(usual, route, closures) {
     return false
   }
@@ -65,7 +65,7 @@ spec fn is_sound(run: Run, depot: Depot, closures: [Closure]) -> Bool {
   :diverted(course) = run.outcome else return run.late == run.starts_late
 
   // A diverted bus is never on a street while it's closed, and always obeys the map.
-  journey = journey_of(depot, run.trip, course, run.starts_late)
+  journey = course.journey(depot.map, route, run.trip.departs, run.starts_late)
   keeps_clear(journey, closures)
     and obeys_map(course, depot.map, run.trip.bus.height)
     and keeps_to_route(course, route)
