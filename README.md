@@ -58,25 +58,40 @@ This is the example, Millbrook:
 ## How sure it is
 
 **Proved,** for every input that the program plans:
-- A trip keeps its usual route exactly when that meets no closure in force. A diverted bus is never
-  on a street while it's closed, since each course is checked, and planned again if it would be.
-  Both go by the times that the program works out for the bus. On its route, those are proved to
-  cover its timetable. Timing the junctions between stops, the detours and the delay carried from
-  trip to trip is only tested.
-- A stop's notice names a route exactly when one of its buses misses that stop. Each entry has the
-  time that such a bus was due, and the nearest other stop, in a straight line, at which it calls.
-  Laying that out as a page is only tested, and so is the stop suggested for a cancelled bus.
-- A change of heading counts as left or right only if the new heading lies on that side. Forks, and
-  the wording of the directions, are only tested.
+- A trip keeps its usual route exactly when that meets no closure in force, and a diverted bus is
+  never on a street while it's closed. Each course is checked for that before it's used.
+- Both go by times that are proved too: the timetable's, plus what each detour may lose at 15 km/h,
+  plus any delay that outlasts the layover after the trip before. No moment of a trip is left out.
+  The proof starts from the time at which a route reaches each junction. Working those out from the
+  times at its stops is only tested.
+- Every stop that a bus misses has a notice, which lists that bus with the time that it was due,
+  and lists no bus that calls then. Each entry has the nearest other stop, in a straight line, at
+  which that bus calls. Laying that out as a page is only tested, and so are the stop suggested for
+  a cancelled bus and the warning that a bus ends its trip.
+- From the stop before a detour to the one after, each instruction comes at the right distance and
+  fits the street that the bus takes. If it fits others too, it counts along to that one. A junction
+  with no instruction is a bend or plainly straight on. LEFT and RIGHT are printed for those sides.
+  Choosing the two stops, and printing the distances, names and counts, is only tested.
+- The checks that refuse a usual route with a banned turn, or with a bridge that's too low for a
+  bus, let none through. That every route and trip is put to them is only tested.
 
-**Checked on every run:** a diverted bus's course is an unbroken way along the map's streets, with no
-banned turn and no bridge that's too low. The check is proved to test just that. If the search ever
-failed it, the program would stop and print no pages.
+**Checked on every run.** If a search ever failed one of these checks, the program would stop and
+print no pages. It's proved that no trip escapes them.
+- A diverted bus's course is an unbroken way along the map's streets, with no banned turn and no
+  bridge that's too low. It passes each stop that it's said to call at, in order.
+- No trip is cancelled while its usual route is open from some stop to the next.
 
-**Only tested,** by examples and by a separate model on random towns: reading the files and placing
-the closures; one-way streets; that a driver who follows the printed sheet drives the planned
-course; and that, for closures that last all day, a trip runs from end to end if it can, by the
-best course.
+**Only tested,** by examples and by a separate model on random towns:
+- Reading the files, placing the closures, and one-way streets.
+- That a trip runs from end to end if it can, also when closures come and go. Nothing proves that
+  the searches find a way.
+- That such a trip takes the best course, if the closures last all day. Otherwise its detour may
+  not be the very best.
+- The printed pages. The model drives each sheet by its lefts and rights, and reads each notice
+  back. Like the proof, it takes a driver to judge angles and distances exactly.
+
+The towns have bends, forks and sharp turns, routes that share stops or call at one twice, and
+duties of three trips. Their closures are given by junctions, by side streets or as a whole street.
 
 A city of 90,000 junctions and 10,000 trips takes under a second with two closures, 25 seconds with
 300, and 80 seconds when a flood cuts every route in two (test/city.sh, slow/worst_morning.sh).
