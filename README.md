@@ -86,7 +86,7 @@ print no pages. It's proved that no trip escapes them.
 - That a trip runs from end to end if it can, also when closures come and go. Nothing proves that
   the searches find a way.
 - That such a trip takes the best course, if the closures last all day. Otherwise its detour may
-  not be the very best.
+  not be the very best, and nor may the part that it runs if it's cut short.
 - The printed pages. The model drives each sheet by its lefts and rights, and reads each notice
   back. Like the proof, it takes a driver to judge angles and distances exactly.
 

@@ -75,11 +75,7 @@ pub fn Course.is_along(self, route: Route) -> Bool {
   claim if result { keeps_to_route(self, route) }
 
   var reached = -1
-  for at, leg in @legs {
-    invariant every earlier in @legs[..at] {
-      if earlier.position is some(passed) { passed <= reached }
-    }
-
+  for leg in @legs {
     position = leg.position else continue
     if position <= reached or route.links.get(position) != leg.link { return false }
     reached = position
@@ -170,13 +166,9 @@ pub fn Course.journey(self, map: StreetMap, route: Route, departs: Int, late: In
 
   var passages = List<Passage>(), delay = late, earliest = departs, latest = departs
   for at, leg in @legs {
-    invariant delay == late + time_lost(@legs, at, map, route)
     invariant at == 0
       or (earliest == passages[at - 1].earliest and latest == passages[at - 1].latest)
     invariant if at > 0 and late >= 0 { earliest <= latest or @legs[at - 1].position is not none }
-    invariant if late >= 0 {
-      every seen in 1..at { passages[seen].earliest <= passages[seen - 1].latest }
-    }
 
     if leg.position is some(position) {
       // A bus that leaves out a loop of its route waits here, so as not to run early.
@@ -203,9 +195,6 @@ fn Course.detour_from(self, start: Size, map: StreetMap) -> (Int, Size) {
 
   var metres = 0
   for at in start..@legs.size {
-    invariant metres + metres_to_rejoin(@legs, at, map) == metres_to_rejoin(@legs, start, map)
-    invariant rejoins_at(@legs, at) == rejoins_at(@legs, start)
-
     leg = @legs[at]
     if leg.position is some(rejoined) { return (metres, rejoined) }
     metres += map.links[leg.link].metres

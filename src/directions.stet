@@ -63,6 +63,7 @@ fn between(map: StreetMap, network: Network, from: Call, legs: [Leg], to: Call) 
 
   var instructions = List<Instruction>(), metres = -network.stops[from.stop].metres
   for at in 1..legs.size {
+    // `metres` is how far the driver has come since the last instruction.
     invariant guides(instructions, metres, map, legs[..at], network.stops[from.stop].metres)
 
     metres += map.links[legs[at - 1].link].metres

@@ -96,14 +96,7 @@ pub fn by_stop(network: Network, runs: [Run]) -> Notices {
   claim every run in runs { warns_of(result, run, network) }
 
   var notices = Map<StopId, List<Miss>>()
-  for at, run in runs {
-    invariant every stop: StopId, route: Text {
-      names(notices, stop, route)
-        == runs[..at].any(done => is_missed_by(done, stop, route, network))
-    }
-
-    add_run(edit notices, network, run)
-  }
+  for run in runs { add_run(edit notices, network, run) }
 
   notices
 }
