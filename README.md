@@ -95,3 +95,5 @@ duties of three trips. Their closures are given by junctions, by side streets or
 
 A city of 90,000 junctions and 10,000 trips takes under a second with two closures, 25 seconds with
 300, and 80 seconds when a flood cuts every route in two (test/city.sh, slow/worst_morning.sh).
+The slowest morning that was tried took six minutes: the same flood, with one bridge open until
+09:00.
