@@ -29,6 +29,7 @@
 - Between stops, a bus is taken to keep an even speed. It never runs early.
 - A detour is timed at 15 km/h. Its delay may last for the rest of the trip, and into the duty's
   next trip, less the layover. Driving from one trip's end to the next one's start isn't planned.
+- A trip that's cancelled or cut short makes up none of the delay that it started with.
 - A bus that would rejoin its route early waits before it does, so that street has to stay open too.
 - A detour keeps out of a street that's closed at any time during that detour. When timing is close,
   the program errs towards going round, and doesn't have a bus wait for a street to reopen.
