@@ -112,6 +112,27 @@ test "trips that share a diversion are told of each closure that causes it" with
   })
 }
 
+test "a driver whose detour is quick is told to wait for a street to reopen" with scenarios {
+  with_millbrook(() => {
+    write_file(
+      "depot/routes.csv",
+      millbrook.routes_csv + "loop,9,Town,H0 101@0 H1 N1 N2 H2 112@18 H1 S1 S2 211@30 H2",
+    )
+    write_file(
+      "depot/trips.csv",
+      "duty,driver,bus,route_id,departs\nD,Dev,single-decker,loop,8:00\nD,Dev,single-decker,loop,9:00",
+    )
+
+    // Without its loop, the 08:00 is at West Street in two minutes. It isn't due there until 08:20.
+    close("Canal Road,,,,,\nHigh Street,,,,,\nWest Street,H1,S1,07:00,08:19,")
+    pages = run_command(command).stdout.words().list().join(" ")
+    expect pages.contains(
+      "After 350 m, WAIT until 08:19 for the street to reopen, then leave your route: turn RIGHT"
+    )
+    expect pages.count("WAIT") == 1 and pages.contains("09:00 9 to Town DIVERSION 2")
+  })
+}
+
 test "a mistake in the input prints no pages" with scenarios {
   with_millbrook(() => {
     close("Park Road,,,,,\nHihg Street,,,,,")
