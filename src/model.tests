@@ -296,25 +296,35 @@ fn Town.obey(self, here: Block, step: Str) -> Block {
   }) else panic("the wrong street is named in {step}")
 }
 
+// A block that a driver covers, and the second before which the sheet says not to enter it.
+data Driven { block: Block, wait_until: Int? = none }
+
+fn without_waiting(blocks: [Block]) -> List<Driven> { blocks.map(block => Driven { block }) }
+
+fn wait_in(step: Str) -> Int? {
+  (hours, minutes) = (try text_between(step, "WAIT until ", " ")).cut(':')
+  ((try hours.to_int()) * 60 + (try minutes?.to_int())) * 60
+}
+
 // The blocks that a driver covers, who knows the line and does just what the sheet says.
-fn Town.follow_sheet(self, line: Line, sheet: Str) -> List<Block> {
+fn Town.follow_sheet(self, line: Line, sheet: Str) -> List<Driven> {
   if sheet.contains("CANCELLED") { return [] }
 
   var at = 0, end = line.blocks.size - 1
   if text_between(sheet, "START at ", ".") is some(stop) { at = line.call_in(stop) }
   if text_between(sheet, "END at ", ".") is some(stop) { end = line.call_in(stop) }
 
-  var driven: List<Block> = [line.blocks[at]]
+  var driven = without_waiting([line.blocks[at]])
   for part in sheet.split_text("Call at ").list()[1..] {
-    driven.extend(line.blocks[at + 1..line.call_in(part) + 1])
-    var here = driven[driven.size - 1]
+    driven.append(without_waiting(line.blocks[at + 1..line.call_in(part) + 1]))
+    var here = driven[driven.size - 1].block
     var metres_on = @stop_metres(here)  // how far along its block the bus is
     for step in part.split_text("After ").list()[1..] {
       metres_on += step.cut(' ').0.replace(",", "").to_int() else panic("no distance in {step}")
       while metres_on > @metres(here) {
         metres_on -= @metres(here)
         here = @carry_on(here)
-        driven.push(here)
+        driven.push(Driven { block: here })
       }
 
       if step.contains("call at") {
@@ -325,18 +335,18 @@ fn Town.follow_sheet(self, line: Line, sheet: Str) -> List<Block> {
 
       expect metres_on == @metres(here)
       here = @obey(here, step)
-      driven.push(here)
+      driven.push(Driven { block: here, wait_until: wait_in(step) })
       metres_on = 0
     }
   }
 
-  driven + line.blocks[at + 1..end + 1]
+  driven + without_waiting(line.blocks[at + 1..end + 1])
 }
 
 test "a driver who follows the sheet drives the course that was planned" (seed: u32) {
   town = grid_towns.generate(seed, closed_all_day: false)
   for result in run_program(town).results {
-    expect town.follow_sheet(town.lines[result.job.line], result.sheet)
+    expect town.follow_sheet(town.lines[result.job.line], result.sheet).map(it => it.block)
       == result.moves.map(move => move.block)
 
     var departures = 0
@@ -346,6 +356,50 @@ test "a driver who follows the sheet drives the course that was planned" (seed: 
     }
 
     expect result.sheet.count("leave your route") == departures
+  }
+}
+
+// Drives from one stop to the next with only a watch and the sheet, leaving when the bus is due to.
+// It stays at the second stop until it's due there. Times are in milliseconds.
+fn Town.hurry(self, driven: [Driven], leaves: Int, due: Int, pace: Int) {
+  var now = leaves
+  for index, it in driven {
+    entered = now
+    now = if driven.get(index + 1) is some(next) {
+      metres = @metres(it.block) - (if index == 0 { @stop_metres(it.block) } else { 0 })
+      max(now + metres * pace, (next.wait_until else 0) * 1000)
+    } else {
+      max(now, due)
+    }
+
+    expect not @is_closed(it.block, entered / 1000, now / 1000)
+
+    // Nobody is kept waiting, except for a street that's closed until then.
+    if it.wait_until is some(time) {
+      expect leaves < time * 1000 <= due and @is_closed(it.block, time - 1, time - 1)
+    }
+  }
+}
+
+test "however quick a detour is, a driver who follows the sheet meets no closure" (seed: u32) {
+  town = grid_towns.generate(seed, closed_all_day: false)
+  for result in run_program(town).results {
+    line = town.lines[result.job.line]
+    driven = town.follow_sheet(line, result.sheet)
+    calls = line.stops.filter_map(stop => {
+      index = try result.moves.find_where(move => move.at == stop)
+      (index, (result.job.departs + stop) * 60_000)
+    })
+
+    for at in 1..calls.size {
+      ((from, leaves), (to, due)) = (calls[at - 1], calls[at])
+      is_usual = every index in from..to {
+        result.moves[index].keeps_to_line(result.moves[index + 1])
+      }
+
+      if is_usual { continue }
+      for pace in [0, 50] { town.hurry(driven[from..to + 1], leaves, due, pace) }
+    }
   }
 }
 
