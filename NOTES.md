@@ -19,7 +19,7 @@
 3. A trip is diverted only if it would meet a closure while that's in force.
 4. Every stop that a bus misses gets a notice, which names exactly the routes that miss it.
 5. A notice sends passengers to the nearest stop at which their bus really calls.
-6. A driver who follows the sheet's lefts and rights drives the detour that was planned.
+6. A driver who follows the sheet's lefts, rights and waits drives the detour that was planned.
 
 ## Other rules
 - A closure shuts both directions, from its start up to but not including its end. Every stop on a
@@ -30,9 +30,11 @@
 - A detour is timed at 15 km/h. Its delay may last for the rest of the trip, and into the duty's
   next trip, less the layover. Driving from one trip's end to the next one's start isn't planned.
 - A trip that's cancelled or cut short makes up none of the delay that it started with.
-- A bus that would rejoin its route early waits before it does, so that street has to stay open too.
+- A bus that would rejoin its route early may wait before it does, so that street has to stay open.
+- Where a bus on a diversion could reach a street before it reopens, however fast it would have to
+  go from its last stop, the sheet says where to wait and until when.
 - A detour keeps out of a street that's closed at any time during that detour. When timing is close,
-  the program errs towards going round, and doesn't have a bus wait for a street to reopen.
+  the program errs towards going round, and never makes a bus late to wait for a street.
 - A detour makes no U-turn, and calls at no stops. Each of its turns counts as 40 m more.
 - A trip runs from end to end if there's any way to, even one that misses more stops so as to get
   through before a street closes. If not, it starts or ends at another stop, and each stop cut off

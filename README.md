@@ -71,7 +71,9 @@ This is the example, Millbrook:
 - From the stop before a detour to the one after, each instruction comes at the right distance and
   fits the street that the bus takes. If it fits others too, it counts along to that one. A junction
   with no instruction is a bend or plainly straight on. LEFT and RIGHT are printed for those sides.
-  Choosing the two stops, and printing the distances, names and counts, is only tested.
+  A driver who could reach a street before it reopens is told to wait for it. Choosing the two
+  stops, starting the clock at the first, and printing the distances, names, counts and times, is
+  only tested.
 - The checks that refuse a usual route with a banned turn, or with a bridge that's too low for a
   bus, let none through. That every route and trip is put to them is only tested.
 

@@ -228,6 +228,61 @@ pub fn Journey.is_clear_of(self, closures: [Closure]) -> Bool {
   @passages.all(passage => closures.all(closure => not passage.meets(closure)))
 }
 
+// A bus that's ahead of the timetable may be on this leg from `time` on, and is no worse off.
+spec fn may_enter_at(passage: Passage, time: Int, closures: [Closure]) -> Bool {
+  every closure in closures {
+    if passage.earliest <= passage.latest and not runs_into(passage, closure) {
+      not runs_into(Passage { ..passage, earliest: time }, closure)
+    }
+  }
+}
+
+// When a bus that could be here at `time` may enter this leg, once its street has reopened.
+fn Passage.entry_time(self, time: Int, closures: [Closure]) -> Int {
+  claim may_enter_at(self, result, closures)
+  claim time <= result <= max(time, @earliest)
+
+  var entry = time
+  for at, closure in closures {
+    invariant every seen in closures[..at] {
+      if seen.links.has(@leg.link) and seen.period.until is some(end) {
+        end <= entry or end > @earliest
+      }
+    }
+
+    end = closure.period.until else continue
+    if entry < end <= @earliest and closure.links.has(@leg.link) { entry = end }
+  }
+
+  // A closure that's in force after `entry` lasts until the bus is due, so the plan has seen it.
+  prove every closure in closures {
+    if @earliest <= @latest
+        and closure.links.has(@leg.link)
+        and closure.period.includes(@earliest) {
+      runs_into(self, closure)
+    }
+  }
+
+  entry
+}
+
+// A driver only has times for the stops, and a detour may be much quicker than the timetable. So
+// for a bus that leaves a stop on the first of these legs, this is how soon it may be on each.
+pub fn entry_times(passages: [Passage], leaves: Int, closures: [Closure]) -> List<Int> {
+  require not passages.is_empty()
+  claim result.size == passages.size and result[0] == leaves
+  claim every at in 1..passages.size { may_enter_at(passages[at], result[at], closures) }
+
+  // No wait makes the bus late.
+  claim every at in 1..passages.size {
+    result[at - 1] <= result[at] <= max(result[at - 1], passages[at].earliest)
+  }
+
+  var times: List<Int> = [leaves]
+  for at in 1..passages.size { times.push(passages[at].entry_time(times[at - 1], closures)) }
+  times
+}
+
 // On this journey along the whole of a route, there's a closure between each stop and the next.
 pub spec fn is_blocked_throughout(usual: Journey, route: Route, closures: [Closure]) -> Bool {
   every at in 1..route.calls.size {

@@ -1,5 +1,7 @@
 // Turns a course into lefts and rights. Each set of directions runs from the last stop before a
 // detour to the first one after it, since those are places that the driver can't mistake.
+import ./clock
+import ./closures { Closure }
 import ./courses { Course, Leg }
 import ./drivers {
   goes_without_saying, guides, is_fork_into, is_turn_into, leads_into, turn_between,
@@ -16,6 +18,7 @@ pub data Choice { number: Int, among: Int }
 // What to do at a junction, `metres` after the stop or the instruction before it.
 pub data Instruction {
   metres: Int,
+  wait_until: Int?,  // when the street reopens, if a quick bus could be here before that
   action: Action,
   choice: Choice?,
   street: Text,
@@ -31,15 +34,22 @@ pub fn for_course(
   network: Network,
   route: Route,
   course: Course,
+  departs: Int,
+  closures: [Closure],
 ) -> List<Directions> {
+  passages = course.journey(map, route, departs, 0).passages
   calls = route.calls.filter(call => course.makes(call))
   var found = List<Directions>()
   for at in 1..calls.size {
     (from, to) = (calls[at - 1], calls[at])
-    legs = course.legs[leg_index(course, from)..leg_index(course, to) + 1]
+    (start, end) = (leg_index(course, from), leg_index(course, to) + 1)
+    legs = course.legs[start..end]
     is_usual =
       legs.size == to.position - from.position + 1 and legs.all(leg => leg.position is not none)
-    if not is_usual { found.push(between(map, network, from, legs, to)) }
+    if is_usual { continue }
+
+    entries = courses.entry_times(passages[start..end], departs + from.due, closures)
+    found.push(between(map, network, from, legs, entries, to))
   }
 
   found
@@ -50,35 +60,60 @@ fn leg_index(course: Course, call: Call) -> Size {
     else panic("the course makes this call")
 }
 
-fn between(map: StreetMap, network: Network, from: Call, legs: [Leg], to: Call) -> Directions {
-  require not legs.is_empty()
+// `entries` has the time from which the bus may be on each leg.
+fn between(
+  map: StreetMap,
+  network: Network,
+  from: Call,
+  legs: [Leg],
+  entries: [Int],
+  to: Call,
+) -> Directions {
+  require not legs.is_empty() and entries.size == legs.size
   claim result.from == from and result.to == to
   claim guides(
     result.instructions,
     result.last_metres - network.stops[to.stop].metres,
     map,
     legs,
+    entries,
     network.stops[from.stop].metres,
   )
 
   var instructions = List<Instruction>(), metres = -network.stops[from.stop].metres
   for at in 1..legs.size {
     // `metres` is how far the driver has come since the last instruction.
-    invariant guides(instructions, metres, map, legs[..at], network.stops[from.stop].metres)
+    invariant guides(
+      instructions,
+      metres,
+      map,
+      legs[..at],
+      entries,
+      network.stops[from.stop].metres,
+    )
 
     metres += map.links[legs[at - 1].link].metres
-    instructions.push(instruction_at(map, legs[at - 1], legs[at], metres) else continue)
+    wait_until = if entries[at] > entries[at - 1] { entries[at] } else { none }
+    instructions.push(instruction_at(map, legs[at - 1], legs[at], metres, wait_until) else continue)
     metres = 0
   }
 
   Directions { from, instructions, last_metres: metres + network.stops[to.stop].metres, to }
 }
 
-fn instruction_at(map: StreetMap, leg: Leg, next: Leg, metres: Int) -> Instruction? {
+fn instruction_at(
+  map: StreetMap,
+  leg: Leg,
+  next: Leg,
+  metres: Int,
+  wait_until: Int?,
+) -> Instruction? {
   claim if result is some(told) {
-    told.metres == metres and leads_into(told, map, leg.link, next.link)
+    told.metres == metres
+      and told.wait_until == wait_until
+      and leads_into(told, map, leg.link, next.link)
   } else {
-    goes_without_saying(map, leg, next)
+    wait_until is none and goes_without_saying(map, leg, next)
   }
 
   action = action_at(map, leg.link, next.link)
@@ -90,9 +125,9 @@ fn instruction_at(map: StreetMap, leg: Leg, next: Leg, metres: Int) -> Instructi
 
   // Where the route turns and the detour doesn't, a driver who's told nothing turns from habit.
   leaves_route = leg.position is some(position) and next.position != position + 1
-  if is_same_street and is_plain and not leaves_route { return none }
+  if is_same_street and is_plain and not leaves_route and wait_until is none { return none }
 
-  Instruction { metres, action, choice, street, is_same_street, leaves_route }
+  Instruction { metres, wait_until, action, choice, street, is_same_street, leaves_route }
 }
 
 fn is_ahead(turn: Turn) -> Bool { turn is :straight | :bear(_) }
@@ -175,7 +210,13 @@ pub fn Instruction.text(self) -> Text {
   claim result.contains(@action.text())
 
   preposition = if @is_same_street { "to stay on" } else { "into" }
+  wait = if @wait_until is some(time) {
+    "WAIT until {clock.depot_text(time)} for the street to reopen, then "
+  } else {
+    ""
+  }
+
   warning = if @leaves_route { "leave your route: " } else { "" }
   which = if @choice is some(choice) { " ({choice.text()})" } else { "" }
-  "After {@metres.with_commas()} m, {warning}{@action.text()} {preposition} {@street}{which}."
+  "After {@metres.with_commas()} m, {wait}{warning}{@action.text()} {preposition} {@street}{which}."
 }

@@ -53,7 +53,7 @@ fn directions_by(
     legs.push(Leg { link, position: route.links.find(link) })
   }
 
-  for_course(map, network, route, Course { legs }).flat_map(found => {
+  for_course(map, network, route, Course { legs }, departs: 0, closures: []).flat_map(found => {
     found.instructions.map(instruction => instruction.text()) + ["{found.last_metres} m"]
   })
 }

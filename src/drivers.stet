@@ -86,12 +86,14 @@ pub spec fn goes_without_saying(map: StreetMap, leg: Leg, next: Leg) -> Bool {
 }
 
 // A driver who sets off `start` metres along the first leg, and does as these instructions say,
-// drives these legs. The last of them begins `since` metres after the last instruction.
+// drives these legs. The last of them begins `since` metres after the last instruction. Wherever
+// a leg's entry time is later than the one before, the driver is told to wait for it.
 pub spec fn guides(
   told: [Instruction],
   since: Int,
   map: StreetMap,
   legs: [Leg],
+  entries: [Int],
   start: Int,
 ) -> Bool {
   if legs.size <= 1 { return told.is_empty() and since == -start }
@@ -99,9 +101,14 @@ pub spec fn guides(
   (before, next) = (legs[..legs.size - 1], legs[legs.size - 1])
   leg = legs[legs.size - 2]
   length = map.links.get(Int(leg.link))?.metres else return false
-  (goes_without_saying(map, leg, next) and guides(told, since - length, map, before, start))
+  entry = entries.get(legs.size - 1) else return false
+  must_wait = entries.get(legs.size - 2) is some(previous) and previous < entry
+  (not must_wait
+      and goes_without_saying(map, leg, next)
+      and guides(told, since - length, map, before, entries, start))
     or (since == 0
       and told.last() is some(last)
+      and (if must_wait { last.wait_until == entry } else { last.wait_until is none })
       and leads_into(last, map, leg.link, next.link)
-      and guides(told[..told.size - 1], last.metres - length, map, before, start))
+      and guides(told[..told.size - 1], last.metres - length, map, before, entries, start))
 }

@@ -732,7 +732,9 @@ test "the random towns have every kind of outcome" {
   expect notices.any(notice => notice.count(" Route ") == 3)
   expect sheets_seen.contains("[visit 1 of 2].") and sheets_seen.contains("[visit 2 of 2].")
 
-  for words in ["as usual", "leave your route", "min late", "START at", "END at", "CANCELLED"] {
+  for words in [
+    "as usual", "leave your route", "WAIT until", "min late", "START at", "END at", "CANCELLED",
+  ] {
     expect sheets_seen.contains(words)
   }
 

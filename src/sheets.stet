@@ -3,21 +3,28 @@ import time
 import ./clock
 import ./closures { Closure }
 import ./courses { Course }
-import ./depots { Bus, Depot }
+import ./depots { Bus, Depot, Trip }
 import ./directions { Directions }
 import ./pages { Page }
 import ./plans { DutyPlan, Run }
 import ./routes { Call, Route, RouteId }
 
 // Trips that have all of this in common share one set of directions.
-data Diversion { route: RouteId, bus: Bus, course: Course }
+data Diversion { route: RouteId, bus: Bus, course: Course, parts: List<Directions> }
 
 pub fn page(depot: Depot, closures: [Closure], plan: DutyPlan, date: time.Date) -> Page {
-  var diversions = List<Diversion>(), rows = List<List<Text>>()
+  var diversions = List<(Diversion, List<Run>)>(), rows = List<List<Text>>()
   for run in plan.runs {
-    if diversion_of(run) is some(diversion) { diversions.push_unique(diversion) }
-    title = depot.route_of(run.trip).title()
-    rows.push([clock.depot_text(run.trip.departs), title, status(run, diversions)])
+    status = match run.outcome {
+      :usual => "as usual{clock.lateness_text(run.late)}"
+      :cancelled => "CANCELLED: call control"
+      :diverted(course) => {
+        index = add_run(edit diversions, diversion_of(depot, closures, run.trip, course), run)
+        "DIVERSION {index + 1}{clock.lateness_text(run.late)}"
+      }
+    }
+
+    rows.push([clock.depot_text(run.trip.departs), depot.route_of(run.trip).title(), status])
   }
 
   var page = Page.new("DIVERSION SHEET: DUTY {plan.name}, {plan.driver}", date)
@@ -25,36 +32,27 @@ pub fn page(depot: Depot, closures: [Closure], plan: DutyPlan, date: time.Date) 
   page.add_gap()
   page.add("Never run early: that could take you into a street before it reopens.")
 
-  for index, diversion in diversions {
+  for index, (diversion, runs) in diversions {
     page.add_heading("DIVERSION {index + 1}: route {depot.network.routes[diversion.route].title()}")
-    add_facts(
-      edit page,
-      depot,
-      closures,
-      diversion,
-      plan.runs.filter(run => diversion_of(run) == diversion),
-    )
+    add_facts(edit page, depot, closures, diversion, runs)
     add_steps(edit page, depot, diversion)
   }
 
   page
 }
 
-fn diversion_of(run: Run) -> Diversion? {
-  :diverted(course) = run.outcome else return none
-  Diversion { route: run.trip.route, bus: run.trip.bus, course }
+fn diversion_of(depot: Depot, closures: [Closure], trip: Trip, course: Course) -> Diversion {
+  route = depot.route_of(trip)
+  parts = directions.for_course(depot.map, depot.network, route, course, trip.departs, closures)
+  Diversion { route: trip.route, bus: trip.bus, course, parts }
 }
 
-fn status(run: Run, diversions: [Diversion]) -> Text {
-  match run.outcome {
-    :usual => "as usual{clock.lateness_text(run.late)}"
-    :cancelled => "CANCELLED: call control"
-    :diverted(_) => {
-      index = diversions.find_where(listed => diversion_of(run) == listed)
-        else panic("a diversion is listed before its trip")
-      "DIVERSION {index + 1}{clock.lateness_text(run.late)}"
-    }
-  }
+// Lists a run under its diversion, and returns that diversion's index.
+fn add_run(edit listed: List<(Diversion, List<Run>)>, diversion: Diversion, run: Run) -> Int {
+  index = listed.find_where(entry => entry.0 == diversion) else listed.size
+  if index == listed.size { listed.push((diversion, [])) }
+  listed[index].1.push(run)
+  index
 }
 
 fn add_facts(
@@ -103,7 +101,7 @@ fn add_steps(edit page: Page, depot: Depot, diversion: Diversion) {
     )
   }
 
-  for part in directions.for_course(depot.map, depot.network, route, diversion.course) {
+  for part in diversion.parts {
     page.add_gap()
     for index, step in steps(depot, route, part) {
       page.add(step, lead: "{index + 1}. ".pad_start(6))
