@@ -47,6 +47,15 @@ test "a closure that could mean two things is refused" {
   expect closed_by("Canal Road,West Street,Mill Lane,,,", ring) == "N1>N2 N2>N1"
 }
 
+test "a name that's both a junction and a turning isn't guessed at" {
+  // The road called H4 meets High Street at H3.
+  expect closed_by("High Street,H2,H4,,,", "H4,H3 N2,,")
+    == "H4 could be more than one place on High Street, so name one of junction H3, junction H4"
+
+  // Junction N1 is in another street, so only the road can be meant.
+  expect closed_by("High Street,H2,N1,,,", "N1,H3 N2,,") == "H2>H3 H3>H2"
+}
+
 test "a closure is in force at its start, and not at its end" {
   period = Period { from: 100, until: 200 }
   expect not period.overlaps(0, 99) and period.overlaps(0, 100)
