@@ -56,6 +56,27 @@ test "a name that's both a junction and a turning isn't guessed at" {
   expect closed_by("High Street,H2,N1,,,", "N1,H3 N2,,") == "H2>H3 H3>H2"
 }
 
+test "whatever a turning is called, a closure shuts the part that was meant or is refused" {
+  junction = each(millbrook.map().junctions.map(it => it.name))
+  name = each(junction, junction.lower_ascii(), "Junction {junction}", "Junction Road")
+  (meets, meant) =
+    each(("H1", "H1>H2 H2>H1"), ("H3", "H2>H3 H3>H2"), ("H4", "H2>H3 H3>H2 H3>H4 H4>H3"))
+  turning = "{name},{meets} S5,,"
+
+  others = ["H1", "H2", "H3", "H4"].filter(other => other != meets)
+  by_name = closed_by("High Street,Mill Lane,{name},,,", turning)
+  if others.any(other => name == other or name == "Junction {other}") {
+    expect by_name.contains("more than one place")
+  } else {
+    expect by_name == meant
+  }
+
+  // There's always some way to say it.
+  expect ["{meets}", "junction {meets}"].any(
+    end => closed_by("High Street,Mill Lane,{end},,,", turning) == meant
+  )
+}
+
 test "a closure is in force at its start, and not at its end" {
   period = Period { from: 100, until: 200 }
   expect not period.overlaps(0, 99) and period.overlaps(0, 100)
