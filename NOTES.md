@@ -25,7 +25,8 @@
 - A closure shuts both directions, from its start up to but not including its end. Every stop on a
   closed piece of street, from one junction to the next, is out of reach.
 - A street's name is matched whatever its capitals. Closing a whole street closes all of that name.
-- A closure that could mean two different pieces of street is refused, and not guessed at.
+- A closure that could mean two different pieces of street is refused, and not guessed at. That
+  includes an end whose name fits both a junction and a turning elsewhere on the street.
 - Between stops, a bus is taken to keep an even speed. It never runs early.
 - A detour is timed at 15 km/h. Its delay may last for the rest of the trip, and into the duty's
   next trip, less the layover. Driving from one trip's end to the next one's start isn't planned.

@@ -25,9 +25,9 @@ a mistake in the input (nothing is printed), and 3 if the output couldn't be wri
     High Street,Mill Lane,Foundry Lane,07:00,10:00,burst water main
     Park Road,,,,,resurfacing
 
-Each end is a street that meets the closed one, or a junction. Leave both blank for the whole
-street. A blank `from` or `until` is the start or the end of the day. Times run on past midnight, so
-1 a.m. tonight is 25:00.
+Each end is a street that meets the closed one, or a junction, as `H4` or `junction H4`. Leave both
+blank for the whole street. A blank `from` or `until` is the start or the end of the day. Times run
+on past midnight, so 1 a.m. tonight is 25:00.
 
 ## The depot's folder
 

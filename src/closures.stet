@@ -1,5 +1,6 @@
 // The morning's closures: which links each one shuts, and when.
 import csv
+import unicode
 import ./clock
 import ./streets { JunctionId, LinkId, StreetMap }
 import ./tables { Mistake, Name }
@@ -74,11 +75,14 @@ fn read_closure(map: StreetMap, row: ClosureRow) -> Closure {
   period = read_period(row)
   match (row.one_end, row.other_end) {
     (none, none) => Closure { place: street.name, links: Set.of(links), period, reason: row.reason }
-    (some(one_end), some(other_end)) => Closure {
-      place: "{street.name} between {end_text(map, one_end)} and {end_text(map, other_end)}",
-      links: street.section(map, one_end, other_end),
-      period,
-      reason: row.reason,
+    (some(one), some(other)) => {
+      (one_end, other_end) = (street.find_end(map, one), street.find_end(map, other))
+      Closure {
+        place: "{street.name} between {one_end.text(map)} and {other_end.text(map)}",
+        links: street.section(map, one_end, other_end),
+        period,
+        reason: row.reason,
+      }
     }
     else => fail Mistake {
       message: "give both ends of the closure, or neither for the whole street",
@@ -97,30 +101,31 @@ fn read_period(row: ClosureRow) -> Period {
   Period { from, until }
 }
 
-fn end_text(map: StreetMap, end: Str) -> Text {
-  if map.find_junction(end) is not none { return "junction {end}" }
-  if map.links_of(end).first() is some(link) { map.links[link].street } else { end }
+// One end of a closure. `turning` is the street that it was named by, if it wasn't by its junction.
+type End { typed: Text, junction: JunctionId, turning: Text? }
+
+fn End.text(self, map: StreetMap) -> Text {
+  @turning else "junction {map.junctions[@junction].name}"
 }
 
 type Street { name: Text, links: List<LinkId> }
 
-// The links between two ends, each of which is a junction or a street that meets this one. If
-// that could mean two things it's refused, since a wrong guess would send buses into the closure.
-fn Street.section(self, map: StreetMap, one_end: Str, other_end: Str) -> Set<LinkId> {
-  (start, goal) = (@find_end(map, one_end), @find_end(map, other_end))
-  if start == goal {
-    fail Mistake { message: "{one_end} and {other_end} are the same place" }
-  }
+// The links between two ends. If that could mean two things it's refused, since a wrong guess would
+// send buses into the closure.
+fn Street.section(self, map: StreetMap, one_end: End, other_end: End) -> Set<LinkId> {
+  (start, goal) = (one_end.junction, other_end.junction)
+  ends = "{one_end.typed} and {other_end.typed}"
+  if start == goal { fail Mistake { message: "{ends} are the same place" } }
 
   neighbours = @neighbours(map)
   way = find_way(neighbours, start, goal, without: none)
-    else fail Mistake { message: "{@name} doesn't run between {one_end} and {other_end}" }
+    else fail Mistake { message: "{@name} doesn't run between {ends}" }
 
   // Two neighbouring junctions, given by name, always mean the piece that joins them.
-  is_exact = way.size == 1 and [one_end, other_end].all(end => map.find_junction(end) is not none)
+  is_exact = way.size == 1 and one_end.turning is none and other_end.turning is none
   if not is_exact and way.any(piece => find_way(neighbours, start, goal, piece) is not none) {
     fail Mistake {
-      message: "{@name} runs more than one way between {one_end} and {other_end}, "
+      message: "{@name} runs more than one way between {ends}, "
         + "so give each pair of neighbouring junctions a row",
     }
   }
@@ -128,24 +133,44 @@ fn Street.section(self, map: StreetMap, one_end: Str, other_end: Str) -> Set<Lin
   Set.of(@links.filter(id => way.has(piece_between(map.links[id].from, map.links[id].to))))
 }
 
-fn Street.find_end(self, map: StreetMap, end: Str) -> JunctionId {
-  named = if map.find_junction(end) is some(id) {
-    Set.of([id])
-  } else {
-    junctions_on(map, map.links_of(end))
+// An end is a junction on this street, or another street that meets it. A road and a junction may
+// both be called A1, so the name is tried as each.
+fn Street.find_end(self, map: StreetMap, typed: Str) -> End {
+  is_this_street = unicode.name_key(typed) == unicode.name_key(@name)
+  turning: List<LinkId> = if is_this_street { [] } else { map.links_of(typed) }
+  (junction, on_turning) = (junction_called(map, typed), junctions_on(map, turning))
+  places = junctions_on(map, @links).keys().filter(id => id == junction or on_turning.has(id))
+  is_a_junction = places.any(id => id == junction)
+  if places.is_empty() {
+    fail Mistake { message: "{typed} isn't a junction or a turning on {@name}" }
   }
 
-  shared = junctions_on(map, @links).intersection(named).keys()
-  if shared.is_empty() {
-    fail Mistake { message: "{end} isn't a junction or a turning on {@name}" }
+  if places.size > 1 {
+    names = places.map(id => map.junctions[id].name)
+    problem = if is_a_junction {
+      "could be more than one place on {@name}, so name one of junction {names.join(", junction ")}"
+    } else {
+      "meets {@name} more than once, so name one of {names.join(", ")}"
+    }
+
+    fail Mistake { message: "{typed} {problem}" }
   }
 
-  if shared.size > 1 {
-    names = shared.map(id => map.junctions[id].name).join(", ")
-    fail Mistake { message: "{end} meets {@name} more than once, so name one of {names}" }
+  End {
+    typed,
+    junction: places[0],
+    turning: if is_a_junction { none } else { map.links[turning[0]].street },
+  }
+}
+
+// A junction is written as "H4" or "junction H4".
+fn junction_called(map: StreetMap, typed: Str) -> JunctionId? {
+  name = match typed.words().list() {
+    [word, rest] if word.equals_no_case_ascii("junction") => rest
+    else => typed
   }
 
-  shared[0]
+  map.find_junction(name)
 }
 
 fn junctions_on(map: StreetMap, links: [LinkId]) -> Set<JunctionId> {
