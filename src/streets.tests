@@ -49,6 +49,13 @@ test "a mistake is reported with its file and line" {
     == "banned_turns.csv, line 3: no street leads straight from H2 to H4"
 }
 
+test "a street that leaves a junction twice on the same heading is refused" {
+  // This row runs on top of the low bridge, which is from N2 to N3.
+  expect error_for(street: "canal road,N2 N4,,")
+    == "streets.csv, line 15: canal road leaves N2 for both N3 and N4 on the same heading, "
+      + "so add a junction where they part"
+}
+
 test "an empty file, or a misspelt column, doesn't lift the restrictions in it" {
   expect load(junctions_csv, streets_csv, "") fails InputError { line: 1, .. }
   expect load(
