@@ -114,3 +114,38 @@ test Action.text {
   :keep(:left)        => "keep LEFT"
   :keep(:right)       => "keep RIGHT"
 }
+
+// A street from the middle of a small grid, where many lie on the same heading.
+type Offset = Int where -2 <= it <= 2
+data Arm { east: Offset, north: Offset, is_high_street: Bool }
+
+fn Arm.runs_along(self, other: Arm) -> Bool {
+  @is_high_street == other.is_high_street
+    and @east * other.north == @north * other.east
+    and @east * other.east + @north * other.north > 0
+}
+
+test "no two ways out of a junction get the same words, or else the map is refused" (
+  drawn: [Arm; 4],
+) {
+  arms = drawn.filter(arm => (arm.east, arm.north) != (0, 0))
+  var junctions = "junction,east,north\nIn,1,-300\nHub,0,0\n"
+  var rows = "street,junctions,one_way,height_limit\nWay In,In Hub,,\n"
+  for at, arm in arms {
+    junctions.add("J{at},{100 * arm.east},{100 * arm.north}\n")
+    rows.add("{if arm.is_high_street { "High Street" } else { "Low Road" }},Hub J{at},,\n")
+  }
+
+  map = streets.load(junctions, rows, "from,via,to") catch _ {
+    expect any at in 0..arms.size { arms[..at].any(other => other.runs_along(arms[at])) }
+    return
+  }
+
+  way_in = map.link_between("In", "Hub")
+  words = map.junctions[map.links[way_in].to].exits.map(link => {
+    instruction_at(map, Leg { link: way_in, position: 0 }, Leg { link, position: none }, 0, none)
+      ?.text()
+  })
+
+  expect words.all(one => words.count(other => other == one) == 1)
+}
