@@ -41,8 +41,9 @@
   through before a street closes. If not, it starts or ends at another stop, and each stop cut off
   its ends counts as ten. It's cancelled if that would leave it fewer than two.
 - Where the same words fit several streets at a junction, the sheet counts them from the left.
-  Streets that can't be entered aren't counted. Two that set off on exactly the same heading are
-  told apart only by their names.
+  One-way streets that can't be entered aren't counted, but closed and banned ones are. Two that set
+  off on exactly the same heading are told apart by their names, and the map is refused if they
+  share one.
 - A duty gets a sheet only if one of its trips is diverted, cut short or cancelled.
 - On a notice, a route is its number and destination. A route that calls twice at a stop is listed
   for each call that it misses.

@@ -72,8 +72,8 @@ This is the example, Millbrook:
   fits the street that the bus takes. If it fits others too, it counts along to that one. A junction
   with no instruction is a bend or plainly straight on. LEFT and RIGHT are printed for those sides.
   A driver who could reach a street before it reopens is told to wait for it. Choosing the two
-  stops, starting the clock at the first, and printing the distances, names, counts and times, is
-  only tested.
+  stops, starting the clock at the first, telling apart two streets on exactly the same heading, and
+  printing the distances, names, counts and times, are only tested.
 - The checks that refuse a usual route with a banned turn, or with a bridge that's too low for a
   bus, let none through. That every route and trip is put to them is only tested.
 

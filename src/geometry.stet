@@ -49,6 +49,10 @@ pub type Turn =
 // Positive if `other` points to the left of this heading, and negative if to the right.
 pub fn Heading.leftward(self, other: Heading) -> Int { @east * other.north - @north * other.east }
 
+pub fn Heading.is_same_way_as(self, other: Heading) -> Bool {
+  @leftward(other) == 0 and @turn_to(other) is :straight
+}
+
 pub fn Heading.turn_to(self, next: Heading) -> Turn {
   // Heading north, a driver is only ever told to go left for a street that leads west, and right
   // for one that leads east.

@@ -126,8 +126,25 @@ fn StreetMap.add_street(edit self, row: StreetRow) {
 fn StreetMap.add_link(edit self, link: Link) {
   @links.push(link)
   id = LinkId.at(@links, @links.size - 1)
+  @check_distinct(id)
   @junctions[link.from].exits.push(id)
   @links_by_street.get_or_insert(unicode.name_key(link.street), []).push(id)
+}
+
+// A sheet tells streets apart by their headings and their names, so one of those has to differ.
+fn StreetMap.check_distinct(self, id: LinkId) {
+  (link, heading) = (@links[id], @heading(id))
+  for exit in @junctions[link.from].exits {
+    other = @links[exit]
+    if heading.is_same_way_as(@heading(exit))
+        and unicode.name_key(other.street) == unicode.name_key(link.street) {
+      ends = "{@junctions[other.to].name} and {@junctions[link.to].name}"
+      fail Mistake {
+        message: "{link.street} leaves {@junctions[link.from].name} for both {ends} "
+          + "on the same heading, so add a junction where they part",
+      }
+    }
+  }
 }
 
 fn StreetMap.ban_turn(edit self, row: BannedTurnRow) {
