@@ -53,4 +53,14 @@ plan() {
   test "$code" = "$2"
 }
 
-plan 6:50 0
+# The less time a bus has to spare, the harder the search. But it runs in full whenever it can, and
+# misses at most one stop more than on the very best course, which takes minutes to find.
+for trip in 6:30/1 6:50/20 7:00/23 7:20/31 7:35/37; do
+  plan "${trip%/*}" 0
+  missed=$(sed -n 's/.*North  misses \([0-9]*\) .*/\1/p' pages.txt)
+  test "$missed" -le $(( ${trip#*/} + 1 ))
+done
+
+# The 07:40 has next to no time to spare, and the 07:45 can't get across.
+plan 7:40 0
+plan 7:45 1
