@@ -40,6 +40,8 @@
 - A trip runs from end to end if there's any way to, even one that misses more stops so as to get
   through before a street closes. If not, it starts or ends at another stop, and each stop cut off
   its ends counts as ten. It's cancelled if that would leave it fewer than two.
+- In a large town, a bus that has to hurry through before a street closes may miss a few more stops
+  than it had to, since finding the very best way would take minutes.
 - Where the same words fit several streets at a junction, the sheet counts them from the left.
   One-way streets that can't be entered aren't counted, but closed and banned ones are. Two that set
   off on exactly the same heading are told apart by their names, and the map is refused if they

@@ -708,7 +708,11 @@ test "the search that follows the clock finds the best course" (seed: u32, late:
 
     schedule = Schedule { departs: trip.departs, late, closures: closed }
     best_in_full = town.least_timed_cost(job, late, in_full: true)
-    expect (problem.fewest_cut_off(schedule) == 0) == (best_in_full is not none)
+    longest = problem.longest_timed_course(schedule)
+    expect (longest?.stops_cut_off(route) == 0) == (best_in_full is not none)
+    if longest is some(course) {
+      expect course.journey(depot.map, route, trip.departs, late).is_clear_of(closed)
+    }
 
     best = best_in_full else town.least_timed_cost(job, late, in_full: false)
     extent: Extent = if best_in_full is none { :any_part } else { :whole_route }

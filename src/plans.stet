@@ -196,11 +196,16 @@ fn clear_course(
 
   problem = finder.problem(depot, trip, [])
   schedule = Schedule { departs: trip.departs, late, closures }
-  fewest = problem.fewest_cut_off(schedule)
+  longest = problem.longest_timed_course(schedule) else return found
+  fewest = longest.stops_cut_off(route)
   if cut_off <= fewest { return found }
 
-  timed =
-    try problem.best_timed_course(schedule, if fewest == 0 { :whole_route } else { :any_part })
+  timed = if fewest == 0 {
+    problem.best_timed_course(schedule, :whole_route) else longest
+  } else {
+    problem.best_timed_course(schedule, :any_part) else return found
+  }
+
   journey = journey_of(depot, trip, timed, late)
   if not journey.is_clear_of(closures) { panic("the timed search ran into a closure") }
 

@@ -7,14 +7,14 @@ part of detours
 // When a trip is due to leave, how late it may be by then, and the day's closures.
 pub data Schedule { departs: Int, late: Int, closures: [Closure] }
 
-// The fewest stops that a course can cut off the ends of the route, however far it has to go. This
-// is much quicker to find than the best course.
-pub fn Problem.fewest_cut_off(self, schedule: Schedule) -> Int {
-  longest = TimedSearch.new(self, schedule, :any_part, :longest).run()
-  longest.map(course => course.stops_cut_off(@route)) else @route.calls.size
+// A course that cuts the fewest stops off the ends of the route, however far it has to go and
+// however many it passes by. This is much quicker to find than the best course.
+pub fn Problem.longest_timed_course(self, schedule: Schedule) -> Course? {
+  @worth_running(TimedSearch.new(self, schedule, :any_part, :longest).run())
 }
 
 // The best course of this extent. It finds its own obstacles, which depend on how late the bus is.
+// A search that grows large may miss the best, and even a way that has very little time to spare.
 pub fn Problem.best_timed_course(self, schedule: Schedule, extent: Extent) -> Course? {
   @worth_running(TimedSearch.new(self, schedule, extent, :cheapest).run())
 }
@@ -31,6 +31,10 @@ type Timing {
 // The whole of a detour has to stay open from the time that it `begins` until the bus is back on
 // its route. So that has to be before `deadline`, when the first of its links closes.
 type Window { begins: Int, deadline: Int, closures_over: Int }
+
+fn Timing.slower_by(self, ms: Int) -> Timing {
+  Timing { ..self, late: @late + ms / 1000, clock_ms: @clock_ms + ms }
+}
 
 fn Timing.is_as_good_as(self, other: Timing) -> Bool {
   if @late > other.late or @clock_ms > other.clock_ms { return false }
@@ -51,6 +55,11 @@ type Step {
 type Queued { rank: (Int, Int, Size), step: Step }
 
 fn ranks_first(a: Queued, b: Queued) -> Bool { a.rank < b.rank }
+
+// In a large town there are hundreds of ways to each street, each a little dearer and a little
+// quicker than the last. So a dearer detour has to gain a second for each this many steps that the
+// search has taken. That leaves small searches exact, and keeps large ones to a few ways a street.
+const steps_per_second_gained = 10_000
 
 // Dijkstra's algorithm, except that it comes back to a place by a dearer way if that's better
 // timed.
@@ -85,7 +94,10 @@ fn TimedSearch.run(take self) -> Course? {
 
   while @queue.pop(ranks_first) is some(Queued { step, .. }) {
     if @is_outdone(step) { continue }
-    @reached.get_or_insert(step.place, []).push(step.timing)
+    edit known = @reached.get_or_insert(step.place, [])
+    known.retain(timing => not step.timing.is_as_good_as(timing))
+    known.push(step.timing)
+
     onward = Step { ..step, from: @steps.size }
     @steps.push(step)
     match step.place {
@@ -99,7 +111,10 @@ fn TimedSearch.run(take self) -> Course? {
 }
 
 fn TimedSearch.is_outdone(self, step: Step) -> Bool {
-  @reached.get(step.place) is some(known) and known.any(timing => timing.is_as_good_as(step.timing))
+  known = @reached.get(step.place) else return false
+  must_gain = @aim is :cheapest and step.place is :off_route(_, _)
+  gain_ms = if must_gain { @steps.size * 1000 / steps_per_second_gained } else { 0 }
+  known.any(timing => timing.is_as_good_as(step.timing.slower_by(gain_ms)))
 }
 
 fn TimedSearch.offer(edit self, step: Step) {
