@@ -80,6 +80,12 @@ test "a bus takes a quicker detour, if the cheapest would make it too late for i
     == ["H0 H1 H2 N2 N3 N4 H4 H5"]
 }
 
+test "a bus doesn't lose stops to a closure that a quicker detour would beat" {
+  // Going back to Market Cross would make it too late for Canal Road. Park Road keeps it on time.
+  closed = "Church Street,H2,S2,,,\nCanal Road,N3,N4,07:12,,"
+  expect outcomes(["single 12-out 07:00"], closed) == ["S5 S2 S3 H3 N3 N4 N5"]
+}
+
 test "a bus that can't wait where it leaves out a loop waits further on" {
   route = "loop,9,Town,H0 101@0 H1 N1 N2 H2 112@18 H1 S1 S2 211@30 H2"
   closed = "Canal Road,,,,,\nHigh Street,,,,,\nStation Approach,,,08:10,,"
