@@ -668,7 +668,7 @@ fn Town.least_timed_cost(self, job: Job, late: Int, in_full: Bool) -> Int? {
   costs.min()
 }
 
-test "as closures come and go, a trip runs in full if it can, and isn't cut for nothing" (
+test "as closures come and go, a trip takes the best full course, and isn't cut for nothing" (
   seed: u32,
 ) {
   town = grid_towns.generate(seed, closed_all_day: false)
@@ -676,9 +676,9 @@ test "as closures come and go, a trip runs in full if it can, and isn't cut for 
   for index, late in town.start_delays(results) {
     (job, moves) = (results[index].job, results[index].moves)
     line = town.lines[job.line]
-    if line.is_run_in_full(moves) { continue }
-
-    expect town.least_timed_cost(job, late, in_full: true) is none
+    cost = if line.is_run_in_full(moves) { town.cost_of(line, moves) } else { none }
+    expect cost == town.least_timed_cost(job, late, in_full: true)
+    if cost is not none { continue }
 
     // To cancel a trip is to serve one stop at best.
     best_part = town.least_timed_cost(job, late, in_full: false) else continue
