@@ -87,10 +87,10 @@ print no pages. It's proved that no trip escapes them.
 - Reading the files, placing the closures, and one-way streets.
 - That a trip runs from end to end if it can, also when closures come and go. Nothing proves that
   the searches find a way.
-- That such a trip takes the best course, if the closures last all day. Otherwise its detour may
-  not be the very best, and nor may the part that it runs if it's cut short.
-- The printed pages. The model drives each sheet by its lefts and rights, and reads each notice
-  back. Like the proof, it takes a driver to judge angles and distances exactly.
+- That such a trip takes the best course. When closures come and go, a detour of many kilometres may
+  not be the very best, and nor may the part that a trip runs if it's cut short.
+- The printed pages. The model drives each sheet by its lefts, rights and waits, and reads each
+  notice back. Like the proof, it takes a driver to judge angles and distances exactly.
 
 The towns have bends, forks and sharp turns, routes that share stops or call at one twice, and
 duties of three trips. Their closures are given by junctions, by side streets or as a whole street.
@@ -98,4 +98,5 @@ duties of three trips. Their closures are given by junctions, by side streets or
 A city of 90,000 junctions and 10,000 trips takes under a second with two closures, 25 seconds with
 300, and 80 seconds when a flood cuts every route in two (test/city.sh, slow/worst_morning.sh).
 The slowest morning that was tried took six minutes: the same flood, with one bridge open until
-09:00.
+09:00. In a town with uneven blocks, a trip that has to race across it to a closing bridge takes a
+few seconds by itself (test/river.sh).

@@ -176,36 +176,26 @@ fn clear_course(
 ) -> Frozen<Course>? {
   claim if result is some(course) { keeps_clear(journey_of(depot, trip, course, late), closures) }
 
-  // The first obstacles are in the way of every course, so if they cancel the trip, that's final.
+  // The first obstacles are in the way of every course, so none is better than the first answer.
   first = try finder.find(depot, trip, findings.obstacles)
-  var found: Frozen<Course>? = first
+  var found: Frozen<Course>? = first, rounds = 0
   while found is some(course) {
     journey = journey_of(depot, trip, course, late)
     if journey.is_clear_of(closures) { break }
 
     findings.add(journey, closures)
     found = finder.find(depot, trip, findings.obstacles)
+    rounds += 1
   }
 
-  // The later ones may only have been in the way of a slow detour. So if they've cost the trip part
-  // of its route, it's worth a search that follows the clock. To cancel is to keep one stop at
-  // best.
+  if rounds == 0 { return found }
+
+  // The later obstacles may only have been in the way of a slow detour. To cancel is to keep one
+  // stop at best.
   route = depot.route_of(trip)
   cut_off = found.map(course => course.stops_cut_off(route)) else (route.calls.size - 1)
-  if cut_off <= first.stops_cut_off(route) { return found }
-
-  problem = finder.problem(depot, trip, [])
   schedule = Schedule { departs: trip.departs, late, closures }
-  longest = problem.longest_timed_course(schedule) else return found
-  fewest = longest.stops_cut_off(route)
-  if cut_off <= fewest { return found }
-
-  timed = if fewest == 0 {
-    problem.best_timed_course(schedule, :whole_route) else longest
-  } else {
-    problem.best_timed_course(schedule, :any_part) else return found
-  }
-
+  timed = timed_course(finder.problem(depot, trip, []), schedule, cut_off, first) else return found
   journey = journey_of(depot, trip, timed, late)
   if not journey.is_clear_of(closures) { panic("the timed search ran into a closure") }
 
@@ -214,6 +204,21 @@ fn clear_course(
   }
 
   Frozen.of(timed)
+}
+
+// Follows the clock, to improve on a course that cuts this many stops off its ends. One that has to
+// be cut short is only improved on if it could be longer, since that search is the slowest.
+fn timed_course(problem: Problem, schedule: Schedule, cut_off: Int, first: Course) -> Course? {
+  if cut_off == 0 { return problem.best_course_nearby(schedule) }
+  if cut_off <= first.stops_cut_off(problem.route) { return none }
+
+  longest = try problem.longest_timed_course(schedule)
+  fewest = longest.stops_cut_off(problem.route)
+  if fewest == 0 {
+    return problem.best_timed_course(schedule, :whole_route) else longest
+  }
+
+  if fewest < cut_off { problem.best_timed_course(schedule, :any_part) } else { none }
 }
 
 // What a trip's courses have run into so far.

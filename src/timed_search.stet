@@ -19,7 +19,15 @@ pub fn Problem.best_timed_course(self, schedule: Schedule, extent: Extent) -> Co
   @worth_running(TimedSearch.new(self, schedule, extent, :cheapest).run())
 }
 
-type Aim = longest | cheapest
+// The very best course from end to end, or none if that would take long to find.
+pub fn Problem.best_course_nearby(self, schedule: Schedule) -> Course? {
+  TimedSearch.new(self, schedule, :whole_route, :cheapest_nearby).run()
+}
+
+type Aim = longest | cheapest | cheapest_nearby
+
+// A search of the streets near a route takes a few thousand steps.
+const nearby_steps = 50_000
 
 // What a bus's way so far means for the closures that it will meet.
 type Timing {
@@ -93,6 +101,7 @@ fn TimedSearch.run(take self) -> Course? {
   }
 
   while @queue.pop(ranks_first) is some(Queued { step, .. }) {
+    if @aim is :cheapest_nearby and @steps.size == nearby_steps { break }
     if @is_outdone(step) { continue }
     edit known = @reached.get_or_insert(step.place, [])
     known.retain(timing => not step.timing.is_as_good_as(timing))
@@ -119,7 +128,7 @@ fn TimedSearch.is_outdone(self, step: Step) -> Bool {
 
 fn TimedSearch.offer(edit self, step: Step) {
   if @is_outdone(step) { return }
-  price = if @aim is :cheapest { step.cost } else { step.cut_off }
+  price = if @aim is :longest { step.cut_off } else { step.cost }
   @queue.push(Queued { rank: (price, step.timing.clock_ms, @offer_count), step }, ranks_first)
   @offer_count += 1
 }
