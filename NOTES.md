@@ -11,6 +11,18 @@
 - **When does a trip meet a closure?** When its timetable puts it on the closed part of the street
   during the closure, or when the delay from a detour could. Ordinary late running isn't known at
   five in the morning, so the dispatcher allows for it in the closure's times.
+- **Can a bus cross a closed street?** Taken as yes: a closure shuts the street and leaves its
+  junctions open. So with all of High Street closed for a parade, a bus is still sent over it from
+  Church Street to Mill Lane. To stop that, the dispatcher closes the side street too.
+- **Where is a bus between trips?** The depot's files don't say, so it isn't planned. Nobody is
+  warned if a terminus closes during a layover, or if the way to the next trip's start is closed.
+- **Is a bus still late after a cancelled trip?** Taken as yes, since it has to get to that trip's
+  end somehow. So the trip after may be diverted for a closure that it would miss if on time.
+- **Is any detour too long?** Taken as no for a trip that can reach both its ends, even if that
+  makes it hours late. The summary shows the delay, but asks for no action. A trip that has lost an
+  end does give up stops that are too far round, and may be cancelled though two could be joined.
+- **Is the nearest stop always the one to name?** Taken as yes. The bus may call there well before
+  it was due at the missed stop, or be going the other way on a loop, and the notice gives no time.
 
 ## Rules that must always hold
 1. No bus is sent along a street while it's closed.
