@@ -374,8 +374,9 @@ fn Town.hurry(self, driven: [Driven], leaves: Int, due: Int, pace: Int) {
 
     expect not @is_closed(it.block, entered / 1000, now / 1000)
 
-    // Nobody is kept waiting, except for a street that's closed until then.
-    if it.wait_until is some(time) {
+    // Nobody is kept waiting, except for a street that's closed until then. A wait for the first
+    // block came before its stop, so it's checked with the directions that led there.
+    if index > 0 and it.wait_until is some(time) {
       expect leaves < time * 1000 <= due and @is_closed(it.block, time - 1, time - 1)
     }
   }
