@@ -95,8 +95,8 @@ print no pages. It's proved that no trip escapes them.
 The towns have bends, forks and sharp turns, routes that share stops or call at one twice, and
 duties of three trips. Their closures are given by junctions, by side streets or as a whole street.
 
-A city of 90,000 junctions and 10,000 trips takes under a second with two closures, 25 seconds with
-300, and 80 seconds when a flood cuts every route in two (test/city.sh, slow/worst_morning.sh).
-The slowest morning that was tried took six minutes: the same flood, with one bridge open until
+A city of 90,000 junctions and 10,000 trips takes about a second with two closures, 35 seconds with
+300, and two minutes when a flood cuts every route in two (test/city.sh, slow/worst_morning.sh).
+The slowest morning that was tried took seven minutes: the same flood, with one bridge open until
 09:00. In a town with uneven blocks, a trip that has to race across it to a closing bridge takes a
 few seconds by itself (test/river.sh).
