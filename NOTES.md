@@ -1,28 +1,9 @@
 # Notes
 
 ## Open questions about the spec
-- **Does a bus fit under a limit of exactly its height?** Taken as yes, as a road sign means it. A
-  depot that wants a margin adds it to the heights of its buses.
-- **How far should a bus go to keep a stop?** The spec says "few stops lost", and the fewest could
-  mean an hour's drive for one stop. So a missed stop counts as 500 m of detour, and the
-  dispatcher can change that.
-- **What if there's no way round?** The trip runs the best part of its route, or is cancelled. Its
-  stops get notices as any others do, and the dispatcher is told to step in.
-- **When does a trip meet a closure?** When its timetable puts it on the closed part of the street
-  during the closure, or when the delay from a detour could. Ordinary late running isn't known at
-  five in the morning, so the dispatcher allows for it in the closure's times.
 - **Can a bus cross a closed street?** Taken as yes: a closure shuts the street and leaves its
   junctions open. So with all of High Street closed for a parade, a bus is still sent over it from
   Church Street to Mill Lane. To stop that, the dispatcher closes the side street too.
-- **Where is a bus between trips?** The depot's files don't say, so it isn't planned. Nobody is
-  warned if a terminus closes during a layover, or if the way to the next trip's start is closed.
-- **Is a bus still late after a cancelled trip?** Taken as yes, since it has to get to that trip's
-  end somehow. So the trip after may be diverted for a closure that it would miss if on time.
-- **Is any detour too long?** Taken as no for a trip that can reach both its ends, even if that
-  makes it hours late. The summary shows the delay, but asks for no action. A trip that has lost an
-  end does give up stops that are too far round, and may be cancelled though two could be joined.
-- **Is the nearest stop always the one to name?** Taken as yes. The bus may call there well before
-  it was due at the missed stop, or be going the other way on a loop, and the notice gives no time.
 
 ## Rules that must always hold
 1. No bus is sent along a street while it's closed.
@@ -39,19 +20,31 @@
 - A street's name is matched whatever its capitals. Closing a whole street closes all of that name.
 - A closure that could mean two different pieces of street is refused, and not guessed at. That
   includes an end whose name fits both a junction and a turning elsewhere on the street.
+- A bus fits under a limit of exactly its height. A depot that wants a margin adds it to the heights
+  of its buses.
+- A trip meets a closure when its timetable puts it there during the closure, or when the delay from
+  a detour could. The dispatcher allows for ordinary late running in the closure's times.
 - Between stops, a bus is taken to keep an even speed. It never runs early.
 - A detour is timed at 15 km/h. Its delay may last for the rest of the trip, and into the duty's
-  next trip, less the layover. Driving from one trip's end to the next one's start isn't planned.
-- A trip that's cancelled or cut short makes up none of the delay that it started with.
+  next trip, less the layover.
+- A trip that's cancelled or cut short hands on all the delay that it started with. So the trip
+  after may be diverted for a closure that it would miss if on time.
 - A bus that would rejoin its route early may wait before it does, so that street has to stay open.
 - Where a bus on a diversion could reach a street before it reopens, however fast it would have to
   go from its last stop, the sheet says where to wait and until when.
 - A detour keeps out of a street that's closed at any time during that detour. When timing is close,
   the program errs towards going round, and never makes a bus late to wait for a street.
-- A detour makes no U-turn, and calls at no stops. Each of its turns counts as 40 m more.
+- A detour makes no U-turn, and calls at no stops. Each of its turns counts as 40 m more, and each
+  stop that it misses as 500 m, unless the dispatcher gives another worth.
 - A trip runs from end to end if there's any way to, even one that misses more stops so as to get
   through before a street closes. If not, it starts or ends at another stop, and each stop cut off
-  its ends counts as ten. It's cancelled if that would leave it fewer than two.
+  its ends counts as ten. It's cancelled if that would leave it fewer than two. Either way, the
+  stops that it misses get notices, and the dispatcher is told to step in.
+- No detour is too long for a trip that can reach both its ends. One that has lost an end does give
+  up stops that are too far round, and may be cancelled though two could be joined.
+- A diverted trip that runs from end to end, and may finish more than 15 minutes late, is marked
+  LONG DELAY in the summary, which asks for action. Any delay that it starts with counts. Its course
+  and its sheet are as they would be without the mark.
 - In a large town, a bus that has to hurry through before a street closes may miss a few more stops
   than it had to, since finding the very best way would take minutes.
 - Where the same words fit several streets at a junction, the sheet counts them from the left.
@@ -61,6 +54,10 @@
 - A duty gets a sheet only if one of its trips is diverted, cut short or cancelled.
 - On a notice, a route is its number and destination. A route that calls twice at a stop is listed
   for each call that it misses.
+- If a bus calls at the nearest stop only before the call that it misses, not counting the call that
+  ends its trip, the notice says how many minutes earlier it leaves there. That's by the timetable,
+  from the latest such call, and is left out if it's 0.
+- Buses share a `Due at` line only if their advice is the same.
 - A cancelled bus's notice points to the nearest stop that has buses today and is missed by none. So
   does the notice for a bus that's left with no other stop to call at.
 - The depot's files are refused if a usual route takes a banned turn or is too low for a trip's bus,

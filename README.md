@@ -19,6 +19,10 @@ detour is as bad as one missed stop, and is 500 unless given.
 The exit code is 0 if all is well, 1 if the pages were printed but some trip has no way round, 2 for
 a mistake in the input (nothing is printed), and 3 if the output couldn't be written.
 
+Only the trips themselves are checked against the closures. Layovers aren't, and nor is the drive
+from one trip's end to the next one's start, so nobody is warned if a terminus closes while a bus
+stands there.
+
 ## The closures
 
     street,between,and,from,until,reason
@@ -31,7 +35,8 @@ on past midnight, so 1 a.m. tonight is 25:00.
 
 ## The depot's folder
 
-It has seven CSV files. Distances and heights are in metres.
+It has seven CSV files, and none of them can be a link to somewhere outside the folder. Distances
+and heights are in metres.
 
 | File | Columns | |
 |-|-|-|
