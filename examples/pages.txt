@@ -146,7 +146,7 @@ Route 7 to Hospital
 -------------------
 Due at:  07:32, 08:32
          Please use Railway Station (101) in Station Approach, about 550 m
-         west of here.
+         west of here. The bus leaves there 2 min earlier.
 
 Any other bus that's due here will call.
 
@@ -161,12 +161,13 @@ Due at:  07:34, 08:34
          Please use Town Hall (131) in High Street, about 370 m east of here.
 Due at:  08:04
          Please use Library (111) in High Street, about 350 m west of here.
+         The bus leaves there 2 min earlier.
 
 Route 12 to College
 -------------------
 Due at:  09:20
          Please use St Mary's Church (211) in Church Street, about 210 m
-         south-west of here.
+         south-west of here. The bus leaves there 2 min earlier.
 
 Any other bus that's due here will call.
 
@@ -191,6 +192,7 @@ Route 7 to Railway Station
 --------------------------
 Due at:  07:48
          Please use Hospital (142) in Hospital Road, about 660 m east of here.
+         The bus leaves there 3 min earlier.
 
 Any other bus that's due here will call.
 
@@ -206,7 +208,7 @@ Due at:  09:22
          here.
 Due at:  11:22
          Please use Market Cross (121) in High Street, about 280 m south-west
-         of here.
+         of here. The bus leaves there 2 min earlier.
 
 Any other bus that's due here will call.
 

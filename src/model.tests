@@ -437,8 +437,9 @@ fn read_notices(notices: [Text]) -> List<(Absence, Text)> {
   listed
 }
 
-// A call that a bus misses, and the stops at which that bus does call, in order.
-data Miss { absence: Absence, block: Block, served: List<Block> }
+// A call that a bus misses, and the stops at which that bus does call, in order. `minutes_after`
+// has how long after the missed call each of those is due, which is negative if it's before.
+data Miss { absence: Absence, block: Block, served: List<Block>, minutes_after: List<Int> }
 
 fn Town.misses(self, result: Result) -> List<Miss> {
   line = @lines[result.job.line]
@@ -451,6 +452,7 @@ fn Town.misses(self, result: Result) -> List<Miss> {
     },
     block: line.blocks[at],
     served: made.map(call => line.blocks[call]),
+    minutes_after: made.map(call => call - at),
   })
 }
 
@@ -471,8 +473,20 @@ fn Town.is_good_advice(self, advice: Str, miss: Miss, untouched: [Block]) -> Boo
   if others.is_empty() { return @names_nearest(advice, miss.block, untouched) }
 
   first_call = miss.served.find_where(stop => stop.stop_code() == stop_in(advice))
+  var leaves = List<Int>()
+  for at in 0..miss.served.size - 1 {
+    if miss.served[at].stop_code() == stop_in(advice) { leaves.push(miss.minutes_after[at]) }
+  }
+
+  earlier = if leaves.all(after => after < 0) {
+    leaves.last().map(after => "{-after}")
+  } else {
+    none
+  }
+
   @names_nearest(advice, miss.block, others)
     and advice.contains("ends its trip") == (first_call == miss.served.size - 1)
+    and text_between(advice, "The bus leaves there ", " min earlier.") == earlier
 }
 
 test "the printed notices list each missed bus and its nearest stop, and no others" (seed: u32) {
@@ -735,6 +749,7 @@ test "the random towns have every kind of outcome" {
   }
 
   expect notices.any(notice => notice.count(" Route ") == 3)
+  expect notices.any(notice => notice.contains(" min earlier."))
   expect sheets_seen.contains("[visit 1 of 2].") and sheets_seen.contains("[visit 2 of 2].")
 
   for words in [

@@ -5,8 +5,9 @@ import ./routes { Call, Network, StopId }
 // One bus that won't come. `route` is what its blind shows, as in "7 to Hospital".
 pub data Miss { route: Text, due: Int, is_cancelled: Bool, instead: Instead? }
 
-// The nearest other stop at which that same bus does call.
-pub data Instead { stop: StopId, is_last_call: Bool }
+// The nearest other stop at which that same bus does call. If the bus will have left it for good by
+// the time that it was due at the missed stop, `leaves_earlier` is by how many seconds, or else 0.
+pub data Instead { stop: StopId, is_last_call: Bool, leaves_earlier: Int }
 
 // Each stop that's missed has a notice, which is the list of the buses that miss it.
 pub type Notices = Map<StopId, List<Miss>>
@@ -28,6 +29,12 @@ spec fn reports(miss: Miss, stop: StopId, run: Run, network: Network) -> Bool {
     and miss.is_cancelled == (run.outcome is :cancelled)
     and if miss.instead is some(instead) {
       is_nearest_served(instead.stop, stop, route.calls, run, network)
+        and is_in_time(
+          instead.leaves_earlier,
+          instead.stop,
+          miss.due - run.trip.departs,
+          route.calls.filter(call => run.makes(call)),
+        )
     } else {
       every call in route.calls { call.stop == stop or not run.makes(call) }
     }
@@ -47,6 +54,25 @@ spec fn is_nearest_served(
         or not run.makes(call)
         or squared_gap(network, missed, nearest) <= squared_gap(network, missed, call.stop)
     }
+}
+
+// Someone who gets to this stop `earlier` than `due` can board the bus, unless it only ends its
+// trip there. Nobody is sent sooner than they need be.
+spec fn is_in_time(earlier: Int, stop: StopId, due: Int, made: [Call]) -> Bool {
+  if earlier == 0 {
+    (any call in made { boards_at(stop, call, made) and call.due >= due })
+      or every call in made { not boards_at(stop, call, made) }
+  } else {
+    earlier > 0
+      and (any call in made { boards_at(stop, call, made) and call.due == due - earlier })
+      and every call in made {
+        not (boards_at(stop, call, made) and call.due > due - earlier)
+      }
+  }
+}
+
+spec fn boards_at(stop: StopId, call: Call, made: [Call]) -> Bool {
+  call.stop == stop and made.last() != call
 }
 
 spec fn squared_gap(network: Network, a: StopId, b: StopId) -> Int {
@@ -129,6 +155,7 @@ fn add_run(edit notices: Notices, network: Network, run: Run) {
     instead = nearest_other(network, call.stop, made).map(nearest => Instead {
       stop: nearest,
       is_last_call: made.all(other => other.stop != nearest or made.last() == other),
+      leaves_earlier: time_since_leaving(nearest, call.due, made),
     })
 
     add_miss(edit notices, call.stop, Miss {
@@ -169,6 +196,14 @@ fn nearest_other(network: Network, missed: StopId, made: [Call]) -> StopId? {
   made
     .filter(call => call.stop != missed)
     .min_by(call => squared_metres(network, missed, call.stop))?.stop
+}
+
+fn time_since_leaving(stop: StopId, due: Int, made: [Call]) -> Int {
+  claim is_in_time(result, stop, due, made)
+
+  latest = made.filter(call => call.stop == stop and made.last() != call).max_by(call => call.due)
+    else return 0
+  max(due - latest.due, 0)
 }
 
 fn squared_metres(network: Network, a: StopId, b: StopId) -> Size {

@@ -2,7 +2,7 @@
 import time
 import ./clock
 import ./depots { Depot }
-import ./notices { Miss }
+import ./notices { Instead, Miss }
 import ./pages { Page }
 import ./plans { Run }
 import ./routes { StopId }
@@ -34,7 +34,7 @@ fn page(
   for route, of_route in in_order.group_by(miss => miss.route) {
     page.add_heading("Route {route}")
 
-    // A route's buses can take different detours, and so have different nearest stops.
+    // A route's buses can take different detours, and so need different advice.
     for _, alike in of_route.group_by(miss => (miss.is_cancelled, miss.instead)) {
       page.add(alike.map(miss => clock.public_text(miss.due)).join(", "), lead: "Due at:  ")
       page.add(advice(depot, stop, alike[0], untouched), lead: "         ")
@@ -48,8 +48,7 @@ fn page(
 
 fn advice(depot: Depot, stop: StopId, miss: Miss, untouched: Set<StopId>) -> Text {
   if miss.instead is some(served) {
-    warning = if served.is_last_call { " The bus ends its trip there." } else { "" }
-    return "Please use {way_to(depot, stop, served.stop)}.{warning}"
+    return "Please use {way_to(depot, stop, served.stop)}.{warning(served)}"
   }
 
   reason = if miss.is_cancelled { "Cancelled." } else { "This bus calls at no other stop." }
@@ -58,6 +57,12 @@ fn advice(depot: Depot, stop: StopId, miss: Miss, untouched: Set<StopId>) -> Tex
       .min_by(other => here.squared_metres_to(depot.network.stops[other].point))
     else return reason
   "{reason} The nearest stop with all its usual buses is {way_to(depot, stop, nearest)}."
+}
+
+fn warning(served: Instead) -> Text {
+  if served.is_last_call { return " The bus ends its trip there." }
+  if served.leaves_earlier == 0 { return "" }
+  " The bus leaves there {served.leaves_earlier / clock.minute} min earlier."
 }
 
 fn way_to(depot: Depot, from: StopId, to: StopId) -> Text {

@@ -26,3 +26,25 @@ test "a bus that still calls at this stop, and at no other, isn't said to be can
   expect posted(["single loops 08:00"], "High Street,H1,H2,08:09,08:11,", route)[0]
     .contains("Due at: 08:10 This bus calls at no other stop. Any other bus")
 }
+
+test "a notice says how much earlier the bus last leaves the nearest stop, if that's past" {
+  (path, warning) = each(
+    ("H1 111@0 H2 121@0 H3 131@9 H4 141@12 H5", ""),
+    ("H1 111@0 H2 N2 N1 H1 111@6 H2 121@9 H3 131@14 H4", " The bus leaves there 3 min earlier."),
+    ("H1 111@0 H2 121@2 H3 N3 N2 N1 H1 111@9 H2 N2 N3 231@14 N4", ""),
+    ("H1 111@0 H2 121@2 H3 N3 N2 N1 H1 111@9 H2", " The bus leaves there 2 min earlier."),
+  )
+  expect posted(["single r 08:00"], "High Street,H2,H3,,,", "r,9,Town,{path}")[0]
+    .contains("Library (111) in High Street, about 350 m west of here.{warning} Any other bus")
+}
+
+test "buses share a line only if their advice is the same" {
+  routes = """
+    quick,7,Hospital,H1 111@0 H2 121@1 H3 131@5 H4
+    short,7,Hospital,H1 111@0 H2 121@2 H3 131@5 H4
+    """
+  trips = ["single 7-out 08:00", "single quick 09:00", "single short 10:00"]
+  advice = "Please use Library (111) in High Street, about 350 m west of here. The bus leaves there"
+  expect posted(trips, "High Street,H2,H3,,,", routes)[0]
+    .contains("Due at: 08:04, 10:02 {advice} 2 min earlier. Due at: 09:01 {advice} 1 min earlier.")
+}
