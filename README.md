@@ -16,8 +16,10 @@ can go straight to a printer. Part of a sheet:
 `--date` is the date on the pages, and is today unless given. `--stop-worth METRES` is how much
 detour is as bad as one missed stop, and is 500 unless given.
 
-The exit code is 0 if all is well, 1 if the pages were printed but some trip has no way round, 2 for
-a mistake in the input (nothing is printed), and 3 if the output couldn't be written.
+The exit code is 0 if all is well, 1 if the pages were printed but the summary asks for action, 2 for
+a mistake in the input (nothing is printed), and 3 if the output couldn't be written. Action is
+needed for a trip that has no way round, and for one whose way round may leave it more than 15
+minutes late.
 
 Only the trips themselves are checked against the closures. Layovers aren't, and nor is the drive
 from one trip's end to the next one's start, so nobody is warned if a terminus closes while a bus

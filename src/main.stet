@@ -57,7 +57,8 @@ fn make_pages(options: Options) -> Output {
   day = plans.plan_day(depot, closed, options.stop_worth)
   Output {
     text: printout(depot, closed, day, date),
-    needs_dispatcher: plans.count_needing_dispatcher(depot, day) > 0,
+    needs_dispatcher: plans.count_stranded(depot, day) > 0
+      or plans.count_long_delays(depot, day) > 0,
   }
 }
 

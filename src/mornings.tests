@@ -37,3 +37,66 @@ test "a bus that only comes back to a stop to end its trip has already left it" 
     CommandResult { stdout: loop_pages },
   )
 }
+
+// When Main Street floods, the only way round is over the hill, which takes 17 minutes.
+//
+//      E-------F
+//      |   K   |
+//      |   |   |
+//  A---B---H---C---D   Main Street
+//          |
+//          G
+fn hill_town() -> Files {
+  Files {
+    junctions: """
+      junction,east,north
+      A,0,0
+      B,200,0
+      C,600,0
+      D,800,0
+      E,200,1925
+      F,600,1925
+      G,400,-400
+      H,400,0
+      K,400,400
+      """,
+    streets: """
+      street,junctions,one_way,height_limit
+      Main Street,A B H C D,,
+      Hill Road,B E,,
+      Top Road,E F,,
+      Dale Road,F C,,
+      Ferry Lane,G H K,,
+      """,
+    banned_turns: "from,via,to",
+    stops: """
+      stop,name,from,to,metres
+      1,Depot Gate,A,B,100
+      2,Square,C,D,100
+      3,Ferry,G,H,50
+      4,Chapel,G,H,300
+      5,School,H,K,300
+      """,
+    routes: """
+      id,route,towards,path
+      slow,1,Square,A 1@0 B H C 2@3 D
+      fast,X1,Square,A 1@0 B H C 2@2 D
+      lane,2,School,G 3@0 4@1 H 5@3 K
+      """,
+    buses: "bus,height\nsingle-decker,3.1",
+    trips: "",
+  }
+}
+
+const flood: Str = "Main Street,Hill Road,Dale Road,,,flood"
+const long_delay_pages: Str = embed "../test/pages/long_delay.txt"
+
+test "a trip that may be over 15 minutes late needs action, and one of just 15 doesn't"
+    with scenarios {
+  check_morning(
+    hill_town(),
+    trips: ["D1,Ann Okafor,single-decker,slow,08:00", "D1,Ann Okafor,single-decker,fast,09:00"],
+    closed: [flood],
+    CommandResult { exit_code: 1, stdout: long_delay_pages },
+  )
+}

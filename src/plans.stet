@@ -1,4 +1,5 @@
 // Decides what each trip does: run as usual, take a course round the closures, or not run.
+import ./clock
 import ./closures { Closure, by_link }
 import ./courses {
   Course, Journey, Passage, is_blocked_throughout, keeps_clear, keeps_to_route, obeys_map,
@@ -35,7 +36,7 @@ pub fn Run.makes(self, call: Call) -> Bool {
 }
 
 // A bus that doesn't run from end to end is left out of place, and only a person can sort that out.
-pub fn Run.needs_dispatcher(self, depot: Depot) -> Bool {
+pub fn Run.is_stranded(self, depot: Depot) -> Bool {
   match @outcome {
     :usual => false
     :diverted(course) => course.is_cut_short(depot.route_of(@trip))
@@ -43,8 +44,19 @@ pub fn Run.needs_dispatcher(self, depot: Depot) -> Bool {
   }
 }
 
-pub fn count_needing_dispatcher(depot: Depot, plans: [DutyPlan]) -> Int {
-  plans.sum(plan => plan.runs.count(run => run.needs_dispatcher(depot)))
+pub fn count_stranded(depot: Depot, plans: [DutyPlan]) -> Int {
+  plans.sum(plan => plan.runs.count(run => run.is_stranded(depot)))
+}
+
+pub const long_delay_minutes = 15
+
+// No detour is too long for a trip that can run in full, so a person has to judge the worst.
+pub fn Run.has_long_delay(self, depot: Depot) -> Bool {
+  @outcome is :diverted(_) and @late > long_delay_minutes * clock.minute and not @is_stranded(depot)
+}
+
+pub fn count_long_delays(depot: Depot, plans: [DutyPlan]) -> Int {
+  plans.sum(plan => plan.runs.count(run => run.has_long_delay(depot)))
 }
 
 pub fn DutyPlan.is_affected(self) -> Bool { @runs.any(run => run.outcome is not :usual) }

@@ -103,3 +103,16 @@ test "a bus leaves its route later, and goes further, if by then a street has re
   expect plan_day(depot_with(["single slow 08:00"], route), also_closed, 500)[0].runs[0].causes
     == [0, 4]
 }
+
+test "a delay is long from a second over 15 minutes, and only on a diverted trip that runs in full" {
+  (closed, is_diverted_in_full) = each(
+    (market, true),
+    ("", false),
+    (market + "Hospital Road,,,,,", false),
+    ("High Street,,,,,\nHospital Road,,,,,", false),
+  )
+  depot = depot_with(["single 7-out 08:00"])
+  run = plan_day(depot, closing(closed), 500)[0].runs[0]
+  expect not Run { ..run, late: 900 }.has_long_delay(depot)
+  expect Run { ..run, late: 901 }.has_long_delay(depot) == is_diverted_in_full
+}

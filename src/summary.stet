@@ -4,19 +4,29 @@ import ./clock
 import ./closures { Closure }
 import ./depots { Depot }
 import ./pages { Page }
-import ./plans { DutyPlan, Run }
+import ./plans { DutyPlan, Run, long_delay_minutes }
 
 pub fn page(depot: Depot, closures: [Closure], day: [DutyPlan], date: time.Date) -> Page {
   var page = Page.new("DIVERSIONS: DISPATCHER'S SUMMARY", date)
   changed = day.sum(plan => plan.runs.count(run => run.outcome is not :usual))
   page.add("Trips changed: {changed} of {day.sum(plan => plan.runs.size)}")
   page.add("Duties with a sheet: {day.count(plan => plan.is_affected())} of {day.size}")
-  stranded = plans.count_needing_dispatcher(depot, day)
+  stranded = plans.count_stranded(depot, day)
   if stranded > 0 {
     page.add_gap()
     page.add(
       "No way round for {stranded.with_noun("trip", "trips")}, marked CUT SHORT or CANCELLED below. "
         + "The drivers are told to call control.",
+      lead: "ACTION NEEDED: ",
+    )
+  }
+
+  delayed = plans.count_long_delays(depot, day)
+  if delayed > 0 {
+    page.add_gap()
+    page.add(
+      "{delayed.with_noun("trip", "trips")} may run over {long_delay_minutes} min late, "
+        + "marked LONG DELAY below.",
       lead: "ACTION NEEDED: ",
     )
   }
@@ -40,10 +50,11 @@ pub fn page(depot: Depot, closures: [Closure], day: [DutyPlan], date: time.Date)
 fn row(depot: Depot, run: Run) -> List<Text> {
   route = depot.route_of(run.trip)
   missed = route.calls.count(call => not run.makes(call)).with_noun("stop", "stops")
+  mark = if run.has_long_delay(depot) { "LONG DELAY, " } else { "" }
   effect = match run.outcome {
     :usual => "as usual"
     :diverted(course) if course.is_cut_short(route) => "CUT SHORT, misses {missed}"
-    :diverted(_) => "misses {missed}{clock.lateness_text(run.late)}"
+    :diverted(_) => "{mark}misses {missed}{clock.lateness_text(run.late)}"
     :cancelled => "CANCELLED"
   }
 
