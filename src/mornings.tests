@@ -100,3 +100,77 @@ test "a trip that may be over 15 minutes late needs action, and one of just 15 d
     CommandResult { exit_code: 1, stdout: long_delay_pages },
   )
 }
+
+const parade_pages: Str = embed "../test/pages/parade.txt"
+
+test "a detour doesn't cross a parade" with scenarios {
+  check_morning(
+    millbrook.files(),
+    trips: ["D3,Carys Wynn,single-decker,12-out,14:15"],
+    closed: ["High Street,,,14:00,15:00,parade"],
+    CommandResult { stdout: parade_pages },
+  )
+}
+
+// Route 5 only crosses High Street, which it does four minutes into its trip.
+fn check_route_5(closed: [Str], pages: Str) {
+  var depot = millbrook.files()
+  depot.stops += "251,Mill Yard,H2,N2,150"
+  depot.routes += "5-out,5,College,S5 201@0 S2 211@3 H2 251@5 N2 N3 231@8 N4 241@10 N5"
+  trips = [
+    "D4,Dev Rao,single-decker,5-out,13:55",
+    "D4,Dev Rao,single-decker,5-out,14:56",
+    "D5,Eve Marsh,single-decker,5-out,13:56",
+    "D5,Eve Marsh,single-decker,5-out,14:55",
+  ]
+
+  check_morning(depot, trips, closed, CommandResult { stdout: pages })
+}
+
+const fair_pages: Str = embed "../test/pages/fair.txt"
+
+test "a route that only crosses a closure is diverted while that's in force" with scenarios {
+  check_route_5(["High Street,West Street,Foundry Lane,14:00,15:00,fair"], fair_pages)
+}
+
+const fair_with_crossing_pages: Str = embed "../test/pages/fair_with_crossing.txt"
+
+test "two closures that meet end to end leave a crossing open" with scenarios {
+  closed = [
+    "High Street,West Street,Mill Lane,14:00,15:00,fair",
+    "High Street,Mill Lane,Foundry Lane,14:00,15:00,fair",
+  ]
+
+  check_route_5(closed, fair_with_crossing_pages)
+}
+
+const night_market_pages: Str = embed "../test/pages/night_market.txt"
+
+test "a diverted bus waits for a junction to reopen, by the depot's clock" with scenarios {
+  check_morning(
+    millbrook.files(),
+    trips: ["D3,Carys Wynn,single-decker,12-out,24:56"],
+    closed: [
+      "High Street,West Street,Foundry Lane,22:00,25:00,night market",
+      "High Street,Mill Lane,Foundry Lane,,,gas leak",
+    ],
+    CommandResult { stdout: night_market_pages },
+  )
+}
+
+const flood_pages: Str = embed "../test/pages/flood.txt"
+
+test "a side street's trip ends short of a flood, and a delay that's handed on counts as long"
+    with scenarios {
+  check_morning(
+    hill_town(),
+    trips: [
+      "D1,Ann Okafor,single-decker,slow,08:00",
+      "D1,Ann Okafor,single-decker,slow,08:17",
+      "D1,Ann Okafor,single-decker,fast,10:00",
+      "D2,Ben Hartley,single-decker,lane,08:00",
+    ],
+    closed: [flood],
+    CommandResult { exit_code: 1, stdout: flood_pages },
+  )
+}
