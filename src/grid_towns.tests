@@ -35,6 +35,9 @@ pub data Town {
 
 pub fn Block.reversed(self) -> Block { Block { from: @to, to: @from } }
 
+// Works shut a spot if they go on from it in two directions or more.
+pub fn Works.shuts(self, spot: Spot) -> Bool { @blocks.count(block => block.from == spot) >= 2 }
+
 pub fn Spot.name(self) -> Text { "J{@x}{@y}" }
 
 fn all_spots() -> List<Spot> {

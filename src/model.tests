@@ -4,7 +4,7 @@ import ./closures
 import ./courses { Course }
 import ./depots { Depot }
 import ./detours { Extent, Problem, Schedule }
-import ./grid_towns { Block, Job, Line, Town, time_text }
+import ./grid_towns { Block, Job, Line, Spot, Town, Works, time_text }
 import ./main { printout }
 import ./plans { Run }
 
@@ -68,12 +68,17 @@ fn Town.moves_along(self, depot: Depot, course: Course) -> List<Move> {
   })
 }
 
+fn Works.is_in_force(self, from_second: Int, to_second: Int) -> Bool {
+  not (@from is some(start) and to_second < start * 60)
+    and not (@until is some(end) and end * 60 <= from_second)
+}
+
 fn Town.is_closed(self, block: Block, from_second: Int, to_second: Int) -> Bool {
-  @works.any(works => {
-    not (works.from is some(start) and to_second < start * 60)
-      and not (works.until is some(end) and end * 60 <= from_second)
-      and works.blocks.has(block)
-  })
+  @works.any(works => works.is_in_force(from_second, to_second) and works.blocks.has(block))
+}
+
+fn Town.is_shut(self, spot: Spot, from_second: Int, to_second: Int) -> Bool {
+  @works.any(works => works.is_in_force(from_second, to_second) and works.shuts(spot))
 }
 
 // The second at which a job is due at each junction of its line, at an even speed between stops.
@@ -108,6 +113,7 @@ fn Town.drive(self, job: Job, moves: [Move], start: Int, detour_pace: Int) -> In
     if moves.get(index + 1)?.at is some(next) { leaves = max(leaves, times[next] * 1000) }
     expect not @is_closed(move.block, now / 1000, leaves / 1000)
     now = leaves
+    if index + 1 < moves.size { expect not @is_shut(move.block.to, now / 1000, now / 1000) }
   }
 
   now
@@ -185,6 +191,7 @@ test "only trips that may meet a closure are diverted, and each sheet says how l
     (job, line, times) = (result.job, town.lines[result.job.line], town.timetable(result.job))
     expect result.is_usual == every at, block in line.blocks {
       not town.is_closed(block, times[at], times[at + 1] + late)
+        and not (at > 0 and town.is_shut(block.from, times[at], times[at] + late))
     }
 
     has_sheet = results.any(other => other.job.duty == job.duty and not other.is_usual)
@@ -196,7 +203,7 @@ test "only trips that may meet a closure are diverted, and each sheet says how l
   }
 }
 
-test "a bus that drives its whole duty is never on a closed street" (seed: u32) {
+test "a bus that drives its whole duty is never on a closed street, or across one" (seed: u32) {
   town = grid_towns.generate(seed, closed_all_day: false)
   for duty in run_program(town).results.chunks_by(result => result.job.duty) {
     for pace in [5, 100, slowest_pace] {
@@ -226,11 +233,13 @@ fn text_between(text: Str, before: Str, after: Str) -> Text? {
 test "each detour goes round a closure that the trip's sheet gives as a cause" (seed: u32) {
   town = grid_towns.generate(seed, closed_all_day: false)
   for result in run_program(town).results {
-    closed = result.causes.flat_map(index => town.works[index].blocks)
+    causes = result.causes.map(index => town.works[index])
     on_line = result.moves.filter_map(move => move.at)
     for at in 1..on_line.size {
       left_out = town.lines[result.job.line].blocks[on_line[at - 1] + 1..on_line[at]]
-      expect left_out.is_empty() or left_out.any(block => closed.has(block))
+      expect left_out.is_empty() or left_out.any(block => {
+        causes.any(works => works.blocks.has(block) or works.shuts(block.from))
+      })
     }
   }
 }
@@ -374,10 +383,15 @@ fn Town.hurry(self, driven: [Driven], leaves: Int, due: Int, pace: Int) {
 
     expect not @is_closed(it.block, entered / 1000, now / 1000)
 
-    // Nobody is kept waiting, except for a street that's closed until then. A wait for the first
-    // block came before its stop, so it's checked with the directions that led there.
-    if index > 0 and it.wait_until is some(time) {
-      expect leaves < time * 1000 <= due and @is_closed(it.block, time - 1, time - 1)
+    // The way into the first block came before its stop, so it's checked with the directions that
+    // led there.
+    if index == 0 { continue }
+    expect not @is_shut(it.block.from, entered / 1000, entered / 1000)
+
+    // Nobody is kept waiting, except for a street or a junction that's closed until then.
+    if it.wait_until is some(time) {
+      expect leaves < time * 1000 <= due
+      expect @is_closed(it.block, time - 1, time - 1) or @is_shut(it.block.from, time - 1, time - 1)
     }
   }
 }
@@ -533,6 +547,7 @@ fn Town.detour_costs(self, job: Job, start: Block) -> Map<Block, Int> {
   var costs = Map<Block, Int>(), ends: List<(Block, Int)> = [(start, 0)]
   while not ends.is_empty() {
     (block, cost) = ends.remove(0)
+    if @is_shut(block.to, 0, 0) { continue }
     for next in @blocks_from[block.to] {
       turned = cost + @turn_cost(block, next)
       if not @may_drive(job, block, next) or @is_closed(next, 0, 0) { continue }
@@ -548,7 +563,10 @@ fn Town.detour_costs(self, job: Job, start: Block) -> Map<Block, Int> {
 // Tries every pair of places to leave and rejoin the line, for closures that last all day.
 fn Town.least_cost(self, job: Job) -> Int? {
   line = @lines[job.line]
-  closed = line.blocks.map(block => @is_closed(block, 0, 0))
+  closed = List.filled_by(line.blocks.size, at => {
+    @is_closed(line.blocks[at], 0, 0) or (at > 0 and @is_shut(line.blocks[at].from, 0, 0))
+  })
+
   detours = line.blocks.map(block => @detour_costs(job, block))
   var best: List<Int?> = [if closed[0] { none } else { 0 }]
   for to in 1..line.blocks.size {
@@ -606,13 +624,14 @@ fn add_way(edit ways: List<Way>, way: Way) -> Bool {
   true
 }
 
-// For each block, the detours from `start` that turn into it, by blocks that are open at both of
-// these times and in between.
+// For each block, the detours from `start` that turn into it, by blocks and junctions that are open
+// at both of these times and in between.
 fn Town.detours(self, job: Job, start: Block, from: Int, to: Int) -> Map<Block, List<Way>> {
   var found = Map<Block, List<Way>>()
   var ends: List<(Block, Way)> = [(start, Way { cost: 0, time: 0 })]
   while not ends.is_empty() {
     (block, way) = ends.remove(0)
+    if @is_shut(block.to, from, to) { continue }
     for next in @blocks_from[block.to] {
       if not @may_drive(job, block, next) { continue }
       turned = Way { ..way, cost: way.cost + @turn_cost(block, next) }
@@ -644,8 +663,10 @@ fn Town.add_detours(self, job: Job, left: Int, edit ways: List<List<Way>>) {
         }
 
         // The line may come back to this junction, and then the bus can wait to go on from here.
-        next = line.blocks[to]
-        if @may_drive(job, here, next) and not @is_closed(here, leaves, times[to] + way.time) {
+        (next, goes_on) = (line.blocks[to], times[to] + way.time)
+        if @may_drive(job, here, next)
+            and not @is_closed(here, leaves, goes_on)
+            and not @is_shut(here.to, leaves, goes_on) {
           cost = way.cost + @turn_cost(here, next) + missed
           _ = add_way(edit ways[to], Way { ..way, cost })
         }
@@ -674,7 +695,9 @@ fn Town.least_timed_cost(self, job: Job, late: Int, in_full: Bool) -> Int? {
         costs.push(way.cost + 5000 * line.stops.count(stop => stop > at))
       }
 
-      if at < last { _ = add_way(edit ways[at + 1], way) }
+      if at < last and not @is_shut(block.to, times[at + 1], times[at + 1] + way.time) {
+        _ = add_way(edit ways[at + 1], way)
+      }
     }
 
     if at < last and not ways[at].is_empty() { @add_detours(job, at, edit ways) }
