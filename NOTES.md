@@ -1,15 +1,15 @@
 # Notes
 
 ## Open questions about the spec
-- **Can a bus cross a closed street?** Taken as yes: a closure shuts the street and leaves its
-  junctions open. So with all of High Street closed for a parade, a bus is still sent over it from
-  Church Street to Mill Lane. To stop that, the dispatcher closes the side street too.
+- **Do the junctions where a detour leaves and rejoins its route count as part of it?** Taken as
+  yes, which is the safer reading. So a bus isn't turned off its route at a junction that shuts
+  before that detour is over, even if its timetable has it through there in time.
 
 ## Rules that must always hold
-1. No bus is sent along a street while it's closed.
+1. No bus is sent along or across a closed stretch of street while it's closed.
 2. No bus is sent through a banned turn, the wrong way up a street, or under a bridge that's too low
    for it.
-3. A trip is diverted only if it would meet a closure while that's in force.
+3. A trip is diverted only if it would meet a closed street or junction while that's in force.
 4. Every stop that a bus misses gets a notice, which names exactly the routes that miss it.
 5. A notice sends passengers to the nearest stop at which their bus really calls.
 6. A driver who follows the sheet's lefts, rights and waits drives the detour that was planned.
@@ -17,6 +17,11 @@
 ## Other rules
 - A closure shuts both directions, from its start up to but not including its end. Every stop on a
   closed piece of street, from one junction to the next, is out of reach.
+- A closure also shuts, for the same times, every junction at which two or more of its own pieces
+  meet. No bus drives through one, or turns round in it. Its ends stay open, and each row counts by
+  itself.
+- The side streets at a shut junction stay open, so a trip may start or end at their stops.
+- A trip that meets a shut junction is treated as one that meets a closed street, on every page.
 - A street's name is matched whatever its capitals. Closing a whole street closes all of that name.
 - A closure that could mean two different pieces of street is refused, and not guessed at. That
   includes an end whose name fits both a junction and a turning elsewhere on the street.
@@ -24,16 +29,17 @@
   of its buses.
 - A trip meets a closure when its timetable puts it there during the closure, or when the delay from
   a detour could. The dispatcher allows for ordinary late running in the closure's times.
-- Between stops, a bus is taken to keep an even speed. It never runs early.
+- Between stops, a bus is taken to keep an even speed. It never runs early. On its route, it's at a
+  junction at its timetabled moment, or as much later as it may be late.
 - A detour is timed at 15 km/h. Its delay may last for the rest of the trip, and into the duty's
   next trip, less the layover.
 - A trip that's cancelled or cut short hands on all the delay that it started with. So the trip
   after may be diverted for a closure that it would miss if on time.
 - A bus that would rejoin its route early may wait before it does, so that street has to stay open.
-- Where a bus on a diversion could reach a street before it reopens, however fast it would have to
-  go from its last stop, the sheet says where to wait and until when.
-- A detour keeps out of a street that's closed at any time during that detour. When timing is close,
-  the program errs towards going round, and never makes a bus late to wait for a street.
+- Where a bus on a diversion could reach a street or a junction before it reopens, however fast it
+  would have to go from its last stop, the sheet says where to wait and until when.
+- A detour keeps out of a street or a junction that's closed at any time during that detour. When
+  timing is close, the program errs towards going round, and never makes a bus late to wait.
 - A detour makes no U-turn, and calls at no stops. Each of its turns counts as 40 m more, and each
   stop that it misses as 500 m, unless the dispatcher gives another worth.
 - A trip runs from end to end if there's any way to, even one that misses more stops so as to get

@@ -35,6 +35,13 @@ Each end is a street that meets the closed one, or a junction, as `H4` or `junct
 blank for the whole street. A blank `from` or `until` is the start or the end of the day. Times run
 on past midnight, so 1 a.m. tonight is 25:00.
 
+Buses can't cross a closure either: it shuts every junction at which two of its pieces meet, and
+only its ends stay open. To leave a crossing open, write two rows that meet there. These close High
+Street, but let buses over it from Church Street to Mill Lane:
+
+    High Street,West Street,Mill Lane,14:00,15:00,fair
+    High Street,Mill Lane,East Street,14:00,15:00,fair
+
 ## The depot's folder
 
 It has seven CSV files, and none of them can be a link to somewhere outside the folder. Distances
@@ -65,8 +72,11 @@ This is the example, Millbrook:
 ## How sure it is
 
 **Proved,** for every input that the program plans:
-- A trip keeps its usual route exactly when that meets no closure in force, and a diverted bus is
-  never on a street while it's closed. Each course is checked for that before it's used.
+- A trip keeps its usual route exactly when that meets no closed street or junction, and a diverted
+  bus is never on a street or in a junction while it's closed. Each course is checked for that before
+  it's used.
+- The junctions that a closure shuts are just those at which two or more of its pieces meet. Finding
+  the pieces that a row means, and that each row is put to that rule, are only tested.
 - Both go by times that are proved too: the timetable's, plus what each detour may lose at 15 km/h,
   plus any delay that outlasts the layover after the trip before. No moment of a trip is left out.
   The proof starts from the time at which a route reaches each junction. Working those out from the
@@ -78,7 +88,7 @@ This is the example, Millbrook:
 - From the stop before a detour to the one after, each instruction comes at the right distance and
   fits the street that the bus takes. If it fits others too, it counts along to that one. A junction
   with no instruction is a bend or plainly straight on. LEFT and RIGHT are printed for those sides.
-  A driver who could reach a street before it reopens is told to wait for it. Choosing the two
+  A driver who could reach a street or a junction before it reopens is told to wait for it. Choosing the two
   stops, starting the clock at the first, telling apart two streets on exactly the same heading, and
   printing the distances, names, counts and times, are only tested.
 - The checks that refuse a usual route with a banned turn, or with a bridge that's too low for a

@@ -1,4 +1,4 @@
-// The morning's closures: which links each one shuts, and when.
+// The morning's closures: which links and junctions each one shuts, and when.
 import csv
 import unicode
 import ./clock
@@ -8,8 +8,15 @@ import ./tables { Mistake, Name }
 // From one time up to, but not including, another. With no `until`, it lasts the rest of the day.
 pub data Period { from: Int, until: Int? } where if until is some(end) { from < end } else { true }
 
-// A closure shuts its links in both directions. `place` describes them for people.
-pub data Closure { place: Text, links: Set<LinkId>, period: Period, reason: Text? }
+// A closure shuts its links in both directions, and the junctions between them. `place` describes
+// them for people.
+pub data Closure {
+  place: Text,
+  links: Set<LinkId>,
+  junctions: Set<JunctionId>,
+  period: Period,
+  reason: Text?,
+}
 
 pub spec fn Period.includes(self, time: Int) -> Bool {
   @from <= time and not (@until is some(end) and end <= time)
@@ -51,6 +58,16 @@ pub fn by_link(closures: [Closure]) -> Map<LinkId, List<Size>> {
   indexes
 }
 
+// The indexes of the closures that shut each junction.
+pub fn by_junction(closures: [Closure]) -> Map<JunctionId, List<Size>> {
+  var indexes = Map<JunctionId, List<Size>>()
+  for index, closure in closures {
+    for junction in closure.junctions { indexes.get_or_insert(junction, []).push(index) }
+  }
+
+  indexes
+}
+
 data ClosureRow {
   street: Name,
   one_end: Name?,
@@ -73,20 +90,50 @@ fn read_closure(map: StreetMap, row: ClosureRow) -> Closure {
   first = links.first() else fail Mistake { message: "there's no street called {row.street}" }
   street = Street { name: map.links[first].street, links }
   period = read_period(row)
-  match (row.one_end, row.other_end) {
-    (none, none) => Closure { place: street.name, links: Set.of(links), period, reason: row.reason }
+  (place, closed) = match (row.one_end, row.other_end) {
+    (none, none) => (street.name, Set.of(links))
     (some(one), some(other)) => {
       (one_end, other_end) = (street.find_end(map, one), street.find_end(map, other))
-      Closure {
-        place: "{street.name} between {one_end.text(map)} and {other_end.text(map)}",
-        links: street.section(map, one_end, other_end),
-        period,
-        reason: row.reason,
-      }
+      (
+        "{street.name} between {one_end.text(map)} and {other_end.text(map)}",
+        street.section(map, one_end, other_end),
+      )
     }
     else => fail Mistake {
       message: "give both ends of the closure, or neither for the whole street",
     }
+  }
+
+  Closure {
+    place,
+    links: closed,
+    junctions: junctions_within(map, closed.keys()),
+    period,
+    reason: row.reason,
+  }
+}
+
+// The junctions at which two or more pieces of these links meet. A piece has a link for each way
+// that it can be driven, so it's the neighbours that are counted.
+fn junctions_within(map: StreetMap, links: [LinkId]) -> Set<JunctionId> {
+  claim every junction: JunctionId {
+    result.has(junction) == any one: JunctionId, other: JunctionId {
+      one != other and joins(map, links, junction, one) and joins(map, links, junction, other)
+    }
+  }
+
+  var within = Set<JunctionId>()
+  for junction, others in neighbours_by(map, links) {
+    if others.size >= 2 { within.add(junction) }
+  }
+
+  within
+}
+
+spec fn joins(map: StreetMap, links: [LinkId], a: JunctionId, b: JunctionId) -> Bool {
+  any id in links {
+    map.links.get(Int(id)) is some(link)
+      and ((link.from == a and link.to == b) or (link.from == b and link.to == a))
   }
 }
 
@@ -117,7 +164,7 @@ fn Street.section(self, map: StreetMap, one_end: End, other_end: End) -> Set<Lin
   ends = "{one_end.typed} and {other_end.typed}"
   if start == goal { fail Mistake { message: "{ends} are the same place" } }
 
-  neighbours = @neighbours(map)
+  neighbours = neighbours_by(map, @links)
   way = find_way(neighbours, start, goal, without: none)
     else fail Mistake { message: "{@name} doesn't run between {ends}" }
 
@@ -187,9 +234,15 @@ fn piece_between(a: JunctionId, b: JunctionId) -> Piece {
   if a < b { (a, b) } else { (b, a) }
 }
 
-fn Street.neighbours(self, map: StreetMap) -> Neighbours {
+fn neighbours_by(map: StreetMap, links: [LinkId]) -> Neighbours {
+  claim every a: JunctionId, b: JunctionId {
+    (result.get(a) is some(others) and others.has(b)) == joins(map, links, a, b)
+  }
+
+  claim every _, others in result { others.size < 2 or others[0] != others[1] }
+
   var neighbours = Map<JunctionId, List<JunctionId>>()
-  for id in @links {
+  for id in links {
     link = map.links[id]
     neighbours.get_or_insert(link.from, []).push_unique(link.to)
     neighbours.get_or_insert(link.to, []).push_unique(link.from)

@@ -18,6 +18,24 @@ test "a closure shuts a whole street, or a part of it, both ways" {
   expect closed_by("Park Road,H3,S3,,,") == "S3>H3"
 }
 
+// The junctions that a row shuts, in a Millbrook with these streets added.
+fn shut_by(row: Str, streets_added: Str = "") -> Text {
+  map = streets.load(junctions_csv, streets_csv + streets_added, banned_turns_csv)
+  closures = load(map, "x", "street,between,and,from,until,reason\n{row}")
+  closures[0].junctions.map(id => map.junctions[id].name).sorted().join(" ")
+}
+
+test "a closure shuts the junctions where its own pieces meet, and leaves its ends open" {
+  expect shut_by("Canal Road,,,,,") == "N2 N3"
+  expect shut_by("High Street,H1,H3,,,") == "H2"
+  expect shut_by("High Street,H2,H3,,,") == ""
+
+  // These are one-way from both ends, a ring, and a street in two parts.
+  expect shut_by("Park Road,,,,,", "Park Road,N2 H3,yes,") == "H3"
+  expect shut_by("Canal Road,,,,,", "Canal Road,N2 H3 N4,,") == "H3 N2 N3 N4"
+  expect shut_by("Mill Lane,,,,,", "Mill Lane,S4 H5,,") == ""
+}
+
 test "a closure is described in the map's own spelling" {
   expect closing("high street,mill lane,H4,7:00,9:30,gas leak")[0].text()
     == "High Street between Mill Lane and junction H4, 07:00 to 09:30 (gas leak)"

@@ -1,7 +1,7 @@
-// The way that a bus really drives on one trip, when it's on each link, and whether that's safe.
+// The way that a bus really drives on one trip, when it's where, and whether that's safe.
 import ./closures { Closure }
 import ./routes { Call, Route }
-import ./streets { Height, LinkId, StreetMap }
+import ./streets { Height, JunctionId, LinkId, StreetMap }
 
 // `position` is where the link is in the route, or none on a detour.
 pub data Leg { link: LinkId, position: Size? }
@@ -84,8 +84,12 @@ pub fn Course.is_along(self, route: Route) -> Bool {
   true
 }
 
-// The times between which a bus may be on a leg.
-pub data Passage { leg: Leg, earliest: Int, latest: Int }
+// The times between which a bus may drive through a junction.
+pub data Crossing { junction: JunctionId, earliest: Int, latest: Int }
+
+// The times between which a bus may be on a leg. Each leg but the first has a junction as its way
+// in.
+pub data Passage { leg: Leg, earliest: Int, latest: Int, way_in: Crossing? }
 
 // `late` is how many seconds behind its timetable the bus may finish.
 pub data Journey { passages: List<Passage>, late: Int }
@@ -144,7 +148,8 @@ spec fn span_of(legs: [Leg], at: Int) -> (Int, Int) {
 // Times a course, for a bus that's due to leave at `departs` and may already be `late`.
 //
 // The bus is never ahead of its timetable, and may or may not make up lost time. Its speed on a
-// detour is only a guess, so it may be on any of the detour's links at any time during it.
+// detour is only a guess, so it may be on any of the detour's links at any time during it. That
+// goes for its junctions too, from the one where it leaves the route to the one where it rejoins.
 pub fn Course.journey(self, map: StreetMap, route: Route, departs: Int, late: Int) -> Journey {
   claim result.passages.size == @legs.size
   claim result.late == late + time_lost(@legs, @legs.size, map, route)
@@ -153,6 +158,21 @@ pub fn Course.journey(self, map: StreetMap, route: Route, departs: Int, late: In
       and passage.earliest == departs + due(route, span_of(@legs, at).0)
       and passage.latest
         == departs + due(route, span_of(@legs, at).1) + late + time_lost(@legs, at + 1, map, route)
+  }
+
+  claim every at, passage in result.passages {
+    if passage.way_in is some(crossing) {
+      at > 0
+        and crossing.junction == map.links.get(Int(@legs[at].link))?.from
+        and crossing.earliest == departs + due(route, left_at(@legs, at) + 1)
+        and crossing.latest
+          == departs
+            + due(route, rejoins_at(@legs, at))
+            + late
+            + time_lost(@legs, at + 1, map, route)
+    } else {
+      at == 0
+    }
   }
 
   claim if @legs.all(leg => leg.position is not none) { result.late == late }
@@ -165,10 +185,12 @@ pub fn Course.journey(self, map: StreetMap, route: Route, departs: Int, late: In
   }
 
   var passages = List<Passage>(), delay = late, earliest = departs, latest = departs
+  var leaves = departs  // when the bus is due at the end of the last leg that was on its route
   for at, leg in @legs {
     invariant at == 0
       or (earliest == passages[at - 1].earliest and latest == passages[at - 1].latest)
     invariant if at > 0 and late >= 0 { earliest <= latest or @legs[at - 1].position is not none }
+    invariant at == 0 or leaves == departs + due(route, left_at(@legs, at) + 1)
 
     if leg.position is some(position) {
       // A bus that leaves out a loop of its route waits here, so as not to run early.
@@ -183,7 +205,14 @@ pub fn Course.journey(self, map: StreetMap, route: Route, departs: Int, late: In
       latest = departs + route.times[rejoined] + delay
     }
 
-    passages.push(Passage { leg, earliest, latest })
+    crossing = Crossing {
+      junction: map.links[leg.link].from,
+      earliest: leaves,
+      latest: if leg.position is not none { earliest + delay } else { latest },
+    }
+
+    passages.push(Passage { leg, earliest, latest, way_in: if at > 0 { crossing } else { none } })
+    if leg.position is some(position) { leaves = departs + route.times[position + 1] }
   }
 
   Journey { passages, late: delay }
@@ -203,10 +232,22 @@ fn Course.detour_from(self, start: Size, map: StreetMap) -> (Int, Size) {
   panic("a course ends on its route")
 }
 
-// The harm itself: at some time, the bus may be on a link that's shut at that time.
+// The harm itself: at some time, the bus may be on a link or in a junction that's shut at that
+// time.
 pub spec fn runs_into(passage: Passage, closure: Closure) -> Bool {
+  runs_along(passage, closure)
+    or (passage.way_in is some(crossing) and runs_across(crossing, closure))
+}
+
+spec fn runs_along(passage: Passage, closure: Closure) -> Bool {
   closure.links.has(passage.leg.link) and any time: Int {
     passage.earliest <= time <= passage.latest and closure.period.includes(time)
+  }
+}
+
+spec fn runs_across(crossing: Crossing, closure: Closure) -> Bool {
+  closure.junctions.has(crossing.junction) and any time: Int {
+    crossing.earliest <= time <= crossing.latest and closure.period.includes(time)
   }
 }
 
@@ -219,7 +260,20 @@ pub spec fn keeps_clear(journey: Journey, closures: [Closure]) -> Bool {
 pub fn Passage.meets(self, closure: Closure) -> Bool {
   claim result == runs_into(self, closure)
 
+  @is_closed_by(closure) or (@way_in is some(crossing) and crossing.is_shut_by(closure))
+}
+
+// Whether the leg's own link is closed, whatever the way in.
+pub fn Passage.is_closed_by(self, closure: Closure) -> Bool {
+  claim result == runs_along(self, closure)
+
   closure.period.overlaps(@earliest, @latest) and closure.links.has(@leg.link)
+}
+
+pub fn Crossing.is_shut_by(self, closure: Closure) -> Bool {
+  claim result == runs_across(self, closure)
+
+  closure.period.overlaps(@earliest, @latest) and closure.junctions.has(@junction)
 }
 
 pub fn Journey.is_clear_of(self, closures: [Closure]) -> Bool {
@@ -228,16 +282,30 @@ pub fn Journey.is_clear_of(self, closures: [Closure]) -> Bool {
   @passages.all(passage => closures.all(closure => not passage.meets(closure)))
 }
 
-// A bus that's ahead of the timetable may be on this leg from `time` on, and is no worse off.
+// A bus that's ahead of the timetable may drive into this leg from `time` on, and is no worse off.
 spec fn may_enter_at(passage: Passage, time: Int, closures: [Closure]) -> Bool {
   every closure in closures {
-    if passage.earliest <= passage.latest and not runs_into(passage, closure) {
-      not runs_into(Passage { ..passage, earliest: time }, closure)
+    if passage.earliest <= passage.latest and not runs_along(passage, closure) {
+      not runs_along(Passage { ..passage, earliest: time }, closure)
     }
   }
+    and if passage.way_in is some(crossing) {
+      every closure in closures {
+        if crossing.earliest <= passage.earliest <= crossing.latest
+            and not runs_across(crossing, closure) {
+          not runs_across(Crossing { ..crossing, earliest: time }, closure)
+        }
+      }
+    }
 }
 
-// When a bus that could be here at `time` may enter this leg, once its street has reopened.
+// Whether a closure shuts this leg or the way in to it, at whatever time.
+fn Passage.is_in_reach_of(self, closure: Closure) -> Bool {
+  closure.links.has(@leg.link)
+    or (@way_in is some(crossing) and closure.junctions.has(crossing.junction))
+}
+
+// When a bus that could be here at `time` may enter this leg, once it and the way in have reopened.
 fn Passage.entry_time(self, time: Int, closures: [Closure]) -> Int {
   claim may_enter_at(self, result, closures)
   claim time <= result <= max(time, @earliest)
@@ -245,13 +313,13 @@ fn Passage.entry_time(self, time: Int, closures: [Closure]) -> Int {
   var entry = time
   for at, closure in closures {
     invariant every seen in closures[..at] {
-      if seen.links.has(@leg.link) and seen.period.until is some(end) {
+      if @is_in_reach_of(seen) and seen.period.until is some(end) {
         end <= entry or end > @earliest
       }
     }
 
     end = closure.period.until else continue
-    if entry < end <= @earliest and closure.links.has(@leg.link) { entry = end }
+    if entry < end <= @earliest and @is_in_reach_of(closure) { entry = end }
   }
 
   // A closure that's in force after `entry` lasts until the bus is due, so the plan has seen it.
@@ -259,7 +327,17 @@ fn Passage.entry_time(self, time: Int, closures: [Closure]) -> Int {
     if @earliest <= @latest
         and closure.links.has(@leg.link)
         and closure.period.includes(@earliest) {
-      runs_into(self, closure)
+      runs_along(self, closure)
+    }
+  }
+
+  prove if @way_in is some(crossing) {
+    every closure in closures {
+      if crossing.earliest <= @earliest <= crossing.latest
+          and closure.junctions.has(crossing.junction)
+          and closure.period.includes(@earliest) {
+        runs_across(crossing, closure)
+      }
     }
   }
 
@@ -284,11 +362,17 @@ pub fn entry_times(passages: [Passage], leaves: Int, closures: [Closure]) -> Lis
 }
 
 // On this journey along the whole of a route, there's a closure between each stop and the next.
+// A bus that starts at a stop doesn't need the way in to it.
 pub spec fn is_blocked_throughout(usual: Journey, route: Route, closures: [Closure]) -> Bool {
   every at in 1..route.calls.size {
     any position in route.calls[at - 1].position..route.calls[at].position + 1 {
-      usual.passages.get(position) is some(passage)
-        and any closure in closures { runs_into(passage, closure) }
+      usual.passages.get(position) is some(passage) and any closure in closures {
+        if position == route.calls[at - 1].position {
+          runs_along(passage, closure)
+        } else {
+          runs_into(passage, closure)
+        }
+      }
     }
   }
 }
@@ -298,7 +382,10 @@ pub fn Journey.can_join_two_stops(self, route: Route, closures: [Closure]) -> Bo
 
   any at in 1..route.calls.size {
     every position in route.calls[at - 1].position..route.calls[at].position + 1 {
-      not closures.any(closure => @passages[position].meets(closure))
+      (passage, is_start) = (@passages[position], position == route.calls[at - 1].position)
+      not closures.any(closure => {
+        if is_start { passage.is_closed_by(closure) } else { passage.meets(closure) }
+      })
     }
   }
 }

@@ -9,7 +9,7 @@ part timed_search
 import ./closures { Closure }
 import ./courses { Course, Leg, detour_ms_per_metre }
 import ./routes { Route }
-import ./streets { Height, LinkId, StreetMap }
+import ./streets { Height, JunctionId, LinkId, StreetMap }
 
 // How many metres of detour are as bad as one missed stop.
 pub type StopWorth = Int where 1 <= it <= 1_000_000
@@ -22,15 +22,17 @@ const turn_metres = 40
 const cut_factor = 10
 
 // A position of the route that can't be driven, and the indexes of the closures that a detour
-// round it has to keep out of. Those differ along a trip, as closures begin and end.
-pub data Obstacle { position: Size, avoided: List<Size> }
+// round it has to keep out of. Those differ along a trip, as closures begin and end. If it's only
+// the junction before it that's shut, a trip may still start there.
+pub data Obstacle { position: Size, is_only_way_in: Bool, avoided: List<Size> }
 
 pub data Problem {
   map: read StreetMap,
   route: read Route,
   height: Height,
-  closures_on: read Map<LinkId, List<Size>>,  // the indexes of each link's closures
-  obstacles: [Obstacle],                      // in order of position
+  closures_on: read Map<LinkId, List<Size>>,      // the indexes of each link's closures
+  closures_at: read Map<JunctionId, List<Size>>,  // and of each junction's
+  obstacles: [Obstacle],                          // in order of position
   stop_worth: StopWorth,
 }
 
@@ -67,8 +69,19 @@ fn Problem.is_blocked(self, position: Size) -> Bool {
   @obstacles.any(obstacle => obstacle.position == position)
 }
 
-fn Problem.is_avoided(self, link: LinkId, obstacle: Obstacle) -> Bool {
-  @closures_on.get(link) is some(closures) and closures.any(index => obstacle.avoided.has(index))
+fn Problem.may_start_at(self, position: Size) -> Bool {
+  @obstacles.all(obstacle => obstacle.position != position or obstacle.is_only_way_in)
+}
+
+fn Problem.link_closures(self, link: LinkId) -> [Size] { @closures_on.get(link) else [] }
+
+// The closures of the junction at the end of a link.
+fn Problem.junction_closures(self, link: LinkId) -> [Size] {
+  @closures_at.get(@map.links[link].to) else []
+}
+
+fn Obstacle.avoids_any(self, closures: [Size]) -> Bool {
+  closures.any(index => @avoided.has(index))
 }
 
 pub type Extent = whole_route | any_part
@@ -157,7 +170,7 @@ fn Search.run(take self) -> Course? {
   if @prices.extent is :whole_route and @problem.is_blocked(end - 1) { return none }
 
   for position in 0..end {
-    if @problem.is_blocked(position) { continue }
+    if not @problem.may_start_at(position) { continue }
     @offer(:on_route(position), none, @prices.of_beginning(position) else continue)
   }
 
@@ -203,6 +216,8 @@ fn Search.offer_ways_on(edit self, position: Size, cost: Int) {
 fn Search.offer_turns(edit self, here: Place, link: LinkId, round: Size, cost: Int) {
   map = @problem.map
   obstacle = @problem.obstacles[round]
+  if obstacle.avoids_any(@problem.junction_closures(link)) { return }
+
   for exit in map.junctions[map.links[link].to].exits {
     turned = cost + (@problem.turn_price(link, exit) else continue)
     for position in copy (@open_positions.get(exit) else []) {
@@ -211,7 +226,7 @@ fn Search.offer_turns(edit self, here: Place, link: LinkId, round: Size, cost: I
       }
     }
 
-    if not @problem.is_avoided(exit, obstacle) {
+    if not obstacle.avoids_any(@problem.link_closures(exit)) {
       @offer(:off_route(exit, round), here, turned + map.links[exit].metres)
     }
   }

@@ -13,14 +13,27 @@ fn best_path(
 ) -> Text {
   depot = depots.load(files)
   route = depot.network.routes[depot.network.route_named(route_id)]
-  closures_on = closures.by_link(closing(closed))
+  (closures_on, closures_at) =
+    (closures.by_link(closing(closed)), closures.by_junction(closing(closed)))
   avoided = closures_on.values().flat_map(indexes => indexes)
   var obstacles = List<Obstacle>()
   for position, link in route.links {
-    if closures_on.has(link) { obstacles.push(Obstacle { position, avoided }) }
+    is_closed = closures_on.has(link)
+    if is_closed or (position > 0 and closures_at.has(depot.map.links[link].from)) {
+      obstacles.push(Obstacle { position, is_only_way_in: not is_closed, avoided })
+    }
   }
 
-  problem = Problem { map: depot.map, route, height, closures_on, obstacles, stop_worth }
+  problem = Problem {
+    map: depot.map,
+    route,
+    height,
+    closures_on,
+    closures_at,
+    obstacles,
+    stop_worth,
+  }
+
   path_of(problem.best_course() else return "no way", depot.map)
 }
 
@@ -80,11 +93,13 @@ fn timed_course(depot: Depot, route_id: Str, closed: Str, late: Int) -> Course {
   route = depot.network.routes[depot.network.route_named(route_id)]
   schedule = Schedule { departs: 7 * clock.hour, late, closures: closing(closed) }
   closures_on = closures.by_link(schedule.closures)
+  closures_at = closures.by_junction(schedule.closures)
   problem = Problem {
     map: depot.map,
     route,
     height: 3.1,
     closures_on,
+    closures_at,
     obstacles: [],
     stop_worth: 500,
   }

@@ -266,7 +266,7 @@ pub fn Town.closures_file(self) -> Text {
   "street,between,and,from,until,reason\n" + rows.join("")
 }
 
-test "each town is accepted, and each closure shuts just the blocks that were meant" (seed: u32) {
+test "each town is accepted, and each closure shuts just what was meant" (seed: u32) {
   town = generate(seed, false)
   map = depots.load(town.files()).map
   expect map.links.size == town.all_blocks().size - town.no_entry.size
@@ -277,6 +277,8 @@ test "each town is accepted, and each closure shuts just the blocks that were me
     open_to_traffic = works.blocks.filter(block => not town.no_entry.has(block))
     expect closed[at].links
       == Set.of(open_to_traffic.map(block => map.link_between(block.from.name(), block.to.name())))
+    expect Set.of(closed[at].junctions.map(id => map.junctions[id].name))
+      == Set.of(all_spots().filter(spot => works.shuts(spot)).map(spot => spot.name()))
   }
 }
 

@@ -731,7 +731,7 @@ test "the search that follows the clock finds the best course" (seed: u32, late:
   town = grid_towns.generate(seed, closed_all_day: false)
   depot = depots.load(town.files())
   closed = closures.load(depot.map, "", town.closures_file())
-  closures_on = closures.by_link(closed)
+  (closures_on, closures_at) = (closures.by_link(closed), closures.by_junction(closed))
   for duty, planned in depot.duties {
     (job, trip) = (town.jobs[3 * duty + 1], planned.trips[1])
     (line, route) = (town.lines[job.line], depot.route_of(trip))
@@ -740,6 +740,7 @@ test "the search that follows the clock finds the best course" (seed: u32, late:
       route,
       height: trip.bus.height,
       closures_on,
+      closures_at,
       obstacles: [],
       stop_worth: 500,
     }

@@ -1,13 +1,13 @@
 // Decides what each trip does: run as usual, take a course round the closures, or not run.
 import ./clock
-import ./closures { Closure, by_link }
+import ./closures { Closure, by_junction, by_link }
 import ./courses {
   Course, Journey, Passage, is_blocked_throughout, keeps_clear, keeps_to_route, obeys_map,
 }
 import ./depots { Depot, Duty, Trip }
 import ./detours { Obstacle, Problem, Schedule, StopWorth }
 import ./routes { Call, RouteId }
-import ./streets { Height, LinkId }
+import ./streets { Height, JunctionId, LinkId }
 
 pub type Outcome = usual | diverted(Frozen<Course>) | cancelled
 
@@ -76,7 +76,8 @@ spec fn is_sound(run: Run, depot: Depot, closures: [Closure]) -> Bool {
   // A trip that takes no detour hands on the delay that it started with.
   :diverted(course) = run.outcome else return run.late == run.starts_late
 
-  // A diverted bus is never on a street while it's closed, and always obeys the map.
+  // A diverted bus is never on a street or in a junction while it's closed, and always obeys the
+  // map.
   journey = course.journey(depot.map, route, run.trip.departs, run.starts_late)
   keeps_clear(journey, closures)
     and obeys_map(course, depot.map, run.trip.bus.height)
@@ -108,7 +109,13 @@ pub fn plan_day(depot: Depot, closures: [Closure], stop_worth: StopWorth) -> Lis
   claim result.size == depot.duties.size
   claim every at, plan in result { is_plan_for(plan, depot.duties[at], depot, closures) }
 
-  var finder = CourseFinder { stop_worth, closures_on: by_link(closures) }, plans = List<DutyPlan>()
+  var finder = CourseFinder {
+    stop_worth,
+    closures_on: by_link(closures),
+    closures_at: by_junction(closures),
+  }
+
+  var plans = List<DutyPlan>()
   for duty in depot.duties { plans.push(plan_duty(depot, closures, duty, edit finder)) }
   plans
 }
@@ -240,14 +247,23 @@ fn Findings.add(edit self, journey: Journey, closures: [Closure]) {
   // If a detour is itself closed, its delay is no guide to what the bus will meet further on.
   var left = 0
   for passage in journey.passages {
-    if passage.leg.position is some(position) {
-      left = position
-    } else if closures.any(closure => passage.meets(closure)) {
-      edit obstacle = @obstacles.first_where(next => next.position > left)
-        else panic("a detour goes round an obstacle")
-      for index in in_force(closures, passage) { obstacle.avoided.push_unique(index) }
-      return
+    // The way in to each leg of a detour, and to the one where it rejoins, has the detour's times.
+    if passage.leg.position != left + 1 and passage.way_in is some(crossing) {
+      is_off_route = passage.leg.position is none
+      if closures.any(closure => {
+        crossing.is_shut_by(closure) or (is_off_route and passage.is_closed_by(closure))
+      }) {
+        edit obstacle = @obstacles.first_where(next => next.position > left)
+          else panic("a detour goes round an obstacle")
+        for index in in_force(closures, crossing.earliest, crossing.latest) {
+          obstacle.avoided.push_unique(index)
+        }
+
+        return
+      }
     }
+
+    left = passage.leg.position else left
   }
 
   for passage in journey.passages {
@@ -255,7 +271,11 @@ fn Findings.add(edit self, journey: Journey, closures: [Closure]) {
     if not closures.any(closure => passage.meets(closure)) { continue }
 
     @blame(passage, closures)
-    @obstacles.push(Obstacle { position, avoided: in_force(closures, passage) })
+    @obstacles.push(Obstacle {
+      position,
+      is_only_way_in: not closures.any(closure => passage.is_closed_by(closure)),
+      avoided: in_force(closures, passage.earliest, passage.latest),
+    })
   }
 
   @obstacles.sort_by(obstacle => obstacle.position)
@@ -267,12 +287,12 @@ fn Findings.blame(edit self, passage: Passage, closures: [Closure]) {
   }
 }
 
-// The closures anywhere that are in force during a passage. If a detour avoided only those that
+// The closures anywhere that are in force between two times. If a detour avoided only those that
 // it had met, then in a flood it would take a search to rule out each bridge.
-fn in_force(closures: [Closure], passage: Passage) -> List<Size> {
+fn in_force(closures: [Closure], earliest: Int, latest: Int) -> List<Size> {
   var indexes = List<Size>()
   for index, closure in closures {
-    if closure.period.overlaps(passage.earliest, passage.latest) { indexes.push(index) }
+    if closure.period.overlaps(earliest, latest) { indexes.push(index) }
   }
 
   indexes
@@ -282,6 +302,7 @@ fn in_force(closures: [Closure], passage: Passage) -> List<Size> {
 type CourseFinder {
   stop_worth: StopWorth,
   closures_on: Map<LinkId, List<Size>>,
+  closures_at: Map<JunctionId, List<Size>>,
   found: Map<(RouteId, Height, List<Obstacle>), Frozen<Course>?> = Map(),
 }
 
@@ -305,6 +326,7 @@ fn CourseFinder.problem(self, depot: Depot, trip: Trip, obstacles: [Obstacle]) -
     route: depot.route_of(trip),
     height: trip.bus.height,
     closures_on: @closures_on,
+    closures_at: @closures_at,
     obstacles,
     stop_worth: @stop_worth,
   }

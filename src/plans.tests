@@ -116,3 +116,37 @@ test "a delay is long from a second over 15 minutes, and only on a diverted trip
   expect not Run { ..run, late: 900 }.has_long_delay(depot)
   expect Run { ..run, late: 901 }.has_long_delay(depot) == is_diverted_in_full
 }
+
+// This route only crosses High Street, at H2.
+const route_5: Str = "5,5,College,S5 201@0 S2 211@3 H2 N2 N3 231@12 N4 241@14 N5\n"
+
+test "a bus that starts late is diverted for a junction that it would have crossed in time" {
+  // The first trip ends up to 83 seconds late. On time, the second is at H2 at 07:13:17.
+  closed = "High Street,H2,H3,07:00,07:10,\nHigh Street,H1,H3,07:14,,"
+  expect outcomes(["single 7-out 06:58", "single 5 07:09"], closed, route_5)[1] == "usual"
+  expect outcomes(["single 7-out 07:00", "single 5 07:09"], closed, route_5)[1]
+    == "S5 S2 S3 H3 N3 N4 N5"
+}
+
+test "a detour doesn't leave or rejoin its route at a junction that's shut during it" {
+  // By Mill Lane and Foundry Lane, the bus would be off its route from 07:03:08 to 07:06:44.
+  trip = ["single 7-out 07:00"]
+  closed = "High Street,H2,H3,,,\n"
+  expect outcomes(trip, closed + "High Street,H1,H3,07:07,,") == [by_the_canal]
+  expect outcomes(trip, closed + "High Street,H1,H3,07:06,,") == ["H0 H1 N1 N2 N3 H3 H4 H5"]
+  expect outcomes(trip, closed + "High Street,H2,H4,,07:03,") == [by_the_canal]
+  expect outcomes(trip, closed + "High Street,H2,H4,,07:04,") == ["H0 H1 H2 N2 N3 N4 H4 H5"]
+}
+
+test "a trip may start or end beside a shut junction, but not turn round in it" {
+  routes = """
+    from,9,Wharf,H3 221@0 N3 231@2 N4
+    to,9,Church,S5 201@0 S2 211@3 H2
+    back,9,Church,S5 201@0 S2 211@3 H2 S2 211@9 H2
+    """
+  trips = ["single from 07:00", "single to 08:00", "single back 09:00"]
+  expect outcomes(trips, "High Street,,,,,", routes) == ["usual", "usual", "S5 S2 H2"]
+
+  // With no way across the town, the 12 runs the part beyond High Street.
+  expect outcomes(["single 12-out 07:00"], "High Street,,,,,\nOrchard Road,,,,,") == ["H3 N3 N4 N5"]
+}

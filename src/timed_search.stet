@@ -37,7 +37,7 @@ type Timing {
 }
 
 // The whole of a detour has to stay open from the time that it `begins` until the bus is back on
-// its route. So that has to be before `deadline`, when the first of its links closes.
+// its route. So that has to be before `deadline`, when the first of its links or junctions closes.
 type Window { begins: Int, deadline: Int, closures_over: Int }
 
 fn Timing.slower_by(self, ms: Int) -> Timing {
@@ -137,10 +137,10 @@ fn TimedSearch.due_at(self, position: Size) -> Int {
   @schedule.departs + @problem.route.times[position]
 }
 
-// When a link next closes, for a bus that may be on it from this time on.
-fn TimedSearch.closing_time(self, link: LinkId, time: Int) -> Int {
+// When a place with these closures next closes, for a bus that may be there from this time on.
+fn TimedSearch.closing_time(self, closures: [Size], time: Int) -> Int {
   var closes = Int.max_value()
-  for index in @problem.closures_on.get(link) else [] {
+  for index in closures {
     period = @schedule.closures[index].period
     if not period.is_over_by(time) { closes = min(closes, period.from) }
   }
@@ -150,7 +150,14 @@ fn TimedSearch.closing_time(self, link: LinkId, time: Int) -> Int {
 
 // Whether a bus that's this late can stay at one position until it's due at the next.
 fn TimedSearch.is_open(self, position: Size, next: Size, late: Int) -> Bool {
-  @due_at(next) + late < @closing_time(@problem.route.links[position], @due_at(position))
+  closures = @problem.link_closures(@problem.route.links[position])
+  @due_at(next) + late < @closing_time(closures, @due_at(position))
+}
+
+// Whether a bus that's this late can drive through the junction at the end of this position.
+fn TimedSearch.can_go_on(self, position: Size, late: Int) -> Bool {
+  due = @due_at(position + 1)
+  due + late < @closing_time(@problem.junction_closures(@problem.route.links[position]), due)
 }
 
 // Returns none if a bus that's this late can't drive this part of its route.
@@ -170,12 +177,16 @@ fn TimedSearch.offer_ways_on(edit self, step: Step, position: Size) {
   }
 
   (end, late) = (@problem.route.links.size, step.timing.late)
-  if position + 1 < end and @timing_at(position + 1, late) is some(timing) {
+  if position + 1 == end or not @can_go_on(position, late) { return }
+  if @timing_at(position + 1, late) is some(timing) {
     @offer(Step { ..step, place: :on_route(position + 1), timing })
   }
 
   var round = position + 1
-  while round < end and @is_open(round, round + 1, late) { round += 1 }
+  while round < end and @can_go_on(round - 1, late) and @is_open(round, round + 1, late) {
+    round += 1
+  }
+
   if round == end { return }
 
   begins = @due_at(position + 1)
@@ -190,20 +201,25 @@ fn TimedSearch.offer_ways_on(edit self, step: Step, position: Size) {
   @offer_turns(leaving, @problem.route.links[position], round)
 }
 
+// A detour's window, once it takes in a place that has these closures.
+fn TimedSearch.taking_in(self, detour: Window, closures: [Size]) -> Window {
+  Window { ..detour, deadline: min(detour.deadline, @closing_time(closures, detour.begins)) }
+}
+
 fn TimedSearch.offer_turns(edit self, step: Step, link: LinkId, round: Size) {
   (map, timing) = (@problem.map, step.timing)
-  detour = timing.detour else panic("the bus is going round an obstacle")
+  so_far = timing.detour else panic("the bus is going round an obstacle")
+  detour = @taking_in(so_far, @problem.junction_closures(link))
   for exit in map.junctions[map.links[link].to].exits {
     turned = step.cost + (@problem.turn_price(link, exit) else continue)
     for position in copy (@open_positions.get(exit) else []) {
       if position <= round { continue }
       late = max(timing.late, timing.clock_ms.ceil_div(1000) - @due_at(position))
-      is_in_time = match step.place {
-        :on_route(left) => @is_open(left, position, late)  // It leaves out a loop, and waits.
-        else => @due_at(position) + late < detour.deadline
-      }
+      if @due_at(position) + late >= detour.deadline { continue }
 
-      if is_in_time and @timing_at(position, late) is some(rejoined) {
+      // A bus that leaves out a loop waits where it is.
+      if step.place is :on_route(left) and not @is_open(left, position, late) { continue }
+      if @timing_at(position, late) is some(rejoined) {
         cost = turned + @prices.of_missing(round, position)
         @offer(Step { ..step, place: :on_route(position), cost, timing: rejoined })
       }
@@ -211,13 +227,13 @@ fn TimedSearch.offer_turns(edit self, step: Step, link: LinkId, round: Size) {
 
     metres = map.links[exit].metres
     clock_ms = timing.clock_ms + metres * detour_ms_per_metre
-    deadline = min(detour.deadline, @closing_time(exit, detour.begins))
-    if clock_ms.ceil_div(1000) >= deadline { continue }
+    longer = @taking_in(detour, @problem.link_closures(exit))
+    if clock_ms.ceil_div(1000) >= longer.deadline { continue }
     @offer(Step {
       ..step,
       place: :off_route(exit, round),
       cost: turned + metres,
-      timing: Timing { late: timing.late, clock_ms, detour: Window { ..detour, deadline } },
+      timing: Timing { late: timing.late, clock_ms, detour: longer },
     })
   }
 }
