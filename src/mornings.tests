@@ -174,3 +174,64 @@ test "a side street's trip ends short of a flood, and a delay that's handed on c
     CommandResult { exit_code: 1, stdout: flood_pages },
   )
 }
+
+const quay_pages: Str = embed "../test/pages/quay.txt"
+
+// The search mustn't drop a way that has lost no time for one that's cheaper and already late.
+test "a bus that needs two detours keeps its delay short enough for the second" with scenarios {
+  depot = Files {
+    junctions: """
+      junction,east,north
+      A,0,0
+      F,0,200
+      B,200,0
+      G,200,200
+      C,400,0
+      H,400,200
+      D,600,0
+      J,600,200
+      L,600,400
+      E,800,0
+      K,800,200
+      """,
+    streets: """
+      street,junctions,one_way,height_limit
+      Quay Road,B A,,
+      West Hill,A F,,
+      Back Lane,F G,,
+      Quay Road,B C,,
+      Cross Road,H B,,
+      Back Lane,H G,,
+      Quay Road,D C,,
+      Short Street,H C,,
+      Cross Road,L H,,
+      Quay Road,D E,,
+      Park Street,J D,,
+      Park Street,L J,,
+      East Hill,E K,,
+      """,
+    banned_turns: "from,via,to",
+    stops: """
+      stop,name,from,to,metres
+      1,East Hill,K,E,94
+      2,Quay,B,A,170
+      3,Lighthouse,A,F,59
+      4,Dairy,G,H,169
+      5,Dairy Gate,G,H,172
+      6,Park,L,J,168
+      7,Baths,J,D,60
+      8,Fish Market,D,C,170
+      """,
+    routes: "id,route,towards,path\nr0,1,Lighthouse,K 1@0 E D C B 2@3 A 3@3 F G 4@5 5@5 H L 6@7 "
+      + "J 7@8 D 8@9 C B 2@11 A 3@11 F",
+    buses: "bus,height\nmini,2.8",
+    trips: "",
+  }
+
+  check_morning(
+    depot,
+    trips: ["D2,Ben Hartley,mini,r0,07:23"],
+    closed: ["Quay Road,B,A,07:35,,", "Quay Road,C,B,07:23,,"],
+    CommandResult { stdout: quay_pages },
+  )
+}

@@ -44,7 +44,15 @@ fn Timing.slower_by(self, ms: Int) -> Timing {
   Timing { ..self, late: @late + ms / 1000, clock_ms: @clock_ms + ms }
 }
 
+// How late the bus is if it now rejoins its route, at a place where it's due at this time.
+fn Timing.late_on_rejoining(self, due: Int) -> Int { max(@late, @clock_ms.ceil_div(1000) - due) }
+
 fn Timing.is_as_good_as(self, other: Timing) -> Bool {
+  // The search drops `other` for this, so that must never leave a bus later, wherever it rejoins.
+  claim every due: Size {
+    if result { @late_on_rejoining(due) <= other.late_on_rejoining(due) }
+  }
+
   if @late > other.late or @clock_ms > other.clock_ms { return false }
   (some(ours), some(theirs)) = (@detour, other.detour) else return true
   ours.deadline >= theirs.deadline and ours.closures_over >= theirs.closures_over
@@ -214,7 +222,7 @@ fn TimedSearch.offer_turns(edit self, step: Step, link: LinkId, round: Size) {
     turned = step.cost + (@problem.turn_price(link, exit) else continue)
     for position in copy (@open_positions.get(exit) else []) {
       if position <= round { continue }
-      late = max(timing.late, timing.clock_ms.ceil_div(1000) - @due_at(position))
+      late = timing.late_on_rejoining(@due_at(position))
       if @due_at(position) + late >= detour.deadline { continue }
 
       // A bus that leaves out a loop waits where it is.
