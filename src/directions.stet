@@ -208,6 +208,7 @@ fn Choice.text(self) -> Text {
 
 pub fn Instruction.text(self) -> Text {
   claim result.contains(@action.text())
+  claim if @wait_until is some(time) { result.contains(clock.depot_text(time)) }
 
   preposition = if @is_same_street { "to stay on" } else { "into" }
   wait = if @wait_until is some(time) {

@@ -22,6 +22,7 @@ pub data Job { duty: Int, line: Int, is_tall: Bool, departs: Int }  // in minute
 pub data Works { street: Text, ends: Text, blocks: List<Block>, from: Int?, until: Int? }
 
 pub data Town {
+  opens: Int,                             // the minute at which its buses and its works begin
   places: Map<Spot, (Int, Int)> = Map(),  // in metres east and north
   streets: List<Street> = [],
   blocks_from: Map<Spot, List<Block>> = Map(),
@@ -144,7 +145,7 @@ fn Town.random_works(self, edit rng: random.Rng, all_day: Bool) -> Works {
     ends = if rng.below(2) == 0 { "{one},{other}" } else { "{other},{one}" }
   }
 
-  start = rng.below(40)
+  start = @opens + rng.below(40)
   Works {
     street: any_capitals(edit rng, street.name),
     ends,
@@ -155,7 +156,8 @@ fn Town.random_works(self, edit rng: random.Rng, all_day: Bool) -> Works {
 }
 
 pub fn generate(seed: u32, closed_all_day: Bool) -> Town {
-  var rng = random.new(seed), town = Town {}
+  // Half the towns run through midnight, where the depot's times and a passenger's part.
+  var rng = random.new(seed), town = Town { opens: if seed % 2 == 0 { 0 } else { 23 * 60 + 50 } }
   town.lay_out(edit rng)
   for (number, towards) in [(7, "Town"), (7, "Park"), (12, "Town")] {
     town.add_line(edit rng, number, towards)
@@ -163,7 +165,7 @@ pub fn generate(seed: u32, closed_all_day: Bool) -> Town {
 
   // Layovers are short, so that delays outlast them.
   for duty in 0..3 {
-    var departs = rng.below(10)
+    var departs = town.opens + rng.below(10)
     for _ in 0..3 {
       line = rng.below(3)
       town.jobs.push(Job { duty, line, is_tall: rng.below(2) == 0, departs })

@@ -462,7 +462,7 @@ fn Town.misses(self, result: Result) -> List<Miss> {
     absence: Absence {
       stop: line.blocks[at].stop_code(),
       route: "{line.number} to {line.towards}",
-      due: time_text(result.job.departs + at),
+      due: time_text((result.job.departs + at) % (24 * 60)),
     },
     block: line.blocks[at],
     served: made.map(call => line.blocks[call]),
@@ -524,6 +524,20 @@ test "the printed notices list each missed bus and its nearest stop, and no othe
     expect misses.any(
       miss => miss.absence == absence and town.is_good_advice(advice, miss, untouched)
     )
+  }
+}
+
+test "a sheet gives its trips' and closures' times as the depot writes them" (seed: u32) {
+  town = grid_towns.generate(seed, closed_all_day: false)
+  for result in run_program(town).results {
+    if result.is_usual or result.moves.is_empty() { continue }
+    trips = text_between(result.sheet, "Trips: ", " Closed: ") else panic("no list of trips")
+    expect trips.contains(time_text(result.job.departs))
+    for index in result.causes {
+      for time in [town.works[index].from, town.works[index].until] {
+        if time is some(minute) and minute > 0 { expect result.sheet.contains(time_text(minute)) }
+      }
+    }
   }
 }
 
@@ -777,7 +791,8 @@ test "the random towns have every kind of outcome" {
   expect sheets_seen.contains("[visit 1 of 2].") and sheets_seen.contains("[visit 2 of 2].")
 
   for words in [
-    "as usual", "leave your route", "WAIT until", "min late", "START at", "END at", "CANCELLED",
+    "as usual", "leave your route", "WAIT until 00:", "WAIT until 24:", "min late", "START at",
+    "END at", "CANCELLED",
   ] {
     expect sheets_seen.contains(words)
   }
