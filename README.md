@@ -16,8 +16,8 @@ can go straight to a printer. Part of a sheet:
 `--date` is the date on the pages, and is today unless given. `--stop-worth METRES` is how much
 detour is as bad as one missed stop, and is 500 unless given.
 
-The exit code is 0 if all is well, 1 if the pages were printed but the summary asks for action, 2 for
-a mistake in the input (nothing is printed), and 3 if the output couldn't be written. Action is
+The exit code is 0 if all is well, 1 if the pages were printed but the summary asks for action, 2
+for a mistake in the input (nothing is printed), and 3 if the output couldn't be written. Action is
 needed for a trip that has no way round, and for one whose way round may leave it more than 15
 minutes late.
 
@@ -73,8 +73,8 @@ This is the example, Millbrook:
 
 **Proved,** for every input that the program plans:
 - A trip keeps its usual route exactly when that meets no closed street or junction, and a diverted
-  bus is never on a street or in a junction while it's closed. Each course is checked for that before
-  it's used.
+  bus is never on a street or in a junction while it's closed. Each course is checked for that
+  before it's used.
 - The junctions that a closure shuts are just those at which two or more of its pieces meet. Finding
   the pieces that a row means, and that each row is put to that rule, are only tested.
 - Both go by times that are proved too: the timetable's, plus what each detour may lose at 15 km/h,
@@ -83,14 +83,16 @@ This is the example, Millbrook:
   times at its stops is only tested.
 - Every stop that a bus misses has a notice, which lists that bus with the time that it was due,
   and lists no bus that calls then. Each entry has the nearest other stop, in a straight line, at
-  which that bus calls. Laying that out as a page is only tested, and so are the stop suggested for
-  a cancelled bus and the warning that a bus ends its trip.
+  which that bus calls, and how much earlier the bus last leaves it, if that's before it was due at
+  the missed one. Laying that out as a page is only tested, and so are the stop suggested for a
+  cancelled bus and the warning that a bus ends its trip.
 - From the stop before a detour to the one after, each instruction comes at the right distance and
   fits the street that the bus takes. If it fits others too, it counts along to that one. A junction
   with no instruction is a bend or plainly straight on. LEFT and RIGHT are printed for those sides.
-  A driver who could reach a street or a junction before it reopens is told to wait for it. Choosing the two
-  stops, starting the clock at the first, telling apart two streets on exactly the same heading, and
-  printing the distances, names, counts and times, are only tested.
+  A driver who could reach a street or a junction before it reopens is told to wait for it, with
+  the time as the depot writes it. Choosing the two stops, starting the clock at the first, telling
+  apart two streets on exactly the same heading, and printing the distances, names and counts, are
+  only tested.
 - The checks that refuse a usual route with a banned turn, or with a bridge that's too low for a
   bus, let none through. That every route and trip is put to them is only tested.
 
@@ -108,9 +110,11 @@ print no pages. It's proved that no trip escapes them.
   not be the very best, and nor may the part that a trip runs if it's cut short.
 - The printed pages. The model drives each sheet by its lefts, rights and waits, and reads each
   notice back. Like the proof, it takes a driver to judge angles and distances exactly.
+- Which trips are marked LONG DELAY, and the exit code. These have examples, and no model.
 
 The towns have bends, forks and sharp turns, routes that share stops or call at one twice, and
-duties of three trips. Their closures are given by junctions, by side streets or as a whole street.
+duties of three trips. Half of them run through midnight. Their closures are given by junctions, by
+side streets or as a whole street.
 
 A city of 90,000 junctions and 10,000 trips takes about a second with two closures, 35 seconds with
 300, and two minutes when a flood cuts every route in two (test/city.sh, slow/worst_morning.sh).
