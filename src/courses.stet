@@ -87,8 +87,7 @@ pub fn Course.is_along(self, route: Route) -> Bool {
 // The times between which a bus may drive through a junction.
 pub data Crossing { junction: JunctionId, earliest: Int, latest: Int }
 
-// The times between which a bus may be on a leg. Each leg but the first has a junction as its way
-// in.
+// The times between which a bus may be on a leg. The first leg has no way in.
 pub data Passage { leg: Leg, earliest: Int, latest: Int, way_in: Crossing? }
 
 // `late` is how many seconds behind its timetable the bus may finish.
@@ -232,8 +231,7 @@ fn Course.detour_from(self, start: Size, map: StreetMap) -> (Int, Size) {
   panic("a course ends on its route")
 }
 
-// The harm itself: at some time, the bus may be on a link or in a junction that's shut at that
-// time.
+// The harm itself: the bus may be on a link or in a junction at a time when that's shut.
 pub spec fn runs_into(passage: Passage, closure: Closure) -> Bool {
   runs_along(passage, closure)
     or (passage.way_in is some(crossing) and runs_across(crossing, closure))

@@ -76,8 +76,7 @@ spec fn is_sound(run: Run, depot: Depot, closures: [Closure]) -> Bool {
   // A trip that takes no detour hands on the delay that it started with.
   :diverted(course) = run.outcome else return run.late == run.starts_late
 
-  // A diverted bus is never on a street or in a junction while it's closed, and always obeys the
-  // map.
+  // A diverted bus is never on a closed street or in a shut junction, and always obeys the map.
   journey = course.journey(depot.map, route, run.trip.departs, run.starts_late)
   keeps_clear(journey, closures)
     and obeys_map(course, depot.map, run.trip.bus.height)
