@@ -43,24 +43,26 @@ BEGIN {
   print "id,route,towards,path\nr,1,North," path > "town/routes.csv"
 }'
 
-# Plans one trip, which has half a minute to be done in, and checks the exit code.
+# Plans one trip, which has half a minute to be done in, and checks how the summary marks it.
+# Even a trip that gets across is so late that it needs action.
 plan() {
   printf 'duty,driver,bus,route_id,departs\nD,Driver,single,r,%s\n' "$1" > town/trips.csv
   start=$(date +%s)
   code=0
   timeout 30 "$PROGRAM" town river.csv > pages.txt || code=$?
   echo "The $1 took $(( $(date +%s) - start )) s: $(grep -m 1 North pages.txt)"
-  test "$code" = "$2"
+  test "$code" = 1
+  grep -q "1 to North  $2, misses " pages.txt
 }
 
 # The less time a bus has to spare, the harder the search. But it runs in full whenever it can, and
 # misses at most one stop more than on the very best course, which takes minutes to find.
 for trip in 6:30/1 6:50/20 7:00/23 7:20/31 7:35/37; do
-  plan "${trip%/*}" 0
-  missed=$(sed -n 's/.*North  misses \([0-9]*\) .*/\1/p' pages.txt)
+  plan "${trip%/*}" 'LONG DELAY'
+  missed=$(sed -n 's/.*North  LONG DELAY, misses \([0-9]*\) .*/\1/p' pages.txt)
   test "$missed" -le $(( ${trip#*/} + 1 ))
 done
 
 # The 07:40 has next to no time to spare, and the 07:45 can't get across.
-plan 7:40 0
-plan 7:45 1
+plan 7:40 'LONG DELAY'
+plan 7:45 'CUT SHORT'
