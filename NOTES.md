@@ -1,18 +1,26 @@
 # Notes
 
 ## Open questions about the spec
-- **Do the junctions where a detour leaves and rejoins its route count as part of it?** Taken as
-  yes, which is the safer reading. So a bus isn't turned off its route at a junction that shuts
-  before that detour is over, even if its timetable has it through there in time.
+- **Does a sheet "warn of" a trip that's only late?** Taken as no, since lateness alone never gets a
+  duty a sheet. So a changed sheet is withdrawn once its diverted and cancelled trips are over, even
+  if it has a later trip `as usual, up to 2 min late`.
+- **Which clock does a notice's date use after midnight?** Taken as the depot's, as on every other
+  page, since `Friday, updated 01:10` would look older than that morning's notice. So it ends
+  `updated 25:10`, though its buses are due at times such as 01:30.
 
 ## Rules that must always hold
-1. No bus is sent along or across a closed stretch of street while it's closed.
+1. No bus is sent along or across a closed stretch of street while it's closed, if that closure is
+   listed when the bus leaves. The summary names every bus that could still meet a later one.
 2. No bus is sent through a banned turn, the wrong way up a street, or under a bridge that's too low
    for it.
-3. A trip is diverted only if it would meet a closed street or junction while that's in force.
+3. A trip is diverted only if it would meet a closed street or junction while that's in force, going
+   by the closures that are listed when it leaves.
 4. Every stop that a bus misses gets a notice, which names exactly the routes that miss it.
 5. A notice sends passengers to the nearest stop at which their bus really calls.
 6. A driver who follows the sheet's lefts, rights and waits drives the detour that was planned.
+7. An update never changes a trip that has left.
+8. If each update's changes are handed out and withdrawn, drivers and passengers have the full
+   printout's directions and advice for every trip that isn't over.
 
 ## Other rules
 - A closure shuts both directions, from its start up to but not including its end. Every stop on a
@@ -40,6 +48,8 @@
   would have to go from its last stop, the sheet says where to wait and until when.
 - A detour keeps out of a street or a junction that's closed at any time during that detour. When
   timing is close, the program errs towards going round, and never makes a bus late to wait.
+- A detour includes the junctions where it leaves and rejoins its route. So a bus isn't turned off
+  at a junction that shuts before that detour is over, even if it's due through there in time.
 - A detour makes no U-turn, and calls at no stops. Each of its turns counts as 40 m more, and each
   stop that it misses as 500 m, unless the dispatcher gives another worth.
 - A trip runs from end to end if there's any way to, even one that misses more stops so as to get
@@ -68,3 +78,27 @@
   does the notice for a bus that's left with no other stop to call at.
 - The depot's files are refused if a usual route takes a banned turn or is too low for a trip's bus,
   or if a duty has two drivers or overlapping trips.
+
+### Updates
+- A row is listed from `added` up to but not including `removed`, which has to be later. An `added`
+  of 00:00 is an update, and a blank one isn't.
+- A trip leaves at its timetabled departure, even if it's running late or starts at a later stop.
+  One that departs at the very time of an update is planned with it.
+- Every page's date gives the latest update. The summary lists every row, with when it was removed,
+  or else when it was added.
+- A trip that has left needs a call if, keeping to its plan, it could be in a closure that's listed
+  now, from now on. That allows for its delay, and for being as early on a diversion as its last
+  stop and its sheet's waits let it be. A cancelled trip needs none.
+- A call names the first such closure on the bus's way, where a junction comes before the street
+  beyond it, and then the earlier row. It names the last stop that the bus makes before that
+  junction or piece of street, or else the first that it makes.
+- Calls come before any other ACTION NEEDED, in order of that stop's timetabled time, and then in
+  the order of the duties' sheets.
+- For `--changes`, a trip has changed if its course, its waits or the minutes late on its sheet
+  have. A new reason for the same diversion isn't a change, and a cancelled trip has no minutes.
+- `--changes` prints the sheet of each duty with a changed trip, and each notice that's new or
+  differs below its date. Such a page is withdrawn instead if every trip that it diverts, cancels or
+  warns of is over, as is a page that's no longer needed. A trip is over if its timetabled end plus
+  its delay is before now.
+- The summary of changes has all the calls and closures. Its rows, its other ACTION NEEDED
+  paragraphs and their exit code cover only the changed trips.
