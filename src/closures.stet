@@ -1,4 +1,4 @@
-// The morning's closures: which links and junctions each one shuts, and when.
+// The day's closures: which links and junctions each one shuts, and when.
 import csv
 import unicode
 import ./clock
@@ -9,13 +9,16 @@ import ./tables { Mistake, Name }
 pub data Period { from: Int, until: Int? } where if until is some(end) { from < end } else { true }
 
 // A closure shuts its links in both directions, and the junctions between them. `place` describes
-// them for people.
+// them for people. `added` and `removed` are when the dispatcher listed it and struck it out.
 pub data Closure {
+  row: Size,  // its index among all the file's closures
   place: Text,
   links: Set<LinkId>,
   junctions: Set<JunctionId>,
   period: Period,
   reason: Text?,
+  added: Int?,
+  removed: Int?,
 }
 
 pub spec fn Period.includes(self, time: Int) -> Bool {
@@ -48,6 +51,15 @@ pub fn Closure.text(self) -> Text {
   "{@place}, {@period.text()}{why}"
 }
 
+pub fn Closure.is_listed_at(self, time: Int) -> Bool {
+  not (@added is some(start) and time < start) and not (@removed is some(end) and end <= time)
+}
+
+// The closures that the dispatcher knows of at this time, whether or not they're in force.
+pub fn listed_at(closures: [Closure], time: Int) -> List<Closure> {
+  closures.filter(closure => closure.is_listed_at(time))
+}
+
 // The indexes of the closures that shut each link.
 pub fn by_link(closures: [Closure]) -> Map<LinkId, List<Size>> {
   var indexes = Map<LinkId, List<Size>>()
@@ -75,21 +87,29 @@ data ClosureRow {
   from: Text?,
   until: Text?,
   reason: Name?,
+  added: Text?,
+  removed: Text?,
 }
 
 ClosureRow is csv.Csv { one_end as "between", other_end as "and" }
 
 pub fn load(map: StreetMap, file: Str, text: Str) -> List<Closure> {
   var closures = List<Closure>()
-  tables.each_row<ClosureRow>(file, text, row => closures.push(read_closure(map, row)))
+  tables.each_row<ClosureRow>(
+    file,
+    text,
+    row => closures.push(read_closure(map, row, closures.size)),
+    optional: ["added", "removed"],
+  )
   closures
 }
 
-fn read_closure(map: StreetMap, row: ClosureRow) -> Closure {
+fn read_closure(map: StreetMap, row: ClosureRow, index: Size) -> Closure {
   links = map.links_of(row.street)
   first = links.first() else fail Mistake { message: "there's no street called {row.street}" }
   street = Street { name: map.links[first].street, links }
   period = read_period(row)
+  (added, removed) = read_updates(row)
   (place, closed) = match (row.one_end, row.other_end) {
     (none, none) => (street.name, Set.of(links))
     (some(one), some(other)) => {
@@ -105,11 +125,14 @@ fn read_closure(map: StreetMap, row: ClosureRow) -> Closure {
   }
 
   Closure {
+    row: index,
     place,
     links: closed,
     junctions: junctions_within(map, closed.keys()),
     period,
     reason: row.reason,
+    added,
+    removed,
   }
 }
 
@@ -146,6 +169,17 @@ fn read_period(row: ClosureRow) -> Period {
   }
 
   Period { from, until }
+}
+
+// When a row was added, and when it was removed.
+fn read_updates(row: ClosureRow) -> (Int?, Int?) {
+  added = row.added.map(cell => tables.read_time("added", cell))
+  removed = row.removed.map(cell => tables.read_time("removed", cell))
+  if removed is some(time) and time <= (added else 0) {
+    fail Mistake { message: "a row has to be removed after it's added (1 a.m. tonight is 25:00)" }
+  }
+
+  (added, removed)
 }
 
 // One end of a closure. `turning` is the street that it was named by, if it wasn't by its junction.

@@ -112,3 +112,33 @@ test "a closure with no heading above it isn't taken for an empty file" {
     ..,
   }
 }
+
+// Loads a closure of Park Road that has these further columns and cells.
+fn park_road(columns: Str, cells: Str) -> List<Closure> {
+  text = "street,between,and,from,until,reason,{columns}\nPark Road,,,,,,{cells}"
+  load(millbrook.map(), "x", text)
+}
+
+test "a row is listed from when it's added, up to but not including when it's removed" {
+  (columns, cells, listed) = each(
+    ("added,removed", ",", [true, true, true, true]),
+    ("added,removed", "0:01,0:02", [false, true, true, false]),
+    ("Removed, Added", "0:02, 0:01", [false, true, true, false]),
+    ("added", "0:01", [false, true, true, true]),
+    ("removed", "0:02", [true, true, true, false]),
+  )
+  closure = park_road(columns, cells)[0]
+  expect [59, 60, 119, 120].map(time => closure.is_listed_at(time)) == listed
+}
+
+test "a row that's never listed is refused, and so is an update that isn't a time" {
+  (cells, message) = each(
+    ("8:00,8:00", "a row has to be removed after it's added (1 a.m. tonight is 25:00)"),
+    ("23:00,1:00", "a row has to be removed after it's added (1 a.m. tonight is 25:00)"),
+    (",0:00", "a row has to be removed after it's added (1 a.m. tonight is 25:00)"),
+    ("yes,", "added: must be a time from 00:00 to 47:59"),
+    (",48:00", "removed: must be a time from 00:00 to 47:59"),
+  )
+  refusal = park_road("added,removed", cells)[0].text() catch e { e.message }
+  expect refusal == message
+}

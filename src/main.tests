@@ -25,6 +25,10 @@ fn close(rows: Str) {
   write_file("closures.csv", "street,between,and,from,until,reason\n{rows}")
 }
 
+fn update(rows: Str) {
+  write_file("closures.csv", "street,between,and,from,until,reason,added,removed\n{rows}")
+}
+
 const command: Str = "depot closures.csv --date 2027-01-08"
 const example_pages: Str = embed "../examples/pages.txt"
 
@@ -130,6 +134,40 @@ test "a driver whose detour is quick is told to wait for a street to reopen" wit
       "After 350 m, WAIT until 08:19 for the street to reopen, then leave your route: turn RIGHT"
     )
     expect pages.count("WAIT") == 1 and pages.contains("09:00 9 to Town DIVERSION 2")
+  })
+}
+
+test "each trip is planned with the rows that are listed when it departs" with scenarios {
+  with_millbrook(() => {
+    update("Park Road,,,,,,06:00,\nHigh Street,H2,H3,,,,07:45,08:15")
+    pages = run_command(command).stdout
+    expect pages.contains("""
+      Closures
+      --------
+        - Added at 06:00: Park Road, all day: in the way of 0 trips
+        - Removed at 08:15: High Street between junction H2 and junction H3, all
+          day: in the way of 2 trips
+
+      Duty D1: Ann Okafor
+      -------------------
+        07:45  7 to Railway Station  misses 2 stops, up to 3 min late
+
+      Duty D2: Ben Hartley
+      --------------------
+        08:00  7 to Hospital  misses 1 stop, up to 2 min late
+      """)
+    expect pages.contains("Trips changed: 2 of 13\n")
+  })
+}
+
+test "a row that's removed as soon as it's added prints no pages" with scenarios {
+  with_millbrook(() => {
+    update("High Street,Mill Lane,Foundry Lane,07:00,10:00,burst water main,08:00,08:00")
+    expect run_command(command) == CommandResult {
+      exit_code: 2,
+      stderr: "diversions: closures.csv, line 2: a row has to be removed after it's added "
+        + "(1 a.m. tonight is 25:00)\n",
+    }
   })
 }
 

@@ -1,6 +1,6 @@
 // Decides what each trip does: run as usual, take a course round the closures, or not run.
 import ./clock
-import ./closures { Closure, by_junction, by_link }
+import ./closures { Closure, by_junction, by_link, listed_at }
 import ./courses {
   Course, Journey, Passage, is_blocked_throughout, keeps_clear, keeps_to_route, obeys_map,
 }
@@ -15,7 +15,7 @@ pub type Outcome = usual | diverted(Frozen<Course>) | cancelled
 pub data Run {
   trip: Trip,
   outcome: Outcome,
-  causes: List<Size>,  // indexes of the closures that block its route
+  causes: List<Size>,  // the rows of the closures that block its route
   starts_late: Int,    // how many seconds late it may start
   late: Int,           // how many seconds late it may finish
 }
@@ -92,7 +92,8 @@ spec fn follows(run: Run, previous: Run, depot: Depot) -> Bool {
     == max(run.trip.departs, previous.trip.departs + running_time + previous.late)
 }
 
-// No trip is dropped, the first starts on time, and each one's plan is sound.
+// No trip is dropped, the first starts on time, and each one's plan is sound for the closures that
+// are listed when it departs.
 spec fn is_plan_for(plan: DutyPlan, duty: Duty, depot: Depot, closures: [Closure]) -> Bool {
   plan.name == duty.name
     and plan.driver == duty.driver
@@ -100,7 +101,7 @@ spec fn is_plan_for(plan: DutyPlan, duty: Duty, depot: Depot, closures: [Closure
     and every at, run in plan.runs {
       run.trip == duty.trips[at]
         and (if at == 0 { run.starts_late == 0 } else { follows(run, plan.runs[at - 1], depot) })
-        and is_sound(run, depot, closures)
+        and is_sound(run, depot, closures.filter(closure => closure.is_listed_at(run.trip.departs)))
     }
 }
 
@@ -108,18 +109,12 @@ pub fn plan_day(depot: Depot, closures: [Closure], stop_worth: StopWorth) -> Lis
   claim result.size == depot.duties.size
   claim every at, plan in result { is_plan_for(plan, depot.duties[at], depot, closures) }
 
-  var finder = CourseFinder {
-    stop_worth,
-    closures_on: by_link(closures),
-    closures_at: by_junction(closures),
-  }
-
-  var plans = List<DutyPlan>()
-  for duty in depot.duties { plans.push(plan_duty(depot, closures, duty, edit finder)) }
+  var finders = Finders { stop_worth }, plans = List<DutyPlan>()
+  for duty in depot.duties { plans.push(plan_duty(depot, closures, duty, edit finders)) }
   plans
 }
 
-fn plan_duty(depot: Depot, closures: [Closure], duty: Duty, edit finder: CourseFinder) -> DutyPlan {
+fn plan_duty(depot: Depot, closures: [Closure], duty: Duty, edit finders: Finders) -> DutyPlan {
   claim is_plan_for(result, duty, depot, closures)
 
   var runs = List<Run>()
@@ -131,7 +126,13 @@ fn plan_duty(depot: Depot, closures: [Closure], duty: Duty, edit finder: CourseF
       0
     }
 
-    runs.push(plan_trip(depot, closures, trip, late, edit finder))
+    // The searches see no other row, so that nothing in a later update can sway them.
+    listed = listed_at(closures, trip.departs)
+    edit finder = finders.by_rows.get_or_insert_by(
+      listed.map(closure => closure.row),
+      () => CourseFinder.new(listed, finders.stop_worth),
+    )
+    runs.push(plan_trip(depot, listed, trip, late, edit finder))
   }
 
   DutyPlan { name: duty.name, driver: duty.driver, runs }
@@ -281,8 +282,8 @@ fn Findings.add(edit self, journey: Journey, closures: [Closure]) {
 }
 
 fn Findings.blame(edit self, passage: Passage, closures: [Closure]) {
-  for index, closure in closures {
-    if passage.meets(closure) { @causes.push_unique(index) }
+  for closure in closures {
+    if passage.meets(closure) { @causes.push_unique(closure.row) }
   }
 }
 
@@ -303,6 +304,13 @@ type CourseFinder {
   closures_on: Map<LinkId, List<Size>>,
   closures_at: Map<JunctionId, List<Size>>,
   found: Map<(RouteId, Height, List<Obstacle>), Frozen<Course>?> = Map(),
+}
+
+// A finder knows closures by their indexes in one list, so each list of rows has its own.
+type Finders { stop_worth: StopWorth, by_rows: Map<List<Size>, CourseFinder> = Map() }
+
+fn CourseFinder.new(closures: [Closure], stop_worth: StopWorth) -> CourseFinder {
+  CourseFinder { stop_worth, closures_on: by_link(closures), closures_at: by_junction(closures) }
 }
 
 fn CourseFinder.find(

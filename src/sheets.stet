@@ -1,7 +1,7 @@
 // A driver's sheet: the day's trips, and then the directions for each different diversion.
 import time
 import ./clock
-import ./closures { Closure }
+import ./closures { Closure, listed_at }
 import ./courses { Course }
 import ./depots { Bus, Depot, Trip }
 import ./directions { Directions }
@@ -43,7 +43,8 @@ pub fn page(depot: Depot, closures: [Closure], plan: DutyPlan, date: time.Date) 
 
 fn diversion_of(depot: Depot, closures: [Closure], trip: Trip, course: Course) -> Diversion {
   route = depot.route_of(trip)
-  parts = directions.for_course(depot.map, depot.network, route, course, trip.departs, closures)
+  listed = listed_at(closures, trip.departs)
+  parts = directions.for_course(depot.map, depot.network, route, course, trip.departs, listed)
   Diversion { route: trip.route, bus: trip.bus, course, parts }
 }
 
@@ -63,8 +64,8 @@ fn add_facts(
   runs: [Run],
 ) {
   page.add(runs.map(run => clock.depot_text(run.trip.departs)).join(", "), lead: "Trips:   ")
-  for index, closure in closures {
-    if runs.any(run => run.causes.has(index)) { page.add(closure.text(), lead: "Closed:  ") }
+  for closure in closures {
+    if runs.any(run => run.causes.has(closure.row)) { page.add(closure.text(), lead: "Closed:  ") }
   }
 
   // Buses get swapped during the day, and the driver is the last one who can notice.

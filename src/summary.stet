@@ -33,9 +33,12 @@ pub fn page(depot: Depot, closures: [Closure], day: [DutyPlan], date: time.Date)
 
   page.add_heading("Closures")
   if closures.is_empty() { page.add("None.", lead: "  ") }
-  for index, closure in closures {
-    count = day.sum(plan => plan.runs.count(run => run.causes.has(index)))
-    page.add("{closure.text()}: in the way of {count.with_noun("trip", "trips")}", lead: "  - ")
+  for closure in closures {
+    count = day.sum(plan => plan.runs.count(run => run.causes.has(closure.row)))
+    page.add(
+      "{history(closure)}{closure.text()}: in the way of {count.with_noun("trip", "trips")}",
+      lead: "  - ",
+    )
   }
 
   for plan in day {
@@ -45,6 +48,11 @@ pub fn page(depot: Depot, closures: [Closure], day: [DutyPlan], date: time.Date)
   }
 
   page
+}
+
+fn history(closure: Closure) -> Text {
+  if closure.removed is some(time) { return "Removed at {clock.depot_text(time)}: " }
+  if closure.added is some(time) { "Added at {clock.depot_text(time)}: " } else { "" }
 }
 
 fn row(depot: Depot, run: Run) -> List<Text> {

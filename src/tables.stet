@@ -18,15 +18,21 @@ fn is_printable(text: Str) -> Bool {
   not text.is_blank() and not text.chars.any(char => char.is_unsafe_to_print())
 }
 
-// Calls `handle` with each row, and adds the file and line to its mistake.
-pub fn each_row<Row: csv.Csv + Owned>(file: Str, text: Str, handle: fn(Row) fails Mistake) {
+// Calls `handle` with each row, and adds the file and line to its mistake. The file may lack the
+// `optional` columns.
+pub fn each_row<Row: csv.Csv + Owned>(
+  file: Str,
+  text: Str,
+  handle: fn(Row) fails Mistake,
+  optional: [Str] = [],
+) {
   var line = 1
   {
     var reader = csv.named_reader(text, ',')
     reader.rename_columns(name => name.trim().lower_ascii())
 
     // Without this, a closure typed with no heading above it would pass for a file with no rows.
-    columns = csv.column_names<Row>()
+    columns = csv.column_names<Row>().filter(column => not optional.has(column))
     if not columns.all(column => reader.names.has(column)) {
       fail Mistake { message: "the first line has to name the columns {columns.join(",")}" }
     }
@@ -34,7 +40,7 @@ pub fn each_row<Row: csv.Csv + Owned>(file: Str, text: Str, handle: fn(Row) fail
     while reader.next() {
       line = reader.line
       if reader.row.all(cell => cell.is_blank()) { continue }
-      handle(reader.decode<Row>(csv.RecordOptions { trim_cells: true }))
+      handle(reader.decode<Row>(csv.RecordOptions { trim_cells: true, allow_missing: optional }))
     }
   } catch e {
     fail match e {
