@@ -19,7 +19,15 @@ pub data Line { number: Int, towards: Text, blocks: List<Block>, stops: List<Int
 pub data Job { duty: Int, line: Int, is_tall: Bool, departs: Int }  // in minutes
 
 // `ends` is the two cells that say which part of the street is closed. Times are in minutes.
-pub data Works { street: Text, ends: Text, blocks: List<Block>, from: Int?, until: Int? }
+pub data Works {
+  street: Text,
+  ends: Text,
+  blocks: List<Block>,
+  from: Int?,
+  until: Int?,
+  added: Int? = none,
+  removed: Int? = none,
+}
 
 pub data Town {
   opens: Int,                             // the minute at which its buses and its works begin
@@ -197,6 +205,55 @@ pub fn generate(seed: u32, closed_all_day: Bool) -> Town {
   town
 }
 
+// A town whose works are added, removed and altered while its buses run, if it `has_updates`.
+pub fn generate_day(seed: u32, has_updates: Bool) -> Town {
+  var town = generate(seed, closed_all_day: false), rng = random.new(~seed)
+  if not has_updates { return town }
+
+  // There are few times to choose from, so that one update often has several rows.
+  times = List.filled_by(4, _ => town.opens + rng.below(25))
+  var altered = List<Works>()
+  for edit works in town.works {
+    (one, other) = (times[rng.below(4)], times[rng.below(4)])
+    if rng.below(3) > 0 { works.added = one }
+    if other <= (works.added else 0) or rng.below(3) == 0 { continue }
+
+    works.removed = other
+    if works.until is some(end) and rng.below(2) == 0 {
+      altered.push(Works { ..works, until: end + 1 + rng.below(3), added: other, removed: none })
+    }
+  }
+
+  town.works.append(altered)
+  town
+}
+
+// The town with just the works that are listed at this minute.
+pub fn Town.listed_at(self, minute: Int) -> Town {
+  Town {
+    ..self,
+    works: @works.filter(works => (works.added else 0) <= minute < (works.removed else (48 * 60))),
+  }
+}
+
+// The town as its closures file stood at this minute.
+pub fn Town.known_at(self, minute: Int) -> Town {
+  var town = copy self
+  town.works.retain(works => not (works.added is some(time) and time > minute))
+  for edit works in town.works {
+    if works.removed is some(time) and time > minute { works.removed = none }
+  }
+
+  town
+}
+
+// The minutes of the town's updates, in order.
+pub fn Town.updates(self) -> List<Int> {
+  Set.of(@works.filter_map(works => works.added) + @works.filter_map(works => works.removed))
+    .keys()
+    .sorted()
+}
+
 pub fn time_text(minutes: Int) -> Text {
   "{(minutes / 60).zero_pad(2)}:{(minutes % 60).zero_pad(2)}"
 }
@@ -261,11 +318,12 @@ pub fn Town.files(self) -> Files {
 
 pub fn Town.closures_file(self) -> Text {
   rows = @works.map(works => {
-    times = [works.from, works.until].map(time => time.map(time_text) else "")
+    times =
+      [works.from, works.until, works.added, works.removed].map(time => time.map(time_text) else "")
     "{works.street},{works.ends},{times.join(",")},\n"
   })
 
-  "street,between,and,from,until,reason\n" + rows.join("")
+  "street,between,and,from,until,added,removed,reason\n" + rows.join("")
 }
 
 test "each town is accepted, and each closure shuts just what was meant" (seed: u32) {

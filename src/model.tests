@@ -184,14 +184,15 @@ fn Town.may_drive(self, job: Job, from: Block, to: Block) -> Bool {
 fn Move.keeps_to_line(self, next: Move) -> Bool { @at is some(at) and next.at == at + 1 }
 
 test "only trips that may meet a closure are diverted, and each sheet says how late" (seed: u32) {
-  town = grid_towns.generate(seed, closed_all_day: false)
+  town = grid_towns.generate_day(seed, has_updates: each(false, true))
   results = run_program(town).results
   for index, late in town.start_delays(results) {
     result = results[index]
     (job, line, times) = (result.job, town.lines[result.job.line], town.timetable(result.job))
+    listed = town.listed_at(job.departs)
     expect result.is_usual == every at, block in line.blocks {
-      not town.is_closed(block, times[at], times[at + 1] + late)
-        and not (at > 0 and town.is_shut(block.from, times[at], times[at] + late))
+      not listed.is_closed(block, times[at], times[at + 1] + late)
+        and not (at > 0 and listed.is_shut(block.from, times[at], times[at] + late))
     }
 
     has_sheet = results.any(other => other.job.duty == job.duty and not other.is_usual)
@@ -204,11 +205,13 @@ test "only trips that may meet a closure are diverted, and each sheet says how l
 }
 
 test "a bus that drives its whole duty is never on a closed street, or across one" (seed: u32) {
-  town = grid_towns.generate(seed, closed_all_day: false)
+  town = grid_towns.generate_day(seed, has_updates: each(false, true))
   for duty in run_program(town).results.chunks_by(result => result.job.duty) {
     for pace in [5, 100, slowest_pace] {
       var now = 0
-      for result in duty { now = town.drive(result.job, result.moves, now, pace) }
+      for result in duty {
+        now = town.listed_at(result.job.departs).drive(result.job, result.moves, now, pace)
+      }
     }
   }
 }
@@ -231,7 +234,7 @@ fn text_between(text: Str, before: Str, after: Str) -> Text? {
 }
 
 test "each detour goes round a closure that the trip's sheet gives as a cause" (seed: u32) {
-  town = grid_towns.generate(seed, closed_all_day: false)
+  town = grid_towns.generate_day(seed, has_updates: each(false, true))
   for result in run_program(town).results {
     causes = result.causes.map(index => town.works[index])
     on_line = result.moves.filter_map(move => move.at)
@@ -397,7 +400,7 @@ fn Town.hurry(self, driven: [Driven], leaves: Int, due: Int, pace: Int) {
 }
 
 test "however quick a detour is, a driver who follows the sheet meets no closure" (seed: u32) {
-  town = grid_towns.generate(seed, closed_all_day: false)
+  town = grid_towns.generate_day(seed, has_updates: each(false, true))
   for result in run_program(town).results {
     line = town.lines[result.job.line]
     driven = town.follow_sheet(line, result.sheet)
@@ -413,7 +416,9 @@ test "however quick a detour is, a driver who follows the sheet meets no closure
       }
 
       if is_usual { continue }
-      for pace in [0, 50] { town.hurry(driven[from..to + 1], leaves, due, pace) }
+      for pace in [0, 50] {
+        town.listed_at(result.job.departs).hurry(driven[from..to + 1], leaves, due, pace)
+      }
     }
   }
 }
@@ -723,17 +728,17 @@ fn Town.least_timed_cost(self, job: Job, late: Int, in_full: Bool) -> Int? {
 test "as closures come and go, a trip takes the best full course, and isn't cut for nothing" (
   seed: u32,
 ) {
-  town = grid_towns.generate(seed, closed_all_day: false)
+  town = grid_towns.generate_day(seed, has_updates: each(false, true))
   results = run_program(town).results
   for index, late in town.start_delays(results) {
     (job, moves) = (results[index].job, results[index].moves)
-    line = town.lines[job.line]
+    (line, listed) = (town.lines[job.line], town.listed_at(job.departs))
     cost = if line.is_run_in_full(moves) { town.cost_of(line, moves) } else { none }
-    expect cost == town.least_timed_cost(job, late, in_full: true)
+    expect cost == listed.least_timed_cost(job, late, in_full: true)
     if cost is not none { continue }
 
     // To cancel a trip is to serve one stop at best.
-    best_part = town.least_timed_cost(job, late, in_full: false) else continue
+    best_part = listed.least_timed_cost(job, late, in_full: false) else continue
     ends = moves.filter_map(move => move.at)
     kept = line.stops.count(at => ends.any(from => from <= at) and ends.any(to => at <= to))
     expect 5000 * (line.stops.size - max(kept, 1)) <= best_part
@@ -774,6 +779,25 @@ test "the search that follows the clock finds the best course" (seed: u32, late:
       expect town.cost_of(line, town.moves_along(depot, course)) == best
     } else {
       expect best is none or best == 5000 * (line.stops.size - 1)
+    }
+  }
+}
+
+// What a sheet says of one trip, leaving out which others share its diversion, and why.
+fn Result.directions(self) -> Text {
+  if @moves.is_empty() { return "CANCELLED" }
+  late = text_between(@sheet, "up to ", " min late") else "0"
+  "{late} min late. {@sheet.cut_text(" Bus: ").1 else ""}"
+}
+
+test "an update never changes a trip that has left" (seed: u32) {
+  town = grid_towns.generate_day(seed, has_updates: true)
+  at_last = run_program(town).results
+  for now in town.updates() {
+    for index, before in run_program(town.known_at(now - 1)).results {
+      if before.job.departs >= now { continue }
+      expect at_last[index].moves == before.moves
+      expect at_last[index].directions() == before.directions()
     }
   }
 }
