@@ -9,11 +9,12 @@ import zone
 import ./closures { Closure }
 import ./depots { Depot, Files }
 import ./detours { StopWorth }
-import ./pages { Page }
+import ./pages { Dateline, Page }
 import ./plans { DutyPlan }
 import ./posters
 import ./sheets
 import ./summary
+import ./updates
 
 // Turns the day's road closures into sheets for drivers and notices for stops.
 data Options {
@@ -63,12 +64,13 @@ fn make_pages(options: Options) -> Output {
 }
 
 pub fn printout(depot: Depot, closed: [Closure], day: [DutyPlan], date: time.Date) -> Text {
-  var printed: List<Page> = [summary.page(depot, closed, day, date)]
+  dateline = Dateline { date, updated: updates.latest(closed)?.now }
+  var printed: List<Page> = [summary.page(depot, closed, day, dateline)]
   for plan in day {
-    if plan.is_affected() { printed.push(sheets.page(depot, closed, plan, date)) }
+    if plan.is_affected() { printed.push(sheets.page(depot, closed, plan, dateline)) }
   }
 
-  printed.append(posters.all_pages(depot, day.flat_map(plan => plan.runs), date))
+  printed.append(posters.all_pages(depot, day.flat_map(plan => plan.runs), dateline))
   pages.join(printed)
 }
 

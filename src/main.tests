@@ -160,6 +160,15 @@ test "each trip is planned with the rows that are listed when it departs" with s
   })
 }
 
+test "every page's date gives the latest update, as the depot writes it" with scenarios {
+  with_millbrook(() => {
+    update("High Street,H2,H3,,,,06:00,25:10")
+    pages = run_command(command).stdout.split_text("\u{c}\n").list()
+    expect pages.size == 9
+    expect pages.all(page => page.lines()[1] == "Friday 8 January 2027, updated 25:10")
+  })
+}
+
 test "a row that's removed as soon as it's added prints no pages" with scenarios {
   with_millbrook(() => {
     update("High Street,Mill Lane,Foundry Lane,07:00,10:00,burst water main,08:00,08:00")

@@ -34,6 +34,11 @@ pub fn closing(rows: Str) -> List<Closure> {
   closures.load(map(), "closures.csv", "street,between,and,from,until,reason\n{rows}")
 }
 
+// The same, for rows that end with `added` and `removed`.
+pub fn updating(rows: Str) -> List<Closure> {
+  closures.load(map(), "closures.csv", "street,between,and,from,until,reason,added,removed\n{rows}")
+}
+
 // The junctions that a course passes, as in "H0 H1 H2".
 pub fn path_of(course: Course, street_map: StreetMap) -> Text {
   ends = [street_map.links[course.legs[0].link].from]

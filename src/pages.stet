@@ -3,15 +3,24 @@ import time
 import unicode
 import zone
 import unicode/wrapping
+import ./clock
 
 const width = 78
 
 pub type Page { text: Text }
 
-pub fn Page.new(title: Str, date: time.Date) -> Page {
+// The day that the pages are for, and the time of its latest update.
+pub data Dateline { date: time.Date, updated: Int? }
+
+fn Dateline.text(self) -> Text {
+  day = zone.format("%A %-d %B %Y", @date.start_of_day())
+  if @updated is some(now) { "{day}, updated {clock.depot_text(now)}" } else { day }
+}
+
+pub fn Page.new(title: Str, dateline: Dateline) -> Page {
   var page = Page { text: "" }
   page.add(title)
-  page.add(zone.format("%A %-d %B %Y", date.start_of_day()))
+  page.add(dateline.text())
   page.add("=".repeat(width))
   page
 }

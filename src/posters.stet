@@ -1,14 +1,13 @@
 // The printed notice for each stop that's missed.
-import time
 import ./clock
 import ./depots { Depot }
 import ./notices { Instead, Miss }
-import ./pages { Page }
+import ./pages { Dateline, Page }
 import ./plans { Run }
 import ./routes { StopId }
 
 // The pages come in the order of the depot's list of stops.
-pub fn all_pages(depot: Depot, runs: [Run], date: time.Date) -> List<Page> {
+pub fn all_pages(depot: Depot, runs: [Run], dateline: Dateline) -> List<Page> {
   missed = notices.by_stop(depot.network, runs)
   var untouched = Set<StopId>()  // the stops at which buses are due, and all of them call
   for run in runs {
@@ -17,7 +16,7 @@ pub fn all_pages(depot: Depot, runs: [Run], date: time.Date) -> List<Page> {
     }
   }
 
-  missed.keys().sorted().map(stop => page(depot, stop, missed[stop], untouched, date))
+  missed.keys().sorted().map(stop => page(depot, stop, missed[stop], untouched, dateline))
 }
 
 fn page(
@@ -25,9 +24,9 @@ fn page(
   stop: StopId,
   misses: [Miss],
   untouched: Set<StopId>,
-  date: time.Date,
+  dateline: Dateline,
 ) -> Page {
-  var page = Page.new("BUS STOP NOTICE: {depot.stop_and_street(stop)}", date)
+  var page = Page.new("BUS STOP NOTICE: {depot.stop_and_street(stop)}", dateline)
   page.add("Because of road closures, these buses will not call at this stop.")
 
   in_order = misses.sorted_by(miss => miss.due)

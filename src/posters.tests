@@ -1,3 +1,4 @@
+import time
 import ./millbrook { closing, depot_with }
 
 // The text of each notice, on one line.
@@ -5,7 +6,8 @@ fn posted(trips: [Str], closed: Str, routes_added: Str = "") -> List<Text> {
   depot = depot_with(trips, routes_added)
   runs = plans.plan_day(depot, closing(closed), 500)[0].runs
   date = time.Date.of(2027, 1, 8) else panic("that's a date")
-  all_pages(depot, runs, date).map(page => pages.join([page]).words().list().join(" "))
+  all_pages(depot, runs, Dateline { date, updated: none })
+    .map(page => pages.join([page]).words().list().join(" "))
 }
 
 test "times after midnight come last, as a watch shows them" {

@@ -1,18 +1,17 @@
 // A driver's sheet: the day's trips, and then the directions for each different diversion.
-import time
 import ./clock
 import ./closures { Closure, listed_at }
 import ./courses { Course }
 import ./depots { Bus, Depot, Trip }
 import ./directions { Directions }
-import ./pages { Page }
+import ./pages { Dateline, Page }
 import ./plans { DutyPlan, Run }
 import ./routes { Call, Route, RouteId }
 
 // Trips that have all of this in common share one set of directions.
 data Diversion { route: RouteId, bus: Bus, course: Course, parts: List<Directions> }
 
-pub fn page(depot: Depot, closures: [Closure], plan: DutyPlan, date: time.Date) -> Page {
+pub fn page(depot: Depot, closures: [Closure], plan: DutyPlan, dateline: Dateline) -> Page {
   var diversions = List<(Diversion, List<Run>)>(), rows = List<List<Text>>()
   for run in plan.runs {
     status = match run.outcome {
@@ -27,7 +26,7 @@ pub fn page(depot: Depot, closures: [Closure], plan: DutyPlan, date: time.Date) 
     rows.push([clock.depot_text(run.trip.departs), depot.route_of(run.trip).title(), status])
   }
 
-  var page = Page.new("DIVERSION SHEET: DUTY {plan.name}, {plan.driver}", date)
+  var page = Page.new("DIVERSION SHEET: DUTY {plan.name}, {plan.driver}", dateline)
   page.add_table(rows)
   page.add_gap()
   page.add("Never run early: that could take you into a street before it reopens.")

@@ -1,13 +1,12 @@
 // The dispatcher's page: what each closure does, and which trips change.
-import time
 import ./clock
 import ./closures { Closure }
 import ./depots { Depot }
-import ./pages { Page }
+import ./pages { Dateline, Page }
 import ./plans { DutyPlan, Run, long_delay_minutes }
 
-pub fn page(depot: Depot, closures: [Closure], day: [DutyPlan], date: time.Date) -> Page {
-  var page = Page.new("DIVERSIONS: DISPATCHER'S SUMMARY", date)
+pub fn page(depot: Depot, closures: [Closure], day: [DutyPlan], dateline: Dateline) -> Page {
+  var page = Page.new("DIVERSIONS: DISPATCHER'S SUMMARY", dateline)
   changed = day.sum(plan => plan.runs.count(run => run.outcome is not :usual))
   page.add("Trips changed: {changed} of {day.sum(plan => plan.runs.size)}")
   page.add("Duties with a sheet: {day.count(plan => plan.is_affected())} of {day.size}")
