@@ -28,7 +28,11 @@ pub data Instruction {
 
 pub data Directions { from: Call, instructions: List<Instruction>, last_metres: Int, to: Call }
 
-// Returns directions for each gap between two stops in which the course leaves its route.
+// A gap between two stops in which a course leaves its route. Its legs begin at the index `start`,
+// and `entries` has the time from which the bus may be on each.
+pub data Gap { from: Call, to: Call, start: Size, entries: List<Int> }
+
+// Returns directions for each of the course's gaps.
 pub fn for_course(
   map: StreetMap,
   network: Network,
@@ -37,9 +41,22 @@ pub fn for_course(
   departs: Int,
   closures: [Closure],
 ) -> List<Directions> {
+  gaps(map, route, course, departs, closures).map(gap => {
+    legs = course.legs[gap.start..gap.start + gap.entries.size]
+    between(map, network, gap.from, legs, gap.entries, gap.to)
+  })
+}
+
+pub fn gaps(
+  map: StreetMap,
+  route: Route,
+  course: Course,
+  departs: Int,
+  closures: [Closure],
+) -> List<Gap> {
   passages = course.journey(map, route, departs, 0).passages
   calls = route.calls.filter(call => course.makes(call))
-  var found = List<Directions>()
+  var found = List<Gap>()
   for at in 1..calls.size {
     (from, to) = (calls[at - 1], calls[at])
     (start, end) = (leg_index(course, from), leg_index(course, to) + 1)
@@ -49,7 +66,7 @@ pub fn for_course(
     if is_usual { continue }
 
     entries = courses.entry_times(passages[start..end], departs + from.due, closures)
-    found.push(between(map, network, from, legs, entries, to))
+    found.push(Gap { from, to, start, entries })
   }
 
   found

@@ -6,6 +6,7 @@ import io
 import system
 import time
 import zone
+import ./alerts { Alert }
 import ./closures { Closure }
 import ./depots { Depot, Files }
 import ./detours { StopWorth }
@@ -49,29 +50,32 @@ fn read_depot(folder: Path) -> Depot {
 
 fn today() -> time.Date { zone.local(system.time_zone()).to_local(Clock.now()).date }
 
-type Output { text: Text, needs_dispatcher: Bool }
+pub data Output { text: Text, needs_dispatcher: Bool }
 
 fn make_pages(options: Options) -> Output {
   date = options.date else today()
   depot = read_depot(options.depot.path())
   closed = closures.load(depot.map, "{options.closures}", io.read_text(options.closures.path()))
   day = plans.plan_day(depot, closed, options.stop_worth)
-  Output {
-    text: printout(depot, closed, day, date),
-    needs_dispatcher: plans.count_stranded(depot, day) > 0
-      or plans.count_long_delays(depot, day) > 0,
-  }
+  printout(depot, closed, day, date)
 }
 
-pub fn printout(depot: Depot, closed: [Closure], day: [DutyPlan], date: time.Date) -> Text {
+pub fn printout(depot: Depot, closed: [Closure], day: [DutyPlan], date: time.Date) -> Output {
   dateline = Dateline { date, updated: updates.latest(closed)?.now }
-  var printed: List<Page> = [summary.page(depot, closed, day, dateline)]
+  calls = dateline.updated.map(now => alerts.for_day(depot, closed, day, now)) else []
+  var printed: List<Page> = [summary.page(depot, closed, day, calls, dateline)]
   for plan in day {
     if plan.is_affected() { printed.push(sheets.page(depot, closed, plan, dateline)) }
   }
 
   printed.append(posters.all_pages(depot, day.flat_map(plan => plan.runs), dateline))
-  pages.join(printed)
+  Output { text: pages.join(printed), needs_dispatcher: needs_dispatcher(depot, day, calls) }
+}
+
+fn needs_dispatcher(depot: Depot, day: [DutyPlan], calls: [Alert]) -> Bool {
+  not calls.is_empty()
+    or plans.count_stranded(depot, day) > 0
+    or plans.count_long_delays(depot, day) > 0
 }
 
 fn report_error(exit_code: u8, message: Str) -> u8 {

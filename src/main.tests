@@ -169,6 +169,34 @@ test "every page's date gives the latest update, as the depot writes it" with sc
   })
 }
 
+test "calls that are as urgent go by the order of the duties, and come before other action"
+    with scenarios {
+  with_millbrook(() => {
+    write_file(
+      "depot/trips.csv",
+      """
+        duty,driver,bus,route_id,departs
+        D9,Ann,single-decker,7-out,24:00
+        D10,Ben,single-decker,7-out,24:00
+        D2,Carys,single-decker,7-out,24:30
+        """,
+    )
+    update("Hospital Road,,,,,,24:01,")
+    result = run_command(command)
+    expect result.exit_code == 1 and result.stdout.contains("""
+      Duties with a sheet: 1 of 3
+
+      ACTION NEEDED: Call Ann, duty D9, on the 24:00 7 to Hospital. After Town Hall
+                     (131), due 24:06, it may meet Hospital Road, all day.
+
+      ACTION NEEDED: Call Ben, duty D10, on the 24:00 7 to Hospital. After Town Hall
+                     (131), due 24:06, it may meet Hospital Road, all day.
+
+      ACTION NEEDED: No way round for 1 trip
+      """)
+  })
+}
+
 test "a row that's removed as soon as it's added prints no pages" with scenarios {
   with_millbrook(() => {
     update("High Street,Mill Lane,Foundry Lane,07:00,10:00,burst water main,08:00,08:00")

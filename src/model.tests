@@ -21,7 +21,7 @@ fn run_program(town: Town) -> Morning {
   closed = closures.load(depot.map, "", town.closures_file())
   day = plans.plan_day(depot, closed, 500)
   runs = day.flat_map(plan => plan.runs)
-  printed = printout(depot, closed, day, date).split_text("\u{c}\n").list()
+  printed = printout(depot, closed, day, date).text.split_text("\u{c}\n").list()
   Morning {
     results: List.filled_by(town.jobs.size, at => Result {
       job: town.jobs[at],

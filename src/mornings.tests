@@ -5,9 +5,15 @@ import ./main
 import ./millbrook
 
 // Runs the real main on a depot that has just these trips, and checks all that it prints.
-fn check_morning(depot: Files, trips: [Str], closed: [Str], expected: CommandResult) {
+fn check_morning(
+  depot: Files,
+  trips: [Str],
+  closed: [Str],
+  expected: CommandResult,
+  more_columns: Str = "",
+) {
   trips_csv = "duty,driver,bus,route_id,departs\n{trips.join("\n")}"
-  closures_csv = "street,between,and,from,until,reason\n{closed.join("\n")}"
+  closures_csv = "street,between,and,from,until,reason{more_columns}\n{closed.join("\n")}"
   files = [
     ("depot/junctions.csv", depot.junctions.bytes),
     ("depot/streets.csv", depot.streets.bytes),
@@ -233,5 +239,21 @@ test "a bus that needs two detours keeps its delay short enough for the second" 
     trips: ["D2,Ben Hartley,mini,r0,07:23"],
     closed: ["Quay Road,B,A,07:35,,", "Quay Road,C,B,07:23,,"],
     CommandResult { stdout: quay_pages },
+  )
+}
+
+const fair_overruns_pages: Str = embed "../test/pages/fair_overruns.txt"
+
+test "a diverted bus that could be early for a fair that overruns needs a call" with scenarios {
+  check_morning(
+    millbrook.files(),
+    trips: ["D3,Carys Wynn,single-decker,12-out,14:57"],
+    closed: [
+      "High Street,Mill Lane,Foundry Lane,,,gas leak,,",
+      "High Street,West Street,Foundry Lane,14:00,15:00,fair,,14:58",
+      "High Street,West Street,Foundry Lane,14:00,15:01,fair,14:58,",
+    ],
+    CommandResult { exit_code: 1, stdout: fair_overruns_pages },
+    more_columns: ",added,removed",
   )
 }

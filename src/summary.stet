@@ -1,15 +1,27 @@
 // The dispatcher's page: what each closure does, and which trips change.
+import ./alerts { Alert }
 import ./clock
 import ./closures { Closure }
 import ./depots { Depot }
 import ./pages { Dateline, Page }
 import ./plans { DutyPlan, Run, long_delay_minutes }
 
-pub fn page(depot: Depot, closures: [Closure], day: [DutyPlan], dateline: Dateline) -> Page {
+pub fn page(
+  depot: Depot,
+  closures: [Closure],
+  day: [DutyPlan],
+  alerts: [Alert],
+  dateline: Dateline,
+) -> Page {
   var page = Page.new("DIVERSIONS: DISPATCHER'S SUMMARY", dateline)
   changed = day.sum(plan => plan.runs.count(run => run.outcome is not :usual))
   page.add("Trips changed: {changed} of {day.sum(plan => plan.runs.size)}")
   page.add("Duties with a sheet: {day.count(plan => plan.is_affected())} of {day.size}")
+  for alert in alerts {
+    page.add_gap()
+    page.add(call_text(depot, alert), lead: "ACTION NEEDED: ")
+  }
+
   stranded = plans.count_stranded(depot, day)
   if stranded > 0 {
     page.add_gap()
@@ -47,6 +59,14 @@ pub fn page(depot: Depot, closures: [Closure], day: [DutyPlan], dateline: Dateli
   }
 
   page
+}
+
+fn call_text(depot: Depot, alert: Alert) -> Text {
+  (trip, stop) = (alert.trip, depot.network.stops[alert.after.stop])
+  "Call {alert.driver}, duty {alert.duty}, "
+    + "on the {clock.depot_text(trip.departs)} {depot.route_of(trip).title()}. "
+    + "After {stop.title()}, due {clock.depot_text(trip.departs + alert.after.due)}, "
+    + "it may meet {alert.closure.text()}."
 }
 
 fn history(closure: Closure) -> Text {

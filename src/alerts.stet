@@ -1,0 +1,84 @@
+// Finds the buses that are already on the road, and whose plans could take them into a closure
+// that's been listed since. Control has to call their drivers.
+import ./closures { Closure, listed_at }
+import ./courses { Course, Crossing, Passage }
+import ./depots { Depot, Trip }
+import ./directions
+import ./plans { DutyPlan, Run }
+import ./routes { Call }
+
+// `after` is the last stop that the bus makes before the closure, or else its first.
+pub data Alert { duty: Text, driver: Text, trip: Trip, after: Call, closure: Closure }
+
+// The most urgent come first.
+pub fn for_day(depot: Depot, closures: [Closure], day: [DutyPlan], now: Int) -> List<Alert> {
+  listed = listed_at(closures, now)
+  var alerts = List<Alert>()
+  for plan in day {
+    for run in plan.runs {
+      if run.trip.departs >= now { continue }
+      passages = whereabouts(depot, closures, run)
+      (at, closure) = first_meeting(passages, listed, now) else continue
+      after = stop_before(depot, run, passages[..at])
+      alerts.push(Alert { duty: plan.name, driver: plan.driver, trip: run.trip, after, closure })
+    }
+  }
+
+  alerts.sorted_by(alert => alert.trip.departs + alert.after.due)
+}
+
+// When a bus that keeps to its plan may be where. That's as late as its delay may make it, and on a
+// diversion, as early as the waits on its sheet let it be.
+fn whereabouts(depot: Depot, closures: [Closure], run: Run) -> List<Passage> {
+  (route, departs) = (depot.route_of(run.trip), run.trip.departs)
+  course: Course = match run.outcome {
+    :usual => Course.usual(route)
+    :diverted(course) => course
+    :cancelled => return []
+  }
+
+  var passages = course.journey(depot.map, route, departs, run.starts_late).passages
+  for gap in directions.gaps(depot.map, route, course, departs, listed_at(closures, departs)) {
+    for offset, entry in gap.entries {
+      passages[gap.start + offset] = as_early_as(passages[gap.start + offset], entry)
+    }
+  }
+
+  passages
+}
+
+fn as_early_as(passage: Passage, time: Int) -> Passage {
+  Passage {
+    ..passage,
+    earliest: min(passage.earliest, time),
+    way_in: passage.way_in.map(crossing => Crossing {
+      ..crossing,
+      earliest: min(crossing.earliest, time),
+    }),
+  }
+}
+
+// The first closure on the bus's way that it could be in from now on, and the index of that
+// passage.
+fn first_meeting(passages: [Passage], closures: [Closure], now: Int) -> (Size, Closure)? {
+  for at, passage in passages {
+    if passage.way_in is some(crossing) {
+      way_in = Crossing { ..crossing, earliest: max(crossing.earliest, now) }
+      if closures.first_where(closure => way_in.is_shut_by(closure)) is some(met) {
+        return (at, met)
+      }
+    }
+
+    street = Passage { ..passage, earliest: max(passage.earliest, now) }
+    if closures.first_where(closure => street.is_closed_by(closure)) is some(met) {
+      return (at, met)
+    }
+  }
+
+  none
+}
+
+fn stop_before(depot: Depot, run: Run, driven: [Passage]) -> Call {
+  made = depot.route_of(run.trip).calls.filter(call => run.makes(call))
+  made.last_where(call => driven.any(passage => passage.leg.position == call.position)) else made[0]
+}

@@ -1,0 +1,64 @@
+import ./clock
+import ./millbrook { depot_with, updating }
+import ./updates
+
+// Each call, as "departure after stop: the closure's row".
+fn calls(trips: [Str], rows: [Str], routes_added: Str = "") -> List<Text> {
+  (depot, closed) = (depot_with(trips, routes_added), updating(rows.join("\n")))
+  update = updates.latest(closed) else panic("there's an update")
+  for_day(depot, closed, plans.plan_day(depot, closed, 500), update.now).map(alert => {
+    stop = depot.network.stops[alert.after.stop].code
+    "{clock.depot_text(alert.trip.departs)} after {stop}: {alert.closure.row}"
+  })
+}
+
+const trip: [Str] = ["single 7-out 08:00"]
+
+test "a bus needs a call from when it has left, until it's past the closure" {
+  // It's on this piece of street from 08:03:08 to 08:05:21.
+  expect calls(trip, ["High Street,H2,H3,,,,{each("8:00", "8:06")},"]) == []
+  expect calls(trip, ["High Street,H2,H3,,,,{each("8:01", "8:05")},"]) == ["08:00 after 111: 0"]
+  expect calls(trip, ["High Street,H2,H3,{each(",8:03", "8:06,")},,8:01,"]) == []
+}
+
+test "a call is still listed after another update, unless its closure has been removed" {
+  expect calls(trip, ["High Street,H2,H3,,,,8:01,", "Park Road,,,,,,8:02,"])
+    == ["08:00 after 111: 0"]
+  expect calls(trip, ["High Street,H2,H3,,,,8:01,8:02"]) == []
+}
+
+test "a call allows for a bus's detour, and for the delay that it hands on" {
+  // The first trip goes by the canal, and ends up to 83 seconds late.
+  (trips, market) = (["single 7-out 08:00", "single 7-in 08:09"], "High Street,H2,H3,,8:10,,,")
+  expect calls(trips, [market, "Mill Lane,,,,,,8:06,"]) == ["08:00 after 111: 1"]
+  expect calls(trips, [market, "Hospital Road,,,,,,8:10,"])
+    == ["08:00 after 131: 1", "08:09 after 142: 1"]
+  expect calls(trips, [market, "Station Approach,,,,,,8:19,"]) == ["08:09 after 112: 1"]
+  expect calls(trips, ["Station Approach,,,,,,8:19,"]) == []
+}
+
+test "a bus on a quick diversion may be early, but not before the wait on its sheet is over" {
+  // Without its loop, the bus could be at West Street at once. It isn't due there until 08:20.
+  route = "loop,9,Town,H0 101@0 H1 N1 N2 H2 112@18 H1 S1 S2 211@30 H2"
+  (trips, closed) = (["single loop 08:00"], "Canal Road,,,,,,,\nHigh Street,,,,,,,")
+  orchard_road = "Orchard Road,S1,S2,,8:10,,8:01,"
+  expect calls(trips, [closed, orchard_road], route) == ["08:00 after 101: 2"]
+  expect calls(trips, [closed, orchard_road, "West Street,H1,S1,,8:10,,,"], route) == []
+  expect calls(trips, [closed, orchard_road, "West Street,H1,S1,,8:09,,,"], route)
+    == ["08:00 after 101: 2"]
+}
+
+test "a call names the first closure on the way, and of two in one place, the earlier row" {
+  (near, far) = ("High Street,H2,H3,,,,8:01,", "Hospital Road,,,,,,8:01,")
+  expect calls(trip, [far, near, near]) == ["08:00 after 111: 1"]
+
+  // The 12 crosses junction H2 to reach that street.
+  expect calls(["single 12-out 08:00"], [near, "High Street,H1,H3,,,,8:01,"])
+    == ["08:00 after 211: 1"]
+}
+
+test "a trip that's cut short is called from its own first stop, and a cancelled one isn't called" {
+  late_news = "High Street,H1,H2,,,,8:01,"
+  expect calls(trip, ["Station Approach,,,,,,,", late_news]) == ["08:00 after 111: 1"]
+  expect calls(trip, ["High Street,,,,,,,", "Hospital Road,,,,,,,", late_news]) == []
+}
