@@ -47,6 +47,10 @@ pub fn Block.reversed(self) -> Block { Block { from: @to, to: @from } }
 // Works shut a spot if they go on from it in two directions or more.
 pub fn Works.shuts(self, spot: Spot) -> Bool { @blocks.count(block => block.from == spot) >= 2 }
 
+pub fn Works.is_listed_at(self, minute: Int) -> Bool {
+  (@added else 0) <= minute < (@removed else (48 * 60))
+}
+
 pub fn Spot.name(self) -> Text { "J{@x}{@y}" }
 
 fn all_spots() -> List<Spot> {
@@ -230,10 +234,7 @@ pub fn generate_day(seed: u32, has_updates: Bool) -> Town {
 
 // The town with just the works that are listed at this minute.
 pub fn Town.listed_at(self, minute: Int) -> Town {
-  Town {
-    ..self,
-    works: @works.filter(works => (works.added else 0) <= minute < (works.removed else (48 * 60))),
-  }
+  Town { ..self, works: @works.filter(works => works.is_listed_at(minute)) }
 }
 
 // The town as its closures file stood at this minute.
@@ -317,10 +318,11 @@ pub fn Town.files(self) -> Files {
 }
 
 pub fn Town.closures_file(self) -> Text {
-  rows = @works.map(works => {
+  rows = List.filled_by(@works.size, row => {
+    works = @works[row]
     times =
       [works.from, works.until, works.added, works.removed].map(time => time.map(time_text) else "")
-    "{works.street},{works.ends},{times.join(",")},\n"
+    "{works.street},{works.ends},{times.join(",")},works {row}\n"
   })
 
   "street,between,and,from,until,added,removed,reason\n" + rows.join("")

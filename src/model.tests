@@ -13,7 +13,7 @@ data Move { block: Block, at: Int? }
 
 // `sheet` is what the driver's sheet says about this trip, and is empty if there's no sheet.
 data Result { job: Job, is_usual: Bool, moves: List<Move>, causes: List<Size>, sheet: Text }
-data Morning { results: List<Result>, notices: List<Text> }
+data Morning { summary: Text, results: List<Result>, notices: List<Text> }
 
 fn run_program(town: Town) -> Morning {
   date = time.Date.of(2027, 1, 8) else panic("that's a date")
@@ -23,6 +23,7 @@ fn run_program(town: Town) -> Morning {
   runs = day.flat_map(plan => plan.runs)
   printed = printout(depot, closed, day, date).text.split_text("\u{c}\n").list()
   Morning {
+    summary: on_one_line(printed[0]),
     results: List.filled_by(town.jobs.size, at => Result {
       job: town.jobs[at],
       is_usual: runs[at].outcome is :usual,
@@ -799,6 +800,99 @@ test "an update never changes a trip that has left" (seed: u32) {
       expect at_last[index].moves == before.moves
       expect at_last[index].directions() == before.directions()
     }
+  }
+}
+
+// The first and last second at which a bus may be somewhere.
+data Span { from: Int, to: Int }
+
+// When a bus that starts this late may be in the junction before a move, and on its block.
+fn Town.spans(self, result: Result, late: Int, index: Int) -> (Span, Span) {
+  (job, moves, times) = (result.job, result.moves, @timetable(result.job))
+  left = moves[..index].filter_map(move => move.at).last() else -1
+  detour = moves[index..].find_where(move => move.at is not none) else panic("it ends on its line")
+  back = moves[index + detour].at else panic("that's on its line")
+  delay = late + @time_lost(job, moves[..index + detour + 1])
+  junction = Span { from: times[left + 1], to: times[back] + delay }
+  if detour > 0 { return (junction, junction) }
+
+  goes_on = moves.get(index + 1)?.at else (back + 1)
+  (junction, Span { from: times[back], to: times[goes_on] + delay })
+}
+
+// How soon a driver could begin a move, with nothing but the last stop and the sheet to hold them
+// back. That's none between two stops where the bus keeps to its line.
+fn Town.soonest(self, result: Result, index: Int) -> Int? {
+  (line, moves) = (@lines[result.job.line], result.moves)
+  from = try moves[..index].find_last_where(move => line.has_stop_on(move))
+  to = index + (try moves[index..].find_where(move => line.has_stop_on(move)))
+  if every at in from..to { moves[at].keeps_to_line(moves[at + 1]) } { return none }
+
+  waits = @follow_sheet(line, result.sheet)[from + 1..index + 1].filter_map(it => it.wait_until)
+  (waits + [(result.job.departs + (try moves[from].at)) * 60]).max()
+}
+
+fn Line.has_stop_on(self, move: Move) -> Bool { @stops.any(stop => move.at == stop) }
+
+// The first move that may take a bus into works that are listed at this minute, and their row.
+fn Town.first_danger(self, result: Result, late: Int, now: Int) -> (Int, Int)? {
+  for index, move in result.moves {
+    (junction, block) = @spans(result, late, index)
+    soonest = @soonest(result, index) else block.from
+    for (span, is_junction) in [(junction, true), (block, false)] {
+      from = max(min(span.from, soonest), now * 60)
+      row = @works.find_where(works => {
+        is_there = if is_junction {
+          index > 0 and works.shuts(move.block.from)
+        } else {
+          works.blocks.has(move.block)
+        }
+
+        is_there
+          and works.is_listed_at(now)
+          and from <= span.to
+          and works.is_in_force(from, span.to)
+      })
+
+      if row is some(found) { return (index, found) }
+    }
+  }
+
+  none
+}
+
+// How each call begins, and the row of its works, in the order that they should be made.
+fn Town.calls_needed(self, results: [Result], now: Int) -> List<(Text, Int)> {
+  var calls = List<(Int, Text, Int)>()
+  for index, late in @start_delays(results) {
+    (job, moves) = (results[index].job, results[index].moves)
+    if job.departs >= now { continue }
+    (danger, row) = @first_danger(results[index], late, now) else continue
+    line = @lines[job.line]
+    stop = moves[..danger].last_where(move => line.has_stop_on(move)) else moves[0]
+    due = job.departs + (stop.at else panic("a stop is on its line"))
+    trip = "duty {job.duty}, on the {time_text(job.departs)} {line.number} to {line.towards}"
+    calls.push(
+      (due, "Driver, {trip}. After Stop ({stop.block.stop_code()}), due {time_text(due)}", row)
+    )
+  }
+
+  calls.sorted_by(call => call.0).map(call => (call.1, call.2))
+}
+
+fn calls_in(summary: Str) -> List<(Text, Int)> {
+  summary.split_text("ACTION NEEDED: Call ").list()[1..].map(call => {
+    row = text_between(call, "(works ", ").")?.to_int() else panic("no closure in {call}")
+    ("{call.cut_text(", it may meet ").0}", row)
+  })
+}
+
+test "the summary names just the buses that have left and could still meet a closure" (seed: u32) {
+  day = grid_towns.generate_day(seed, has_updates: true)
+  for now in day.updates() {
+    town = day.known_at(now)
+    morning = run_program(town)
+    expect calls_in(morning.summary) == town.calls_needed(morning.results, now)
   }
 }
 
