@@ -7,6 +7,7 @@ import system
 import time
 import zone
 import ./alerts { Alert }
+import ./changes { Edition }
 import ./closures { Closure }
 import ./depots { Depot, Files }
 import ./detours { StopWorth }
@@ -23,6 +24,7 @@ data Options {
   closures: cli.File,           // the CSV file of closures
   date: time.Date?,             // the date to print on each page, if it isn't today
   stop_worth: StopWorth = 500,  // how far a bus should go to keep one stop
+  changes: Bool,                // print only what the latest update to the closures changed
 }
 
 Options is cli.Cli {
@@ -52,12 +54,23 @@ fn today() -> time.Date { zone.local(system.time_zone()).to_local(Clock.now()).d
 
 pub data Output { text: Text, needs_dispatcher: Bool }
 
+pub data NoUpdate {}
+
+pub NoUpdate is Shown {
+  fn text(self) -> Text {
+    "--changes needs an update, but no closure has an added or a removed time"
+  }
+}
+
 fn make_pages(options: Options) -> Output {
   date = options.date else today()
   depot = read_depot(options.depot.path())
   closed = closures.load(depot.map, "{options.closures}", io.read_text(options.closures.path()))
-  day = plans.plan_day(depot, closed, options.stop_worth)
-  printout(depot, closed, day, date)
+  if options.changes {
+    return changes_printout(depot, closed, options.stop_worth, date)
+  }
+
+  printout(depot, closed, plans.plan_day(depot, closed, options.stop_worth), date)
 }
 
 pub fn printout(depot: Depot, closed: [Closure], day: [DutyPlan], date: time.Date) -> Output {
@@ -68,8 +81,31 @@ pub fn printout(depot: Depot, closed: [Closure], day: [DutyPlan], date: time.Dat
     if plan.is_affected() { printed.push(sheets.page(depot, closed, plan, dateline)) }
   }
 
-  printed.append(posters.all_pages(depot, day.flat_map(plan => plan.runs), dateline))
+  printed.append(posters.all_pages(depot, day.flat_map(plan => plan.runs), dateline).values())
   Output { text: pages.join(printed), needs_dispatcher: needs_dispatcher(depot, day, calls) }
+}
+
+pub fn changes_printout(
+  depot: Depot,
+  closed: [Closure],
+  stop_worth: StopWorth,
+  date: time.Date,
+) -> Output {
+  update = updates.latest(closed) else fail NoUpdate {}
+  earlier = update.undo(closed)
+  before = Edition { closures: earlier, day: plans.plan_day(depot, earlier, stop_worth) }
+  after = Edition { closures: closed, day: plans.plan_day(depot, closed, stop_worth) }
+
+  dateline = Dateline { date, updated: update.now }
+  changed = changes.between(depot, before, after, update.now, dateline)
+  calls = alerts.for_day(depot, closed, after.day, update.now)
+  printed = [summary.changes_page(depot, after, changed, calls, update.previous, dateline)]
+    + changed.sheets.printed.map(plan => sheets.page(depot, closed, plan, dateline))
+    + changed.notices.printed
+  Output {
+    text: pages.join(printed),
+    needs_dispatcher: needs_dispatcher(depot, changed.trips, calls),
+  }
 }
 
 fn needs_dispatcher(depot: Depot, day: [DutyPlan], calls: [Alert]) -> Bool {

@@ -197,6 +197,16 @@ test "calls that are as urgent go by the order of the duties, and come before ot
   })
 }
 
+test "--changes is refused if there's no update" with scenarios {
+  with_millbrook(() => {
+    update("High Street,Mill Lane,Foundry Lane,07:00,10:00,burst water main,,")
+    expect run_command("{command} --changes") == CommandResult {
+      exit_code: 2,
+      stderr: "diversions: --changes needs an update, but no closure has an added or a removed time\n",
+    }
+  })
+}
+
 test "a row that's removed as soon as it's added prints no pages" with scenarios {
   with_millbrook(() => {
     update("High Street,Mill Lane,Foundry Lane,07:00,10:00,burst water main,08:00,08:00")

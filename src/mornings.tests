@@ -11,6 +11,7 @@ fn check_morning(
   closed: [Str],
   expected: CommandResult,
   more_columns: Str = "",
+  options: Str = "",
 ) {
   trips_csv = "duty,driver,bus,route_id,departs\n{trips.join("\n")}"
   closures_csv = "street,between,and,from,until,reason{more_columns}\n{closed.join("\n")}"
@@ -26,7 +27,7 @@ fn check_morning(
   ]
 
   scenarios.run(main.main, autostart: false, files: files, () => {
-    expect run_command("depot closures.csv --date 2027-01-08") == expected
+    expect run_command("depot closures.csv --date 2027-01-08{options}") == expected
   })
 }
 
@@ -256,4 +257,73 @@ test "a diverted bus that could be early for a fair that overruns needs a call" 
     CommandResult { exit_code: 1, stdout: fair_overruns_pages },
     more_columns: ",added,removed",
   )
+}
+
+fn check_changes(trips: [Str], columns: Str, closed: [Str], expected: CommandResult) {
+  check_morning(millbrook.files(), trips, closed, expected, ",{columns}", " --changes")
+}
+
+fn all_trips() -> List<Str> { copy millbrook.trips_csv.lines()[1..] }
+
+const overrun_changes: Str = embed "../test/pages/changes_overrun.txt"
+
+test "a closure that overruns reprints the pages of the trips that it now reaches" with scenarios {
+  closed = [
+    "High Street,Mill Lane,Foundry Lane,07:00,10:00,burst water main,,09:30",
+    "Canal Road,Foundry Lane,East Street,11:00,12:00,crane lift,,",
+    "High Street,Mill Lane,Foundry Lane,07:00,13:10,burst water main,09:30,",
+  ]
+
+  check_changes(all_trips(), "added,removed", closed, CommandResult { stdout: overrun_changes })
+}
+
+const early_end_changes: Str = embed "../test/pages/changes_early_end.txt"
+
+test "a closure that ends early withdraws the pages whose trips are over" with scenarios {
+  closed = [
+    "High Street,Mill Lane,Foundry Lane,07:00,10:00,burst water main,08:20",
+    "Canal Road,Foundry Lane,East Street,11:00,12:00,crane lift,",
+  ]
+
+  check_changes(all_trips(), "removed", closed, CommandResult { stdout: early_end_changes })
+}
+
+const fire_changes: Str = embed "../test/pages/changes_fire.txt"
+
+test "a fire diverts the bus that's yet to leave, and calls those heading into it" with scenarios {
+  trips = [
+    "D1,Ann Okafor,single-decker,12-out,09:15",
+    "D2,Ben Hartley,single-decker,12-out,09:10",
+    "D3,Carys Wynn,single-decker,12-out,09:08",
+    "D4,Dev Rao,single-decker,12-out,09:18",
+  ]
+
+  closed = ["Canal Road,Foundry Lane,East Street,09:00,12:00,fire,09:18"]
+  check_changes(trips, "added", closed, CommandResult { exit_code: 1, stdout: fire_changes })
+}
+
+const handed_on_changes: Str = embed "../test/pages/changes_handed_on.txt"
+
+test "a bus that has left keeps its detour when the street reopens, and hands on its delay"
+    with scenarios {
+  trips = [
+    "D1,Ann Okafor,double-decker,7-out,07:00",
+    "D1,Ann Okafor,double-decker,7-out,07:30",
+    "D1,Ann Okafor,double-decker,7-in,07:40",
+  ]
+
+  closed = ["High Street,Mill Lane,Foundry Lane,07:00,10:00,burst water main,07:20,07:31"]
+  check_changes(trips, "added,removed", closed, CommandResult { stdout: handed_on_changes })
+}
+
+const same_trips_changes: Str = embed "../test/pages/changes_same_trips.txt"
+
+test "an altered row that changes no trip reprints nothing, and needs no action" with scenarios {
+  trips = ["D3,Carys Wynn,single-decker,7-out,13:00"]
+  closed = [
+    "Station Approach,,,12:00,16:00,resurfacing,,11:00",
+    "Station Approach,,,12:00,14:00,resurfacing,11:00,",
+  ]
+
+  check_changes(trips, "added,removed", closed, CommandResult { stdout: same_trips_changes })
 }

@@ -7,7 +7,7 @@ import ./plans { Run }
 import ./routes { StopId }
 
 // The pages come in the order of the depot's list of stops.
-pub fn all_pages(depot: Depot, runs: [Run], dateline: Dateline) -> List<Page> {
+pub fn all_pages(depot: Depot, runs: [Run], dateline: Dateline) -> Map<StopId, Page> {
   missed = notices.by_stop(depot.network, runs)
   var untouched = Set<StopId>()  // the stops at which buses are due, and all of them call
   for run in runs {
@@ -16,7 +16,10 @@ pub fn all_pages(depot: Depot, runs: [Run], dateline: Dateline) -> List<Page> {
     }
   }
 
-  missed.keys().sorted().map(stop => page(depot, stop, missed[stop], untouched, dateline))
+  Map.of(
+    missed.keys().sorted(),
+    stop => (stop, page(depot, stop, missed[stop], untouched, dateline)),
+  )
 }
 
 fn page(

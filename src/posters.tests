@@ -7,6 +7,7 @@ fn posted(trips: [Str], closed: Str, routes_added: Str = "") -> List<Text> {
   runs = plans.plan_day(depot, closing(closed), 500)[0].runs
   date = time.Date.of(2027, 1, 8) else panic("that's a date")
   all_pages(depot, runs, Dateline { date, updated: none })
+    .values()
     .map(page => pages.join([page]).words().list().join(" "))
 }
 

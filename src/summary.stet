@@ -1,5 +1,6 @@
 // The dispatcher's page: what each closure does, and which trips change.
 import ./alerts { Alert }
+import ./changes { Changes, Edition }
 import ./clock
 import ./closures { Closure }
 import ./depots { Depot }
@@ -17,6 +18,41 @@ pub fn page(
   changed = day.sum(plan => plan.runs.count(run => run.outcome is not :usual))
   page.add("Trips changed: {changed} of {day.sum(plan => plan.runs.size)}")
   page.add("Duties with a sheet: {day.count(plan => plan.is_affected())} of {day.size}")
+  add_actions(edit page, depot, day, alerts)
+  add_closures(edit page, closures, day)
+  for plan in day {
+    add_duty(edit page, depot, plan, plan.runs.filter(run => run.outcome is not :usual))
+  }
+
+  page
+}
+
+// The page for just what the latest update changed. `previous` is the time of the update before.
+pub fn changes_page(
+  depot: Depot,
+  after: Edition,
+  changes: Changes,
+  alerts: [Alert],
+  previous: Int?,
+  dateline: Dateline,
+) -> Page {
+  since = previous.map(time => clock.depot_text(time)) else "THE FIRST PRINTOUT"
+  var page = Page.new("DIVERSIONS: CHANGES SINCE {since}", dateline)
+  changed = changes.trips.sum(plan => plan.runs.size)
+  page.add("Trips changed: {changed} of {after.day.sum(plan => plan.runs.size)}")
+  page.add("Duties with a new sheet: {changes.sheets.printed.size} of {after.day.size}")
+  add_actions(edit page, depot, changes.trips, alerts)
+  add_closures(edit page, after.closures, after.day)
+  for plan in changes.trips { add_duty(edit page, depot, plan, plan.runs) }
+
+  withdrawn = changes.sheets.withdrawn.map(plan => "Sheet for duty {plan.name}")
+    + changes.notices.withdrawn.map(stop => "Notice at {depot.stop_and_street(stop)}")
+  if not withdrawn.is_empty() { page.add_heading("Withdraw") }
+  for name in withdrawn { page.add(name, lead: "  - ") }
+  page
+}
+
+fn add_actions(edit page: Page, depot: Depot, day: [DutyPlan], alerts: [Alert]) {
   for alert in alerts {
     page.add_gap()
     page.add(call_text(depot, alert), lead: "ACTION NEEDED: ")
@@ -41,7 +77,9 @@ pub fn page(
       lead: "ACTION NEEDED: ",
     )
   }
+}
 
+fn add_closures(edit page: Page, closures: [Closure], day: [DutyPlan]) {
   page.add_heading("Closures")
   if closures.is_empty() { page.add("None.", lead: "  ") }
   for closure in closures {
@@ -51,14 +89,12 @@ pub fn page(
       lead: "  - ",
     )
   }
+}
 
-  for plan in day {
-    if not plan.is_affected() { continue }
-    page.add_heading("Duty {plan.name}: {plan.driver}")
-    page.add_table(plan.runs.filter(run => run.outcome is not :usual).map(run => row(depot, run)))
-  }
-
-  page
+fn add_duty(edit page: Page, depot: Depot, plan: DutyPlan, runs: [Run]) {
+  if runs.is_empty() { return }
+  page.add_heading("Duty {plan.name}: {plan.driver}")
+  page.add_table(runs.map(run => row(depot, run)))
 }
 
 fn call_text(depot: Depot, alert: Alert) -> Text {
@@ -79,7 +115,7 @@ fn row(depot: Depot, run: Run) -> List<Text> {
   missed = route.calls.count(call => not run.makes(call)).with_noun("stop", "stops")
   mark = if run.has_long_delay(depot) { "LONG DELAY, " } else { "" }
   effect = match run.outcome {
-    :usual => "as usual"
+    :usual => "as usual{clock.lateness_text(run.late)}"
     :diverted(course) if course.is_cut_short(route) => "CUT SHORT, misses {missed}"
     :diverted(_) => "{mark}misses {missed}{clock.lateness_text(run.late)}"
     :cancelled => "CANCELLED"

@@ -10,3 +10,11 @@ pub fn latest(closures: [Closure]) -> Update? {
   now = try times.max()
   Update { now, previous: times.filter(time => time < now).max() }
 }
+
+// The closures as they stood just before this update.
+pub fn Update.undo(self, closures: [Closure]) -> List<Closure> {
+  closures.filter(closure => closure.added != @now).map(closure => Closure {
+    ..closure,
+    removed: if closure.removed == @now { none } else { closure.removed },
+  })
+}

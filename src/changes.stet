@@ -1,0 +1,110 @@
+// What the latest update changed: which trips, and so which pages to hand out or withdraw.
+import ./clock
+import ./closures { Closure, listed_at }
+import ./depots { Depot }
+import ./directions { Gap }
+import ./notices
+import ./pages { Dateline, Page }
+import ./plans { DutyPlan, Outcome, Run }
+import ./posters
+import ./routes { StopId }
+
+// The closures as they stood at some time, and the day that they led to.
+pub data Edition { closures: [Closure], day: [DutyPlan] }
+
+pub data Changes {
+  trips: List<DutyPlan>,  // each duty, with just those of its trips that have changed
+  sheets: Handout<DutyPlan, DutyPlan>,
+  notices: Handout<Page, StopId>,
+}
+
+// The pages of one kind to print, and those to take back.
+pub data Handout<New, Old> { printed: List<New> = [], withdrawn: List<Old> = [] }
+
+// `now` is the time of the update that made one edition into the other.
+pub fn between(
+  depot: Depot,
+  before: Edition,
+  after: Edition,
+  now: Int,
+  dateline: Dateline,
+) -> Changes {
+  trips = List.filled_by(after.day.size, duty => changed_trips(depot, before, after, duty))
+  Changes {
+    trips,
+    sheets: sheets_for(depot, after.day, trips, now),
+    notices: notices_for(depot, before.day, after.day, now, dateline),
+  }
+}
+
+// All that a sheet tells a driver to do on one trip. The gaps have its waits.
+data Orders { outcome: Outcome, gaps: List<Gap>, minutes_late: Int? }
+
+fn orders_for(depot: Depot, closures: [Closure], run: Run) -> Orders {
+  gaps: List<Gap> = if run.outcome is :diverted(course) {
+    (route, departs) = (depot.route_of(run.trip), run.trip.departs)
+    directions.gaps(depot.map, route, course, departs, listed_at(closures, departs))
+  } else {
+    []
+  }
+
+  minutes_late = if run.outcome is :cancelled { none } else { run.late.ceil_div(clock.minute) }
+  Orders { outcome: run.outcome, gaps, minutes_late }
+}
+
+fn changed_trips(depot: Depot, before: Edition, after: Edition, duty: Size) -> DutyPlan {
+  plan = after.day[duty]
+  var runs = List<Run>()
+  for at, run in plan.runs {
+    had = orders_for(depot, before.closures, before.day[duty].runs[at])
+    if orders_for(depot, after.closures, run) != had { runs.push(run) }
+  }
+
+  DutyPlan { name: plan.name, driver: plan.driver, runs }
+}
+
+fn sheets_for(
+  depot: Depot,
+  day: [DutyPlan],
+  changed: [DutyPlan],
+  now: Int,
+) -> Handout<DutyPlan, DutyPlan> {
+  var sheets = Handout<DutyPlan, DutyPlan> {}
+  for duty, plan in day {
+    if changed[duty].runs.is_empty() { continue }
+    if plan.runs.all(run => run.outcome is :usual or run.is_over(depot, now)) {
+      sheets.withdrawn.push(plan)
+    } else {
+      sheets.printed.push(plan)
+    }
+  }
+
+  sheets
+}
+
+fn notices_for(
+  depot: Depot,
+  before: [DutyPlan],
+  after: [DutyPlan],
+  now: Int,
+  dateline: Dateline,
+) -> Handout<Page, StopId> {
+  runs = after.flat_map(plan => plan.runs)
+  needed = notices.by_stop(depot.network, runs.filter(run => not run.is_over(depot, now)))
+
+  // The old notices get the new date too, so that only what's below it can differ.
+  old_pages = posters.all_pages(depot, before.flat_map(plan => plan.runs), dateline)
+  new_pages = posters.all_pages(depot, runs, dateline)
+
+  var handout = Handout<Page, StopId> {}
+  for stop in Set.of(old_pages.keys() + new_pages.keys()).keys().sorted() {
+    if old_pages.get(stop) == new_pages.get(stop) { continue }
+    if needed.has(stop) {
+      handout.printed.push(new_pages[stop])
+    } else {
+      handout.withdrawn.push(stop)
+    }
+  }
+
+  handout
+}
