@@ -5,7 +5,7 @@ import ./courses { Course }
 import ./depots { Depot }
 import ./detours { Extent, Problem, Schedule }
 import ./grid_towns { Block, Job, Line, Spot, Town, Works, time_text }
-import ./main { printout }
+import ./main { changes_printout, printout }
 import ./plans { Run }
 
 // A block that a bus drives, and its index in the line unless it's on a detour.
@@ -13,7 +13,7 @@ data Move { block: Block, at: Int? }
 
 // `sheet` is what the driver's sheet says about this trip, and is empty if there's no sheet.
 data Result { job: Job, is_usual: Bool, moves: List<Move>, causes: List<Size>, sheet: Text }
-data Morning { summary: Text, results: List<Result>, notices: List<Text> }
+data Morning { pages: List<Text>, results: List<Result>, notices: List<Text> }
 
 fn run_program(town: Town) -> Morning {
   date = time.Date.of(2027, 1, 8) else panic("that's a date")
@@ -23,7 +23,7 @@ fn run_program(town: Town) -> Morning {
   runs = day.flat_map(plan => plan.runs)
   printed = printout(depot, closed, day, date).text.split_text("\u{c}\n").list()
   Morning {
-    summary: on_one_line(printed[0]),
+    pages: printed.map(page => copy page),
     results: List.filled_by(town.jobs.size, at => Result {
       job: town.jobs[at],
       is_usual: runs[at].outcome is :usual,
@@ -785,10 +785,10 @@ test "the search that follows the clock finds the best course" (seed: u32, late:
 }
 
 // What a sheet says of one trip, leaving out which others share its diversion, and why.
-fn Result.directions(self) -> Text {
-  if @moves.is_empty() { return "CANCELLED" }
-  late = text_between(@sheet, "up to ", " min late") else "0"
-  "{late} min late. {@sheet.cut_text(" Bus: ").1 else ""}"
+fn directions_in(sheet: Str) -> Text {
+  if sheet.contains("CANCELLED") { return "CANCELLED" }
+  late = text_between(sheet, "up to ", " min late") else "0"
+  "{late} min late. {sheet.cut_text(" Bus: ").1 else ""}"
 }
 
 test "an update never changes a trip that has left" (seed: u32) {
@@ -798,7 +798,7 @@ test "an update never changes a trip that has left" (seed: u32) {
     for index, before in run_program(town.known_at(now - 1)).results {
       if before.job.departs >= now { continue }
       expect at_last[index].moves == before.moves
-      expect at_last[index].directions() == before.directions()
+      expect directions_in(at_last[index].sheet) == directions_in(before.sheet)
     }
   }
 }
@@ -881,7 +881,7 @@ fn Town.calls_needed(self, results: [Result], now: Int) -> List<(Text, Int)> {
 }
 
 fn calls_in(summary: Str) -> List<(Text, Int)> {
-  summary.split_text("ACTION NEEDED: Call ").list()[1..].map(call => {
+  on_one_line(summary).split_text("ACTION NEEDED: Call ").list()[1..].map(call => {
     row = text_between(call, "(works ", ").")?.to_int() else panic("no closure in {call}")
     ("{call.cut_text(", it may meet ").0}", row)
   })
@@ -892,7 +892,132 @@ test "the summary names just the buses that have left and could still meet a clo
   for now in day.updates() {
     town = day.known_at(now)
     morning = run_program(town)
-    expect calls_in(morning.summary) == town.calls_needed(morning.results, now)
+    expect calls_in(morning.pages[0]) == town.calls_needed(morning.results, now)
+  }
+}
+
+// `withdrawn` has the names of the pages in the summary's list.
+data Reprint { summary: Text, pages: List<Text>, withdrawn: List<Text>, needs_action: Bool }
+
+fn run_changes(town: Town) -> Reprint {
+  date = time.Date.of(2027, 1, 8) else panic("that's a date")
+  depot = depots.load(town.files())
+  output = changes_printout(depot, closures.load(depot.map, "", town.closures_file()), 500, date)
+  printed = output.text.split_text("\u{c}\n").map(page => copy page)
+  list = printed[0].cut_text("\nWithdraw\n--------\n").1 else ""
+  Reprint {
+    summary: printed[0],
+    pages: printed[1..],
+    withdrawn: list.lines().map(line => copy line.trim_prefix("  - ")),
+    needs_action: output.needs_dispatcher,
+  }
+}
+
+// What the list of pages to withdraw would call this one.
+fn name_of(page: Str) -> Text {
+  if text_between(page, "BUS STOP NOTICE: ", "\n") is some(stop) { return "Notice at {stop}" }
+  "Sheet for duty {text_between(page, "SHEET: DUTY ", ",") else panic("what is {page}?")}"
+}
+
+fn below_date(page: Str) -> Text { page.cut_text("\n=").1 else panic("a page has a heading") }
+
+fn Morning.page_named(self, name: Str) -> Text? {
+  @pages[1..].first_where(page => name_of(page) == name)
+}
+
+// The trips that aren't over at this minute.
+fn Town.still_to_end(self, results: [Result], now: Int) -> List<Result> {
+  var left = List<Result>()
+  for index, late in @start_delays(results) {
+    (job, times) = (results[index].job, @timetable(results[index].job))
+    ends = times[times.size - 1] + late + @time_lost(job, results[index].moves)
+    if ends >= now * 60 { left.push(results[index]) }
+  }
+
+  left
+}
+
+// Whether the page of this name diverts, cancels or warns of any of these trips.
+fn Town.is_about(self, name: Str, results: [Result]) -> Bool {
+  results.any(result => {
+    (not result.is_usual and name == "Sheet for duty {result.job.duty}")
+      or @misses(result).any(miss => name.contains("({miss.absence.stop})"))
+  })
+}
+
+test "with each update's changes handed out, every trip that isn't over has the right pages" (
+  seed: u32,
+) {
+  day = grid_towns.generate_day(seed, has_updates: true)
+  var held = Map.of(run_program(day.known_at(-1)).pages[1..], page => (name_of(page), copy page))
+  for now in day.updates() {
+    town = day.known_at(now)
+    (full, reprint) = (run_program(town), run_changes(town))
+    for name in reprint.withdrawn { _ = held.swap_remove(name) }
+    for page in reprint.pages { held[name_of(page)] = page }
+
+    to_come = town.still_to_end(full.results, now)
+    for result in to_come {
+      sheet = sheet_for(result.job, held.values().map(page => page[..]))
+      expect if sheet.is_empty() {
+        result.is_usual
+      } else {
+        directions_in(sheet) == directions_in(result.sheet)
+      }
+    }
+
+    for page in full.pages[1..] {
+      if town.is_about(name_of(page), to_come) { expect held.has(name_of(page)) }
+    }
+
+    for name, page in held {
+      latest = full.page_named(name) else panic("{name} is no longer needed")
+      if name.starts_with("Notice") { expect below_date(page) == below_date(latest) }
+    }
+  }
+}
+
+test "--changes has just the trips and the pages that the latest update changed" (seed: u32) {
+  town = grid_towns.generate_day(seed, has_updates: true)
+  now = town.updates().last() else return
+  (before, full) = (run_program(town.known_at(now - 1)), run_program(town))
+  changed = full.results.filter(result => {
+    before.results.any(
+      had => had.job == result.job and directions_in(had.sheet) != directions_in(result.sheet)
+    )
+  })
+
+  var differing = Set.of(changed.map(result => "Sheet for duty {result.job.duty}"))
+  for name in (before.pages[1..] + full.pages[1..]).map(page => name_of(page)) {
+    texts = [before.page_named(name), full.page_named(name)].map(
+      page => page.map(text => below_date(text))
+    )
+    if name.starts_with("Notice") and texts[0] != texts[1] { differing.add(name) }
+  }
+
+  (reprint, to_come) = (run_changes(town), town.still_to_end(full.results, now))
+  expect reprint.pages == full.pages[1..].filter(
+    page => differing.has(name_of(page)) and town.is_about(name_of(page), to_come)
+  )
+  expect reprint.withdrawn.sorted()
+    == differing.keys().filter(name => not town.is_about(name, to_come)).sorted()
+  expect reprint.summary.contains("Trips changed: {changed.size} of 9\n")
+  expect calls_in(reprint.summary) == calls_in(full.pages[0])
+
+  stranded = changed.count(result => not town.lines[result.job.line].is_run_in_full(result.moves))
+  expect (text_between(reprint.summary, "No way round for ", " ") else "0").to_int() == stranded
+  expect reprint.needs_action == reprint.summary.contains("ACTION NEEDED")
+}
+
+test "the random updates have every kind of outcome" {
+  towns = List.filled_by(60, seed => grid_towns.generate_day(u32(seed), has_updates: true))
+  reprints = towns.filter(town => not town.updates().is_empty()).map(town => run_changes(town))
+  seen = reprints.map(reprint => reprint.summary + reprint.pages.join("")).join("")
+  for words in [
+    "SINCE THE FIRST", "SINCE 00:", "SINCE 24:", "Call Driver", "No way round", "Trips changed: 0",
+    "- Sheet for", "- Notice at", "DIVERSION SHEET", "BUS STOP NOTICE", "WAIT until",
+  ] {
+    expect seen.contains(words)
   }
 }
 
