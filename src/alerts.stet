@@ -10,8 +10,47 @@ import ./routes { Call }
 // `after` is the last stop that the bus makes before the closure, or else its first.
 pub data Alert { duty: Text, driver: Text, trip: Trip, after: Call, closure: Closure }
 
+// From `now` on, the bus may be in this junction, or on this piece of street, while it's closed.
+spec fn may_cross(passage: Passage, closure: Closure, now: Int) -> Bool {
+  passage.way_in is some(crossing) and closure.junctions.has(crossing.junction) and any time: Int {
+    now <= time and crossing.earliest <= time <= crossing.latest and closure.period.includes(time)
+  }
+}
+
+spec fn may_follow(passage: Passage, closure: Closure, now: Int) -> Bool {
+  closure.links.has(passage.leg.link) and any time: Int {
+    now <= time and passage.earliest <= time <= passage.latest and closure.period.includes(time)
+  }
+}
+
+spec fn is_safe(passages: [Passage], closures: [Closure], now: Int) -> Bool {
+  every passage in passages {
+    every closure in closures {
+      not may_cross(passage, closure, now) and not may_follow(passage, closure, now)
+    }
+  }
+}
+
+spec fn names(alerts: [Alert], plan: DutyPlan, run: Run) -> Bool {
+  any alert in alerts {
+    alert.duty == plan.name and alert.driver == plan.driver and alert.trip == run.trip
+  }
+}
+
 // The most urgent come first.
 pub fn for_day(depot: Depot, closures: [Closure], day: [DutyPlan], now: Int) -> List<Alert> {
+  claim every plan in day {
+    every run in plan.runs {
+      if run.trip.departs < now and not names(result, plan, run) {
+        is_safe(
+          whereabouts(depot, closures, run),
+          closures.filter(closure => closure.is_listed_at(now)),
+          now,
+        )
+      }
+    }
+  }
+
   listed = listed_at(closures, now)
   var alerts = List<Alert>()
   for plan in day {
@@ -27,9 +66,44 @@ pub fn for_day(depot: Depot, closures: [Closure], day: [DutyPlan], now: Int) -> 
   alerts.sorted_by(alert => alert.trip.departs + alert.after.due)
 }
 
+// These are the planned passages, except that each may begin sooner.
+spec fn covers(passages: [Passage], planned: [Passage]) -> Bool {
+  passages.size == planned.size and every at, passage in passages {
+    passage.leg == planned[at].leg
+      and passage.earliest <= planned[at].earliest
+      and passage.latest == planned[at].latest
+      and if planned[at].way_in is some(due) {
+        passage.way_in is some(crossing)
+          and crossing.junction == due.junction
+          and crossing.earliest <= due.earliest
+          and crossing.latest == due.latest
+      }
+  }
+}
+
 // When a bus that keeps to its plan may be where. That's as late as its delay may make it, and on a
 // diversion, as early as the waits on its sheet let it be.
 fn whereabouts(depot: Depot, closures: [Closure], run: Run) -> List<Passage> {
+  claim if run.outcome is :usual {
+    covers(
+      result,
+      Course.usual(depot.route_of(run.trip))
+        .journey(depot.map, depot.route_of(run.trip), run.trip.departs, run.starts_late).passages,
+    )
+  }
+
+  claim if run.outcome is :diverted(course) {
+    covers(
+      result,
+      course.journey(
+        depot.map,
+        depot.route_of(run.trip),
+        run.trip.departs,
+        run.starts_late,
+      ).passages,
+    )
+  }
+
   (route, departs) = (depot.route_of(run.trip), run.trip.departs)
   course: Course = match run.outcome {
     :usual => Course.usual(route)
@@ -61,6 +135,13 @@ fn as_early_as(passage: Passage, time: Int) -> Passage {
 // The first closure on the bus's way that it could be in from now on, and the index of that
 // passage.
 fn first_meeting(passages: [Passage], closures: [Closure], now: Int) -> (Size, Closure)? {
+  claim (result is none) == is_safe(passages, closures, now)
+  claim if result is some((at, met)) {
+    at < passages.size
+      and is_safe(passages[..at], closures, now)
+      and (may_cross(passages[at], met, now) or may_follow(passages[at], met, now))
+  }
+
   for at, passage in passages {
     if passage.way_in is some(crossing) {
       way_in = Crossing { ..crossing, earliest: max(crossing.earliest, now) }

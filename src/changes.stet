@@ -69,6 +69,15 @@ fn sheets_for(
   changed: [DutyPlan],
   now: Int,
 ) -> Handout<DutyPlan, DutyPlan> {
+  // No driver loses directions that they still need, or is left with old ones.
+  claim every plan in result.withdrawn {
+    every run in plan.runs { run.outcome is :usual or run.is_over(depot, now) }
+  }
+
+  claim every duty, plan in day {
+    changed[duty].runs.is_empty() or result.printed.has(plan) or result.withdrawn.has(plan)
+  }
+
   var sheets = Handout<DutyPlan, DutyPlan> {}
   for duty, plan in day {
     if changed[duty].runs.is_empty() { continue }
@@ -89,6 +98,16 @@ fn notices_for(
   now: Int,
   dateline: Dateline,
 ) -> Handout<Page, StopId> {
+  // No notice comes down while a bus that misses its stop is still to come.
+  claim every stop in result.withdrawn {
+    every plan in after {
+      every run in plan.runs {
+        run.is_over(depot, now)
+          or every call in depot.route_of(run.trip).calls { call.stop != stop or run.makes(call) }
+      }
+    }
+  }
+
   runs = after.flat_map(plan => plan.runs)
   needed = notices.by_stop(depot.network, runs.filter(run => not run.is_over(depot, now)))
 

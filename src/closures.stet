@@ -52,6 +52,8 @@ pub fn Closure.text(self) -> Text {
 }
 
 pub fn Closure.is_listed_at(self, time: Int) -> Bool {
+  claim result == ((@added else time) <= time < (@removed else (time + 1)))
+
   not (@added is some(start) and time < start) and not (@removed is some(end) and end <= time)
 }
 

@@ -142,7 +142,11 @@ fn finish_time(depot: Depot, run: Run) -> Int {
   run.trip.departs + depot.route_of(run.trip).running_time() + run.late
 }
 
-pub fn Run.is_over(self, depot: Depot, now: Int) -> Bool { finish_time(depot, self) < now }
+pub fn Run.is_over(self, depot: Depot, now: Int) -> Bool {
+  claim result == (@trip.departs + depot.route_of(@trip).running_time() + @late < now)
+
+  finish_time(depot, self) < now
+}
 
 fn journey_of(depot: Depot, trip: Trip, course: Course, late: Int) -> Journey {
   course.journey(depot.map, depot.route_of(trip), trip.departs, late)
