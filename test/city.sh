@@ -1,6 +1,6 @@
 #!/bin/sh
 # Runs the built program on a large city: 90,000 junctions, 200 routes and 10,000 trips.
-# slow/worst_morning.sh adds two mornings of 300 closures.
+# slow/worst_morning.sh adds two mornings of 300 closures, and a day of updates to as many.
 set -eu
 
 mkdir city
@@ -72,12 +72,20 @@ Row 30,Column 9,Column 20,,,
 Row 30,Column 298,Column 299,8:15,,
 END
 
-# Runs the program on these closures, and checks its exit code and a line of its summary.
+# Gives these closures an update every half hour from 06:00 to 11:00. Each adds some or removes some.
+with_updates() {
+  awk 'NR == 1 { print $0 ",added,removed"; next }
+    { time = sprintf("%d:%02d", 6 + int(NR % 11 / 2), NR % 11 % 2 * 30)
+      print $0 "," (NR % 4 ? time "," : "," time) }' "$1"
+}
+
+# Runs the program on these closures, and checks its exit code and a line of its summary. It may
+# be given an option too.
 run() {
   start=$(date +%s)
   code=0
-  "$PROGRAM" city "$1" > pages.txt || code=$?
-  echo "$1 took $(( $(date +%s) - start )) s: $(grep 'Trips changed' pages.txt)"
+  "$PROGRAM" city "$1" ${4:-} > pages.txt || code=$?
+  echo "$1${4:+ $4} took $(( $(date +%s) - start )) s: $(grep 'Trips changed' pages.txt)"
   test "$code" = "$2"
   grep -q "$3" pages.txt
 }
@@ -86,8 +94,13 @@ run two.csv 0 'Trips changed: 112 of 10000'
 run terminus.csv 1 '07:00  10 to East  CUT SHORT'
 head -n 31 works.csv > some_works.csv
 run some_works.csv 0 'Duties with a sheet: 100 of 1000'
+with_updates some_works.csv > some_updates.csv
+run some_updates.csv 1 'ACTION NEEDED: Call Driver, duty'
+run some_updates.csv 1 'CHANGES SINCE 10:30' --changes
 
 if [ "${1:-}" = --worst ]; then
   run works.csv 0 'Duties with a sheet: 1000 of 1000'
   run flood.csv 1 'No way round for 10,*000 trips'
+  with_updates works.csv > updates.csv
+  run updates.csv 1 'CHANGES SINCE 10:30' --changes
 fi
