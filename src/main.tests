@@ -197,6 +197,27 @@ test "calls that are as urgent go by the order of the duties, and come before ot
   })
 }
 
+test "--changes asks for action on a long delay only if that trip has changed" with scenarios {
+  with_millbrook(() => {
+    // Moving Orchard Road makes the double-decker's way round 8 km longer.
+    write_file(
+      "depot/junctions.csv",
+      millbrook.junctions_csv.replace(",-400\n", ",-4400\n").replace(",-800", ",-4800"),
+    )
+    write_file(
+      "depot/trips.csv",
+      "duty,driver,bus,route_id,departs\nD,Dev,double-decker,7-out,9:00",
+    )
+    (added, needs_action) = each(("07:00", false), ("08:00", true))
+    update("High Street,H2,H3,,,,{added},\nFoundry Lane,,,20:00,,,08:00,")
+    expect run_command(command).stdout.contains("1 trip may run over 15 min late")
+
+    result = run_command("{command} --changes")
+    expect result.stdout.contains("LONG DELAY") == needs_action
+    expect result.exit_code == (if needs_action { 1 } else { 0 })
+  })
+}
+
 test "--changes is refused if there's no update" with scenarios {
   with_millbrook(() => {
     update("High Street,Mill Lane,Foundry Lane,07:00,10:00,burst water main,,")
