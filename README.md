@@ -14,12 +14,13 @@ can go straight to a printer. Part of a sheet:
        3. After 250 m, turn RIGHT into Canal Road.
 
 `--date` is the date on the pages, and is today unless given. `--stop-worth METRES` is how much
-detour is as bad as one missed stop, and is 500 unless given.
+detour is as bad as one missed stop, and is 500 unless given. `--changes` prints only what the
+latest [update](#updates) changed.
 
 The exit code is 0 if all is well, 1 if the pages were printed but the summary asks for action, 2
 for a mistake in the input (nothing is printed), and 3 if the output couldn't be written. Action is
-needed for a trip that has no way round, and for one whose way round may leave it more than 15
-minutes late.
+needed for a trip that has no way round, for one whose way round may leave it more than 15 minutes
+late, and for a bus on the road that may meet a closure listed since it left.
 
 Only the trips themselves are checked against the closures. Layovers aren't, and nor is the drive
 from one trip's end to the next one's start, so nobody is warned if a terminus closes while a bus
@@ -41,6 +42,28 @@ Street, but let buses over it from Church Street to Mill Lane:
 
     High Street,West Street,Mill Lane,14:00,15:00,fair
     High Street,Mill Lane,East Street,14:00,15:00,fair
+
+## Updates
+
+When closures change during the day, give the file the column `added` or `removed`, or both. Each
+time in them is an update, and the latest is *now*, which every page's date then gives. To alter a
+row, remove it and add another. At 09:30, this one turns out to overrun:
+
+    street,between,and,from,until,reason,added,removed
+    High Street,Mill Lane,Foundry Lane,07:00,10:00,burst water main,,09:30
+    High Street,Mill Lane,Foundry Lane,07:00,13:10,burst water main,09:30,
+
+Each trip is planned with just the rows that are listed at its timetabled departure, so a bus that
+has left keeps its course, its waits and its delay. If it could still meet a closure that's listed
+now, the summary says which driver to call, and after which stop.
+
+**Control has to talk that driver round.** The program finds no detour for a bus that has left. Its
+sheet and the notices stay as planned, so no notice warns of a stop that it then misses, and its
+duty's later trips don't allow for the time that it loses.
+
+`--changes` prints a summary of the trips that the latest update changed, the sheets and notices to
+hand out, and a list of those to withdraw. It's refused if there's no update. It only compares now
+with just before, so run it after each update, and give rows that you enter together the same time.
 
 ## The depot's folder
 
@@ -71,7 +94,8 @@ This is the example, Millbrook:
 
 ## How sure it is
 
-**Proved,** for every input that the program plans:
+**Proved,** for every input that the program plans. A trip's closures are those that are listed when
+it departs.
 - A trip keeps its usual route exactly when that meets no closed street or junction, and a diverted
   bus is never on a street or in a junction while it's closed. Each course is checked for that
   before it's used.
@@ -89,10 +113,16 @@ This is the example, Millbrook:
 - From the stop before a detour to the one after, each instruction comes at the right distance and
   fits the street that the bus takes. If it fits others too, it counts along to that one. A junction
   with no instruction is a bend or plainly straight on. LEFT and RIGHT are printed for those sides.
-  A driver who could reach a street or a junction before it reopens is told to wait for it, with
-  the time as the depot writes it. Choosing the two stops, starting the clock at the first, telling
-  apart two streets on exactly the same heading, and printing the distances, names and counts, are
-  only tested.
+  A driver who could reach a street or a junction before it reopens is told to wait for it, with the
+  time as the depot writes it. Choosing the two stops and the trip's closures, starting the clock at
+  the first, telling apart two streets on exactly the same heading, and printing the distances,
+  names and counts, are only tested.
+- A bus that has left is on the list of calls if its planned times, delay and all, could put it in a
+  closure that's listed now, from now on. How early it may be on a diversion, the stop and the
+  closure that its call names, and that no call is needless, are only tested. So is printing them.
+- No sheet is withdrawn while a trip that it diverts or cancels isn't over, and no notice while a
+  trip that misses its stop isn't. A duty with a changed trip has its sheet chosen for printing or
+  withdrawal. Finding the trips and the notices that have changed is only tested.
 - The checks that refuse a usual route with a banned turn, or with a bridge that's too low for a
   bus, let none through. That every route and trip is put to them is only tested.
 
@@ -110,14 +140,18 @@ print no pages. It's proved that no trip escapes them.
   not be the very best, and nor may the part that a trip runs if it's cut short.
 - The printed pages. The model drives each sheet by its lefts, rights and waits, and reads each
   notice back. Like the proof, it takes a driver to judge angles and distances exactly.
+- That an update never changes a trip that has left.
+- That handing out and withdrawing each update's pages leaves everyone with the full printout's
+  directions and advice, for every trip that isn't over.
 - Which trips are marked LONG DELAY, and the exit code. These have examples, and no model.
 
 The towns have bends, forks and sharp turns, routes that share stops or call at one twice, and
 duties of three trips. Half of them run through midnight. Their closures are given by junctions, by
-side streets or as a whole street.
+side streets or as a whole street, and some are added, removed or altered while the buses run.
 
 A city of 90,000 junctions and 10,000 trips takes about a second with two closures, 35 seconds with
 300, and two minutes when a flood cuts every route in two (test/city.sh, slow/worst_morning.sh).
 The slowest morning that was tried took seven minutes: the same flood, with one bridge open until
 09:00. In a town with uneven blocks, a trip that has to race across it to a closing bridge takes a
-few seconds by itself (test/river.sh).
+few seconds by itself (test/river.sh). `--changes` plans the day twice, and takes up to twice as
+long.
