@@ -153,5 +153,5 @@ A city of 90,000 junctions and 10,000 trips takes about a second with two closur
 300, and two minutes when a flood cuts every route in two (test/city.sh, slow/worst_morning.sh).
 The slowest morning that was tried took seven minutes: the same flood, with one bridge open until
 09:00. In a town with uneven blocks, a trip that has to race across it to a closing bridge takes a
-few seconds by itself (test/river.sh). `--changes` plans the day twice, and takes up to twice as
+few seconds by itself (test/river.sh). `--changes` plans the day twice, and takes about twice as
 long.

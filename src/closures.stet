@@ -13,8 +13,9 @@ pub data Period { from: Int, until: Int? } where if until is some(end) { from < 
 pub data Closure {
   row: Size,  // its index among all the file's closures
   place: Text,
-  links: Set<LinkId>,
-  junctions: Set<JunctionId>,
+  // These are shared, since each trip gets a copy of the closures that are listed for it.
+  links: Frozen<Set<LinkId>>,
+  junctions: Frozen<Set<JunctionId>>,
   period: Period,
   reason: Text?,
   added: Int?,
@@ -129,8 +130,8 @@ fn read_closure(map: StreetMap, row: ClosureRow, index: Size) -> Closure {
   Closure {
     row: index,
     place,
-    links: closed,
-    junctions: junctions_within(map, closed.keys()),
+    links: Frozen.of(closed),
+    junctions: Frozen.of(junctions_within(map, closed.keys())),
     period,
     reason: row.reason,
     added,

@@ -337,7 +337,7 @@ test "each town is accepted, and each closure shuts just what was meant" (seed: 
   expect closed.size == town.works.size
   for at, works in town.works {
     open_to_traffic = works.blocks.filter(block => not town.no_entry.has(block))
-    expect closed[at].links
+    expect Set.of(closed[at].links.keys())
       == Set.of(open_to_traffic.map(block => map.link_between(block.from.name(), block.to.name())))
     expect Set.of(closed[at].junctions.map(id => map.junctions[id].name))
       == Set.of(all_spots().filter(spot => works.shuts(spot)).map(spot => spot.name()))
