@@ -1,12 +1,11 @@
 # Notes
 
 ## Open questions about the spec
-- **Does a sheet "warn of" a trip that's only late?** Taken as no, since lateness alone never gets a
-  duty a sheet. So a changed sheet is withdrawn once its diverted and cancelled trips are over, even
-  if it has a later trip `as usual, up to 2 min late`.
-- **Which clock does a notice's date use after midnight?** Taken as the depot's, as on every other
-  page, since `Friday, updated 01:10` would look older than that morning's notice. So it ends
-  `updated 25:10`, though its buses are due at times such as 01:30.
+- **May a shortened run take in a bus that its advice isn't for?** Taken as no, since rule 5 outranks
+  the ticket. `07:04 to 17:04` would send people away from the buses that call between a morning's
+  closure and an evening's, so that line reads `07:04 to 09:04, 15:04 to 17:04`. Where two kinds of
+  bus take turns and need different stops, it would send people to one that their bus misses. So
+  those lines still list every time, and can be long.
 
 ## Rules that must always hold
 1. No bus is sent along or across a closed stretch of street while it's closed, if that closure is
@@ -21,6 +20,7 @@
 7. An update never changes a trip that has left.
 8. If each update's changes are handed out and withdrawn, drivers and passengers have the full
    printout's directions and advice for every trip that isn't over.
+9. A shortened run on a notice begins and ends with times at which that line's buses are due.
 
 ## Other rules
 - A closure shuts both directions, from its start up to but not including its end. Every stop on a
@@ -74,6 +74,11 @@
   ends its trip, the notice says how many minutes earlier it leaves there. That's by the timetable,
   from the latest such call, and is left out if it's 0.
 - Buses share a `Due at` line only if their advice is the same.
+- On each `Due at` line, a run of five or more times is given as its first and its last. Two buses
+  that are due in the same minute count as two.
+- A run ends before any time that isn't on its line, at which another bus of that route is due at
+  that stop. That goes by the public's clock, where 00:30 and 24:30 are the same. A run also ends
+  before it has lasted 24 hours, since `05:00 to 05:30` would read as half an hour.
 - A cancelled bus's notice points to the nearest stop that has buses today and is missed by none. So
   does the notice for a bus that's left with no other stop to call at.
 - The depot's files are refused if a usual route takes a banned turn or is too low for a trip's bus,
@@ -84,8 +89,9 @@
   of 00:00 is an update, and a blank one isn't.
 - A trip leaves at its timetabled departure, even if it's running late or starts at a later stop.
   One that departs at the very time of an update is planned with it.
-- Every page's date gives the latest update. The summary lists every row, with when it was removed,
-  or else when it was added.
+- Every page's date gives the latest update. Sheets and the summary use the depot's clock. From 24:00
+  on, a notice gives the next day's name and the public's clock, as in `updated Saturday 01:10`.
+- The summary lists every row, with when it was removed, or else when it was added.
 - A trip that has left needs a call if, keeping to its plan, it could be in a closure that's listed
   now, from now on. That allows for its delay, and for being as early on a diversion as its last
   stop and its sheet's waits let it be. A cancelled trip needs none.
@@ -100,5 +106,7 @@
   differs below its date. Such a page is withdrawn instead if every trip that it diverts, cancels or
   warns of is over, as is a page that's no longer needed. A trip is over if its timetabled end plus
   its delay is before now.
+- A sheet doesn't warn of a trip that's only late. So a changed sheet is withdrawn once its diverted
+  and cancelled trips are over, even if it has a later trip `as usual, up to 2 min late`.
 - The summary of changes has all the calls and closures. Its rows, its other ACTION NEEDED
   paragraphs and their exit code cover only the changed trips.
