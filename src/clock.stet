@@ -3,6 +3,7 @@
 
 pub const minute = 60
 pub const hour = 3600
+pub const day = 24 * hour
 
 // Reads a time such as 7:05, 07:05 or 25:10.
 pub fn parse(text: Str) -> Int? {
@@ -19,7 +20,7 @@ pub fn depot_text(time: Int) -> Text {
 }
 
 // A time as a passenger's watch shows it.
-pub fn public_text(time: Int) -> Text { depot_text(time % (24 * hour)) }
+pub fn public_text(time: Int) -> Text { depot_text(time % day) }
 
 // A clause to follow a trip's description, or nothing for a trip that's on time.
 pub fn lateness_text(late: Int) -> Text {

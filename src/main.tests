@@ -160,12 +160,21 @@ test "each trip is planned with the rows that are listed when it departs" with s
   })
 }
 
-test "every page's date gives the latest update, as the depot writes it" with scenarios {
+test "every page's date gives the latest update, by its reader's clock" with scenarios {
   with_millbrook(() => {
-    update("High Street,H2,H3,,,,06:00,25:10")
+    (now, for_passengers) = each(
+      ("23:59", "23:59"),
+      ("24:00", "Saturday 00:00"),
+      ("25:10", "Saturday 01:10"),
+      ("47:59", "Saturday 23:59"),
+    )
+    update("High Street,H2,H3,,,,06:00,{now}")
     pages = run_command(command).stdout.split_text("\u{c}\n").list()
-    expect pages.size == 9
-    expect pages.all(page => page.lines()[1] == "Friday 8 January 2027, updated 25:10")
+    expect pages.size == 9 and pages.count(page => page.starts_with("BUS STOP NOTICE")) == 5
+    for page in pages {
+      updated = if page.starts_with("BUS STOP NOTICE") { for_passengers } else { now }
+      expect page.lines()[1] == "Friday 8 January 2027, updated {updated}"
+    }
   })
 }
 

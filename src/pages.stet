@@ -6,21 +6,34 @@ import unicode/wrapping
 import ./clock
 
 const width = 78
+const weekdays = ["Monday", "Tuesday", "Wednesday", "Thursday", "Friday", "Saturday", "Sunday"]
 
 pub type Page { text: Text }
 
 // The day that the pages are for, and the time of its latest update.
 pub data Dateline { date: time.Date, updated: Int? }
 
-fn Dateline.text(self) -> Text {
-  day = zone.format("%A %-d %B %Y", @date.start_of_day())
-  if @updated is some(now) { "{day}, updated {clock.depot_text(now)}" } else { day }
+fn Dateline.day(self) -> Text { zone.format("%A %-d %B %Y", @date.start_of_day()) }
+
+// The date for a dispatcher or a driver.
+pub fn Dateline.depot_text(self) -> Text {
+  if @updated is some(now) { "{@day()}, updated {clock.depot_text(now)}" } else { @day() }
 }
 
-pub fn Page.new(title: Str, dateline: Dateline) -> Page {
+// The date for a passenger, to whom 25:10 is ten past one on the next day.
+pub fn Dateline.public_text(self) -> Text {
+  if @updated is some(now) and now >= clock.day {
+    next_day = weekdays[@date.weekday() % 7]  // Monday is day 1, so this is the one after.
+    return "{@day()}, updated {next_day} {clock.public_text(now)}"
+  }
+
+  @depot_text()
+}
+
+pub fn Page.new(title: Str, date: Str) -> Page {
   var page = Page { text: "" }
   page.add(title)
-  page.add(dateline.text())
+  page.add(date)
   page.add("=".repeat(width))
   page
 }
@@ -53,4 +66,11 @@ test "a long paragraph is wrapped under its first word" {
   var page = Page { text: "" }
   page.add("word ".repeat(16).trim(), lead: " 1. ")
   expect page.text == " 1. {"word ".repeat(15).trim()}\n    word\n"
+}
+
+test "the day after any date is named, through the ends of weeks, months and years" {
+  date = time.Date.of(2027, 12, each(25..=31)) else panic("that's a date")
+  next = date.plus_days(1) else panic("there's a next day")
+  expect Dateline { date, updated: clock.day }.public_text()
+    .ends_with(" December 2027, updated {zone.format("%A", next.start_of_day())} 00:00")
 }

@@ -29,7 +29,7 @@ fn page(
   untouched: Set<StopId>,
   dateline: Dateline,
 ) -> Page {
-  var page = Page.new("BUS STOP NOTICE: {depot.stop_and_street(stop)}", dateline)
+  var page = Page.new("BUS STOP NOTICE: {depot.stop_and_street(stop)}", dateline.public_text())
   page.add("Because of road closures, these buses will not call at this stop.")
 
   in_order = misses.sorted_by(miss => miss.due)

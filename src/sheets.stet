@@ -26,7 +26,7 @@ pub fn page(depot: Depot, closures: [Closure], plan: DutyPlan, dateline: Datelin
     rows.push([clock.depot_text(run.trip.departs), depot.route_of(run.trip).title(), status])
   }
 
-  var page = Page.new("DIVERSION SHEET: DUTY {plan.name}, {plan.driver}", dateline)
+  var page = Page.new("DIVERSION SHEET: DUTY {plan.name}, {plan.driver}", dateline.depot_text())
   page.add_table(rows)
   page.add_gap()
   page.add("Never run early: that could take you into a street before it reopens.")

@@ -14,7 +14,7 @@ pub fn page(
   alerts: [Alert],
   dateline: Dateline,
 ) -> Page {
-  var page = Page.new("DIVERSIONS: DISPATCHER'S SUMMARY", dateline)
+  var page = Page.new("DIVERSIONS: DISPATCHER'S SUMMARY", dateline.depot_text())
   changed = day.sum(plan => plan.runs.count(run => run.outcome is not :usual))
   page.add("Trips changed: {changed} of {day.sum(plan => plan.runs.size)}")
   page.add("Duties with a sheet: {day.count(plan => plan.is_affected())} of {day.size}")
@@ -37,7 +37,7 @@ pub fn changes_page(
   dateline: Dateline,
 ) -> Page {
   since = previous.map(time => clock.depot_text(time)) else "THE FIRST PRINTOUT"
-  var page = Page.new("DIVERSIONS: CHANGES SINCE {since}", dateline)
+  var page = Page.new("DIVERSIONS: CHANGES SINCE {since}", dateline.depot_text())
   changed = changes.trips.sum(plan => plan.runs.size)
   page.add("Trips changed: {changed} of {after.day.sum(plan => plan.runs.size)}")
   page.add("Duties with a new sheet: {changes.sheets.printed.size} of {after.day.size}")
