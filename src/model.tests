@@ -439,17 +439,61 @@ fn Town.squared_gap(self, one: Block, other: Block) -> Int {
 // A bus that won't call at a stop.
 data Absence { stop: Text, route: Text, due: Text }
 
-// Each bus that the notices list, and the advice that's printed under it.
-fn read_notices(notices: [Text]) -> List<(Absence, Text)> {
-  var listed = List<(Absence, Text)>()
+// A `Due at` line. Each of its entries is a time, or a run such as "07:04 to 09:04".
+data DueLine { stop: Text, route: Text, entries: List<Text>, advice: Text }
+
+fn due_lines(notices: [Text]) -> List<DueLine> {
+  var lines = List<DueLine>()
   for notice in notices {
     for section in notice.split_text(" Route ").list()[1..] {
       route = section.cut_text(" ---").0
-      for entry in section.split_text("Due at: ").list()[1..] {
-        for word in entry.words() {
-          if not word.has(':') { break }
-          listed.push((Absence { stop: stop_in(notice), route, due: word.trim_suffix(",") }, entry))
-        }
+      for text in section.split_text("Due at: ").list()[1..] {
+        times = text[..text.bytes.find_where(byte => byte is 'A'..='Z') else panic("no advice")]
+        entries = times.trim().split_text(", ").map(entry => copy entry)
+        lines.push(DueLine { stop: stop_in(notice), route, entries, advice: text })
+      }
+    }
+  }
+
+  lines
+}
+
+// Each minute in which a bus of this line's route is due at its stop, in order, as a watch shows
+// it.
+fn Town.minutes_due(self, due: DueLine) -> List<Text> {
+  minutes = @jobs.flat_map(job => {
+    line = @lines[job.line]
+    line.stops
+      .filter(at => line.title() == due.route and line.blocks[at].stop_code() == due.stop)
+      .map(at => job.departs + at)
+  })
+
+  Set.of(minutes).keys().sorted().map(minute => time_text(minute % (24 * 60)))
+}
+
+fn Line.title(self) -> Text { "{@number} to {@towards}" }
+
+// Where an entry begins and ends among these minutes.
+fn ends_of(entry: Str, minutes: [Text]) -> (Int, Int) {
+  (first, last) = entry.cut_text(" to ")
+  (
+    minutes.find_where(minute => minute == first) else panic("no bus begins {entry}"),
+    minutes.find_where(minute => minute == (last else first)) else panic("no bus ends {entry}"),
+  )
+}
+
+data Listing { absence: Absence, advice: Text, is_in_run: Bool }
+
+// Each bus that the notices list. A passenger takes a run to list any that's due between its ends.
+fn Town.read_notices(self, notices: [Text]) -> List<Listing> {
+  var listed = List<Listing>()
+  for line in due_lines(notices) {
+    minutes = @minutes_due(line)
+    for entry in line.entries {
+      (first, last) = ends_of(entry, minutes)
+      for due in minutes[first..last + 1] {
+        absence = Absence { stop: line.stop, route: line.route, due }
+        listed.push(Listing { absence, advice: line.advice, is_in_run: entry.contains(" to ") })
       }
     }
   }
@@ -467,7 +511,7 @@ fn Town.misses(self, result: Result) -> List<Miss> {
   line.stops.filter(at => not made.has(at)).map(at => Miss {
     absence: Absence {
       stop: line.blocks[at].stop_code(),
-      route: "{line.number} to {line.towards}",
+      route: line.title(),
       due: time_text((result.job.departs + at) % (24 * 60)),
     },
     block: line.blocks[at],
@@ -512,23 +556,26 @@ fn Town.is_good_advice(self, advice: Str, miss: Miss, untouched: [Block]) -> Boo
 test "the printed notices list each missed bus and its nearest stop, and no others" (seed: u32) {
   town = grid_towns.generate(seed, closed_all_day: false)
   morning = run_program(town)
-  listed = read_notices(morning.notices)
+  listed = town.read_notices(morning.notices)
   misses = morning.results.flat_map(result => town.misses(result))
   missed_stops = Set.of(misses.map(miss => miss.block))
   untouched = town.jobs
     .flat_map(job => town.lines[job.line].stops.map(at => town.lines[job.line].blocks[at]))
     .filter(stop => not missed_stops.has(stop))
 
-  expect morning.notices.size == missed_stops.size and listed.size == misses.size
+  expect morning.notices.size == missed_stops.size
   for miss in misses {
-    entries = listed.filter(entry => entry.0 == miss.absence)
-    expect entries.size == misses.count(other => other.absence == miss.absence)
-    expect entries.any(entry => town.is_good_advice(entry.1, miss, untouched))
+    entries = listed.filter(entry => entry.absence == miss.absence)
+    expect entries.any(entry => town.is_good_advice(entry.advice, miss, untouched))
+
+    // A run doesn't show how many of its buses are due in the same minute.
+    unshown = misses.count(other => other.absence == miss.absence) - entries.size
+    expect unshown == 0 or (unshown > 0 and entries.any(entry => entry.is_in_run))
   }
 
-  for (absence, advice) in listed {
+  for entry in listed {
     expect misses.any(
-      miss => miss.absence == absence and town.is_good_advice(advice, miss, untouched)
+      miss => miss.absence == entry.absence and town.is_good_advice(entry.advice, miss, untouched)
     )
   }
 }

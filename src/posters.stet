@@ -1,24 +1,36 @@
 // The printed notice for each stop that's missed.
 import ./clock
 import ./depots { Depot }
+import ./due_times
 import ./notices { Instead, Miss }
 import ./pages { Dateline, Page }
 import ./plans { Run }
 import ./routes { StopId }
 
+// When each route's buses are due at one stop, whether they call or not.
+type Timetable = Map<Text, List<Int>>
+
 // The pages come in the order of the depot's list of stops.
 pub fn all_pages(depot: Depot, runs: [Run], dateline: Dateline) -> Map<StopId, Page> {
   missed = notices.by_stop(depot.network, runs)
   var untouched = Set<StopId>()  // the stops at which buses are due, and all of them call
+  var timetables = Map<StopId, Timetable>()  // for the rest
   for run in runs {
-    for call in depot.route_of(run.trip).calls {
-      if not missed.has(call.stop) { untouched.add(call.stop) }
+    route = depot.route_of(run.trip)
+    title = route.title()
+    for call in route.calls {
+      if missed.has(call.stop) {
+        edit timetable = timetables.get_or_insert(call.stop, Map())
+        timetable.get_or_insert(title, []).push(run.trip.departs + call.due)
+      } else {
+        untouched.add(call.stop)
+      }
     }
   }
 
   Map.of(
     missed.keys().sorted(),
-    stop => (stop, page(depot, stop, missed[stop], untouched, dateline)),
+    stop => (stop, page(depot, stop, missed[stop], timetables[stop], untouched, dateline)),
   )
 }
 
@@ -26,6 +38,7 @@ fn page(
   depot: Depot,
   stop: StopId,
   misses: [Miss],
+  timetable: Timetable,
   untouched: Set<StopId>,
   dateline: Dateline,
 ) -> Page {
@@ -38,7 +51,7 @@ fn page(
 
     // A route's buses can take different detours, and so need different advice.
     for _, alike in of_route.group_by(miss => (miss.is_cancelled, miss.instead)) {
-      page.add(alike.map(miss => clock.public_text(miss.due)).join(", "), lead: "Due at:  ")
+      page.add(due_times.text(alike.map(miss => miss.due), timetable[route]), lead: "Due at:  ")
       page.add(advice(depot, stop, alike[0], untouched), lead: "         ")
     }
   }

@@ -51,3 +51,39 @@ test "buses share a line only if their advice is the same" {
   expect posted(trips, "High Street,H2,H3,,,", routes)[0]
     .contains("Due at: 08:04, 10:02 {advice} 2 min earlier. Due at: 09:01 {advice} 1 min earlier.")
 }
+
+// A trip on each of these hours.
+fn hourly(bus_and_route: Str, hours: [Int], minute: Str = "00") -> List<Text> {
+  hours.map(hour => "{bus_and_route} {hour}:{minute}")
+}
+
+fn market_cross(trips: [Text], closed: Str, routes_added: Str = "") -> Text {
+  posted(trips.map(trip => trip[..]), closed, routes_added)
+      .first_where(notice => notice.starts_with("BUS STOP NOTICE: Market Cross (121)"))
+    else panic("no bus misses Market Cross")
+}
+
+test "a run doesn't take in a bus that calls between two closures" {
+  trips = hourly("single 7-out", [7, 8, 9, 10, 11, 12, 13, 14, 15, 16, 17])
+  expect market_cross(trips, "High Street,H2,H3,,12:00,\nHigh Street,H2,H3,13:00,,")
+    .contains("Due at: 07:04 to 11:04, 13:04 to 17:04 Please use Library")
+}
+
+test "a run doesn't send anyone to a stop that their bus misses" {
+  trips =
+    hourly("single 7-out", [7, 8, 9, 10, 11]) + hourly("double 7-out", [7, 8, 9, 10, 11], "30")
+  notice = market_cross(trips, "High Street,H2,H3,,,")
+  expect notice.contains("Due at: 07:04, 08:04, 09:04, 10:04, 11:04 Please use Library")
+  expect notice.contains("Due at: 07:34, 08:34, 09:34, 10:34, 11:34 Please use Town Hall")
+}
+
+test "only a bus with the same number and destination, at the same stop, ends a run" {
+  (route, due) = each(
+    ("r,7,Hospital,H1 111@0 H2 121@2 H3 131@5 H4", "07:04, 08:04, 09:04, 10:04, 11:04"),
+    ("r,7,Town Hall,H1 111@0 H2 121@2 H3 131@5 H4", "07:04 to 11:04"),
+    ("r,7,Hospital,H1 111@0 H2 H3 131@5 H4", "07:04 to 11:04"),
+  )
+  trips = hourly("single 7-out", [7, 8, 9, 10, 11]) + ["single r 9:30"]
+  expect market_cross(trips, "High Street,H2,H3,,9:20,\nHigh Street,H2,H3,9:50,,", route)
+    .contains("Due at: {due} Please use Library")
+}
