@@ -327,3 +327,85 @@ test "an altered row that changes no trip reprints nothing, and needs no action"
 
   check_changes(trips, "added,removed", closed, CommandResult { stdout: same_trips_changes })
 }
+
+// The rows of trips.csv for a duty that drives one route at each of these times.
+fn trips_at(duty_and_route: Str, times: Str) -> List<Text> {
+  times.words().map(time => "{duty_and_route},{time}")
+}
+
+const ann: Str = "D1,Ann Okafor,double-decker,7-out"
+const ben: Str = "D2,Ben Hartley,single-decker,7-out"
+const carys: Str = "D3,Carys Wynn,single-decker,12-out"
+
+fn check_millbrook(trips: [Text], closed: [Str], expected: CommandResult, more_columns: Str = "") {
+  check_morning(millbrook.files(), trips.map(trip => trip[..]), closed, expected, more_columns)
+}
+
+const five_times_pages: Str = embed "../test/pages/five_times.txt"
+const four_times_pages: Str = embed "../test/pages/four_times.txt"
+
+test "a notice gives five times as a run, and lists four" with scenarios {
+  (until, pages) = each(("09:20", five_times_pages), ("08:50", four_times_pages))
+  check_millbrook(
+    trips_at(ben, "06:30 07:00 07:30 08:00 08:30 09:00 09:30"),
+    closed: ["High Street,Mill Lane,Foundry Lane,07:00,{until},burst water main"],
+    CommandResult { stdout: pages },
+  )
+}
+
+const resurfacing: Str = "High Street,Mill Lane,Foundry Lane,,,resurfacing"
+const runs_by_line_pages: Str = embed "../test/pages/runs_by_line.txt"
+
+test "each line of a notice has its own run, however uneven its times" with scenarios {
+  trips = trips_at(ann, "07:00 07:20 07:45 08:30 09:00 10:00")
+    + trips_at(ben, "11:00 11:30 12:00 12:30 13:00")
+    + trips_at(carys, "08:15 10:15 12:15")
+  check_millbrook(trips, [resurfacing], CommandResult { stdout: runs_by_line_pages })
+}
+
+const lines_of_three_pages: Str = embed "../test/pages/lines_of_three.txt"
+
+test "two lines of three times don't make a run" with scenarios {
+  trips = trips_at(ann, "07:00 07:30 08:00") + trips_at(ben, "11:00 11:30 12:00")
+  check_millbrook(trips, [resurfacing], CommandResult { stdout: lines_of_three_pages })
+}
+
+const run_through_midnight_pages: Str = embed "../test/pages/run_through_midnight.txt"
+
+test "a run through midnight stays on the public's clock" with scenarios {
+  check_millbrook(
+    trips_at(ben, "22:50 23:10 23:30 23:50 24:10 24:30"),
+    closed: ["High Street,Mill Lane,Foundry Lane,23:00,,night works,23:00,"],
+    CommandResult { stdout: run_through_midnight_pages },
+    more_columns: ",added,removed",
+  )
+}
+
+const cancelled_run_pages: Str = embed "../test/pages/cancelled_run.txt"
+
+test "cancelled buses make a run like any others" with scenarios {
+  trips = trips_at("D2,Ben Hartley,single-decker,7-in", "08:15")
+    + trips_at(carys, "09:15 10:15 11:15 12:15 13:15")
+  closed = [
+    "Church Street,,,09:00,14:00,parade",
+    "Foundry Lane,,,09:00,14:00,parade",
+    "Canal Road,,,09:00,14:00,parade",
+    "East Street,,,09:00,14:00,parade",
+  ]
+
+  check_millbrook(trips, closed, CommandResult { exit_code: 1, stdout: cancelled_run_pages })
+}
+
+const midnight_changes: Str = embed "../test/pages/changes_at_midnight.txt"
+
+test "an update at midnight reprints a notice with its run, and the next day's name"
+    with scenarios {
+  trips = trips_at(ben, "23:10 23:30 23:50 24:10 24:30 24:50 25:10")
+  closed = [
+    "High Street,Mill Lane,Foundry Lane,23:00,24:20,night works,,24:00",
+    "High Street,Mill Lane,Foundry Lane,23:00,25:00,night works,24:00,",
+  ]
+
+  expected = CommandResult { stdout: midnight_changes }
+  check_changes(trips.map(trip => trip[..]), "added,removed", closed, expected)
+}

@@ -1,0 +1,59 @@
+DIVERSIONS: DISPATCHER'S SUMMARY
+Friday 8 January 2027, updated 23:00
+==============================================================================
+Trips changed: 5 of 6
+Duties with a sheet: 1 of 1
+
+Closures
+--------
+  - Added at 23:00: High Street between Mill Lane and Foundry Lane, from 23:00
+    (night works): in the way of 5 trips
+
+Duty D2: Ben Hartley
+--------------------
+  23:10  7 to Hospital  misses 1 stop, up to 2 min late
+  23:30  7 to Hospital  misses 1 stop, up to 2 min late
+  23:50  7 to Hospital  misses 1 stop, up to 2 min late
+  24:10  7 to Hospital  misses 1 stop, up to 2 min late
+  24:30  7 to Hospital  misses 1 stop, up to 2 min late
+
+DIVERSION SHEET: DUTY D2, Ben Hartley
+Friday 8 January 2027, updated 23:00
+==============================================================================
+  22:50  7 to Hospital  as usual
+  23:10  7 to Hospital  DIVERSION 1, up to 2 min late
+  23:30  7 to Hospital  DIVERSION 1, up to 2 min late
+  23:50  7 to Hospital  DIVERSION 1, up to 2 min late
+  24:10  7 to Hospital  DIVERSION 1, up to 2 min late
+  24:30  7 to Hospital  DIVERSION 1, up to 2 min late
+
+Never run early: that could take you into a street before it reopens.
+
+DIVERSION 1: route 7 to Hospital
+--------------------------------
+Trips:   23:10, 23:30, 23:50, 24:10, 24:30
+Closed:  High Street between Mill Lane and Foundry Lane, from 23:00 (night
+         works)
+Bus:     single-decker, 3.10 m high
+Height:  Canal Road has a 3.90 m limit. In a taller bus, call control.
+Misses:  Market Cross (121)
+
+   1. Call at Library (111) in High Street.
+   2. After 200 m, leave your route: turn LEFT into Mill Lane.
+   3. After 250 m, turn RIGHT into Canal Road.
+   4. After 400 m, turn RIGHT into Foundry Lane.
+   5. After 250 m, turn LEFT into High Street.
+   6. After 120 m, call at Town Hall (131). You're back on your route.
+
+BUS STOP NOTICE: Market Cross (121) in High Street
+Friday 8 January 2027, updated 23:00
+==============================================================================
+Because of road closures, these buses will not call at this stop.
+
+Route 7 to Hospital
+-------------------
+Due at:  23:14 to 00:34
+         Please use Library (111) in High Street, about 350 m west of here.
+         The bus leaves there 2 min earlier.
+
+Any other bus that's due here will call.
