@@ -232,6 +232,21 @@ pub fn generate_day(seed: u32, has_updates: Bool) -> Town {
   town
 }
 
+// The same day, with enough buses for long lists on its notices if it `is_busy`. Each extra bus
+// makes one trip, and most are on the first line.
+pub fn generate_traffic(seed: u32, has_updates: Bool, is_busy: Bool) -> Town {
+  var town = generate_day(seed, has_updates), rng = random.new(seed +% 1)
+  if not is_busy { return town }
+
+  for duty in 3..40 {
+    line = max(rng.below(6) - 3, 0)
+    is_tall = rng.below(4) == 0
+    town.jobs.push(Job { duty, line, is_tall, departs: town.opens + rng.below(45) })
+  }
+
+  town
+}
+
 // The town with just the works that are listed at this minute.
 pub fn Town.listed_at(self, minute: Int) -> Town {
   Town { ..self, works: @works.filter(works => works.is_listed_at(minute)) }

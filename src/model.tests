@@ -554,7 +554,7 @@ fn Town.is_good_advice(self, advice: Str, miss: Miss, untouched: [Block]) -> Boo
 }
 
 test "the printed notices list each missed bus and its nearest stop, and no others" (seed: u32) {
-  town = grid_towns.generate(seed, closed_all_day: false)
+  town = grid_towns.generate_traffic(seed, has_updates: false, is_busy: each(false, true))
   morning = run_program(town)
   listed = town.read_notices(morning.notices)
   misses = morning.results.flat_map(result => town.misses(result))
@@ -578,6 +578,53 @@ test "the printed notices list each missed bus and its nearest stop, and no othe
       miss => miss.absence == entry.absence and town.is_good_advice(entry.advice, miss, untouched)
     )
   }
+}
+
+test "a line's times are shortened just where five or more have no other bus between" (seed: u32) {
+  town = grid_towns.generate_traffic(seed, has_updates: false, is_busy: true)
+  morning = run_program(town)
+  misses = morning.results.flat_map(result => town.misses(result))
+  for line in due_lines(morning.notices) {
+    minutes = town.minutes_due(line)
+    var unbroken = List<List<Text>>(), reached = -2
+    for entry in line.entries {
+      (first, last) = ends_of(entry, minutes)
+      expect reached <= first <= last
+      if first > reached + 1 { unbroken.push([]) }
+      unbroken[unbroken.size - 1].push(entry)
+      reached = last
+    }
+
+    for entries in unbroken {
+      if entries.any(entry => entry.contains(" to ")) {
+        (first, last) = ends_of(entries[0], minutes)
+        buses = minutes[first..last + 1].sum(due => {
+          misses.count(miss => miss.absence == Absence { stop: line.stop, route: line.route, due })
+        })
+
+        expect entries.size == 1 and buses >= 5
+      } else {
+        expect entries.size <= 4
+      }
+    }
+  }
+}
+
+test "the busy towns have runs of every kind" {
+  lines = List
+    .filled_by(60, seed => {
+      due_lines(run_program(grid_towns.generate_traffic(u32(seed), false, is_busy: true)).notices)
+    })
+    .flat_map(found => found)
+
+  runs = lines.map(line => line.entries.count(entry => entry.contains(" to ")))
+  expect runs.has(1) and runs.has(2)
+  expect any at, line in lines { runs[at] == 0 and line.entries.size >= 5 }
+  expect any at, line in lines { runs[at] == 1 and line.entries.size > 1 }
+  expect any at, line in lines { runs[at] > 0 and line.advice.contains("Cancelled.") }
+  expect lines.any(
+    line => line.entries[0].starts_with("23:") and line.entries[0].contains("to 00:")
+  )
 }
 
 test "a sheet gives its trips' and closures' times as the depot writes them" (seed: u32) {
@@ -995,7 +1042,7 @@ fn Town.is_about(self, name: Str, results: [Result]) -> Bool {
 test "with each update's changes handed out, every trip that isn't over has the right pages" (
   seed: u32,
 ) {
-  day = grid_towns.generate_day(seed, has_updates: true)
+  day = grid_towns.generate_traffic(seed, has_updates: true, is_busy: each(false, true))
   var held = Map.of(run_program(day.known_at(-1)).pages[1..], page => (name_of(page), copy page))
   for now in day.updates() {
     town = day.known_at(now)
@@ -1025,7 +1072,7 @@ test "with each update's changes handed out, every trip that isn't over has the 
 }
 
 test "--changes has just the trips and the pages that the latest update changed" (seed: u32) {
-  town = grid_towns.generate_day(seed, has_updates: true)
+  town = grid_towns.generate_traffic(seed, has_updates: true, is_busy: each(false, true))
   now = town.updates().last() else return
   (before, full) = (run_program(town.known_at(now - 1)), run_program(town))
   changed = full.results.filter(result => {
@@ -1048,7 +1095,7 @@ test "--changes has just the trips and the pages that the latest update changed"
   )
   expect reprint.withdrawn.sorted()
     == differing.keys().filter(name => not town.is_about(name, to_come)).sorted()
-  expect reprint.summary.contains("Trips changed: {changed.size} of 9\n")
+  expect reprint.summary.contains("Trips changed: {changed.size} of {town.jobs.size}\n")
   expect calls_in(reprint.summary) == calls_in(full.pages[0])
 
   stranded = changed.count(result => not town.lines[result.job.line].is_run_in_full(result.moves))
