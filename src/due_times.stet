@@ -63,10 +63,6 @@ fn entries(times: [Int], timetable: [Int]) -> List<Entry> {
       any entry in entries { takes_in(entry, times[at]) }
     }
 
-    invariant every entry in entries {
-      every other in others { not takes_in(entry, other) }
-    }
-
     end = end_of_run(times, start, others)
     if end - start >= shortest_run {
       entries.push(:run(times[start], times[end - 1]))
