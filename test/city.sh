@@ -91,6 +91,7 @@ run() {
 }
 
 run two.csv 0 'Trips changed: 112 of 10000'
+grep -qx 'Due at:  05:50 to 22:10' pages.txt  # all 50 of a route's buses
 run terminus.csv 1 '07:00  10 to East  CUT SHORT'
 head -n 31 works.csv > some_works.csv
 run some_works.csv 0 'Duties with a sheet: 100 of 1000'
