@@ -26,6 +26,11 @@ Only the trips themselves are checked against the closures. Layovers aren't, and
 from one trip's end to the next one's start, so nobody is warned if a terminus closes while a bus
 stands there.
 
+A notice gives a run of five or more times as its first and its last, as in `Due at:  07:04 to
+18:52`. A run stops short of any bus of that route that calls as usual or needs other advice. So two
+closures may give `07:04 to 09:04, 15:04 to 17:04`, and where buses that need different stops take
+turns, every time is listed.
+
 ## The closures
 
     street,between,and,from,until,reason
@@ -110,6 +115,10 @@ it departs.
   which that bus calls, and how much earlier the bus last leaves it, if that's before it was due at
   the missed one. Laying that out as a page is only tested, and so are the stop suggested for a
   cancelled bus and the warning that a bus ends its trip.
+- A shortened run begins and ends with times at which its line's buses are due. Read by a watch, a
+  line takes in every one of those times, and no other at which a bus of that route is due at that
+  stop. Gathering the line's times and the route's, printing them, and that every run of five or
+  more is shortened, are only tested.
 - From the stop before a detour to the one after, each instruction comes at the right distance and
   fits the street that the bus takes. If it fits others too, it counts along to that one. A junction
   with no instruction is a bend or plainly straight on. LEFT and RIGHT are printed for those sides.
@@ -143,11 +152,13 @@ print no pages. It's proved that no trip escapes them.
 - That an update never changes a trip that has left.
 - That handing out and withdrawing each update's pages leaves everyone with the full printout's
   directions and advice, for every trip that isn't over.
-- Which trips are marked LONG DELAY, and the exit code. These have examples, and no model.
+- Which trips are marked LONG DELAY, the exit code, and each page's date. These have examples, and no
+  model.
 
 The towns have bends, forks and sharp turns, routes that share stops or call at one twice, and
 duties of three trips. Half of them run through midnight. Their closures are given by junctions, by
-side streets or as a whole street, and some are added, removed or altered while the buses run.
+side streets or as a whole street, and some are added, removed or altered while the buses run. The
+notices and `--changes` are also tried with 46 trips in a town, which makes for long lists of times.
 
 A city of 90,000 junctions and 10,000 trips takes about a second with two closures, 35 seconds with
 300, and two minutes when a flood cuts every route in two (test/city.sh, slow/worst_morning.sh).
