@@ -100,38 +100,40 @@ This is the example, Millbrook:
 ## How sure it is
 
 **Proved,** for every input that the program plans. A trip's closures are those that are listed when
-it departs.
-- A trip keeps its usual route exactly when that meets no closed street or junction, and a diverted
-  bus is never on a street or in a junction while it's closed. Each course is checked for that
+it departs. The proofs begin once the files are read and end before the pages are laid out, so both
+of those jobs are only tested, except where a rule says more.
+- A trip keeps its usual route exactly when that meets no closed street or junction. A diverted bus
+  is never on a street or in a junction while it's closed, and each course is checked for that
   before it's used.
-- The junctions that a closure shuts are just those at which two or more of its pieces meet. Finding
-  the pieces that a row means, and that each row is put to that rule, are only tested.
-- Both go by times that are proved too: the timetable's, plus what each detour may lose at 15 km/h,
-  plus any delay that outlasts the layover after the trip before. No moment of a trip is left out.
-  The proof starts from the time at which a route reaches each junction. Working those out from the
-  times at its stops is only tested.
-- Every stop that a bus misses has a notice, which lists that bus with the time that it was due,
-  and lists no bus that calls then. Each entry has the nearest other stop, in a straight line, at
-  which that bus calls, and how much earlier the bus last leaves it, if that's before it was due at
-  the missed one. Laying that out as a page is only tested, and so are the stop suggested for a
-  cancelled bus and the warning that a bus ends its trip.
-- A shortened run begins and ends with times at which its line's buses are due. Read by a watch, a
-  line takes in every one of those times, and no other at which a bus of that route is due at that
-  stop. Gathering the line's times and the route's, printing them, and that every run of five or
-  more is shortened, are only tested.
+- Those two rules cover every moment of a trip. They go by the timetable, plus what each detour may
+  lose at 15 km/h, plus any delay that outlasts the layover after the trip before. Working out when
+  a route reaches each junction, from the times at its stops, is only tested.
+- A closure shuts just those junctions at which two or more of its pieces meet.
+- Every stop that a bus misses has a notice. It lists that bus with the time that it was due, and
+  lists no bus that does call.
+- For each of those buses, the notice has the nearest other stop at which it calls, in a straight
+  line. If the bus will have left there already, the notice has how much earlier. Working out where
+  each stop stands is only tested. So are the stop suggested for a cancelled bus, and the warning
+  that a bus ends its trip.
+- A shortened run, such as `07:04 to 18:52`, begins and ends with times at which its line's buses are
+  due. A `Due at` line covers all of its own times, and no other time of day at which that route is
+  due at that stop. Gathering those times is only tested, and so is that every run of five or more
+  is shortened.
 - From the stop before a detour to the one after, each instruction comes at the right distance and
-  fits the street that the bus takes. If it fits others too, it counts along to that one. A junction
-  with no instruction is a bend or plainly straight on. LEFT and RIGHT are printed for those sides.
-  A driver who could reach a street or a junction before it reopens is told to wait for it, with the
-  time as the depot writes it. Choosing the two stops and the trip's closures, starting the clock at
-  the first, telling apart two streets on exactly the same heading, and printing the distances,
-  names and counts, are only tested.
+  is for the street that the bus takes. LEFT and RIGHT are printed for those sides. If the words fit
+  several streets, it says which, counting from the left. A junction with no instruction is a bend
+  or plainly straight on. Only tested: that every detour gets its directions, between the right two
+  stops; whether a turn is called "bear", "turn" or "turn sharp"; and telling apart two streets on
+  exactly the same heading.
+- Between those stops, a driver who could reach a street or a junction before it reopens is told to
+  wait, and until when. That this goes by the trip's own closures, and by its time at the first of
+  the two stops, is only tested.
 - A bus that has left is on the list of calls if its planned times, delay and all, could put it in a
-  closure that's listed now, from now on. How early it may be on a diversion, the stop and the
-  closure that its call names, and that no call is needless, are only tested. So is printing them.
-- No sheet is withdrawn while a trip that it diverts or cancels isn't over, and no notice while a
-  trip that misses its stop isn't. A duty with a changed trip has its sheet chosen for printing or
-  withdrawal. Finding the trips and the notices that have changed is only tested.
+  closure that's listed now, from now on. Only tested: which time is now; how early a bus may be on
+  a diversion; the stop and the closure that a call names; and that no call is needless.
+- No sheet is withdrawn until the trips that it diverts or cancels are over, and no notice until the
+  trips that miss its stop are. A duty with a changed trip has its sheet printed or withdrawn.
+  Finding the trips and the notices that have changed is only tested.
 - The checks that refuse a usual route with a banned turn, or with a bridge that's too low for a
   bus, let none through. That every route and trip is put to them is only tested.
 
@@ -142,7 +144,7 @@ print no pages. It's proved that no trip escapes them.
 - No trip is cancelled while its usual route is open from some stop to the next.
 
 **Only tested,** by examples and by a separate model on random towns:
-- Reading the files, placing the closures, and one-way streets.
+- Reading the files, one-way streets, and finding the streets and junctions that a row closes.
 - That a trip runs from end to end if it can, also when closures come and go. Nothing proves that
   the searches find a way.
 - That such a trip takes the best course. When closures come and go, a detour of many kilometres may
