@@ -85,3 +85,86 @@ Each of these was seen. None breaks a written rule, but each could hurt someone.
     24:00, Friday's notice says `Due at:  00:34`. Friday's 00:34 calls, and it's Saturday's that doesn't.
 11. **A trip may be cancelled though two of its stops could be joined.** A three-stop route that lost
     its last stop was cancelled, with a 6 km way between the other two. The summary does ask for action.
+
+## 9 January 2027, second review, at 46dc03a
+
+The code is as it was for the review above, so its three bugs stand. These are others.
+
+**Tried.** Maps as a real town has them: crescents, divided streets, traffic islands and uneven
+spelling. The best course, against an exact search of my own, in 27,000 random towns with timed
+closures, loops and `--stop-worth` from 1 to 100,000. Each row there closed one piece of street, so
+no junction was shut. Every trip that could run in full did, none by a dearer course than the best,
+and none was cancelled for nothing. Also odd heights, dates and time zones, two updates in a row,
+and uneven cities of up to 90,000 junctions, which took 18 s at most.
+
+### Bugs, worst first
+
+**1. A dispatcher who does as the error message says sends a bus across a parade.** Give High Street
+a crescent of the same name: add the junction `R,200,-40` and the street `High Street,H1 R H2,,`.
+Then `High Street,West Street,Foundry Lane,14:00,15:00,parade` is refused, with `High Street runs
+more than one way ..., so give each pair of neighbouring junctions a row`. So give it those:
+
+    High Street,H1,H2,14:00,15:00,parade
+    High Street,H1,R,14:00,15:00,parade
+    High Street,R,H2,14:00,15:00,parade
+    High Street,H2,H3,14:00,15:00,parade
+
+- Right: there's a way to close that stretch with its crossing at H2, and the message gives it. The
+  14:15 route 12 then goes round by Orchard Road and Park Road, as it does without the crescent.
+- Seen: exit code 0, no warning, and `go STRAIGHT ON into Mill Lane`, through the parade. That's the
+  very fault of the ticket at b08bc37. The rows do meet the letter of "each row counts by itself",
+  but the program asked for them. `H1,H3` and `R,H3` are refused too, so only closing all of High
+  Street shuts H2. A traffic island that's mapped as two one-way halves gets the same message.
+
+**2. A stray space in the map leaves part of a closed street open.** In streets.csv, type the bridge's
+row with two spaces, as `Canal  Road,N2 N3,,3.9`. A no-break space does the same. Close
+`Canal Road,,,,,` and `High Street,Mill Lane,Foundry Lane,07:00,10:00,`.
+- Right: no bus uses Canal Road (rule 1), or else the map is refused. The pages themselves print
+  both spellings as `Canal Road`, so nobody who reads them can tell that there are two.
+- Seen: exit code 0. Duty D2's DIVERSION 3 says `Closed:  Canal Road, all day`, and then
+  `3. After 250 m, turn RIGHT into Canal Road.` Its 08:00 and 08:15 go that way too.
+
+**3. A detour makes a U-turn where a street is divided.** Give Foundry Lane two one-way halves, 4 m
+apart: add the junction `F,796,125`, and change its row to `Foundry Lane,H3 N3 F H3,yes,`. Close
+`Canal Road,N3,N4,11:00,12:00,crane lift`.
+- Right: NOTES.md says that a detour makes no U-turn. The 11:15 route 12 keeps to High Street and
+  turns into East Street, as it does when the lane isn't divided.
+- Seen: exit code 0. It goes up Foundry Lane, is told to `turn sharp LEFT to stay on Foundry Lane`,
+  and comes back down. That's a turn of 178 degrees, which no bus can make in 4 m. With a 4 m traffic
+  island in High Street, double-deckers were turned round its tip in the same way.
+
+**4. Each update makes a bad morning slower, even one that touches no bus.** Use the city that
+test/city.sh writes, with the columns `added` and `removed`, and `Column 295,,,,,marathon,,`. Add
+these 20 rows, which by themselves change no trip and take 1 s:
+
+    awk 'BEGIN { for (i = 0; i < 20; i++) { t = 360 + i * 45
+      printf "Column %d,Row 1,Row 2,,,works,%d:%02d,\n", i, t / 60, t % 60 } }'
+
+- Right: about the 19 s that the marathon takes alone, since the sheets and notices are the same
+  below their dates. An update is when the dispatcher can least wait, with calls to make.
+- Seen: 4 min 21 s, on a shared machine. With their `added` left blank, the same rows take 18 s. So
+  this isn't the first review's bug 2, whose rows have hours, and a fix should be timed on both.
+
+### For the owner to decide
+
+Each of these was seen. None breaks a written rule, but each could hurt someone.
+
+1. **A second closure in a bus's way is never named while the first is.** With `added`, enter
+   `High Street,H2,H3,07:33,10:00,fire,07:31`, and then `Hospital Road,,,07:33,10:00,gas leak,07:32`.
+   The call to Ann Okafor at 07:32 is word for word the one at 07:31, so it looks dealt with. Control
+   has talked her round the fire, and she's heading for the gas leak.
+2. **An `added` after midnight, typed as 01:10, loses the call.** Add `N1,Nia,single-decker,7-out,25:08`,
+   and the rows `Park Road,,,,,works,09:30` and `High Street,Mill Lane,Foundry Lane,25:10,,fire,01:10`.
+   `--changes` gives the 09:30 update again, with no call and exit code 0. With 25:10, Nia is called.
+3. **Closing a divided side street shuts the main road at its end.** With bug 3's map,
+   `Foundry Lane,,,,,` diverts all 13 trips, where the undivided lane diverts 3. Its two halves meet
+   at High Street, so that junction is shut. Should it count as an end?
+4. **Nobody is warned at the stop where a trip is cut short.** With `Hospital Road,,,07:00,07:42,`,
+   the 07:30 ends at Town Hall (131). That stop gets no notice, though nobody can board there.
+5. **A trip that's cut short may make a detour and serve fewer stops for it** (a gap that README.md
+   names). Close `High Street,H1,H2,07:00,07:40,`, `High Street,H3,H4,07:38,07:44,` and
+   `Hospital Road,,,07:40,07:44,`. The 07:30 goes 900 m round to call at two stops, 101 and 121. It
+   could have called at 121, 131 and 141 on its own route, on time. About 1 in 500 of the random
+   trips that were cut short had a dearer course than the best.
+6. **A long destination runs off an 80-column page.** With `Queen Elizabeth University Hospital` for
+   route 7's, the summary's rows are 83 wide. What's past the edge is how late the trip may be.
