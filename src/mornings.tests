@@ -409,3 +409,22 @@ test "an update at midnight reprints a notice with its run, and the next day's n
   expected = CommandResult { stdout: midnight_changes }
   check_changes(trips.map(trip => trip[..]), "added,removed", closed, expected)
 }
+
+const stray_spaces_pages: Str = embed "../test/pages/stray_spaces.txt"
+
+test "a stray space in the map doesn't leave part of a closed street open" with scenarios {
+  var depot = millbrook.files()
+  depot.streets = depot.streets
+    .replace("Canal Road,N1", "Canal\u{a0}Road,N1")
+    .replace("Canal Road,N2", "Canal  Road,N2")
+  check_morning(
+    depot,
+    trips: ["D2,Ben Hartley,single-decker,7-out,08:00"],
+    closed: [
+      "Canal Road,,,,,resurfacing,",
+      "High Street,Mill Lane,Foundry Lane,07:00,10:00,burst water main,",
+    ],
+    CommandResult { stdout: stray_spaces_pages },
+    more_columns: ",",
+  )
+}
