@@ -30,6 +30,7 @@ pub data Works {
 }
 
 pub data Town {
+  seed: u32,
   opens: Int,                             // the minute at which its buses and its works begin
   places: Map<Spot, (Int, Int)> = Map(),  // in metres east and north
   streets: List<Street> = [],
@@ -133,21 +134,44 @@ fn Town.name_end(self, edit rng: random.Rng, street: Street, spot: Spot) -> Text
   side_streets =
     @blocks_from[spot].map(block => @street_of(block).name).filter(name => name != street.name)
   if side_streets.is_empty() or rng.below(3) == 0 { return spot.name() }
-  any_capitals(edit rng, side_streets[rng.below(side_streets.size)])
+  as_typed(edit rng, side_streets[rng.below(side_streets.size)])
 }
 
-fn any_capitals(edit rng: random.Rng, name: Str) -> Text {
+fn as_typed(edit rng: random.Rng, name: Str) -> Text {
+  spaced = any_spacing(edit rng, name)
   match rng.below(4) {
-    0 => name.lower_ascii()
-    1 => name.upper_ascii()
-    else => name
+    0 => spaced.lower_ascii()
+    1 => spaced.upper_ascii()
+    else => spaced
   }
+}
+
+// Half the time, this has a run of spaces between its words, and perhaps one at each end.
+fn any_spacing(edit rng: random.Rng, text: Str) -> Text {
+  if rng.below(2) == 0 { return text }
+  words = text.words().list().join(spaces(edit rng, at_least: 1))
+  spaces(edit rng, at_least: 0) + words + spaces(edit rng, at_least: 0)
+}
+
+fn spaces(edit rng: random.Rng, at_least: Size) -> Text {
+  kinds = [
+    " ",
+    " ",
+    "\u{a0}",
+    "\u{2003}",
+    "\u{2009}",
+    "\u{200b}",
+    "\u{202f}",
+    "\u{3000}",
+    "\u{feff}",
+  ]
+  List.filled_by(at_least + rng.below(3), _ => kinds[rng.below(kinds.size)]).join("")
 }
 
 // Closes one block of a street, a longer stretch or all of it.
 fn Town.random_works(self, edit rng: random.Rng, all_day: Bool) -> Works {
   street = @streets[rng.below(@streets.size)]
-  var blocks = street.blocks, ends = ","
+  var blocks = street.blocks, ends = "{any_spacing(edit rng, "")},{any_spacing(edit rng, "")}"
   if rng.below(10) > 0 {
     first = rng.below(blocks.size)
     count = if rng.below(2) == 0 { 1 } else { 1 + rng.below(blocks.size - first) }
@@ -159,7 +183,7 @@ fn Town.random_works(self, edit rng: random.Rng, all_day: Bool) -> Works {
 
   start = @opens + rng.below(40)
   Works {
-    street: any_capitals(edit rng, street.name),
+    street: as_typed(edit rng, street.name),
     ends,
     blocks: blocks + blocks.map(block => block.reversed()),
     from: if all_day or rng.below(12) == 0 { none } else { start },
@@ -169,7 +193,8 @@ fn Town.random_works(self, edit rng: random.Rng, all_day: Bool) -> Works {
 
 pub fn generate(seed: u32, closed_all_day: Bool) -> Town {
   // Half the towns run through midnight, where the depot's times and a passenger's part.
-  var rng = random.new(seed), town = Town { opens: if seed % 2 == 0 { 0 } else { 23 * 60 + 50 } }
+  var town = Town { seed, opens: if seed % 2 == 0 { 0 } else { 23 * 60 + 50 } }
+  var rng = random.new(seed)
   town.lay_out(edit rng)
   for (number, towards) in [(7, "Town"), (7, "Park"), (12, "Town")] {
     town.add_line(edit rng, number, towards)
@@ -289,7 +314,8 @@ pub fn Town.files(self) -> Files {
 
   for spot, (east, north) in @places { files.junctions.add("{spot.name()},{east},{north}\n") }
 
-  // Each row of streets.csv is as long as its restrictions allow.
+  // Each row of streets.csv is as long as its restrictions allow, and is spaced in its own way.
+  var rng = random.new(@seed)
   for street in @streets {
     for stretch in street.blocks.chunks_by(
       block => (@no_entry.has(block), @no_entry.has(block.reversed()), @low.has(block))
@@ -299,7 +325,9 @@ pub fn Town.files(self) -> Files {
       if @no_entry.has(first) { spots.reverse() }
       one_way = if @no_entry.has(first) or @no_entry.has(first.reversed()) { "yes" } else { "no" }
       limit = if @low.has(first) { "4" } else { "" }
-      files.streets.add("{street.name},{spots.join(" ")},{one_way},{limit}\n")
+      files.streets.add(
+        "{any_spacing(edit rng, street.name)},{spots.join(" ")},{one_way},{limit}\n"
+      )
     }
   }
 
@@ -347,6 +375,10 @@ test "each town is accepted, and each closure shuts just what was meant" (seed: 
   town = generate(seed, false)
   map = depots.load(town.files()).map
   expect map.links.size == town.all_blocks().size - town.no_entry.size
+  for block in town.all_blocks().filter(block => not town.no_entry.has(block)) {
+    link = map.links[map.link_between(block.from.name(), block.to.name())]
+    expect link.street == town.street_of(block).name
+  }
 
   closed = closures.load(map, "", town.closures_file())
   expect closed.size == town.works.size
@@ -362,6 +394,10 @@ test "each town is accepted, and each closure shuts just what was meant" (seed: 
 test "the closures are given in every way that a dispatcher may" {
   works = List.filled_by(20, seed => generate(u32(seed), false)).flat_map(town => town.works)
   expect works.any(one => one.ends == ",") and works.any(one => one.ends.count("J") == 2)
-  expect works.any(one => one.ends != "," and not one.ends.has('J') and one.blocks.size >= 6)
+  expect works.any(
+    one => one.ends.contains("Row") and not one.ends.has('J') and one.blocks.size >= 6
+  )
+  expect works.any(one => one.street.contains("  "))
+    and works.any(one => one.ends.contains("\u{a0}"))
   expect works.any(one => one.from is none) and works.any(one => one.until is none)
 }
