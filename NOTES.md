@@ -9,7 +9,8 @@
 
 ## Rules that must always hold
 1. No bus is sent along or across a closed stretch of street while it's closed, if that closure is
-   listed when the bus leaves. The summary names every bus that could still meet a later one.
+   listed when the bus leaves, however the street's name is spaced or the closure's row is written.
+   The summary names every bus that could still meet a later one.
 2. No bus is sent through a banned turn, the wrong way up a street, or under a bridge that's too low
    for it.
 3. A trip is diverted only if it would meet a closed street or junction while that's in force, going
@@ -30,7 +31,9 @@
   itself.
 - The side streets at a shut junction stay open, so a trip may start or end at their stops.
 - A trip that meets a shut junction is treated as one that meets a closed street, on every page.
-- A street's name is matched whatever its capitals. Closing a whole street closes all of that name.
+- Closing a whole street closes all of that name.
+- A space with no width counts as a space in a street's name. A tab or a line break inside a name is
+  refused, like any control character. Pages print a street's name with single plain spaces.
 - A closure that could mean two different pieces of street is refused, and not guessed at. That
   includes an end whose name fits both a junction and a turning elsewhere on the street.
 - A bus fits under a limit of exactly its height. A depot that wants a margin adds it to the heights

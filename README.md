@@ -41,6 +41,10 @@ Each end is a street that meets the closed one, or a junction, as `H4` or `junct
 blank for the whole street. A blank `from` or `until` is the start or the end of the day. Times run
 on past midnight, so 1 a.m. tonight is 25:00.
 
+Here and on the map, a street's capitals don't matter. A run of spaces of any kind counts as one
+plain space, and those at a name's ends don't count. **Any other spelling is another street,** so
+closing `Canal Road` leaves open a piece that the map calls `Canal Rd`.
+
 Buses can't cross a closure either: it shuts every junction at which two of its pieces meet, and
 only its ends stay open. To leave a crossing open, write two rows that meet there. These close High
 Street, but let buses over it from Church Street to Mill Lane:

@@ -1,9 +1,8 @@
 // The day's closures: which links and junctions each one shuts, and when.
 import csv
-import unicode
 import ./clock
 import ./streets { JunctionId, LinkId, StreetMap }
-import ./tables { Mistake, Name }
+import ./tables { Mistake, Name, NameOrBlank }
 
 // From one time up to, but not including, another. With no `until`, it lasts the rest of the day.
 pub data Period { from: Int, until: Int? } where if until is some(end) { from < end } else { true }
@@ -85,8 +84,8 @@ pub fn by_junction(closures: [Closure]) -> Map<JunctionId, List<Size>> {
 
 data ClosureRow {
   street: Name,
-  one_end: Name?,
-  other_end: Name?,
+  one_end: NameOrBlank?,
+  other_end: NameOrBlank?,
   from: Text?,
   until: Text?,
   reason: Name?,
@@ -113,7 +112,7 @@ fn read_closure(map: StreetMap, row: ClosureRow, index: Size) -> Closure {
   street = Street { name: map.links[first].street, links }
   period = read_period(row)
   (added, removed) = read_updates(row)
-  (place, closed) = match (row.one_end, row.other_end) {
+  (place, closed) = match (unless_blank(row.one_end), unless_blank(row.other_end)) {
     (none, none) => (street.name, Set.of(links))
     (some(one), some(other)) => {
       (one_end, other_end) = (street.find_end(map, one), street.find_end(map, other))
@@ -137,6 +136,10 @@ fn read_closure(map: StreetMap, row: ClosureRow, index: Size) -> Closure {
     added,
     removed,
   }
+}
+
+fn unless_blank(cell: NameOrBlank?) -> Text? {
+  if cell is some(text) and not text.is_blank() { text } else { none }
 }
 
 // The junctions at which two or more pieces of these links meet. A piece has a link for each way
@@ -220,7 +223,7 @@ fn Street.section(self, map: StreetMap, one_end: End, other_end: End) -> Set<Lin
 // An end is a junction on this street, or another street that meets it. A road and a junction may
 // both be called A1, so the name is tried as each.
 fn Street.find_end(self, map: StreetMap, typed: Str) -> End {
-  is_this_street = unicode.name_key(typed) == unicode.name_key(@name)
+  is_this_street = streets.key_of(typed) == streets.key_of(@name)
   turning: List<LinkId> = if is_this_street { [] } else { map.links_of(typed) }
   (junction, on_turning) = (junction_called(map, typed), junctions_on(map, turning))
   places = junctions_on(map, @links).keys().filter(id => id == junction or on_turning.has(id))
@@ -249,12 +252,25 @@ fn Street.find_end(self, map: StreetMap, typed: Str) -> End {
 
 // A junction is written as "H4" or "junction H4".
 fn junction_called(map: StreetMap, typed: Str) -> JunctionId? {
-  name = match typed.words().list() {
-    [word, rest] if word.equals_no_case_ascii("junction") => rest
-    else => typed
+  match names_in(map, typed) {
+    [name] => map.find_junction(name)
+    [word, name] if word.equals_no_case_ascii("junction") => map.find_junction(name)
+    else => none
+  }
+}
+
+// The words of a cell, except that a junction whose own name has a no-break space stays whole.
+fn names_in(map: StreetMap, cell: Str) -> List<Str> {
+  var names = List<Str>()
+  for word in cell.words() {
+    if map.find_junction(word) is none {
+      names.append(tables.words_in(word))
+    } else {
+      names.push(word)
+    }
   }
 
-  map.find_junction(name)
+  names
 }
 
 fn junctions_on(map: StreetMap, links: [LinkId]) -> Set<JunctionId> {

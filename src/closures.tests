@@ -43,6 +43,28 @@ test "a closure is described in the map's own spelling" {
   expect closing("Park Road,,,22:00,,")[0].text() == "Park Road, from 22:00"
 }
 
+test "a street's name may be spaced in any way, but any other spelling is another street" {
+  expect closing("\u{a0}High \u{2009}Street,Mill  Lane,East\u{a0}Street\u{a0},,,")[0].text()
+    == "High Street between Mill Lane and East Street, all day"
+  expect closed_by("Mill Lane,\u{a0},\u{3000},,,") == "H2>N2 N2>H2"
+  expect closed_by("High Street,H1,High  Street,,,").ends_with("or a turning on High Street")
+  expect closed_by("Mill Lane,,,,,", "{each("MillLane", "Mill Ln", "Mill-Lane")},S4 H5,,")
+    == "H2>N2 N2>H2"
+}
+
+test "a junction whose name has a no-break space can be an end" {
+  map = streets.load(
+    junctions_csv + "H\u{a0}6,1700,200",
+    streets_csv + "High Street,H4 H\u{a0}6,,",
+    banned_turns_csv,
+  )
+  expect load(
+    map,
+    "x",
+    "street,between,and,from,until,reason\nHigh Street,H3,H\u{a0}6,,,",
+  )[0].links.size == 4
+}
+
 test "a closure that can't be placed is refused" {
   expect closed_by("Hihg Street,,,,,") == "there's no street called Hihg Street"
   expect closed_by("High Street,H1,,,,").starts_with("give both ends")
@@ -77,12 +99,13 @@ test "a name that's both a junction and a turning isn't guessed at" {
 test "whatever a turning is called, a closure shuts the part that was meant or is refused" {
   junction = each(millbrook.map().junctions.map(it => it.name))
   name = each(junction, junction.lower_ascii(), "Junction {junction}", "Junction Road")
+  space = each(" ", "\u{a0} ")
   (meets, meant) =
     each(("H1", "H1>H2 H2>H1"), ("H3", "H2>H3 H3>H2"), ("H4", "H2>H3 H3>H2 H3>H4 H4>H3"))
   turning = "{name},{meets} S5,,"
 
   others = ["H1", "H2", "H3", "H4"].filter(other => other != meets)
-  by_name = closed_by("High Street,Mill Lane,{name},,,", turning)
+  by_name = closed_by("High Street,Mill Lane,{name.replace(" ", space)}{space},,,", turning)
   if others.any(other => name == other or name == "Junction {other}") {
     expect by_name.contains("more than one place")
   } else {

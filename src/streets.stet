@@ -19,7 +19,7 @@ pub data Junction {
 
 // A straight piece of street between two neighbouring junctions, in one direction.
 pub data Link {
-  street: Text,
+  street: Text,  // with one plain space between its words
   from: JunctionId,
   to: JunctionId,
   metres: Size,
@@ -54,9 +54,14 @@ pub fn StreetMap.find_link(self, from: JunctionId, to: JunctionId) -> LinkId? {
   @junctions[from].exits.first_where(exit => @links[exit].to == to)
 }
 
-// Every link of the streets that have this name, whatever its capitals.
+fn single_spaced(name: Str) -> Text { tables.words_in(name).join(" ") }
+
+// Two names are the same street's if they have the same key, whatever their capitals and spacing.
+pub fn key_of(street: Str) -> Text { unicode.name_key(single_spaced(street)) }
+
+// Every link of the streets that have this name.
 pub fn StreetMap.links_of(self, street: Str) -> List<LinkId> {
-  @links_by_street.get(unicode.name_key(street)) else []
+  @links_by_street.get(key_of(street)) else []
 }
 
 pub fn StreetMap.find_junction(self, name: Str) -> JunctionId? { @junction_ids.get(name) }
@@ -101,6 +106,7 @@ fn StreetMap.add_junction(edit self, row: JunctionRow) {
 }
 
 fn StreetMap.add_street(edit self, row: StreetRow) {
+  (street, key) = (single_spaced(row.street), key_of(row.street))
   ids = row.junctions.words().map(name => @junction_named(name))
   if ids.size < 2 {
     fail Mistake { message: "a street needs at least two junctions" }
@@ -115,20 +121,20 @@ fn StreetMap.add_street(edit self, row: StreetRow) {
       fail Mistake { message: "a street already joins {ends}" }
     }
 
-    link = Link { street: row.street, from, to, metres, height_limit: row.height_limit }
-    @add_link(link)
-    if row.one_way != :yes { @add_link(Link { ..link, from: to, to: from }) }
+    link = Link { street, from, to, metres, height_limit: row.height_limit }
+    @add_link(link, key)
+    if row.one_way != :yes { @add_link(Link { ..link, from: to, to: from }, key) }
     @junctions[from].arms += 1
     @junctions[to].arms += 1
   }
 }
 
-fn StreetMap.add_link(edit self, link: Link) {
+fn StreetMap.add_link(edit self, link: Link, key: Text) {
   @links.push(link)
   id = LinkId.at(@links, @links.size - 1)
   @check_distinct(id)
   @junctions[link.from].exits.push(id)
-  @links_by_street.get_or_insert(unicode.name_key(link.street), []).push(id)
+  @links_by_street.get_or_insert(key, []).push(id)
 }
 
 // A sheet tells streets apart by their headings and their names, so one of those has to differ.
@@ -136,8 +142,7 @@ fn StreetMap.check_distinct(self, id: LinkId) {
   (link, heading) = (@links[id], @heading(id))
   for exit in @junctions[link.from].exits {
     other = @links[exit]
-    if heading.is_same_way_as(@heading(exit))
-        and unicode.name_key(other.street) == unicode.name_key(link.street) {
+    if heading.is_same_way_as(@heading(exit)) and key_of(other.street) == key_of(link.street) {
       ends = "{@junctions[other.to].name} and {@junctions[link.to].name}"
       fail Mistake {
         message: "{link.street} leaves {@junctions[link.from].name} for both {ends} "

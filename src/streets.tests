@@ -39,6 +39,7 @@ test "a mistake is reported with its file and line" {
   expect error_for(junction: "A,5,99999999999").starts_with("junctions.csv, line 18: north: ")
   expect error_for(junction: "A,5").starts_with("junctions.csv, line 18: ")
   expect error_for(street: "New Road,H1 X,,") == "streets.csv, line 15: there's no junction X"
+  expect error_for(street: "\u{a0}\u{200b},H1 N2,,").contains("street: can't be blank")
   expect error_for(street: "New Road,H1,,").ends_with("a street needs at least two junctions")
   expect error_for(street: "New Road,H1 H1,,").ends_with("H1 and H1 are in the same place")
   expect error_for(street: "New Road,H3 S3,yes,").ends_with("a street already joins H3 and S3")

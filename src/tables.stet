@@ -1,5 +1,6 @@
 // Reads the depot's CSV files, and says where a mistake in one is.
 import csv
+import unicode
 import ./clock
 
 // What's wrong with the row that's being read.
@@ -12,10 +13,20 @@ pub InputError is Shown {
 }
 
 // Names go on the printed pages, where a line break or a form feed would forge a line or a page.
-pub type Name = Text where is_printable(it), "can't be blank or hold control characters"
+pub type Name = Text
+  where is_printable(it) and not it.is_blank(), "can't be blank or hold control characters"
 
-fn is_printable(text: Str) -> Bool {
-  not text.is_blank() and not text.chars.any(char => char.is_unsafe_to_print())
+// A name, or nothing but spaces.
+pub type NameOrBlank = Text where is_printable(it), "can't hold control characters"
+
+fn is_printable(text: Str) -> Bool { not text.chars.any(char => char.is_unsafe_to_print()) }
+
+// Splits a cell at spaces of every kind. Unicode doesn't count the two that have no width, but a
+// stray one is the hardest of all to see.
+pub fn words_in(cell: Str) -> List<Str> {
+  unicode
+    .split_where(cell, char => char.is_space() or char is '\u{200b}' | '\u{feff}')
+    .filter(word => not word.is_empty())
 }
 
 // Calls `handle` with each row, and adds the file and line to its mistake. The file may lack the
