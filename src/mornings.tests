@@ -428,3 +428,43 @@ test "a stray space in the map doesn't leave part of a closed street open" with 
     more_columns: ",",
   )
 }
+
+// High Street has a crescent of the same name, from H1 to H2.
+fn check_crescent(closed: [Str], expected: CommandResult) {
+  var depot = millbrook.files()
+  depot.junctions += "R,200,-40"
+  depot.streets += "High Street,H1 R H2,,"
+  check_morning(depot, ["D3,Carys Wynn,single-decker,12-out,14:15"], closed, expected)
+}
+
+fn refusal(message: Str) -> CommandResult {
+  CommandResult { exit_code: 2, stderr: "diversions: closures.csv, {message}\n" }
+}
+
+const crescent_pages: Str = embed "../test/pages/crescent.txt"
+
+test "a closure that could go by a crescent is refused, with a list of junctions to give"
+    with scenarios {
+  check_crescent(
+    ["High Street,West Street,Foundry Lane,14:00,15:00,parade"],
+    refusal(
+      "line 2: High Street runs more than one way between West Street and Foundry Lane, "
+        + "so list the junctions of each way in a row of its own: "
+        + "leave `and` blank, and make `between` a list such as H1 H2 H3"
+    ),
+  )
+}
+
+test "a list of junctions shuts those between its ends" with scenarios {
+  check_crescent(
+    ["High Street,H1 H2 H3,,14:00,15:00,parade", "High Street,H1 R H2,,14:00,15:00,parade"],
+    CommandResult { stdout: crescent_pages },
+  )
+}
+
+test "a list that leaves its street is refused" with scenarios {
+  check_crescent(
+    ["High Street,H1 H2 N2,,14:00,15:00,parade"],
+    refusal("line 2: N2 isn't next to H2 on High Street"),
+  )
+}
