@@ -87,6 +87,89 @@ test "a closure that could mean two things is refused" {
   expect closed_by("Canal Road,West Street,Mill Lane,,,", ring) == "N1>N2 N2>N1"
 }
 
+// Loop Road runs from A to F. It has a crescent through R, and a one-way half through S.
+type Spot = Int where 0 <= it <= 5
+
+const spots = ["A", "B", "C", "D", "E", "F"]
+
+fn loop_road(crescent: (Spot, Spot), half: (Spot, Spot)) -> StreetMap {
+  var junctions = "junction,east,north\nR,250,90\nS,250,-4\n"
+  for at, name in spots { junctions.add("{name},{100 * at},0\n") }
+  var rows = "street,junctions,one_way,height_limit\nLoop Road,{spots.join(" ")},,\n"
+  for (ends, via, one_way) in [(crescent, "R", "no"), (half, "S", "yes")] {
+    if ends.0 != ends.1 {
+      rows.add("Loop Road,{spots[ends.0]} {via} {spots[ends.1]},{one_way},\n")
+    }
+  }
+
+  streets.load(junctions, rows, "from,via,to")
+}
+
+// The pieces that a closure of Loop Road closes, as in "AB", and the junctions that it shuts.
+fn loop_road_closure(map: StreetMap, ends: Str) -> (Set<Text>, Set<Text>) {
+  closure = load(map, "x", "street,between,and,from,until,reason\nLoop Road,{ends},,,")[0]
+  (
+    Set.of(closure.links.map(id => piece_name(map, id))),
+    Set.of(closure.junctions.map(id => map.junctions[id].name)),
+  )
+}
+
+fn piece_name(map: StreetMap, id: LinkId) -> Text {
+  [map.links[id].from, map.links[id].to].map(end => map.junctions[end].name).sorted().join("")
+}
+
+// What has to be closed, if no bus is to go along or across this stretch.
+fn stretch_through(names: [Str]) -> (Set<Text>, Set<Text>) {
+  pieces = List.filled_by(names.size - 1, at => names[at..at + 2].sorted().join(""))
+  (Set.of(pieces), Set.of(names[1..names.size - 1].map(name => copy name)))
+}
+
+test "however a street loops, doing as a refusal says closes a stretch and all its crossings" (
+  crescent: (Spot, Spot),
+  half: (Spot, Spot),
+  from: Spot,
+  to: Spot,
+) {
+  if from == to { return }
+  map = loop_road(crescent, half)
+  closed = loop_road_closure(map, "{spots[from]},{spots[to]}") catch e {
+    list = e.message.cut_text("a list such as ").1 else panic("no list in: {e.message}")
+    names = list.words().list()
+    expect names.first() == spots[from] and names.last() == spots[to]
+    expect loop_road_closure(map, "{list},") == stretch_through(names)
+    return
+  }
+
+  expect closed == stretch_through(spots[min(from, to)..max(from, to) + 1])
+}
+
+test "a list closes just its own stretch, or is refused at the first junction that's wrong" (
+  crescent: (Spot, Spot),
+  half: (Spot, Spot),
+  steps: [u8; 6],
+) {
+  map = loop_road(crescent, half)
+  pieces = map.links_of("Loop Road").map(id => piece_name(map, id))
+  everywhere = ["A", "B", "C", "D", "E", "F", "R", "S", "Z"]
+  var names: List<Str> = [spots[Int(steps[0]) % spots.size]]
+  for step in steps[1..] {
+    // Most steps are to a neighbour.
+    neighbours =
+      everywhere.filter(next => pieces.has([names[names.size - 1], next].sorted().join("")))
+    choices = if step % 5 == 0 { everywhere[..] } else { neighbours[..] }
+    next = choices[Int(step / 5) % choices.size]
+    is_right = neighbours.has(next) and not names.has(next)
+    names.push(next)
+
+    closed = loop_road_closure(map, "{names.join(" ")},") catch e {
+      expect not is_right and e.message.split_in(ascii_set(" ,")).has(next)
+      return
+    }
+
+    expect is_right and closed == stretch_through(names)
+  }
+}
+
 test "a name that's both a junction and a turning isn't guessed at" {
   // The road called H4 meets High Street at H3.
   expect closed_by("High Street,H2,H4,,,", "H4,H3 N2,,")

@@ -178,7 +178,13 @@ fn Town.random_works(self, edit rng: random.Rng, all_day: Bool) -> Works {
     blocks = street.blocks[first..first + count]
     one = @name_end(edit rng, street, blocks[0].from)
     other = @name_end(edit rng, street, blocks[count - 1].to)
-    ends = if rng.below(2) == 0 { "{one},{other}" } else { "{other},{one}" }
+    spots = [blocks[0].from.name()] + blocks.map(block => block.to.name())
+    ends = match rng.below(6) {
+      0 => "{any_spacing(edit rng, spots.join(" "))},"
+      1 => "{any_spacing(edit rng, spots.reversed().join(" "))},"
+      2 | 3 => "{one},{other}"
+      else => "{other},{one}"
+    }
   }
 
   start = @opens + rng.below(40)
@@ -399,5 +405,6 @@ test "the closures are given in every way that a dispatcher may" {
   )
   expect works.any(one => one.street.contains("  "))
     and works.any(one => one.ends.contains("\u{a0}"))
+  expect works.any(one => one.ends.count("J") > 3)
   expect works.any(one => one.from is none) and works.any(one => one.until is none)
 }
