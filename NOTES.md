@@ -36,6 +36,8 @@
   refused, like any control character. Pages print a street's name with single plain spaces.
 - A closure that could mean two different pieces of street is refused, and not guessed at. That
   includes an end whose name fits both a junction and a turning elsewhere on the street.
+- The refusal for a street that runs more than one way gives, as its example of a list, the way with
+  the fewest pieces. A list may run against a one-way street.
 - A bus fits under a limit of exactly its height. A depot that wants a margin adds it to the heights
   of its buses.
 - A trip meets a closure when its timetable puts it there during the closure, or when the delay from

@@ -52,6 +52,17 @@ Street, but let buses over it from Church Street to Mill Lane:
     High Street,West Street,Mill Lane,14:00,15:00,fair
     High Street,Mill Lane,East Street,14:00,15:00,fair
 
+Where a street runs more than one way between two ends, as it does with a crescent or an island, the
+row is refused. List the junctions instead: leave `and` blank, and give two or more in order in
+`between`. That closes just those pieces, both ways, and shuts the junctions between the list's
+ends. The crescent takes a second row:
+
+    High Street,H1 H2 H3,,14:00,15:00,parade
+    High Street,H1 R H2,,14:00,15:00,parade
+
+Pages call the first `High Street along junctions H1 H2 H3`. A list is refused if a junction is
+unknown, is repeated, or isn't next to the one before it on that street.
+
 ## Updates
 
 When closures change during the day, give the file the column `added` or `removed`, or both. Each

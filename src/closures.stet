@@ -121,6 +121,10 @@ fn read_closure(map: StreetMap, row: ClosureRow, index: Size) -> Closure {
         street.section(map, one_end, other_end),
       )
     }
+    (some(list), none) if names_in(map, list).size >= 2 => {
+      way = street.read_way(map, names_in(map, list))
+      ("{street.name} along junctions {way_text(map, way)}", street.links_along(map, way))
+    }
     else => fail Mistake {
       message: "give both ends of the closure, or neither for the whole street",
     }
@@ -209,15 +213,47 @@ fn Street.section(self, map: StreetMap, one_end: End, other_end: End) -> Set<Lin
     else fail Mistake { message: "{@name} doesn't run between {ends}" }
 
   // Two neighbouring junctions, given by name, always mean the piece that joins them.
-  is_exact = way.size == 1 and one_end.turning is none and other_end.turning is none
-  if not is_exact and way.any(piece => find_way(neighbours, start, goal, piece) is not none) {
+  is_exact = way.size == 2 and one_end.turning is none and other_end.turning is none
+  if not is_exact
+      and pieces_of(way).any(piece => find_way(neighbours, start, goal, piece) is not none) {
     fail Mistake {
       message: "{@name} runs more than one way between {ends}, "
-        + "so give each pair of neighbouring junctions a row",
+        + "so list the junctions of each way in a row of its own: "
+        + "leave `and` blank, and make `between` a list such as {way_text(map, way)}",
     }
   }
 
-  Set.of(@links.filter(id => way.has(piece_between(map.links[id].from, map.links[id].to))))
+  @links_along(map, way)
+}
+
+// The junctions that a row lists. They may go either way along a one-way street.
+fn Street.read_way(self, map: StreetMap, names: [Str]) -> List<JunctionId> {
+  neighbours = neighbours_by(map, @links)
+  var way = List<JunctionId>()
+  for at, name in names {
+    // A turning such as Mill Lane, with the other end left out, looks like a list too.
+    junction = map.find_junction(name) else fail Mistake {
+      message: "there's no junction {name}, so correct the list, or give both ends of the closure",
+    }
+
+    if way.has(junction) { fail Mistake { message: "{name} is in the list twice" } }
+    if way.last() is some(last) and not (neighbours.get(last) else []).has(junction) {
+      fail Mistake { message: "{name} isn't next to {names[at - 1]} on {@name}" }
+    }
+
+    way.push(junction)
+  }
+
+  way
+}
+
+fn Street.links_along(self, map: StreetMap, way: [JunctionId]) -> Set<LinkId> {
+  pieces = Set.of(pieces_of(way))
+  Set.of(@links.filter(id => pieces.has(piece_between(map.links[id].from, map.links[id].to))))
+}
+
+fn way_text(map: StreetMap, way: [JunctionId]) -> Text {
+  way.map(id => map.junctions[id].name).join(" ")
 }
 
 // An end is a junction on this street, or another street that meets it. A road and a junction may
@@ -287,6 +323,10 @@ fn piece_between(a: JunctionId, b: JunctionId) -> Piece {
   if a < b { (a, b) } else { (b, a) }
 }
 
+fn pieces_of(way: [JunctionId]) -> List<Piece> {
+  List.filled_by(way.size - 1, at => piece_between(way[at], way[at + 1]))
+}
+
 fn neighbours_by(map: StreetMap, links: [LinkId]) -> Neighbours {
   claim every a: JunctionId, b: JunctionId {
     (result.get(a) is some(others) and others.has(b)) == joins(map, links, a, b)
@@ -304,13 +344,13 @@ fn neighbours_by(map: StreetMap, links: [LinkId]) -> Neighbours {
   neighbours
 }
 
-// The fewest pieces that join two junctions.
+// The junctions, in order, of the way with the fewest pieces from one to another.
 fn find_way(
   neighbours: Neighbours,
   start: JunctionId,
   goal: JunctionId,
   without: Piece?,
-) -> Set<Piece>? {
+) -> List<JunctionId>? {
   var came_from = Map.of_pairs([(start, start)]), queue = Deque<JunctionId>()
   queue.push_back(start)
   while not came_from.has(goal) {
@@ -322,11 +362,12 @@ fn find_way(
     }
   }
 
-  var way = Set<Piece>(), at = goal
+  var way: List<JunctionId> = [goal], at = goal
   while at != start {
-    way.add(piece_between(at, came_from[at]))
     at = came_from[at]
+    way.push(at)
   }
 
+  way.reverse()
   way
 }

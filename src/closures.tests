@@ -39,6 +39,7 @@ test "a closure shuts the junctions where its own pieces meet, and leaves its en
 test "a closure is described in the map's own spelling" {
   expect closing("high street,mill lane,H4,7:00,9:30,gas leak")[0].text()
     == "High Street between Mill Lane and junction H4, 07:00 to 09:30 (gas leak)"
+  expect closing("park road,H3  S3,,,,")[0].text() == "Park Road along junctions H3 S3, all day"
   expect closing("Park Road, , , , , ")[0].text() == "Park Road, all day"
   expect closing("Park Road,,,22:00,,")[0].text() == "Park Road, from 22:00"
 }
@@ -68,6 +69,11 @@ test "a junction whose name has a no-break space can be an end" {
 test "a closure that can't be placed is refused" {
   expect closed_by("Hihg Street,,,,,") == "there's no street called Hihg Street"
   expect closed_by("High Street,H1,,,,").starts_with("give both ends")
+  expect closed_by("High Street,,H1 H2,,,").starts_with("give both ends")
+  expect closed_by("High Street,Mill Lane,,,,")
+    == "there's no junction Mill, so correct the list, or give both ends of the closure"
+  expect closed_by("High Street,H1 H2 H1,,,,") == "H1 is in the list twice"
+  expect closed_by("High Street,N2 H2 H3,,,,") == "H2 isn't next to N2 on High Street"
   expect closed_by("High Street,H1,N2,,,") == "N2 isn't a junction or a turning on High Street"
   expect closed_by("High Street,Mill Lane,H2,,,") == "Mill Lane and H2 are the same place"
   expect closed_by("High Street,H1,S5,,,", "High Street,S5 S3,,")
