@@ -468,3 +468,16 @@ test "a list that leaves its street is refused" with scenarios {
     refusal("line 2: N2 isn't next to H2 on High Street"),
   )
 }
+
+test "a misspelt heading is refused, so that no call is lost" with scenarios {
+  check_morning(
+    millbrook.files(),
+    trips: ["D1,Ann Okafor,double-decker,7-out,07:30"],
+    closed: ["High Street,Mill Lane,Foundry Lane,07:33,10:00,fire,07:31"],
+    refusal(
+      "line 1: there's no column called \"added at\": the first line has to name the columns "
+        + "street,between,and,from,until,reason, and may name added,removed"
+    ),
+    more_columns: ",added at",
+  )
+}
