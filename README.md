@@ -41,6 +41,9 @@ Each end is a street that meets the closed one, or a junction, as `H4` or `junct
 blank for the whole street. A blank `from` or `until` is the start or the end of the day. Times run
 on past midnight, so 1 a.m. tonight is 25:00.
 
+The file is refused if it has any heading but these six and [`added` and `removed`](#updates),
+whatever their capitals. A heading may be blank only if every cell below it is.
+
 Here and on the map, a street's capitals don't matter. A run of spaces of any kind counts as one
 plain space, and those at a name's ends don't count. **Any other spelling is another street,** so
 closing `Canal Road` leaves open a piece that the map calls `Canal Rd`.
@@ -88,7 +91,7 @@ with just before, so run it after each update, and give rows that you enter toge
 ## The depot's folder
 
 It has seven CSV files, and none of them can be a link to somewhere outside the folder. Distances
-and heights are in metres.
+and heights are in metres. These files may have extra columns, which are ignored.
 
 | File | Columns | |
 |-|-|-|

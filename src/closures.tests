@@ -215,14 +215,16 @@ test "a closure is in force at its start, and not at its end" {
 }
 
 test "a closure with no heading above it isn't taken for an empty file" {
-  expect load(
-    millbrook.map(),
-    "x",
-    "High Street,H1,H2,7:00,9:00,gas leak",
-  ) fails tables.InputError {
-    message: "the first line has to name the columns street,between,and,from,until,reason",
-    ..,
-  }
+  needed = "the first line has to name the columns street,between,and,from,until,reason"
+  (text, message) = each(
+    (
+      "Park Road,,,7:00,,",
+      "there's no column called \"Park Road\" or \"7:00\": {needed}, and may name added,removed",
+    ),
+    ("street,from,until", needed),
+    ("", needed),
+  )
+  expect ("{load(millbrook.map(), "x", text).size} rows" catch e { e.message }) == message
 }
 
 // Loads a closure of Park Road that has these further columns and cells.
@@ -310,4 +312,9 @@ test "a column may have a blank heading, wherever it is, only if it has nothing 
 test "an unknown heading is named, even if it's repeated or has nothing below it" {
   (columns, below) = each(("Notes", ""), ("Notes,Notes", ","), ("added,Notes,by", "7:00,,Ann"))
   expect (park_road(columns, below)[0].text() catch e { e.message }).contains("\"Notes\"")
+}
+
+test "a spreadsheet's export of the closures is read" {
+  text = "\u{feff}Street,Between,And,From,Until,Reason, ADDED ,,\r\nPark Road,,,,,,7:00,,\r\n,,,,,,,,\r\n"
+  expect load(millbrook.map(), "x", text).map(closure => closure.added) == [7 * clock.hour]
 }

@@ -30,7 +30,8 @@ pub fn words_in(cell: Str) -> List<Str> {
 }
 
 // Calls `handle` with each row, and adds the file and line to its mistake. The file may lack the
-// `optional` columns.
+// `optional` columns. If there are any, it may have no others, since a misspelt one would pass for
+// one that was left out.
 pub fn each_row<Row: csv.Csv + Owned>(
   file: Str,
   text: Str,
@@ -39,18 +40,11 @@ pub fn each_row<Row: csv.Csv + Owned>(
 ) {
   var line = 1
   {
-    var reader = csv.named_reader(text, ',')
-    reader.rename_columns(name => name.trim().lower_ascii())
-
-    // Without this, a closure typed with no heading above it would pass for a file with no rows.
-    columns = csv.column_names<Row>().filter(column => not optional.has(column))
-    if not columns.all(column => reader.names.has(column)) {
-      fail Mistake { message: "the first line has to name the columns {columns.join(",")}" }
-    }
-
+    var reader = read_headings(text, csv.column_names<Row>(), optional)
     while reader.next() {
       line = reader.line
       if reader.row.all(cell => cell.is_blank()) { continue }
+      if not optional.is_empty() { check_unheaded_cells(reader) }
       handle(reader.decode<Row>(csv.RecordOptions { trim_cells: true, allow_missing: optional }))
     }
   } catch e {
@@ -62,6 +56,45 @@ pub fn each_row<Row: csv.Csv + Owned>(
         message: "{error.kind.message()}",
       }
       csv.RecordError(error) => InputError { file, line, message: describe(error) }
+    }
+  }
+}
+
+fn read_headings(text: Str, columns: [Text], optional: [Str]) -> csv.Reader {
+  required = columns.filter(column => not optional.has(column))
+  rule = "the first line has to name the columns {required.join(",")}"
+  if not optional.is_empty() {
+    unknown = other_headings(text, columns).map(heading => "\"{heading}\"").join(" or ")
+    if not unknown.is_empty() {
+      fail Mistake {
+        message: "there's no column called {unknown}: {rule}, and may name {optional.join(",")}",
+      }
+    }
+  }
+
+  var reader = csv.named_reader(text, ',')
+  reader.rename_columns(column_of)
+
+  // Without this, a row typed with no heading above it would pass for a file with no rows.
+  if not required.all(column => reader.names.has(column)) { fail Mistake { message: rule } }
+  reader
+}
+
+fn column_of(heading: Str) -> Text { heading.trim().lower_ascii() }
+
+// A file's headings, as they were typed, that are neither blank nor one of these columns.
+fn other_headings(text: Str, columns: [Text]) -> List<Text> {
+  var reader = csv.reader(text, ',')
+  if not reader.next() { return [] }
+  reader.row
+    .filter(heading => not heading.is_blank() and not columns.has(column_of(heading)))
+    .map(heading => copy heading.trim())
+}
+
+fn check_unheaded_cells(reader: csv.Reader) {
+  for at, heading in reader.names {
+    if heading.is_blank() and not reader.row[at].is_blank() {
+      fail Mistake { message: "column {at + 1} has no heading, so it has to be blank" }
     }
   }
 }
