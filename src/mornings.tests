@@ -481,3 +481,17 @@ test "a misspelt heading is refused, so that no call is lost" with scenarios {
     more_columns: ",added at",
   )
 }
+
+const divided_street_pages: Str = embed "../test/pages/divided_street.txt"
+
+test "a detour doesn't go up one half of a divided street and down the other" with scenarios {
+  var depot = millbrook.files()
+  depot.junctions += "F,796,125"
+  depot.streets = depot.streets.replace("Foundry Lane,H3 N3,,", "Foundry Lane,H3 N3 F H3,yes,")
+  check_morning(
+    depot,
+    trips: ["D2,Ben Hartley,single-decker,12-out,11:15"],
+    closed: ["Canal Road,N3,N4,11:00,12:00,crane lift"],
+    CommandResult { stdout: divided_street_pages },
+  )
+}
