@@ -1,5 +1,6 @@
 // The way that a bus really drives on one trip, when it's where, and whether that's safe.
 import ./closures { Closure }
+import ./geometry { is_u_turn }
 import ./routes { Call, Route }
 import ./streets { Height, JunctionId, LinkId, StreetMap }
 
@@ -57,6 +58,15 @@ pub fn Course.is_drivable(self, map: StreetMap, height: Height) -> Bool {
   }
 
   true
+}
+
+// Any U-turn is one of the route's own, from one of its links to the next.
+pub spec fn adds_no_u_turn(course: Course, map: StreetMap) -> Bool {
+  every at in 1..course.legs.size {
+    (leg, next) = (course.legs[at - 1], course.legs[at])
+    (leg.position is some(position) and next.position == position + 1)
+      or not is_u_turn(map.heading(leg.link), map.heading(next.link))
+  }
 }
 
 // A leg that has a position really is that part of the route, and the parts come in order. So a

@@ -53,6 +53,14 @@ pub fn Heading.is_same_way_as(self, other: Heading) -> Bool {
   @leftward(other) == 0 and @turn_to(other) is :straight
 }
 
+// The turn is of more than 150 degrees, so its cosine is negative, and has a square above 3/4.
+pub spec fn is_u_turn(from: Heading, to: Heading) -> Bool {
+  forward = from.east * to.east + from.north * to.north
+  squared_lengths =
+    (from.east * from.east + from.north * from.north) * (to.east * to.east + to.north * to.north)
+  forward < 0 and 4 * forward * forward > 3 * squared_lengths
+}
+
 pub fn Heading.turn_to(self, next: Heading) -> Turn {
   // Heading north, a driver is only ever told to go left for a street that leads west, and right
   // for one that leads east.

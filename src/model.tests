@@ -176,7 +176,7 @@ fn words_for(angle: F64) -> Text {
 
 fn Town.may_drive(self, job: Job, from: Block, to: Block) -> Bool {
   from.to == to.from
-    and @angle(from, to).abs() < 180.0
+    and @angle(from, to).abs() <= 150.0
     and not @banned.has((from, to))
     and not @no_entry.has(to)
     and not (job.is_tall and @low.has(to))
