@@ -22,6 +22,7 @@
 8. If each update's changes are handed out and withdrawn, drivers and passengers have the full
    printout's directions and advice for every trip that isn't over.
 9. A shortened run on a notice begins and ends with times at which that line's buses are due.
+10. No detour has a turn of more than 150 degrees at one junction, even to leave or rejoin its route.
 
 ## Other rules
 - A closure shuts both directions, from its start up to but not including its end. Every stop on a
@@ -55,8 +56,8 @@
   timing is close, the program errs towards going round, and never makes a bus late to wait.
 - A detour includes the junctions where it leaves and rejoins its route. So a bus isn't turned off
   at a junction that shuts before that detour is over, even if it's due through there in time.
-- A detour makes no U-turn, and calls at no stops. Each of its turns counts as 40 m more, and each
-  stop that it misses as 500 m, unless the dispatcher gives another worth.
+- A detour calls at no stops. Each of its turns counts as 40 m more, and each stop that it misses as
+  500 m, unless the dispatcher gives another worth.
 - A trip runs from end to end if there's any way to, even one that misses more stops so as to get
   through before a street closes. If not, it starts or ends at another stop, and each stop cut off
   its ends counts as ten. It's cancelled if that would leave it fewer than two. Either way, the

@@ -103,6 +103,11 @@ and heights are in metres. These files may have extra columns, which are ignored
 | buses.csv | bus, height | The kinds of bus. |
 | trips.csv | duty, driver, bus, route_id, departs | Today's trips. |
 
+A turn of more than 150 degrees at one junction counts as a U-turn, so no detour makes one, even to
+leave or rejoin its route. Usual routes keep their own turns. **Two lesser turns close together are
+still allowed,** as through a gap between the halves of a divided street. Where a bus can't make
+them, prevent it by putting one of the two in banned_turns.csv.
+
 This is the example, Millbrook:
 
                                             N5
@@ -159,6 +164,7 @@ of those jobs are only tested, except where a rule says more.
 print no pages. It's proved that no trip escapes them.
 - A diverted bus's course is an unbroken way along the map's streets, with no banned turn and no
   bridge that's too low. It passes each stop that it's said to call at, in order.
+- It has no turn of more than 150 degrees at a junction, except its route's own.
 - No trip is cancelled while its usual route is open from some stop to the next.
 
 **Only tested,** by examples and by a separate model on random towns:

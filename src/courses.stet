@@ -69,6 +69,16 @@ pub spec fn adds_no_u_turn(course: Course, map: StreetMap) -> Bool {
   }
 }
 
+pub fn Course.adds_u_turn(self, map: StreetMap) -> Bool {
+  claim result == not adds_no_u_turn(self, map)
+
+  any at in 1..@legs.size {
+    (leg, next) = (@legs[at - 1], @legs[at])
+    is_usual = leg.position is some(position) and next.position == position + 1
+    not is_usual and map.heading(leg.link).doubles_back_into(map.heading(next.link))
+  }
+}
+
 // A leg that has a position really is that part of the route, and the parts come in order. So a
 // course that makes a call passes that stop.
 pub spec fn keeps_to_route(course: Course, route: Route) -> Bool {

@@ -49,12 +49,10 @@ fn Problem.worth_running(self, take best: Course?) -> Course? {
 
 // The price of turning from one link into the next, or none if this bus can't.
 fn Problem.turn_price(self, link: LinkId, exit: LinkId) -> Int? {
-  turn = @map.heading(link).turn_to(@map.heading(exit))
-
-  // A bus can't make a U-turn in the street.
-  if turn is :back or not @map.allows_turn(link, exit) { return none }
+  (heading, next) = (@map.heading(link), @map.heading(exit))
+  if heading.doubles_back_into(next) or not @map.allows_turn(link, exit) { return none }
   if not @map.links[exit].has_room_for(@height) { return none }
-  if turn is :straight { 0 } else { turn_metres }
+  if heading.turn_to(next) is :straight { 0 } else { turn_metres }
 }
 
 fn Problem.leg_at(self, place: Place) -> Leg? {

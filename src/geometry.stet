@@ -61,6 +61,15 @@ pub spec fn is_u_turn(from: Heading, to: Heading) -> Bool {
   forward < 0 and 4 * forward * forward > 3 * squared_lengths
 }
 
+pub fn Heading.doubles_back_into(self, next: Heading) -> Bool {
+  claim result == is_u_turn(self, next)
+
+  // It's within 30 degrees of straight back, and the square of that angle's tangent is 1/3.
+  backward = i128(-(@east * next.east + @north * next.north))
+  sideways = i128(@leftward(next))
+  backward > 0 and 3 * sideways * sideways < backward * backward
+}
+
 pub fn Heading.turn_to(self, next: Heading) -> Turn {
   // Heading north, a driver is only ever told to go left for a street that leads west, and right
   // for one that leads east.

@@ -13,6 +13,15 @@ test "turns are named by their angle" {
   expect north.turn_to(heading(0, -1)) == :back
 }
 
+test "a U-turn is one of more than 150 degrees, to either side" {
+  // The tangent of 30 degrees is 0.57735026...
+  (north, side) = (heading(0, each(1, 40_000_000)), each(1, -1))
+  expect north.doubles_back_into(heading(0, -1))
+  expect north.doubles_back_into(heading(side * 23_094_010, -40_000_000))
+  expect not north.doubles_back_into(heading(side * 23_094_011, -40_000_000))
+  expect not north.doubles_back_into(heading(side, 100))
+}
+
 test "a turn is the same when the map is turned a quarter" (from: Heading, to: Heading) {
   expect heading(from.north, -from.east).turn_to(heading(to.north, -to.east)) == from.turn_to(to)
 }

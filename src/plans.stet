@@ -181,6 +181,8 @@ fn plan_trip(
     panic("the search broke the map's rules")
   }
 
+  if course.adds_u_turn(depot.map) { panic("the search made a U-turn") }
+
   Run {
     trip,
     outcome: :diverted(course),

@@ -117,6 +117,31 @@ test "a delay is long from a second over 15 minutes, and only on a diverted trip
   expect Run { ..run, late: 901 }.has_long_delay(depot) == is_diverted_in_full
 }
 
+// A Millbrook whose Foundry Lane is two one-way halves, with one trip on a route with this path.
+fn divided_course(path: Str, closed: Str) -> Text {
+  var files = millbrook.files()
+  files.junctions += "F,796,125"
+  files.streets = files.streets.replace("Foundry Lane,H3 N3,,", "Foundry Lane,H3 N3 F H3,yes,")
+  files.stops += "222,Old Foundry,F,H3,60"
+  files.routes += "r,9,Town,{path}"
+  files.trips = "duty,driver,bus,route_id,departs\nD1,Ann,single-decker,r,07:00"
+  depot = depots.load(files)
+  listed = closures.load(depot.map, "", "street,between,and,from,until,reason\n{closed}")
+  :diverted(course) = plan_day(depot, listed, 500)[0].runs[0].outcome else return "not diverted"
+  path_of(course, depot.map)
+}
+
+test "a diverted bus keeps its route's own U-turn" {
+  expect divided_course("H0 101@0 H1 H2 H3 221@6 N3 F 222@8 H3 131@9 H4", "High Street,H1,H2,,,")
+    == "H0 H1 N1 N2 H2 H3 N3 F H3 H4"
+}
+
+test "a detour doesn't rejoin its route by a U-turn" {
+  // The short way to the second half of Foundry Lane is up the first.
+  expect divided_course("H2 121@0 H3 H4 N4 N3 F 222@9 H3", "Canal Road,N3,N4,,,")
+    == "H2 H3 H4 S4 S3 S2 H2 N2 N3 F H3"
+}
+
 // This route only crosses High Street, at H2.
 const route_5: Str = "5,5,College,S5 201@0 S2 211@3 H2 N2 N3 231@12 N4 241@14 N5\n"
 
