@@ -495,3 +495,27 @@ test "a detour doesn't go up one half of a divided street and down the other" wi
     CommandResult { stdout: divided_street_pages },
   )
 }
+
+// Route C starts and ends at Library (111).
+fn check_circle(closed: [Str], expected: CommandResult) {
+  var depot = millbrook.files()
+  depot.routes += "c,C,Circle,H1 111@0 H2 121@2 H3 131@4 H4 N4 N3 N2 N1 H1 111@14 H2"
+  check_morning(depot, ["D4,Dev Patel,single-decker,c,07:00"], closed, expected)
+}
+
+const circle_cut_short_pages: Str = embed "../test/pages/circle_cut_short.txt"
+
+test "a circular route is cut short, and not sent straight back to its first stop" with scenarios {
+  check_circle(["East Street,,,,,gas leak", "Foundry Lane,,,,,gas leak"], CommandResult {
+    exit_code: 1,
+    stdout: circle_cut_short_pages,
+  })
+}
+
+const circle_diverted_pages: Str = embed "../test/pages/circle_diverted.txt"
+
+test "a circular route goes the long way round, so as to serve its other stops" with scenarios {
+  check_circle(["Canal Road,Mill Lane,East Street,,,resurfacing"], CommandResult {
+    stdout: circle_diverted_pages,
+  })
+}
