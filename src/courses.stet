@@ -37,6 +37,18 @@ pub fn Course.is_cut_short(self, route: Route) -> Bool {
   not (@makes(route.calls[0]) and @makes(route.calls[route.calls.size - 1]))
 }
 
+// Someone can ride from one stop to a different one, or back to the same if the route has no other.
+pub spec fn is_a_service(course: Course, route: Route) -> Bool {
+  any to in 0..route.calls.size {
+    any from in 0..to {
+      course.makes(route.calls[from])
+        and course.makes(route.calls[to])
+        and (route.calls[from].stop != route.calls[to].stop
+          or every call in route.calls { call.stop == route.calls[to].stop })
+    }
+  }
+}
+
 // The rule that Course.is_drivable tests, in the map's own terms.
 pub spec fn obeys_map(course: Course, map: StreetMap, height: Height) -> Bool {
   (every leg in course.legs {

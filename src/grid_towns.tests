@@ -45,6 +45,9 @@ pub data Town {
 
 pub fn Block.reversed(self) -> Block { Block { from: @to, to: @from } }
 
+// How many different stops the line has.
+pub fn Line.stop_count(self) -> Int { Set.of(@stops.map(at => @blocks[at])).size }
+
 // Works shut a spot if they go on from it in two directions or more.
 pub fn Works.shuts(self, spot: Spot) -> Bool { @blocks.count(block => block.from == spot) >= 2 }
 
@@ -126,7 +129,34 @@ fn Town.add_line(edit self, edit rng: random.Rng, number: Int, towards: Str) {
     if at == last or rng.below(3) > 0 { stops.push(at) }
   }
 
-  @lines.push(Line { number, towards, blocks, stops })
+  line = Line { number, towards, blocks, stops }
+  @lines.push(if rng.below(3) == 0 { @as_circle(edit rng, line) } else { line })
+}
+
+// A line that begins like this one, and then comes back to its first stop, perhaps to go round
+// again. It has few stops on the way, or none.
+fn Town.as_circle(self, edit rng: random.Rng, line: Line) -> Line {
+  var ways: List<List<Block>> = [line.blocks.first_items(2 + rng.below(4))], tried = Set<Block>()
+  while ways[0].last() != line.blocks[0] {
+    way = ways.remove(0)
+    back = way[way.size - 1].reversed()
+    for next in @blocks_from[back.from] {
+      if next != back and tried.add(next) { ways.push(way + [next]) }
+    }
+  }
+
+  lap = ways[0].size - 1
+  var blocks = copy ways[0], stops = List<Int>()
+  for at in 0..=lap {
+    if at == 0 or at == lap or rng.below(3) == 0 { stops.push(at) }
+  }
+
+  if lap <= 7 and rng.below(3) == 0 {
+    blocks.extend(ways[0][1..])
+    stops.append(stops[1..].map(at => lap + at))
+  }
+
+  Line { ..line, blocks, stops }
 }
 
 // A dispatcher names a place on a street by its junction, or by any other street that meets there.
@@ -407,4 +437,11 @@ test "the closures are given in every way that a dispatcher may" {
     and works.any(one => one.ends.contains("\u{a0}"))
   expect works.any(one => one.ends.count("J") > 3)
   expect works.any(one => one.from is none) and works.any(one => one.until is none)
+}
+
+test "some lines are circles, with one stop or several, and some go round twice" {
+  lines = List.filled_by(40, seed => generate(u32(seed), false)).flat_map(town => town.lines)
+  circles = lines.filter(line => line.blocks.first() == line.blocks.last())
+  expect circles.any(line => line.stop_count() == 1) and circles.any(line => line.stop_count() > 2)
+  expect circles.any(line => line.stop_count() > 1 and line.stops.size > 2 * line.stop_count())
 }

@@ -230,6 +230,16 @@ test "a bus keeps to its line, or to turns and streets that it may take" (seed: 
   }
 }
 
+test "a bus that runs calls at two different stops, unless its line has only one" (seed: u32) {
+  town = grid_towns.generate(seed, closed_all_day: each(false, true))
+  for result in run_program(town).results {
+    if result.moves.is_empty() { continue }
+    line = town.lines[result.job.line]
+    served = result.moves.filter(move => line.has_stop_on(move)).map(move => move.block)
+    expect served.size >= 2 and Set.of(served).size >= min(line.stop_count(), 2)
+  }
+}
+
 fn text_between(text: Str, before: Str, after: Str) -> Text? {
   (try text.cut_text(before).1).cut_text(after).0
 }
@@ -682,21 +692,35 @@ fn Town.least_cost(self, job: Job) -> Int? {
   })
 
   detours = line.blocks.map(block => @detour_costs(job, block))
-  var best: List<Int?> = [if closed[0] { none } else { 0 }]
-  for to in 1..line.blocks.size {
-    var costs = List<Int>()
+  var ways = List.filled(line.blocks.size, List<Way>())
+  ways[0].push(Way { cost: 0, time: 0, only_stop: line.stop_to_add_to(0) })
+  for to in 0..line.blocks.size {
     for from in 0..to {
-      so_far = best[from] else continue
-      if from == to - 1 { costs.push(so_far) }
-      if closed[from..to].has(true) and detours[from].get(line.blocks[to]) is some(detour) {
-        costs.push(so_far + detour + 500 * line.stops.count(at => from < at < to))
+      for way in copy ways[from] {
+        if from == to - 1 { _ = add_way(edit ways[to], way) }
+        if closed[from..to].has(true) and detours[from].get(line.blocks[to]) is some(detour) {
+          cost = way.cost + detour + 500 * line.stops.count(at => from < at < to)
+          _ = add_way(edit ways[to], Way { ..way, cost })
+        }
       }
     }
 
-    best.push(if closed[to] { none } else { costs.min() })
+    if closed[to] { ways[to].clear() }
+    line.call_at(to, edit ways[to])
   }
 
-  best[best.size - 1]
+  ways[ways.size - 1].filter(way => way.only_stop is none).map(way => way.cost).min()
+}
+
+// A bus that starts at this stop has to call at a different one too, if its line has any.
+fn Line.stop_to_add_to(self, start: Int) -> Block? {
+  if @stop_count() > 1 { @blocks[start] } else { none }
+}
+
+fn Line.call_at(self, at: Int, edit ways: List<Way>) {
+  for edit way in ways {
+    if @stops.has(at) and way.only_stop != @blocks[at] { way.only_stop = none }
+  }
 }
 
 fn Line.is_run_in_full(self, moves: [Move]) -> Bool {
@@ -727,13 +751,18 @@ test "no course is better than the one chosen, and a trip runs in full if it can
 }
 
 // When closures come and go, a dearer way may get through because it's quicker. `time` is a
-// detour's metres, or the seconds by which a bus on its line is late.
-data Way { cost: Int, time: Int }
+// detour's metres, or the seconds by which a bus on its line is late. A bus can't finish while it
+// has an `only_stop`, which is the one at which it has made all its calls.
+data Way { cost: Int, time: Int, only_stop: Block? = none }
+
+fn Way.beats(self, other: Way) -> Bool {
+  @cost <= other.cost and @time <= other.time and @only_stop == other.only_stop
+}
 
 // Adds a way, unless one of them is at least as cheap and as quick.
 fn add_way(edit ways: List<Way>, way: Way) -> Bool {
-  if ways.any(known => known.cost <= way.cost and known.time <= way.time) { return false }
-  ways.retain(known => known.cost < way.cost or known.time < way.time)
+  if ways.any(known => known.beats(way)) { return false }
+  ways.retain(known => not way.beats(known))
   ways.push(way)
   true
 }
@@ -773,7 +802,11 @@ fn Town.add_detours(self, job: Job, left: Int, edit ways: List<List<Way>>) {
         for detour in detours.get(line.blocks[to]) else [] {
           late = way.time + max(leaves + detour_seconds(detour.time) - times[to], 0)
           if times[to] + late >= deadline { continue }
-          _ = add_way(edit ways[to], Way { cost: way.cost + detour.cost + missed, time: late })
+          _ = add_way(edit ways[to], Way {
+            ..way,
+            cost: way.cost + detour.cost + missed,
+            time: late,
+          })
         }
 
         // The line may come back to this junction, and then the bus can wait to go on from here.
@@ -800,12 +833,19 @@ fn Town.least_timed_cost(self, job: Job, late: Int, in_full: Bool) -> Int? {
       _ = add_way(edit ways[at], Way {
         cost: 5000 * line.stops.count(stop => stop < at),
         time: late,
+        only_stop: line.stop_to_add_to(at),
       })
     }
 
+    // To cancel the trip costs as much as to serve this stop alone.
+    if is_terminus and not @is_closed(block, times[at], times[at + 1] + late) {
+      costs.push(5000 * (line.stops.size - 1))
+    }
+
     ways[at].retain(way => not @is_closed(block, times[at], times[at + 1] + way.time))
+    line.call_at(at, edit ways[at])
     for way in copy ways[at] {
-      if at == last or is_terminus {
+      if (at == last or is_terminus) and way.only_stop is none {
         costs.push(way.cost + 5000 * line.stops.count(stop => stop > at))
       }
 

@@ -2,8 +2,8 @@
 import ./clock
 import ./closures { Closure, by_junction, by_link, listed_at }
 import ./courses {
-  Course, Journey, Passage, adds_no_u_turn, is_blocked_throughout, keeps_clear, keeps_to_route,
-  obeys_map,
+  Course, Journey, Passage, adds_no_u_turn, is_a_service, is_blocked_throughout, keeps_clear,
+  keeps_to_route, obeys_map,
 }
 import ./depots { Depot, Duty, Trip }
 import ./detours { Obstacle, Problem, Schedule, StopWorth }
@@ -83,6 +83,7 @@ spec fn is_sound(run: Run, depot: Depot, closures: [Closure]) -> Bool {
     and obeys_map(course, depot.map, run.trip.bus.height)
     and adds_no_u_turn(course, depot.map)
     and keeps_to_route(course, route)
+    and is_a_service(course, route)
     and run.late == journey.late
 }
 
