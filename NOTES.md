@@ -1,6 +1,10 @@
 # Notes
 
 ## Open questions about the spec
+- **Does rule 11 replace the seventh case in examples.jsonl?** Taken as yes. That case sends route 9
+  from Library (112) straight back to Library, which the rule forbids, though the ticket didn't list
+  it as changed. The bus now goes round to St Mary's Church too, up to 9 min late
+  (test/pages/loop.txt).
 - **May a shortened run take in a bus that its advice isn't for?** Taken as no, since rule 5 outranks
   the ticket. `07:04 to 17:04` would send people away from the buses that call between a morning's
   closure and an evening's, so that line reads `07:04 to 09:04, 15:04 to 17:04`. Where two kinds of
@@ -23,6 +27,7 @@
    printout's directions and advice for every trip that isn't over.
 9. A shortened run on a notice begins and ends with times at which that line's buses are due.
 10. No detour has a turn of more than 150 degrees at one junction, even to leave or rejoin its route.
+11. A diverted or cut-short trip calls at two different stops, unless its route has only one.
 
 ## Other rules
 - A closure shuts both directions, from its start up to but not including its end. Every stop on a
@@ -58,12 +63,14 @@
   at a junction that shuts before that detour is over, even if it's due through there in time.
 - A detour calls at no stops. Each of its turns counts as 40 m more, and each stop that it misses as
   500 m, unless the dispatcher gives another worth.
-- A trip runs from end to end if there's any way to, even one that misses more stops so as to get
-  through before a street closes. If not, it starts or ends at another stop, and each stop cut off
-  its ends counts as ten. It's cancelled if that would leave it fewer than two. Either way, the
-  stops that it misses get notices, and the dispatcher is told to step in.
-- No detour is too long for a trip that can reach both its ends. One that has lost an end does give
+- A trip runs from end to end if there's any way to that keeps rule 11, even one that misses more
+  stops so as to get through before a street closes. If not, it starts or ends at another stop, and
+  each stop cut off its ends counts as ten. It's cancelled if that would leave it fewer than two
+  different stops, or on a route that has only one, fewer than two calls. Either way, the stops that
+  it misses get notices, and the dispatcher is told to step in.
+- No detour is too long for a trip that can run from end to end. One that has lost an end does give
   up stops that are too far round, and may be cancelled though two could be joined.
+- Stops are different if their codes are, so the two sides of a street count as two.
 - A diverted trip that runs from end to end, and may finish more than 15 minutes late, is marked
   LONG DELAY in the summary, which asks for action. Any delay that it starts with counts. Its course
   and its sheet are as they would be without the mark.

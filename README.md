@@ -22,6 +22,10 @@ for a mistake in the input (nothing is printed), and 3 if the output couldn't be
 needed for a trip that has no way round, for one whose way round may leave it more than 15 minutes
 late, and for a bus on the road that may meet a closure listed since it left.
 
+A diverted or cut-short trip calls at two different stops, unless its route has only one. So a
+circular route is never sent straight back to where it began. If there's no way round by another of
+its stops, it's cut short or cancelled.
+
 Only the trips themselves are checked against the closures. Layovers aren't, and nor is the drive
 from one trip's end to the next one's start, so nobody is warned if a terminus closes while a bus
 stands there.
@@ -165,7 +169,9 @@ print no pages. It's proved that no trip escapes them.
 - A diverted bus's course is an unbroken way along the map's streets, with no banned turn and no
   bridge that's too low. It passes each stop that it's said to call at, in order.
 - It has no turn of more than 150 degrees at a junction, except its route's own.
-- No trip is cancelled while its usual route is open from some stop to the next.
+- It calls at two different stops, or twice at the same one if its route has no other.
+- No trip is cancelled while its usual route is open from some stop to the next. Coming back to the
+  same stop only counts on a route that has no other.
 
 **Only tested,** by examples and by a separate model on random towns:
 - Reading the files, one-way streets, and finding the streets and junctions that a row closes.

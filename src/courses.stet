@@ -49,6 +49,15 @@ pub spec fn is_a_service(course: Course, route: Route) -> Bool {
   }
 }
 
+pub fn Course.takes_anyone_anywhere(self, route: Route) -> Bool {
+  claim result == is_a_service(self, route)
+
+  first = route.calls.find_where(call => @makes(call)) else return false
+  any at in first + 1..route.calls.size {
+    route.is_a_ride(route.calls[first], route.calls[at]) and @makes(route.calls[at])
+  }
+}
+
 // The rule that Course.is_drivable tests, in the map's own terms.
 pub spec fn obeys_map(course: Course, map: StreetMap, height: Height) -> Bool {
   (every leg in course.legs {
@@ -391,19 +400,22 @@ pub fn entry_times(passages: [Passage], leaves: Int, closures: [Closure]) -> Lis
   times
 }
 
-// On this journey along the whole of a route, there's a closure between each stop and the next.
-// A bus that starts at a stop doesn't need the way in to it.
+// On this journey along the whole of a route, there's a closure between each stop and the next,
+// unless that's the same stop again, on a route that has others. A bus that starts at a stop
+// doesn't need the way in to it.
 pub spec fn is_blocked_throughout(usual: Journey, route: Route, closures: [Closure]) -> Bool {
   every at in 1..route.calls.size {
-    any position in route.calls[at - 1].position..route.calls[at].position + 1 {
-      usual.passages.get(position) is some(passage) and any closure in closures {
-        if position == route.calls[at - 1].position {
-          runs_along(passage, closure)
-        } else {
-          runs_into(passage, closure)
+    stop = route.calls[at].stop
+    (route.calls[at - 1].stop == stop and any call in route.calls { call.stop != stop })
+      or any position in route.calls[at - 1].position..route.calls[at].position + 1 {
+        usual.passages.get(position) is some(passage) and any closure in closures {
+          if position == route.calls[at - 1].position {
+            runs_along(passage, closure)
+          } else {
+            runs_into(passage, closure)
+          }
         }
       }
-    }
   }
 }
 
@@ -411,11 +423,12 @@ pub fn Journey.can_join_two_stops(self, route: Route, closures: [Closure]) -> Bo
   claim result == not is_blocked_throughout(self, route, closures)
 
   any at in 1..route.calls.size {
-    every position in route.calls[at - 1].position..route.calls[at].position + 1 {
-      (passage, is_start) = (@passages[position], position == route.calls[at - 1].position)
-      not closures.any(closure => {
-        if is_start { passage.is_closed_by(closure) } else { passage.meets(closure) }
-      })
-    }
+    route.is_a_ride(route.calls[at - 1], route.calls[at])
+      and every position in route.calls[at - 1].position..route.calls[at].position + 1 {
+        (passage, is_start) = (@passages[position], position == route.calls[at - 1].position)
+        not closures.any(closure => {
+          if is_start { passage.is_closed_by(closure) } else { passage.meets(closure) }
+        })
+      }
   }
 }

@@ -8,7 +8,7 @@ part timed_search
 
 import ./closures { Closure }
 import ./courses { Course, Leg, detour_ms_per_metre }
-import ./routes { Route }
+import ./routes { Route, StopId }
 import ./streets { Height, JunctionId, LinkId, StreetMap }
 
 // How many metres of detour are as bad as one missed stop.
@@ -39,12 +39,39 @@ pub data Problem {
 // The best course from the route's first stop to its last. If there's none, it's the best one that
 // starts or ends at another stop. Returns none if that wouldn't take anyone anywhere.
 pub fn Problem.best_course(self) -> Course? {
-  @worth_running(Search.new(self, :whole_route).run() else Search.new(self, :any_part).run())
+  @best_service(not_alone => {
+    Search.new(self, :whole_route).run(not_alone) else Search.new(self, :any_part).run(not_alone)
+  })
 }
 
-fn Problem.worth_running(self, take best: Course?) -> Course? {
-  course = try best
-  if @route.calls.count(call => course.makes(call)) >= 2 { course } else { none }
+// The best course that takes someone somewhere, or none if the best is to make a single call.
+//
+// A course that only comes back to the stop where it began is no service. Ruling that out slows a
+// search, so `search` is given just the stops that it has been found to serve alone.
+fn Problem.best_service(self, search: fn([StopId]) -> Course?) -> Course? {
+  var not_alone = List<StopId>()
+  loop {
+    course = try search(not_alone)
+    if course.takes_anyone_anywhere(@route) { return course }
+    [call, _, ..] = @route.calls.filter(call => course.makes(call)) else return none
+    not_alone.push(call.stop)
+  }
+}
+
+// The stop at this position, if it's one of those that a course mustn't serve alone.
+fn Problem.only_stop_on_starting(self, position: Size, not_alone: [StopId]) -> StopId? {
+  @route.calls.first_where(call => call.position == position and not_alone.has(call.stop))?.stop
+}
+
+// A bus's only stop so far, unless it calls at another on reaching this place.
+fn Problem.only_stop_on_reaching(self, place: Place, so_far: StopId?) -> StopId? {
+  stop = try so_far
+  :on_route(position) = place else return stop
+  if @route.calls.any(call => call.position == position and call.stop != stop) {
+    none
+  } else {
+    stop
+  }
 }
 
 // The price of turning from one link into the next, or none if this bus can't.
@@ -129,8 +156,12 @@ fn StopPrices.may_begin_or_end(self, position: Size, usual: Int) -> Bool {
 // from. A detour remembers which obstacle it's going round, and has to rejoin beyond it.
 type Place = on_route(Size) | off_route(link: LinkId, round: Size) | finished
 
-// A way to reach a place. `order` breaks ties, so that the same input gives the same sheets.
-type Offer { cost: Int, order: Size, place: Place, from: Place? }
+// A bus has an `only_stop` while all its calls are at one stop that it mustn't serve alone. It
+// can't finish then, unless it has just started, which stands for cancelling the trip.
+type State { place: Place, only_stop: StopId? }
+
+// A way to reach a state. `order` breaks ties, so that the same input gives the same sheets.
+type Offer { cost: Int, order: Size, state: State, from: State? }
 
 fn comes_first(a: Offer, b: Offer) -> Bool { (a.cost, a.order) < (b.cost, b.order) }
 
@@ -141,7 +172,7 @@ type Search {
   open_positions: Map<LinkId, List<Size>>,
   queue: Heap<Offer> = Heap(),
   offer_count: Size = 0,
-  came_from: Map<Place, Place?> = Map(),
+  came_from: Map<State, State?> = Map(),
 }
 
 fn Problem.open_positions(self) -> Map<LinkId, List<Size>> {
@@ -161,7 +192,7 @@ fn Search.new(problem: Problem, extent: Extent) -> Search {
   }
 }
 
-fn Search.run(take self) -> Course? {
+fn Search.run(take self, not_alone: [StopId]) -> Course? {
   end = @problem.route.links.size
 
   // It would take a search of the whole map to find this out.
@@ -169,37 +200,41 @@ fn Search.run(take self) -> Course? {
 
   for position in 0..end {
     if not @problem.may_start_at(position) { continue }
-    @offer(:on_route(position), none, @prices.of_beginning(position) else continue)
+    cut_off = @prices.of_beginning(position) else continue
+    @offer(:on_route(position), none, cut_off, @problem.only_stop_on_starting(position, not_alone))
   }
 
   while @queue.pop(comes_first) is some(offer) {
-    if @came_from.has(offer.place) { continue }
-    @came_from[offer.place] = offer.from
-    match offer.place {
+    here = offer.state
+    if @came_from.has(here) { continue }
+    @came_from[here] = offer.from
+    match here.place {
       :on_route(position) => {
-        if @prices.of_ending(position) is some(cut_off) {
-          @offer(:finished, offer.place, offer.cost + cut_off)
+        may_finish = here.only_stop is none or offer.from is none
+        if may_finish and @prices.of_ending(position) is some(cut_off) {
+          @offer(:finished, here, offer.cost + cut_off)
         }
 
-        @offer_ways_on(position, offer.cost)
+        @offer_ways_on(here, position, offer.cost)
       }
-      :off_route(link, round) => @offer_turns(offer.place, link, round, offer.cost)
-      :finished => return @course_to(offer.place)
+      :off_route(link, round) => @offer_turns(here, link, round, offer.cost)
+      :finished => return @course_to(here)
     }
   }
 
   none
 }
 
-fn Search.offer(edit self, place: Place, from: Place?, cost: Int) {
-  if @came_from.has(place) { return }
-  @queue.push(Offer { cost, order: @offer_count, place, from }, comes_first)
+fn Search.offer(edit self, place: Place, from: State?, cost: Int, first_stop: StopId? = none) {
+  so_far = from?.only_stop else first_stop
+  state = State { place, only_stop: @problem.only_stop_on_reaching(place, so_far) }
+  if @came_from.has(state) { return }
+  @queue.push(Offer { cost, order: @offer_count, state, from }, comes_first)
   @offer_count += 1
 }
 
 // From its route, a bus can keep to it, or leave it to go round the next obstacle.
-fn Search.offer_ways_on(edit self, position: Size, cost: Int) {
-  here: Place = :on_route(position)
+fn Search.offer_ways_on(edit self, here: State, position: Size, cost: Int) {
   if position + 1 < @problem.route.links.size and not @problem.is_blocked(position + 1) {
     @offer(:on_route(position + 1), here, cost)
   }
@@ -211,7 +246,7 @@ fn Search.offer_ways_on(edit self, position: Size, cost: Int) {
 
 // Offers each legal turn from the end of a link, both as more detour and as a way back to the
 // route.
-fn Search.offer_turns(edit self, here: Place, link: LinkId, round: Size, cost: Int) {
+fn Search.offer_turns(edit self, here: State, link: LinkId, round: Size, cost: Int) {
   map = @problem.map
   obstacle = @problem.obstacles[round]
   if obstacle.avoids_any(@problem.junction_closures(link)) { return }
@@ -230,11 +265,11 @@ fn Search.offer_turns(edit self, here: Place, link: LinkId, round: Size, cost: I
   }
 }
 
-fn Search.course_to(self, end: Place) -> Course {
-  var legs = List<Leg>(), next: Place? = end
-  while next is some(place) {
-    if @problem.leg_at(place) is some(leg) { legs.push(leg) }
-    next = @came_from[place]
+fn Search.course_to(self, end: State) -> Course {
+  var legs = List<Leg>(), next: State? = end
+  while next is some(state) {
+    if @problem.leg_at(state.place) is some(leg) { legs.push(leg) }
+    next = @came_from[state]
   }
 
   legs.reverse()

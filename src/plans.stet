@@ -183,6 +183,7 @@ fn plan_trip(
   }
 
   if course.adds_u_turn(depot.map) { panic("the search made a U-turn") }
+  if not course.takes_anyone_anywhere(route) { panic("the search served just one stop") }
 
   Run {
     trip,

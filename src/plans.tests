@@ -175,3 +175,20 @@ test "a trip may start or end beside a shut junction, but not turn round in it" 
   // With no way across the town, the 12 runs the part beyond High Street.
   expect outcomes(["single 12-out 07:00"], "High Street,,,,,\nOrchard Road,,,,,") == ["H3 N3 N4 N5"]
 }
+
+test "a trip that could only come back to its first stop is cancelled, unless it has no other" {
+  // The first of these is open from Library round to Library.
+  routes = """
+    two,9,Circle,H1 111@0 H2 N2 N1 H1 111@8 H2 121@10 H3
+    one,9,Circle,H1 111@0 H2 H3 N3 N2 N1 H1 111@12 H2
+    """
+  expect outcomes(["single two 07:00", "single one 08:00"], market, routes)
+    == ["cancelled", "H1 H2 N2 N1 H1 H2"]
+}
+
+test "a circular trip that has to hurry back to its first stop still serves another" {
+  // Its cheapest way by the other stops is three minutes late, and straight back would be on time.
+  route = "c,C,Circle,H1 111@0 H2 121@2 H3 131@4 H4 N4 N3 N2 N1 H1 111@14 H2"
+  closed = "Canal Road,Mill Lane,East Street,,,\nHigh Street,H1,H2,07:15,,"
+  expect outcomes(["single c 07:00"], closed, route) == ["H1 H2 H3 H4 S4 S3 S2 S1 H1 H2"]
+}

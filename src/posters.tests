@@ -35,7 +35,7 @@ test "a notice says how much earlier the bus last leaves the nearest stop, if th
     ("H1 111@0 H2 121@0 H3 131@9 H4 141@12 H5", ""),
     ("H1 111@0 H2 N2 N1 H1 111@6 H2 121@9 H3 131@14 H4", " The bus leaves there 3 min earlier."),
     ("H1 111@0 H2 121@2 H3 N3 N2 N1 H1 111@9 H2 N2 N3 231@14 N4", ""),
-    ("H1 111@0 H2 121@2 H3 N3 N2 N1 H1 111@9 H2", " The bus leaves there 2 min earlier."),
+    ("H0 101@0 H1 111@2 H2 121@4 H3 N3 N2 N1 H1 111@9 H2", " The bus leaves there 2 min earlier."),
   )
   expect posted(["single r 08:00"], "High Street,H2,H3,,,", "r,9,Town,{path}")[0]
     .contains("Library (111) in High Street, about 350 m west of here.{warning} Any other bus")

@@ -38,6 +38,11 @@ pub fn Route.title(self) -> Text { "{@number} to {@towards}" }
 
 pub fn Route.running_time(self) -> Int { @times[@links.size] }
 
+// Whether anyone would ride between these calls. A route with one stop is a round trip.
+pub fn Route.is_a_ride(self, from: Call, to: Call) -> Bool {
+  from.stop != to.stop or @calls.all(call => call.stop == to.stop)
+}
+
 pub fn Network.route_named(self, id: Str) -> RouteId {
   @route_ids.get(id) else fail Mistake { message: "no route has the id {id}" }
 }

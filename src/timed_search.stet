@@ -10,18 +10,22 @@ pub data Schedule { departs: Int, late: Int, closures: [Closure] }
 // A course that cuts the fewest stops off the ends of the route, however far it has to go and
 // however many it passes by. This is much quicker to find than the best course.
 pub fn Problem.longest_timed_course(self, schedule: Schedule) -> Course? {
-  @worth_running(TimedSearch.new(self, schedule, :any_part, :longest).run())
+  @best_timed_service(schedule, :any_part, :longest)
 }
 
 // The best course of this extent. It finds its own obstacles, which depend on how late the bus is.
 // A search that grows large may miss the best, and even a way that has very little time to spare.
 pub fn Problem.best_timed_course(self, schedule: Schedule, extent: Extent) -> Course? {
-  @worth_running(TimedSearch.new(self, schedule, extent, :cheapest).run())
+  @best_timed_service(schedule, extent, :cheapest)
 }
 
 // The very best course from end to end, or none if that would take long to find.
 pub fn Problem.best_course_nearby(self, schedule: Schedule) -> Course? {
-  TimedSearch.new(self, schedule, :whole_route, :cheapest_nearby).run()
+  @best_timed_service(schedule, :whole_route, :cheapest_nearby)
+}
+
+fn Problem.best_timed_service(self, schedule: Schedule, extent: Extent, aim: Aim) -> Course? {
+  @best_service(not_alone => TimedSearch.new(self, schedule, extent, aim).run(not_alone))
 }
 
 type Aim = longest | cheapest | cheapest_nearby
@@ -62,11 +66,14 @@ fn Timing.is_as_good_as(self, other: Timing) -> Bool {
 // the position of the obstacle that the bus is going round.
 type Step {
   place: Place,
+  only_stop: StopId?,  // as in a State
   cost: Int,
   cut_off: Int,  // the part of the cost that's for stops cut off the ends
   timing: Timing,
   from: Size?,
 }
+
+fn Step.state(self) -> State { State { place: @place, only_stop: @only_stop } }
 
 type Queued { rank: (Int, Int, Size), step: Step }
 
@@ -88,7 +95,7 @@ type TimedSearch {
   queue: Heap<Queued> = Heap(),
   offer_count: Size = 0,
   steps: List<Step> = [],
-  reached: Map<Place, List<Timing>> = Map(),
+  reached: Map<State, List<Timing>> = Map(),
 }
 
 fn TimedSearch.new(problem: Problem, schedule: Schedule, extent: Extent, aim: Aim) -> TimedSearch {
@@ -101,24 +108,35 @@ fn TimedSearch.new(problem: Problem, schedule: Schedule, extent: Extent, aim: Ai
   }
 }
 
-fn TimedSearch.run(take self) -> Course? {
+fn TimedSearch.run(take self, not_alone: [StopId]) -> Course? {
   for position in 0..@problem.route.links.size {
     cut_off = @prices.of_beginning(position) else continue
     timing = @timing_at(position, @schedule.late) else continue
-    @offer(Step { place: :on_route(position), cost: cut_off, cut_off, timing, from: none })
+    only_stop = @problem.only_stop_on_starting(position, not_alone)
+    @offer(Step {
+      place: :on_route(position),
+      only_stop,
+      cost: cut_off,
+      cut_off,
+      timing,
+      from: none,
+    })
   }
 
   while @queue.pop(ranks_first) is some(Queued { step, .. }) {
     if @aim is :cheapest_nearby and @steps.size == nearby_steps { break }
     if @is_outdone(step) { continue }
-    edit known = @reached.get_or_insert(step.place, [])
+    edit known = @reached.get_or_insert(step.state(), [])
     known.retain(timing => not step.timing.is_as_good_as(timing))
     known.push(step.timing)
 
     onward = Step { ..step, from: @steps.size }
     @steps.push(step)
     match step.place {
-      :on_route(position) => @offer_ways_on(onward, position)
+      :on_route(position) => {
+        if step.only_stop is none or step.from is none { @offer_finish(onward, position) }
+        @offer_ways_on(onward, position)
+      }
       :off_route(link, round) => @offer_turns(onward, link, round)
       :finished => return @course_to(@steps.size - 1)
     }
@@ -128,13 +146,14 @@ fn TimedSearch.run(take self) -> Course? {
 }
 
 fn TimedSearch.is_outdone(self, step: Step) -> Bool {
-  known = @reached.get(step.place) else return false
+  known = @reached.get(step.state()) else return false
   must_gain = @aim is :cheapest and step.place is :off_route(_, _)
   gain_ms = if must_gain { @steps.size * 1000 / steps_per_second_gained } else { 0 }
   known.any(timing => timing.is_as_good_as(step.timing.slower_by(gain_ms)))
 }
 
-fn TimedSearch.offer(edit self, step: Step) {
+fn TimedSearch.offer(edit self, way: Step) {
+  step = Step { ..way, only_stop: @problem.only_stop_on_reaching(way.place, way.only_stop) }
   if @is_outdone(step) { return }
   price = if @aim is :longest { step.cut_off } else { step.cost }
   @queue.push(Queued { rank: (price, step.timing.clock_ms, @offer_count), step }, ranks_first)
@@ -174,16 +193,12 @@ fn TimedSearch.timing_at(self, position: Size, late: Int) -> Timing? {
   Timing { late, clock_ms: (@due_at(position + 1) + late) * 1000, detour: none }
 }
 
-fn TimedSearch.offer_ways_on(edit self, step: Step, position: Size) {
-  if @prices.of_ending(position) is some(price) {
-    @offer(Step {
-      ..step,
-      place: :finished,
-      cost: step.cost + price,
-      cut_off: step.cut_off + price,
-    })
-  }
+fn TimedSearch.offer_finish(edit self, step: Step, position: Size) {
+  price = @prices.of_ending(position) else return
+  @offer(Step { ..step, place: :finished, cost: step.cost + price, cut_off: step.cut_off + price })
+}
 
+fn TimedSearch.offer_ways_on(edit self, step: Step, position: Size) {
   (end, late) = (@problem.route.links.size, step.timing.late)
   if position + 1 == end or not @can_go_on(position, late) { return }
   if @timing_at(position + 1, late) is some(timing) {

@@ -11,12 +11,12 @@ Closures
 
 Duty D6: Fay Lund
 -----------------
-  09:00  9 to Library  misses 3 stops
+  09:00  9 to Library  misses 2 stops, up to 9 min late
 
 DIVERSION SHEET: DUTY D6, Fay Lund
 Friday 8 January 2027
 ==============================================================================
-  09:00  9 to Library  DIVERSION 1
+  09:00  9 to Library  DIVERSION 1, up to 9 min late
 
 Never run early: that could take you into a street before it reopens.
 
@@ -25,28 +25,16 @@ DIVERSION 1: route 9 to Library
 Trips:   09:00
 Closed:  West Street between junction H1 and junction S1, all day (trench)
 Bus:     single-decker, 3.10 m high
-Misses:  Almshouses (271), Orchard Corner (272), St Mary's Church (211)
+Height:  Canal Road has a 3.90 m limit. In a taller bus, call control.
+Misses:  Almshouses (271), Orchard Corner (272)
 
    1. Call at Library (112) in High Street [visit 1 of 2].
    2. After 200 m, leave your route: turn RIGHT into West Street.
    3. After 250 m, turn RIGHT into Canal Road.
-   4. After 400 m, turn RIGHT into Mill Lane.
-   5. After 250 m, turn RIGHT into High Street.
-   6. After 200 m, call at Library (112) [visit 2 of 2]. You're back on your
-      route.
-
-BUS STOP NOTICE: St Mary's Church (211) in Church Street
-Friday 8 January 2027
-==============================================================================
-Because of road closures, these buses will not call at this stop.
-
-Route 9 to Library
-------------------
-Due at:  09:06
-         Please use Library (112) in High Street, about 250 m north-west of
-         here. The bus leaves there 6 min earlier.
-
-Any other bus that's due here will call.
+   4. After 1,200 m, turn RIGHT into East Street.
+   5. After 650 m, turn RIGHT into Orchard Road.
+   6. After 800 m, turn RIGHT into Church Street.
+   7. After 250 m, call at St Mary's Church (211). You're back on your route.
 
 BUS STOP NOTICE: Almshouses (271) in West Street
 Friday 8 January 2027
@@ -69,7 +57,7 @@ Because of road closures, these buses will not call at this stop.
 Route 9 to Library
 ------------------
 Due at:  09:04
-         Please use Library (112) in High Street, about 400 m north of here.
-         The bus leaves there 4 min earlier.
+         Please use St Mary's Church (211) in Church Street, about 320 m
+         north-east of here.
 
 Any other bus that's due here will call.
