@@ -160,19 +160,22 @@ type Place = on_route(Size) | off_route(link: LinkId, round: Size) | finished
 // can't finish then, unless it has just started, which stands for cancelling the trip.
 type State { place: Place, only_stop: StopId? }
 
-// A way to reach a state. `order` breaks ties, so that the same input gives the same sheets.
-type Offer { cost: Int, order: Size, state: State, from: State? }
+// The cheapest way that's known to a state.
+type Way { cost: Int, from: State? }
+
+// A state to go on from. `order` breaks ties, so that the same input gives the same sheets.
+type Offer { cost: Int, order: Size, state: State }
 
 fn comes_first(a: Offer, b: Offer) -> Bool { (a.cost, a.order) < (b.cost, b.order) }
 
-// Dijkstra's algorithm. It keeps places in a Map, since a search usually reaches few of them.
+// Dijkstra's algorithm. It keeps states in a Map, since a search usually reaches few of them.
 type Search {
   problem: Problem,
   prices: StopPrices,
   open_positions: Map<LinkId, List<Size>>,
   queue: Heap<Offer> = Heap(),
   offer_count: Size = 0,
-  came_from: Map<State, State?> = Map(),
+  ways: Map<State, Way> = Map(),
 }
 
 fn Problem.open_positions(self) -> Map<LinkId, List<Size>> {
@@ -205,12 +208,11 @@ fn Search.run(take self, not_alone: [StopId]) -> Course? {
   }
 
   while @queue.pop(comes_first) is some(offer) {
-    here = offer.state
-    if @came_from.has(here) { continue }
-    @came_from[here] = offer.from
+    (here, way) = (offer.state, @ways[offer.state])
+    if way.cost < offer.cost { continue }
     match here.place {
       :on_route(position) => {
-        may_finish = here.only_stop is none or offer.from is none
+        may_finish = here.only_stop is none or way.from is none
         if may_finish and @prices.of_ending(position) is some(cut_off) {
           @offer(:finished, here, offer.cost + cut_off)
         }
@@ -228,8 +230,10 @@ fn Search.run(take self, not_alone: [StopId]) -> Course? {
 fn Search.offer(edit self, place: Place, from: State?, cost: Int, first_stop: StopId? = none) {
   so_far = from?.only_stop else first_stop
   state = State { place, only_stop: @problem.only_stop_on_reaching(place, so_far) }
-  if @came_from.has(state) { return }
-  @queue.push(Offer { cost, order: @offer_count, state, from }, comes_first)
+  edit way = @ways.get_or_insert(state, Way { cost: Int.max_value(), from })
+  if way.cost <= cost { return }
+  way = Way { cost, from }
+  @queue.push(Offer { cost, order: @offer_count, state }, comes_first)
   @offer_count += 1
 }
 
@@ -269,7 +273,7 @@ fn Search.course_to(self, end: State) -> Course {
   var legs = List<Leg>(), next: State? = end
   while next is some(state) {
     if @problem.leg_at(state.place) is some(leg) { legs.push(leg) }
-    next = @came_from[state]
+    next = @ways[state].from
   }
 
   legs.reverse()

@@ -75,9 +75,10 @@ type Step {
 
 fn Step.state(self) -> State { State { place: @place, only_stop: @only_stop } }
 
-type Queued { rank: (Int, Int, Size), step: Step }
+// A step's price, its clock, and its index, which breaks ties.
+type Rank = (Int, Int, Size)
 
-fn ranks_first(a: Queued, b: Queued) -> Bool { a.rank < b.rank }
+fn ranks_first(a: Rank, b: Rank) -> Bool { a < b }
 
 // In a large town there are hundreds of ways to each street, each a little dearer and a little
 // quicker than the last. So a dearer detour has to gain a second for each this many steps that the
@@ -92,9 +93,9 @@ type TimedSearch {
   aim: Aim,
   prices: StopPrices,
   open_positions: Map<LinkId, List<Size>>,
-  queue: Heap<Queued> = Heap(),
-  offer_count: Size = 0,
-  steps: List<Step> = [],
+  queue: Heap<Rank> = Heap(),
+  steps: List<Step> = [],  // all that have been offered
+  steps_taken: Size = 0,
   reached: Map<State, List<Timing>> = Map(),
 }
 
@@ -123,22 +124,23 @@ fn TimedSearch.run(take self, not_alone: [StopId]) -> Course? {
     })
   }
 
-  while @queue.pop(ranks_first) is some(Queued { step, .. }) {
-    if @aim is :cheapest_nearby and @steps.size == nearby_steps { break }
+  while @queue.pop(ranks_first) is some((_, _, index)) {
+    if @aim is :cheapest_nearby and @steps_taken == nearby_steps { break }
+    step = @steps[index]
     if @is_outdone(step) { continue }
     edit known = @reached.get_or_insert(step.state(), [])
     known.retain(timing => not step.timing.is_as_good_as(timing))
     known.push(step.timing)
 
-    onward = Step { ..step, from: @steps.size }
-    @steps.push(step)
+    onward = Step { ..step, from: index }
+    @steps_taken += 1
     match step.place {
       :on_route(position) => {
         if step.only_stop is none or step.from is none { @offer_finish(onward, position) }
         @offer_ways_on(onward, position)
       }
       :off_route(link, round) => @offer_turns(onward, link, round)
-      :finished => return @course_to(@steps.size - 1)
+      :finished => return @course_to(index)
     }
   }
 
@@ -148,7 +150,7 @@ fn TimedSearch.run(take self, not_alone: [StopId]) -> Course? {
 fn TimedSearch.is_outdone(self, step: Step) -> Bool {
   known = @reached.get(step.state()) else return false
   must_gain = @aim is :cheapest and step.place is :off_route(_, _)
-  gain_ms = if must_gain { @steps.size * 1000 / steps_per_second_gained } else { 0 }
+  gain_ms = if must_gain { @steps_taken * 1000 / steps_per_second_gained } else { 0 }
   known.any(timing => timing.is_as_good_as(step.timing.slower_by(gain_ms)))
 }
 
@@ -156,8 +158,8 @@ fn TimedSearch.offer(edit self, way: Step) {
   step = Step { ..way, only_stop: @problem.only_stop_on_reaching(way.place, way.only_stop) }
   if @is_outdone(step) { return }
   price = if @aim is :longest { step.cut_off } else { step.cost }
-  @queue.push(Queued { rank: (price, step.timing.clock_ms, @offer_count), step }, ranks_first)
-  @offer_count += 1
+  @queue.push((price, step.timing.clock_ms, @steps.size), ranks_first)
+  @steps.push(step)
 }
 
 fn TimedSearch.due_at(self, position: Size) -> Int {
