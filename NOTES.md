@@ -5,11 +5,6 @@
   from Library (112) straight back to Library, which the rule forbids, though the ticket didn't list
   it as changed. The bus now goes round to St Mary's Church too, up to 9 min late
   (test/pages/loop.txt).
-- **May a shortened run take in a bus that its advice isn't for?** Taken as no, since rule 5 outranks
-  the ticket. `07:04 to 17:04` would send people away from the buses that call between a morning's
-  closure and an evening's, so that line reads `07:04 to 09:04, 15:04 to 17:04`. Where two kinds of
-  bus take turns and need different stops, it would send people to one that their bus misses. So
-  those lines still list every time, and can be long.
 
 ## Rules that must always hold
 1. No bus is sent along or across a closed stretch of street while it's closed, if that closure is
@@ -25,7 +20,8 @@
 7. An update never changes a trip that has left.
 8. If each update's changes are handed out and withdrawn, drivers and passengers have the full
    printout's directions and advice for every trip that isn't over.
-9. A shortened run on a notice begins and ends with times at which that line's buses are due.
+9. A shortened run on a notice begins and ends with times at which that line's buses are due, and
+   never takes in a bus that its advice isn't for.
 10. No detour has a turn of more than 150 degrees at one junction, even to leave or rejoin its route.
 11. A diverted or cut-short trip calls at two different stops, unless its route has only one.
 
