@@ -187,10 +187,12 @@ print no pages. It's proved that no trip escapes them.
 - Which trips are marked LONG DELAY, the exit code, and each page's date. These have examples, and no
   model.
 
-The towns have bends, forks and sharp turns, routes that share stops or call at one twice, and
-duties of three trips. Half of them run through midnight. Their closures are given by junctions, by
-side streets or as a whole street, and some are added, removed or altered while the buses run. The
-notices and `--changes` are also tried with 46 trips in a town, which makes for long lists of times.
+The towns have bends, forks and sharp turns, routes that share stops, call at one twice or go round
+in a circle, and duties of three trips. Half of them run through midnight. Their streets' names are
+spaced in every way. Their closures are given by junctions, by side streets, by a list or as a whole
+street, and some are added, removed or altered while the buses run. The notices and `--changes` are
+also tried with 46 trips in a town, which makes for long lists of times. Streets with crescents, and
+mistyped headings, are drawn at random in tests of their own.
 
 A city of 90,000 junctions and 10,000 trips takes about a second with two closures, 35 seconds with
 300, and two minutes when a flood cuts every route in two (test/city.sh, slow/worst_morning.sh).
