@@ -1,11 +1,5 @@
 # Notes
 
-## Open questions about the spec
-- **Does rule 11 replace the seventh case in examples.jsonl?** Taken as yes. That case sends route 9
-  from Library (112) straight back to Library, which the rule forbids, though the ticket didn't list
-  it as changed. The bus now goes round to St Mary's Church too, up to 9 min late
-  (test/pages/loop.txt).
-
 ## Rules that must always hold
 1. No bus is sent along or across a closed stretch of street while it's closed, if that closure is
    listed when the bus leaves, however the street's name is spaced or the closure's row is written.
