@@ -1,5 +1,5 @@
 import ./clock
-import ./millbrook { depot_with, updating }
+import ./millbrook { depot_with, loop_route, updating }
 import ./updates
 
 // Each call, as "departure after stop: the closure's row".
@@ -39,12 +39,11 @@ test "a call allows for a bus's detour, and for the delay that it hands on" {
 
 test "a bus on a quick diversion may be early, but not before the wait on its sheet is over" {
   // Without its loop, the bus could be at West Street at once. It isn't due there until 08:20.
-  route = "loop,9,Town,H0 101@0 H1 N1 N2 H2 112@18 H1 S1 S2 211@30 H2"
   (trips, closed) = (["single loop 08:00"], "Canal Road,,,,,,,\nHigh Street,,,,,,,")
   orchard_road = "Orchard Road,S1,S2,,8:10,,8:01,"
-  expect calls(trips, [closed, orchard_road], route) == ["08:00 after 101: 2"]
-  expect calls(trips, [closed, orchard_road, "West Street,H1,S1,,8:10,,,"], route) == []
-  expect calls(trips, [closed, orchard_road, "West Street,H1,S1,,8:09,,,"], route)
+  expect calls(trips, [closed, orchard_road], loop_route) == ["08:00 after 101: 2"]
+  expect calls(trips, [closed, orchard_road, "West Street,H1,S1,,8:10,,,"], loop_route) == []
+  expect calls(trips, [closed, orchard_road, "West Street,H1,S1,,8:09,,,"], loop_route)
     == ["08:00 after 101: 2"]
 }
 

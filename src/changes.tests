@@ -1,5 +1,5 @@
 import time
-import ./millbrook { depot_with, updating }
+import ./millbrook { depot_with, loop_route, updating }
 import ./updates
 
 // What the latest update changed: the trips by their times, and then the pages.
@@ -22,14 +22,13 @@ fn changed(trips: [Str], rows: [Str], routes_added: Str = "") -> List<Text> {
 }
 
 test "a trip whose wait is all that changes gets a new sheet" {
-  route = "loop,9,Town,H0 101@0 H1 N1 N2 H2 112@18 H1 S1 S2 211@30 H2"
   rows = [
     "Canal Road,,,,,,,\nHigh Street,,,,,,,",
     "West Street,H1,S1,,8:10,,,7:00",
     "West Street,H1,S1,,{each("8:00", "8:09", "8:11")},,7:00,",
   ]
 
-  expect changed(["single loop 08:00"], rows, route) == ["08:00", "print sheet"]
+  expect changed(["single loop 08:00"], rows, loop_route) == ["08:00", "print sheet"]
 }
 
 test "a delay has changed only if the minutes on the sheet have, and a cancelled trip has none" {

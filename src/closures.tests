@@ -1,11 +1,9 @@
-import ./millbrook { banned_turns_csv, closing, junctions_csv, streets_csv }
+import ./millbrook { banned_turns_csv, closing, closures_file, junctions_csv, streets_csv }
 
 // Returns the links that a row closes, or its error, in a Millbrook with these streets added.
 fn closed_by(row: Str, streets_added: Str = "") -> Text {
   map = streets.load(junctions_csv, streets_csv + streets_added, banned_turns_csv)
-  closures = load(map, "x", "street,between,and,from,until,reason\n{row}") catch e {
-    return e.message
-  }
+  closures = load(map, "x", closures_file(row)) catch e { return e.message }
 
   links = closures[0].links.keys().map(id => map.links[id])
   links.map(link => "{map.junctions[link.from].name}>{map.junctions[link.to].name}").join(" ")
@@ -21,7 +19,7 @@ test "a closure shuts a whole street, or a part of it, both ways" {
 // The junctions that a row shuts, in a Millbrook with these streets added.
 fn shut_by(row: Str, streets_added: Str = "") -> Text {
   map = streets.load(junctions_csv, streets_csv + streets_added, banned_turns_csv)
-  closures = load(map, "x", "street,between,and,from,until,reason\n{row}")
+  closures = load(map, "x", closures_file(row))
   closures[0].junctions.map(id => map.junctions[id].name).sorted().join(" ")
 }
 
@@ -59,11 +57,7 @@ test "a junction whose name has a no-break space can be an end" {
     streets_csv + "High Street,H4 H\u{a0}6,,",
     banned_turns_csv,
   )
-  expect load(
-    map,
-    "x",
-    "street,between,and,from,until,reason\nHigh Street,H3,H\u{a0}6,,,",
-  )[0].links.size == 4
+  expect load(map, "x", closures_file("High Street,H3,H\u{a0}6,,,"))[0].links.size == 4
 }
 
 test "a closure that can't be placed is refused" {
@@ -113,7 +107,7 @@ fn loop_road(crescent: (Spot, Spot), half: (Spot, Spot)) -> StreetMap {
 
 // The pieces that a closure of Loop Road closes, as in "AB", and the junctions that it shuts.
 fn loop_road_closure(map: StreetMap, ends: Str) -> (Set<Text>, Set<Text>) {
-  closure = load(map, "x", "street,between,and,from,until,reason\nLoop Road,{ends},,,")[0]
+  closure = load(map, "x", closures_file("Loop Road,{ends},,,"))[0]
   (
     Set.of(closure.links.map(id => piece_name(map, id))),
     Set.of(closure.junctions.map(id => map.junctions[id].name)),
@@ -229,8 +223,7 @@ test "a closure with no heading above it isn't taken for an empty file" {
 
 // Loads a closure of Park Road that has these further columns and cells.
 fn park_road(columns: Str, cells: Str) -> List<Closure> {
-  text = "street,between,and,from,until,reason,{columns}\nPark Road,,,,,,{cells}"
-  load(millbrook.map(), "x", text)
+  load(millbrook.map(), "x", closures_file("Park Road,,,,,,{cells}", columns.split(',').list()))
 }
 
 test "a row is listed from when it's added, up to but not including when it's removed" {

@@ -56,7 +56,7 @@ test "a trip meets a closure only if it's on that street at the time" {
 }
 
 test "a bus that leaves out a loop of its route is still on a street while it waits" {
-  depot = millbrook.depot_with([], "loop,9,Town,H0 101@0 H1 N1 N2 H2 112@18 H1 S1 S2 211@30 H2")
+  depot = millbrook.depot_with([], millbrook.loop_route)
   route = depot.network.routes[depot.network.route_named("loop")]
   course = Course { legs: Course.usual(route).legs.filter(leg => leg.position is not some(1..=4)) }
 

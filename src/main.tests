@@ -21,12 +21,10 @@ fn with_millbrook(scene: fn()) {
   scenarios.run(main, autostart: false, files: files, scene)
 }
 
-fn close(rows: Str) {
-  write_file("closures.csv", "street,between,and,from,until,reason\n{rows}")
-}
+fn close(rows: Str) { write_file("closures.csv", millbrook.closures_file(rows)) }
 
 fn update(rows: Str) {
-  write_file("closures.csv", "street,between,and,from,until,reason,added,removed\n{rows}")
+  write_file("closures.csv", millbrook.closures_file(rows, millbrook.update_columns))
 }
 
 const command: Str = "depot closures.csv --date 2027-01-08"
@@ -90,10 +88,7 @@ test "of two stops between the same junctions, the sheet and notices use the nea
       "depot/routes.csv",
       millbrook.routes_csv + "local,8,School,H1 111@0 113@1 H2 121@3 H3 131@5 133@6 H4",
     )
-    write_file(
-      "depot/trips.csv",
-      "duty,driver,bus,route_id,departs\nD,Dev,single-decker,local,8:00",
-    )
+    write_file("depot/trips.csv", millbrook.trips_file("D,Dev,single-decker,local,8:00"))
     pages = run_command(command).stdout
     expect pages.contains(
       "1. Call at Bank (113) in High Street.\n   2. After 50 m, leave your route"
@@ -118,13 +113,10 @@ test "trips that share a diversion are told of each closure that causes it" with
 
 test "a driver whose detour is quick is told to wait for a street to reopen" with scenarios {
   with_millbrook(() => {
-    write_file(
-      "depot/routes.csv",
-      millbrook.routes_csv + "loop,9,Town,H0 101@0 H1 N1 N2 H2 112@18 H1 S1 S2 211@30 H2",
-    )
+    write_file("depot/routes.csv", millbrook.routes_csv + millbrook.loop_route)
     write_file(
       "depot/trips.csv",
-      "duty,driver,bus,route_id,departs\nD,Dev,single-decker,loop,8:00\nD,Dev,single-decker,loop,9:00",
+      millbrook.trips_file("D,Dev,single-decker,loop,8:00\nD,Dev,single-decker,loop,9:00"),
     )
 
     // Without its loop, the 08:00 is at West Street in two minutes. It isn't due there until 08:20.
@@ -213,10 +205,7 @@ test "--changes asks for action on a long delay only if that trip has changed" w
       "depot/junctions.csv",
       millbrook.junctions_csv.replace(",-400\n", ",-4400\n").replace(",-800", ",-4800"),
     )
-    write_file(
-      "depot/trips.csv",
-      "duty,driver,bus,route_id,departs\nD,Dev,double-decker,7-out,9:00",
-    )
+    write_file("depot/trips.csv", millbrook.trips_file("D,Dev,double-decker,7-out,9:00"))
     (added, needs_action) = each(("07:00", false), ("08:00", true))
     update("High Street,H2,H3,,,,{added},\nFoundry Lane,,,20:00,,,08:00,")
     expect run_command(command).stdout.contains("1 trip may run over 15 min late")

@@ -29,14 +29,28 @@ pub fn files() -> Files {
 
 pub fn depot() -> Depot { depots.load(files()) }
 
-// Reads rows of a closures file, which come without the line of column names.
+// A row for routes.csv. Its loop by Canal Road takes it from H1 back to H1, so a bus that leaves
+// that out is far ahead of its timetable.
+pub const loop_route: Str = "loop,9,Town,H0 101@0 H1 N1 N2 H2 112@18 H1 S1 S2 211@30 H2"
+
+pub const update_columns: [Str] = ["added", "removed"]
+
+// These rows below a line of headings: the six that every closures file has, and then any more.
+pub fn closures_file(rows: Str, more_columns: [Str] = []) -> Text {
+  more = more_columns.map(column => ",{column}").join("")
+  "street,between,and,from,until,reason{more}\n{rows}"
+}
+
+pub fn trips_file(rows: Str) -> Text { "duty,driver,bus,route_id,departs\n{rows}" }
+
+// Reads rows of a closures file, which come without the line of headings.
 pub fn closing(rows: Str) -> List<Closure> {
-  closures.load(map(), "closures.csv", "street,between,and,from,until,reason\n{rows}")
+  closures.load(map(), "closures.csv", closures_file(rows))
 }
 
 // The same, for rows that end with `added` and `removed`.
 pub fn updating(rows: Str) -> List<Closure> {
-  closures.load(map(), "closures.csv", "street,between,and,from,until,reason,added,removed\n{rows}")
+  closures.load(map(), "closures.csv", closures_file(rows, update_columns))
 }
 
 // The junctions that a course passes, as in "H0 H1 H2".
@@ -46,12 +60,17 @@ pub fn path_of(course: Course, street_map: StreetMap) -> Text {
   ends.map(id => street_map.junctions[id].name).join(" ")
 }
 
-// A depot whose only duty has these trips, each written as in "double 7-out 07:00".
+// A depot whose only duty has these trips. Each is written as in "double 7-out 07:00", which is a
+// double-decker on the route 7-out that departs at 07:00.
 pub fn depot_with(trips: [Str], routes_added: Str = "") -> Depot {
-  rows = trips.map(trip => "D1,Ann," + trip.replace("le ", "le-decker,").replace(" ", ","))
+  rows = trips.map(trip => {
+    [decks, route_id, departs] = trip.words().list() else panic("{trip} isn't three words")
+    "D1,Ann,{decks}-decker,{route_id},{departs}"
+  })
+
   depots.load(Files {
     ..files(),
     routes: routes_csv + routes_added,
-    trips: "duty,driver,bus,route_id,departs\n{rows.join("\n")}",
+    trips: trips_file(rows.join("\n")),
   })
 }

@@ -13,7 +13,7 @@ fn check_morning(
   more_columns: Str = "",
   options: Str = "",
 ) {
-  trips_csv = "duty,driver,bus,route_id,departs\n{trips.join("\n")}"
+  trips_csv = millbrook.trips_file(trips.join("\n"))
   closures_csv = "street,between,and,from,until,reason{more_columns}\n{closed.join("\n")}"
   files = [
     ("depot/junctions.csv", depot.junctions.bytes),

@@ -42,7 +42,7 @@ test "passengers are warned if the nearest stop is the end of the line" {
 test "a circular route that misses one of its two calls doesn't point at the stop itself" {
   var files = millbrook.files()
   files.routes += "loop,9,Circular,H0 101@0 H1 111@2 H2 N2 N1 H1 111@20 H2 121@22 H3 131@24 H4"
-  files.trips = "duty,driver,bus,route_id,departs\nD1,Ann,single-decker,loop,08:00"
+  files.trips = millbrook.trips_file("D1,Ann,single-decker,loop,08:00")
   expect misses(depots.load(files), "High Street,H1,H2,07:00,08:05,")
     == ["111: 9 to Circular, 08:02 > 121"]
 }

@@ -87,9 +87,8 @@ test "a bus doesn't lose stops to a closure that a quicker detour would beat" {
 }
 
 test "a bus that can't wait where it leaves out a loop waits further on" {
-  route = "loop,9,Town,H0 101@0 H1 N1 N2 H2 112@18 H1 S1 S2 211@30 H2"
   closed = "Canal Road,,,,,\nHigh Street,,,,,\nStation Approach,,,08:10,,"
-  expect outcomes(["single loop 08:00"], closed, route) == ["H0 H1 S1 S2 H2"]
+  expect outcomes(["single loop 08:00"], closed, millbrook.loop_route) == ["H0 H1 S1 S2 H2"]
 }
 
 test "a bus leaves its route later, and goes further, if by then a street has reopened" {
@@ -124,9 +123,9 @@ fn divided_course(path: Str, closed: Str) -> Text {
   files.streets = files.streets.replace("Foundry Lane,H3 N3,,", "Foundry Lane,H3 N3 F H3,yes,")
   files.stops += "222,Old Foundry,F,H3,60"
   files.routes += "r,9,Town,{path}"
-  files.trips = "duty,driver,bus,route_id,departs\nD1,Ann,single-decker,r,07:00"
+  files.trips = millbrook.trips_file("D1,Ann,single-decker,r,07:00")
   depot = depots.load(files)
-  listed = closures.load(depot.map, "", "street,between,and,from,until,reason\n{closed}")
+  listed = closures.load(depot.map, "", millbrook.closures_file(closed))
   :diverted(course) = plan_day(depot, listed, 500)[0].runs[0].outcome else return "not diverted"
   path_of(course, depot.map)
 }
