@@ -2,23 +2,28 @@
 import server/scenarios { CommandResult, run_command, start_command, write_file }
 import ./millbrook
 
-fn millbrook_files() -> List<(Str, Str)> {
+// Each file's path on the machine, and its text.
+fn input_files(depot: Files, closures_csv: Str) -> List<(Str, Str)> {
   [
-    ("depot/junctions.csv", millbrook.junctions_csv),
-    ("depot/streets.csv", millbrook.streets_csv),
-    ("depot/banned_turns.csv", millbrook.banned_turns_csv),
-    ("depot/stops.csv", millbrook.stops_csv),
-    ("depot/routes.csv", millbrook.routes_csv),
-    ("depot/buses.csv", millbrook.buses_csv),
-    ("depot/trips.csv", millbrook.trips_csv),
-    ("closures.csv", millbrook.closures_csv),
+    ("depot/junctions.csv", depot.junctions),
+    ("depot/streets.csv", depot.streets),
+    ("depot/banned_turns.csv", depot.banned_turns),
+    ("depot/stops.csv", depot.stops),
+    ("depot/routes.csv", depot.routes),
+    ("depot/buses.csv", depot.buses),
+    ("depot/trips.csv", depot.trips),
+    ("closures.csv", closures_csv),
   ]
 }
 
-// Runs a test's commands on a machine that has Millbrook's files.
-fn with_millbrook(scene: fn()) {
-  files = millbrook_files().map(((path, text)) => (path, text.bytes))
+// Runs a test's commands on a machine that has this depot's folder and this closures file.
+pub fn with_inputs(depot: Files, closures_csv: Str, scene: fn()) {
+  files = input_files(depot, closures_csv).map(((path, text)) => (path, text.bytes))
   scenarios.run(main, autostart: false, files: files, scene)
+}
+
+fn with_millbrook(scene: fn()) {
+  with_inputs(millbrook.files(), millbrook.closures_csv, scene)
 }
 
 fn close(rows: Str) { write_file("closures.csv", millbrook.closures_file(rows)) }
@@ -27,7 +32,7 @@ fn update(rows: Str) {
   write_file("closures.csv", millbrook.closures_file(rows, millbrook.update_columns))
 }
 
-const command: Str = "depot closures.csv --date 2027-01-08"
+pub const command: Str = "depot closures.csv --date 2027-01-08"
 const example_pages: Str = embed "../examples/pages.txt"
 
 test "Millbrook's morning" with scenarios {
@@ -254,7 +259,9 @@ test "a mistake in the input prints no pages" with scenarios {
 // Swaps one byte of one file for another from the same file, so that many results still parse.
 test "damaged input is planned or refused, and never crashes" (which: u8, to: u16, from: u16)
     with scenarios {
-  (path, text) = millbrook_files()[Int(which) % millbrook_files().size]
+  depot = millbrook.files()
+  files = input_files(depot, millbrook.closures_csv)
+  (path, text) = files[Int(which) % files.size]
   var damaged = copy text.bytes
   damaged[Int(to) % text.size] = text.bytes[Int(from) % text.size]
   with_millbrook(() => {

@@ -1,47 +1,193 @@
 // Whole mornings that the owner has checked, with the pages that they print in test/pages.
 import server/scenarios { CommandResult, run_command }
 import ./depots { Files }
-import ./main
-import ./millbrook
+import ./main { command, with_inputs }
+import ./millbrook { closures_file, trips_file, update_columns }
 
 // Runs the real main on a depot that has just these trips, and checks all that it prints.
 fn check_morning(
   depot: Files,
-  trips: [Str],
+  trips: [Text],
   closed: [Str],
   expected: CommandResult,
-  more_columns: Str = "",
+  more_columns: [Str] = [],
   options: Str = "",
 ) {
-  trips_csv = millbrook.trips_file(trips.join("\n"))
-  closures_csv = "street,between,and,from,until,reason{more_columns}\n{closed.join("\n")}"
-  files = [
-    ("depot/junctions.csv", depot.junctions.bytes),
-    ("depot/streets.csv", depot.streets.bytes),
-    ("depot/banned_turns.csv", depot.banned_turns.bytes),
-    ("depot/stops.csv", depot.stops.bytes),
-    ("depot/routes.csv", depot.routes.bytes),
-    ("depot/buses.csv", depot.buses.bytes),
-    ("depot/trips.csv", trips_csv.bytes),
-    ("closures.csv", closures_csv.bytes),
-  ]
-
-  scenarios.run(main.main, autostart: false, files: files, () => {
-    expect run_command("depot closures.csv --date 2027-01-08{options}") == expected
+  with_trips = Files { ..depot, trips: trips_file(trips.join("\n")) }
+  with_inputs(with_trips, closures_file(closed.join("\n"), more_columns), () => {
+    expect run_command("{command} {options}".trim()) == expected
   })
 }
 
-const loop_pages: Str = embed "../test/pages/loop.txt"
+// The start of a row of trips.csv, up to its time.
+const ann: Str = "D1,Ann Okafor,double-decker,7-out"
+const ben: Str = "D2,Ben Hartley,single-decker,7-out"
+const carys: Str = "D3,Carys Wynn,single-decker,12-out"
 
-test "a bus that only comes back to a stop to end its trip has already left it" with scenarios {
+// The rows of trips.csv for a duty that drives one route at each of these times.
+fn trips_at(duty_and_route: Str, times: Str) -> List<Text> {
+  times.words().map(time => "{duty_and_route},{time}")
+}
+
+const resurfacing: Str = "High Street,Mill Lane,Foundry Lane,,,resurfacing"
+
+// ---- Reading the files ----
+
+fn refusal(message: Str) -> CommandResult {
+  CommandResult { exit_code: 2, stderr: "diversions: closures.csv, {message}\n" }
+}
+
+test "a misspelt heading is refused, so that no call is lost" with scenarios {
+  check_morning(
+    millbrook.files(),
+    trips: ["D1,Ann Okafor,double-decker,7-out,07:30"],
+    closed: ["High Street,Mill Lane,Foundry Lane,07:33,10:00,fire,07:31"],
+    refusal(
+      "line 1: there's no column called \"added at\": the first line has to name the columns "
+        + "street,between,and,from,until,reason, and may name added,removed"
+    ),
+    more_columns: ["added at"],
+  )
+}
+
+const stray_spaces_pages: Str = embed "../test/pages/stray_spaces.txt"
+
+test "a stray space in the map doesn't leave part of a closed street open" with scenarios {
   var depot = millbrook.files()
-  depot.stops += "271,Almshouses,H1,S1,100\n272,Orchard Corner,S1,S2,200"
-  depot.routes += "loop,9,Library,H2 112@0 H1 271@2 S1 272@4 S2 211@6 H2 112@8 H1"
+  depot.streets = depot.streets
+    .replace("Canal Road,N1", "Canal\u{a0}Road,N1")
+    .replace("Canal Road,N2", "Canal  Road,N2")
   check_morning(
     depot,
-    trips: ["D6,Fay Lund,single-decker,loop,09:00"],
-    closed: ["West Street,H1,S1,,,trench"],
-    CommandResult { stdout: loop_pages },
+    trips: ["D2,Ben Hartley,single-decker,7-out,08:00"],
+    closed: [
+      "Canal Road,,,,,resurfacing,",
+      "High Street,Mill Lane,Foundry Lane,07:00,10:00,burst water main,",
+    ],
+    CommandResult { stdout: stray_spaces_pages },
+    more_columns: [""],
+  )
+}
+
+// High Street has a crescent of the same name, from H1 to H2.
+fn with_crescent() -> Files {
+  var depot = millbrook.files()
+  depot.junctions += "R,200,-40"
+  depot.streets += "High Street,H1 R H2,,"
+  depot
+}
+
+test "a closure that could go by a crescent is refused, with a list of junctions to give"
+    with scenarios {
+  check_morning(
+    with_crescent(),
+    trips: ["{carys},14:15"],
+    closed: ["High Street,West Street,Foundry Lane,14:00,15:00,parade"],
+    refusal(
+      "line 2: High Street runs more than one way between West Street and Foundry Lane, "
+        + "so list the junctions of each way in a row of its own: "
+        + "leave `and` blank, and make `between` a list such as H1 H2 H3"
+    ),
+  )
+}
+
+const crescent_pages: Str = embed "../test/pages/crescent.txt"
+
+test "a list of junctions shuts those between its ends" with scenarios {
+  check_morning(
+    with_crescent(),
+    trips: ["{carys},14:15"],
+    closed: ["High Street,H1 H2 H3,,14:00,15:00,parade", "High Street,H1 R H2,,14:00,15:00,parade"],
+    CommandResult { stdout: crescent_pages },
+  )
+}
+
+test "a list that leaves its street is refused" with scenarios {
+  check_morning(
+    with_crescent(),
+    trips: ["{carys},14:15"],
+    closed: ["High Street,H1 H2 N2,,14:00,15:00,parade"],
+    refusal("line 2: N2 isn't next to H2 on High Street"),
+  )
+}
+
+// ---- Shut junctions ----
+
+const parade_pages: Str = embed "../test/pages/parade.txt"
+
+test "a detour doesn't cross a parade" with scenarios {
+  check_morning(
+    millbrook.files(),
+    trips: ["D3,Carys Wynn,single-decker,12-out,14:15"],
+    closed: ["High Street,,,14:00,15:00,parade"],
+    CommandResult { stdout: parade_pages },
+  )
+}
+
+// Route 5 only crosses High Street, which it does four minutes into its trip.
+fn with_route_5() -> Files {
+  var depot = millbrook.files()
+  depot.stops += "251,Mill Yard,H2,N2,150"
+  depot.routes += "5-out,5,College,S5 201@0 S2 211@3 H2 251@5 N2 N3 231@8 N4 241@10 N5"
+  depot
+}
+
+fn route_5_trips() -> List<Text> {
+  trips_at("D4,Dev Rao,single-decker,5-out", "13:55 14:56")
+    + trips_at("D5,Eve Marsh,single-decker,5-out", "13:56 14:55")
+}
+
+const fair_pages: Str = embed "../test/pages/fair.txt"
+
+test "a route that only crosses a closure is diverted while that's in force" with scenarios {
+  check_morning(
+    with_route_5(),
+    route_5_trips(),
+    closed: ["High Street,West Street,Foundry Lane,14:00,15:00,fair"],
+    CommandResult { stdout: fair_pages },
+  )
+}
+
+const fair_with_crossing_pages: Str = embed "../test/pages/fair_with_crossing.txt"
+
+test "two closures that meet end to end leave a crossing open" with scenarios {
+  closed = [
+    "High Street,West Street,Mill Lane,14:00,15:00,fair",
+    "High Street,Mill Lane,Foundry Lane,14:00,15:00,fair",
+  ]
+
+  check_morning(with_route_5(), route_5_trips(), closed, CommandResult {
+    stdout: fair_with_crossing_pages,
+  })
+}
+
+const night_market_pages: Str = embed "../test/pages/night_market.txt"
+
+test "a diverted bus waits for a junction to reopen, by the depot's clock" with scenarios {
+  check_morning(
+    millbrook.files(),
+    trips: ["D3,Carys Wynn,single-decker,12-out,24:56"],
+    closed: [
+      "High Street,West Street,Foundry Lane,22:00,25:00,night market",
+      "High Street,Mill Lane,Foundry Lane,,,gas leak",
+    ],
+    CommandResult { stdout: night_market_pages },
+  )
+}
+
+// ---- Detours and their delays ----
+
+const divided_street_pages: Str = embed "../test/pages/divided_street.txt"
+
+test "a detour doesn't go up one half of a divided street and down the other" with scenarios {
+  var depot = millbrook.files()
+  depot.junctions += "F,796,125"
+  depot.streets = depot.streets.replace("Foundry Lane,H3 N3,,", "Foundry Lane,H3 N3 F H3,yes,")
+  check_morning(
+    depot,
+    trips: ["D2,Ben Hartley,single-decker,12-out,11:15"],
+    closed: ["Canal Road,N3,N4,11:00,12:00,crane lift"],
+    CommandResult { stdout: divided_street_pages },
   )
 }
 
@@ -108,63 +254,6 @@ test "a trip that may be over 15 minutes late needs action, and one of just 15 d
   )
 }
 
-const parade_pages: Str = embed "../test/pages/parade.txt"
-
-test "a detour doesn't cross a parade" with scenarios {
-  check_morning(
-    millbrook.files(),
-    trips: ["D3,Carys Wynn,single-decker,12-out,14:15"],
-    closed: ["High Street,,,14:00,15:00,parade"],
-    CommandResult { stdout: parade_pages },
-  )
-}
-
-// Route 5 only crosses High Street, which it does four minutes into its trip.
-fn check_route_5(closed: [Str], pages: Str) {
-  var depot = millbrook.files()
-  depot.stops += "251,Mill Yard,H2,N2,150"
-  depot.routes += "5-out,5,College,S5 201@0 S2 211@3 H2 251@5 N2 N3 231@8 N4 241@10 N5"
-  trips = [
-    "D4,Dev Rao,single-decker,5-out,13:55",
-    "D4,Dev Rao,single-decker,5-out,14:56",
-    "D5,Eve Marsh,single-decker,5-out,13:56",
-    "D5,Eve Marsh,single-decker,5-out,14:55",
-  ]
-
-  check_morning(depot, trips, closed, CommandResult { stdout: pages })
-}
-
-const fair_pages: Str = embed "../test/pages/fair.txt"
-
-test "a route that only crosses a closure is diverted while that's in force" with scenarios {
-  check_route_5(["High Street,West Street,Foundry Lane,14:00,15:00,fair"], fair_pages)
-}
-
-const fair_with_crossing_pages: Str = embed "../test/pages/fair_with_crossing.txt"
-
-test "two closures that meet end to end leave a crossing open" with scenarios {
-  closed = [
-    "High Street,West Street,Mill Lane,14:00,15:00,fair",
-    "High Street,Mill Lane,Foundry Lane,14:00,15:00,fair",
-  ]
-
-  check_route_5(closed, fair_with_crossing_pages)
-}
-
-const night_market_pages: Str = embed "../test/pages/night_market.txt"
-
-test "a diverted bus waits for a junction to reopen, by the depot's clock" with scenarios {
-  check_morning(
-    millbrook.files(),
-    trips: ["D3,Carys Wynn,single-decker,12-out,24:56"],
-    closed: [
-      "High Street,West Street,Foundry Lane,22:00,25:00,night market",
-      "High Street,Mill Lane,Foundry Lane,,,gas leak",
-    ],
-    CommandResult { stdout: night_market_pages },
-  )
-}
-
 const flood_pages: Str = embed "../test/pages/flood.txt"
 
 test "a side street's trip ends short of a flood, and a delay that's handed on counts as long"
@@ -182,11 +271,8 @@ test "a side street's trip ends short of a flood, and a delay that's handed on c
   )
 }
 
-const quay_pages: Str = embed "../test/pages/quay.txt"
-
-// The search mustn't drop a way that has lost no time for one that's cheaper and already late.
-test "a bus that needs two detours keeps its delay short enough for the second" with scenarios {
-  depot = Files {
+fn quay_town() -> Files {
+  Files {
     junctions: """
       junction,east,north
       A,0,0
@@ -234,150 +320,110 @@ test "a bus that needs two detours keeps its delay short enough for the second" 
     buses: "bus,height\nmini,2.8",
     trips: "",
   }
+}
 
+const quay_pages: Str = embed "../test/pages/quay.txt"
+
+// The search mustn't drop a way that has lost no time for one that's cheaper and already late.
+test "a bus that needs two detours keeps its delay short enough for the second" with scenarios {
   check_morning(
-    depot,
+    quay_town(),
     trips: ["D2,Ben Hartley,mini,r0,07:23"],
     closed: ["Quay Road,B,A,07:35,,", "Quay Road,C,B,07:23,,"],
     CommandResult { stdout: quay_pages },
   )
 }
 
-const fair_overruns_pages: Str = embed "../test/pages/fair_overruns.txt"
+// ---- Circular routes ----
 
-test "a diverted bus that could be early for a fair that overruns needs a call" with scenarios {
+const loop_pages: Str = embed "../test/pages/loop.txt"
+
+test "a bus that only comes back to a stop to end its trip has already left it" with scenarios {
+  var depot = millbrook.files()
+  depot.stops += "271,Almshouses,H1,S1,100\n272,Orchard Corner,S1,S2,200"
+  depot.routes += "loop,9,Library,H2 112@0 H1 271@2 S1 272@4 S2 211@6 H2 112@8 H1"
   check_morning(
-    millbrook.files(),
-    trips: ["D3,Carys Wynn,single-decker,12-out,14:57"],
-    closed: [
-      "High Street,Mill Lane,Foundry Lane,,,gas leak,,",
-      "High Street,West Street,Foundry Lane,14:00,15:00,fair,,14:58",
-      "High Street,West Street,Foundry Lane,14:00,15:01,fair,14:58,",
-    ],
-    CommandResult { exit_code: 1, stdout: fair_overruns_pages },
-    more_columns: ",added,removed",
+    depot,
+    trips: ["D6,Fay Lund,single-decker,loop,09:00"],
+    closed: ["West Street,H1,S1,,,trench"],
+    CommandResult { stdout: loop_pages },
   )
 }
 
-fn check_changes(trips: [Str], columns: Str, closed: [Str], expected: CommandResult) {
-  check_morning(millbrook.files(), trips, closed, expected, ",{columns}", " --changes")
+// Route C starts and ends at Library (111).
+fn with_circle() -> Files {
+  var depot = millbrook.files()
+  depot.routes += "c,C,Circle,H1 111@0 H2 121@2 H3 131@4 H4 N4 N3 N2 N1 H1 111@14 H2"
+  depot
 }
 
-fn all_trips() -> List<Str> { copy millbrook.trips_csv.lines()[1..] }
+const circle_trip: Str = "D4,Dev Patel,single-decker,c,07:00"
+const circle_cut_short_pages: Str = embed "../test/pages/circle_cut_short.txt"
 
-const overrun_changes: Str = embed "../test/pages/changes_overrun.txt"
-
-test "a closure that overruns reprints the pages of the trips that it now reaches" with scenarios {
-  closed = [
-    "High Street,Mill Lane,Foundry Lane,07:00,10:00,burst water main,,09:30",
-    "Canal Road,Foundry Lane,East Street,11:00,12:00,crane lift,,",
-    "High Street,Mill Lane,Foundry Lane,07:00,13:10,burst water main,09:30,",
-  ]
-
-  check_changes(all_trips(), "added,removed", closed, CommandResult { stdout: overrun_changes })
+test "a circular route is cut short, and not sent straight back to its first stop" with scenarios {
+  check_morning(
+    with_circle(),
+    trips: [circle_trip],
+    closed: ["East Street,,,,,gas leak", "Foundry Lane,,,,,gas leak"],
+    CommandResult { exit_code: 1, stdout: circle_cut_short_pages },
+  )
 }
 
-const early_end_changes: Str = embed "../test/pages/changes_early_end.txt"
+const circle_diverted_pages: Str = embed "../test/pages/circle_diverted.txt"
 
-test "a closure that ends early withdraws the pages whose trips are over" with scenarios {
-  closed = [
-    "High Street,Mill Lane,Foundry Lane,07:00,10:00,burst water main,08:20",
-    "Canal Road,Foundry Lane,East Street,11:00,12:00,crane lift,",
-  ]
-
-  check_changes(all_trips(), "removed", closed, CommandResult { stdout: early_end_changes })
+test "a circular route goes the long way round, so as to serve its other stops" with scenarios {
+  check_morning(
+    with_circle(),
+    trips: [circle_trip],
+    closed: ["Canal Road,Mill Lane,East Street,,,resurfacing"],
+    CommandResult { stdout: circle_diverted_pages },
+  )
 }
 
-const fire_changes: Str = embed "../test/pages/changes_fire.txt"
-
-test "a fire diverts the bus that's yet to leave, and calls those heading into it" with scenarios {
-  trips = [
-    "D1,Ann Okafor,single-decker,12-out,09:15",
-    "D2,Ben Hartley,single-decker,12-out,09:10",
-    "D3,Carys Wynn,single-decker,12-out,09:08",
-    "D4,Dev Rao,single-decker,12-out,09:18",
-  ]
-
-  closed = ["Canal Road,Foundry Lane,East Street,09:00,12:00,fire,09:18"]
-  check_changes(trips, "added", closed, CommandResult { exit_code: 1, stdout: fire_changes })
-}
-
-const handed_on_changes: Str = embed "../test/pages/changes_handed_on.txt"
-
-test "a bus that has left keeps its detour when the street reopens, and hands on its delay"
-    with scenarios {
-  trips = [
-    "D1,Ann Okafor,double-decker,7-out,07:00",
-    "D1,Ann Okafor,double-decker,7-out,07:30",
-    "D1,Ann Okafor,double-decker,7-in,07:40",
-  ]
-
-  closed = ["High Street,Mill Lane,Foundry Lane,07:00,10:00,burst water main,07:20,07:31"]
-  check_changes(trips, "added,removed", closed, CommandResult { stdout: handed_on_changes })
-}
-
-const same_trips_changes: Str = embed "../test/pages/changes_same_trips.txt"
-
-test "an altered row that changes no trip reprints nothing, and needs no action" with scenarios {
-  trips = ["D3,Carys Wynn,single-decker,7-out,13:00"]
-  closed = [
-    "Station Approach,,,12:00,16:00,resurfacing,,11:00",
-    "Station Approach,,,12:00,14:00,resurfacing,11:00,",
-  ]
-
-  check_changes(trips, "added,removed", closed, CommandResult { stdout: same_trips_changes })
-}
-
-// The rows of trips.csv for a duty that drives one route at each of these times.
-fn trips_at(duty_and_route: Str, times: Str) -> List<Text> {
-  times.words().map(time => "{duty_and_route},{time}")
-}
-
-const ann: Str = "D1,Ann Okafor,double-decker,7-out"
-const ben: Str = "D2,Ben Hartley,single-decker,7-out"
-const carys: Str = "D3,Carys Wynn,single-decker,12-out"
-
-fn check_millbrook(trips: [Text], closed: [Str], expected: CommandResult, more_columns: Str = "") {
-  check_morning(millbrook.files(), trips.map(trip => trip[..]), closed, expected, more_columns)
-}
+// ---- Runs of times on notices ----
 
 const five_times_pages: Str = embed "../test/pages/five_times.txt"
 const four_times_pages: Str = embed "../test/pages/four_times.txt"
 
 test "a notice gives five times as a run, and lists four" with scenarios {
   (until, pages) = each(("09:20", five_times_pages), ("08:50", four_times_pages))
-  check_millbrook(
+  check_morning(
+    millbrook.files(),
     trips_at(ben, "06:30 07:00 07:30 08:00 08:30 09:00 09:30"),
     closed: ["High Street,Mill Lane,Foundry Lane,07:00,{until},burst water main"],
     CommandResult { stdout: pages },
   )
 }
 
-const resurfacing: Str = "High Street,Mill Lane,Foundry Lane,,,resurfacing"
 const runs_by_line_pages: Str = embed "../test/pages/runs_by_line.txt"
 
 test "each line of a notice has its own run, however uneven its times" with scenarios {
   trips = trips_at(ann, "07:00 07:20 07:45 08:30 09:00 10:00")
     + trips_at(ben, "11:00 11:30 12:00 12:30 13:00")
     + trips_at(carys, "08:15 10:15 12:15")
-  check_millbrook(trips, [resurfacing], CommandResult { stdout: runs_by_line_pages })
+  check_morning(millbrook.files(), trips, [resurfacing], CommandResult {
+    stdout: runs_by_line_pages,
+  })
 }
 
 const lines_of_three_pages: Str = embed "../test/pages/lines_of_three.txt"
 
 test "two lines of three times don't make a run" with scenarios {
   trips = trips_at(ann, "07:00 07:30 08:00") + trips_at(ben, "11:00 11:30 12:00")
-  check_millbrook(trips, [resurfacing], CommandResult { stdout: lines_of_three_pages })
+  check_morning(millbrook.files(), trips, [resurfacing], CommandResult {
+    stdout: lines_of_three_pages,
+  })
 }
 
 const run_through_midnight_pages: Str = embed "../test/pages/run_through_midnight.txt"
 
 test "a run through midnight stays on the public's clock" with scenarios {
-  check_millbrook(
+  check_morning(
+    millbrook.files(),
     trips_at(ben, "22:50 23:10 23:30 23:50 24:10 24:30"),
     closed: ["High Street,Mill Lane,Foundry Lane,23:00,,night works,23:00,"],
     CommandResult { stdout: run_through_midnight_pages },
-    more_columns: ",added,removed",
+    more_columns: update_columns,
   )
 }
 
@@ -393,7 +439,128 @@ test "cancelled buses make a run like any others" with scenarios {
     "East Street,,,09:00,14:00,parade",
   ]
 
-  check_millbrook(trips, closed, CommandResult { exit_code: 1, stdout: cancelled_run_pages })
+  check_morning(millbrook.files(), trips, closed, CommandResult {
+    exit_code: 1,
+    stdout: cancelled_run_pages,
+  })
+}
+
+// ---- Updates ----
+
+const fair_overruns_pages: Str = embed "../test/pages/fair_overruns.txt"
+
+test "a diverted bus that could be early for a fair that overruns needs a call" with scenarios {
+  check_morning(
+    millbrook.files(),
+    trips: ["D3,Carys Wynn,single-decker,12-out,14:57"],
+    closed: [
+      "High Street,Mill Lane,Foundry Lane,,,gas leak,,",
+      "High Street,West Street,Foundry Lane,14:00,15:00,fair,,14:58",
+      "High Street,West Street,Foundry Lane,14:00,15:01,fair,14:58,",
+    ],
+    CommandResult { exit_code: 1, stdout: fair_overruns_pages },
+    more_columns: update_columns,
+  )
+}
+
+fn all_trips() -> List<Text> { millbrook.trips_csv.lines()[1..].map(row => copy row) }
+
+const overrun_changes: Str = embed "../test/pages/changes_overrun.txt"
+
+test "a closure that overruns reprints the pages of the trips that it now reaches" with scenarios {
+  closed = [
+    "High Street,Mill Lane,Foundry Lane,07:00,10:00,burst water main,,09:30",
+    "Canal Road,Foundry Lane,East Street,11:00,12:00,crane lift,,",
+    "High Street,Mill Lane,Foundry Lane,07:00,13:10,burst water main,09:30,",
+  ]
+
+  check_morning(
+    millbrook.files(),
+    all_trips(),
+    closed,
+    CommandResult { stdout: overrun_changes },
+    more_columns: update_columns,
+    options: "--changes",
+  )
+}
+
+const early_end_changes: Str = embed "../test/pages/changes_early_end.txt"
+
+test "a closure that ends early withdraws the pages whose trips are over" with scenarios {
+  closed = [
+    "High Street,Mill Lane,Foundry Lane,07:00,10:00,burst water main,08:20",
+    "Canal Road,Foundry Lane,East Street,11:00,12:00,crane lift,",
+  ]
+
+  check_morning(
+    millbrook.files(),
+    all_trips(),
+    closed,
+    CommandResult { stdout: early_end_changes },
+    more_columns: ["removed"],
+    options: "--changes",
+  )
+}
+
+const fire_changes: Str = embed "../test/pages/changes_fire.txt"
+
+test "a fire diverts the bus that's yet to leave, and calls those heading into it" with scenarios {
+  trips: List<Text> = [
+    "D1,Ann Okafor,single-decker,12-out,09:15",
+    "D2,Ben Hartley,single-decker,12-out,09:10",
+    "D3,Carys Wynn,single-decker,12-out,09:08",
+    "D4,Dev Rao,single-decker,12-out,09:18",
+  ]
+
+  closed = ["Canal Road,Foundry Lane,East Street,09:00,12:00,fire,09:18"]
+  check_morning(
+    millbrook.files(),
+    trips,
+    closed,
+    CommandResult { exit_code: 1, stdout: fire_changes },
+    more_columns: ["added"],
+    options: "--changes",
+  )
+}
+
+const handed_on_changes: Str = embed "../test/pages/changes_handed_on.txt"
+
+test "a bus that has left keeps its detour when the street reopens, and hands on its delay"
+    with scenarios {
+  trips: List<Text> = [
+    "D1,Ann Okafor,double-decker,7-out,07:00",
+    "D1,Ann Okafor,double-decker,7-out,07:30",
+    "D1,Ann Okafor,double-decker,7-in,07:40",
+  ]
+
+  closed = ["High Street,Mill Lane,Foundry Lane,07:00,10:00,burst water main,07:20,07:31"]
+  check_morning(
+    millbrook.files(),
+    trips,
+    closed,
+    CommandResult { stdout: handed_on_changes },
+    more_columns: update_columns,
+    options: "--changes",
+  )
+}
+
+const same_trips_changes: Str = embed "../test/pages/changes_same_trips.txt"
+
+test "an altered row that changes no trip reprints nothing, and needs no action" with scenarios {
+  trips: List<Text> = ["D3,Carys Wynn,single-decker,7-out,13:00"]
+  closed = [
+    "Station Approach,,,12:00,16:00,resurfacing,,11:00",
+    "Station Approach,,,12:00,14:00,resurfacing,11:00,",
+  ]
+
+  check_morning(
+    millbrook.files(),
+    trips,
+    closed,
+    CommandResult { stdout: same_trips_changes },
+    more_columns: update_columns,
+    options: "--changes",
+  )
 }
 
 const midnight_changes: Str = embed "../test/pages/changes_at_midnight.txt"
@@ -407,115 +574,12 @@ test "an update at midnight reprints a notice with its run, and the next day's n
   ]
 
   expected = CommandResult { stdout: midnight_changes }
-  check_changes(trips.map(trip => trip[..]), "added,removed", closed, expected)
-}
-
-const stray_spaces_pages: Str = embed "../test/pages/stray_spaces.txt"
-
-test "a stray space in the map doesn't leave part of a closed street open" with scenarios {
-  var depot = millbrook.files()
-  depot.streets = depot.streets
-    .replace("Canal Road,N1", "Canal\u{a0}Road,N1")
-    .replace("Canal Road,N2", "Canal  Road,N2")
-  check_morning(
-    depot,
-    trips: ["D2,Ben Hartley,single-decker,7-out,08:00"],
-    closed: [
-      "Canal Road,,,,,resurfacing,",
-      "High Street,Mill Lane,Foundry Lane,07:00,10:00,burst water main,",
-    ],
-    CommandResult { stdout: stray_spaces_pages },
-    more_columns: ",",
-  )
-}
-
-// High Street has a crescent of the same name, from H1 to H2.
-fn check_crescent(closed: [Str], expected: CommandResult) {
-  var depot = millbrook.files()
-  depot.junctions += "R,200,-40"
-  depot.streets += "High Street,H1 R H2,,"
-  check_morning(depot, ["D3,Carys Wynn,single-decker,12-out,14:15"], closed, expected)
-}
-
-fn refusal(message: Str) -> CommandResult {
-  CommandResult { exit_code: 2, stderr: "diversions: closures.csv, {message}\n" }
-}
-
-const crescent_pages: Str = embed "../test/pages/crescent.txt"
-
-test "a closure that could go by a crescent is refused, with a list of junctions to give"
-    with scenarios {
-  check_crescent(
-    ["High Street,West Street,Foundry Lane,14:00,15:00,parade"],
-    refusal(
-      "line 2: High Street runs more than one way between West Street and Foundry Lane, "
-        + "so list the junctions of each way in a row of its own: "
-        + "leave `and` blank, and make `between` a list such as H1 H2 H3"
-    ),
-  )
-}
-
-test "a list of junctions shuts those between its ends" with scenarios {
-  check_crescent(
-    ["High Street,H1 H2 H3,,14:00,15:00,parade", "High Street,H1 R H2,,14:00,15:00,parade"],
-    CommandResult { stdout: crescent_pages },
-  )
-}
-
-test "a list that leaves its street is refused" with scenarios {
-  check_crescent(
-    ["High Street,H1 H2 N2,,14:00,15:00,parade"],
-    refusal("line 2: N2 isn't next to H2 on High Street"),
-  )
-}
-
-test "a misspelt heading is refused, so that no call is lost" with scenarios {
   check_morning(
     millbrook.files(),
-    trips: ["D1,Ann Okafor,double-decker,7-out,07:30"],
-    closed: ["High Street,Mill Lane,Foundry Lane,07:33,10:00,fire,07:31"],
-    refusal(
-      "line 1: there's no column called \"added at\": the first line has to name the columns "
-        + "street,between,and,from,until,reason, and may name added,removed"
-    ),
-    more_columns: ",added at",
+    trips,
+    closed,
+    expected,
+    more_columns: update_columns,
+    options: "--changes",
   )
-}
-
-const divided_street_pages: Str = embed "../test/pages/divided_street.txt"
-
-test "a detour doesn't go up one half of a divided street and down the other" with scenarios {
-  var depot = millbrook.files()
-  depot.junctions += "F,796,125"
-  depot.streets = depot.streets.replace("Foundry Lane,H3 N3,,", "Foundry Lane,H3 N3 F H3,yes,")
-  check_morning(
-    depot,
-    trips: ["D2,Ben Hartley,single-decker,12-out,11:15"],
-    closed: ["Canal Road,N3,N4,11:00,12:00,crane lift"],
-    CommandResult { stdout: divided_street_pages },
-  )
-}
-
-// Route C starts and ends at Library (111).
-fn check_circle(closed: [Str], expected: CommandResult) {
-  var depot = millbrook.files()
-  depot.routes += "c,C,Circle,H1 111@0 H2 121@2 H3 131@4 H4 N4 N3 N2 N1 H1 111@14 H2"
-  check_morning(depot, ["D4,Dev Patel,single-decker,c,07:00"], closed, expected)
-}
-
-const circle_cut_short_pages: Str = embed "../test/pages/circle_cut_short.txt"
-
-test "a circular route is cut short, and not sent straight back to its first stop" with scenarios {
-  check_circle(["East Street,,,,,gas leak", "Foundry Lane,,,,,gas leak"], CommandResult {
-    exit_code: 1,
-    stdout: circle_cut_short_pages,
-  })
-}
-
-const circle_diverted_pages: Str = embed "../test/pages/circle_diverted.txt"
-
-test "a circular route goes the long way round, so as to serve its other stops" with scenarios {
-  check_circle(["Canal Road,Mill Lane,East Street,,,resurfacing"], CommandResult {
-    stdout: circle_diverted_pages,
-  })
 }
