@@ -50,6 +50,28 @@ test "a misspelt heading is refused, so that no call is lost" with scenarios {
   )
 }
 
+test "a time under a blank heading is refused" with scenarios {
+  check_morning(
+    millbrook.files(),
+    trips_at(ann, "07:30"),
+    closed: ["High Street,Mill Lane,Foundry Lane,07:33,10:00,fire,07:31"],
+    refusal("line 2: column 7 has no heading, so it has to be blank"),
+    more_columns: [""],
+  )
+}
+
+test "a duty whose trips overlap is refused" with scenarios {
+  check_morning(
+    millbrook.files(),
+    trips: ["{ben},08:00", "D2,Ben Hartley,single-decker,7-in,08:08"],
+    closed: [resurfacing],
+    CommandResult {
+      exit_code: 2,
+      stderr: "diversions: trips.csv, line 3: duty D2's trips at 08:00 and 08:08 overlap\n",
+    },
+  )
+}
+
 const stray_spaces_pages: Str = embed "../test/pages/stray_spaces.txt"
 
 test "a stray space in the map doesn't leave part of a closed street open" with scenarios {
@@ -176,6 +198,38 @@ test "a diverted bus waits for a junction to reopen, by the depot's clock" with 
 }
 
 // ---- Detours and their delays ----
+
+const stop_worth_pages: Str = embed "../test/pages/stop_worth.txt"
+
+test "--stop-worth sends a bus further round, to keep a stop" with scenarios {
+  check_morning(
+    millbrook.files(),
+    trips_at(ann, "08:00"),
+    closed: [resurfacing],
+    CommandResult { stdout: stop_worth_pages },
+    options: "--stop-worth 1000",
+  )
+}
+
+const late_start_pages: Str = embed "../test/pages/late_start.txt"
+
+test "a trip that starts at its second stop still goes round a later closure" with scenarios {
+  check_morning(
+    millbrook.files(),
+    trips_at(ben, "08:00"),
+    closed: [resurfacing, "Station Approach,,,07:30,08:30,gas leak"],
+    CommandResult { exit_code: 1, stdout: late_start_pages },
+  )
+}
+
+const fork_pages: Str = embed "../test/pages/fork.txt"
+
+test "a driver who leaves the route at a fork is told which side to keep to" with scenarios {
+  var depot = millbrook.files()
+  depot.junctions += "L,600,100"
+  depot.streets += "Tanner Row,H2 L H3,,"
+  check_morning(depot, trips_at(ben, "08:00"), [resurfacing], CommandResult { stdout: fork_pages })
+}
 
 const divided_street_pages: Str = embed "../test/pages/divided_street.txt"
 
@@ -380,6 +434,35 @@ test "a circular route goes the long way round, so as to serve its other stops" 
   )
 }
 
+const circle_in_a_hurry_pages: Str = embed "../test/pages/circle_in_a_hurry.txt"
+
+test "a circular route takes a quicker way round, to be back before its first stop closes"
+    with scenarios {
+  check_morning(
+    with_circle(),
+    trips: ["D4,Dev Rao,single-decker,c,07:00"],
+    closed: [
+      "Canal Road,Mill Lane,East Street,,,resurfacing",
+      "High Street,West Street,Mill Lane,07:15,,market",
+    ],
+    CommandResult { stdout: circle_in_a_hurry_pages },
+  )
+}
+
+const circles_of_one_stop_pages: Str = embed "../test/pages/circles_of_one_stop.txt"
+
+test "a trip that can reach just one stop runs only if its route has no other" with scenarios {
+  var depot = millbrook.files()
+  depot.routes += "two,8,Market Cross,H1 111@0 H2 N2 N1 H1 111@8 H2 121@10 H3\n"
+  depot.routes += "one,9,Circle,H1 111@0 H2 H3 N3 N2 N1 H1 111@12 H2"
+  check_morning(
+    depot,
+    trips: ["D4,Dev Rao,single-decker,two,07:00", "D4,Dev Rao,single-decker,one,08:00"],
+    closed: [resurfacing],
+    CommandResult { exit_code: 1, stdout: circles_of_one_stop_pages },
+  )
+}
+
 // ---- Runs of times on notices ----
 
 const five_times_pages: Str = embed "../test/pages/five_times.txt"
@@ -413,6 +496,20 @@ test "two lines of three times don't make a run" with scenarios {
   check_morning(millbrook.files(), trips, [resurfacing], CommandResult {
     stdout: lines_of_three_pages,
   })
+}
+
+const two_runs_pages: Str = embed "../test/pages/two_runs.txt"
+
+test "a bus that calls between two closures parts the times into two runs" with scenarios {
+  check_morning(
+    millbrook.files(),
+    trips_at(ben, "07:00 08:00 09:00 10:00 11:00 12:00 13:00 14:00 15:00 16:00 17:00"),
+    closed: [
+      "High Street,Mill Lane,Foundry Lane,07:00,12:00,resurfacing",
+      "High Street,Mill Lane,Foundry Lane,13:00,18:00,resurfacing",
+    ],
+    CommandResult { stdout: two_runs_pages },
+  )
 }
 
 const run_through_midnight_pages: Str = embed "../test/pages/run_through_midnight.txt"
