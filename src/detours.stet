@@ -8,7 +8,8 @@ part timed_search
 
 import ./closures { Closure }
 import ./courses { Course, Leg, detour_ms_per_metre }
-import ./routes { Route, StopId }
+import ./routes { Route }
+import ./search_states { Place, State, TwoStopRule, best_service }
 import ./streets { Height, JunctionId, LinkId, StreetMap }
 
 // How many metres of detour are as bad as one missed stop.
@@ -39,39 +40,9 @@ pub data Problem {
 // The best course from the route's first stop to its last. If there's none, it's the best one that
 // starts or ends at another stop. Returns none if that wouldn't take anyone anywhere.
 pub fn Problem.best_course(self) -> Course? {
-  @best_service(not_alone => {
-    Search.new(self, :whole_route).run(not_alone) else Search.new(self, :any_part).run(not_alone)
+  best_service(@route, rule => {
+    Search.new(self, :whole_route, rule).run() else Search.new(self, :any_part, rule).run()
   })
-}
-
-// The best course that takes someone somewhere, or none if the best is to make a single call.
-//
-// A course that only comes back to the stop where it began is no service. Ruling that out slows a
-// search, so `search` is given just the stops that it has been found to serve alone.
-fn Problem.best_service(self, search: fn([StopId]) -> Course?) -> Course? {
-  var not_alone = List<StopId>()
-  loop {
-    course = try search(not_alone)
-    if course.takes_anyone_anywhere(@route) { return course }
-    [call, _, ..] = @route.calls.filter(call => course.makes(call)) else return none
-    not_alone.push(call.stop)
-  }
-}
-
-// The stop at this position, if it's one of those that a course mustn't serve alone.
-fn Problem.only_stop_on_starting(self, position: Size, not_alone: [StopId]) -> StopId? {
-  @route.calls.first_where(call => call.position == position and not_alone.has(call.stop))?.stop
-}
-
-// A bus's only stop so far, unless it calls at another on reaching this place.
-fn Problem.only_stop_on_reaching(self, place: Place, so_far: StopId?) -> StopId? {
-  stop = try so_far
-  :on_route(position) = place else return stop
-  if @route.calls.any(call => call.position == position and call.stop != stop) {
-    none
-  } else {
-    stop
-  }
 }
 
 // The price of turning from one link into the next, or none if this bus can't.
@@ -86,7 +57,7 @@ fn Problem.leg_at(self, place: Place) -> Leg? {
   match place {
     :on_route(position) => Leg { link: @route.links[position], position }
     :off_route(link, _) => Leg { link, position: none }
-    :finished => none
+    :finished | :cancelled => none
   }
 }
 
@@ -152,14 +123,6 @@ fn StopPrices.may_begin_or_end(self, position: Size, usual: Int) -> Bool {
   }
 }
 
-// The search is over links and not junctions, since a banned turn depends on where the bus came
-// from. A detour remembers which obstacle it's going round, and has to rejoin beyond it.
-type Place = on_route(Size) | off_route(link: LinkId, round: Size) | finished
-
-// A bus has an `only_stop` while all its calls are at one stop that it mustn't serve alone. It
-// can't finish then, unless it has just started, which stands for cancelling the trip.
-type State { place: Place, only_stop: StopId? }
-
 // The cheapest way that's known to a state.
 type Way { cost: Int, from: State? }
 
@@ -172,6 +135,7 @@ fn comes_first(a: Offer, b: Offer) -> Bool { (a.cost, a.order) < (b.cost, b.orde
 type Search {
   problem: Problem,
   prices: StopPrices,
+  rule: TwoStopRule,
   open_positions: Map<LinkId, List<Size>>,
   queue: Heap<Offer> = Heap(),
   offer_count: Size = 0,
@@ -187,15 +151,16 @@ fn Problem.open_positions(self) -> Map<LinkId, List<Size>> {
   positions
 }
 
-fn Search.new(problem: Problem, extent: Extent) -> Search {
+fn Search.new(problem: Problem, extent: Extent, rule: TwoStopRule) -> Search {
   Search {
     problem,
     prices: StopPrices.new(problem, extent),
+    rule,
     open_positions: problem.open_positions(),
   }
 }
 
-fn Search.run(take self, not_alone: [StopId]) -> Course? {
+fn Search.run(take self) -> Course? {
   end = @problem.route.links.size
 
   // It would take a search of the whole map to find this out.
@@ -204,7 +169,7 @@ fn Search.run(take self, not_alone: [StopId]) -> Course? {
   for position in 0..end {
     if not @problem.may_start_at(position) { continue }
     cut_off = @prices.of_beginning(position) else continue
-    @offer(:on_route(position), none, cut_off, @problem.only_stop_on_starting(position, not_alone))
+    @offer(@rule.start_at(position), none, cut_off)
   }
 
   while @queue.pop(comes_first) is some(offer) {
@@ -212,24 +177,23 @@ fn Search.run(take self, not_alone: [StopId]) -> Course? {
     if way.cost < offer.cost { continue }
     match here.place {
       :on_route(position) => {
-        may_finish = here.only_stop is none or way.from is none
-        if may_finish and @prices.of_ending(position) is some(cut_off) {
-          @offer(:finished, here, offer.cost + cut_off)
+        if @prices.of_ending(position) is some(cut_off)
+            and @rule.end_from(here, has_just_started: way.from is none) is some(ending) {
+          @offer(ending, here, offer.cost + cut_off)
         }
 
         @offer_ways_on(here, position, offer.cost)
       }
       :off_route(link, round) => @offer_turns(here, link, round, offer.cost)
       :finished => return @course_to(here)
+      :cancelled => return none
     }
   }
 
   none
 }
 
-fn Search.offer(edit self, place: Place, from: State?, cost: Int, first_stop: StopId? = none) {
-  so_far = from?.only_stop else first_stop
-  state = State { place, only_stop: @problem.only_stop_on_reaching(place, so_far) }
+fn Search.offer(edit self, state: State, from: State?, cost: Int) {
   edit way = @ways.get_or_insert(state, Way { cost: Int.max_value(), from })
   if way.cost <= cost { return }
   way = Way { cost, from }
@@ -237,10 +201,14 @@ fn Search.offer(edit self, place: Place, from: State?, cost: Int, first_stop: St
   @offer_count += 1
 }
 
+fn Search.offer_move(edit self, place: Place, from: State, cost: Int) {
+  @offer(@rule.go_to(place, from), from, cost)
+}
+
 // From its route, a bus can keep to it, or leave it to go round the next obstacle.
 fn Search.offer_ways_on(edit self, here: State, position: Size, cost: Int) {
   if position + 1 < @problem.route.links.size and not @problem.is_blocked(position + 1) {
-    @offer(:on_route(position + 1), here, cost)
+    @offer_move(:on_route(position + 1), here, cost)
   }
 
   round = @problem.obstacles.find_where(obstacle => obstacle.position > position) else return
@@ -259,12 +227,13 @@ fn Search.offer_turns(edit self, here: State, link: LinkId, round: Size, cost: I
     turned = cost + (@problem.turn_price(link, exit) else continue)
     for position in copy (@open_positions.get(exit) else []) {
       if position > obstacle.position {
-        @offer(:on_route(position), here, turned + @prices.of_missing(obstacle.position, position))
+        missed = @prices.of_missing(obstacle.position, position)
+        @offer_move(:on_route(position), here, turned + missed)
       }
     }
 
     if not obstacle.avoids_any(@problem.link_closures(exit)) {
-      @offer(:off_route(exit, round), here, turned + map.links[exit].metres)
+      @offer_move(:off_route(exit, round), here, turned + map.links[exit].metres)
     }
   }
 }

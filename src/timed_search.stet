@@ -25,7 +25,7 @@ pub fn Problem.best_course_nearby(self, schedule: Schedule) -> Course? {
 }
 
 fn Problem.best_timed_service(self, schedule: Schedule, extent: Extent, aim: Aim) -> Course? {
-  @best_service(not_alone => TimedSearch.new(self, schedule, extent, aim).run(not_alone))
+  best_service(@route, rule => TimedSearch.new(self, schedule, extent, aim, rule).run())
 }
 
 type Aim = longest | cheapest | cheapest_nearby
@@ -62,18 +62,15 @@ fn Timing.is_as_good_as(self, other: Timing) -> Bool {
   ours.deadline >= theirs.deadline and ours.closures_over >= theirs.closures_over
 }
 
-// A way to reach a place. `from` is the index of the step before it. Off the route, the place has
+// A way to reach a state. `from` is the index of the step before it. Off the route, the place has
 // the position of the obstacle that the bus is going round.
 type Step {
-  place: Place,
-  only_stop: StopId?,  // as in a State
+  state: State,
   cost: Int,
   cut_off: Int,  // the part of the cost that's for stops cut off the ends
   timing: Timing,
   from: Size?,
 }
-
-fn Step.state(self) -> State { State { place: @place, only_stop: @only_stop } }
 
 // A step's price, its clock, and its index, which breaks ties.
 type Rank = (Int, Int, Size)
@@ -92,6 +89,7 @@ type TimedSearch {
   schedule: Schedule,
   aim: Aim,
   prices: StopPrices,
+  rule: TwoStopRule,
   open_positions: Map<LinkId, List<Size>>,
   queue: Heap<Rank> = Heap(),
   steps: List<Step> = [],  // all that have been offered
@@ -99,48 +97,48 @@ type TimedSearch {
   reached: Map<State, List<Timing>> = Map(),
 }
 
-fn TimedSearch.new(problem: Problem, schedule: Schedule, extent: Extent, aim: Aim) -> TimedSearch {
+fn TimedSearch.new(
+  problem: Problem,
+  schedule: Schedule,
+  extent: Extent,
+  aim: Aim,
+  rule: TwoStopRule,
+) -> TimedSearch {
   TimedSearch {
     problem,
     schedule,
     aim,
     prices: StopPrices.new(problem, extent),
+    rule,
     open_positions: problem.open_positions(),
   }
 }
 
-fn TimedSearch.run(take self, not_alone: [StopId]) -> Course? {
+fn TimedSearch.run(take self) -> Course? {
   for position in 0..@problem.route.links.size {
     cut_off = @prices.of_beginning(position) else continue
     timing = @timing_at(position, @schedule.late) else continue
-    only_stop = @problem.only_stop_on_starting(position, not_alone)
-    @offer(Step {
-      place: :on_route(position),
-      only_stop,
-      cost: cut_off,
-      cut_off,
-      timing,
-      from: none,
-    })
+    @offer(Step { state: @rule.start_at(position), cost: cut_off, cut_off, timing, from: none })
   }
 
   while @queue.pop(ranks_first) is some((_, _, index)) {
     if @aim is :cheapest_nearby and @steps_taken == nearby_steps { break }
     step = @steps[index]
     if @is_outdone(step) { continue }
-    edit known = @reached.get_or_insert(step.state(), [])
+    edit known = @reached.get_or_insert(step.state, [])
     known.retain(timing => not step.timing.is_as_good_as(timing))
     known.push(step.timing)
 
     onward = Step { ..step, from: index }
     @steps_taken += 1
-    match step.place {
+    match step.state.place {
       :on_route(position) => {
-        if step.only_stop is none or step.from is none { @offer_finish(onward, position) }
+        @offer_ending(onward, position, has_just_started: step.from is none)
         @offer_ways_on(onward, position)
       }
       :off_route(link, round) => @offer_turns(onward, link, round)
       :finished => return @course_to(index)
+      :cancelled => return none
     }
   }
 
@@ -148,18 +146,22 @@ fn TimedSearch.run(take self, not_alone: [StopId]) -> Course? {
 }
 
 fn TimedSearch.is_outdone(self, step: Step) -> Bool {
-  known = @reached.get(step.state()) else return false
-  must_gain = @aim is :cheapest and step.place is :off_route(_, _)
+  known = @reached.get(step.state) else return false
+  must_gain = @aim is :cheapest and step.state.place is :off_route(_, _)
   gain_ms = if must_gain { @steps_taken * 1000 / steps_per_second_gained } else { 0 }
   known.any(timing => timing.is_as_good_as(step.timing.slower_by(gain_ms)))
 }
 
-fn TimedSearch.offer(edit self, way: Step) {
-  step = Step { ..way, only_stop: @problem.only_stop_on_reaching(way.place, way.only_stop) }
+fn TimedSearch.offer(edit self, step: Step) {
   if @is_outdone(step) { return }
   price = if @aim is :longest { step.cut_off } else { step.cost }
   @queue.push((price, step.timing.clock_ms, @steps.size), ranks_first)
   @steps.push(step)
+}
+
+// `step` has the cost and the timing on reaching this place, and the state that the bus comes from.
+fn TimedSearch.offer_move(edit self, place: Place, step: Step) {
+  @offer(Step { ..step, state: @rule.go_to(place, step.state) })
 }
 
 fn TimedSearch.due_at(self, position: Size) -> Int {
@@ -195,16 +197,17 @@ fn TimedSearch.timing_at(self, position: Size, late: Int) -> Timing? {
   Timing { late, clock_ms: (@due_at(position + 1) + late) * 1000, detour: none }
 }
 
-fn TimedSearch.offer_finish(edit self, step: Step, position: Size) {
+fn TimedSearch.offer_ending(edit self, step: Step, position: Size, has_just_started: Bool) {
   price = @prices.of_ending(position) else return
-  @offer(Step { ..step, place: :finished, cost: step.cost + price, cut_off: step.cut_off + price })
+  state = @rule.end_from(step.state, has_just_started) else return
+  @offer(Step { ..step, state, cost: step.cost + price, cut_off: step.cut_off + price })
 }
 
 fn TimedSearch.offer_ways_on(edit self, step: Step, position: Size) {
   (end, late) = (@problem.route.links.size, step.timing.late)
   if position + 1 == end or not @can_go_on(position, late) { return }
   if @timing_at(position + 1, late) is some(timing) {
-    @offer(Step { ..step, place: :on_route(position + 1), timing })
+    @offer_move(:on_route(position + 1), Step { ..step, timing })
   }
 
   var round = position + 1
@@ -243,10 +246,10 @@ fn TimedSearch.offer_turns(edit self, step: Step, link: LinkId, round: Size) {
       if @due_at(position) + late >= detour.deadline { continue }
 
       // A bus that leaves out a loop waits where it is.
-      if step.place is :on_route(left) and not @is_open(left, position, late) { continue }
+      if step.state.place is :on_route(left) and not @is_open(left, position, late) { continue }
       if @timing_at(position, late) is some(rejoined) {
         cost = turned + @prices.of_missing(round, position)
-        @offer(Step { ..step, place: :on_route(position), cost, timing: rejoined })
+        @offer_move(:on_route(position), Step { ..step, cost, timing: rejoined })
       }
     }
 
@@ -254,9 +257,8 @@ fn TimedSearch.offer_turns(edit self, step: Step, link: LinkId, round: Size) {
     clock_ms = timing.clock_ms + metres * detour_ms_per_metre
     longer = @taking_in(detour, @problem.link_closures(exit))
     if clock_ms.ceil_div(1000) >= longer.deadline { continue }
-    @offer(Step {
+    @offer_move(:off_route(exit, round), Step {
       ..step,
-      place: :off_route(exit, round),
       cost: turned + metres,
       timing: Timing { late: timing.late, clock_ms, detour: longer },
     })
@@ -266,7 +268,7 @@ fn TimedSearch.offer_turns(edit self, step: Step, link: LinkId, round: Size) {
 fn TimedSearch.course_to(self, end: Size) -> Course {
   var legs = List<Leg>(), next: Size? = end
   while next is some(index) {
-    if @problem.leg_at(@steps[index].place) is some(leg) { legs.push(leg) }
+    if @problem.leg_at(@steps[index].state.place) is some(leg) { legs.push(leg) }
     next = @steps[index].from
   }
 
