@@ -62,26 +62,6 @@ pub fn listed_at(closures: [Closure], time: Int) -> List<Closure> {
   closures.filter(closure => closure.is_listed_at(time))
 }
 
-// The indexes of the closures that shut each link.
-pub fn by_link(closures: [Closure]) -> Map<LinkId, List<Size>> {
-  var indexes = Map<LinkId, List<Size>>()
-  for index, closure in closures {
-    for link in closure.links { indexes.get_or_insert(link, []).push(index) }
-  }
-
-  indexes
-}
-
-// The indexes of the closures that shut each junction.
-pub fn by_junction(closures: [Closure]) -> Map<JunctionId, List<Size>> {
-  var indexes = Map<JunctionId, List<Size>>()
-  for index, closure in closures {
-    for junction in closure.junctions { indexes.get_or_insert(junction, []).push(index) }
-  }
-
-  indexes
-}
-
 data ClosureRow {
   street: Name,
   one_end: NameOrBlank?,

@@ -6,11 +6,11 @@
 // short cut.
 part timed_search
 
-import ./closures { Closure }
 import ./courses { Course, Leg, detour_ms_per_metre }
+import ./listings { ListedId, Listing }
 import ./routes { Route }
 import ./search_states { Place, State, TwoStopRule, best_service }
-import ./streets { Height, JunctionId, LinkId, StreetMap }
+import ./streets { Height, LinkId, StreetMap }
 
 // How many metres of detour are as bad as one missed stop.
 pub type StopWorth = Int where 1 <= it <= 1_000_000
@@ -22,18 +22,17 @@ const turn_metres = 40
 // has to lose one end would shed more of itself rather than go round another closure.
 const cut_factor = 10
 
-// A position of the route that can't be driven, and the indexes of the closures that a detour
+// A position of the route that can't be driven, and the closures that a detour
 // round it has to keep out of. Those differ along a trip, as closures begin and end. If it's only
 // the junction before it that's shut, a trip may still start there.
-pub data Obstacle { position: Size, is_only_way_in: Bool, avoided: List<Size> }
+pub data Obstacle { position: Size, is_only_way_in: Bool, avoided: List<ListedId> }
 
 pub data Problem {
   map: read StreetMap,
   route: read Route,
   height: Height,
-  closures_on: read Map<LinkId, List<Size>>,      // the indexes of each link's closures
-  closures_at: read Map<JunctionId, List<Size>>,  // and of each junction's
-  obstacles: [Obstacle],                          // in order of position
+  listing: read Listing,
+  obstacles: [Obstacle],  // in order of position
   stop_worth: StopWorth,
 }
 
@@ -69,16 +68,14 @@ fn Problem.may_start_at(self, position: Size) -> Bool {
   @obstacles.all(obstacle => obstacle.position != position or obstacle.is_only_way_in)
 }
 
-fn Problem.link_closures(self, link: LinkId) -> [Size] { @closures_on.get(link) else [] }
+fn Problem.link_closures(self, link: LinkId) -> [ListedId] { @listing.on_link(link) }
 
 // The closures of the junction at the end of a link.
-fn Problem.junction_closures(self, link: LinkId) -> [Size] {
-  @closures_at.get(@map.links[link].to) else []
+fn Problem.junction_closures(self, link: LinkId) -> [ListedId] {
+  @listing.at_junction(@map.links[link].to)
 }
 
-fn Obstacle.avoids_any(self, closures: [Size]) -> Bool {
-  closures.any(index => @avoided.has(index))
-}
+fn Obstacle.avoids_any(self, closures: [ListedId]) -> Bool { closures.any(id => @avoided.has(id)) }
 
 pub type Extent = whole_route | any_part
 

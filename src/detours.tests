@@ -1,5 +1,4 @@
 import ./clock
-import ./closures
 import ./depots { Depot, Files }
 import ./millbrook { closing, path_of }
 
@@ -13,26 +12,18 @@ fn best_path(
 ) -> Text {
   depot = depots.load(files)
   route = depot.network.routes[depot.network.route_named(route_id)]
-  (closures_on, closures_at) =
-    (closures.by_link(closing(closed)), closures.by_junction(closing(closed)))
-  avoided = closures_on.values().flat_map(indexes => indexes)
+  listing = Listing.new(closing(closed))
+  avoided = listing.in_force(0, clock.day)
   var obstacles = List<Obstacle>()
   for position, link in route.links {
-    is_closed = closures_on.has(link)
-    if is_closed or (position > 0 and closures_at.has(depot.map.links[link].from)) {
+    is_closed = not listing.on_link(link).is_empty()
+    if is_closed
+        or (position > 0 and not listing.at_junction(depot.map.links[link].from).is_empty()) {
       obstacles.push(Obstacle { position, is_only_way_in: not is_closed, avoided })
     }
   }
 
-  problem = Problem {
-    map: depot.map,
-    route,
-    height,
-    closures_on,
-    closures_at,
-    obstacles,
-    stop_worth,
-  }
+  problem = Problem { map: depot.map, route, height, listing, obstacles, stop_worth }
 
   path_of(problem.best_course() else return "no way", depot.map)
 }
@@ -91,18 +82,9 @@ test "a trip that could call at only one stop doesn't run" {
 // The best course from end to end, for a bus that's due to leave at 07:00 and is this late.
 fn timed_course(depot: Depot, route_id: Str, closed: Str, late: Int) -> Course {
   route = depot.network.routes[depot.network.route_named(route_id)]
-  schedule = Schedule { departs: 7 * clock.hour, late, closures: closing(closed) }
-  closures_on = closures.by_link(schedule.closures)
-  closures_at = closures.by_junction(schedule.closures)
-  problem = Problem {
-    map: depot.map,
-    route,
-    height: 3.1,
-    closures_on,
-    closures_at,
-    obstacles: [],
-    stop_worth: 500,
-  }
+  schedule = Schedule { departs: 7 * clock.hour, late }
+  listing = Listing.new(closing(closed))
+  problem = Problem { map: depot.map, route, height: 3.1, listing, obstacles: [], stop_worth: 500 }
 
   problem.best_timed_course(schedule, :whole_route) else panic("there's a way round")
 }

@@ -5,6 +5,7 @@ import ./courses { Course }
 import ./depots { Depot }
 import ./detours { Extent, Problem, Schedule }
 import ./grid_towns { Block, Job, Line, Spot, Town, Works, time_text }
+import ./listings
 import ./main { changes_printout, printout }
 import ./plans { Run }
 
@@ -885,7 +886,7 @@ test "the search that follows the clock finds the best course" (seed: u32, late:
   town = grid_towns.generate(seed, closed_all_day: false)
   depot = depots.load(town.files())
   closed = closures.load(depot.map, "", town.closures_file())
-  (closures_on, closures_at) = (closures.by_link(closed), closures.by_junction(closed))
+  listing = listings.Listing.new(closed)
   for duty, planned in depot.duties {
     (job, trip) = (town.jobs[3 * duty + 1], planned.trips[1])
     (line, route) = (town.lines[job.line], depot.route_of(trip))
@@ -893,13 +894,12 @@ test "the search that follows the clock finds the best course" (seed: u32, late:
       map: depot.map,
       route,
       height: trip.bus.height,
-      closures_on,
-      closures_at,
+      listing,
       obstacles: [],
       stop_worth: 500,
     }
 
-    schedule = Schedule { departs: trip.departs, late, closures: closed }
+    schedule = Schedule { departs: trip.departs, late }
     best_in_full = town.least_timed_cost(job, late, in_full: true)
     longest = problem.longest_timed_course(schedule)
     expect (longest?.stops_cut_off(route) == 0) == (best_in_full is not none)

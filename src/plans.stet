@@ -1,14 +1,15 @@
 // Decides what each trip does: run as usual, take a course round the closures, or not run.
 import ./clock
-import ./closures { Closure, by_junction, by_link, listed_at }
+import ./closures { Closure, listed_at }
 import ./courses {
   Course, Journey, Passage, adds_no_u_turn, is_a_service, is_blocked_throughout, keeps_clear,
   keeps_to_route, obeys_map,
 }
 import ./depots { Depot, Duty, Trip }
 import ./detours { Obstacle, Problem, Schedule, StopWorth }
+import ./listings { Listing }
 import ./routes { Call, RouteId }
-import ./streets { Height, JunctionId, LinkId }
+import ./streets { Height }
 
 pub type Outcome = usual | diverted(Frozen<Course>) | cancelled
 
@@ -172,7 +173,7 @@ fn plan_trip(
   }
 
   var findings = Findings {}
-  findings.add(usual, closures)
+  findings.add(usual, finder.listing)
   course = clear_course(depot, closures, trip, late, edit findings, edit finder) else {
     if usual.can_join_two_stops(route, closures) { panic("the search missed an open stretch") }
     return Run { trip, outcome: :cancelled, causes: findings.causes, starts_late: late, late }
@@ -214,7 +215,7 @@ fn clear_course(
     journey = journey_of(depot, trip, course, late)
     if journey.is_clear_of(closures) { break }
 
-    findings.add(journey, closures)
+    findings.add(journey, finder.listing)
     found = finder.find(depot, trip, findings.obstacles)
     rounds += 1
   }
@@ -225,7 +226,7 @@ fn clear_course(
   // stop at best.
   route = depot.route_of(trip)
   cut_off = found.map(course => course.stops_cut_off(route)) else (route.calls.size - 1)
-  schedule = Schedule { departs: trip.departs, late, closures }
+  schedule = Schedule { departs: trip.departs, late }
   timed = timed_course(finder.problem(depot, trip, []), schedule, cut_off, first) else return found
   journey = journey_of(depot, trip, timed, late)
   if not journey.is_clear_of(closures) { panic("the timed search ran into a closure") }
@@ -255,7 +256,11 @@ fn timed_course(problem: Problem, schedule: Schedule, cut_off: Int, first: Cours
 // What a trip's courses have run into so far.
 type Findings { obstacles: List<Obstacle> = [], causes: List<Size> = [] }
 
-fn Findings.add(edit self, journey: Journey, closures: [Closure]) {
+// A detour has to avoid every closure that's in force at the time. If it avoided only those that it
+// had met, then in a flood it would take a search to rule out each bridge.
+fn Findings.add(edit self, journey: Journey, listing: Listing) {
+  closures = listing.closures
+
   // If a detour is itself closed, its delay is no guide to what the bus will meet further on.
   var left = 0
   for passage in journey.passages {
@@ -267,8 +272,8 @@ fn Findings.add(edit self, journey: Journey, closures: [Closure]) {
       }) {
         edit obstacle = @obstacles.first_where(next => next.position > left)
           else panic("a detour goes round an obstacle")
-        for index in in_force(closures, crossing.earliest, crossing.latest) {
-          obstacle.avoided.push_unique(index)
+        for id in listing.in_force(crossing.earliest, crossing.latest) {
+          obstacle.avoided.push_unique(id)
         }
 
         return
@@ -286,7 +291,7 @@ fn Findings.add(edit self, journey: Journey, closures: [Closure]) {
     @obstacles.push(Obstacle {
       position,
       is_only_way_in: not closures.any(closure => passage.is_closed_by(closure)),
-      avoided: in_force(closures, passage.earliest, passage.latest),
+      avoided: listing.in_force(passage.earliest, passage.latest),
     })
   }
 
@@ -299,22 +304,10 @@ fn Findings.blame(edit self, passage: Passage, closures: [Closure]) {
   }
 }
 
-// The closures anywhere that are in force between two times. If a detour avoided only those that
-// it had met, then in a flood it would take a search to rule out each bridge.
-fn in_force(closures: [Closure], earliest: Int, latest: Int) -> List<Size> {
-  var indexes = List<Size>()
-  for index, closure in closures {
-    if closure.period.overlaps(earliest, latest) { indexes.push(index) }
-  }
-
-  indexes
-}
-
 // Most of a route's trips have the same obstacles, so each search is made once.
 type CourseFinder {
   stop_worth: StopWorth,
-  closures_on: Map<LinkId, List<Size>>,
-  closures_at: Map<JunctionId, List<Size>>,
+  listing: Listing,
   found: Map<(RouteId, Height, List<Obstacle>), Frozen<Course>?> = Map(),
 }
 
@@ -322,7 +315,7 @@ type CourseFinder {
 type Finders { stop_worth: StopWorth, by_rows: Map<List<Size>, CourseFinder> = Map() }
 
 fn CourseFinder.new(closures: [Closure], stop_worth: StopWorth) -> CourseFinder {
-  CourseFinder { stop_worth, closures_on: by_link(closures), closures_at: by_junction(closures) }
+  CourseFinder { stop_worth, listing: Listing.new(closures) }
 }
 
 fn CourseFinder.find(
@@ -344,8 +337,7 @@ fn CourseFinder.problem(self, depot: Depot, trip: Trip, obstacles: [Obstacle]) -
     map: depot.map,
     route: depot.route_of(trip),
     height: trip.bus.height,
-    closures_on: @closures_on,
-    closures_at: @closures_at,
+    listing: @listing,
     obstacles,
     stop_worth: @stop_worth,
   }

@@ -4,8 +4,8 @@
 // It has to time a course just as Course.journey does.
 part of detours
 
-// When a trip is due to leave, how late it may be by then, and the day's closures.
-pub data Schedule { departs: Int, late: Int, closures: [Closure] }
+// When a trip is due to leave, and how late it may be by then.
+pub data Schedule { departs: Int, late: Int }
 
 // A course that cuts the fewest stops off the ends of the route, however far it has to go and
 // however many it passes by. This is much quicker to find than the best course.
@@ -169,10 +169,10 @@ fn TimedSearch.due_at(self, position: Size) -> Int {
 }
 
 // When a place with these closures next closes, for a bus that may be there from this time on.
-fn TimedSearch.closing_time(self, closures: [Size], time: Int) -> Int {
+fn TimedSearch.closing_time(self, closures: [ListedId], time: Int) -> Int {
   var closes = Int.max_value()
-  for index in closures {
-    period = @schedule.closures[index].period
+  for id in closures {
+    period = @problem.listing.closures[id].period
     if not period.is_over_by(time) { closes = min(closes, period.from) }
   }
 
@@ -221,7 +221,7 @@ fn TimedSearch.offer_ways_on(edit self, step: Step, position: Size) {
   detour = Window {
     begins,
     deadline: Int.max_value(),
-    closures_over: @schedule.closures.count(closure => closure.period.is_over_by(begins)),
+    closures_over: @problem.listing.closures.count(closure => closure.period.is_over_by(begins)),
   }
 
   cost = step.cost + @prices.of_missing(position + 1, round)
@@ -230,7 +230,7 @@ fn TimedSearch.offer_ways_on(edit self, step: Step, position: Size) {
 }
 
 // A detour's window, once it takes in a place that has these closures.
-fn TimedSearch.taking_in(self, detour: Window, closures: [Size]) -> Window {
+fn TimedSearch.taking_in(self, detour: Window, closures: [ListedId]) -> Window {
   Window { ..detour, deadline: min(detour.deadline, @closing_time(closures, detour.begins)) }
 }
 
