@@ -23,9 +23,9 @@ fn best_path(
     }
   }
 
-  problem = Problem { map: depot.map, route, height, listing, obstacles, stop_worth }
+  problem = Problem { map: depot.map, route, height, listing, stop_worth }
 
-  path_of(problem.best_course() else return "no way", depot.map)
+  path_of(problem.best_course(obstacles) else return "no way", depot.map)
 }
 
 const market: Str = "High Street,H2,H3,,,\n"
@@ -84,7 +84,7 @@ fn timed_course(depot: Depot, route_id: Str, closed: Str, late: Int) -> Course {
   route = depot.network.routes[depot.network.route_named(route_id)]
   schedule = Schedule { departs: 7 * clock.hour, late }
   listing = Listing.new(closing(closed))
-  problem = Problem { map: depot.map, route, height: 3.1, listing, obstacles: [], stop_worth: 500 }
+  problem = Problem { map: depot.map, route, height: 3.1, listing, stop_worth: 500 }
 
   problem.best_timed_course(schedule, :whole_route) else panic("there's a way round")
 }

@@ -890,15 +890,7 @@ test "the search that follows the clock finds the best course" (seed: u32, late:
   for duty, planned in depot.duties {
     (job, trip) = (town.jobs[3 * duty + 1], planned.trips[1])
     (line, route) = (town.lines[job.line], depot.route_of(trip))
-    problem = Problem {
-      map: depot.map,
-      route,
-      height: trip.bus.height,
-      listing,
-      obstacles: [],
-      stop_worth: 500,
-    }
-
+    problem = Problem { map: depot.map, route, height: trip.bus.height, listing, stop_worth: 500 }
     schedule = Schedule { departs: trip.departs, late }
     best_in_full = town.least_timed_cost(job, late, in_full: true)
     longest = problem.longest_timed_course(schedule)

@@ -227,7 +227,7 @@ fn clear_course(
   route = depot.route_of(trip)
   cut_off = found.map(course => course.stops_cut_off(route)) else (route.calls.size - 1)
   schedule = Schedule { departs: trip.departs, late }
-  timed = timed_course(finder.problem(depot, trip, []), schedule, cut_off, first) else return found
+  timed = timed_course(finder.problem(depot, trip), schedule, cut_off, first) else return found
   journey = journey_of(depot, trip, timed, late)
   if not journey.is_clear_of(closures) { panic("the timed search ran into a closure") }
 
@@ -327,18 +327,17 @@ fn CourseFinder.find(
   key = (trip.route, trip.bus.height, copy obstacles)
   if @found.get(key) is some(known) { return known }
 
-  course = @problem(depot, trip, obstacles).best_course().map(best => Frozen.of(best))
+  course = @problem(depot, trip).best_course(obstacles).map(best => Frozen.of(best))
   @found[key] = course
   course
 }
 
-fn CourseFinder.problem(self, depot: Depot, trip: Trip, obstacles: [Obstacle]) -> Problem {
+fn CourseFinder.problem(self, depot: Depot, trip: Trip) -> Problem {
   Problem {
     map: depot.map,
     route: depot.route_of(trip),
     height: trip.bus.height,
     listing: @listing,
-    obstacles,
     stop_worth: @stop_worth,
   }
 }

@@ -5,8 +5,8 @@ import ./routes { Call, Route, StopId }
 import ./streets { LinkId }
 
 // The searches are over links and not junctions, since a banned turn depends on where the bus came
-// from. A detour remembers which obstacle it's going round, and has to rejoin beyond it.
-pub type Place = on_route(Size) | off_route(link: LinkId, round: Size) | finished | cancelled
+// from. A detour remembers the position at which its route is blocked, and has to rejoin beyond it.
+pub type Place = on_route(Size) | off_route(link: LinkId, blocked_at: Size) | finished | cancelled
 
 // What a bus has yet to call at, before it may finish.
 type Need = nothing | stop_other_than(StopId)

@@ -62,8 +62,7 @@ fn Timing.is_as_good_as(self, other: Timing) -> Bool {
   ours.deadline >= theirs.deadline and ours.closures_over >= theirs.closures_over
 }
 
-// A way to reach a state. `from` is the index of the step before it. Off the route, the place has
-// the position of the obstacle that the bus is going round.
+// A way to reach a state. `from` is the index of the step before it.
 type Step {
   state: State,
   cost: Int,
@@ -90,7 +89,7 @@ type TimedSearch {
   aim: Aim,
   prices: StopPrices,
   rule: TwoStopRule,
-  open_positions: Map<LinkId, List<Size>>,
+  positions: Map<LinkId, List<Size>>,
   queue: Heap<Rank> = Heap(),
   steps: List<Step> = [],  // all that have been offered
   steps_taken: Size = 0,
@@ -110,7 +109,7 @@ fn TimedSearch.new(
     aim,
     prices: StopPrices.new(problem, extent),
     rule,
-    open_positions: problem.open_positions(),
+    positions: problem.positions_by_link(_ => true),
   }
 }
 
@@ -136,7 +135,7 @@ fn TimedSearch.run(take self) -> Course? {
         @offer_ending(onward, position, has_just_started: step.from is none)
         @offer_ways_on(onward, position)
       }
-      :off_route(link, round) => @offer_turns(onward, link, round)
+      :off_route(link, blocked_at) => @offer_turns(onward, link, blocked_at)
       :finished => return @course_to(index)
       :cancelled => return none
     }
@@ -191,6 +190,15 @@ fn TimedSearch.can_go_on(self, position: Size, late: Int) -> Bool {
   due + late < @closing_time(@problem.junction_closures(@problem.route.links[position]), due)
 }
 
+// The first position after this one that a bus that's this late can't drive, or can't get into.
+fn TimedSearch.next_blocked(self, position: Size, late: Int) -> Size? {
+  for next in position + 1..@problem.route.links.size {
+    if not (@can_go_on(next - 1, late) and @is_open(next, next + 1, late)) { return next }
+  }
+
+  none
+}
+
 // Returns none if a bus that's this late can't drive this part of its route.
 fn TimedSearch.timing_at(self, position: Size, late: Int) -> Timing? {
   if not @is_open(position, position + 1, late) { return none }
@@ -210,13 +218,7 @@ fn TimedSearch.offer_ways_on(edit self, step: Step, position: Size) {
     @offer_move(:on_route(position + 1), Step { ..step, timing })
   }
 
-  var round = position + 1
-  while round < end and @can_go_on(round - 1, late) and @is_open(round, round + 1, late) {
-    round += 1
-  }
-
-  if round == end { return }
-
+  blocked_at = @next_blocked(position, late) else return
   begins = @due_at(position + 1)
   detour = Window {
     begins,
@@ -224,9 +226,9 @@ fn TimedSearch.offer_ways_on(edit self, step: Step, position: Size) {
     closures_over: @problem.listing.closures.count(closure => closure.period.is_over_by(begins)),
   }
 
-  cost = step.cost + @prices.of_missing(position + 1, round)
+  cost = step.cost + @prices.of_missing(position + 1, blocked_at)
   leaving = Step { ..step, cost, timing: Timing { ..step.timing, detour } }
-  @offer_turns(leaving, @problem.route.links[position], round)
+  @offer_turns(leaving, @problem.route.links[position], blocked_at)
 }
 
 // A detour's window, once it takes in a place that has these closures.
@@ -234,21 +236,21 @@ fn TimedSearch.taking_in(self, detour: Window, closures: [ListedId]) -> Window {
   Window { ..detour, deadline: min(detour.deadline, @closing_time(closures, detour.begins)) }
 }
 
-fn TimedSearch.offer_turns(edit self, step: Step, link: LinkId, round: Size) {
+fn TimedSearch.offer_turns(edit self, step: Step, link: LinkId, blocked_at: Size) {
   (map, timing) = (@problem.map, step.timing)
   so_far = timing.detour else panic("the bus is going round an obstacle")
   detour = @taking_in(so_far, @problem.junction_closures(link))
   for exit in map.junctions[map.links[link].to].exits {
     turned = step.cost + (@problem.turn_price(link, exit) else continue)
-    for position in copy (@open_positions.get(exit) else []) {
-      if position <= round { continue }
+    for position in copy (@positions.get(exit) else []) {
+      if position <= blocked_at { continue }
       late = timing.late_on_rejoining(@due_at(position))
       if @due_at(position) + late >= detour.deadline { continue }
 
       // A bus that leaves out a loop waits where it is.
       if step.state.place is :on_route(left) and not @is_open(left, position, late) { continue }
       if @timing_at(position, late) is some(rejoined) {
-        cost = turned + @prices.of_missing(round, position)
+        cost = turned + @prices.of_missing(blocked_at, position)
         @offer_move(:on_route(position), Step { ..step, cost, timing: rejoined })
       }
     }
@@ -257,7 +259,7 @@ fn TimedSearch.offer_turns(edit self, step: Step, link: LinkId, round: Size) {
     clock_ms = timing.clock_ms + metres * detour_ms_per_metre
     longer = @taking_in(detour, @problem.link_closures(exit))
     if clock_ms.ceil_div(1000) >= longer.deadline { continue }
-    @offer_move(:off_route(exit, round), Step {
+    @offer_move(:off_route(exit, blocked_at), Step {
       ..step,
       cost: turned + metres,
       timing: Timing { late: timing.late, clock_ms, detour: longer },
