@@ -7,10 +7,13 @@ import ./tables { Mistake, Name, NameOrBlank }
 // From one time up to, but not including, another. With no `until`, it lasts the rest of the day.
 pub data Period { from: Int, until: Int? } where if until is some(end) { from < end } else { true }
 
+// Which of the file's closures this is, counting from 0.
+pub type RowNumber = Size
+
 // A closure shuts its links in both directions, and the junctions between them. `place` describes
 // them for people. `added` and `removed` are when the dispatcher listed it and struck it out.
 pub data Closure {
-  row: Size,  // its index among all the file's closures
+  row: RowNumber,
   place: Text,
   // These are shared, since each trip gets a copy of the closures that are listed for it.
   links: Frozen<Set<LinkId>>,

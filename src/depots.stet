@@ -1,6 +1,7 @@
 // All that the depot knows before the morning's closures: its map, routes, buses and duties.
 import csv
 import ./clock
+import ./courses { Course, Journey }
 import ./routes { Network, Route, RouteId, StopId }
 import ./streets { Height, StreetMap }
 import ./tables { InputError, Mistake, Name }
@@ -15,6 +16,11 @@ pub data Duty { name: Text, driver: Text, trips: List<Trip> }
 pub data Depot { map: StreetMap, network: Network, duties: List<Duty> }
 
 pub fn Depot.route_of(self, trip: Trip) -> read Route { @network.routes[trip.route] }
+
+// When a trip that starts this late is where, if it takes this course.
+pub fn Depot.journey_of(self, trip: Trip, course: Course, late: Int) -> Journey {
+  course.journey(@map, @route_of(trip), trip.departs, late)
+}
 
 pub fn Depot.stop_and_street(self, id: StopId) -> Text {
   stop = @network.stops[id]
