@@ -1,12 +1,13 @@
 import ./clock
 import ./millbrook { depot_with, loop_route, updating }
 import ./updates
+import ./planner
 
 // Each call, as "departure after stop: the closure's row".
 fn calls(trips: [Str], rows: [Str], routes_added: Str = "") -> List<Text> {
   (depot, closed) = (depot_with(trips, routes_added), updating(rows.join("\n")))
   update = updates.latest(closed) else panic("there's an update")
-  for_day(depot, closed, plans.plan_day(depot, closed, 500), update.now).map(alert => {
+  for_day(depot, closed, planner.plan_day(depot, closed, 500), update.now).map(alert => {
     stop = depot.network.stops[alert.after.stop].code
     "{clock.depot_text(alert.trip.departs)} after {stop}: {alert.closure.row}"
   })

@@ -1,6 +1,7 @@
 import time
 import ./millbrook { depot_with, loop_route, updating }
 import ./updates
+import ./planner
 
 // What the latest update changed: the trips by their times, and then the pages.
 fn changed(trips: [Str], rows: [Str], routes_added: Str = "") -> List<Text> {
@@ -9,8 +10,8 @@ fn changed(trips: [Str], rows: [Str], routes_added: Str = "") -> List<Text> {
   earlier = update.undo(closed)
   found = between(
     depot,
-    Edition { closures: earlier, day: plans.plan_day(depot, earlier, 500) },
-    Edition { closures: closed, day: plans.plan_day(depot, closed, 500) },
+    Edition { closures: earlier, day: planner.plan_day(depot, earlier, 500) },
+    Edition { closures: closed, day: planner.plan_day(depot, closed, 500) },
     update.now,
     Dateline { date: time.Date.of(2027, 1, 8) else panic("that's a date"), updated: update.now },
   )
@@ -35,7 +36,7 @@ test "a delay has changed only if the minutes on the sheet have, and a cancelled
   depot = depot_with(["single 7-out 08:00"])
   is_cancelled = each(false, true)
   closed = updating(if is_cancelled { "High Street,,,,,,,\nHospital Road,,,,,,," } else { "" })
-  run = plans.plan_day(depot, closed, 500)[0].runs[0]
+  run = planner.plan_day(depot, closed, 500)[0].runs[0]
   orders = [61, 120, 121].map(late => orders_for(depot, closed, Run { ..run, late }))
   expect orders[0] == orders[1] and (orders[1] == orders[2]) == is_cancelled
 }

@@ -17,6 +17,7 @@ import ./posters
 import ./sheets
 import ./summary
 import ./updates
+import ./planner
 
 // Turns the day's road closures into sheets for drivers and notices for stops.
 data Options {
@@ -70,7 +71,7 @@ fn make_pages(options: Options) -> Output {
     return changes_printout(depot, closed, options.stop_worth, date)
   }
 
-  printout(depot, closed, plans.plan_day(depot, closed, options.stop_worth), date)
+  printout(depot, closed, planner.plan_day(depot, closed, options.stop_worth), date)
 }
 
 pub fn printout(depot: Depot, closed: [Closure], day: [DutyPlan], date: time.Date) -> Output {
@@ -82,7 +83,7 @@ pub fn printout(depot: Depot, closed: [Closure], day: [DutyPlan], date: time.Dat
   }
 
   printed.append(posters.all_pages(depot, day.flat_map(plan => plan.runs), dateline).values())
-  Output { text: pages.join(printed), needs_dispatcher: needs_dispatcher(depot, day, calls) }
+  Output { text: pages.join(printed), needs_dispatcher: summary.needs_action(depot, day, calls) }
 }
 
 pub fn changes_printout(
@@ -93,8 +94,8 @@ pub fn changes_printout(
 ) -> Output {
   update = updates.latest(closed) else fail NoUpdate {}
   earlier = update.undo(closed)
-  before = Edition { closures: earlier, day: plans.plan_day(depot, earlier, stop_worth) }
-  after = Edition { closures: closed, day: plans.plan_day(depot, closed, stop_worth) }
+  before = Edition { closures: earlier, day: planner.plan_day(depot, earlier, stop_worth) }
+  after = Edition { closures: closed, day: planner.plan_day(depot, closed, stop_worth) }
 
   dateline = Dateline { date, updated: update.now }
   changed = changes.between(depot, before, after, update.now, dateline)
@@ -104,14 +105,8 @@ pub fn changes_printout(
     + changed.notices.printed
   Output {
     text: pages.join(printed),
-    needs_dispatcher: needs_dispatcher(depot, changed.trips, calls),
+    needs_dispatcher: summary.needs_action(depot, changed.trips, calls),
   }
-}
-
-fn needs_dispatcher(depot: Depot, day: [DutyPlan], calls: [Alert]) -> Bool {
-  not calls.is_empty()
-    or plans.count_stranded(depot, day) > 0
-    or plans.count_long_delays(depot, day) > 0
 }
 
 fn report_error(exit_code: u8, message: Str) -> u8 {

@@ -8,6 +8,7 @@ import ./grid_towns { Block, Job, Line, Spot, Town, Works, time_text }
 import ./listings
 import ./main { changes_printout, printout }
 import ./plans { Run }
+import ./planner
 
 // A block that a bus drives, and its index in the line unless it's on a detour.
 data Move { block: Block, at: Int? }
@@ -20,7 +21,7 @@ fn run_program(town: Town) -> Morning {
   date = time.Date.of(2027, 1, 8) else panic("that's a date")
   depot = depots.load(town.files())
   closed = closures.load(depot.map, "", town.closures_file())
-  day = plans.plan_day(depot, closed, 500)
+  day = planner.plan_day(depot, closed, 500)
   runs = day.flat_map(plan => plan.runs)
   printed = printout(depot, closed, day, date).text.split_text("\u{c}\n").list()
   Morning {

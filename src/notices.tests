@@ -1,10 +1,11 @@
 import ./clock
 import ./depots { Depot, Files }
 import ./millbrook { closing, depot_with }
+import ./planner
 
 // Each miss, as "stop: route, time > the stop to use".
 fn misses(depot: Depot, closed: Str) -> List<Text> {
-  runs = plans.plan_day(depot, closing(closed), 500).flat_map(plan => plan.runs)
+  runs = planner.plan_day(depot, closing(closed), 500).flat_map(plan => plan.runs)
   var lines = List<Text>()
   for stop, notice in by_stop(depot.network, runs) {
     for miss in notice {

@@ -1,15 +1,9 @@
-// Decides what each trip does: run as usual, take a course round the closures, or not run.
+// What each trip is planned to do: run as usual, take a course round the closures, or not run.
 import ./clock
-import ./closures { Closure, RowNumber, listed_at }
-import ./courses {
-  Course, adds_no_u_turn, is_a_service, is_blocked_throughout, keeps_clear, keeps_to_route,
-  obeys_map,
-}
-import ./depots { Depot, Duty, Trip }
-import ./detours { StopWorth }
-import ./retries { Blockages, clear_course }
+import ./closures { RowNumber }
+import ./courses { Course }
+import ./depots { Depot, Trip }
 import ./routes { Call }
-import ./search_cache { CourseFinder, SearchCache }
 
 pub type Outcome = usual | diverted(Frozen<Course>) | cancelled
 
@@ -46,10 +40,6 @@ pub fn Run.is_stranded(self, depot: Depot) -> Bool {
   }
 }
 
-pub fn count_stranded(depot: Depot, plans: [DutyPlan]) -> Int {
-  plans.sum(plan => plan.runs.count(run => run.is_stranded(depot)))
-}
-
 pub const long_delay_minutes = 15
 
 // No detour is too long for a trip that can run in full, so a person has to judge the worst.
@@ -57,132 +47,15 @@ pub fn Run.has_long_delay(self, depot: Depot) -> Bool {
   @outcome is :diverted(_) and @late > long_delay_minutes * clock.minute and not @is_stranded(depot)
 }
 
-pub fn count_long_delays(depot: Depot, plans: [DutyPlan]) -> Int {
-  plans.sum(plan => plan.runs.count(run => run.has_long_delay(depot)))
-}
-
-pub fn DutyPlan.is_affected(self) -> Bool { @runs.any(run => run.outcome is not :usual) }
-
-spec fn is_sound(run: Run, depot: Depot, closures: [Closure]) -> Bool {
-  route = depot.network.routes.get(Int(run.trip.route)) else return false
-  usual = Course.usual(route).journey(depot.map, route, run.trip.departs, run.starts_late)
-
-  // A trip is left alone exactly when its usual route meets no closure in force.
-  if (run.outcome is :usual) != keeps_clear(usual, closures) { return false }
-
-  // No trip is cancelled that could have taken someone from one stop to the next.
-  if run.outcome is :cancelled and not is_blocked_throughout(usual, route, closures) {
-    return false
-  }
-
-  // A trip that takes no detour hands on the delay that it started with.
-  :diverted(course) = run.outcome else return run.late == run.starts_late
-
-  // A diverted bus is never on a closed street or in a shut junction, and always obeys the map.
-  journey = course.journey(depot.map, route, run.trip.departs, run.starts_late)
-  keeps_clear(journey, closures)
-    and obeys_map(course, depot.map, run.trip.bus.height)
-    and adds_no_u_turn(course, depot.map)
-    and keeps_to_route(course, route)
-    and is_a_service(course, route)
-    and run.late == journey.late
-}
-
-// A trip may start as late as the one before it may finish, and no later.
-spec fn follows(run: Run, previous: Run, depot: Depot) -> Bool {
-  route = depot.network.routes.get(Int(previous.trip.route)) else return false
-  running_time = route.times.get(route.links.size) else return false
-  run.trip.departs + run.starts_late
-    == max(run.trip.departs, previous.trip.departs + running_time + previous.late)
-}
-
-// No trip is dropped, the first starts on time, and each one's plan is sound for the closures that
-// are listed when it departs.
-spec fn is_plan_for(plan: DutyPlan, duty: Duty, depot: Depot, closures: [Closure]) -> Bool {
-  plan.name == duty.name
-    and plan.driver == duty.driver
-    and plan.runs.size == duty.trips.size
-    and every at, run in plan.runs {
-      run.trip == duty.trips[at]
-        and (if at == 0 { run.starts_late == 0 } else { follows(run, plan.runs[at - 1], depot) })
-        and is_sound(run, depot, closures.filter(closure => closure.is_listed_at(run.trip.departs)))
-    }
-}
-
-pub fn plan_day(depot: Depot, closures: [Closure], stop_worth: StopWorth) -> List<DutyPlan> {
-  claim result.size == depot.duties.size
-  claim every at, plan in result { is_plan_for(plan, depot.duties[at], depot, closures) }
-
-  var cache = SearchCache(stop_worth), plans = List<DutyPlan>()
-  for duty in depot.duties { plans.push(plan_duty(depot, closures, duty, edit cache)) }
-  plans
-}
-
-fn plan_duty(depot: Depot, closures: [Closure], duty: Duty, edit cache: SearchCache) -> DutyPlan {
-  claim is_plan_for(result, duty, depot, closures)
-
-  var runs = List<Run>()
-  for trip in duty.trips {
-    // A delay that outlasts the driver's layover can carry the next trip into a closure.
-    late = if runs.last() is some(previous) {
-      max(finish_time(depot, previous) - trip.departs, 0)
-    } else {
-      0
-    }
-
-    // The searches see no other row, so that nothing in a later update can sway them.
-    listed = listed_at(closures, trip.departs)
-    edit finder = cache.finder_for(listed)
-    runs.push(plan_trip(depot, listed, trip, late, edit finder))
-  }
-
-  DutyPlan { name: duty.name, driver: duty.driver, runs }
-}
-
-fn finish_time(depot: Depot, run: Run) -> Int {
-  run.trip.departs + depot.route_of(run.trip).running_time() + run.late
+// The latest that the trip may end.
+pub fn Run.finish_time(self, depot: Depot) -> Int {
+  @trip.departs + depot.route_of(@trip).running_time() + @late
 }
 
 pub fn Run.is_over(self, depot: Depot, now: Int) -> Bool {
   claim result == (@trip.departs + depot.route_of(@trip).running_time() + @late < now)
 
-  finish_time(depot, self) < now
+  @finish_time(depot) < now
 }
 
-fn plan_trip(
-  depot: Depot,
-  closures: [Closure],
-  trip: Trip,
-  late: Int,
-  edit finder: CourseFinder,
-) -> Run {
-  claim result.trip == trip and result.starts_late == late
-  claim is_sound(result, depot, closures)
-
-  route = depot.route_of(trip)
-  usual = depot.journey_of(trip, Course.usual(route), late)
-  if usual.is_clear_of(closures) {
-    return Run { trip, outcome: :usual, causes: [], starts_late: late, late }
-  }
-
-  var blockages = Blockages(usual, finder.listing)
-  course = clear_course(depot, closures, trip, late, edit blockages, edit finder) else {
-    if usual.can_join_two_stops(route, closures) { panic("the search missed an open stretch") }
-    return Run { trip, outcome: :cancelled, causes: blockages.causes, starts_late: late, late }
-  }
-
-  if not (course.is_drivable(depot.map, trip.bus.height) and course.is_along(route)) {
-    panic("the search broke the map's rules")
-  }
-
-  if course.adds_u_turn(depot.map) { panic("the search made a U-turn") }
-  if not course.takes_anyone_anywhere(route) { panic("the search served just one stop") }
-
-  Run {
-    trip,
-    outcome: :diverted(course),
-    causes: blockages.causes,
-    starts_late: late,
-    late: depot.journey_of(trip, course, late).late,
-  }
-}
+pub fn DutyPlan.is_affected(self) -> Bool { @runs.any(run => run.outcome is not :usual) }

@@ -1,10 +1,11 @@
 import time
 import ./millbrook { closing, depot_with }
+import ./planner
 
 // The text of each notice, on one line.
 fn posted(trips: [Str], closed: Str, routes_added: Str = "") -> List<Text> {
   depot = depot_with(trips, routes_added)
-  runs = plans.plan_day(depot, closing(closed), 500)[0].runs
+  runs = planner.plan_day(depot, closing(closed), 500)[0].runs
   date = time.Date.of(2027, 1, 8) else panic("that's a date")
   all_pages(depot, runs, Dateline { date, updated: none })
     .values()

@@ -52,13 +52,26 @@ pub fn changes_page(
   page
 }
 
+// Whether a summary of these plans and alerts has an ACTION NEEDED paragraph.
+pub fn needs_action(depot: Depot, day: [DutyPlan], alerts: [Alert]) -> Bool {
+  not alerts.is_empty() or count_stranded(depot, day) > 0 or count_long_delays(depot, day) > 0
+}
+
+fn count_stranded(depot: Depot, day: [DutyPlan]) -> Int {
+  day.sum(plan => plan.runs.count(run => run.is_stranded(depot)))
+}
+
+fn count_long_delays(depot: Depot, day: [DutyPlan]) -> Int {
+  day.sum(plan => plan.runs.count(run => run.has_long_delay(depot)))
+}
+
 fn add_actions(edit page: Page, depot: Depot, day: [DutyPlan], alerts: [Alert]) {
   for alert in alerts {
     page.add_gap()
     page.add(call_text(depot, alert), lead: "ACTION NEEDED: ")
   }
 
-  stranded = plans.count_stranded(depot, day)
+  stranded = count_stranded(depot, day)
   if stranded > 0 {
     page.add_gap()
     page.add(
@@ -68,7 +81,7 @@ fn add_actions(edit page: Page, depot: Depot, day: [DutyPlan], alerts: [Alert]) 
     )
   }
 
-  delayed = plans.count_long_delays(depot, day)
+  delayed = count_long_delays(depot, day)
   if delayed > 0 {
     page.add_gap()
     page.add(
