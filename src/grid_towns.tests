@@ -5,7 +5,7 @@
 // A block has one stop each way, halfway along it, which every line that calls there shares. The
 // timetable allows a minute for each block.
 import random
-import ./closures
+import ./closure_file
 import ./depots { Files }
 
 const size = 5
@@ -416,7 +416,7 @@ test "each town is accepted, and each closure shuts just what was meant" (seed: 
     expect link.street == town.street_of(block).name
   }
 
-  closed = closures.load(map, "", town.closures_file())
+  closed = closure_file.load(map, "", town.closures_file())
   expect closed.size == town.works.size
   for at, works in town.works {
     open_to_traffic = works.blocks.filter(block => not town.no_entry.has(block))

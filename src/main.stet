@@ -18,6 +18,7 @@ import ./sheets
 import ./summary
 import ./updates
 import ./planner
+import ./closure_file
 
 // Turns the day's road closures into sheets for drivers and notices for stops.
 data Options {
@@ -66,7 +67,7 @@ pub NoUpdate is Shown {
 fn make_pages(options: Options) -> Output {
   date = options.date else today()
   depot = read_depot(options.depot.path())
-  closed = closures.load(depot.map, "{options.closures}", io.read_text(options.closures.path()))
+  closed = closure_file.load(depot.map, "{options.closures}", io.read_text(options.closures.path()))
   if options.changes {
     return changes_printout(depot, closed, options.stop_worth, date)
   }

@@ -3,6 +3,7 @@ import ./closures { Closure }
 import ./courses { Course }
 import ./depots { Depot, Files }
 import ./streets { StreetMap }
+import ./closure_file
 
 pub const junctions_csv: Str = embed "../examples/millbrook/junctions.csv"
 pub const streets_csv: Str = embed "../examples/millbrook/streets.csv"
@@ -45,12 +46,12 @@ pub fn trips_file(rows: Str) -> Text { "duty,driver,bus,route_id,departs\n{rows}
 
 // Reads rows of a closures file, which come without the line of headings.
 pub fn closing(rows: Str) -> List<Closure> {
-  closures.load(map(), "closures.csv", closures_file(rows))
+  closure_file.load(map(), "closures.csv", closures_file(rows))
 }
 
 // The same, for rows that end with `added` and `removed`.
 pub fn updating(rows: Str) -> List<Closure> {
-  closures.load(map(), "closures.csv", closures_file(rows, update_columns))
+  closure_file.load(map(), "closures.csv", closures_file(rows, update_columns))
 }
 
 // The junctions that a course passes, as in "H0 H1 H2".

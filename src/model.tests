@@ -1,6 +1,6 @@
 // Checks the rules in NOTES.md on random towns, by a model that shares no code with the program.
 import time
-import ./closures
+import ./closure_file
 import ./courses { Course }
 import ./depots { Depot }
 import ./detours { Extent, Problem, Schedule }
@@ -20,7 +20,7 @@ data Morning { pages: List<Text>, results: List<Result>, notices: List<Text> }
 fn run_program(town: Town) -> Morning {
   date = time.Date.of(2027, 1, 8) else panic("that's a date")
   depot = depots.load(town.files())
-  closed = closures.load(depot.map, "", town.closures_file())
+  closed = closure_file.load(depot.map, "", town.closures_file())
   day = planner.plan_day(depot, closed, 500)
   runs = day.flat_map(plan => plan.runs)
   printed = printout(depot, closed, day, date).text.split_text("\u{c}\n").list()
@@ -886,7 +886,7 @@ test "as closures come and go, a trip takes the best full course, and isn't cut 
 test "the search that follows the clock finds the best course" (seed: u32, late: u8) {
   town = grid_towns.generate(seed, closed_all_day: false)
   depot = depots.load(town.files())
-  closed = closures.load(depot.map, "", town.closures_file())
+  closed = closure_file.load(depot.map, "", town.closures_file())
   listing = listings.Listing.new(closed)
   for duty, planned in depot.duties {
     (job, trip) = (town.jobs[3 * duty + 1], planned.trips[1])
@@ -1029,7 +1029,8 @@ data Reprint { summary: Text, pages: List<Text>, withdrawn: List<Text>, needs_ac
 fn run_changes(town: Town) -> Reprint {
   date = time.Date.of(2027, 1, 8) else panic("that's a date")
   depot = depots.load(town.files())
-  output = changes_printout(depot, closures.load(depot.map, "", town.closures_file()), 500, date)
+  output =
+    changes_printout(depot, closure_file.load(depot.map, "", town.closures_file()), 500, date)
   printed = output.text.split_text("\u{c}\n").map(page => copy page)
   list = printed[0].cut_text("\nWithdraw\n--------\n").1 else ""
   Reprint {

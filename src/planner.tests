@@ -1,4 +1,5 @@
 import ./millbrook { closing, depot_with, path_of }
+import ./closure_file
 
 // What each of a duty's trips does.
 fn outcomes(
@@ -112,7 +113,7 @@ fn divided_course(path: Str, closed: Str) -> Text {
   files.routes += "r,9,Town,{path}"
   files.trips = millbrook.trips_file("D1,Ann,single-decker,r,07:00")
   depot = depots.load(files)
-  listed = closures.load(depot.map, "", millbrook.closures_file(closed))
+  listed = closure_file.load(depot.map, "", millbrook.closures_file(closed))
   :diverted(course) = plan_day(depot, listed, 500)[0].runs[0].outcome else return "not diverted"
   path_of(course, depot.map)
 }
