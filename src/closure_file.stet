@@ -25,6 +25,7 @@ pub fn load(map: StreetMap, file: Str, text: Str) -> List<Closure> {
     text,
     row => closures.push(read_closure(map, row, closures.size)),
     optional: ["added", "removed"],
+    other_columns: :refused,  // A misspelt `added` would pass for one that was left out.
   )
   closures
 }

@@ -1,4 +1,4 @@
-// Reads the depot's CSV files, and says where a mistake in one is.
+// Reads a CSV file, whether the depot's or the closures, and says where a mistake in it is.
 import csv
 import unicode
 import ./clock
@@ -29,22 +29,28 @@ pub fn words_in(cell: Str) -> List<Str> {
     .filter(word => not word.is_empty())
 }
 
+// What to do about a column that the rows have no field for. If they're refused, so is any cell
+// that isn't blank below a blank heading.
+pub type OtherColumns = ignored | refused
+
 // Calls `handle` with each row, and adds the file and line to its mistake. The file may lack the
-// `optional` columns. If there are any, it may have no others, since a misspelt one would pass for
-// one that was left out.
+// `optional` columns.
 pub fn each_row<Row: csv.Csv + Owned>(
   file: Str,
   text: Str,
   handle: fn(Row) fails Mistake,
   optional: [Str] = [],
+  other_columns: OtherColumns = :ignored,
 ) {
+  required = csv.column_names<Row>().filter(column => not optional.has(column))
   var line = 1
   {
-    var reader = read_headings(text, csv.column_names<Row>(), optional)
+    if other_columns is :refused { check_no_other_headings(text, required, optional) }
+    var reader = read_headings(text, required)
     while reader.next() {
       line = reader.line
       if reader.row.all(cell => cell.is_blank()) { continue }
-      if not optional.is_empty() { check_unheaded_cells(reader) }
+      if other_columns is :refused { check_unheaded_cells(reader) }
       handle(reader.decode<Row>(csv.RecordOptions { trim_cells: true, allow_missing: optional }))
     }
   } catch e {
@@ -60,35 +66,39 @@ pub fn each_row<Row: csv.Csv + Owned>(
   }
 }
 
-fn read_headings(text: Str, columns: [Text], optional: [Str]) -> csv.Reader {
-  required = columns.filter(column => not optional.has(column))
-  rule = "the first line has to name the columns {required.join(",")}"
-  if not optional.is_empty() {
-    unknown = other_headings(text, columns).map(heading => "\"{heading}\"").join(" or ")
-    if not unknown.is_empty() {
-      fail Mistake {
-        message: "there's no column called {unknown}: {rule}, and may name {optional.join(",")}",
-      }
-    }
-  }
-
+fn read_headings(text: Str, required: [Text]) -> csv.Reader {
   var reader = csv.named_reader(text, ',')
   reader.rename_columns(column_of)
 
   // Without this, a row typed with no heading above it would pass for a file with no rows.
-  if not required.all(column => reader.names.has(column)) { fail Mistake { message: rule } }
+  if not required.all(column => reader.names.has(column)) {
+    fail Mistake { message: rule_for_headings(required) }
+  }
+
   reader
+}
+
+fn rule_for_headings(required: [Text]) -> Text {
+  "the first line has to name the columns {required.join(",")}"
 }
 
 fn column_of(heading: Str) -> Text { heading.trim().lower_ascii() }
 
-// A file's headings, as they were typed, that are neither blank nor one of these columns.
-fn other_headings(text: Str, columns: [Text]) -> List<Text> {
+fn check_no_other_headings(text: Str, required: [Text], optional: [Str]) {
   var reader = csv.reader(text, ',')
-  if not reader.next() { return [] }
-  reader.row
-    .filter(heading => not heading.is_blank() and not columns.has(column_of(heading)))
-    .map(heading => copy heading.trim())
+  if not reader.next() { return }
+  others = reader.row.filter(heading => {
+    column = column_of(heading)
+    not (heading.is_blank() or required.has(column) or optional.has(column))
+  })
+
+  if others.is_empty() { return }
+
+  unknown = others.map(heading => "\"{heading.trim()}\"").join(" or ")
+  allowed = if optional.is_empty() { "" } else { ", and may name {optional.join(",")}" }
+  fail Mistake {
+    message: "there's no column called {unknown}: {rule_for_headings(required)}{allowed}",
+  }
 }
 
 fn check_unheaded_cells(reader: csv.Reader) {
