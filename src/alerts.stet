@@ -3,7 +3,6 @@
 import ./closures { Closure, listed_at }
 import ./courses { Course, Crossing, Passage }
 import ./depots { Depot, Trip }
-import ./directions
 import ./plans { DutyPlan, Run }
 import ./routes { Call }
 
@@ -42,11 +41,7 @@ pub fn for_day(depot: Depot, closures: [Closure], day: [DutyPlan], now: Int) -> 
   claim every plan in day {
     every run in plan.runs {
       if run.trip.departs < now and not names(result, plan, run) {
-        is_safe(
-          whereabouts(depot, closures, run),
-          closures.filter(closure => closure.is_listed_at(now)),
-          now,
-        )
+        is_safe(whereabouts(depot, run), closures.filter(closure => closure.is_listed_at(now)), now)
       }
     }
   }
@@ -56,7 +51,7 @@ pub fn for_day(depot: Depot, closures: [Closure], day: [DutyPlan], now: Int) -> 
   for plan in day {
     for run in plan.runs {
       if run.trip.departs >= now { continue }
-      passages = whereabouts(depot, closures, run)
+      passages = whereabouts(depot, run)
       (at, closure) = first_meeting(passages, listed, now) else continue
       after = stop_before(depot, run, passages[..at])
       alerts.push(Alert { duty: plan.name, driver: plan.driver, trip: run.trip, after, closure })
@@ -83,7 +78,7 @@ spec fn covers(passages: [Passage], planned: [Passage]) -> Bool {
 
 // When a bus that keeps to its plan may be where. That's as late as its delay may make it, and on a
 // diversion, as early as the waits on its sheet let it be.
-fn whereabouts(depot: Depot, closures: [Closure], run: Run) -> List<Passage> {
+fn whereabouts(depot: Depot, run: Run) -> List<Passage> {
   claim if run.outcome is :usual {
     covers(
       result,
@@ -104,15 +99,14 @@ fn whereabouts(depot: Depot, closures: [Closure], run: Run) -> List<Passage> {
     )
   }
 
-  (route, departs) = (depot.route_of(run.trip), run.trip.departs)
   course: Course = match run.outcome {
-    :usual => Course.usual(route)
+    :usual => Course.usual(depot.route_of(run.trip))
     :diverted(course) => course
     :cancelled => return []
   }
 
-  var passages = course.journey(depot.map, route, departs, run.starts_late).passages
-  for gap in directions.gaps(depot.map, route, course, departs, listed_at(closures, departs)) {
+  var passages = depot.journey_of(run.trip, course, run.starts_late).passages
+  for gap in run.gaps {
     for offset, entry in gap.entries {
       passages[gap.start + offset] = as_early_as(passages[gap.start + offset], entry)
     }

@@ -1,6 +1,5 @@
 // What the latest update changed: which trips, and so which pages to hand out or withdraw.
 import ./clock
-import ./closures { Closure, listed_at }
 import ./depots { Depot }
 import ./directions { Gap }
 import ./notices
@@ -8,9 +7,6 @@ import ./pages { Dateline, Page }
 import ./plans { DutyPlan, Outcome, Run }
 import ./posters
 import ./routes { StopId }
-
-// The closures as they stood at some time, and the day that they led to.
-pub data Edition { closures: [Closure], day: [DutyPlan] }
 
 pub data Changes {
   trips: List<DutyPlan>,  // each duty, with just those of its trips that have changed
@@ -21,46 +17,37 @@ pub data Changes {
 // The pages of one kind to print, and those to take back.
 pub data Handout<New, Old> { printed: List<New> = [], withdrawn: List<Old> = [] }
 
-// `now` is the time of the update that made one edition into the other.
+// `now` is the time of the update that made one of these days into the other.
 pub fn between(
   depot: Depot,
-  before: Edition,
-  after: Edition,
+  before: [DutyPlan],
+  after: [DutyPlan],
   now: Int,
   dateline: Dateline,
 ) -> Changes {
-  trips = List.filled_by(after.day.size, duty => changed_trips(depot, before, after, duty))
+  trips = List.filled_by(after.size, duty => changed_trips(before[duty], after[duty]))
   Changes {
     trips,
-    sheets: sheets_for(depot, after.day, trips, now),
-    notices: notices_for(depot, before.day, after.day, now, dateline),
+    sheets: sheets_for(depot, after, trips, now),
+    notices: notices_for(depot, before, after, now, dateline),
   }
 }
 
 // All that a sheet tells a driver to do on one trip. The gaps have its waits.
 data Orders { outcome: Outcome, gaps: List<Gap>, minutes_late: Int? }
 
-fn orders_for(depot: Depot, closures: [Closure], run: Run) -> Orders {
-  gaps: List<Gap> = if run.outcome is :diverted(course) {
-    (route, departs) = (depot.route_of(run.trip), run.trip.departs)
-    directions.gaps(depot.map, route, course, departs, listed_at(closures, departs))
-  } else {
-    []
-  }
-
+fn orders_for(run: Run) -> Orders {
   minutes_late = if run.outcome is :cancelled { none } else { run.late.ceil_div(clock.minute) }
-  Orders { outcome: run.outcome, gaps, minutes_late }
+  Orders { outcome: run.outcome, gaps: run.gaps, minutes_late }
 }
 
-fn changed_trips(depot: Depot, before: Edition, after: Edition, duty: Size) -> DutyPlan {
-  plan = after.day[duty]
+fn changed_trips(before: DutyPlan, after: DutyPlan) -> DutyPlan {
   var runs = List<Run>()
-  for at, run in plan.runs {
-    had = orders_for(depot, before.closures, before.day[duty].runs[at])
-    if orders_for(depot, after.closures, run) != had { runs.push(run) }
+  for at, run in after.runs {
+    if orders_for(run) != orders_for(before.runs[at]) { runs.push(run) }
   }
 
-  DutyPlan { name: plan.name, driver: plan.driver, runs }
+  DutyPlan { name: after.name, driver: after.driver, runs }
 }
 
 fn sheets_for(

@@ -7,11 +7,10 @@ import ./planner
 fn changed(trips: [Str], rows: [Str], routes_added: Str = "") -> List<Text> {
   (depot, closed) = (depot_with(trips, routes_added), updating(rows.join("\n")))
   update = updates.latest(closed) else panic("there's an update")
-  earlier = update.undo(closed)
   found = between(
     depot,
-    Edition { closures: earlier, day: planner.plan_day(depot, earlier, 500) },
-    Edition { closures: closed, day: planner.plan_day(depot, closed, 500) },
+    planner.plan_day(depot, update.undo(closed), 500),
+    planner.plan_day(depot, closed, 500),
     update.now,
     Dateline { date: time.Date.of(2027, 1, 8) else panic("that's a date"), updated: update.now },
   )
@@ -37,7 +36,7 @@ test "a delay has changed only if the minutes on the sheet have, and a cancelled
   is_cancelled = each(false, true)
   closed = updating(if is_cancelled { "High Street,,,,,,,\nHospital Road,,,,,,," } else { "" })
   run = planner.plan_day(depot, closed, 500)[0].runs[0]
-  orders = [61, 120, 121].map(late => orders_for(depot, closed, Run { ..run, late }))
+  orders = [61, 120, 121].map(late => orders_for(Run { ..run, late }))
   expect orders[0] == orders[1] and (orders[1] == orders[2]) == is_cancelled
 }
 

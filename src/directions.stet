@@ -32,19 +32,9 @@ pub data Directions { from: Call, instructions: List<Instruction>, last_metres: 
 // and `entries` has the time from which the bus may be on each.
 pub data Gap { from: Call, to: Call, start: Size, entries: List<Int> }
 
-// Returns directions for each of the course's gaps.
-pub fn for_course(
-  map: StreetMap,
-  network: Network,
-  route: Route,
-  course: Course,
-  departs: Int,
-  closures: [Closure],
-) -> List<Directions> {
-  gaps(map, route, course, departs, closures).map(gap => {
-    legs = course.legs[gap.start..gap.start + gap.entries.size]
-    between(map, network, gap.from, legs, gap.entries, gap.to)
-  })
+pub fn for_gap(map: StreetMap, network: Network, course: Course, gap: Gap) -> Directions {
+  legs = course.legs[gap.start..gap.start + gap.entries.size]
+  between(map, network, gap.from, legs, gap.entries, gap.to)
 }
 
 pub fn gaps(

@@ -53,7 +53,9 @@ fn directions_by(
     legs.push(Leg { link, position: route.links.find(link) })
   }
 
-  for_course(map, network, route, Course { legs }, departs: 0, closures: []).flat_map(found => {
+  course = Course { legs }
+  gaps(map, route, course, departs: 0, closures: []).flat_map(gap => {
+    found = for_gap(map, network, course, gap)
     found.instructions.map(instruction => instruction.text()) + ["{found.last_metres} m"]
   })
 }

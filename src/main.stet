@@ -7,7 +7,7 @@ import system
 import time
 import zone
 import ./alerts { Alert }
-import ./changes { Edition }
+import ./changes
 import ./closures { Closure }
 import ./depots { Depot, Files }
 import ./detours { StopWorth }
@@ -94,14 +94,13 @@ pub fn changes_printout(
   date: time.Date,
 ) -> Output {
   update = updates.latest(closed) else fail NoUpdate {}
-  earlier = update.undo(closed)
-  before = Edition { closures: earlier, day: planner.plan_day(depot, earlier, stop_worth) }
-  after = Edition { closures: closed, day: planner.plan_day(depot, closed, stop_worth) }
+  before = planner.plan_day(depot, update.undo(closed), stop_worth)
+  after = planner.plan_day(depot, closed, stop_worth)
 
   dateline = Dateline { date, updated: update.now }
   changed = changes.between(depot, before, after, update.now, dateline)
-  calls = alerts.for_day(depot, closed, after.day, update.now)
-  printed = [summary.changes_page(depot, after, changed, calls, update.previous, dateline)]
+  calls = alerts.for_day(depot, closed, after, update.now)
+  printed = [summary.changes_page(depot, closed, after, changed, calls, update.previous, dateline)]
     + changed.sheets.printed.map(plan => sheets.page(depot, closed, plan, dateline))
     + changed.notices.printed
   Output {

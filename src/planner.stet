@@ -6,6 +6,7 @@ import ./courses {
 }
 import ./depots { Depot, Duty, Trip }
 import ./detours { StopWorth }
+import ./directions
 import ./plans { DutyPlan, Run }
 import ./retries { Blockages, clear_course }
 import ./search_cache { CourseFinder, SearchCache }
@@ -119,6 +120,7 @@ fn plan_trip(
     trip,
     outcome: :diverted(course),
     causes: blockages.causes,
+    gaps: directions.gaps(depot.map, route, course, trip.departs, closures),
     starts_late: late,
     late: depot.journey_of(trip, course, late).late,
   }

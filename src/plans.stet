@@ -3,6 +3,7 @@ import ./clock
 import ./closures { RowNumber }
 import ./courses { Course }
 import ./depots { Depot, Trip }
+import ./directions { Gap }
 import ./routes { Call }
 
 pub type Outcome = usual | diverted(Frozen<Course>) | cancelled
@@ -12,6 +13,7 @@ pub data Run {
   trip: Trip,
   outcome: Outcome,
   causes: List<RowNumber>,  // the closures that block its route
+  gaps: List<Gap> = [],     // where it needs directions, with the waits for its own closures
   starts_late: Int,         // how many seconds late it may start
   late: Int,                // how many seconds late it may finish
 }

@@ -1,8 +1,8 @@
 // A driver's sheet: the day's trips, and then the directions for each different diversion.
 import ./clock
-import ./closures { Closure, listed_at }
+import ./closures { Closure }
 import ./courses { Course }
-import ./depots { Bus, Depot, Trip }
+import ./depots { Bus, Depot }
 import ./directions { Directions }
 import ./pages { Dateline, Page }
 import ./plans { DutyPlan, Run }
@@ -18,7 +18,7 @@ pub fn page(depot: Depot, closures: [Closure], plan: DutyPlan, dateline: Datelin
       :usual => "as usual{clock.lateness_text(run.late)}"
       :cancelled => "CANCELLED: call control"
       :diverted(course) => {
-        index = add_run(edit diversions, diversion_of(depot, closures, run.trip, course), run)
+        index = add_run(edit diversions, diversion_of(depot, run, course), run)
         "DIVERSION {index + 1}{clock.lateness_text(run.late)}"
       }
     }
@@ -40,11 +40,9 @@ pub fn page(depot: Depot, closures: [Closure], plan: DutyPlan, dateline: Datelin
   page
 }
 
-fn diversion_of(depot: Depot, closures: [Closure], trip: Trip, course: Course) -> Diversion {
-  route = depot.route_of(trip)
-  listed = listed_at(closures, trip.departs)
-  parts = directions.for_course(depot.map, depot.network, route, course, trip.departs, listed)
-  Diversion { route: trip.route, bus: trip.bus, course, parts }
+fn diversion_of(depot: Depot, run: Run, course: Course) -> Diversion {
+  parts = run.gaps.map(gap => directions.for_gap(depot.map, depot.network, course, gap))
+  Diversion { route: run.trip.route, bus: run.trip.bus, course, parts }
 }
 
 // Lists a run under its diversion, and returns that diversion's index.

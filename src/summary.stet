@@ -1,6 +1,6 @@
 // The dispatcher's page: what each closure does, and which trips change.
 import ./alerts { Alert }
-import ./changes { Changes, Edition }
+import ./changes { Changes }
 import ./clock
 import ./closures { Closure }
 import ./depots { Depot }
@@ -30,7 +30,8 @@ pub fn page(
 // The page for just what the latest update changed. `previous` is the time of the update before.
 pub fn changes_page(
   depot: Depot,
-  after: Edition,
+  closures: [Closure],
+  day: [DutyPlan],
   changes: Changes,
   alerts: [Alert],
   previous: Int?,
@@ -39,10 +40,10 @@ pub fn changes_page(
   since = previous.map(time => clock.depot_text(time)) else "THE FIRST PRINTOUT"
   var page = Page.new("DIVERSIONS: CHANGES SINCE {since}", dateline.depot_text())
   changed = changes.trips.sum(plan => plan.runs.size)
-  page.add("Trips changed: {changed} of {after.day.sum(plan => plan.runs.size)}")
-  page.add("Duties with a new sheet: {changes.sheets.printed.size} of {after.day.size}")
+  page.add("Trips changed: {changed} of {day.sum(plan => plan.runs.size)}")
+  page.add("Duties with a new sheet: {changes.sheets.printed.size} of {day.size}")
   add_actions(edit page, depot, changes.trips, alerts)
-  add_closures(edit page, after.closures, after.day)
+  add_closures(edit page, closures, day)
   for plan in changes.trips { add_duty(edit page, depot, plan, plan.runs) }
 
   withdrawn = changes.sheets.withdrawn.map(plan => "Sheet for duty {plan.name}")
