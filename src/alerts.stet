@@ -3,7 +3,7 @@
 import ./closures { Closure, listed_at }
 import ./courses { Course, Crossing, Passage }
 import ./depots { Depot, Trip }
-import ./plans { DutyPlan, Run }
+import ./plans { DutyPlan, TripPlan }
 import ./routes { Call }
 
 // `after` is the last stop that the bus makes before the closure, or else its first.
@@ -30,31 +30,35 @@ spec fn is_safe(passages: [Passage], closures: [Closure], now: Int) -> Bool {
   }
 }
 
-spec fn names(alerts: [Alert], plan: DutyPlan, run: Run) -> Bool {
+spec fn names(alerts: [Alert], duty: DutyPlan, plan: TripPlan) -> Bool {
   any alert in alerts {
-    alert.duty == plan.name and alert.driver == plan.driver and alert.trip == run.trip
+    alert.duty == duty.name and alert.driver == duty.driver and alert.trip == plan.trip
   }
 }
 
 // The most urgent come first.
 pub fn for_day(depot: Depot, closures: [Closure], day: [DutyPlan], now: Int) -> List<Alert> {
-  claim every plan in day {
-    every run in plan.runs {
-      if run.trip.departs < now and not names(result, plan, run) {
-        is_safe(whereabouts(depot, run), closures.filter(closure => closure.is_listed_at(now)), now)
+  claim every duty in day {
+    every plan in duty.trips {
+      if plan.trip.departs < now and not names(result, duty, plan) {
+        is_safe(
+          whereabouts(depot, plan),
+          closures.filter(closure => closure.is_listed_at(now)),
+          now,
+        )
       }
     }
   }
 
   listed = listed_at(closures, now)
   var alerts = List<Alert>()
-  for plan in day {
-    for run in plan.runs {
-      if run.trip.departs >= now { continue }
-      passages = whereabouts(depot, run)
+  for duty in day {
+    for plan in duty.trips {
+      if plan.trip.departs >= now { continue }
+      passages = whereabouts(depot, plan)
       (at, closure) = first_meeting(passages, listed, now) else continue
-      after = stop_before(depot, run, passages[..at])
-      alerts.push(Alert { duty: plan.name, driver: plan.driver, trip: run.trip, after, closure })
+      after = stop_before(depot, plan, passages[..at])
+      alerts.push(Alert { duty: duty.name, driver: duty.driver, trip: plan.trip, after, closure })
     }
   }
 
@@ -78,35 +82,40 @@ spec fn covers(passages: [Passage], planned: [Passage]) -> Bool {
 
 // When a bus that keeps to its plan may be where. That's as late as its delay may make it, and on a
 // diversion, as early as the waits on its sheet let it be.
-fn whereabouts(depot: Depot, run: Run) -> List<Passage> {
-  claim if run.outcome is :usual {
+fn whereabouts(depot: Depot, plan: TripPlan) -> List<Passage> {
+  claim if plan.outcome is :usual {
     covers(
       result,
-      Course.usual(depot.route_of(run.trip))
-        .journey(depot.map, depot.route_of(run.trip), run.trip.departs, run.starts_late).passages,
+      Course.usual(depot.route_of(plan.trip))
+        .journey(
+          depot.map,
+          depot.route_of(plan.trip),
+          plan.trip.departs,
+          plan.starts_late,
+        ).passages,
     )
   }
 
-  claim if run.outcome is :diverted(course) {
+  claim if plan.outcome is :diverted(course) {
     covers(
       result,
       course.journey(
         depot.map,
-        depot.route_of(run.trip),
-        run.trip.departs,
-        run.starts_late,
+        depot.route_of(plan.trip),
+        plan.trip.departs,
+        plan.starts_late,
       ).passages,
     )
   }
 
-  course: Course = match run.outcome {
-    :usual => Course.usual(depot.route_of(run.trip))
+  course: Course = match plan.outcome {
+    :usual => Course.usual(depot.route_of(plan.trip))
     :diverted(course) => course
     :cancelled => return []
   }
 
-  var passages = depot.journey_of(run.trip, course, run.starts_late).passages
-  for gap in run.gaps {
+  var passages = depot.journey_of(plan.trip, course, plan.starts_late).passages
+  for gap in plan.gaps {
     for offset, entry in gap.entries {
       passages[gap.start + offset] = as_early_as(passages[gap.start + offset], entry)
     }
@@ -153,7 +162,7 @@ fn first_meeting(passages: [Passage], closures: [Closure], now: Int) -> (Size, C
   none
 }
 
-fn stop_before(depot: Depot, run: Run, driven: [Passage]) -> Call {
-  made = depot.route_of(run.trip).calls.filter(call => run.makes(call))
+fn stop_before(depot: Depot, plan: TripPlan, driven: [Passage]) -> Call {
+  made = depot.route_of(plan.trip).calls.filter(call => plan.makes(call))
   made.last_where(call => driven.any(passage => passage.leg.position == call.position)) else made[0]
 }

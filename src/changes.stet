@@ -4,12 +4,12 @@ import ./depots { Depot }
 import ./directions { Gap }
 import ./notices
 import ./pages { Dateline, Page }
-import ./plans { DutyPlan, Outcome, Run }
+import ./plans { DutyPlan, Outcome, TripPlan }
 import ./posters
 import ./routes { StopId }
 
 pub data Changes {
-  trips: List<DutyPlan>,  // each duty, with just those of its trips that have changed
+  duties: List<DutyPlan>,  // each duty, with just those of its trips that have changed
   sheets: Handout<DutyPlan, DutyPlan>,
   notices: Handout<Page, StopId>,
 }
@@ -25,10 +25,10 @@ pub fn between(
   now: Int,
   dateline: Dateline,
 ) -> Changes {
-  trips = List.filled_by(after.size, duty => changed_trips(before[duty], after[duty]))
+  duties = List.filled_by(after.size, at => changed_trips(before[at], after[at]))
   Changes {
-    trips,
-    sheets: sheets_for(depot, after, trips, now),
+    duties,
+    sheets: sheets_for(depot, after, duties, now),
     notices: notices_for(depot, before, after, now, dateline),
   }
 }
@@ -36,18 +36,18 @@ pub fn between(
 // All that a sheet tells a driver to do on one trip. The gaps have its waits.
 data Orders { outcome: Outcome, gaps: List<Gap>, minutes_late: Int? }
 
-fn orders_for(run: Run) -> Orders {
-  minutes_late = if run.outcome is :cancelled { none } else { run.late.ceil_div(clock.minute) }
-  Orders { outcome: run.outcome, gaps: run.gaps, minutes_late }
+fn orders_for(plan: TripPlan) -> Orders {
+  minutes_late = if plan.outcome is :cancelled { none } else { plan.late.ceil_div(clock.minute) }
+  Orders { outcome: plan.outcome, gaps: plan.gaps, minutes_late }
 }
 
 fn changed_trips(before: DutyPlan, after: DutyPlan) -> DutyPlan {
-  var runs = List<Run>()
-  for at, run in after.runs {
-    if orders_for(run) != orders_for(before.runs[at]) { runs.push(run) }
+  var plans = List<TripPlan>()
+  for at, plan in after.trips {
+    if orders_for(plan) != orders_for(before.trips[at]) { plans.push(plan) }
   }
 
-  DutyPlan { name: after.name, driver: after.driver, runs }
+  DutyPlan { name: after.name, driver: after.driver, trips: plans }
 }
 
 fn sheets_for(
@@ -57,21 +57,21 @@ fn sheets_for(
   now: Int,
 ) -> Handout<DutyPlan, DutyPlan> {
   // No driver loses directions that they still need, or is left with old ones.
-  claim every plan in result.withdrawn {
-    every run in plan.runs { run.outcome is :usual or run.is_over(depot, now) }
+  claim every duty in result.withdrawn {
+    every plan in duty.trips { plan.outcome is :usual or plan.is_over(depot, now) }
   }
 
-  claim every duty, plan in day {
-    changed[duty].runs.is_empty() or result.printed.has(plan) or result.withdrawn.has(plan)
+  claim every at, duty in day {
+    changed[at].trips.is_empty() or result.printed.has(duty) or result.withdrawn.has(duty)
   }
 
   var sheets = Handout<DutyPlan, DutyPlan> {}
-  for duty, plan in day {
-    if changed[duty].runs.is_empty() { continue }
-    if plan.runs.all(run => run.outcome is :usual or run.is_over(depot, now)) {
-      sheets.withdrawn.push(plan)
+  for at, duty in day {
+    if changed[at].trips.is_empty() { continue }
+    if duty.trips.all(plan => plan.outcome is :usual or plan.is_over(depot, now)) {
+      sheets.withdrawn.push(duty)
     } else {
-      sheets.printed.push(plan)
+      sheets.printed.push(duty)
     }
   }
 
@@ -87,20 +87,20 @@ fn notices_for(
 ) -> Handout<Page, StopId> {
   // No notice comes down while a bus that misses its stop is still to come.
   claim every stop in result.withdrawn {
-    every plan in after {
-      every run in plan.runs {
-        run.is_over(depot, now)
-          or every call in depot.route_of(run.trip).calls { call.stop != stop or run.makes(call) }
+    every duty in after {
+      every plan in duty.trips {
+        plan.is_over(depot, now)
+          or every call in depot.route_of(plan.trip).calls { call.stop != stop or plan.makes(call) }
       }
     }
   }
 
-  runs = after.flat_map(plan => plan.runs)
-  needed = notices.by_stop(depot.network, runs.filter(run => not run.is_over(depot, now)))
+  plans = after.flat_map(duty => duty.trips)
+  needed = notices.by_stop(depot.network, plans.filter(plan => not plan.is_over(depot, now)))
 
   // The old notices get the new date too, so that only what's below it can differ.
-  old_pages = posters.all_pages(depot, before.flat_map(plan => plan.runs), dateline)
-  new_pages = posters.all_pages(depot, runs, dateline)
+  old_pages = posters.all_pages(depot, before.flat_map(duty => duty.trips), dateline)
+  new_pages = posters.all_pages(depot, plans, dateline)
 
   var handout = Handout<Page, StopId> {}
   for stop in Set.of(old_pages.keys() + new_pages.keys()).keys().sorted() {

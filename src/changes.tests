@@ -14,7 +14,7 @@ fn changed(trips: [Str], rows: [Str], routes_added: Str = "") -> List<Text> {
     update.now,
     Dateline { date: time.Date.of(2027, 1, 8) else panic("that's a date"), updated: update.now },
   )
-  found.trips[0].runs.map(run => clock.depot_text(run.trip.departs))
+  found.duties[0].trips.map(plan => clock.depot_text(plan.trip.departs))
     + found.sheets.printed.map(_ => "print sheet")
     + found.sheets.withdrawn.map(_ => "withdraw sheet")
     + found.notices.printed.map(page => "print {pages.join([page]).cut('(').1?.cut(')').0 else ""}")
@@ -35,8 +35,8 @@ test "a delay has changed only if the minutes on the sheet have, and a cancelled
   depot = depot_with(["single 7-out 08:00"])
   is_cancelled = each(false, true)
   closed = updating(if is_cancelled { "High Street,,,,,,,\nHospital Road,,,,,,," } else { "" })
-  run = planner.plan_day(depot, closed, 500)[0].runs[0]
-  orders = [61, 120, 121].map(late => orders_for(Run { ..run, late }))
+  plan = planner.plan_day(depot, closed, 500)[0].trips[0]
+  orders = [61, 120, 121].map(late => orders_for(TripPlan { ..plan, late }))
   expect orders[0] == orders[1] and (orders[1] == orders[2]) == is_cancelled
 }
 

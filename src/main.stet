@@ -79,11 +79,11 @@ pub fn printout(depot: Depot, closed: [Closure], day: [DutyPlan], date: time.Dat
   dateline = Dateline { date, updated: updates.latest(closed)?.now }
   calls = dateline.updated.map(now => alerts.for_day(depot, closed, day, now)) else []
   var printed: List<Page> = [summary.page(depot, closed, day, calls, dateline)]
-  for plan in day {
-    if plan.is_affected() { printed.push(sheets.page(depot, closed, plan, dateline)) }
+  for duty in day {
+    if duty.is_affected() { printed.push(sheets.page(depot, closed, duty, dateline)) }
   }
 
-  printed.append(posters.all_pages(depot, day.flat_map(plan => plan.runs), dateline).values())
+  printed.append(posters.all_pages(depot, day.flat_map(duty => duty.trips), dateline).values())
   Output { text: pages.join(printed), needs_dispatcher: summary.needs_action(depot, day, calls) }
 }
 
@@ -101,11 +101,11 @@ pub fn changes_printout(
   changed = changes.between(depot, before, after, update.now, dateline)
   calls = alerts.for_day(depot, closed, after, update.now)
   printed = [summary.changes_page(depot, closed, after, changed, calls, update.previous, dateline)]
-    + changed.sheets.printed.map(plan => sheets.page(depot, closed, plan, dateline))
+    + changed.sheets.printed.map(duty => sheets.page(depot, closed, duty, dateline))
     + changed.notices.printed
   Output {
     text: pages.join(printed),
-    needs_dispatcher: summary.needs_action(depot, changed.trips, calls),
+    needs_dispatcher: summary.needs_action(depot, changed.duties, calls),
   }
 }
 

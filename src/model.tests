@@ -7,7 +7,7 @@ import ./detours { Extent, Problem, Schedule }
 import ./grid_towns { Block, Job, Line, Spot, Town, Works, time_text }
 import ./listings
 import ./main { changes_printout, printout }
-import ./plans { Run }
+import ./plans { TripPlan }
 import ./planner
 
 // A block that a bus drives, and its index in the line unless it's on a detour.
@@ -22,15 +22,15 @@ fn run_program(town: Town) -> Morning {
   depot = depots.load(town.files())
   closed = closure_file.load(depot.map, "", town.closures_file())
   day = planner.plan_day(depot, closed, 500)
-  runs = day.flat_map(plan => plan.runs)
+  plans = day.flat_map(duty => duty.trips)
   printed = printout(depot, closed, day, date).text.split_text("\u{c}\n").list()
   Morning {
     pages: printed.map(page => copy page),
     results: List.filled_by(town.jobs.size, at => Result {
       job: town.jobs[at],
-      is_usual: runs[at].outcome is :usual,
-      moves: town.moves_of(depot, runs[at], town.lines[town.jobs[at].line]),
-      causes: runs[at].causes,
+      is_usual: plans[at].outcome is :usual,
+      moves: town.moves_of(depot, plans[at], town.lines[town.jobs[at].line]),
+      causes: plans[at].causes,
       sheet: sheet_for(town.jobs[at], printed),
     }),
     notices: printed.filter(page => page.starts_with("BUS STOP")).map(page => on_one_line(page)),
@@ -55,8 +55,8 @@ fn usual_moves(line: Line) -> List<Move> {
   List.filled_by(line.blocks.size, at => Move { block: line.blocks[at], at })
 }
 
-fn Town.moves_of(self, depot: Depot, run: Run, line: Line) -> List<Move> {
-  match run.outcome {
+fn Town.moves_of(self, depot: Depot, plan: TripPlan, line: Line) -> List<Move> {
+  match plan.outcome {
     :usual => usual_moves(line)
     :cancelled => []
     :diverted(course) => @moves_along(depot, course)

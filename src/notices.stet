@@ -1,5 +1,5 @@
 // Works out which stops are missed, by which routes, and where their passengers should go.
-import ./plans { Run }
+import ./plans { TripPlan }
 import ./routes { Call, Network, StopId }
 
 // One bus that won't come. `route` is what its blind shows, as in "7 to Hospital".
@@ -13,30 +13,30 @@ pub data Instead { stop: StopId, is_last_call: Bool, leaves_earlier: Int }
 pub type Notices = Map<StopId, List<Miss>>
 
 // What a notice has to report, worded from the passenger's side.
-pub spec fn is_missed_by(run: Run, stop: StopId, route: Text, network: Network) -> Bool {
-  network.routes.get(Int(run.trip.route)) is some(its_route)
+pub spec fn is_missed_by(plan: TripPlan, stop: StopId, route: Text, network: Network) -> Bool {
+  network.routes.get(Int(plan.trip.route)) is some(its_route)
     and its_route.title() == route
-    and any call in its_route.calls { call.stop == stop and not run.makes(call) }
+    and any call in its_route.calls { call.stop == stop and not plan.makes(call) }
 }
 
-// The miss is one of this run's, at the time that it's due, and sends people to the right place.
-spec fn reports(miss: Miss, stop: StopId, run: Run, network: Network) -> Bool {
-  network.routes.get(Int(run.trip.route)) is some(route)
+// The miss is one of this trip's, at the time that it's due, and sends people to the right place.
+spec fn reports(miss: Miss, stop: StopId, plan: TripPlan, network: Network) -> Bool {
+  network.routes.get(Int(plan.trip.route)) is some(route)
     and route.title() == miss.route
     and (any call in route.calls {
-      call.stop == stop and not run.makes(call) and miss.due == run.trip.departs + call.due
+      call.stop == stop and not plan.makes(call) and miss.due == plan.trip.departs + call.due
     })
-    and miss.is_cancelled == (run.outcome is :cancelled)
+    and miss.is_cancelled == (plan.outcome is :cancelled)
     and if miss.instead is some(instead) {
-      is_nearest_served(instead.stop, stop, route.calls, run, network)
+      is_nearest_served(instead.stop, stop, route.calls, plan, network)
         and is_in_time(
           instead.leaves_earlier,
           instead.stop,
-          miss.due - run.trip.departs,
-          route.calls.filter(call => run.makes(call)),
+          miss.due - plan.trip.departs,
+          route.calls.filter(call => plan.makes(call)),
         )
     } else {
-      every call in route.calls { call.stop == stop or not run.makes(call) }
+      every call in route.calls { call.stop == stop or not plan.makes(call) }
     }
 }
 
@@ -44,14 +44,14 @@ spec fn is_nearest_served(
   nearest: StopId,
   missed: StopId,
   calls: [Call],
-  run: Run,
+  plan: TripPlan,
   network: Network,
 ) -> Bool {
   nearest != missed
-    and (any call in calls { call.stop == nearest and run.makes(call) })
+    and (any call in calls { call.stop == nearest and plan.makes(call) })
     and every call in calls {
       call.stop == missed
-        or not run.makes(call)
+        or not plan.makes(call)
         or squared_gap(network, missed, nearest) <= squared_gap(network, missed, call.stop)
     }
 }
@@ -92,9 +92,9 @@ spec fn lists(notices: Notices, stop: StopId, route: Text, due: Int) -> Bool {
 }
 
 // A notice ends by promising that any other bus will call, so it has to list every one that won't.
-spec fn warns_of(notices: Notices, run: Run, network: Network) -> Bool {
-  network.routes.get(Int(run.trip.route)) is some(route) and every call in route.calls {
-    run.makes(call) or lists(notices, call.stop, route.title(), run.trip.departs + call.due)
+spec fn warns_of(notices: Notices, plan: TripPlan, network: Network) -> Bool {
+  network.routes.get(Int(plan.trip.route)) is some(route) and every call in route.calls {
+    plan.makes(call) or lists(notices, call.stop, route.title(), plan.trip.departs + call.due)
   }
 }
 
@@ -108,50 +108,50 @@ spec fn holds(notices: Notices, stop: StopId, miss: Miss) -> Bool {
   notices.get(stop) is some(notice) and notice.has(miss)
 }
 
-pub fn by_stop(network: Network, runs: [Run]) -> Notices {
+pub fn by_stop(network: Network, plans: [TripPlan]) -> Notices {
   claim every stop: StopId, route: Text {
-    names(result, stop, route) == runs.any(run => is_missed_by(run, stop, route, network))
+    names(result, stop, route) == plans.any(plan => is_missed_by(plan, stop, route, network))
   }
 
   claim every stop, notice in result {
     every miss in notice {
-      any run in runs { reports(miss, stop, run, network) }
+      any plan in plans { reports(miss, stop, plan, network) }
     }
   }
 
-  claim every run in runs { warns_of(result, run, network) }
+  claim every plan in plans { warns_of(result, plan, network) }
 
   var notices = Map<StopId, List<Miss>>()
-  for run in runs { add_run(edit notices, network, run) }
+  for plan in plans { add_trip(edit notices, network, plan) }
 
   notices
 }
 
-fn add_run(edit notices: Notices, network: Network, run: Run) {
+fn add_trip(edit notices: Notices, network: Network, plan: TripPlan) {
   claim every stop: StopId, route: Text {
     names(notices, stop, route)
-      == (names(old notices, stop, route) or is_missed_by(run, stop, route, network))
+      == (names(old notices, stop, route) or is_missed_by(plan, stop, route, network))
   }
 
   claim every stop, notice in notices {
     every miss in notice {
-      holds(old notices, stop, miss) or reports(miss, stop, run, network)
+      holds(old notices, stop, miss) or reports(miss, stop, plan, network)
     }
   }
 
-  claim warns_of(notices, run, network) and keeps_all(old notices, notices)
+  claim warns_of(notices, plan, network) and keeps_all(old notices, notices)
 
-  its_route = network.routes[run.trip.route]
-  made = its_route.calls.filter(call => run.makes(call))
+  its_route = network.routes[plan.trip.route]
+  made = its_route.calls.filter(call => plan.makes(call))
   for at, call in its_route.calls {
     invariant every stop: StopId, route: Text {
       names(notices, stop, route)
         == (names(old notices, stop, route)
           or (its_route.title() == route
-            and its_route.calls[..at].any(done => done.stop == stop and not run.makes(done))))
+            and its_route.calls[..at].any(done => done.stop == stop and not plan.makes(done))))
     }
 
-    if run.makes(call) { continue }
+    if plan.makes(call) { continue }
     instead = nearest_other(network, call.stop, made).map(nearest => Instead {
       stop: nearest,
       is_last_call: made.all(other => other.stop != nearest or made.last() == other),
@@ -160,8 +160,8 @@ fn add_run(edit notices: Notices, network: Network, run: Run) {
 
     add_miss(edit notices, call.stop, Miss {
       route: its_route.title(),
-      due: run.trip.departs + call.due,
-      is_cancelled: run.outcome is :cancelled,
+      due: plan.trip.departs + call.due,
+      is_cancelled: plan.outcome is :cancelled,
       instead,
     })
   }

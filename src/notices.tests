@@ -5,9 +5,9 @@ import ./planner
 
 // Each miss, as "stop: route, time > the stop to use".
 fn misses(depot: Depot, closed: Str) -> List<Text> {
-  runs = planner.plan_day(depot, closing(closed), 500).flat_map(plan => plan.runs)
+  plans = planner.plan_day(depot, closing(closed), 500).flat_map(duty => duty.trips)
   var lines = List<Text>()
-  for stop, notice in by_stop(depot.network, runs) {
+  for stop, notice in by_stop(depot.network, plans) {
     for miss in notice {
       instead = miss.instead.map(it => {
         depot.network.stops[it.stop].code + (if it.is_last_call { " (last)" } else { "" })

@@ -9,7 +9,7 @@ fn outcomes(
   stop_worth: StopWorth = 500,
 ) -> List<Text> {
   depot = depot_with(trips, routes_added)
-  plan_day(depot, closing(closed), stop_worth)[0].runs.map(run => match run.outcome {
+  plan_day(depot, closing(closed), stop_worth)[0].trips.map(plan => match plan.outcome {
     :usual => "usual"
     :diverted(course) => path_of(course, depot.map)
     :cancelled => "cancelled"
@@ -100,7 +100,7 @@ test "a bus leaves its route later, and goes further, if by then a street has re
 
   // That makes it late enough to go round another closure, which its sheet has to name.
   also_closed = closing(closed + "East Street,H4,N4,08:21,,")
-  expect plan_day(depot_with(["single slow 08:00"], route), also_closed, 500)[0].runs[0].causes
+  expect plan_day(depot_with(["single slow 08:00"], route), also_closed, 500)[0].trips[0].causes
     == [0, 4]
 }
 
@@ -114,7 +114,7 @@ fn divided_course(path: Str, closed: Str) -> Text {
   files.trips = millbrook.trips_file("D1,Ann,single-decker,r,07:00")
   depot = depots.load(files)
   listed = closure_file.load(depot.map, "", millbrook.closures_file(closed))
-  :diverted(course) = plan_day(depot, listed, 500)[0].runs[0].outcome else return "not diverted"
+  :diverted(course) = plan_day(depot, listed, 500)[0].trips[0].outcome else return "not diverted"
   path_of(course, depot.map)
 }
 

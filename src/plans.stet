@@ -9,7 +9,7 @@ import ./routes { Call }
 pub type Outcome = usual | diverted(Frozen<Course>) | cancelled
 
 // What happens to one trip.
-pub data Run {
+pub data TripPlan {
   trip: Trip,
   outcome: Outcome,
   causes: List<RowNumber>,  // the closures that block its route
@@ -18,9 +18,9 @@ pub data Run {
   late: Int,                // how many seconds late it may finish
 }
 
-pub data DutyPlan { name: Text, driver: Text, runs: List<Run> }
+pub data DutyPlan { name: Text, driver: Text, trips: List<TripPlan> }
 
-pub fn Run.makes(self, call: Call) -> Bool {
+pub fn TripPlan.makes(self, call: Call) -> Bool {
   claim result
     == (@outcome is :usual
       or (@outcome is :diverted(course)
@@ -34,7 +34,7 @@ pub fn Run.makes(self, call: Call) -> Bool {
 }
 
 // A bus that doesn't run from end to end is left out of place, and only a person can sort that out.
-pub fn Run.is_stranded(self, depot: Depot) -> Bool {
+pub fn TripPlan.is_stranded(self, depot: Depot) -> Bool {
   match @outcome {
     :usual => false
     :diverted(course) => course.is_cut_short(depot.route_of(@trip))
@@ -45,19 +45,19 @@ pub fn Run.is_stranded(self, depot: Depot) -> Bool {
 pub const long_delay_minutes = 15
 
 // No detour is too long for a trip that can run in full, so a person has to judge the worst.
-pub fn Run.has_long_delay(self, depot: Depot) -> Bool {
+pub fn TripPlan.has_long_delay(self, depot: Depot) -> Bool {
   @outcome is :diverted(_) and @late > long_delay_minutes * clock.minute and not @is_stranded(depot)
 }
 
 // The latest that the trip may end.
-pub fn Run.finish_time(self, depot: Depot) -> Int {
+pub fn TripPlan.finish_time(self, depot: Depot) -> Int {
   @trip.departs + depot.route_of(@trip).running_time() + @late
 }
 
-pub fn Run.is_over(self, depot: Depot, now: Int) -> Bool {
+pub fn TripPlan.is_over(self, depot: Depot, now: Int) -> Bool {
   claim result == (@trip.departs + depot.route_of(@trip).running_time() + @late < now)
 
   @finish_time(depot) < now
 }
 
-pub fn DutyPlan.is_affected(self) -> Bool { @runs.any(run => run.outcome is not :usual) }
+pub fn DutyPlan.is_affected(self) -> Bool { @trips.any(plan => plan.outcome is not :usual) }

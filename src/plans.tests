@@ -10,7 +10,7 @@ test "a delay is long from a second over 15 minutes, and only on a diverted trip
     ("High Street,,,,,\nHospital Road,,,,,", false),
   )
   depot = depot_with(["single 7-out 08:00"])
-  run = plan_day(depot, closing(closed), 500)[0].runs[0]
-  expect not Run { ..run, late: 900 }.has_long_delay(depot)
-  expect Run { ..run, late: 901 }.has_long_delay(depot) == is_diverted_in_full
+  plan = plan_day(depot, closing(closed), 500)[0].trips[0]
+  expect not TripPlan { ..plan, late: 900 }.has_long_delay(depot)
+  expect TripPlan { ..plan, late: 901 }.has_long_delay(depot) == is_diverted_in_full
 }

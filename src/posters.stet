@@ -4,24 +4,24 @@ import ./depots { Depot }
 import ./due_times
 import ./notices { Instead, Miss }
 import ./pages { Dateline, Page }
-import ./plans { Run }
+import ./plans { TripPlan }
 import ./routes { StopId }
 
 // When each route's buses are due at one stop, whether they call or not.
 type Timetable = Map<Text, List<Int>>
 
 // The pages come in the order of the depot's list of stops.
-pub fn all_pages(depot: Depot, runs: [Run], dateline: Dateline) -> Map<StopId, Page> {
-  missed = notices.by_stop(depot.network, runs)
+pub fn all_pages(depot: Depot, plans: [TripPlan], dateline: Dateline) -> Map<StopId, Page> {
+  missed = notices.by_stop(depot.network, plans)
   var untouched = Set<StopId>()  // the stops at which buses are due, and all of them call
   var timetables = Map<StopId, Timetable>()  // for the rest
-  for run in runs {
-    route = depot.route_of(run.trip)
+  for plan in plans {
+    route = depot.route_of(plan.trip)
     title = route.title()
     for call in route.calls {
       if missed.has(call.stop) {
         edit timetable = timetables.get_or_insert(call.stop, Map())
-        timetable.get_or_insert(title, []).push(run.trip.departs + call.due)
+        timetable.get_or_insert(title, []).push(plan.trip.departs + call.due)
       } else {
         untouched.add(call.stop)
       }

@@ -5,9 +5,9 @@ import ./planner
 // The text of each notice, on one line.
 fn posted(trips: [Str], closed: Str, routes_added: Str = "") -> List<Text> {
   depot = depot_with(trips, routes_added)
-  runs = planner.plan_day(depot, closing(closed), 500)[0].runs
+  plans = planner.plan_day(depot, closing(closed), 500)[0].trips
   date = time.Date.of(2027, 1, 8) else panic("that's a date")
-  all_pages(depot, runs, Dateline { date, updated: none })
+  all_pages(depot, plans, Dateline { date, updated: none })
     .values()
     .map(page => pages.join([page]).words().list().join(" "))
 }

@@ -5,51 +5,55 @@ import ./courses { Course }
 import ./depots { Bus, Depot }
 import ./directions { Directions }
 import ./pages { Dateline, Page }
-import ./plans { DutyPlan, Run }
+import ./plans { DutyPlan, TripPlan }
 import ./routes { Call, Route, RouteId }
 
 // Trips that have all of this in common share one set of directions.
 data Diversion { route: RouteId, bus: Bus, course: Course, parts: List<Directions> }
 
-pub fn page(depot: Depot, closures: [Closure], plan: DutyPlan, dateline: Dateline) -> Page {
-  var diversions = List<(Diversion, List<Run>)>(), rows = List<List<Text>>()
-  for run in plan.runs {
-    status = match run.outcome {
-      :usual => "as usual{clock.lateness_text(run.late)}"
+pub fn page(depot: Depot, closures: [Closure], duty: DutyPlan, dateline: Dateline) -> Page {
+  var diversions = List<(Diversion, List<TripPlan>)>(), rows = List<List<Text>>()
+  for plan in duty.trips {
+    status = match plan.outcome {
+      :usual => "as usual{clock.lateness_text(plan.late)}"
       :cancelled => "CANCELLED: call control"
       :diverted(course) => {
-        index = add_run(edit diversions, diversion_of(depot, run, course), run)
-        "DIVERSION {index + 1}{clock.lateness_text(run.late)}"
+        index = add_trip(edit diversions, diversion_of(depot, plan, course), plan)
+        "DIVERSION {index + 1}{clock.lateness_text(plan.late)}"
       }
     }
 
-    rows.push([clock.depot_text(run.trip.departs), depot.route_of(run.trip).title(), status])
+    rows.push([clock.depot_text(plan.trip.departs), depot.route_of(plan.trip).title(), status])
   }
 
-  var page = Page.new("DIVERSION SHEET: DUTY {plan.name}, {plan.driver}", dateline.depot_text())
+  var page = Page.new("DIVERSION SHEET: DUTY {duty.name}, {duty.driver}", dateline.depot_text())
   page.add_table(rows)
   page.add_gap()
   page.add("Never run early: that could take you into a street before it reopens.")
 
-  for index, (diversion, runs) in diversions {
+  for index, (diversion, plans) in diversions {
     page.add_heading("DIVERSION {index + 1}: route {depot.network.routes[diversion.route].title()}")
-    add_facts(edit page, depot, closures, diversion, runs)
+    add_facts(edit page, depot, closures, diversion, plans)
     add_steps(edit page, depot, diversion)
   }
 
   page
 }
 
-fn diversion_of(depot: Depot, run: Run, course: Course) -> Diversion {
-  parts = run.gaps.map(gap => directions.for_gap(depot.map, depot.network, course, gap))
-  Diversion { route: run.trip.route, bus: run.trip.bus, course, parts }
+fn diversion_of(depot: Depot, plan: TripPlan, course: Course) -> Diversion {
+  parts = plan.gaps.map(gap => directions.for_gap(depot.map, depot.network, course, gap))
+  Diversion { route: plan.trip.route, bus: plan.trip.bus, course, parts }
 }
 
-// Lists a run under its diversion, and returns that diversion's index.
-fn add_run(edit listed: List<(Diversion, List<Run>)>, diversion: Diversion, run: Run) -> Int {
+// Lists a trip under its diversion, and returns that diversion's index.
+fn add_trip(
+  edit listed: List<(Diversion, List<TripPlan>)>,
+  diversion: Diversion,
+  plan: TripPlan,
+) -> Int {
   index = listed.find_where(entry => entry.0 == diversion) else listed.size
   if index == listed.size { listed.push((diversion, [])) }
-  listed[index].1.push(run)
+  listed[index].1.push(plan)
   index
 }
 
@@ -58,11 +62,13 @@ fn add_facts(
   depot: Depot,
   closures: [Closure],
   diversion: Diversion,
-  runs: [Run],
+  plans: [TripPlan],
 ) {
-  page.add(runs.map(run => clock.depot_text(run.trip.departs)).join(", "), lead: "Trips:   ")
+  page.add(plans.map(plan => clock.depot_text(plan.trip.departs)).join(", "), lead: "Trips:   ")
   for closure in closures {
-    if runs.any(run => run.causes.has(closure.row)) { page.add(closure.text(), lead: "Closed:  ") }
+    if plans.any(plan => plan.causes.has(closure.row)) {
+      page.add(closure.text(), lead: "Closed:  ")
+    }
   }
 
   // Buses get swapped during the day, and the driver is the last one who can notice.

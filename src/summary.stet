@@ -5,7 +5,7 @@ import ./clock
 import ./closures { Closure }
 import ./depots { Depot }
 import ./pages { Dateline, Page }
-import ./plans { DutyPlan, Run, long_delay_minutes }
+import ./plans { DutyPlan, TripPlan, long_delay_minutes }
 
 pub fn page(
   depot: Depot,
@@ -15,13 +15,13 @@ pub fn page(
   dateline: Dateline,
 ) -> Page {
   var page = Page.new("DIVERSIONS: DISPATCHER'S SUMMARY", dateline.depot_text())
-  changed = day.sum(plan => plan.runs.count(run => run.outcome is not :usual))
-  page.add("Trips changed: {changed} of {day.sum(plan => plan.runs.size)}")
-  page.add("Duties with a sheet: {day.count(plan => plan.is_affected())} of {day.size}")
+  changed = day.sum(duty => duty.trips.count(plan => plan.outcome is not :usual))
+  page.add("Trips changed: {changed} of {day.sum(duty => duty.trips.size)}")
+  page.add("Duties with a sheet: {day.count(duty => duty.is_affected())} of {day.size}")
   add_actions(edit page, depot, day, alerts)
   add_closures(edit page, closures, day)
-  for plan in day {
-    add_duty(edit page, depot, plan, plan.runs.filter(run => run.outcome is not :usual))
+  for duty in day {
+    add_duty(edit page, depot, duty, duty.trips.filter(plan => plan.outcome is not :usual))
   }
 
   page
@@ -39,14 +39,14 @@ pub fn changes_page(
 ) -> Page {
   since = previous.map(time => clock.depot_text(time)) else "THE FIRST PRINTOUT"
   var page = Page.new("DIVERSIONS: CHANGES SINCE {since}", dateline.depot_text())
-  changed = changes.trips.sum(plan => plan.runs.size)
-  page.add("Trips changed: {changed} of {day.sum(plan => plan.runs.size)}")
+  changed = changes.duties.sum(duty => duty.trips.size)
+  page.add("Trips changed: {changed} of {day.sum(duty => duty.trips.size)}")
   page.add("Duties with a new sheet: {changes.sheets.printed.size} of {day.size}")
-  add_actions(edit page, depot, changes.trips, alerts)
+  add_actions(edit page, depot, changes.duties, alerts)
   add_closures(edit page, closures, day)
-  for plan in changes.trips { add_duty(edit page, depot, plan, plan.runs) }
+  for duty in changes.duties { add_duty(edit page, depot, duty, duty.trips) }
 
-  withdrawn = changes.sheets.withdrawn.map(plan => "Sheet for duty {plan.name}")
+  withdrawn = changes.sheets.withdrawn.map(duty => "Sheet for duty {duty.name}")
     + changes.notices.withdrawn.map(stop => "Notice at {depot.stop_and_street(stop)}")
   if not withdrawn.is_empty() { page.add_heading("Withdraw") }
   for name in withdrawn { page.add(name, lead: "  - ") }
@@ -59,11 +59,11 @@ pub fn needs_action(depot: Depot, day: [DutyPlan], alerts: [Alert]) -> Bool {
 }
 
 fn count_stranded(depot: Depot, day: [DutyPlan]) -> Int {
-  day.sum(plan => plan.runs.count(run => run.is_stranded(depot)))
+  day.sum(duty => duty.trips.count(plan => plan.is_stranded(depot)))
 }
 
 fn count_long_delays(depot: Depot, day: [DutyPlan]) -> Int {
-  day.sum(plan => plan.runs.count(run => run.has_long_delay(depot)))
+  day.sum(duty => duty.trips.count(plan => plan.has_long_delay(depot)))
 }
 
 fn add_actions(edit page: Page, depot: Depot, day: [DutyPlan], alerts: [Alert]) {
@@ -97,7 +97,7 @@ fn add_closures(edit page: Page, closures: [Closure], day: [DutyPlan]) {
   page.add_heading("Closures")
   if closures.is_empty() { page.add("None.", lead: "  ") }
   for closure in closures {
-    count = day.sum(plan => plan.runs.count(run => run.causes.has(closure.row)))
+    count = day.sum(duty => duty.trips.count(plan => plan.causes.has(closure.row)))
     page.add(
       "{history(closure)}{closure.text()}: in the way of {count.with_noun("trip", "trips")}",
       lead: "  - ",
@@ -105,10 +105,10 @@ fn add_closures(edit page: Page, closures: [Closure], day: [DutyPlan]) {
   }
 }
 
-fn add_duty(edit page: Page, depot: Depot, plan: DutyPlan, runs: [Run]) {
-  if runs.is_empty() { return }
-  page.add_heading("Duty {plan.name}: {plan.driver}")
-  page.add_table(runs.map(run => row(depot, run)))
+fn add_duty(edit page: Page, depot: Depot, duty: DutyPlan, plans: [TripPlan]) {
+  if plans.is_empty() { return }
+  page.add_heading("Duty {duty.name}: {duty.driver}")
+  page.add_table(plans.map(plan => row(depot, plan)))
 }
 
 fn call_text(depot: Depot, alert: Alert) -> Text {
@@ -124,16 +124,16 @@ fn history(closure: Closure) -> Text {
   if closure.added is some(time) { "Added at {clock.depot_text(time)}: " } else { "" }
 }
 
-fn row(depot: Depot, run: Run) -> List<Text> {
-  route = depot.route_of(run.trip)
-  missed = route.calls.count(call => not run.makes(call)).with_noun("stop", "stops")
-  mark = if run.has_long_delay(depot) { "LONG DELAY, " } else { "" }
-  effect = match run.outcome {
-    :usual => "as usual{clock.lateness_text(run.late)}"
+fn row(depot: Depot, plan: TripPlan) -> List<Text> {
+  route = depot.route_of(plan.trip)
+  missed = route.calls.count(call => not plan.makes(call)).with_noun("stop", "stops")
+  mark = if plan.has_long_delay(depot) { "LONG DELAY, " } else { "" }
+  effect = match plan.outcome {
+    :usual => "as usual{clock.lateness_text(plan.late)}"
     :diverted(course) if course.is_cut_short(route) => "CUT SHORT, misses {missed}"
-    :diverted(_) => "{mark}misses {missed}{clock.lateness_text(run.late)}"
+    :diverted(_) => "{mark}misses {missed}{clock.lateness_text(plan.late)}"
     :cancelled => "CANCELLED"
   }
 
-  [clock.depot_text(run.trip.departs), route.title(), effect]
+  [clock.depot_text(plan.trip.departs), route.title(), effect]
 }
