@@ -1,5 +1,6 @@
 // Finds the buses that are already on the road, and whose plans could take them into a closure
-// that's been listed since. Control has to call their drivers.
+// that's been listed since. Control has to call their drivers. In the code that's an alert, since a
+// Call is a bus's visit to a stop.
 import ./closures { Closure, listed_at }
 import ./courses { Course, Crossing, Passage }
 import ./depots { Depot, Trip }

@@ -6,7 +6,7 @@ import io
 import system
 import time
 import zone
-import ./alerts { Alert }
+import ./alerts
 import ./changes
 import ./closures { Closure }
 import ./depots { Depot, Files }
@@ -77,14 +77,14 @@ fn make_pages(options: Options) -> Output {
 
 pub fn printout(depot: Depot, closed: [Closure], day: [DutyPlan], date: time.Date) -> Output {
   dateline = Dateline { date, updated: updates.latest(closed)?.now }
-  calls = dateline.updated.map(now => alerts.for_day(depot, closed, day, now)) else []
-  var printed: List<Page> = [summary.page(depot, closed, day, calls, dateline)]
+  alerted = dateline.updated.map(now => alerts.for_day(depot, closed, day, now)) else []
+  var printed: List<Page> = [summary.page(depot, closed, day, alerted, dateline)]
   for duty in day {
     if duty.is_affected() { printed.push(sheets.page(depot, closed, duty, dateline)) }
   }
 
   printed.append(posters.all_pages(depot, day.flat_map(duty => duty.trips), dateline).values())
-  Output { text: pages.join(printed), needs_dispatcher: summary.needs_action(depot, day, calls) }
+  Output { text: pages.join(printed), needs_dispatcher: summary.needs_action(depot, day, alerted) }
 }
 
 pub fn changes_printout(
@@ -99,13 +99,15 @@ pub fn changes_printout(
 
   dateline = Dateline { date, updated: update.now }
   changed = changes.between(depot, before, after, update.now, dateline)
-  calls = alerts.for_day(depot, closed, after, update.now)
-  printed = [summary.changes_page(depot, closed, after, changed, calls, update.previous, dateline)]
+  alerted = alerts.for_day(depot, closed, after, update.now)
+  printed = [
+    summary.changes_page(depot, closed, after, changed, alerted, update.previous, dateline),
+  ]
     + changed.sheets.printed.map(duty => sheets.page(depot, closed, duty, dateline))
     + changed.notices.printed
   Output {
     text: pages.join(printed),
-    needs_dispatcher: summary.needs_action(depot, changed.duties, calls),
+    needs_dispatcher: summary.needs_action(depot, changed.duties, alerted),
   }
 }
 

@@ -988,9 +988,9 @@ fn Town.first_danger(self, result: Result, late: Int, now: Int) -> (Int, Int)? {
   none
 }
 
-// How each call begins, and the row of its works, in the order that they should be made.
-fn Town.calls_needed(self, results: [Result], now: Int) -> List<(Text, Int)> {
-  var calls = List<(Int, Text, Int)>()
+// How each alert begins, and the row of its works, in the order that they should be made.
+fn Town.alerts_needed(self, results: [Result], now: Int) -> List<(Text, Int)> {
+  var alerts = List<(Int, Text, Int)>()
   for index, late in @start_delays(results) {
     (job, moves) = (results[index].job, results[index].moves)
     if job.departs >= now { continue }
@@ -999,18 +999,18 @@ fn Town.calls_needed(self, results: [Result], now: Int) -> List<(Text, Int)> {
     stop = moves[..danger].last_where(move => line.has_stop_on(move)) else moves[0]
     due = job.departs + (stop.at else panic("a stop is on its line"))
     trip = "duty {job.duty}, on the {time_text(job.departs)} {line.number} to {line.towards}"
-    calls.push(
+    alerts.push(
       (due, "Driver, {trip}. After Stop ({stop.block.stop_code()}), due {time_text(due)}", row)
     )
   }
 
-  calls.sorted_by(call => call.0).map(call => (call.1, call.2))
+  alerts.sorted_by(alert => alert.0).map(alert => (alert.1, alert.2))
 }
 
-fn calls_in(summary: Str) -> List<(Text, Int)> {
-  on_one_line(summary).split_text("ACTION NEEDED: Call ").list()[1..].map(call => {
-    row = text_between(call, "(works ", ").")?.to_int() else panic("no closure in {call}")
-    ("{call.cut_text(", it may meet ").0}", row)
+fn alerts_in(summary: Str) -> List<(Text, Int)> {
+  on_one_line(summary).split_text("ACTION NEEDED: Call ").list()[1..].map(alert => {
+    row = text_between(alert, "(works ", ").")?.to_int() else panic("no closure in {alert}")
+    ("{alert.cut_text(", it may meet ").0}", row)
   })
 }
 
@@ -1019,7 +1019,7 @@ test "the summary names just the buses that have left and could still meet a clo
   for now in day.updates() {
     town = day.known_at(now)
     morning = run_program(town)
-    expect calls_in(morning.pages[0]) == town.calls_needed(morning.results, now)
+    expect alerts_in(morning.pages[0]) == town.alerts_needed(morning.results, now)
   }
 }
 
@@ -1130,7 +1130,7 @@ test "--changes has just the trips and the pages that the latest update changed"
   expect reprint.withdrawn.sorted()
     == differing.keys().filter(name => not town.is_about(name, to_come)).sorted()
   expect reprint.summary.contains("Trips changed: {changed.size} of {town.jobs.size}\n")
-  expect calls_in(reprint.summary) == calls_in(full.pages[0])
+  expect alerts_in(reprint.summary) == alerts_in(full.pages[0])
 
   stranded = changed.count(result => not town.lines[result.job.line].is_run_in_full(result.moves))
   expect (text_between(reprint.summary, "No way round for ", " ") else "0").to_int() == stranded

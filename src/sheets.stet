@@ -87,7 +87,7 @@ fn add_facts(
   names = if missed.is_empty() {
     "no stops"
   } else {
-    missed.map(call => call_text(depot, route, call)).join(", ")
+    missed.map(call => stop_text(depot, route, call)).join(", ")
   }
 
   page.add(names, lead: "Misses:  ")
@@ -100,7 +100,7 @@ fn add_steps(edit page: Page, depot: Depot, diversion: Diversion) {
   if route.calls.first() != first {
     page.add_gap()
     page.add(
-      "START at {call_and_street(depot, route, first)}. Call control for the way there.",
+      "START at {stop_and_street_text(depot, route, first)}. Call control for the way there.",
       lead: "  ",
     )
   }
@@ -115,27 +115,27 @@ fn add_steps(edit page: Page, depot: Depot, diversion: Diversion) {
   if route.calls.last() != last {
     page.add_gap()
     page.add(
-      "END at {call_and_street(depot, route, last)}. Call control before you go on.",
+      "END at {stop_and_street_text(depot, route, last)}. Call control before you go on.",
       lead: "  ",
     )
   }
 }
 
 fn steps(depot: Depot, route: Route, part: Directions) -> List<Text> {
-  var steps: List<Text> = ["Call at {call_and_street(depot, route, part.from)}."]
+  var steps: List<Text> = ["Call at {stop_and_street_text(depot, route, part.from)}."]
   for instruction in part.instructions { steps.push(instruction.text()) }
   steps.push(
-    "After {part.last_metres.with_commas()} m, call at {call_text(depot, route, part.to)}. "
+    "After {part.last_metres.with_commas()} m, call at {stop_text(depot, route, part.to)}. "
       + "You're back on your route."
   )
   steps
 }
 
-fn call_text(depot: Depot, route: Route, call: Call) -> Text {
+fn stop_text(depot: Depot, route: Route, call: Call) -> Text {
   depot.network.stops[call.stop].title() + which_visit(route, call)
 }
 
-fn call_and_street(depot: Depot, route: Route, call: Call) -> Text {
+fn stop_and_street_text(depot: Depot, route: Route, call: Call) -> Text {
   depot.stop_and_street(call.stop) + which_visit(route, call)
 }
 

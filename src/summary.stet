@@ -69,7 +69,7 @@ fn count_long_delays(depot: Depot, day: [DutyPlan]) -> Int {
 fn add_actions(edit page: Page, depot: Depot, day: [DutyPlan], alerts: [Alert]) {
   for alert in alerts {
     page.add_gap()
-    page.add(call_text(depot, alert), lead: "ACTION NEEDED: ")
+    page.add(alert_text(depot, alert), lead: "ACTION NEEDED: ")
   }
 
   stranded = count_stranded(depot, day)
@@ -111,7 +111,7 @@ fn add_duty(edit page: Page, depot: Depot, duty: DutyPlan, plans: [TripPlan]) {
   page.add_table(plans.map(plan => row(depot, plan)))
 }
 
-fn call_text(depot: Depot, alert: Alert) -> Text {
+fn alert_text(depot: Depot, alert: Alert) -> Text {
   (trip, stop) = (alert.trip, depot.network.stops[alert.after.stop])
   "Call {alert.driver}, duty {alert.duty}, "
     + "on the {clock.depot_text(trip.departs)} {depot.route_of(trip).title()}. "
