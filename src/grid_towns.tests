@@ -227,7 +227,21 @@ fn Town.random_works(self, edit rng: random.Rng, all_day: Bool) -> Works {
   }
 }
 
-pub fn generate(seed: u32, closed_all_day: Bool) -> Town {
+// A town with three duties of three trips, whose works come and go unless they're `closed_all_day`.
+// With the same seed, `has_updates` and `is_busy` only add to the same town.
+pub fn generate(
+  seed: u32,
+  closed_all_day: Bool = false,
+  has_updates: Bool = false,
+  is_busy: Bool = false,
+) -> Town {
+  var town = plain_town(seed, closed_all_day)
+  if has_updates { town.add_updates() }
+  if is_busy { town.add_extra_buses() }
+  town
+}
+
+fn plain_town(seed: u32, closed_all_day: Bool) -> Town {
   // Half the towns run through midnight, where the depot's times and a passenger's part.
   var town = Town { seed, opens: if seed % 2 == 0 { 0 } else { 23 * 60 + 50 } }
   var rng = random.new(seed)
@@ -270,15 +284,14 @@ pub fn generate(seed: u32, closed_all_day: Bool) -> Town {
   town
 }
 
-// A town whose works are added, removed and altered while its buses run, if it `has_updates`.
-pub fn generate_day(seed: u32, has_updates: Bool) -> Town {
-  var town = generate(seed, closed_all_day: false), rng = random.new(~seed)
-  if not has_updates { return town }
+// Has the works added, removed and altered while the buses run.
+fn Town.add_updates(edit self) {
+  var rng = random.new(~@seed)
 
   // There are few times to choose from, so that one update often has several rows.
-  times = List.filled_by(4, _ => town.opens + rng.below(25))
+  times = List.filled_by(4, _ => @opens + rng.below(25))
   var altered = List<Works>()
-  for edit works in town.works {
+  for edit works in @works {
     (one, other) = (times[rng.below(4)], times[rng.below(4)])
     if rng.below(3) > 0 { works.added = one }
     if other <= (works.added else 0) or rng.below(3) == 0 { continue }
@@ -289,23 +302,17 @@ pub fn generate_day(seed: u32, has_updates: Bool) -> Town {
     }
   }
 
-  town.works.append(altered)
-  town
+  @works.append(altered)
 }
 
-// The same day, with enough buses for long lists on its notices if it `is_busy`. Each extra bus
-// makes one trip, and most are on the first line.
-pub fn generate_traffic(seed: u32, has_updates: Bool, is_busy: Bool) -> Town {
-  var town = generate_day(seed, has_updates), rng = random.new(seed +% 1)
-  if not is_busy { return town }
-
+// Adds enough buses for long lists on the notices. Each makes one trip, most on the first line.
+fn Town.add_extra_buses(edit self) {
+  var rng = random.new(@seed +% 1)
   for duty in 3..40 {
     line = max(rng.below(6) - 3, 0)
     is_tall = rng.below(4) == 0
-    town.jobs.push(Job { duty, line, is_tall, departs: town.opens + rng.below(45) })
+    @jobs.push(Job { duty, line, is_tall, departs: @opens + rng.below(45) })
   }
-
-  town
 }
 
 // The town with just the works that are listed at this minute.
@@ -408,7 +415,7 @@ pub fn Town.closures_file(self) -> Text {
 }
 
 test "each town is accepted, and each closure shuts just what was meant" (seed: u32) {
-  town = generate(seed, false)
+  town = generate(seed)
   map = depots.load(town.files()).map
   expect map.links.size == town.all_blocks().size - town.no_entry.size
   for block in town.all_blocks().filter(block => not town.no_entry.has(block)) {
@@ -428,7 +435,7 @@ test "each town is accepted, and each closure shuts just what was meant" (seed: 
 }
 
 test "the closures are given in every way that a dispatcher may" {
-  works = List.filled_by(20, seed => generate(u32(seed), false)).flat_map(town => town.works)
+  works = List.filled_by(20, seed => generate(u32(seed))).flat_map(town => town.works)
   expect works.any(one => one.ends == ",") and works.any(one => one.ends.count("J") == 2)
   expect works.any(
     one => one.ends.contains("Row") and not one.ends.has('J') and one.blocks.size >= 6
@@ -440,7 +447,7 @@ test "the closures are given in every way that a dispatcher may" {
 }
 
 test "some lines are circles, with one stop or several, and some go round twice" {
-  lines = List.filled_by(40, seed => generate(u32(seed), false)).flat_map(town => town.lines)
+  lines = List.filled_by(40, seed => generate(u32(seed))).flat_map(town => town.lines)
   circles = lines.filter(line => line.blocks.first() == line.blocks.last())
   expect circles.any(line => line.stop_count() == 1) and circles.any(line => line.stop_count() > 2)
   expect circles.any(line => line.stop_count() > 1 and line.stops.size > 2 * line.stop_count())

@@ -187,7 +187,7 @@ fn Town.may_drive(self, job: Job, from: Block, to: Block) -> Bool {
 fn Move.keeps_to_line(self, next: Move) -> Bool { @at is some(at) and next.at == at + 1 }
 
 test "only trips that may meet a closure are diverted, and each sheet says how late" (seed: u32) {
-  town = grid_towns.generate_day(seed, has_updates: each(false, true))
+  town = grid_towns.generate(seed, has_updates: each(false, true))
   results = run_program(town).results
   for index, late in town.start_delays(results) {
     result = results[index]
@@ -208,7 +208,7 @@ test "only trips that may meet a closure are diverted, and each sheet says how l
 }
 
 test "a bus that drives its whole duty is never on a closed street, or across one" (seed: u32) {
-  town = grid_towns.generate_day(seed, has_updates: each(false, true))
+  town = grid_towns.generate(seed, has_updates: each(false, true))
   for duty in run_program(town).results.chunks_by(result => result.job.duty) {
     for pace in [5, 100, slowest_pace] {
       var now = 0
@@ -220,7 +220,7 @@ test "a bus that drives its whole duty is never on a closed street, or across on
 }
 
 test "a bus keeps to its line, or to turns and streets that it may take" (seed: u32) {
-  town = grid_towns.generate(seed, closed_all_day: false)
+  town = grid_towns.generate(seed)
   for result in run_program(town).results {
     (job, moves) = (result.job, result.moves)
     for at, move in moves {
@@ -247,7 +247,7 @@ fn text_between(text: Str, before: Str, after: Str) -> Text? {
 }
 
 test "each detour goes round a closure that the trip's sheet gives as a cause" (seed: u32) {
-  town = grid_towns.generate_day(seed, has_updates: each(false, true))
+  town = grid_towns.generate(seed, has_updates: each(false, true))
   for result in run_program(town).results {
     causes = result.causes.map(index => town.works[index])
     on_line = result.moves.filter_map(move => move.at)
@@ -369,7 +369,7 @@ fn Town.follow_sheet(self, line: Line, sheet: Str) -> List<Driven> {
 }
 
 test "a driver who follows the sheet drives the course that was planned" (seed: u32) {
-  town = grid_towns.generate(seed, closed_all_day: false)
+  town = grid_towns.generate(seed)
   for result in run_program(town).results {
     expect town.follow_sheet(town.lines[result.job.line], result.sheet).map(it => it.block)
       == result.moves.map(move => move.block)
@@ -413,7 +413,7 @@ fn Town.hurry(self, driven: [Driven], leaves: Int, due: Int, pace: Int) {
 }
 
 test "however quick a detour is, a driver who follows the sheet meets no closure" (seed: u32) {
-  town = grid_towns.generate_day(seed, has_updates: each(false, true))
+  town = grid_towns.generate(seed, has_updates: each(false, true))
   for result in run_program(town).results {
     line = town.lines[result.job.line]
     driven = town.follow_sheet(line, result.sheet)
@@ -566,7 +566,7 @@ fn Town.is_good_advice(self, advice: Str, miss: Miss, untouched: [Block]) -> Boo
 }
 
 test "the printed notices list each missed bus and its nearest stop, and no others" (seed: u32) {
-  town = grid_towns.generate_traffic(seed, has_updates: false, is_busy: each(false, true))
+  town = grid_towns.generate(seed, is_busy: each(false, true))
   morning = run_program(town)
   listed = town.read_notices(morning.notices)
   misses = morning.results.flat_map(result => town.misses(result))
@@ -593,7 +593,7 @@ test "the printed notices list each missed bus and its nearest stop, and no othe
 }
 
 test "a line's times are shortened just where five or more have no other bus between" (seed: u32) {
-  town = grid_towns.generate_traffic(seed, has_updates: false, is_busy: true)
+  town = grid_towns.generate(seed, is_busy: true)
   morning = run_program(town)
   misses = morning.results.flat_map(result => town.misses(result))
   for line in due_lines(morning.notices) {
@@ -625,7 +625,7 @@ test "a line's times are shortened just where five or more have no other bus bet
 test "the busy towns have runs of every kind" {
   lines = List
     .filled_by(60, seed => {
-      due_lines(run_program(grid_towns.generate_traffic(u32(seed), false, is_busy: true)).notices)
+      due_lines(run_program(grid_towns.generate(u32(seed), is_busy: true)).notices)
     })
     .flat_map(found => found)
 
@@ -640,7 +640,7 @@ test "the busy towns have runs of every kind" {
 }
 
 test "a sheet gives its trips' and closures' times as the depot writes them" (seed: u32) {
-  town = grid_towns.generate(seed, closed_all_day: false)
+  town = grid_towns.generate(seed)
   for result in run_program(town).results {
     if result.is_usual or result.moves.is_empty() { continue }
     trips = text_between(result.sheet, "Trips: ", " Closed: ") else panic("no list of trips")
@@ -654,7 +654,7 @@ test "a sheet gives its trips' and closures' times as the depot writes them" (se
 }
 
 test "a sheet lists the calls that its bus misses" (seed: u32) {
-  town = grid_towns.generate(seed, closed_all_day: false)
+  town = grid_towns.generate(seed)
   for result in run_program(town).results {
     if result.is_usual or result.moves.is_empty() { continue }
     line = town.lines[result.job.line]
@@ -865,7 +865,7 @@ fn Town.least_timed_cost(self, job: Job, late: Int, in_full: Bool) -> Int? {
 test "as closures come and go, a trip takes the best full course, and isn't cut for nothing" (
   seed: u32,
 ) {
-  town = grid_towns.generate_day(seed, has_updates: each(false, true))
+  town = grid_towns.generate(seed, has_updates: each(false, true))
   results = run_program(town).results
   for index, late in town.start_delays(results) {
     (job, moves) = (results[index].job, results[index].moves)
@@ -884,7 +884,7 @@ test "as closures come and go, a trip takes the best full course, and isn't cut 
 
 // The program seldom needs this search, so it's tried here on trips that didn't.
 test "the search that follows the clock finds the best course" (seed: u32, late: u8) {
-  town = grid_towns.generate(seed, closed_all_day: false)
+  town = grid_towns.generate(seed)
   depot = depots.load(town.files())
   closed = closure_file.load(depot.map, "", town.closures_file())
   listing = listings.Listing.new(closed)
@@ -919,7 +919,7 @@ fn directions_in(sheet: Str) -> Text {
 }
 
 test "an update never changes a trip that has left" (seed: u32) {
-  town = grid_towns.generate_day(seed, has_updates: true)
+  town = grid_towns.generate(seed, has_updates: true)
   at_last = run_program(town).results
   for now in town.updates() {
     for index, before in run_program(town.known_at(now - 1)).results {
@@ -1015,7 +1015,7 @@ fn alerts_in(summary: Str) -> List<(Text, Int)> {
 }
 
 test "the summary names just the buses that have left and could still meet a closure" (seed: u32) {
-  day = grid_towns.generate_day(seed, has_updates: true)
+  day = grid_towns.generate(seed, has_updates: true)
   for now in day.updates() {
     town = day.known_at(now)
     morning = run_program(town)
@@ -1076,7 +1076,7 @@ fn Town.is_about(self, name: Str, results: [Result]) -> Bool {
 test "with each update's changes handed out, every trip that isn't over has the right pages" (
   seed: u32,
 ) {
-  day = grid_towns.generate_traffic(seed, has_updates: true, is_busy: each(false, true))
+  day = grid_towns.generate(seed, has_updates: true, is_busy: each(false, true))
   var held = Map.of(run_program(day.known_at(-1)).pages[1..], page => (name_of(page), copy page))
   for now in day.updates() {
     town = day.known_at(now)
@@ -1106,7 +1106,7 @@ test "with each update's changes handed out, every trip that isn't over has the 
 }
 
 test "--changes has just the trips and the pages that the latest update changed" (seed: u32) {
-  town = grid_towns.generate_traffic(seed, has_updates: true, is_busy: each(false, true))
+  town = grid_towns.generate(seed, has_updates: true, is_busy: each(false, true))
   now = town.updates().last() else return
   (before, full) = (run_program(town.known_at(now - 1)), run_program(town))
   changed = full.results.filter(result => {
@@ -1138,7 +1138,7 @@ test "--changes has just the trips and the pages that the latest update changed"
 }
 
 test "the random updates have every kind of outcome" {
-  towns = List.filled_by(60, seed => grid_towns.generate_day(u32(seed), has_updates: true))
+  towns = List.filled_by(60, seed => grid_towns.generate(u32(seed), has_updates: true))
   reprints = towns.filter(town => not town.updates().is_empty()).map(town => run_changes(town))
   seen = reprints.map(reprint => reprint.summary + reprint.pages.join("")).join("")
   for words in [
@@ -1152,7 +1152,7 @@ test "the random updates have every kind of outcome" {
 test "the random towns have every kind of outcome" {
   var sheets_seen = "", notices = List<Text>()
   for seed in 0..300 {
-    morning = run_program(grid_towns.generate(u32(seed), closed_all_day: false))
+    morning = run_program(grid_towns.generate(u32(seed)))
     for result in morning.results { sheets_seen.add(result.sheet) }
     notices.extend(morning.notices)
   }
