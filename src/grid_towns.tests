@@ -45,11 +45,18 @@ pub data Town {
 
 pub fn Block.reversed(self) -> Block { Block { from: @to, to: @from } }
 
+pub fn Line.title(self) -> Text { "{@number} to {@towards}" }
+
 // How many different stops the line has.
 pub fn Line.stop_count(self) -> Int { Set.of(@stops.map(at => @blocks[at])).size }
 
 // Works shut a spot if they go on from it in two directions or more.
 pub fn Works.shuts(self, spot: Spot) -> Bool { @blocks.count(block => block.from == spot) >= 2 }
+
+pub fn Works.is_in_force(self, from_second: Int, to_second: Int) -> Bool {
+  not (@from is some(start) and to_second < start * 60)
+    and not (@until is some(end) and end * 60 <= from_second)
+}
 
 pub fn Works.is_listed_at(self, minute: Int) -> Bool {
   (@added else 0) <= minute < (@removed else (48 * 60))
@@ -79,6 +86,54 @@ pub fn Town.metres(self, block: Block) -> Int {
 }
 
 pub fn Town.stop_metres(self, block: Block) -> Int { @metres(block) / 2 }
+
+pub fn Town.is_closed(self, block: Block, from_second: Int, to_second: Int) -> Bool {
+  @works.any(works => works.is_in_force(from_second, to_second) and works.blocks.has(block))
+}
+
+pub fn Town.is_shut(self, spot: Spot, from_second: Int, to_second: Int) -> Bool {
+  @works.any(works => works.is_in_force(from_second, to_second) and works.shuts(spot))
+}
+
+// The second at which a job is due at each junction of its line, at an even speed between stops.
+pub fn Town.timetable(self, job: Job) -> List<Int> {
+  line = @lines[job.line]
+  var times: List<Int> = [job.departs * 60]
+  for at in 1..line.blocks.size {
+    before = line.stops.last_where(stop => stop < at) else panic("a line starts at a stop")
+    after = line.stops.first_where(stop => stop >= at) else panic("a line ends at a stop")
+    driven =
+      line.blocks[before..at].sum(block => @metres(block)) - @stop_metres(line.blocks[before])
+    to_go = line.blocks[at..after].sum(block => @metres(block)) + @stop_metres(line.blocks[after])
+    times.push((job.departs + before) * 60 + (after - before) * 60 * driven / (driven + to_go))
+  }
+
+  times + [(job.departs + line.blocks.size - 1) * 60]
+}
+
+// How many degrees a bus turns to the left, which is negative to the right.
+pub fn Town.angle(self, from: Block, to: Block) -> F64 {
+  (a, b) = (@span(from), @span(to))
+  degrees = F64(a.0 * b.1 - a.1 * b.0).atan2(F64(a.0 * b.0 + a.1 * b.1)).to_degrees()
+  (degrees * 1e6).round() / 1e6
+}
+
+// What a driver would call a turn through this angle.
+pub fn words_for(angle: F64) -> Text {
+  side = if angle > 0.0 { "LEFT" } else { "RIGHT" }
+  if angle.abs() < 19.983107 { return "go STRAIGHT ON" }  // That's 4 across for 11 ahead.
+  if angle.abs() < 45.0 { return "bear {side}" }
+  if angle.abs() <= 135.0 { return "turn {side}" }
+  if angle.abs() < 180.0 { "turn sharp {side}" } else { "turn round" }
+}
+
+pub fn Town.may_drive(self, job: Job, from: Block, to: Block) -> Bool {
+  from.to == to.from
+    and @angle(from, to).abs() <= 150.0
+    and not @banned.has((from, to))
+    and not @no_entry.has(to)
+    and not (job.is_tall and @low.has(to))
+}
 
 fn pick(edit rng: random.Rng, blocks: [Block]) -> Block { blocks[rng.below(blocks.size)] }
 

@@ -1,104 +1,16 @@
 // Checks the rules in NOTES.md on random towns, by a model that shares no code with the program.
 import time
 import ./closure_file
-import ./courses { Course }
-import ./depots { Depot }
+import ./depots
 import ./detours { Extent, Problem, Schedule }
-import ./grid_towns { Block, Job, Line, Spot, Town, Works, time_text }
+import ./grid_towns { Block, Job, Line, Town, time_text, words_for }
 import ./listings
-import ./main { changes_printout, printout }
-import ./plans { TripPlan }
-import ./planner
-
-// A block that a bus drives, and its index in the line unless it's on a detour.
-data Move { block: Block, at: Int? }
-
-// `sheet` is what the driver's sheet says about this trip, and is empty if there's no sheet.
-data Result { job: Job, is_usual: Bool, moves: List<Move>, causes: List<Size>, sheet: Text }
-data Morning { pages: List<Text>, results: List<Result>, notices: List<Text> }
-
-fn run_program(town: Town) -> Morning {
-  date = time.Date.of(2027, 1, 8) else panic("that's a date")
-  depot = depots.load(town.files())
-  closed = closure_file.load(depot.map, "", town.closures_file())
-  day = planner.plan_day(depot, closed, 500)
-  plans = day.flat_map(duty => duty.trips)
-  printed = printout(depot, closed, day, date).text.split_text("\u{c}\n").list()
-  Morning {
-    pages: printed.map(page => copy page),
-    results: List.filled_by(town.jobs.size, at => Result {
-      job: town.jobs[at],
-      is_usual: plans[at].outcome is :usual,
-      moves: town.moves_of(depot, plans[at], town.lines[town.jobs[at].line]),
-      causes: plans[at].causes,
-      sheet: sheet_for(town.jobs[at], printed),
-    }),
-    notices: printed.filter(page => page.starts_with("BUS STOP")).map(page => on_one_line(page)),
-  }
+import ./main { changes_printout }
+import ./model/results {
+  Morning, Move, Result, detour_seconds, has_stop_on, is_run_in_full, moves_along, run_program,
+  sheet_for, slowest_pace, start_delays, time_lost,
 }
-
-fn on_one_line(text: Str) -> Text { text.words().list().join(" ") }
-
-// The trip's row in its duty's sheet, and the diversion that the row refers to.
-fn sheet_for(job: Job, printed: [Str]) -> Text {
-  page = printed.first_where(page => page.starts_with("DIVERSION SHEET: DUTY {job.duty},"))
-    else return ""
-  row = page.lines().first_where(line => line.starts_with("  {time_text(job.departs)}  "))
-    else panic("a trip isn't on its sheet")
-  number = text_between(row, "DIVERSION ", ",") else return on_one_line(row)
-  diversion =
-    text_between(page, "\nDIVERSION {number}: ", "\nDIVERSION ") else panic("no diversion {number}")
-  on_one_line("{row} {diversion}")
-}
-
-fn usual_moves(line: Line) -> List<Move> {
-  List.filled_by(line.blocks.size, at => Move { block: line.blocks[at], at })
-}
-
-fn Town.moves_of(self, depot: Depot, plan: TripPlan, line: Line) -> List<Move> {
-  match plan.outcome {
-    :usual => usual_moves(line)
-    :cancelled => []
-    :diverted(course) => @moves_along(depot, course)
-  }
-}
-
-fn Town.moves_along(self, depot: Depot, course: Course) -> List<Move> {
-  spots = @places.keys()  // They're in the order of junctions.csv.
-  course.legs.map(leg => {
-    link = depot.map.links[leg.link]
-    Move { block: Block { from: spots[Int(link.from)], to: spots[Int(link.to)] }, at: leg.position }
-  })
-}
-
-fn Works.is_in_force(self, from_second: Int, to_second: Int) -> Bool {
-  not (@from is some(start) and to_second < start * 60)
-    and not (@until is some(end) and end * 60 <= from_second)
-}
-
-fn Town.is_closed(self, block: Block, from_second: Int, to_second: Int) -> Bool {
-  @works.any(works => works.is_in_force(from_second, to_second) and works.blocks.has(block))
-}
-
-fn Town.is_shut(self, spot: Spot, from_second: Int, to_second: Int) -> Bool {
-  @works.any(works => works.is_in_force(from_second, to_second) and works.shuts(spot))
-}
-
-// The second at which a job is due at each junction of its line, at an even speed between stops.
-fn Town.timetable(self, job: Job) -> List<Int> {
-  line = @lines[job.line]
-  var times: List<Int> = [job.departs * 60]
-  for at in 1..line.blocks.size {
-    before = line.stops.last_where(stop => stop < at) else panic("a line starts at a stop")
-    after = line.stops.first_where(stop => stop >= at) else panic("a line ends at a stop")
-    driven =
-      line.blocks[before..at].sum(block => @metres(block)) - @stop_metres(line.blocks[before])
-    to_go = line.blocks[at..after].sum(block => @metres(block)) + @stop_metres(line.blocks[after])
-    times.push((job.departs + before) * 60 + (after - before) * 60 * driven / (driven + to_go))
-  }
-
-  times + [(job.departs + line.blocks.size - 1) * 60]
-}
+import ./model/texts { on_one_line, stop_in, text_between }
 
 // Drives the moves from `start`, keeping to the timetable's speed on the line, and returns when the
 // bus finishes. One that would be early for a block waits on the one before. Times are in
@@ -122,74 +34,10 @@ fn Town.drive(self, job: Job, moves: [Move], start: Int, detour_pace: Int) -> In
   now
 }
 
-// A detour's slowest pace is 15 km/h, which is this many milliseconds for a metre.
-const slowest_pace = 240
-
-// The seconds by which these moves' detours may overrun the timetable.
-fn Town.time_lost(self, job: Job, moves: [Move]) -> Int {
-  times = @timetable(job)
-  var lost = 0, left = 0, metres = 0
-  for move in moves {
-    if move.at is some(at) {
-      if metres > 0 {
-        lost += max(detour_seconds(metres) - (times[at] - times[left + 1]), 0)
-      }
-
-      left = at
-      metres = 0
-    } else {
-      metres += @metres(move.block)
-    }
-  }
-
-  lost
-}
-
-fn detour_seconds(metres: Int) -> Int { (metres * slowest_pace).ceil_div(1000) }
-
-// How many seconds late each trip may start.
-fn Town.start_delays(self, results: [Result]) -> List<Int> {
-  var delays = List<Int>(), free_at = Map<Int, Int>()
-  for result in results {
-    (job, times) = (result.job, @timetable(result.job))
-    late = max((free_at.get(job.duty) else 0) - times[0], 0)
-    delays.push(late)
-    free_at[job.duty] = times[times.size - 1] + late + @time_lost(job, result.moves)
-  }
-
-  delays
-}
-
-// How many degrees a bus turns to the left, which is negative to the right.
-fn Town.angle(self, from: Block, to: Block) -> F64 {
-  (a, b) = (@span(from), @span(to))
-  degrees = F64(a.0 * b.1 - a.1 * b.0).atan2(F64(a.0 * b.0 + a.1 * b.1)).to_degrees()
-  (degrees * 1e6).round() / 1e6
-}
-
-// What a driver would call a turn through this angle.
-fn words_for(angle: F64) -> Text {
-  side = if angle > 0.0 { "LEFT" } else { "RIGHT" }
-  if angle.abs() < 19.983107 { return "go STRAIGHT ON" }  // That's 4 across for 11 ahead.
-  if angle.abs() < 45.0 { return "bear {side}" }
-  if angle.abs() <= 135.0 { return "turn {side}" }
-  if angle.abs() < 180.0 { "turn sharp {side}" } else { "turn round" }
-}
-
-fn Town.may_drive(self, job: Job, from: Block, to: Block) -> Bool {
-  from.to == to.from
-    and @angle(from, to).abs() <= 150.0
-    and not @banned.has((from, to))
-    and not @no_entry.has(to)
-    and not (job.is_tall and @low.has(to))
-}
-
-fn Move.keeps_to_line(self, next: Move) -> Bool { @at is some(at) and next.at == at + 1 }
-
 test "only trips that may meet a closure are diverted, and each sheet says how late" (seed: u32) {
   town = grid_towns.generate(seed, has_updates: each(false, true))
   results = run_program(town).results
-  for index, late in town.start_delays(results) {
+  for index, late in start_delays(town, results) {
     result = results[index]
     (job, line, times) = (result.job, town.lines[result.job.line], town.timetable(result.job))
     listed = town.listed_at(job.departs)
@@ -202,7 +50,7 @@ test "only trips that may meet a closure are diverted, and each sheet says how l
     expect result.sheet.is_empty() == not has_sheet
     if has_sheet and not result.moves.is_empty() {
       minutes = text_between(result.sheet, "up to ", " min late") else "0"
-      expect minutes.to_int() == (late + town.time_lost(job, result.moves)).ceil_div(60)
+      expect minutes.to_int() == (late + time_lost(town, job, result.moves)).ceil_div(60)
     }
   }
 }
@@ -237,13 +85,9 @@ test "a bus that runs calls at two different stops, unless its line has only one
   for result in run_program(town).results {
     if result.moves.is_empty() { continue }
     line = town.lines[result.job.line]
-    served = result.moves.filter(move => line.has_stop_on(move)).map(move => move.block)
+    served = result.moves.filter(move => has_stop_on(line, move)).map(move => move.block)
     expect served.size >= 2 and Set.of(served).size >= min(line.stop_count(), 2)
   }
-}
-
-fn text_between(text: Str, before: Str, after: Str) -> Text? {
-  (try text.cut_text(before).1).cut_text(after).0
 }
 
 test "each detour goes round a closure that the trip's sheet gives as a cause" (seed: u32) {
@@ -258,11 +102,6 @@ test "each detour goes round a closure that the trip's sheet gives as a cause" (
       })
     }
   }
-}
-
-// The code of the first stop that a text names.
-fn stop_in(text: Str) -> Text {
-  text_between(text, "Stop (", ")") else panic("no stop in {text}")
 }
 
 // The index of the call that a sentence names, as in "Stop (J01-J02) [visit 2 of 2]".
@@ -482,8 +321,6 @@ fn Town.minutes_due(self, due: DueLine) -> List<Text> {
 
   Set.of(minutes).keys().sorted().map(minute => time_text(minute % (24 * 60)))
 }
-
-fn Line.title(self) -> Text { "{@number} to {@towards}" }
 
 // Where an entry begins and ends among these minutes.
 fn ends_of(entry: Str, minutes: [Text]) -> (Int, Int) {
@@ -725,10 +562,6 @@ fn Line.call_at(self, at: Int, edit ways: List<Way>) {
   }
 }
 
-fn Line.is_run_in_full(self, moves: [Move]) -> Bool {
-  moves.first()?.at == 0 and moves.last()?.at == @blocks.size - 1
-}
-
 // The cost of these moves, in which a stop that's cut off an end counts as ten.
 fn Town.cost_of(self, line: Line, moves: [Move]) -> Int {
   made = line.stops.filter(at => moves.any(move => move.at == at))
@@ -747,7 +580,7 @@ test "no course is better than the one chosen, and a trip runs in full if it can
   town = grid_towns.generate(seed, closed_all_day: true)
   for result in run_program(town).results[2..5] {
     line = town.lines[result.job.line]
-    cost = if line.is_run_in_full(result.moves) { town.cost_of(line, result.moves) } else { none }
+    cost = if is_run_in_full(line, result.moves) { town.cost_of(line, result.moves) } else { none }
     expect cost == town.least_cost(result.job)
   }
 }
@@ -867,10 +700,10 @@ test "as closures come and go, a trip takes the best full course, and isn't cut 
 ) {
   town = grid_towns.generate(seed, has_updates: each(false, true))
   results = run_program(town).results
-  for index, late in town.start_delays(results) {
+  for index, late in start_delays(town, results) {
     (job, moves) = (results[index].job, results[index].moves)
     (line, listed) = (town.lines[job.line], town.listed_at(job.departs))
-    cost = if line.is_run_in_full(moves) { town.cost_of(line, moves) } else { none }
+    cost = if is_run_in_full(line, moves) { town.cost_of(line, moves) } else { none }
     expect cost == listed.least_timed_cost(job, late, in_full: true)
     if cost is not none { continue }
 
@@ -904,7 +737,7 @@ test "the search that follows the clock finds the best course" (seed: u32, late:
     extent: Extent = if best_in_full is none { :any_part } else { :whole_route }
     if problem.best_timed_course(schedule, extent) is some(course) {
       expect course.journey(depot.map, route, trip.departs, late).is_clear_of(closed)
-      expect town.cost_of(line, town.moves_along(depot, course)) == best
+      expect town.cost_of(line, moves_along(town, depot, course)) == best
     } else {
       expect best is none or best == 5000 * (line.stops.size - 1)
     }
@@ -939,7 +772,7 @@ fn Town.spans(self, result: Result, late: Int, index: Int) -> (Span, Span) {
   left = moves[..index].filter_map(move => move.at).last() else -1
   detour = moves[index..].find_where(move => move.at is not none) else panic("it ends on its line")
   back = moves[index + detour].at else panic("that's on its line")
-  delay = late + @time_lost(job, moves[..index + detour + 1])
+  delay = late + time_lost(self, job, moves[..index + detour + 1])
   junction = Span { from: times[left + 1], to: times[back] + delay }
   if detour > 0 { return (junction, junction) }
 
@@ -951,15 +784,13 @@ fn Town.spans(self, result: Result, late: Int, index: Int) -> (Span, Span) {
 // back. That's none between two stops where the bus keeps to its line.
 fn Town.soonest(self, result: Result, index: Int) -> Int? {
   (line, moves) = (@lines[result.job.line], result.moves)
-  from = try moves[..index].find_last_where(move => line.has_stop_on(move))
-  to = index + (try moves[index..].find_where(move => line.has_stop_on(move)))
+  from = try moves[..index].find_last_where(move => has_stop_on(line, move))
+  to = index + (try moves[index..].find_where(move => has_stop_on(line, move)))
   if every at in from..to { moves[at].keeps_to_line(moves[at + 1]) } { return none }
 
   waits = @follow_sheet(line, result.sheet)[from + 1..index + 1].filter_map(it => it.wait_until)
   (waits + [(result.job.departs + (try moves[from].at)) * 60]).max()
 }
-
-fn Line.has_stop_on(self, move: Move) -> Bool { @stops.any(stop => move.at == stop) }
 
 // The first move that may take a bus into works that are listed at this minute, and their row.
 fn Town.first_danger(self, result: Result, late: Int, now: Int) -> (Int, Int)? {
@@ -991,12 +822,12 @@ fn Town.first_danger(self, result: Result, late: Int, now: Int) -> (Int, Int)? {
 // How each alert begins, and the row of its works, in the order that they should be made.
 fn Town.alerts_needed(self, results: [Result], now: Int) -> List<(Text, Int)> {
   var alerts = List<(Int, Text, Int)>()
-  for index, late in @start_delays(results) {
+  for index, late in start_delays(self, results) {
     (job, moves) = (results[index].job, results[index].moves)
     if job.departs >= now { continue }
     (danger, row) = @first_danger(results[index], late, now) else continue
     line = @lines[job.line]
-    stop = moves[..danger].last_where(move => line.has_stop_on(move)) else moves[0]
+    stop = moves[..danger].last_where(move => has_stop_on(line, move)) else moves[0]
     due = job.departs + (stop.at else panic("a stop is on its line"))
     trip = "duty {job.duty}, on the {time_text(job.departs)} {line.number} to {line.towards}"
     alerts.push(
@@ -1056,9 +887,9 @@ fn Morning.page_named(self, name: Str) -> Text? {
 // The trips that aren't over at this minute.
 fn Town.still_to_end(self, results: [Result], now: Int) -> List<Result> {
   var left = List<Result>()
-  for index, late in @start_delays(results) {
+  for index, late in start_delays(self, results) {
     (job, times) = (results[index].job, @timetable(results[index].job))
-    ends = times[times.size - 1] + late + @time_lost(job, results[index].moves)
+    ends = times[times.size - 1] + late + time_lost(self, job, results[index].moves)
     if ends >= now * 60 { left.push(results[index]) }
   }
 
@@ -1132,7 +963,7 @@ test "--changes has just the trips and the pages that the latest update changed"
   expect reprint.summary.contains("Trips changed: {changed.size} of {town.jobs.size}\n")
   expect alerts_in(reprint.summary) == alerts_in(full.pages[0])
 
-  stranded = changed.count(result => not town.lines[result.job.line].is_run_in_full(result.moves))
+  stranded = changed.count(result => not is_run_in_full(town.lines[result.job.line], result.moves))
   expect (text_between(reprint.summary, "No way round for ", " ") else "0").to_int() == stranded
   expect reprint.needs_action == reprint.summary.contains("ACTION NEEDED")
 }
