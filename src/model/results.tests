@@ -1,5 +1,5 @@
 // Runs the program on a random town, and puts what it planned and printed in the town's own terms.
-// The tests in this folder check that against NOTES.md, by a model that shares no code with it.
+// This folder's tests check the rules on those, by a model that shares no code with the program.
 import time
 import ../closure_file
 import ../courses { Course }
